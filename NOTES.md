@@ -1,0 +1,27 @@
+# Notes
+
+## Open questions about the spec
+The spec is a short brief, so these were decided here. Each is the owner's to overrule.
+
+1. **When one part of a divided plot is overbuilt, who bears the loss?** The other parts share what
+   is left of the old plot, and whoever comes first gets it: recorded transfers by date, and then
+   applications by priority. The other reading would cut each part's share pro rata.
+2. **May area that a plot received be passed on?** No. It would end up on a plot that doesn't adjoin
+   the land that it came from.
+3. **Is a transfer for more than is allowed void, or cut down?** It's cut down to what's allowed, and
+   the settlement says why.
+4. **Does filing an application reserve area?** No. Applications are served on the day of the
+   settlement, after every transfer that's dated up to that day.
+5. **What are "the supplied limits"?** The area that each transfer states, and what each zone may
+   set: how much a plot may give, how much it may receive, and whether area may cross its border.
+
+## Rules that must always hold
+1. No square meter supports two buildings.
+2. Dividing a plot never creates building rights, even when one part is already overbuilt.
+3. An application draws only on its own plot and on valid transfers to it.
+4. A transfer moves only unused area, only to a neighbor, and only within the supplied limits.
+5. An application never loses area to one with a lower priority, and is never refused while its plot
+   has the area that it needs.
+6. Every square meter that's granted has a source, and the sources add up to the grant.
+
+## Other rules
