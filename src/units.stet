@@ -1,0 +1,17 @@
+// The names and measures that every other module shares.
+
+// The office's name for a zone, a plot, a building, a transfer or an application.
+pub type Id = Text where is_id(it), "must be printable and not blank"
+
+fn is_id(text: Str) -> Bool {
+  not text.is_blank() and not text.chars.any(char => char.is_unsafe_to_print())
+}
+
+// Exact to a hundredth, so that nothing is gained or lost by adding up.
+pub type SquareMeters = Decimal(2)
+pub type Area = SquareMeters where it >= 0
+
+test "an id is printable and not blank" {
+  expect is_id("1207/a") and is_id("Müller 3")
+  expect not is_id(each("", "  ", "a\nb", "a\u{1b}[0m"))
+}
