@@ -1,0 +1,35 @@
+// What a consent office supplies. The types check each value alone, and the town module checks that
+// the entries fit together.
+import json { Json }
+import time { Date }
+import ./units { Area, Id }
+
+// These bounds are far beyond any real town's. They keep every product and total from overflowing.
+pub type StatedArea = Area where 0 < it <= 1_000_000_000
+pub type Ratio = Decimal(4) where 0 <= it <= 1000
+
+pub data Register {
+  as_of: Date,  // The day of the settlement.
+  zones: List<Zone>,
+  plots: List<Plot>,
+  buildings: List<Building> = [],
+  applications: List<Application> = [],
+}
+
+pub Register is Json
+
+// `ratio` is the floor area that each square meter of land may carry.
+pub data Zone { id: Id, ratio: Ratio }
+
+pub data Plot { id: Id, zone: Id, land: StatedArea }
+
+pub data Building { id: Id, plot: Id, floor_area: StatedArea }
+
+pub data Application {
+  id: Id,
+  plot: Id,
+  filed: Date,
+  priority: Int,  // The lowest number is served first.
+  floor_area: StatedArea,
+  minimum: StatedArea? = none,  // The least that the project can do with, if not all of it.
+} where (minimum else floor_area) <= floor_area, "has a minimum above its floor_area"

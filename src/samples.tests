@@ -1,0 +1,23 @@
+// Short ways to write a register in a test.
+import time { Date }
+import ./register { Application, Building, Plot, Register, StatedArea, Zone }
+import ./units { Id }
+
+pub fn year(number: Int) -> Date { Date.of(number, 1, 1) else panic("that's a date") }
+
+// A town in 2027 with one zone, in which a plot may carry half as much floor area as it has land.
+pub fn town_of(plots: [(Id, StatedArea)]) -> Register {
+  Register {
+    as_of: year(2027),
+    zones: [Zone { id: "W2", ratio: 0.5 }],
+    plots: plots.map(((id, land)) => Plot { id, zone: "W2", land }),
+  }
+}
+
+pub fn building(plot: Id, floor_area: StatedArea) -> Building {
+  Building { id: "house on {plot}", plot, floor_area }
+}
+
+pub fn application(id: Id, plot: Id, floor_area: StatedArea, priority: Int = 1) -> Application {
+  Application { id, plot, filed: year(2026), priority, floor_area }
+}
