@@ -25,3 +25,6 @@ The spec is a short brief, so these were decided here. Each is the owner's to ov
 6. Every square meter that's granted has a source, and the sources add up to the grant.
 
 ## Other rules
+- A plot's entitlement is its land times its zone's ratio, rounded down to 0.01 m².
+- A refused application takes nothing, and doesn't hold up the ones behind it.
+- Ids are compared exactly, so `a` and `A` are two plots.

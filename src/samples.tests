@@ -1,6 +1,7 @@
-// Short ways to write a register in a test.
+// Short ways to write a register and to read a settlement in a test.
 import time { Date }
 import ./register { Application, Building, Plot, Register, StatedArea, Zone }
+import ./settlement { PlotStatement, Settlement }
 import ./units { Id }
 
 pub fn year(number: Int) -> Date { Date.of(number, 1, 1) else panic("that's a date") }
@@ -20,4 +21,13 @@ pub fn building(plot: Id, floor_area: StatedArea) -> Building {
 
 pub fn application(id: Id, plot: Id, floor_area: StatedArea, priority: Int = 1) -> Application {
   Application { id, plot, filed: year(2026), priority, floor_area }
+}
+
+pub fn statement(settled: Settlement, plot: Id) -> PlotStatement {
+  settled.plots.first_where(statement => statement.id == plot) else panic("no such plot")
+}
+
+// What each application was granted, in the order in which they were served.
+pub fn grants(settled: Settlement) -> Text {
+  settled.decisions.map(decision => "{decision.application} {decision.granted}").join(", ")
 }

@@ -1,0 +1,48 @@
+// Serves applications one at a time, by priority.
+import time { Date }
+import ./ledger { Ledger }
+import ./register { Application }
+import ./settlement { Decision }
+import ./town { Town }
+import ./units { Area }
+
+pub fn serve(
+  edit ledger: Ledger,
+  town: Town,
+  applications: [Application],
+  as_of: Date,
+) -> List<Decision> {
+  var decisions = List<Decision>()
+  for application in in_serving_order(applications) {
+    decisions.push(decide(edit ledger, town, application, as_of))
+  }
+
+  decisions
+}
+
+// The sort is stable, so applications that tie stay in the register's order.
+fn in_serving_order(applications: [Application]) -> List<Application> {
+  applications.sorted_by(application => (application.priority, application.filed))
+}
+
+fn decide(edit ledger: Ledger, town: Town, application: Application, as_of: Date) -> Decision {
+  decision = Decision {
+    application: application.id,
+    plot: application.plot,
+    requested: application.floor_area,
+  }
+
+  if application.filed > as_of { return Decision { ..decision, refusal: :not_yet_filed } }
+
+  plot = town.index_of(application.plot)
+  available = ledger.available(plot)
+  granted = grantable(application, available)
+    else return Decision { ..decision, available, refusal: :too_little_area }
+
+  Decision { ..decision, available, granted, sources: ledger.grant(plot, application.id, granted) }
+}
+
+fn grantable(application: Application, available: Area) -> Area? {
+  least = application.minimum else application.floor_area
+  if available >= least { min(available, application.floor_area) } else { none }
+}
