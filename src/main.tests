@@ -1,0 +1,56 @@
+import server/scenarios { CommandResult, run_command }
+import ./settlement { Settlement }
+
+const one_plot = `
+  {
+    "as_of": "2027-01-08",
+    "zones": [{"id": "W2", "ratio": 0.5}],
+    "plots": [{"id": "A", "zone": "W2", "land": 1000}],
+    "buildings": [{"id": "house", "plot": "A", "floor_area": 300}],
+    "applications": [
+      {"id": "annex", "plot": "A", "filed": "2026-05-01", "priority": 1, "floor_area": 150}
+    ]
+  }
+  `
+
+fn with_tool(scene: fn()) {
+  scenarios.run(main, autostart: false, files: [("town.json", one_plot)], scene)
+}
+
+// What the command says about the sample register after one replacement in it.
+fn complaint(good: Str, bad: Str) -> Text {
+  outcome = run_command("-", input: one_plot.replace(good, bad))
+  expect outcome.exit_code == 1 and outcome.stdout == ""
+  outcome.stderr.trim_prefix("floor-area: ").trim()
+}
+
+test "a register is read from a file or from standard input" with scenarios {
+  with_tool(() => {
+    outcome = run_command("town.json")
+    expect outcome.exit_code == 0 and outcome == run_command("-", input: one_plot)
+    expect json.decode<Settlement>(outcome.stdout).decisions[0].granted == 150
+  })
+}
+
+test "a mistake in the register exits with 1, and says where it is" with scenarios {
+  with_tool(() => {
+    expect complaint(`"zone": "W2"`, `"zone": "W3"`) == "plot A names zone W3, which isn't listed"
+    expect complaint("buildings", "bildings").contains("bildings")
+    expect complaint("300", "-300") == `"buildings[0].floor_area": must be at least 0`
+    expect complaint("300", "300.005")
+      == `"buildings[0].floor_area": must have at most 2 digits after the point`
+    expect complaint("1000", "1000000000.01")
+      == `"plots[0].land": must be more than 0 and at most 1000000000`
+    expect complaint("150", `150, "minimum": 151`)
+      == `"applications[0]": has a minimum above its floor_area`
+    expect complaint("2026-05-01", "2026-02-30")
+      == `"applications[0].filed": must be a date, such as 2026-01-02`
+  })
+}
+
+test "a file that can't be read exits with 2" with scenarios {
+  with_tool(() => {
+    expect run_command("x")
+      == CommandResult { exit_code: 2, stderr: "floor-area: \"x\": no such file or folder\n" }
+  })
+}
