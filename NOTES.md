@@ -28,3 +28,8 @@ The spec is a short brief, so these were decided here. Each is the owner's to ov
 - A plot's entitlement is its land times its zone's ratio, rounded down to 0.01 m².
 - A refused application takes nothing, and doesn't hold up the ones behind it.
 - Ids are compared exactly, so `a` and `A` are two plots.
+- A building uses its plot's own land before area that was received.
+- A building with no date is older than every other record. One that's dated after the settlement
+  still uses its area, so that an approved project keeps it.
+- On one day, buildings come before transfers, and entries of one kind go in the register's order.
+- A later building never undoes a transfer. Its plot is then overbuilt.

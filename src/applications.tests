@@ -16,6 +16,8 @@ test "a grant uses what the buildings leave, and shows its source" {
   expect statement(settled, "A") == PlotStatement {
     id: "A",
     entitlement: 500,
+    received: 0,
+    given: 0,
     built: 300,
     overbuilt: 0,
     retained: 200,

@@ -1,6 +1,6 @@
 // The library's entry point. It takes a register, returns a settlement, and uses no ports.
 import ./applications
-import ./ledger { Ledger }
+import ./history
 import ./register { Register }
 import ./settlement { PlotStatement, Settlement }
 import ./town { Problem, Town }
@@ -8,15 +8,8 @@ import ./units { Area }
 
 pub fn settle(register: Register) -> Settlement fails Problem uses nothing {
   town = Town.of(register)
-  var ledger = Ledger(town)
-  var built = List<Area>.filled(town.plots.size, 0)
-  for building in register.buildings {
-    plot = town.index_of(building.plot)
-    ledger.build(plot, building.floor_area)
-    built[plot] += building.floor_area
-  }
-
-  before = copy ledger
+  past = history.replay(register, town)
+  var ledger = copy past.ledger
   decisions = applications.serve(edit ledger, town, register.applications, register.as_of)
 
   var granted = List<Area>.filled(town.plots.size, 0)
@@ -27,13 +20,15 @@ pub fn settle(register: Register) -> Settlement fails Problem uses nothing {
     plots.push(PlotStatement {
       id: plot.id,
       entitlement: plot.entitlement(),
-      built: built[index],
+      received: past.totals[index].received,
+      given: past.totals[index].given,
+      built: past.totals[index].built,
       overbuilt: ledger.overbuilt(index),
-      retained: before.available(index),
+      retained: past.ledger.available(index),
       granted: granted[index],
       remaining: ledger.available(index),
     })
   }
 
-  Settlement { as_of: register.as_of, plots, decisions }
+  Settlement { as_of: register.as_of, plots, transfers: past.transfers, decisions }
 }

@@ -9,8 +9,8 @@ pub data Draw { area: Area, origin: Origin }
 
 pub data Account {
   plot: Id,
-  sources: List<Source>,
-  uncovered: Area = 0,  // Floor area that stands on the plot, and that no source supports.
+  sources: List<Source>,  // The plot's own land, and then each transfer that it received.
+  uncovered: Area = 0,    // Floor area that stands on the plot, and that no source supports.
 }
 
 pub type Ledger { pub readonly accounts: List<Account> }
@@ -29,19 +29,37 @@ pub fn Ledger.available(self, plot: PlotIndex) -> Area {
   @accounts[plot].sources.sum(source => source.unused)
 }
 
+// The most that the plot could give to a neighbor. Area that was received can't be passed on.
+pub fn Ledger.transferable(self, plot: PlotIndex) -> Area { @accounts[plot].sources[0].unused }
+
 // The floor area of the plot's buildings beyond what the plot may carry.
 pub fn Ledger.overbuilt(self, plot: PlotIndex) -> Area { @accounts[plot].uncovered }
 
 // Records a building that already stands, whether or not there is area for it.
 pub fn Ledger.build(edit self, plot: PlotIndex, floor_area: Area) {
-  draws = @draw(plot, :buildings(@accounts[plot].plot), floor_area)
-  @accounts[plot].uncovered += floor_area - draws.sum(draw => draw.area)
+  @accounts[plot].uncovered += floor_area
+  @cover(plot)
+}
+
+pub fn Ledger.transfer(edit self, id: Id, from: PlotIndex, to: PlotIndex, area: Area) {
+  require area <= @transferable(from)
+
+  edit land = @accounts[from].sources[0]
+  received = Source(Origin { land: land.origin.land, transfer: id }, land.book(:transfer(id), area))
+  @accounts[to].sources.push(received)
+  @cover(to)
 }
 
 pub fn Ledger.grant(edit self, plot: PlotIndex, application: Id, area: Area) -> List<Draw> {
   require area <= @available(plot)
 
   @draw(plot, :application(application), area)
+}
+
+// Buildings that already stand have the first call on any area that reaches their plot.
+fn Ledger.cover(edit self, plot: PlotIndex) {
+  draws = @draw(plot, :buildings(@accounts[plot].plot), @accounts[plot].uncovered)
+  @accounts[plot].uncovered -= draws.sum(draw => draw.area)
 }
 
 // Books as much of `wanted` as the plot's sources have, from the oldest source first.

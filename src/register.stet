@@ -12,7 +12,9 @@ pub data Register {
   as_of: Date,  // The day of the settlement.
   zones: List<Zone>,
   plots: List<Plot>,
+  adjoining: List<(Id, Id)> = [],  // Pairs of plots that share a border.
   buildings: List<Building> = [],
+  transfers: List<Transfer> = [],
   applications: List<Application> = [],
 }
 
@@ -23,7 +25,14 @@ pub data Zone { id: Id, ratio: Ratio }
 
 pub data Plot { id: Id, zone: Id, land: StatedArea }
 
-pub data Building { id: Id, plot: Id, floor_area: StatedArea }
+pub data Building {
+  id: Id,
+  plot: Id,
+  floor_area: StatedArea,
+  date: Date? = none,  // With no date, it's older than every other record.
+}
+
+pub data Transfer { id: Id, date: Date, from: Id, to: Id, floor_area: StatedArea }
 
 pub data Application {
   id: Id,

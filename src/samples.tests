@@ -1,6 +1,6 @@
 // Short ways to write a register and to read a settlement in a test.
 import time { Date }
-import ./register { Application, Building, Plot, Register, StatedArea, Zone }
+import ./register { Application, Building, Plot, Register, StatedArea, Transfer, Zone }
 import ./settlement { PlotStatement, Settlement }
 import ./units { Id }
 
@@ -19,6 +19,10 @@ pub fn building(plot: Id, floor_area: StatedArea) -> Building {
   Building { id: "house on {plot}", plot, floor_area }
 }
 
+pub fn transfer(id: Id, when: Int, from: Id, to: Id, floor_area: StatedArea) -> Transfer {
+  Transfer { id, date: year(when), from, to, floor_area }
+}
+
 pub fn application(id: Id, plot: Id, floor_area: StatedArea, priority: Int = 1) -> Application {
   Application { id, plot, filed: year(2026), priority, floor_area }
 }
@@ -30,4 +34,14 @@ pub fn statement(settled: Settlement, plot: Id) -> PlotStatement {
 // What each application was granted, in the order in which they were served.
 pub fn grants(settled: Settlement) -> Text {
   settled.decisions.map(decision => "{decision.application} {decision.granted}").join(", ")
+}
+
+// What each transfer moved, and what was in its way.
+pub fn moves(settled: Settlement) -> Text {
+  lines = settled.transfers.map(outcome => {
+    reason = if outcome.obstacle is some(obstacle) { " {obstacle.name}" } else { "" }
+    "{outcome.id} {outcome.moved}{reason}"
+  })
+
+  lines.join(", ")
 }

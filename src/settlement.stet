@@ -7,7 +7,8 @@ import ./units { Area, Id }
 pub data Settlement {
   as_of: Date,
   plots: List<PlotStatement>,
-  decisions: List<Decision>,  // In the order in which the applications were served.
+  transfers: List<TransferOutcome>,  // By date.
+  decisions: List<Decision>,         // In the order in which the applications were served.
 }
 
 pub Settlement is Json
@@ -15,12 +16,26 @@ pub Settlement is Json
 pub data PlotStatement {
   id: Id,
   entitlement: Area,  // What its own land may carry.
+  received: Area,
+  given: Area,
   built: Area,
   overbuilt: Area,
   retained: Area,  // The most that it could be granted, before any application was served.
   granted: Area,
   remaining: Area,  // The most that it could still be granted.
 }
+
+pub data TransferOutcome {
+  id: Id,
+  date: Date,
+  from: Id,
+  to: Id,
+  recorded: Area,
+  moved: Area,
+  obstacle: Obstacle? = none,  // Why less moved than was recorded.
+}
+
+pub type Obstacle = not_yet_in_effect | not_adjoining | too_little_unused
 
 pub data Decision {
   application: Id,

@@ -2,11 +2,14 @@
 import ./register { Register, StatedArea, Zone }
 import ./units { Area, Id }
 
-pub type Kind = zone | plot | building | application
+pub type Kind = zone | plot | border | building | transfer | application
 pub data Entry { kind: Kind, id: Id }
 
 // A mistake in a register. Nothing is settled, since any decision might depend on it.
-pub type Problem = listed_twice(Entry) | unknown(named_by: Entry, missing: Entry)
+pub type Problem =
+  | listed_twice(Entry)
+  | unknown(named_by: Entry, missing: Entry)
+  | adjoins_itself(Id)
 
 pub Entry is Shown {
   fn text(self) -> Text { "{@kind.name} {@id}" }
@@ -17,6 +20,7 @@ pub Problem is Shown {
     match self {
       :listed_twice(entry) => "{entry} is listed twice"
       :unknown(named_by, missing) => "{named_by} names {missing}, which isn't listed"
+      :adjoins_itself(plot) => "plot {plot} can't adjoin itself"
     }
   }
 }
@@ -33,11 +37,16 @@ pub fn Plot.entitlement(self) -> Area {
   @land.mul(@zone.ratio, :down) else panic("the register's bounds keep this in range")
 }
 
-pub type Town { pub readonly plots: List<Plot> = [], indexes: Map<Id, PlotIndex> = Map() }
+pub type Town {
+  pub readonly plots: List<Plot> = [],
+  indexes: Map<Id, PlotIndex> = Map(),
+  borders: Set<(PlotIndex, PlotIndex)> = Set(),
+}
 
 pub fn Town.of(register: Register) -> Town fails Problem {
   check_unique(:zone, register.zones.map(zone => zone.id))
   check_unique(:building, register.buildings.map(building => building.id))
+  check_unique(:transfer, register.transfers.map(transfer => transfer.id))
   check_unique(:application, register.applications.map(application => application.id))
 
   var town = Town {}
@@ -51,8 +60,15 @@ pub fn Town.of(register: Register) -> Town fails Problem {
     town.add(Plot { id: plot.id, zone, land: plot.land })
   }
 
+  for (one, other) in register.adjoining { town.add_border(one, other) }
+
   for building in register.buildings {
     _ = town.find(building.plot, Entry { kind: :building, id: building.id })
+  }
+
+  for transfer in register.transfers {
+    _ = town.find(transfer.from, Entry { kind: :transfer, id: transfer.id })
+    _ = town.find(transfer.to, Entry { kind: :transfer, id: transfer.id })
   }
 
   for application in register.applications {
@@ -66,6 +82,8 @@ pub fn Town.index_of(self, id: Id) -> PlotIndex {
   @indexes.get(id) else panic("Town.of has checked every plot that the register names")
 }
 
+pub fn Town.adjoins(self, one: PlotIndex, other: PlotIndex) -> Bool { @borders.has((one, other)) }
+
 fn Town.add(edit self, take plot: Plot) {
   if @indexes.has(plot.id) {
     fail Problem.listed_twice(Entry { kind: :plot, id: plot.id })
@@ -73,6 +91,15 @@ fn Town.add(edit self, take plot: Plot) {
 
   @indexes[plot.id] = @plots.size
   @plots.push(plot)
+}
+
+fn Town.add_border(edit self, one: Id, other: Id) {
+  pair = Entry { kind: :border, id: "{one}/{other}" }
+  first = @find(one, pair)
+  second = @find(other, pair)
+  if first == second { fail Problem.adjoins_itself(one) }
+  @borders.add((first, second))
+  @borders.add((second, first))
 }
 
 fn Town.find(self, id: Id, named_by: Entry) -> PlotIndex {

@@ -1,4 +1,4 @@
-import ./samples { application, building, town_of }
+import ./samples { application, building, town_of, transfer }
 
 fn problem_in(register: Register) -> Text {
   _ = Town.of(register) catch problem { return "{problem}" }
@@ -30,4 +30,15 @@ test "whatever an entry names has to be listed" {
     == "building house on X names plot X, which isn't listed"
   expect problem_in(Register { ..town, applications: [application("shed", "X", 1)] })
     == "application shed names plot X, which isn't listed"
+}
+
+test "borders and transfers name listed plots" {
+  town = town_of([("A", 1000)])
+  expect problem_in(Register { ..town, adjoining: [("A", "X")] })
+    == "border A/X names plot X, which isn't listed"
+  expect problem_in(Register { ..town, adjoining: [("A", "A")] }) == "plot A can't adjoin itself"
+  gift = each(transfer("T", 2020, "A", "X", 1), transfer("T", 2020, "X", "A", 1))
+  expect problem_in(Register { ..town, transfers: [gift] })
+    == "transfer T names plot X, which isn't listed"
+  expect problem_in(Register { ..town, transfers: [gift, gift] }) == "transfer T is listed twice"
 }
