@@ -33,3 +33,5 @@ The spec is a short brief, so these were decided here. Each is the owner's to ov
   still uses its area, so that an approved project keeps it.
 - On one day, buildings come before transfers, and entries of one kind go in the register's order.
 - A later building never undoes a transfer. Its plot is then overbuilt.
+- Giving area away doesn't let a plot receive more, and receiving doesn't let it give more.
+- Area that crosses between zones counts one for one, whatever their ratios.

@@ -1,7 +1,8 @@
 // Replays what the register records, in the order in which it happened.
 import time { Date }
 import ./ledger { Ledger }
-import ./register { Building, Register, Transfer }
+import ./limits { Allowed, Quota }
+import ./register { Building, Register, Transfer, Zone }
 import ./settlement { Obstacle, TransferOutcome }
 import ./town { Town }
 import ./units { Area }
@@ -12,12 +13,18 @@ pub type History {
   pub readonly ledger: Ledger,
   pub readonly totals: List<Totals>,  // One for each plot.
   pub readonly transfers: List<TransferOutcome> = [],
+  quotas: List<Quota>,  // One for each plot.
 }
 
 type Event = building(Building) | transfer(Transfer)
 
 pub fn replay(register: Register, town: Town) -> History {
-  var history = History { ledger: Ledger(town), totals: List.filled(town.plots.size, Totals {}) }
+  var history = History {
+    ledger: Ledger(town),
+    totals: List.filled(town.plots.size, Totals {}),
+    quotas: town.plots.map(plot => Quota.of(plot)),
+  }
+
   for event in timeline(register) {
     match event {
       :building(building) => history.build(town, building)
@@ -55,13 +62,15 @@ fn History.build(edit self, town: Town, building: Building) {
 fn History.transfer(edit self, town: Town, transfer: Transfer, as_of: Date) {
   from = town.index_of(transfer.from)
   to = town.index_of(transfer.to)
-  (moved, obstacle) = if voided_by(town, transfer, as_of) is some(reason) {
-    (Area(0), some(reason))
+  Allowed { area: moved, obstacle } = if voided_by(town, transfer, as_of) is some(reason) {
+    Allowed { area: 0, obstacle: reason }
   } else {
-    cut_down(transfer.floor_area, @ledger.transferable(from))
+    limits.allowed(transfer.floor_area, @ledger.transferable(from), @quotas[from], @quotas[to])
   }
 
   if moved > 0 { @ledger.transfer(transfer.id, from, to, moved) }
+  @quotas[from].give(moved)
+  @quotas[to].receive(moved)
   @totals[from].given += moved
   @totals[to].received += moved
   @transfers.push(TransferOutcome {
@@ -81,10 +90,10 @@ fn voided_by(town: Town, transfer: Transfer, as_of: Date) -> Obstacle? {
   to = town.index_of(transfer.to)
   if transfer.date > as_of { return :not_yet_in_effect }
   if not town.adjoins(from, to) { return :not_adjoining }
+  if are_kept_apart(town.plots[from].zone, town.plots[to].zone) { return :other_zone }
   none
 }
 
-// How much of a valid transfer moves, and why that isn't all of it.
-fn cut_down(recorded: Area, unused: Area) -> (Area, Obstacle?) {
-  if unused < recorded { (unused, :too_little_unused) } else { (recorded, none) }
+fn are_kept_apart(one: Zone, other: Zone) -> Bool {
+  one.id != other.id and (one.same_zone_only or other.same_zone_only)
 }

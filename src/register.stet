@@ -7,6 +7,7 @@ import ./units { Area, Id }
 // These bounds are far beyond any real town's. They keep every product and total from overflowing.
 pub type StatedArea = Area where 0 < it <= 1_000_000_000
 pub type Ratio = Decimal(4) where 0 <= it <= 1000
+pub type Percent = Decimal(2) where 0 <= it <= 100_000
 
 pub data Register {
   as_of: Date,  // The day of the settlement.
@@ -20,8 +21,15 @@ pub data Register {
 
 pub Register is Json
 
-// `ratio` is the floor area that each square meter of land may carry.
-pub data Zone { id: Id, ratio: Ratio }
+pub data Zone {
+  id: Id,
+  ratio: Ratio,  // The floor area that each square meter of land may carry.
+
+  // The most that a plot may give or receive in all, as a percentage of its entitlement.
+  max_given_percent: Percent? = none,
+  max_received_percent: Percent? = none,
+  same_zone_only: Bool = false,  // No area may be transferred into this zone or out of it.
+}
 
 pub data Plot { id: Id, zone: Id, land: StatedArea }
 

@@ -35,7 +35,13 @@ pub data TransferOutcome {
   obstacle: Obstacle? = none,  // Why less moved than was recorded.
 }
 
-pub type Obstacle = not_yet_in_effect | not_adjoining | too_little_unused
+pub type Obstacle =
+  | not_yet_in_effect
+  | not_adjoining
+  | other_zone
+  | too_little_unused
+  | giving_limit
+  | receiving_limit
 
 pub data Decision {
   application: Id,

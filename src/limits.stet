@@ -1,0 +1,57 @@
+// How much a zone lets a plot give and receive.
+import ./register { Percent }
+import ./settlement { Obstacle }
+import ./town { Plot }
+import ./units { Area }
+
+// What a plot may still give and receive. None means that its zone sets no limit.
+pub data Quota { to_give: Area?, to_receive: Area? }
+
+pub fn Quota.of(plot: Plot) -> Quota {
+  entitlement = plot.entitlement()
+  Quota {
+    to_give: plot.zone.max_given_percent.map(percent => percent_of(entitlement, percent)),
+    to_receive: plot.zone.max_received_percent.map(percent => percent_of(entitlement, percent)),
+  }
+}
+
+fn percent_of(area: Area, percent: Percent) -> Area {
+  claim result.units * 10_000 <= area.units * percent.units < (result.units + 1) * 10_000
+
+  area.mul_div(percent.units, 10_000, :down) else panic("the register's bounds keep this in range")
+}
+
+pub data Allowed { area: Area, obstacle: Obstacle? = none }
+
+// How much of a transfer between neighbors moves, and the tightest limit if that isn't all of it.
+pub fn allowed(recorded: Area, unused: Area, giver: Quota, receiver: Quota) -> Allowed {
+  claim result.area <= recorded and result.area <= unused
+  claim if giver.to_give is some(limit) { result.area <= limit }
+  claim if receiver.to_receive is some(limit) { result.area <= limit }
+
+  // A transfer is never cut by more than some limit calls for.
+  claim match result.obstacle {
+    none => result.area == recorded
+    some(:too_little_unused) => result.area == unused < recorded
+    some(:giving_limit) => result.area < recorded and giver.to_give == result.area
+    some(:receiving_limit) => result.area < recorded and receiver.to_receive == result.area
+    else => false
+  }
+
+  Allowed { area: recorded }
+    .cut_to(unused, :too_little_unused)
+    .cut_to(giver.to_give, :giving_limit)
+    .cut_to(receiver.to_receive, :receiving_limit)
+}
+
+fn Allowed.cut_to(self, limit: Area?, obstacle: Obstacle) -> Allowed {
+  if limit is some(area) and area < @area { Allowed { area, obstacle } } else { self }
+}
+
+pub fn Quota.give(edit self, area: Area) {
+  if edit @to_give is some(left) { left -= area }
+}
+
+pub fn Quota.receive(edit self, area: Area) {
+  if edit @to_receive is some(left) { left -= area }
+}
