@@ -1,9 +1,8 @@
 import ./floor_area { settle }
-import ./ledger { Draw }
 import ./register { Register }
 import ./samples { application, building, grants, statement, town_of, year }
 import ./settlement { PlotStatement }
-import ./source { Origin }
+import ./source { Draw, Origin }
 
 // Plot A may carry 500, and has 200 unused.
 fn on_one_plot(take applications: List<Application>) -> Register {

@@ -19,8 +19,11 @@ pub type History {
 type Event = building(Building) | transfer(Transfer)
 
 pub fn replay(register: Register, town: Town) -> History {
+  var ledger = Ledger()
+  for plot in town.plots { ledger.open(plot.id, plot.entitlement()) }
+
   var history = History {
-    ledger: Ledger(town),
+    ledger,
     totals: List.filled(town.plots.size, Totals {}),
     quotas: town.plots.map(plot => Quota.of(plot)),
   }

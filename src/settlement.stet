@@ -1,7 +1,7 @@
 // What the library answers.
 import json { Json }
 import time { Date }
-import ./ledger { Draw }
+import ./source { Draw }
 import ./units { Area, Id }
 
 pub data Settlement {

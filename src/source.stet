@@ -5,7 +5,12 @@ import ./units { Area, Id }
 // Floor area arises from a plot's land, and may have reached another plot by a transfer.
 pub data Origin { land: Id, transfer: Id? = none }
 
-pub type Use = buildings(plot: Id) | transfer(Id) | application(Id)
+pub type Use = buildings | transfer(Id) | application(Id)
+
+// Floor area that was taken from one source.
+pub data Draw { area: Area, origin: Origin }
+
+pub fn total(draws: [Draw]) -> Area { draws.sum(draw => draw.area) }
 
 pub type Source {
   pub readonly origin: Origin,

@@ -2,16 +2,16 @@ fn land_of(size: Area) -> Source { Source(Origin { land: "A" }, size) }
 
 test "a source gives out no more than it has" {
   var source = land_of(100)
-  expect source.book(:buildings("A"), 60.25) == 60.25
+  expect source.book(:buildings, 60.25) == 60.25
   expect source.book(:application("first"), 50) == 39.75
   expect source.book(:application("second"), 1) == 0
   expect source.unused == 0
-  expect source.uses.keys() == [:buildings("A"), :application("first")]
+  expect source.uses.keys() == [:buildings, :application("first")]
 }
 
 test "bookings for one use add up" {
   var source = land_of(100)
-  _ = source.book(:buildings("A"), 10)
-  _ = source.book(:buildings("A"), 15)
-  expect source.uses.get(:buildings("A")) == 25 and source.unused == 75
+  _ = source.book(:buildings, 10)
+  _ = source.book(:buildings, 15)
+  expect source.uses.get(:buildings) == 25 and source.unused == 75
 }

@@ -1,8 +1,7 @@
 import ./floor_area { settle }
-import ./ledger { Draw }
 import ./register { Application, Building, Register, Transfer }
 import ./samples { application, building, grants, moves, statement, town_of, transfer, year }
-import ./source { Origin }
+import ./source { Draw, Origin }
 
 // A, B and C lie in a row, and each may carry 500. B has 200 unused.
 fn street(take transfers: List<Transfer>, take applications: List<Application> = []) -> Register {

@@ -1,0 +1,40 @@
+// One plot's page in the ledger.
+import ./source { Draw, Origin, Source, Use }
+import ./town { PlotIndex }
+import ./units { Area, Id, SquareMeters }
+
+pub data Account {
+  // The plot's land, unless it's a part, and then each transfer that it received. When the plot is
+  // divided these stay here, as a remainder that its parts draw on.
+  sources: List<Source> = [],
+
+  parent: PlotIndex? = none,  // The plot that this one was cut from.
+  parts: List<PlotIndex> = [],
+
+  // The plot's entitlement or share, plus what it received, less what it gave.
+  holding: Area,
+
+  // How much more a part may draw from its parent. It's negative if its buildings need more than
+  // its share, which leaves less for the other parts.
+  share_left: SquareMeters = 0,
+
+  uncovered: Area = 0,  // Floor area that stands on the plot, and that no source supports.
+}
+
+pub fn Account.of_land(plot: Id, entitlement: Area) -> Account {
+  Account { sources: [Source(Origin { land: plot }, entitlement)], holding: entitlement }
+}
+
+pub fn Account.unused(self) -> Area { @sources.sum(source => source.unused) }
+
+// Books as much of `wanted` as the account's own sources have, from the oldest source first.
+pub fn Account.book(edit self, use: Use, wanted: Area) -> List<Draw> {
+  var draws = List<Draw>(), missing = wanted
+  for edit source in @sources {
+    area = source.book(use, missing)
+    if area > 0 { draws.push(Draw { area, origin: source.origin }) }
+    missing -= area
+  }
+
+  draws
+}

@@ -1,0 +1,69 @@
+// Plot 0 may carry 500. It's divided into plots 1, 2 and 3, whose shares are 200, 150 and 150.
+fn divided(built: [Area; 3]) -> Ledger {
+  var ledger = Ledger()
+  ledger.open("P", 500)
+  ledger.build(0, built.sum())
+  ledger.divide(0, [
+    NewPart { share: 200, built: built[0] },
+    NewPart { share: 150, built: built[1] },
+    NewPart { share: 150, built: built[2] },
+  ])
+
+  ledger
+}
+
+fn Ledger.all_available(self) -> List<Area> {
+  List.filled_by(@accounts.size, plot => @available(plot))
+}
+
+test "each part keeps what is unused of its share" {
+  var ledger = divided([120, 0, 150])
+  expect ledger.all_available() == [230, 80, 150, 0]
+  _ = ledger.grant(2, "house", 150)
+  expect ledger.all_available() == [80, 80, 0, 0]
+}
+
+test "an overbuilt part leaves one remainder for the others to compete for" {
+  var ledger = divided([400, 0, 0])
+  expect ledger.overbuilt(1) == 200 and ledger.all_available() == [100, 0, 100, 100]
+  expect ledger.grant(3, "house", 70) == [Draw { area: 70, origin: Origin { land: "P" } }]
+  expect ledger.all_available() == [30, 0, 30, 30]
+}
+
+test "the parts of an overbuilt plot get nothing, and only the overbuilt part is called so" {
+  ledger = divided([600, 100, 0])
+  expect ledger.all_available() == [0, 0, 0, 0]
+  expect ledger.overbuilt(1) == 400 and ledger.overbuilt(2) == 0
+}
+
+test "a building that exceeds a share after the division also uses up the remainder" {
+  var ledger = divided([0, 0, 0])
+  ledger.build(1, 400)
+  expect ledger.all_available() == [100, 0, 100, 100]
+}
+
+test "dividing a part again frees nothing" {
+  var ledger = divided([400, 0, 0])
+  ledger.divide(1, [NewPart { share: 50, built: 400 }, NewPart { share: 150, built: 0 }])
+  ledger.divide(2, [NewPart { share: 75, built: 0 }, NewPart { share: 75, built: 0 }])
+  expect ledger.all_available() == [100, 0, 100, 100, 0, 0, 75, 75]
+  _ = ledger.grant(6, "house", 75)
+  expect ledger.all_available() == [25, 0, 25, 25, 0, 0, 0, 25]
+}
+
+test "what a part gives comes out of its share and out of the remainder" {
+  var ledger = divided([300, 0, 0])
+  ledger.open("N", 0)
+  expect ledger.transferable(1) == 0 and ledger.transferable(2) == 150
+  ledger.transfer("T", 2, 4, 120)
+  expect ledger.all_available() == [80, 0, 30, 80, 120]
+}
+
+test "what a part receives is its alone, and is used before the remainder" {
+  var ledger = divided([400, 0, 0])
+  ledger.open("N", 60)
+  ledger.transfer("T", 4, 2, 60)
+  expect ledger.all_available() == [100, 0, 160, 100, 0]
+  _ = ledger.grant(2, "house", 70)
+  expect ledger.all_available() == [90, 0, 90, 90, 0]
+}
