@@ -31,7 +31,16 @@ The spec is a short brief, so these were decided here. Each is the owner's to ov
 - A building uses its plot's own land before area that was received.
 - A building with no date is older than every other record. One that's dated after the settlement
   still uses its area, so that an approved project keeps it.
-- On one day, buildings come before transfers, and entries of one kind go in the register's order.
+- On one day, buildings come first, then divisions, then transfers. Entries of one kind go in the
+  register's order.
 - A later building never undoes a transfer. Its plot is then overbuilt.
 - Giving area away doesn't let a plot receive more, and receiving doesn't let it give more.
 - Area that crosses between zones counts one for one, whatever their ratios.
+- A division shares out by land all that the plot holds, including what it received and less what it
+  gave, and also what's left of its limits. The parts stay in its zone.
+- A part uses what was transferred to it before it draws on the remainder that it shares.
+- A building that exceeds its part's share uses up the remainder, even if it's built after the
+  division.
+- An application for a plot that has since been divided is refused. It has to name the part.
+- A border that's given for a part also counts for the plot that it was cut from. One that's given
+  for a plot doesn't count for its parts.

@@ -2,8 +2,8 @@
 import time { Date }
 import ./ledger { Ledger }
 import ./register { Application }
-import ./settlement { Decision }
-import ./town { Town }
+import ./settlement { Decision, Refusal }
+import ./town { Plot, Town }
 import ./units { Area }
 
 pub fn serve(
@@ -32,14 +32,23 @@ fn decide(edit ledger: Ledger, town: Town, application: Application, as_of: Date
     requested: application.floor_area,
   }
 
-  if application.filed > as_of { return Decision { ..decision, refusal: :not_yet_filed } }
-
   plot = town.index_of(application.plot)
+  if inadmissible(application, town.plots[plot], as_of) is some(refusal) {
+    return Decision { ..decision, refusal }
+  }
+
   available = ledger.available(plot)
   granted = grantable(application, available)
     else return Decision { ..decision, available, refusal: :too_little_area }
 
   Decision { ..decision, available, granted, sources: ledger.grant(plot, application.id, granted) }
+}
+
+fn inadmissible(application: Application, plot: Plot, as_of: Date) -> Refusal? {
+  if application.filed > as_of { return :not_yet_filed }
+  if not plot.is_created_by(as_of) { return :plot_not_yet_created }
+  if plot.is_divided_by(as_of) { return :plot_divided }
+  none
 }
 
 fn grantable(application: Application, available: Area) -> Area? {

@@ -17,9 +17,11 @@ pub fn settle(register: Register) -> Settlement fails Problem uses nothing {
 
   var plots = List<PlotStatement>()
   for index, plot in town.plots {
+    if not plot.is_created_by(register.as_of) or plot.is_divided_by(register.as_of) { continue }
     plots.push(PlotStatement {
       id: plot.id,
-      entitlement: plot.entitlement(),
+      part_of: plot.parent.map(parent => town.plots[parent].id),
+      entitlement: past.totals[index].entitlement,
       received: past.totals[index].received,
       given: past.totals[index].given,
       built: past.totals[index].built,

@@ -2,7 +2,7 @@
 import ./register { Percent }
 import ./settlement { Obstacle }
 import ./town { Plot }
-import ./units { Area }
+import ./units { Area, split_by_land }
 
 // What a plot may still give and receive. None means that its zone sets no limit.
 pub data Quota { to_give: Area?, to_receive: Area? }
@@ -19,6 +19,16 @@ fn percent_of(area: Area, percent: Percent) -> Area {
   claim result.units * 10_000 <= area.units * percent.units < (result.units + 1) * 10_000
 
   area.mul_div(percent.units, 10_000, :down) else panic("the register's bounds keep this in range")
+}
+
+// The parts of a divided plot share what is left of its quota, so dividing doesn't renew it.
+pub fn Quota.split(self, lands: [Area]) -> List<Quota> {
+  to_give = @to_give.map(area => split_by_land(area, lands))
+  to_receive = @to_receive.map(area => split_by_land(area, lands))
+  List.filled_by(lands.size, part => Quota {
+    to_give: to_give.map(shares => shares[part]),
+    to_receive: to_receive.map(shares => shares[part]),
+  })
 }
 
 pub data Allowed { area: Area, obstacle: Obstacle? = none }

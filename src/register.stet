@@ -12,7 +12,8 @@ pub type Percent = Decimal(2) where 0 <= it <= 100_000
 pub data Register {
   as_of: Date,  // The day of the settlement.
   zones: List<Zone>,
-  plots: List<Plot>,
+  plots: List<Plot>,  // As they were before any division.
+  divisions: List<Division> = [],
   adjoining: List<(Id, Id)> = [],  // Pairs of plots that share a border.
   buildings: List<Building> = [],
   transfers: List<Transfer> = [],
@@ -33,9 +34,13 @@ pub data Zone {
 
 pub data Plot { id: Id, zone: Id, land: StatedArea }
 
+pub data Division { plot: Id, date: Date, parts: Parts }
+pub type Parts = List<Part> where it.size >= 2, "must have at least two parts"
+pub data Part { id: Id, land: StatedArea }
+
 pub data Building {
   id: Id,
-  plot: Id,
+  plot: Id,  // The part that it stands on after every division, however old the building is.
   floor_area: StatedArea,
   date: Date? = none,  // With no date, it's older than every other record.
 }

@@ -1,6 +1,8 @@
 // Short ways to write a register and to read a settlement in a test.
 import time { Date }
-import ./register { Application, Building, Plot, Register, StatedArea, Transfer, Zone }
+import ./register {
+  Application, Building, Division, Part, Plot, Register, StatedArea, Transfer, Zone,
+}
 import ./settlement { PlotStatement, Settlement }
 import ./units { Id }
 
@@ -13,6 +15,10 @@ pub fn town_of(plots: [(Id, StatedArea)]) -> Register {
     zones: [Zone { id: "W2", ratio: 0.5 }],
     plots: plots.map(((id, land)) => Plot { id, zone: "W2", land }),
   }
+}
+
+pub fn division(plot: Id, when: Int, parts: [(Id, StatedArea)]) -> Division {
+  Division { plot, date: year(when), parts: parts.map(((id, land)) => Part { id, land }) }
 }
 
 pub fn building(plot: Id, floor_area: StatedArea) -> Building {

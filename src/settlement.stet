@@ -6,7 +6,7 @@ import ./units { Area, Id }
 
 pub data Settlement {
   as_of: Date,
-  plots: List<PlotStatement>,
+  plots: List<PlotStatement>,        // The plots that exist on that day.
   transfers: List<TransferOutcome>,  // By date.
   decisions: List<Decision>,         // In the order in which the applications were served.
 }
@@ -15,7 +15,8 @@ pub Settlement is Json
 
 pub data PlotStatement {
   id: Id,
-  entitlement: Area,  // What its own land may carry.
+  part_of: Id? = none,
+  entitlement: Area,  // What its land may carry, or a part's share of what the old plot held.
   received: Area,
   given: Area,
   built: Area,
@@ -37,6 +38,8 @@ pub data TransferOutcome {
 
 pub type Obstacle =
   | not_yet_in_effect
+  | plot_not_yet_created
+  | plot_divided
   | not_adjoining
   | other_zone
   | too_little_unused
@@ -53,4 +56,4 @@ pub data Decision {
   refusal: Refusal? = none,
 }
 
-pub type Refusal = not_yet_filed | too_little_area
+pub type Refusal = not_yet_filed | plot_not_yet_created | plot_divided | too_little_area

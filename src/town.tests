@@ -1,4 +1,4 @@
-import ./samples { application, building, town_of, transfer }
+import ./samples { application, building, division, town_of, transfer }
 
 fn problem_in(register: Register) -> Text {
   _ = Town.of(register) catch problem { return "{problem}" }
@@ -41,4 +41,44 @@ test "borders and transfers name listed plots" {
   expect problem_in(Register { ..town, transfers: [gift] })
     == "transfer T names plot X, which isn't listed"
   expect problem_in(Register { ..town, transfers: [gift, gift] }) == "transfer T is listed twice"
+}
+
+test "a division has to split an existing plot's land exactly, and only once" {
+  town = town_of([("P", 1000)])
+  halves = division("P", 2010, [("A", 500), ("B", 500)])
+  expect problem_in(Register {
+    ..town,
+    divisions: [division("P", 2010, [("A", 500), ("B", 500.01)])],
+  }) == "plot P has 1000.00 m² of land, but its parts have 1000.01 m²"
+
+  expect problem_in(Register { ..town, divisions: [halves, halves] })
+    == "division P is listed twice"
+  expect problem_in(Register { ..town, divisions: [division("P", 2010, [("A", 500), ("P", 500)])] })
+    == "plot P is listed twice"
+  expect problem_in(Register {
+    ..town,
+    divisions: [halves, division("A", 2009, [("C", 1), ("D", 499)])],
+  }) == "plot A is divided, but no such plot exists by then"
+
+  expect problem_in(Register { ..town, divisions: [halves], buildings: [building("P", 1)] })
+    == "building house on P has to name the part of plot P that it stands on"
+}
+
+test "a part's border is also the old plot's, but not the other way around" {
+  town = Town.of(Register {
+    ..town_of([("P", 2), ("Q", 2), ("R", 2)]),
+    divisions: [
+      division("Q", 2020, [("C", 1), ("D", 1)]),
+      division("P", 2010, [("A", 1), ("B", 1)]),
+    ],
+    adjoining: [("A", "C"), ("R", "P")],
+  })
+
+  for (one, other) in [("A", "C"), ("Q", "A"), ("P", "Q"), ("P", "R")] {
+    expect town.adjoins(town.index_of(one), town.index_of(other))
+  }
+
+  for (one, other) in [("A", "B"), ("A", "D"), ("B", "Q"), ("A", "R")] {
+    expect not town.adjoins(town.index_of(one), town.index_of(other))
+  }
 }

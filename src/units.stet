@@ -11,6 +11,20 @@ fn is_id(text: Str) -> Bool {
 pub type SquareMeters = Decimal(2)
 pub type Area = SquareMeters where it >= 0
 
+// Shares an area in proportion to land. Spare hundredths go to the shares that rounding cut most.
+pub fn split_by_land(area: Area, lands: [Area]) -> List<Area> {
+  claim result.size == lands.size and result.sum() == area
+
+  shares = SquareMeters(area).split_by_weights(lands.map(land => land.units))
+    else panic("every part has some land")
+  shares.map(share => Area(share))
+}
+
+test "shares add up to the whole" {
+  expect split_by_land(100, [1, 1, 1]) == [33.34, 33.33, 33.33]
+  expect split_by_land(0.01, [1, 2]) == [0, 0.01]
+}
+
 test "an id is printable and not blank" {
   expect is_id("1207/a") and is_id("Müller 3")
   expect not is_id(each("", "  ", "a\nb", "a\u{1b}[0m"))

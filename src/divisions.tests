@@ -1,0 +1,68 @@
+import ./floor_area { settle }
+import ./register { Application, Register, Transfer }
+import ./samples { application, building, division, grants, moves, statement, town_of, transfer }
+import ./source { Draw, Origin }
+
+// P may carry 500, and is divided in 2010. The house on A needs 400 of that. N adjoins only B.
+fn farm(take applications: List<Application>, take transfers: List<Transfer> = []) -> Register {
+  Register {
+    ..town_of([("P", 1000), ("N", 1000)]),
+    divisions: [division("P", 2010, [("A", 400), ("B", 300), ("C", 300)])],
+    adjoining: [("A", "B"), ("B", "C"), ("B", "N")],
+    buildings: [building("A", 400)],
+    transfers,
+    applications,
+  }
+}
+
+test "priority settles two projects that count on one remainder" {
+  settled = settle(farm([application("b", "B", 100, priority: 2), application("c", "C", 100)]))
+  expect grants(settled) == "c 100.00, b 0.00"
+  expect settled.plots.map(plot => plot.id) == ["N", "A", "B", "C"]
+  expect statement(settled, "A").overbuilt == 200 and statement(settled, "A").part_of == "P"
+  expect statement(settled, "B").entitlement == 150 and statement(settled, "B").retained == 100
+}
+
+test "transfers from before a division bind and benefit its parts" {
+  gave = settle(farm([], [transfer("T", 2000, "P", "N", 60)]))
+  expect statement(gave, "B").entitlement == 132 and statement(gave, "B").retained == 40
+
+  received = settle(farm([application("c", "C", 180)], [transfer("T", 2000, "N", "P", 100)]))
+  expect received.decisions[0].sources == [
+    Draw { area: 100, origin: Origin { land: "P" } },
+    Draw { area: 80, origin: Origin { land: "N", transfer: "T" } },
+  ]
+}
+
+test "a transfer needs two plots that exist and adjoin on its date" {
+  settled = settle(
+    farm(
+      [],
+      [
+        transfer("early", 2009, "N", "B", 10),
+        transfer("late", 2010, "N", "P", 10),
+        transfer("far", 2010, "N", "C", 10),
+        transfer("near", 2010, "N", "B", 10),
+      ],
+    )
+  )
+
+  expect moves(settled)
+    == "early 0.00 plot_not_yet_created, late 0.00 plot_divided, far 0.00 not_adjoining, near 10.00"
+}
+
+test "an application has to name a plot that exists on the day of the settlement" {
+  var register = farm([application("whole", "P", 10), application("part", "B", 10)])
+  expect settle(register).decisions.map(decision => decision.refusal) == [:plot_divided, none]
+
+  register.divisions[0].date = samples.year(2028)
+  before = settle(register)
+  expect before.decisions.map(decision => decision.refusal) == [none, :plot_not_yet_created]
+  expect statement(before, "P").retained == 100
+}
+
+test "dividing a plot doesn't renew its limit" {
+  var register = farm([], [transfer("T", 2000, "N", "P", 90), transfer("U", 2020, "N", "B", 90)])
+  register.zones[0].max_received_percent = 20
+  expect moves(settle(register)) == "T 90.00, U 3.00 receiving_limit"
+}
