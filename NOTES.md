@@ -44,3 +44,5 @@ The spec is a short brief, so these were decided here. Each is the owner's to ov
 - An application for a plot that has since been divided is refused. It has to name the part.
 - A border that's given for a part also counts for the plot that it was cut from. One that's given
   for a plot doesn't count for its parts.
+- Area that an overbuilt plot receives covers its excess first. What an overbuilt part had taken from
+  the remainder then goes back to the other parts.

@@ -38,3 +38,11 @@ pub fn Account.book(edit self, use: Use, wanted: Area) -> List<Draw> {
 
   draws
 }
+
+// Frees as much of `wanted` as existing buildings use here, from the newest source first, and
+// returns how much that was.
+pub fn Account.release(edit self, wanted: Area) -> Area {
+  var released: Area = 0
+  for at in reverse 0..@sources.size { released += @sources[at].release(wanted - released) }
+  released
+}

@@ -28,6 +28,18 @@ fn Ledger.lineage(self, plot: PlotIndex) -> List<PlotIndex> {
   plots
 }
 
+// The original plot that this one comes from, and every part that was cut from that.
+fn Ledger.family(self, plot: PlotIndex) -> List<PlotIndex> {
+  lineage = @lineage(plot)
+  var plots: List<PlotIndex> = [lineage[lineage.size - 1]], next = 0
+  while next < plots.size {
+    plots.extend(@accounts[plots[next]].parts)
+    next += 1
+  }
+
+  plots
+}
+
 // The most floor area that a new building on the plot could have. For a plot that has been divided,
 // that's the most that all of its parts could draw from it.
 pub fn Ledger.available(self, plot: PlotIndex) -> Area {
@@ -71,6 +83,12 @@ pub fn Ledger.transfer(edit self, id: Id, from: PlotIndex, to: PlotIndex, area: 
   @accounts[to].sources.push(received)
   @accounts[to].holding += area
   @cover(to)
+  if @accounts[to].share_left < 0 {
+    @repay(to)
+    for relative in @family(to) {
+      if @accounts[relative].uncovered > 0 { @cover(relative) }
+    }
+  }
 }
 
 // `share` is a part's share of the plot's holding, and `built` is the floor area that stands on it.
@@ -116,6 +134,19 @@ fn Ledger.cover(edit self, plot: PlotIndex) {
   area = min(@accounts[plot].uncovered, in_reach)
   _ = @draw(plot, :buildings, area)
   @accounts[plot].uncovered -= area
+}
+
+// Moves an overbuilt part's excess onto its own sources, which gives the other parts back what it
+// had taken from them. Its parent may be overbuilt too, and then does the same with what it gets.
+fn Ledger.repay(edit self, plot: PlotIndex) {
+  var repaid: Area = 0
+  for ancestor in @lineage(plot) {
+    edit account = @accounts[ancestor]
+    repaid -= account.release(repaid)
+    excess = max(-account.share_left - repaid, 0)
+    repaid += total(account.book(:buildings, excess))
+    account.share_left += repaid
+  }
 }
 
 // Books the plot's own sources before its parent's, which leaves the most for the other parts.

@@ -67,3 +67,33 @@ test "what a part receives is its alone, and is used before the remainder" {
   _ = ledger.grant(2, "house", 70)
   expect ledger.all_available() == [90, 0, 90, 90, 0]
 }
+
+test "area that an overbuilt part receives goes back to the other parts first" {
+  var ledger = divided([400, 0, 0])
+  ledger.open("N", 300)
+  ledger.transfer("T", 4, 1, 150)
+  expect ledger.overbuilt(1) == 50 and ledger.all_available() == [250, 0, 150, 150, 150]
+  ledger.transfer("U", 4, 1, 80)
+  expect ledger.overbuilt(1) == 0 and ledger.all_available() == [300, 30, 150, 150, 70]
+}
+
+test "area that is given back covers a standing building before anyone can apply for it" {
+  var ledger = divided([400, 0, 0])
+  ledger.build(2, 150)
+  expect ledger.overbuilt(2) == 50
+  ledger.open("N", 80)
+  ledger.transfer("T", 4, 1, 80)
+  expect ledger.overbuilt(2) == 0 and ledger.all_available() == [30, 0, 0, 30, 0]
+}
+
+test "area is given back through every division that it was taken through" {
+  var ledger = divided([0, 0, 0])
+  ledger.open("N", 500)
+  ledger.transfer("T", 4, 1, 100)
+  ledger.divide(1, [NewPart { share: 20, built: 0 }, NewPart { share: 280, built: 0 }])
+  ledger.build(5, 100)
+  ledger.build(6, 280)
+  expect ledger.available(0) == 220
+  ledger.transfer("U", 4, 5, 80)
+  expect ledger.all_available() == [300, 0, 150, 150, 320, 0, 0]
+}

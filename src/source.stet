@@ -38,3 +38,16 @@ pub fn Source.book(edit self, use: Use, wanted: Area) -> Area {
 
   area
 }
+
+// Frees as much of `wanted` as is booked for existing buildings, and returns how much that was.
+// Transfers and grants are final.
+pub fn Source.release(edit self, wanted: Area) -> Area {
+  claim result <= wanted and @unused == old @unused + result
+  claim @size == old @size and @origin == old @origin
+
+  edit booked = @uses.get(:buildings) else return 0
+  area = min(wanted, booked)
+  booked -= area
+  @unused += area
+  area
+}

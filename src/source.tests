@@ -15,3 +15,11 @@ test "bookings for one use add up" {
   _ = source.book(:buildings, 15)
   expect source.uses.get(:buildings) == 25 and source.unused == 75
 }
+
+test "only what buildings use can be released" {
+  var source = land_of(100)
+  _ = source.book(:transfer("T"), 30)
+  expect source.release(5) == 0
+  _ = source.book(:buildings, 20)
+  expect source.release(5) == 5 and source.release(50) == 15 and source.unused == 70
+}
