@@ -1,6 +1,7 @@
 import ./floor_area { settle }
 import ./register { Application, Register, Transfer }
 import ./samples { application, building, division, grants, moves, statement, town_of, transfer }
+import ./settlement { Booking, Remainder, SourceStatement, Stake }
 import ./source { Draw, Origin }
 
 // P may carry 500, and is divided in 2010. The house on A needs 400 of that. N adjoins only B.
@@ -65,4 +66,30 @@ test "dividing a plot doesn't renew its limit" {
   var register = farm([], [transfer("T", 2000, "N", "P", 90), transfer("U", 2020, "N", "B", 90)])
   register.zones[0].max_received_percent = 20
   expect moves(settle(register)) == "T 90.00, U 3.00 receiving_limit"
+}
+
+test "a remainder is listed as contested only if it's too small for all its parts" {
+  var register = farm([])
+  stakes: List<Stake> = [Stake { part: "B", area: 100 }, Stake { part: "C", area: 100 }]
+  expect settle(register).contested == [Remainder { plot: "P", unused: 100, stakes }]
+
+  register.buildings[0].floor_area = each(200, 500)
+  expect settle(register).contested == []
+}
+
+test "the settlement accounts for every square meter of each source" {
+  settled = settle(farm([application("c", "C", 50)], [transfer("T", 2020, "B", "N", 30)]))
+  expect settled.sources.map(source => (source.held_by, source.origin.land, source.size))
+    == [("P", "P", 500), ("N", "N", 500), ("N", "P", 30)]
+  expect settled.sources[0] == SourceStatement {
+    origin: Origin { land: "P" },
+    held_by: "P",
+    size: 500,
+    uses: [
+      Booking { use: :buildings, area: 400 },
+      Booking { use: :transfer("T"), area: 30 },
+      Booking { use: :application("c"), area: 50 },
+    ],
+    unused: 20,
+  }
 }

@@ -1,14 +1,16 @@
 // What the library answers.
 import json { Json }
 import time { Date }
-import ./source { Draw }
+import ./source { Draw, Origin, Use }
 import ./units { Area, Id }
 
 pub data Settlement {
   as_of: Date,
-  plots: List<PlotStatement>,        // The plots that exist on that day.
+  plots: List<PlotStatement>,  // The plots that exist on that day.
+  contested: List<Remainder>,
   transfers: List<TransferOutcome>,  // By date.
   decisions: List<Decision>,         // In the order in which the applications were served.
+  sources: List<SourceStatement>,
 }
 
 pub Settlement is Json
@@ -25,6 +27,13 @@ pub data PlotStatement {
   granted: Area,
   remaining: Area,  // The most that it could still be granted.
 }
+
+// What a divided plot had left before any application was served, where that's too little for all
+// of its parts. Their `retained` areas overlap, and can't be added up.
+pub data Remainder { plot: Id, unused: Area, stakes: List<Stake> }
+
+// The most that one part could take from a remainder.
+pub data Stake { part: Id, area: Area }
 
 pub data TransferOutcome {
   id: Id,
@@ -57,3 +66,14 @@ pub data Decision {
 }
 
 pub type Refusal = not_yet_filed | plot_not_yet_created | plot_divided | too_little_area
+
+// What became of one plot's land, or of one transfer.
+pub data SourceStatement {
+  origin: Origin,
+  held_by: Id,
+  size: Area,
+  uses: List<Booking>,
+  unused: Area,
+}
+
+pub data Booking { use: Use, area: Area }
