@@ -26,8 +26,8 @@ fn complaint(good: Str, bad: Str) -> Text {
 
 test "a register is read from a file or from standard input" with scenarios {
   with_tool(() => {
-    outcome = run_command("town.json")
-    expect outcome.exit_code == 0 and outcome == run_command("-", input: one_plot)
+    outcome = run_command("--json town.json")
+    expect outcome.exit_code == 0 and outcome == run_command("--json -", input: one_plot)
     expect json.decode<Settlement>(outcome.stdout).decisions[0].granted == 150
   })
 }
@@ -52,5 +52,22 @@ test "a file that can't be read exits with 2" with scenarios {
   with_tool(() => {
     expect run_command("x")
       == CommandResult { exit_code: 2, stderr: "floor-area: \"x\": no such file or folder\n" }
+  })
+}
+
+const orchard: [u8] = embed "../examples/orchard.json"
+const orchard_report: [u8] = embed "../examples/orchard.txt"
+
+test "the example's report" with scenarios {
+  with_tool(() => {
+    expect run_command("-", input: orchard.utf8_lossy())
+      == CommandResult { stdout: orchard_report.utf8_lossy() }
+  })
+}
+
+test "a report leaves out the sections that would be empty" with scenarios {
+  with_tool(() => {
+    expect run_command("-", input: `{"as_of": "2027-01-08", "zones": [], "plots": []}`).stdout
+      == "Settlement as of 2027-01-08. All areas are floor areas in m².\n"
   })
 }
