@@ -1,0 +1,275 @@
+// Checks the rules in NOTES.md on random towns. The checks read only the register and the
+// settlement, and use none of the library's helpers.
+import ./random_towns { random_town }
+import ./register { Application, Building, Plot, Zone }
+import ./samples { statement, year }
+import ./source { Origin }
+import ./units { Id, SquareMeters }
+
+const town_count = 2000
+
+fn any_town() -> Register { random_town(u64(each(0..town_count))) }
+
+// In a random town, a part's id begins with the id of the plot that it was cut from.
+fn is_within(part: Id, plot: Id) -> Bool { part == plot or part.starts_with("{plot}.") }
+
+fn original_of(register: Register, part: Id) -> Plot {
+  register.plots.first_where(plot => is_within(part, plot.id)) else panic("no such plot")
+}
+
+fn zone_of(register: Register, part: Id) -> Zone {
+  register.zones.first_where(zone => zone.id == original_of(register, part).zone)
+    else panic("no such zone")
+}
+
+fn entitlement_of(register: Register, plot: Plot) -> SquareMeters {
+  SquareMeters.units(plot.land.units * zone_of(register, plot.id).ratio.units / 10_000)
+}
+
+fn exists_on(register: Register, plot: Id, day: Date) -> Bool {
+  register.divisions.all(division => {
+    if division.date <= day {
+      division.plot != plot
+    } else {
+      not division.parts.any(part => part.id == plot)
+    }
+  })
+}
+
+fn built_on(register: Register, plot: Id) -> SquareMeters {
+  register.buildings
+    .filter(building => is_within(building.plot, plot))
+    .sum(building => building.floor_area)
+}
+
+fn granted_on(settled: Settlement, plot: Id) -> SquareMeters {
+  settled.decisions
+    .filter(decision => is_within(decision.plot, plot))
+    .sum(decision => decision.granted)
+}
+
+fn given_by(settled: Settlement, plot: Id) -> SquareMeters {
+  settled.transfers
+    .filter(transfer => is_within(transfer.from, plot))
+    .sum(transfer => transfer.moved)
+}
+
+fn received_by(settled: Settlement, plot: Id) -> SquareMeters {
+  settled.transfers.filter(transfer => is_within(transfer.to, plot)).sum(transfer => transfer.moved)
+}
+
+fn granted_from(settled: Settlement, origin: Origin) -> SquareMeters {
+  draws = settled.decisions.flat_map(decision => decision.sources)
+  draws.filter(draw => draw.origin == origin).sum(draw => draw.area)
+}
+
+fn for_buildings(source: SourceStatement) -> SquareMeters {
+  source.uses.filter(booking => booking.use is :buildings).sum(booking => booking.area)
+}
+
+test "no square meter supports two buildings" {
+  register = any_town()
+  settled = settle(register)
+  expect settled.sources.size
+    == register.plots.size + settled.transfers.count(transfer => transfer.moved > 0)
+
+  for source in settled.sources {
+    granted = granted_from(settled, source.origin)
+    accounted_for = for_buildings(source) + granted + source.unused
+    if source.origin.transfer is some(id) {
+      transfer =
+        settled.transfers.first_where(transfer => transfer.id == id) else panic("no such transfer")
+      expect accounted_for == transfer.moved
+      expect source.held_by == transfer.to and is_within(transfer.from, source.origin.land)
+    } else {
+      plot = original_of(register, source.origin.land)
+      expect accounted_for + given_by(settled, plot.id) == entitlement_of(register, plot)
+    }
+  }
+
+  // None of a plot's land is granted or left over while a building on it lacks support.
+  for plot in register.plots {
+    sources = settled.sources.filter(source => is_within(source.held_by, plot.id))
+    supported = sources.sum(source => for_buildings(source))
+    expect supported <= built_on(register, plot.id)
+    if sources[0].unused + granted_from(settled, sources[0].origin) > 0 {
+      expect supported == built_on(register, plot.id)
+    }
+  }
+}
+
+test "a grant never leaves its plot with more floor area than it holds" {
+  register = any_town()
+  for plot in settle(register).plots {
+    holding = plot.entitlement + plot.received - plot.given
+    expect plot.built == built_on(register, plot.id) and plot.overbuilt >= plot.built - holding
+    if plot.retained > 0 {
+      expect plot.overbuilt == 0 and plot.built + plot.retained <= holding
+    }
+
+    expect plot.granted + plot.remaining <= plot.retained
+  }
+}
+
+// Every plot asks for all that it can get, in an order that the priorities shuffle.
+fn with_greedy_applications(register: Register) -> Register {
+  var applications = List<Application>()
+  for at, plot in settle(register).plots {
+    applications.push(Application {
+      id: plot.id,
+      plot: plot.id,
+      filed: year(2020),
+      priority: at * 7 % 5,
+      floor_area: 1_000_000,
+      minimum: 0.01,
+    })
+  }
+
+  Register { ..register, applications }
+}
+
+test "the parts of a plot together get exactly what it had unused" {
+  var register = any_town()
+  register.transfers.retain(
+    transfer => register.divisions.all(division => transfer.date < division.date)
+  )
+  settled = settle(with_greedy_applications(register))
+  for plot in register.plots {
+    holding =
+      entitlement_of(register, plot) + received_by(settled, plot.id) - given_by(settled, plot.id)
+    expect granted_on(settled, plot.id) == max(holding - built_on(register, plot.id), 0)
+  }
+}
+
+test "an application draws only on its own plot and on transfers to it" {
+  register = any_town()
+  settled = settle(register)
+  for decision in settled.decisions {
+    expect decision.sources.sum(draw => draw.area) == decision.granted
+    if decision.granted > 0 { expect exists_on(register, decision.plot, register.as_of) }
+    for draw in decision.sources {
+      if draw.origin.transfer is some(id) {
+        expect register.transfers.any(
+          transfer => transfer.id == id and is_within(decision.plot, transfer.to)
+        )
+      } else {
+        expect is_within(decision.plot, draw.origin.land)
+      }
+    }
+  }
+}
+
+test "a transfer moves area only between neighbors, and within the supplied limits" {
+  register = any_town()
+  settled = settle(register)
+  for transfer in settled.transfers {
+    (from, to) = (transfer.from, transfer.to)
+    (giving, receiving) = (zone_of(register, from), zone_of(register, to))
+    is_valid = transfer.date <= register.as_of
+      and exists_on(register, from, transfer.date)
+      and exists_on(register, to, transfer.date)
+      and from != to
+      and register.adjoining.any(
+        ((a, b)) => (is_within(a, from) and is_within(b, to))
+          or (is_within(b, from) and is_within(a, to))
+      )
+      and (giving.id == receiving.id or not (giving.same_zone_only or receiving.same_zone_only))
+
+    expect is_valid
+      == (transfer.obstacle is none | some(:too_little_unused | :giving_limit | :receiving_limit))
+    expect transfer.moved <= if is_valid { transfer.recorded } else { 0 }
+    expect (transfer.moved == transfer.recorded) == (transfer.obstacle is none)
+  }
+
+  for plot in register.plots {
+    zone = zone_of(register, plot.id)
+    entitlement = entitlement_of(register, plot).units
+    if zone.max_given_percent is some(percent) {
+      expect given_by(settled, plot.id).units * 10_000 <= entitlement * percent.units
+    }
+
+    if zone.max_received_percent is some(percent) {
+      expect received_by(settled, plot.id).units * 10_000 <= entitlement * percent.units
+    }
+  }
+}
+
+test "an application never loses area to one with a lower priority" {
+  register = any_town()
+  settled = settle(register)
+  for lowest in 0..2 {
+    higher = register.applications.filter(application => application.priority <= lowest)
+    expect settle(Register { ..register, applications: higher }).decisions
+      == settled.decisions[..higher.size]
+  }
+}
+
+test "an application is never refused or cut while its plot has the area" {
+  register = any_town()
+  settled = settle(register)
+  for application in register.applications {
+    if application.filed > register.as_of
+        or not exists_on(register, application.plot, register.as_of) {
+      continue
+    }
+
+    decision = settled.decisions.first_where(decision => decision.application == application.id)
+      else panic("no decision")
+    remaining = statement(settled, application.plot).remaining
+    least = application.minimum else application.floor_area
+    if decision.granted == 0 {
+      expect remaining < least
+    } else {
+      expect least <= decision.granted <= application.floor_area
+      expect decision.granted == application.floor_area or remaining == 0
+    }
+  }
+}
+
+test "once the grants are built, the next settlement starts where this one ended" {
+  var register = any_town()
+  register.as_of = year(2040)  // After every record.
+  settled = settle(register)
+  for decision in settled.decisions.filter(decision => decision.granted > 0) {
+    register.buildings.push(Building {
+      id: decision.application,
+      plot: decision.plot,
+      floor_area: decision.granted,
+      date: year(2041),
+    })
+  }
+
+  expect settle(register).plots.map(plot => (plot.retained, plot.overbuilt))
+    == settled.plots.map(plot => (plot.remaining, plot.overbuilt))
+}
+
+test "no unused area is stranded where no plot can reach it" {
+  settled = settle(with_greedy_applications(any_town()))
+  expect settled.sources.all(source => source.unused == 0)
+}
+
+test "where no part is overbuilt, each retains all that it holds and hasn't built on" {
+  register = any_town()
+  settled = settle(register)
+  for original in register.plots {
+    parts = settled.plots.filter(plot => is_within(plot.id, original.id))
+    if parts.any(part => part.overbuilt > 0) { continue }
+    for part in parts {
+      expect part.retained == part.entitlement + part.received - part.given - part.built
+    }
+  }
+}
+
+test "the random towns reach the hard cases" {
+  var contested = 0, repaid = 0, mixed = 0
+  for seed in 0..town_count {
+    settled = settle(random_town(u64(seed)))
+    contested += settled.contested.size
+    repaid += settled.plots.count(
+      plot => plot.part_of is not none and plot.received > 0 and plot.built > plot.entitlement
+    )
+    mixed += settled.decisions.count(decision => decision.sources.size > 1)
+  }
+
+  expect contested >= 100 and repaid >= 100 and mixed >= 100
+}

@@ -1,0 +1,102 @@
+// Small, crowded towns, in which divisions, buildings and transfers often meet on the same plots
+// and on the same days.
+import random { Rng }
+import ./register {
+  Application, Building, Division, Part, Plot, Register, StatedArea, Transfer, Zone,
+}
+import ./samples { year }
+import ./units { Id, SquareMeters }
+
+fn area_up_to(edit rng: Rng, square_meters: Int) -> StatedArea {
+  SquareMeters.units(1 + rng.below(square_meters * 100))
+}
+
+fn any_of(edit rng: Rng, ids: [Id]) -> Id { ids[rng.below(ids.size)] }
+
+// A year from 2020 to 2028, which is after the settlement.
+fn any_year(edit rng: Rng) -> Int { 2020 + rng.below(9) }
+
+fn any_zone(edit rng: Rng, id: Id) -> Zone {
+  var zone = Zone { id, ratio: if rng.below(2) == 0 { 0.5 } else { 0.6667 } }
+  if rng.below(3) == 0 { zone.max_given_percent = 30 }
+  if rng.below(3) == 0 { zone.max_received_percent = 25.5 }
+  zone.same_zone_only = rng.below(5) == 0
+  zone
+}
+
+// Divides some plots, and returns the ones that are left whole.
+fn add_divisions(edit rng: Rng, edit register: Register) -> List<Part> {
+  var whole = register.plots.map(plot => Part { id: plot.id, land: plot.land }), when = 2020
+  for _ in 0..rng.below(6) {
+    at = rng.below(whole.size)
+    if whole[at].land < 10 { continue }
+    plot = whole.remove(at)
+    var parts = List<Part>(), left = plot.land.units
+    for number in 0..1 + rng.below(2) {
+      land = 1 + rng.below(left * 2 / 3)
+      parts.push(Part { id: "{plot.id}.{number}", land: SquareMeters.units(land) })
+      left -= land
+    }
+
+    parts.push(Part { id: "{plot.id}.rest", land: SquareMeters.units(left) })
+    when += rng.below(3)
+    whole.extend(parts)
+    register.divisions.push(Division { plot: plot.id, date: year(when), parts })
+  }
+
+  whole
+}
+
+pub fn random_town(seed: u64) -> Register {
+  var rng = random.new(seed)
+  var register = Register {
+    as_of: year(2027),
+    zones: [any_zone(edit rng, "W2"), any_zone(edit rng, "W3")],
+    plots: [],
+  }
+
+  for id in ["P", "Q", "R"] {
+    zone = if rng.below(4) == 0 { "W3" } else { "W2" }
+    register.plots.push(Plot { id, zone, land: 500 + area_up_to(edit rng, 1000) })
+  }
+
+  last_plots = add_divisions(edit rng, edit register).map(part => part.id)
+  all_plots = last_plots + register.divisions.map(division => division.plot)
+  for at, one in last_plots {
+    for other in last_plots[..at] {
+      if rng.below(4) > 0 { register.adjoining.push((one, other)) }
+    }
+  }
+
+  for number in 0..rng.below(7) {
+    register.buildings.push(Building {
+      id: "B{number}",
+      plot: any_of(edit rng, last_plots),
+      floor_area: area_up_to(edit rng, 350),
+      date: if rng.below(2) == 0 { year(any_year(edit rng)) } else { none },
+    })
+  }
+
+  for number in 0..rng.below(25) {
+    register.transfers.push(Transfer {
+      id: "T{number}",
+      date: year(any_year(edit rng)),
+      from: any_of(edit rng, all_plots),
+      to: any_of(edit rng, all_plots),
+      floor_area: area_up_to(edit rng, 150),
+    })
+  }
+
+  for number in 0..rng.below(12) {
+    register.applications.push(Application {
+      id: "A{number}",
+      plot: any_of(edit rng, all_plots),
+      filed: year(any_year(edit rng)),
+      priority: rng.below(3),
+      floor_area: 1 + area_up_to(edit rng, 300),
+      minimum: if rng.below(2) == 0 { 1 } else { none },
+    })
+  }
+
+  register
+}
