@@ -1,0 +1,87 @@
+#!/usr/bin/env python3
+"""Runs the built program on a city, and on one plot that is divided again and again."""
+import json
+import os
+import subprocess
+from decimal import Decimal
+
+
+def settle(**entries):
+    register = {"as_of": "2027-01-08", "zones": [{"id": "W2", "ratio": 0.5}], **entries}
+    run = subprocess.run(
+        [os.environ["PROGRAM"], "--json", "-"],
+        input=json.dumps(register), stdout=subprocess.PIPE, text=True, check=True,
+    )
+    return json.loads(run.stdout, parse_float=Decimal)
+
+
+def plot(name, land):
+    return {"id": name, "zone": "W2", "land": land}
+
+
+def division(name, parts):
+    parts = [{"id": part, "land": land} for part, land in parts]
+    return {"plot": name, "date": "2010-01-01", "parts": parts}
+
+
+def building(site, area):
+    return {"id": site, "plot": site, "floor_area": area}
+
+
+def transfer(giver, receiver, area):
+    return {"id": receiver, "date": "2020-01-01", "from": giver, "to": receiver, "floor_area": area}
+
+
+def application(site, area, priority):
+    return {"id": site, "plot": site, "filed": "2026-01-01", "priority": priority, "floor_area": area}
+
+
+def granted(settlement):
+    return {d["application"]: d["granted"] for d in settlement["decisions"] if d["granted"] > 0}
+
+
+def check_city(count):
+    """Each block has 100 left for b and c, and gets 50 back from its neighbor n."""
+    blocks = range(count)
+    settlement = settle(
+        plots=[plot(f"{kind}{i}", 1000) for i in blocks for kind in "pn"],
+        divisions=[division(f"p{i}", [(f"a{i}", 400), (f"b{i}", 300), (f"c{i}", 300)]) for i in blocks],
+        adjoining=[[f"a{i}", f"n{i}"] for i in blocks],
+        buildings=[building(f"a{i}", 400) for i in blocks],
+        transfers=[transfer(f"n{i}", f"a{i}", 50) for i in blocks],
+        applications=[application(f"{kind}{i}", 150, priority)
+                      for i in blocks for kind, priority in [("b", 2), ("c", 1)]],
+    )
+    assert granted(settlement) == {f"c{i}": 150 for i in blocks}
+
+
+def check_estate(count):
+    """Lots are cut off one at a time. The manor on the rest uses half of their area."""
+    lots = range(count)
+    settlement = settle(
+        plots=[plot("rest0", 100 * (count + 1))],
+        divisions=[division(f"rest{i}", [(f"lot{i}", 100), (f"rest{i + 1}", 100 * (count - i))]) for i in lots],
+        adjoining=[[f"lot{i}", f"rest{count}"] for i in lots],
+        buildings=[building(f"rest{count}", 50 + 25 * count)],
+        applications=[application(f"lot{i}", 50, i) for i in lots],
+    )
+    assert granted(settlement) == {f"lot{i}": 50 for i in range(count // 2)}
+
+
+def check_largest_values():
+    most = 1_000_000_000
+    settlement = settle(
+        zones=[{"id": "W2", "ratio": 1000, "max_given_percent": 100_000, "max_received_percent": 100_000}],
+        plots=[plot("p", most), plot("n", most)],
+        divisions=[division("p", [("a", most - 1), ("b", 1)])],
+        adjoining=[["a", "n"]],
+        buildings=[building("a", most)],
+        transfers=[transfer("n", "a", most)],
+        applications=[application("a", most, -(2**63)), application("b", 1000, 2**63 - 1)],
+    )
+    assert granted(settlement) == {"a": most, "b": 1000}
+
+
+check_city(25_000)
+check_estate(2_000)
+check_largest_values()
