@@ -1,5 +1,5 @@
 // One plot's page in the ledger.
-import ./source { Draw, Origin, Source, Use }
+import ./source { Draw, Origin, Source, Use, drawn }
 import ./town { PlotIndex }
 import ./units { Area, Id, SquareMeters }
 
@@ -25,14 +25,42 @@ pub fn Account.of_land(plot: Id, entitlement: Area) -> Account {
   Account { sources: [Source(Origin { land: plot }, entitlement)], holding: entitlement }
 }
 
-pub fn Account.unused(self) -> Area { @sources.sum(source => source.unused) }
+pub fn Account.unused(self) -> Area {
+  claim result.units == @spare()
+
+  @sources.sum(source => source.unused)
+}
+
+// The unused area in hundredths, for claims, whose sums can't overflow.
+pub spec fn Account.spare(self) -> Int {
+  claim result >= 0
+
+  @sources.sum(source => source.unused.units)
+}
+
+pub spec fn Account.holds(self, origin: Origin) -> Bool {
+  any source in @sources { source.origin == origin }
+}
 
 // Books as much of `wanted` as the account's own sources have, from the oldest source first.
 pub fn Account.book(edit self, use: Use, wanted: Area) -> List<Draw> {
+  claim drawn(result) == min(wanted.units, (old self).spare())
+  claim @spare() == (old self).spare() - drawn(result)
+  claim every draw in result { (old self).holds(draw.origin) }
+  claim identical(self, Account { ..old self, sources: @sources })
+
   var draws = List<Draw>(), missing = wanted
-  for edit source in @sources {
-    area = source.book(use, missing)
-    if area > 0 { draws.push(Draw { area, origin: source.origin }) }
+  for at in 0..@sources.size {
+    invariant @sources.size == (old @sources).size
+    invariant every later in at..@sources.size { identical(@sources[later], (old @sources)[later]) }
+    invariant drawn(draws)
+      == min(wanted.units, (old @sources)[..at].sum(source => source.unused.units))
+    invariant missing.units == wanted.units - drawn(draws)
+    invariant @spare() == (old self).spare() - drawn(draws)
+    invariant every draw in draws { (old self).holds(draw.origin) }
+
+    area = @sources[at].book(use, missing)
+    if area > 0 { draws.push(Draw { area, origin: @sources[at].origin }) }
     missing -= area
   }
 
@@ -42,7 +70,15 @@ pub fn Account.book(edit self, use: Use, wanted: Area) -> List<Draw> {
 // Frees as much of `wanted` as existing buildings use here, from the newest source first, and
 // returns how much that was.
 pub fn Account.release(edit self, wanted: Area) -> Area {
+  claim @spare() == (old self).spare() + result.units
+  claim identical(self, Account { ..old self, sources: @sources })
+
   var released: Area = 0
-  for at in reverse 0..@sources.size { released += @sources[at].release(wanted - released) }
+  for at in reverse 0..@sources.size {
+    invariant @spare() == (old self).spare() + released.units
+
+    released += @sources[at].release(wanted - released)
+  }
+
   released
 }

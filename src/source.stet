@@ -10,7 +10,14 @@ pub type Use = buildings | transfer(Id) | application(Id)
 // Floor area that was taken from one source.
 pub data Draw { area: Area, origin: Origin }
 
-pub fn total(draws: [Draw]) -> Area { draws.sum(draw => draw.area) }
+pub fn total(draws: [Draw]) -> Area {
+  claim result.units == drawn(draws)
+
+  draws.sum(draw => draw.area)
+}
+
+// The total in hundredths, for claims, whose sums can't overflow.
+pub spec fn drawn(draws: [Draw]) -> Int { draws.sum(draw => draw.area.units) }
 
 pub type Source {
   pub readonly origin: Origin,
