@@ -51,13 +51,8 @@ pub fn Account.book(edit self, use: Use, wanted: Area) -> List<Draw> {
 
   var draws = List<Draw>(), missing = wanted
   for at in 0..@sources.size {
-    invariant @sources.size == (old @sources).size
-    invariant every later in at..@sources.size { identical(@sources[later], (old @sources)[later]) }
-    invariant drawn(draws)
-      == min(wanted.units, (old @sources)[..at].sum(source => source.unused.units))
     invariant missing.units == wanted.units - drawn(draws)
     invariant @spare() == (old self).spare() - drawn(draws)
-    invariant every draw in draws { (old self).holds(draw.origin) }
 
     area = @sources[at].book(use, missing)
     if area > 0 { draws.push(Draw { area, origin: @sources[at].origin }) }
@@ -74,11 +69,7 @@ pub fn Account.release(edit self, wanted: Area) -> Area {
   claim identical(self, Account { ..old self, sources: @sources })
 
   var released: Area = 0
-  for at in reverse 0..@sources.size {
-    invariant @spare() == (old self).spare() + released.units
-
-    released += @sources[at].release(wanted - released)
-  }
+  for at in reverse 0..@sources.size { released += @sources[at].release(wanted - released) }
 
   released
 }

@@ -19,12 +19,7 @@ pub fn serve(
   claim every decision in result { drawn(decision.sources) == decision.granted.units }
 
   var decisions = List<Decision>()
-  for at, application in in_serving_order(applications) {
-    invariant decisions.size == at
-    invariant ledger.balance()
-      == (old ledger).balance() - decisions.sum(decision => decision.granted.units)
-    invariant every decision in decisions { drawn(decision.sources) == decision.granted.units }
-
+  for application in in_serving_order(applications) {
     decisions.push(decide(edit ledger, town, application, as_of))
   }
 

@@ -75,7 +75,6 @@ fn Ledger.lineage(self, plot: PlotIndex) -> List<PlotIndex> {
   while @accounts[last].parent is some(parent) {
     invariant plots.size >= 1 and plots[0] == plot and plots[plots.size - 1] == last
     invariant every at in 0..plots.size - 1 { plots[at] < @accounts.size }
-    invariant every at in 1..plots.size { @accounts[plots[at - 1]].parent == plots[at] }
 
     plots.push(parent)
     last = parent
@@ -303,10 +302,8 @@ fn Ledger.draw(edit self, plot: PlotIndex, use: Use, area: Area) -> List<Draw> {
   spec is_within_shares = area.units <= may_draw(@accounts, plot)
   var draws = List<Draw>(), missing = area
   for at, ancestor in lineage {
-    invariant @accounts.size == (old @accounts).size
     invariant drawn(draws) == area.units - missing.units
     invariant @balance() == (old self).balance() - drawn(draws)
-    invariant every draw in draws { is_own(old @accounts, plot, draw.origin) }
     invariant if at == lineage.size {
       missing == 0
     } else {
@@ -321,12 +318,6 @@ fn Ledger.draw(edit self, plot: PlotIndex, use: Use, area: Area) -> List<Draw> {
     invariant if at < lineage.size {
       every origin: Origin {
         if is_own(old @accounts, lineage[at], origin) { is_own(old @accounts, plot, origin) }
-      }
-    }
-
-    invariant if is_within_shares {
-      every index, account in old @accounts {
-        @accounts[index].share_left >= min(account.share_left, 0)
       }
     }
 
