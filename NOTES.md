@@ -18,7 +18,8 @@ The spec is a short brief, so these were decided here. Each is the owner's to ov
 ## Rules that must always hold
 1. No square meter supports two buildings.
 2. Dividing a plot never creates building rights, even when one part is already overbuilt.
-3. An application draws only on its own plot and on valid transfers to it.
+3. An application draws only on its own plot and on valid transfers to it. For a part, that includes
+   its share of the plot that it was cut from.
 4. A transfer moves only unused area, only to a neighbor, and only within the supplied limits.
 5. An application never loses area to one with a lower priority, and is never refused while its plot
    has the area that it needs.
@@ -28,17 +29,17 @@ The spec is a short brief, so these were decided here. Each is the owner's to ov
 - A plot's entitlement is its land times its zone's ratio, rounded down to 0.01 m².
 - A refused application takes nothing, and doesn't hold up the ones behind it.
 - Ids are compared exactly, so `a` and `A` are two plots.
-- A building uses its plot's own land before area that was received.
 - A building with no date is older than every other record. One that's dated after the settlement
-  still uses its area, so that an approved project keeps it.
+  still uses its area, so that no application can take it from an approved project.
 - On one day, buildings come first, then divisions, then transfers. Entries of one kind go in the
   register's order.
 - A later building never undoes a transfer. Its plot is then overbuilt.
-- Giving area away doesn't let a plot receive more, and receiving doesn't let it give more.
+- Giving area away doesn't renew a plot's limit on receiving, nor the other way around.
 - Area that crosses between zones counts one for one, whatever their ratios.
 - A division shares out by land all that the plot holds, including what it received and less what it
   gave, and also what's left of its limits. The parts stay in its zone.
-- A part uses what was transferred to it before it draws on the remainder that it shares.
+- An undivided plot uses its own land before area that it received. A part uses what was transferred
+  to it before it draws on the remainder that it shares.
 - A building that exceeds its part's share uses up the remainder, even if it's built after the
   division.
 - An application for a plot that has since been divided is refused. It has to name the part.

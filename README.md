@@ -59,8 +59,9 @@ mistake. Areas are in m² with at most two decimals, and dates are written as `2
 | `applications` | `id`, `plot`, `filed`, `priority`, `floor_area`, and optionally `minimum` | The lowest `priority` is served first, then the earliest filed, then the first listed. It gets all or nothing, unless it states a `minimum`. |
 
 So that no total overflows, an area may be at most 1,000,000,000 m², a ratio 1,000 and a percentage
-100,000. Nothing is saved between runs: to keep a grant, add it to `buildings` with its date.
-[NOTES.md](NOTES.md) has the finer rules, and the questions that the spec left open.
+100,000. Nothing is saved between runs: to keep a grant, add it to `buildings`, dated the day
+after the settlement. [NOTES.md](NOTES.md) has the finer rules, and the questions that the spec left
+open.
 
 ## As a library
 
