@@ -2,7 +2,7 @@
 import ./register { Percent }
 import ./settlement { Obstacle }
 import ./town { Plot }
-import ./units { Area, split_by_land }
+import ./units { Area, is_share_by_land, split_by_land }
 
 // What a plot may still give and receive. None means that its zone sets no limit.
 pub data Quota { to_give: Area?, to_receive: Area? }
@@ -23,12 +23,25 @@ fn percent_of(area: Area, percent: Percent) -> Area {
 
 // The parts of a divided plot share what is left of its quota, so dividing doesn't renew it.
 pub fn Quota.split(self, lands: [Area]) -> List<Quota> {
+  claim result.size == lands.size
+  claim is_split(@to_give, result.map(quota => quota.to_give), lands)
+  claim is_split(@to_receive, result.map(quota => quota.to_receive), lands)
+
   to_give = @to_give.map(area => split_by_land(area, lands))
   to_receive = @to_receive.map(area => split_by_land(area, lands))
   List.filled_by(lands.size, part => Quota {
     to_give: to_give.map(shares => shares[part]),
     to_receive: to_receive.map(shares => shares[part]),
   })
+}
+
+// Each part has its share of the limit by land, and the shares add up to it. The parts of a plot
+// with no limit have none.
+pub spec fn is_split(limit: Area?, shares: [Area?], lands: [Area]) -> Bool {
+  whole = limit else return every share in shares { share is none }
+  shares.sum(share => (share else 0).units) == whole.units and every part, share in shares {
+    share is some(area) and is_share_by_land(area, whole, lands, part)
+  }
 }
 
 pub data Allowed { area: Area, obstacle: Obstacle? = none }

@@ -1,6 +1,6 @@
 import ./floor_area { settle }
 import ./register { Register, Transfer, Zone }
-import ./samples { moves, town_of, transfer }
+import ./samples { division, moves, town_of, transfer }
 
 // A, B and C lie in a row, and may carry 500, 400 and 500.
 fn street(zone: Zone, take transfers: List<Transfer>) -> Register {
@@ -50,4 +50,37 @@ test "area crosses between zones one for one, unless either of them forbids it" 
   register.plots[2].zone = "core"
   expect moves(settle(register))
     == if is_closed { "in 0.00 other_zone, out 0.00 other_zone" } else { "in 10.00, out 10.00" }
+}
+
+// B is cut into three unequal parts, which all adjoin A.
+fn divided_street(zone: Zone, take transfers: List<Transfer>) -> Register {
+  Register {
+    ..street(zone, transfers),
+    divisions: [division("B", 2010, [("small", 80), ("large", 560), ("middle", 160)])],
+    adjoining: [("A", "small"), ("A", "large"), ("A", "middle")],
+  }
+}
+
+test "parts share what is left of the giving limit by their land" {
+  register = divided_street(Zone { ..open_zone, max_given_percent: 30 }, [
+    transfer("before", 2000, "B", "A", 20),
+    transfer("S", 2020, "small", "A", 900),
+    transfer("L", 2020, "large", "A", 900),
+    transfer("M", 2020, "middle", "A", 900),
+  ])
+
+  expect moves(settle(register))
+    == "before 20.00, S 10.00 giving_limit, L 70.00 giving_limit, M 20.00 giving_limit"
+}
+
+test "parts share what is left of the receiving limit by their land" {
+  register = divided_street(Zone { ..open_zone, max_received_percent: 30 }, [
+    transfer("before", 2000, "A", "B", 20),
+    transfer("S", 2020, "A", "small", 900),
+    transfer("L", 2020, "A", "large", 900),
+    transfer("M", 2020, "A", "middle", 900),
+  ])
+
+  expect moves(settle(register))
+    == "before 20.00, S 10.00 receiving_limit, L 70.00 receiving_limit, M 20.00 receiving_limit"
 }

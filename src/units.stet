@@ -11,9 +11,17 @@ fn is_id(text: Str) -> Bool {
 pub type SquareMeters = Decimal(2)
 pub type Area = SquareMeters where it >= 0
 
+// Whether a share is within a hundredth of the part's exact proportion of the whole.
+pub spec fn is_share_by_land(share: Area, whole: Area, lands: [Area], part: Int) -> Bool {
+  land = lands.get(part) else return false
+  all_land = lands.sum(each => each.units)
+  (share.units - 1) * all_land < whole.units * land.units < (share.units + 1) * all_land
+}
+
 // Shares an area in proportion to land. Spare hundredths go to the shares that rounding cut most.
 pub fn split_by_land(area: Area, lands: [Area]) -> List<Area> {
   claim result.size == lands.size and result.sum() == area
+  claim every part, share in result { is_share_by_land(share, area, lands, part) }
 
   shares = SquareMeters(area).split_by_weights(lands.map(land => land.units))
     else panic("every part has some land")
@@ -22,6 +30,7 @@ pub fn split_by_land(area: Area, lands: [Area]) -> List<Area> {
 
 test "shares add up to the whole" {
   expect split_by_land(100, [1, 1, 1]) == [33.34, 33.33, 33.33]
+  expect split_by_land(100, [1, 7, 2]) == [10, 70, 20]
   expect split_by_land(0.01, [1, 2]) == [0, 0.01]
 }
 
