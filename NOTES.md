@@ -46,4 +46,5 @@ The spec is a short brief, so these were decided here. Each is the owner's to ov
 - A border that's given for a part also counts for the plot that it was cut from. One that's given
   for a plot doesn't count for its parts.
 - Area that an overbuilt plot receives covers its excess first. What an overbuilt part had taken from
-  the remainder then goes back to the other parts.
+  the remainder then goes back to the other parts: what the old plot had received, newest first, and
+  last its land.

@@ -1,5 +1,5 @@
 // One plot's page in the ledger.
-import ./source { Draw, Origin, Source, Use, drawn }
+import ./source { Draw, Origin, Source, Use, drawn, drawn_from }
 import ./town { PlotIndex }
 import ./units { Area, Id, SquareMeters }
 
@@ -38,6 +38,27 @@ pub spec fn Account.spare(self) -> Int {
   @sources.sum(source => source.unused.units)
 }
 
+// The same, for the sources with one origin.
+pub spec fn Account.spare_from(self, origin: Origin) -> Int {
+  claim result >= 0
+
+  @sources.sum(source => if source.origin == origin { source.unused.units } else { 0 })
+}
+
+// What the account's sources have booked for one use, in hundredths.
+pub spec fn Account.booked(self, use: Use) -> Int {
+  claim result >= 0
+
+  @sources.sum(source => source.booked(use))
+}
+
+// Whether two accounts have the same sources, however those are used.
+pub spec fn Account.has_sources_of(self, other: Account) -> Bool {
+  @sources.size == other.sources.size and every at, source in @sources {
+    source.origin == other.sources[at].origin and source.size == other.sources[at].size
+  }
+}
+
 pub spec fn Account.holds(self, origin: Origin) -> Bool {
   any source in @sources { source.origin == origin }
 }
@@ -47,12 +68,30 @@ pub fn Account.book(edit self, use: Use, wanted: Area) -> List<Draw> {
   claim drawn(result) == min(wanted.units, (old self).spare())
   claim @spare() == (old self).spare() - drawn(result)
   claim every draw in result { (old self).holds(draw.origin) }
-  claim identical(self, Account { ..old self, sources: @sources })
+  claim identical(self, Account { ..old self, sources: @sources }) and @has_sources_of(old self)
+  claim @booked(use) == (old self).booked(use) + drawn(result)
+
+  // Each draw names the source that it came out of.
+  claim every origin: Origin {
+    drawn_from(result, origin) == (old self).spare_from(origin) - @spare_from(origin)
+  }
+
+  // No source is touched until the older ones are used up.
+  claim every at, source in @sources {
+    source.unused == (old @sources)[at].unused
+      or every older in 0..at { @sources[older].unused == 0 }
+  }
 
   var draws = List<Draw>(), missing = wanted
   for at in 0..@sources.size {
     invariant missing.units == wanted.units - drawn(draws)
     invariant @spare() == (old self).spare() - drawn(draws)
+    invariant @booked(use) == (old self).booked(use) + drawn(draws)
+    invariant every origin: Origin {
+      drawn_from(draws, origin) == (old self).spare_from(origin) - @spare_from(origin)
+    }
+
+    invariant missing == 0 or every older in 0..at { @sources[older].unused == 0 }
 
     area = @sources[at].book(use, missing)
     if area > 0 { draws.push(Draw { area, origin: @sources[at].origin }) }
@@ -66,10 +105,25 @@ pub fn Account.book(edit self, use: Use, wanted: Area) -> List<Draw> {
 // returns how much that was.
 pub fn Account.release(edit self, wanted: Area) -> Area {
   claim @spare() == (old self).spare() + result.units
-  claim identical(self, Account { ..old self, sources: @sources })
+  claim identical(self, Account { ..old self, sources: @sources }) and @has_sources_of(old self)
+  claim result.units == min(wanted.units, (old self).booked(:buildings))
+  claim @booked(:buildings) == (old self).booked(:buildings) - result.units
+
+  // No source is touched until the newer ones support no building.
+  claim every at, source in @sources {
+    source.unused == (old @sources)[at].unused
+      or every newer in at + 1..@sources.size { @sources[newer].booked(:buildings) == 0 }
+  }
 
   var released: Area = 0
-  for at in reverse 0..@sources.size { released += @sources[at].release(wanted - released) }
+  for at in reverse 0..@sources.size {
+    invariant released <= wanted
+    invariant released == wanted
+      or every newer in at..@sources.size { @sources[newer].booked(:buildings) == 0 }
+    invariant @booked(:buildings) == (old self).booked(:buildings) - released.units
+
+    released += @sources[at].release(wanted - released)
+  }
 
   released
 }

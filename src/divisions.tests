@@ -93,3 +93,28 @@ test "the settlement accounts for every square meter of each source" {
     unused: 20,
   }
 }
+
+// The house on A uses all of P's land, and 60 of the 100 that P received. Then A receives 80.
+fn repaid_farm(take applications: List<Application>, take later: List<Transfer>) -> Register {
+  Register {
+    ..farm(
+      applications,
+      [transfer("T", 2000, "N", "P", 100), transfer("U", 2020, "N", "A", 80)] + later,
+    ),
+    adjoining: [("A", "N"), ("B", "N")],
+    buildings: [building("A", 560)],
+  }
+}
+
+test "an overbuilt part gives back received area before the old plot's land" {
+  settled = settle(repaid_farm([application("c", "C", 120)], []))
+  expect settled.decisions[0].sources == [
+    Draw { area: 20, origin: Origin { land: "P" } },
+    Draw { area: 100, origin: Origin { land: "N", transfer: "T" } },
+  ]
+}
+
+test "of what an overbuilt part gives back, only the old plot's land can be transferred" {
+  settled = settle(repaid_farm([], [transfer("V", 2021, "B", "N", 120)]))
+  expect moves(settled) == "T 100.00, U 80.00, V 20.00 too_little_unused"
+}

@@ -19,6 +19,11 @@ pub fn total(draws: [Draw]) -> Area {
 // The total in hundredths, for claims, whose sums can't overflow.
 pub spec fn drawn(draws: [Draw]) -> Int { draws.sum(draw => draw.area.units) }
 
+// The same, for the draws that name one origin.
+pub spec fn drawn_from(draws: [Draw], origin: Origin) -> Int {
+  draws.sum(draw => if draw.origin == origin { draw.area.units } else { 0 })
+}
+
 pub type Source {
   pub readonly origin: Origin,
   pub readonly size: Area,
@@ -32,10 +37,19 @@ pub fn Source.new(take origin: Origin, size: Area) -> Source {
   Source { origin, size, unused: size, uses: Map() }
 }
 
+// What is booked for one use, in hundredths.
+pub spec fn Source.booked(self, use: Use) -> Int {
+  claim result >= 0
+
+  if @uses.get(use) is some(area) { area.units } else { 0 }
+}
+
 // Books as much of `wanted` as is still unused, and returns how much that was.
 pub fn Source.book(edit self, use: Use, wanted: Area) -> Area {
   claim result == min(wanted, old @unused) and @unused == old @unused - result
   claim @size == old @size and @origin == old @origin
+  claim @booked(use) == (old self).booked(use) + result.units
+  claim every other: Use { other == use or @booked(other) == (old self).booked(other) }
 
   area = min(wanted, @unused)
   if area > 0 {
@@ -51,6 +65,11 @@ pub fn Source.book(edit self, use: Use, wanted: Area) -> Area {
 pub fn Source.release(edit self, wanted: Area) -> Area {
   claim result <= wanted and @unused == old @unused + result
   claim @size == old @size and @origin == old @origin
+  claim result.units == min(wanted.units, (old self).booked(:buildings))
+  claim @booked(:buildings) == (old self).booked(:buildings) - result.units
+  claim every other: Use {
+    other is :buildings or @booked(other) == (old self).booked(other)
+  }
 
   edit booked = @uses.get(:buildings) else return 0
   area = min(wanted, booked)
