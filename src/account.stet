@@ -10,6 +10,7 @@ pub data Account {
 
   parent: PlotIndex? = none,  // The plot that this one was cut from.
   parts: List<PlotIndex> = [],
+  original: PlotIndex,  // The plot as it was before any division.
 
   // The plot's entitlement or share, plus what it received, less what it gave.
   holding: Area,
@@ -21,8 +22,12 @@ pub data Account {
   uncovered: Area = 0,  // Floor area that stands on the plot, and that no source supports.
 }
 
-pub fn Account.of_land(plot: Id, entitlement: Area) -> Account {
-  Account { sources: [Source(Origin { land: plot }, entitlement)], holding: entitlement }
+pub fn Account.of_land(index: PlotIndex, plot: Id, entitlement: Area) -> Account {
+  Account {
+    sources: [Source(Origin { land: plot }, entitlement)],
+    original: index,
+    holding: entitlement,
+  }
 }
 
 pub fn Account.unused(self) -> Area {
@@ -51,6 +56,9 @@ pub spec fn Account.booked(self, use: Use) -> Int {
 
   @sources.sum(source => source.booked(use))
 }
+
+// A part takes more than its share only when it has no unused area of its own.
+pub spec fn Account.keeps_to_share(self) -> Bool { @share_left >= 0 or @spare() == 0 }
 
 // Whether two accounts have the same sources, however those are used.
 pub spec fn Account.has_sources_of(self, other: Account) -> Bool {

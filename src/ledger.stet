@@ -3,16 +3,37 @@
 //
 // Dividing a plot doesn't touch its sources. Each part gets a share, which is a ceiling on what it
 // may draw from them, so the parts together can never get more than the whole had left.
+part proofs/ledger
+
 import ./account { Account }
 import ./source { Draw, Origin, Source, Use, drawn, total }
 import ./town { PlotIndex }
 import ./units { Area, Id }
 
 pub type Ledger { pub readonly accounts: List<Account> }
-  // A part comes after the plot that it was cut from.
+  // A part comes after the plot that it was cut from, which lists it.
   claim every index, account in @accounts {
-    if account.parent is some(parent) { parent < index }
+    if account.parent is some(parent) { parent < index and @accounts[parent].parts.has(index) }
   }
+  claim every index, account in @accounts {
+    account.original <= index
+      and account.original
+        == if account.parent is some(parent) { @accounts[parent].original } else { index }
+  }
+  claim every pub method {
+    if (old self).puts_buildings_first() { @puts_buildings_first() }
+  }
+
+// A building that lacks support has no unused area within its reach. Nor has a part any unused area
+// of its own while its buildings take more than its share from the other parts.
+pub spec fn Ledger.puts_buildings_first(self) -> Bool {
+  every plot, account in @accounts {
+    (account.uncovered == 0 or in_reach(@accounts, plot) == 0) and account.keeps_to_share()
+  }
+}
+
+// The floor area that the town's sources have booked for one use, in hundredths.
+pub spec fn Ledger.booked(self, use: Use) -> Int { @accounts.sum(account => account.booked(use)) }
 
 // The town's unused area in hundredths, less the floor area that stands without support.
 pub spec fn Ledger.balance(self) -> Int {
@@ -34,7 +55,7 @@ pub spec fn may_draw(accounts: [Account], plot: Int) -> Int {
 }
 
 // The same, with no regard for shares.
-spec fn in_reach(accounts: [Account], plot: Int) -> Int {
+pub spec fn in_reach(accounts: [Account], plot: Int) -> Int {
   claim result >= may_draw(accounts, plot)
   decreases max(plot, 0)
 
@@ -43,6 +64,21 @@ spec fn in_reach(accounts: [Account], plot: Int) -> Int {
     account.spare() + in_reach(accounts, parent)
   } else {
     account.spare()
+  }
+}
+
+// The most that a plot may give away, in hundredths: what is unused of the land that it lies on, as
+// far as its share at each division allows.
+pub spec fn may_give(accounts: [Account], plot: Int) -> Int {
+  claim 0 <= result <= may_draw(accounts, plot)
+  decreases max(plot, 0)
+
+  account = accounts.get(plot) else return 0
+  if account.parent is some(parent) and parent < plot {
+    min(may_give(accounts, parent), max(account.share_left.units, 0))
+  } else {
+    land = account.sources.first() else return 0
+    land.unused.units
   }
 }
 
@@ -55,13 +91,50 @@ pub spec fn is_own(accounts: [Account], plot: Int, origin: Origin) -> Bool {
     or (account.parent is some(parent) and parent < plot and is_own(accounts, parent, origin))
 }
 
+// Whether the plots have the same divisions and the same sources, however those are used.
+pub spec fn has_same_plots(accounts: [Account], others: [Account]) -> Bool {
+  accounts.size == others.size and every index, account in accounts {
+    account.parent == others[index].parent
+      and account.parts == others[index].parts
+      and account.original == others[index].original
+      and account.holding == others[index].holding
+      and account.has_sources_of(others[index])
+  }
+}
+
+// Whether area has only been drawn: no plot can reach more than before, and none has drawn on its
+// parent while it had area of its own.
+spec fn is_drawn_down(accounts: [Account], before: [Account]) -> Bool {
+  has_same_plots(accounts, before) and every index, account in accounts {
+    in_reach(accounts, index) <= in_reach(before, index)
+      and account.spare() <= before[index].spare()
+      and account.share_left <= before[index].share_left
+      and (account.share_left == before[index].share_left or account.spare() == 0)
+  }
+}
+
+// Whether each of the plots was cut from the next, and the last from none.
+spec fn is_lineage(accounts: [Account], plots: [PlotIndex]) -> Bool {
+  plots.size >= 1
+    and (every plot in plots { plot < accounts.size })
+    and (every at in 1..plots.size {
+      accounts[plots[at - 1]].parent == plots[at] and plots[at] < plots[at - 1]
+    })
+    and accounts[plots[plots.size - 1]].parent is none
+}
+
 pub fn Ledger.new() -> Ledger { Ledger { accounts: [] } }
 
 // Opens the account of a plot that wasn't cut from another.
 pub fn Ledger.open(edit self, plot: Id, entitlement: Area) {
   claim @balance() == (old self).balance() + entitlement.units
 
-  @accounts.push(Account.of_land(plot, entitlement))
+  @accounts.push(Account.of_land(@accounts.size, plot, entitlement))
+  prove every index in 0..(old @accounts).size {
+    in_reach(@accounts, index) == in_reach(old @accounts, index)
+  } by {
+    reach_is_kept(old @accounts, @accounts, _ => false, index)
+  }
 }
 
 // The plot, the plot that it was cut from, and so on.
@@ -70,6 +143,8 @@ fn Ledger.lineage(self, plot: PlotIndex) -> List<PlotIndex> {
   claim every ancestor in result { ancestor < @accounts.size }
   claim every at in 1..result.size { @accounts[result[at - 1]].parent == result[at] }
   claim @accounts[result[result.size - 1]].parent is none
+  claim is_lineage(@accounts, result)
+  claim every ancestor in result { @accounts[ancestor].original == @accounts[plot].original }
 
   var plots: List<PlotIndex> = [plot], last = plot
   while @accounts[last].parent is some(parent) {
@@ -85,11 +160,27 @@ fn Ledger.lineage(self, plot: PlotIndex) -> List<PlotIndex> {
 
 // The original plot that this one comes from, and every part that was cut from that.
 fn Ledger.family(self, plot: PlotIndex) -> List<PlotIndex> {
-  lineage = @lineage(plot)
-  var plots: List<PlotIndex> = [lineage[lineage.size - 1]], next = 0
+  claim every index, account in @accounts {
+    if account.original == @accounts[plot].original { result.has(index) }
+  }
+
+  var plots: List<PlotIndex> = [@accounts[plot].original], next = 0
   while next < plots.size {
+    invariant 0 <= next <= plots.size and plots.has(@accounts[plot].original)
+    invariant every at in 0..next {
+      plots[at] < @accounts.size and every part in @accounts[plots[at]].parts { plots.has(part) }
+    }
+
     plots.extend(@accounts[plots[next]].parts)
     next += 1
+  }
+
+  prove every index, account in @accounts {
+    if account.parent is some(parent) and plots.has(parent) { plots.has(index) }
+  }
+
+  prove every index in 0..@accounts.size {
+    if @accounts[index].original == @accounts[plot].original { plots.has(index) }
   }
 
   plots
@@ -129,9 +220,16 @@ fn Ledger.reachable(self, plot: PlotIndex) -> Area {
 
 // The most that the plot could give to a neighbor. Area that was received can't be passed on.
 pub fn Ledger.transferable(self, plot: PlotIndex) -> Area {
+  claim result.units == may_give(@accounts, plot)
+
   lineage = @lineage(plot)
   var area = @accounts[lineage[lineage.size - 1]].sources[0].unused
-  for part in lineage[..lineage.size - 1] { area = min(area, max(@accounts[part].share_left, 0)) }
+  for at, part in reverse lineage[..lineage.size - 1] {
+    invariant area.units == may_give(@accounts, lineage[at])
+
+    area = min(area, max(@accounts[part].share_left, 0))
+  }
+
   area
 }
 
@@ -143,18 +241,52 @@ pub fn Ledger.overbuilt(self, plot: PlotIndex) -> Area {
 // Records a building that already stands, whether or not there is area for it.
 pub fn Ledger.build(edit self, plot: PlotIndex, floor_area: Area) {
   claim @balance() == (old self).balance() - floor_area.units
+  claim has_same_plots(@accounts, old @accounts)
+
+  // It's booked on all the area within its reach, and only the rest of it goes without support.
+  spec needed = (old @accounts)[plot].uncovered.units + floor_area.units
+  spec supported = min(needed, in_reach(old @accounts, plot))
+  claim @booked(:buildings) == (old self).booked(:buildings) + supported
+  claim @accounts[plot].uncovered.units == needed - supported
 
   @accounts[plot].uncovered += floor_area
+  prove every index in 0..@accounts.size {
+    in_reach(@accounts, index) == in_reach(old @accounts, index)
+  } by {
+    reach_is_kept(old @accounts, @accounts, _ => false, index)
+  }
+
   @cover(plot)
 }
 
 pub fn Ledger.transfer(edit self, id: Id, from: PlotIndex, to: PlotIndex, area: Area) {
-  require area <= @transferable(from)
+  require area <= @transferable(from) and @accounts[to].parts.is_empty()
   claim @balance() == (old self).balance()
 
+  received = @give(id, from, area)
+  @receive(to, received)
+}
+
+// Takes area out of the giver's land, and out of its share at each division.
+fn Ledger.give(edit self, id: Id, from: PlotIndex, area: Area) -> Source {
+  proved require area.units <= may_give(@accounts, from)
+  claim @balance() == (old self).balance() - area.units
+  claim result.size == area and result.unused == area
+  claim @accounts.size == (old @accounts).size
+  claim every index, account in old @accounts { @accounts[index].parts == account.parts }
+  claim if (old self).puts_buildings_first() { @puts_buildings_first() }
+
   lineage = @lineage(from)
-  for part in lineage[..lineage.size - 1] {
+  prove every at in 0..lineage.size { area.units <= may_give(@accounts, lineage[at]) }
+  for at, part in lineage[..lineage.size - 1] {
     invariant @balance() == (old self).balance()
+    invariant @accounts.size == (old @accounts).size
+    invariant every index, account in old @accounts {
+      identical(@accounts[index], Account { ..account, share_left: @accounts[index].share_left })
+        and (@accounts[index].share_left == account.share_left or @accounts[index].share_left >= 0)
+    }
+
+    invariant every index in 0..=lineage[at] { identical(@accounts[index], (old @accounts)[index]) }
 
     @accounts[part].share_left -= area
   }
@@ -162,14 +294,57 @@ pub fn Ledger.transfer(edit self, id: Id, from: PlotIndex, to: PlotIndex, area: 
   edit land = @accounts[lineage[lineage.size - 1]].sources[0]
   received = Source(Origin { land: land.origin.land, transfer: id }, land.book(:transfer(id), area))
   @accounts[from].holding -= area
+  prove every index in 0..@accounts.size {
+    in_reach(@accounts, index) <= in_reach(old @accounts, index)
+  } by {
+    reach_never_grows(old @accounts, @accounts, index)
+  }
 
+  received
+}
+
+// What a plot receives goes to its own buildings first, and then to the parts that it took from.
+fn Ledger.receive(edit self, to: PlotIndex, take received: Source) {
+  proved require to < @accounts.size and @accounts[to].parts.is_empty()
+  claim @balance() == (old self).balance() + received.unused.units
+  claim if (old self).puts_buildings_first() { @puts_buildings_first() }
+
+  @accounts[to].holding += received.size
   @accounts[to].sources.push(received)
-  @accounts[to].holding += area
+  prove every index in 0..@accounts.size {
+    if index != to { in_reach(@accounts, index) == in_reach(old @accounts, index) }
+  } by {
+    reach_is_kept(old @accounts, @accounts, other => other == to, index)
+  }
+
   @cover(to)
   if @accounts[to].share_left < 0 {
+    spec before = @accounts
     @repay(to)
-    for relative in @family(to) {
-      invariant @balance() == (old self).balance()
+    prove every index in 0..@accounts.size {
+      if @accounts[index].original != @accounts[to].original {
+        in_reach(@accounts, index) == in_reach(before, index)
+      }
+    } by {
+      reach_is_kept(
+        before,
+        @accounts,
+        other => before.get(other)?.original == before[to].original,
+        index,
+      )
+    }
+
+    family = @family(to)
+    for at, relative in family {
+      invariant @balance() == (old self).balance() + (old received).unused.units
+      invariant if (old self).puts_buildings_first() {
+        every index, account in @accounts {
+          account.keeps_to_share()
+            and (account.uncovered == 0
+              or in_reach(@accounts, index) == 0
+              or family[at..].has(index))
+        }
+      }
 
       if @accounts[relative].uncovered > 0 { @cover(relative) }
     }
@@ -210,7 +385,16 @@ pub fn Ledger.divide(edit self, plot: PlotIndex, parts: [NewPart]) {
       @accounts[index].sources.is_empty() and @accounts[index].parent == plot
     }
 
-    invariant @accounts[plot].uncovered == (old @accounts)[plot].uncovered
+    invariant every index, account in old @accounts {
+      identical(@accounts[index], Account { ..account, parts: @accounts[index].parts })
+    }
+
+    invariant if (old @accounts)[plot].uncovered == 0 {
+      for_shares.units == parts[at..].sum(part => min(part.built.units, part.share.units))
+        and for_excess.units == parts[at..].sum(part => max(part.built.units - part.share.units, 0))
+        and every index in (old @accounts).size..@accounts.size { @accounts[index].uncovered == 0 }
+    }
+
     invariant 0
       <= for_shares.units
       <= parts[at..].sum(part => min(part.built.units, part.share.units))
@@ -232,6 +416,7 @@ pub fn Ledger.divide(edit self, plot: PlotIndex, parts: [NewPart]) {
     @accounts[plot].parts.push(@accounts.size)
     @accounts.push(Account {
       parent: plot,
+      original: @accounts[plot].original,
       holding: part.share,
       share_left: part.share - within_share - beyond_share,
       uncovered: part.built - within_share - beyond_share,
@@ -239,6 +424,11 @@ pub fn Ledger.divide(edit self, plot: PlotIndex, parts: [NewPart]) {
   }
 
   @accounts[plot].uncovered = 0
+  prove every index in 0..(old @accounts).size {
+    in_reach(@accounts, index) == in_reach(old @accounts, index)
+  } by {
+    reach_is_kept(old @accounts, @accounts, _ => false, index)
+  }
 }
 
 pub fn Ledger.grant(edit self, plot: PlotIndex, application: Id, area: Area) -> List<Draw> {
@@ -259,20 +449,59 @@ pub fn Ledger.grant(edit self, plot: PlotIndex, application: Id, area: Area) -> 
 // beyond its share. Otherwise another part could build on the area that they need.
 fn Ledger.cover(edit self, plot: PlotIndex) {
   claim @balance() == (old self).balance()
+  claim is_drawn_down(@accounts, old @accounts)
+
+  spec supported = min((old @accounts)[plot].uncovered.units, in_reach(old @accounts, plot))
+  claim @booked(:buildings) == (old self).booked(:buildings) + supported
+  claim every index, account in old @accounts {
+    @accounts[index].uncovered.units
+      == account.uncovered.units - if index == plot { supported } else { 0 }
+  }
+
+  claim @accounts[plot].uncovered == 0 or in_reach(@accounts, plot) == 0
 
   area = min(@accounts[plot].uncovered, @reachable(plot))
   _ = @draw(plot, :buildings, area)
+  spec before = @accounts
   @accounts[plot].uncovered -= area
+  prove every index in 0..@accounts.size {
+    in_reach(@accounts, index) == in_reach(before, index)
+  } by {
+    reach_is_kept(before, @accounts, _ => false, index)
+  }
 }
 
 // Moves an overbuilt part's excess onto its own sources, which gives the other parts back what it
 // had taken from them. Its parent may be overbuilt too, and then does the same with what it gets.
 fn Ledger.repay(edit self, plot: PlotIndex) {
   claim @balance() == (old self).balance()
+  claim has_same_plots(@accounts, old @accounts)
+  claim every index, account in old @accounts { @accounts[index].uncovered == account.uncovered }
+  claim every index, account in old @accounts {
+    if index == plot or account.keeps_to_share() { @accounts[index].keeps_to_share() }
+  }
+
+  claim every index, account in old @accounts {
+    if account.original != @accounts[plot].original { identical(@accounts[index], account) }
+  }
 
   var repaid: Area = 0
-  for ancestor in @lineage(plot) {
+  for at, ancestor in @lineage(plot) {
     invariant @balance() == (old self).balance() - repaid.units
+    invariant has_same_plots(@accounts, old @accounts)
+    invariant every index, account in old @accounts {
+      @accounts[index].uncovered == account.uncovered
+    }
+
+    invariant every index, account in old @accounts {
+      if (index == plot and at > 0) or account.keeps_to_share() {
+        @accounts[index].keeps_to_share()
+      }
+    }
+
+    invariant every index, account in old @accounts {
+      if account.original != (old @accounts)[plot].original { identical(@accounts[index], account) }
+    }
 
     edit account = @accounts[ancestor]
     repaid -= account.release(repaid)
@@ -298,7 +527,13 @@ fn Ledger.draw(edit self, plot: PlotIndex, use: Use, area: Area) -> List<Draw> {
     }
   }
 
+  claim is_drawn_down(@accounts, old @accounts)
+  claim every index, account in old @accounts { @accounts[index].uncovered == account.uncovered }
+  claim in_reach(@accounts, plot) == in_reach(old @accounts, plot) - area.units
+  claim @booked(use) == (old self).booked(use) + area.units
+
   lineage = @lineage(plot)
+  spec var asked: List<Int> = [area.units]
   spec is_within_shares = area.units <= may_draw(@accounts, plot)
   var draws = List<Draw>(), missing = area
   for at, ancestor in lineage {
@@ -321,10 +556,41 @@ fn Ledger.draw(edit self, plot: PlotIndex, use: Use, area: Area) -> List<Draw> {
       }
     }
 
+    invariant has_same_plots(@accounts, old @accounts)
+    invariant every index, account in old @accounts {
+      @accounts[index].uncovered == account.uncovered
+        and @accounts[index].spare() <= account.spare()
+        and @accounts[index].share_left <= account.share_left
+        and (@accounts[index].share_left == account.share_left or @accounts[index].spare() == 0)
+    }
+
+    invariant @booked(use) == (old self).booked(use) + drawn(draws)
+    invariant asked.size == at + 1 and asked[0] == area.units and asked[at] == missing.units
+    invariant if at < lineage.size {
+      every step in 0..at { lineage[step] > lineage[at] }
+    }
+
+    invariant every step in 0..at {
+      has_given(
+        (old @accounts)[lineage[step]],
+        @accounts[lineage[step]],
+        asked[step],
+        asked[step + 1],
+      )
+    }
+
     booked = @accounts[ancestor].book(use, missing)
     missing -= total(booked)
     draws.append(booked)
     @accounts[ancestor].share_left -= missing
+    spec asked += [missing.units]
+  }
+
+  proof draw_lowers_reach(old @accounts, @accounts, lineage, asked, 0)
+  prove every index in 0..@accounts.size {
+    in_reach(@accounts, index) <= in_reach(old @accounts, index)
+  } by {
+    reach_never_grows(old @accounts, @accounts, index)
   }
 
   draws

@@ -1,0 +1,66 @@
+// Lemmas about what a plot can reach, each by induction along the plots that it was cut from.
+part of ledger
+
+proof fn reach_never_grows(before: [Account], after: [Account], plot: Int) {
+  require after.size == before.size
+  require every index, account in after {
+    account.parent == before[index].parent and account.spare() <= before[index].spare()
+  }
+
+  claim in_reach(after, plot) <= in_reach(before, plot)
+  decreases max(plot, 0)
+
+  if after.get(plot) is some(account) and account.parent is some(parent) and parent < plot {
+    reach_never_grows(before, after, parent)
+  }
+}
+
+// A change to some plots doesn't reach the others, if none of those was cut from a changed one.
+proof fn reach_is_kept(
+  before: [Account],
+  after: [Account],
+  is_changed: fn(Int) -> Bool,
+  plot: Int,
+) {
+  require before.size <= after.size and 0 <= plot < before.size and not is_changed(plot)
+  require every index, account in before {
+    is_changed(index)
+      or (after[index].parent == account.parent
+        and after[index].spare() == account.spare()
+        and not (account.parent is some(parent) and is_changed(parent)))
+  }
+
+  claim in_reach(after, plot) == in_reach(before, plot)
+  decreases max(plot, 0)
+
+  if before[plot].parent is some(parent) and parent < plot {
+    reach_is_kept(before, after, is_changed, parent)
+  }
+}
+
+// The account was asked for some area. It gave what it had, and passed the rest on to its parent.
+spec fn has_given(before: Account, after: Account, asked: Int, passed_on: Int) -> Bool {
+  passed_on == max(asked - before.spare(), 0)
+    and after.spare() == before.spare() - (asked - passed_on)
+    and after.share_left.units == before.share_left.units - passed_on
+}
+
+// `asked` has what each plot of the lineage was asked for, and then what nobody could give.
+proof fn draw_lowers_reach(
+  before: [Account],
+  after: [Account],
+  lineage: [PlotIndex],
+  asked: [Int],
+  at: Int,
+) {
+  require is_lineage(before, lineage) and has_same_plots(after, before)
+  require 0 <= at < lineage.size and asked.size == lineage.size + 1 and asked[lineage.size] == 0
+  require every step, plot in lineage {
+    has_given(before[plot], after[plot], asked[step], asked[step + 1])
+  }
+
+  claim in_reach(after, lineage[at]) == in_reach(before, lineage[at]) - asked[at]
+  decreases lineage.size - at
+
+  if at + 1 < lineage.size { draw_lowers_reach(before, after, lineage, asked, at + 1) }
+}
