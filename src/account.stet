@@ -57,6 +57,10 @@ pub spec fn Account.booked(self, use: Use) -> Int {
   @sources.sum(source => source.booked(use))
 }
 
+// How much of an undivided plot's holding its buildings and grants leave, in hundredths. It's
+// negative if the plot is overbuilt.
+pub spec fn Account.room(self) -> Int { @spare() + @share_left.units - @uncovered.units }
+
 // A part takes more than its share only when it has no unused area of its own.
 pub spec fn Account.keeps_to_share(self) -> Bool { @share_left >= 0 or @spare() == 0 }
 
@@ -65,6 +69,22 @@ pub spec fn Account.has_sources_of(self, other: Account) -> Bool {
   @sources.size == other.sources.size and every at, source in @sources {
     source.origin == other.sources[at].origin and source.size == other.sources[at].size
   }
+}
+
+// Whether it has the other account's sources, and then one more.
+pub spec fn Account.has_sources_and(self, other: Account, origin: Origin, size: Area) -> Bool {
+  @sources.size == other.sources.size + 1 and every at, source in @sources {
+    if at < other.sources.size {
+      source.origin == other.sources[at].origin and source.size == other.sources[at].size
+    } else {
+      source.origin == origin and source.size == size
+    }
+  }
+}
+
+// Whether two accounts have the same place among the town's divisions.
+pub spec fn Account.is_placed_as(self, other: Account) -> Bool {
+  @parent == other.parent and @parts == other.parts and @original == other.original
 }
 
 pub spec fn Account.holds(self, origin: Origin) -> Bool {

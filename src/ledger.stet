@@ -20,6 +20,9 @@ pub type Ledger { pub readonly accounts: List<Account> }
       and account.original
         == if account.parent is some(parent) { @accounts[parent].original } else { index }
   }
+  // An original plot has its land as a source.
+  claim every account in @accounts { account.parent is not none or account.sources.size > 0 }
+  claim every account in @accounts { @accounts[account.original].parent is none }
   claim every pub method {
     if (old self).puts_buildings_first() { @puts_buildings_first() }
   }
@@ -38,6 +41,31 @@ pub spec fn Ledger.booked(self, use: Use) -> Int { @accounts.sum(account => acco
 // The town's unused area in hundredths, less the floor area that stands without support.
 pub spec fn Ledger.balance(self) -> Int {
   @accounts.sum(account => account.spare() - account.uncovered.units)
+}
+
+// The same, for one original plot and all the parts that were cut from it.
+pub spec fn Ledger.balance_of(self, original: Int) -> Int {
+  @accounts.sum(account => if account.original == original {
+    account.spare() - account.uncovered.units
+  } else {
+    0
+  })
+}
+
+// Whether one plot has gained this much room, as has the balance of its original, and no other has
+// gained or lost any.
+pub spec fn Ledger.has_gained(self, before: Ledger, plot: Int, gain: Int) -> Bool {
+  0 <= plot < before.accounts.size
+    and @accounts.size == before.accounts.size
+    and (every index, account in before.accounts {
+      not account.parts.is_empty()
+        or @accounts[index].room() == account.room() + if index == plot { gain } else { 0 }
+    })
+    and (every original: PlotIndex {
+      @balance_of(original)
+        == before.balance_of(original)
+          + if original == before.accounts[plot].original { gain } else { 0 }
+    })
 }
 
 // The most that a plot may draw, in hundredths: its own unused area, and as much of its parent's as
@@ -94,9 +122,7 @@ pub spec fn is_own(accounts: [Account], plot: Int, origin: Origin) -> Bool {
 // Whether the plots have the same divisions and the same sources, however those are used.
 pub spec fn has_same_plots(accounts: [Account], others: [Account]) -> Bool {
   accounts.size == others.size and every index, account in accounts {
-    account.parent == others[index].parent
-      and account.parts == others[index].parts
-      and account.original == others[index].original
+    account.is_placed_as(others[index])
       and account.holding == others[index].holding
       and account.has_sources_of(others[index])
   }
@@ -128,6 +154,11 @@ pub fn Ledger.new() -> Ledger { Ledger { accounts: [] } }
 // Opens the account of a plot that wasn't cut from another.
 pub fn Ledger.open(edit self, plot: Id, entitlement: Area) {
   claim @balance() == (old self).balance() + entitlement.units
+  claim @accounts.size == (old @accounts).size + 1
+  claim identical(
+    @accounts,
+    old @accounts + [Account.of_land((old @accounts).size, plot, entitlement)],
+  )
 
   @accounts.push(Account.of_land(@accounts.size, plot, entitlement))
   prove every index in 0..(old @accounts).size {
@@ -241,6 +272,7 @@ pub fn Ledger.overbuilt(self, plot: PlotIndex) -> Area {
 // Records a building that already stands, whether or not there is area for it.
 pub fn Ledger.build(edit self, plot: PlotIndex, floor_area: Area) {
   claim @balance() == (old self).balance() - floor_area.units
+  claim @has_gained(old self, plot, -floor_area.units)
   claim has_same_plots(@accounts, old @accounts)
 
   // It's booked on all the area within its reach, and only the rest of it goes without support.
@@ -263,8 +295,44 @@ pub fn Ledger.transfer(edit self, id: Id, from: PlotIndex, to: PlotIndex, area: 
   require area <= @transferable(from) and @accounts[to].parts.is_empty()
   claim @balance() == (old self).balance()
 
+  // The area leaves the giver and reaches the receiver, and nobody else gains or loses any.
+  claim @accounts.size == (old @accounts).size
+  claim every index, account in old @accounts {
+    @accounts[index].is_placed_as(account)
+      and @accounts[index].holding.units == account.holding.units + flow(area, from, to, index)
+      and (not account.parts.is_empty()
+        or @accounts[index].room() == account.room() + flow(area, from, to, index))
+  }
+
+  claim every original: PlotIndex {
+    @balance_of(original)
+      == (old self).balance_of(original)
+        + flow(area, (old @accounts)[from].original, (old @accounts)[to].original, original)
+  }
+
+  // It arrives as one new source, which names the transfer and the giver's land.
+  claim every index, account in old @accounts {
+    if index == to {
+      @accounts[to].has_sources_and(
+        account,
+        Origin {
+          land: (old @accounts)[(old @accounts)[from].original].sources[0].origin.land,
+          transfer: id,
+        },
+        area,
+      )
+    } else {
+      @accounts[index].has_sources_of(account)
+    }
+  }
+
   received = @give(id, from, area)
   @receive(to, received)
+}
+
+// What a plot gains when area moves between two plots, in hundredths.
+pub spec fn flow(area: Area, from: Int, to: Int, plot: Int) -> Int {
+  (if plot == to { area.units } else { 0 }) - if plot == from { area.units } else { 0 }
 }
 
 // Takes area out of the giver's land, and out of its share at each division.
@@ -272,8 +340,20 @@ fn Ledger.give(edit self, id: Id, from: PlotIndex, area: Area) -> Source {
   proved require area.units <= may_give(@accounts, from)
   claim @balance() == (old self).balance() - area.units
   claim result.size == area and result.unused == area
-  claim @accounts.size == (old @accounts).size
-  claim every index, account in old @accounts { @accounts[index].parts == account.parts }
+  claim @has_gained(old self, from, -area.units)
+  claim every index, account in old @accounts {
+    @accounts[index].is_placed_as(account)
+      and @accounts[index].has_sources_of(account)
+      and @accounts[index].holding.units
+        == account.holding.units - if index == from { area.units } else { 0 }
+  }
+
+  // All of it is booked on the land, for this transfer.
+  spec original = (old @accounts)[from].original
+  spec land_before = (old @accounts)[original].sources[0]
+  claim result.origin == Origin { land: land_before.origin.land, transfer: id }
+  claim @accounts[original].sources[0].booked(:transfer(id))
+    == land_before.booked(:transfer(id)) + area.units
   claim if (old self).puts_buildings_first() { @puts_buildings_first() }
 
   lineage = @lineage(from)
@@ -287,6 +367,13 @@ fn Ledger.give(edit self, id: Id, from: PlotIndex, area: Area) -> Source {
     }
 
     invariant every index in 0..=lineage[at] { identical(@accounts[index], (old @accounts)[index]) }
+
+    invariant every other: PlotIndex { @balance_of(other) == (old self).balance_of(other) }
+    invariant every index, account in old @accounts {
+      not account.parts.is_empty()
+        or @accounts[index].room()
+          == account.room() - if index == from and at > 0 { area.units } else { 0 }
+    }
 
     @accounts[part].share_left -= area
   }
@@ -307,10 +394,22 @@ fn Ledger.give(edit self, id: Id, from: PlotIndex, area: Area) -> Source {
 fn Ledger.receive(edit self, to: PlotIndex, take received: Source) {
   proved require to < @accounts.size and @accounts[to].parts.is_empty()
   claim @balance() == (old self).balance() + received.unused.units
+  claim @has_gained(old self, to, received.unused.units)
+  claim every index, account in old @accounts {
+    @accounts[index].is_placed_as(account)
+      and if index == to {
+        @accounts[to].has_sources_and(account, received.origin, received.size)
+          and @accounts[to].holding == account.holding + received.size
+      } else {
+        @accounts[index].has_sources_of(account) and @accounts[index].holding == account.holding
+      }
+  }
+
   claim if (old self).puts_buildings_first() { @puts_buildings_first() }
 
   @accounts[to].holding += received.size
   @accounts[to].sources.push(received)
+  spec credited = self
   prove every index in 0..@accounts.size {
     if index != to { in_reach(@accounts, index) == in_reach(old @accounts, index) }
   } by {
@@ -337,6 +436,7 @@ fn Ledger.receive(edit self, to: PlotIndex, take received: Source) {
     family = @family(to)
     for at, relative in family {
       invariant @balance() == (old self).balance() + (old received).unused.units
+      invariant @has_gained(credited, to, 0) and has_same_plots(@accounts, credited.accounts)
       invariant if (old self).puts_buildings_first() {
         every index, account in @accounts {
           account.keeps_to_share()
@@ -369,6 +469,25 @@ pub fn Ledger.divide(edit self, plot: PlotIndex, parts: [NewPart]) {
   }
 
   claim @balance() == (old self).balance()
+  claim every original: PlotIndex { @balance_of(original) == (old self).balance_of(original) }
+
+  // Each part holds its share, and has room for as much of that as its buildings leave.
+  claim every at, part in parts {
+    account = @accounts[(old @accounts).size + at]
+    account.holding == part.share
+      and account.room() == part.share.units - part.built.units
+      and account.parts.is_empty()
+  }
+
+  // The plot is no longer whole, and no other plot changes.
+  claim parts.is_empty() or not @accounts[plot].parts.is_empty()
+  claim every index, account in old @accounts {
+    if index == plot {
+      @accounts[plot].parent == account.parent and @accounts[plot].original == account.original
+    } else {
+      identical(@accounts[index], account)
+    }
+  }
 
   // The area that supports the plot's buildings goes to each part up to its share, and only then
   // to the parts that are overbuilt.
@@ -407,6 +526,28 @@ pub fn Ledger.divide(edit self, plot: PlotIndex, parts: [NewPart]) {
         + covered.units
         - for_shares.units
         - for_excess.units
+
+    invariant every original: PlotIndex {
+      @balance_of(original) - (old self).balance_of(original)
+        == if original == (old @accounts)[plot].original {
+          @balance() - (old self).balance()
+        } else {
+          0
+        }
+    }
+
+    invariant every done in 0..at {
+      account = @accounts[(old @accounts).size + done]
+      account.holding == parts[done].share
+        and account.room() == parts[done].share.units - parts[done].built.units
+        and account.parts.is_empty()
+    }
+
+    invariant every index, account in old @accounts {
+      index == plot or @accounts[index].parts == account.parts
+    }
+
+    invariant at == 0 or not @accounts[plot].parts.is_empty()
 
     within_share = min(min(part.built, part.share), for_shares)
     beyond_share = min(max(part.built - part.share, 0), for_excess)
@@ -448,7 +589,7 @@ pub fn Ledger.grant(edit self, plot: PlotIndex, application: Id, area: Area) -> 
 // Buildings that already stand have the first call on any area that their plot can reach, even
 // beyond its share. Otherwise another part could build on the area that they need.
 fn Ledger.cover(edit self, plot: PlotIndex) {
-  claim @balance() == (old self).balance()
+  claim @balance() == (old self).balance() and @has_gained(old self, plot, 0)
   claim is_drawn_down(@accounts, old @accounts)
 
   spec supported = min((old @accounts)[plot].uncovered.units, in_reach(old @accounts, plot))
@@ -474,7 +615,7 @@ fn Ledger.cover(edit self, plot: PlotIndex) {
 // Moves an overbuilt part's excess onto its own sources, which gives the other parts back what it
 // had taken from them. Its parent may be overbuilt too, and then does the same with what it gets.
 fn Ledger.repay(edit self, plot: PlotIndex) {
-  claim @balance() == (old self).balance()
+  claim @balance() == (old self).balance() and @has_gained(old self, plot, 0)
   claim has_same_plots(@accounts, old @accounts)
   claim every index, account in old @accounts { @accounts[index].uncovered == account.uncovered }
   claim every index, account in old @accounts {
@@ -487,6 +628,17 @@ fn Ledger.repay(edit self, plot: PlotIndex) {
 
   var repaid: Area = 0
   for at, ancestor in @lineage(plot) {
+    invariant at > 0 or repaid == 0
+    invariant every index, account in old @accounts {
+      not account.parts.is_empty() or @accounts[index].room() == account.room()
+    }
+
+    invariant every original: PlotIndex {
+      @balance_of(original)
+        == (old self).balance_of(original)
+          - if original == (old @accounts)[plot].original { repaid.units } else { 0 }
+    }
+
     invariant @balance() == (old self).balance() - repaid.units
     invariant has_same_plots(@accounts, old @accounts)
     invariant every index, account in old @accounts {
@@ -527,7 +679,7 @@ fn Ledger.draw(edit self, plot: PlotIndex, use: Use, area: Area) -> List<Draw> {
     }
   }
 
-  claim is_drawn_down(@accounts, old @accounts)
+  claim is_drawn_down(@accounts, old @accounts) and @has_gained(old self, plot, -area.units)
   claim every index, account in old @accounts { @accounts[index].uncovered == account.uncovered }
   claim in_reach(@accounts, plot) == in_reach(old @accounts, plot) - area.units
   claim @booked(use) == (old self).booked(use) + area.units
@@ -565,6 +717,19 @@ fn Ledger.draw(edit self, plot: PlotIndex, use: Use, area: Area) -> List<Draw> {
     }
 
     invariant @booked(use) == (old self).booked(use) + drawn(draws)
+    invariant every index, account in old @accounts {
+      not account.parts.is_empty()
+        or @accounts[index].room()
+          == account.room() - if index == plot and at > 0 { area.units } else { 0 }
+    }
+
+    invariant every original: PlotIndex {
+      @balance_of(original)
+        == (old self).balance_of(original)
+          - if original == (old @accounts)[plot].original { drawn(draws) } else { 0 }
+    }
+
+    invariant at > 0 or missing == area
     invariant asked.size == at + 1 and asked[0] == area.units and asked[at] == missing.units
     invariant if at < lineage.size {
       every step in 0..at { lineage[step] > lineage[at] }
