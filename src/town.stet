@@ -1,4 +1,6 @@
 // The plots of a register, once its entries are known to fit together.
+part proofs/town
+
 import time { Date }
 import ./register { Division, Register, StatedArea, Zone }
 import ./units { Area, Id }
@@ -50,6 +52,12 @@ pub data Plot {
 pub fn Plot.is_created_by(self, day: Date) -> Bool { (@created else day) <= day }
 pub fn Plot.is_divided_by(self, day: Date) -> Bool { @divided is some(date) and date <= day }
 
+// Whether the plot is whole on that day. For claims, so it doesn't use the two tests above.
+pub spec fn Plot.exists_on(self, day: Date) -> Bool {
+  not (@created is some(created) and day < created)
+    and not (@divided is some(divided) and divided <= day)
+}
+
 // The floor area that the zone allows on this much land, rounded down.
 pub fn Plot.entitlement(self) -> Area {
   claim result.units * 10_000 <= @land.units * @zone.ratio.units < (result.units + 1) * 10_000
@@ -62,8 +70,102 @@ pub type Town {
   indexes: Map<Id, PlotIndex> = Map(),
   borders: Set<(PlotIndex, PlotIndex)> = Set(),
 }
+  // An id names one plot.
+  claim every index, plot in @plots { @indexes.get(plot.id) == index }
+  claim every id, index in @indexes { index < @plots.size and @plots[index].id == id }
+  // A part comes after the plot that it was cut from.
+  claim every index, plot in @plots {
+    if plot.parent is some(parent) { parent < index }
+  }
+
+// The index of the plot with this id, or -1.
+pub spec fn Town.position(self, id: Id) -> Int {
+  claim -1 <= result < @plots.size
+
+  if @indexes.get(id) is some(index) { index } else { -1 }
+}
+
+pub spec fn Town.named(self, id: Id) -> Plot? { @plots.get(@position(id)) }
+
+// Whether `part` is the plot itself, or was cut from it by any number of divisions.
+pub spec fn is_within(plots: [Plot], part: Int, plot: Int) -> Bool {
+  decreases max(part, 0)
+
+  part == plot
+    or (plots.get(part)?.parent is some(parent)
+      and parent < part
+      and is_within(plots, parent, plot))
+}
+
+// Whether the register gives a border between the two plots, or between parts of them.
+pub spec fn Town.is_border_in(self, adjoining: [(Id, Id)], one: Int, other: Int) -> Bool {
+  one != other and any pair in adjoining {
+    (is_within(@plots, @position(pair.0), one) and is_within(@plots, @position(pair.1), other))
+      or (is_within(@plots, @position(pair.1), one) and is_within(@plots, @position(pair.0), other))
+  }
+}
+
+pub spec fn Town.has_border(self, one: PlotIndex, other: PlotIndex) -> Bool {
+  @borders.has((one, other)) or @borders.has((other, one))
+}
+
+// The town begins with the register's plots, each with its land and its zone. The rest are parts.
+pub spec fn Town.has_plots(self, register: Register) -> Bool {
+  register.plots.size <= @plots.size and every index, plot in @plots {
+    if register.plots.get(index) is some(listed) {
+      plot.id == listed.id
+        and plot.land == listed.land
+        and plot.zone.id == listed.zone
+        and register.zones.has(plot.zone)
+        and plot.parent is none
+        and plot.created is none
+    } else {
+      plot.parent is not none
+    }
+  }
+}
+
+// On the division's date its plot ends, and its parts begin in the same zone.
+pub spec fn Town.has_division(self, division: Division) -> Bool {
+  whole = @named(division.plot) else return false
+  whole.divided == division.date and every part in division.parts {
+    @named(part.id) is some(plot)
+      and plot.parent is some(parent)
+      and parent == @position(division.plot)
+      and plot.created == division.date
+      and plot.land == part.land
+      and plot.zone == whole.zone
+  }
+}
+
+// No plot ends or begins except by one of the divisions.
+pub spec fn Town.has_only(self, divisions: [Division]) -> Bool {
+  every plot in @plots {
+    (plot.divided is none or any division in divisions { division.plot == plot.id })
+      and (plot.parent is none or any division in divisions {
+        any part in division.parts { part.id == plot.id }
+      })
+  }
+}
 
 pub fn Town.of(register: Register) -> Town fails Problem {
+  claim if succeeds {
+    result.has_plots(register) and result.has_only(register.divisions)
+  }
+
+  claim if succeeds {
+    every division in register.divisions { result.has_division(division) }
+  }
+
+  // No border is made up.
+  claim if succeeds {
+    every one: PlotIndex {
+      every other: PlotIndex {
+        if result.has_border(one, other) { result.is_border_in(register.adjoining, one, other) }
+      }
+    }
+  }
+
   check_unique(:zone, register.zones.map(zone => zone.id))
   check_unique(:building, register.buildings.map(building => building.id))
   check_unique(:transfer, register.transfers.map(transfer => transfer.id))
@@ -71,7 +173,19 @@ pub fn Town.of(register: Register) -> Town fails Problem {
 
   var town = Town {}
   zones = Map.of(register.zones, zone => (zone.id, zone))
-  for plot in register.plots {
+  for at, plot in register.plots {
+    invariant town.plots.size == at and town.borders.is_empty()
+    invariant every index, added in town.plots {
+      listed = register.plots[index]
+      added.id == listed.id
+        and added.land == listed.land
+        and added.zone.id == listed.zone
+        and register.zones.has(added.zone)
+        and added.parent is none
+        and added.created is none
+        and added.divided is none
+    }
+
     zone = zones.get(plot.zone) else fail Problem.unknown(
       Entry { kind: :plot, id: plot.id },
       Entry { kind: :zone, id: plot.zone },
@@ -80,8 +194,29 @@ pub fn Town.of(register: Register) -> Town fails Problem {
     town.add(Plot { id: plot.id, zone, land: plot.land })
   }
 
-  for division in register.divisions.sorted_by(division => division.date) { town.divide(division) }
-  for (one, other) in register.adjoining { town.add_border(one, other) }
+  divisions = register.divisions.sorted_by(division => division.date)
+  for at, division in divisions {
+    invariant town.has_plots(register)
+      and town.has_only(register.divisions)
+      and town.borders.is_empty()
+    invariant every done in divisions[..at] { town.has_division(done) }
+
+    spec before = town
+    town.divide(division)
+    prove every done in divisions[..at] { town.has_division(done) } by {
+      division_is_kept(before, town, done)
+    }
+  }
+
+  spec divided = town
+  for (one, other) in register.adjoining {
+    invariant identical(town.plots, divided.plots) and identical(town.indexes, divided.indexes)
+    invariant every sides in town.borders {
+      divided.is_border_in(register.adjoining, sides.0, sides.1)
+    }
+
+    town.add_border(one, other)
+  }
 
   for building in register.buildings {
     plot = town.find(building.plot, Entry { kind: :building, id: building.id })
@@ -103,6 +238,8 @@ pub fn Town.of(register: Register) -> Town fails Problem {
 }
 
 pub fn Town.index_of(self, id: Id) -> PlotIndex {
+  claim result == @position(id)
+
   @indexes.get(id) else panic("Town.of has checked every plot that the register names")
 }
 
@@ -118,10 +255,16 @@ pub fn Town.lineage(self, plot: PlotIndex) -> List<PlotIndex> {
 }
 
 pub fn Town.adjoins(self, one: PlotIndex, other: PlotIndex) -> Bool {
+  claim if result { @has_border(one, other) }
+
   @borders.has(in_order(one, other))
 }
 
 fn Town.add(edit self, take plot: Plot) {
+  proved require if plot.parent is some(parent) { parent < @plots.size }
+  claim if succeeds { @plots == old @plots + [plot] }
+  claim identical(@borders, old @borders)
+
   if @indexes.has(plot.id) {
     fail Problem.listed_twice(Entry { kind: :plot, id: plot.id })
   }
@@ -131,6 +274,28 @@ fn Town.add(edit self, take plot: Plot) {
 }
 
 fn Town.divide(edit self, division: Division) {
+  claim identical(@borders, old @borders)
+  claim if succeeds {
+    @has_division(division)
+      and (old self).named(division.plot) is some(undivided)
+      and undivided.divided is none
+  }
+
+  claim if succeeds {
+    @plots.size == (old @plots).size + division.parts.size and every index, plot in @plots {
+      if (old @plots).get(index) is some(before) {
+        plot == Plot {
+          ..before,
+          divided: if before.id == division.plot { division.date } else { before.divided },
+        }
+      } else {
+        plot.id == division.parts[index - (old @plots).size].id
+          and plot.parent is not none
+          and plot.divided is none
+      }
+    }
+  }
+
   parent = @indexes.get(division.plot) else fail Problem.divided_too_early(division.plot)
   whole = @plots[parent]
   if whole.divided is not none {
@@ -141,7 +306,21 @@ fn Town.divide(edit self, division: Division) {
   if land != whole.land { fail Problem.land_differs(whole.id, whole.land, land) }
 
   @plots[parent].divided = division.date
-  for part in division.parts {
+  spec ended = @plots
+  for at, part in division.parts {
+    invariant identical(@borders, old @borders)
+    invariant @plots.size == ended.size + at
+      and every index in 0..ended.size { @plots[index] == ended[index] }
+    invariant every done in 0..at {
+      @plots[ended.size + done] == Plot {
+        id: division.parts[done].id,
+        zone: whole.zone,
+        land: division.parts[done].land,
+        parent,
+        created: division.date,
+      }
+    }
+
     @add(Plot { id: part.id, zone: whole.zone, land: part.land, parent, created: division.date })
   }
 }
@@ -149,11 +328,23 @@ fn Town.divide(edit self, division: Division) {
 // A part's border was also a border of the plot that it was cut from, so this follows the two sides
 // back in time, undoing the later division first.
 fn Town.add_border(edit self, one: Id, other: Id) {
+  claim identical(@plots, old @plots) and identical(@indexes, old @indexes)
+  claim every sides in @borders {
+    (old @borders).has(sides) or (old self).is_border_in([(one, other)], sides.0, sides.1)
+  }
+
   pair = Entry { kind: :border, id: "{one}/{other}" }
   var sides = in_order(@find(one, pair), @find(other, pair))
   if one == other { fail Problem.adjoins_itself(one) }
 
   while sides.0 != sides.1 and not @borders.has(sides) {
+    invariant identical(@plots, old @plots) and identical(@indexes, old @indexes)
+    invariant every known in @borders {
+      (old @borders).has(known) or (old self).is_border_in([(one, other)], known.0, known.1)
+    }
+
+    invariant sides.0 == sides.1 or (old self).is_border_in([(one, other)], sides.0, sides.1)
+
     @borders.add(sides)
     (older, newer) = sides
     sides = in_order(older, @plots[newer].parent else break)

@@ -1,0 +1,26 @@
+// Lemmas about plots and their divisions.
+part of town
+
+proof fn is_within_parent(plots: [Plot], part: Int, plot: Int) {
+  about is_within(plots, part, plot)
+  claim if is_within(plots, part, plot)
+      and plots.get(plot)?.parent is some(parent)
+      and parent < plot {
+    is_within(plots, part, parent)
+  }
+
+  decreases max(part, 0)
+}
+
+proof fn division_is_kept(before: Town, after: Town, division: Division) {
+  require before.has_division(division) and before.plots.size <= after.plots.size
+  require every index, plot in before.plots {
+    after.plots[index] == Plot { ..plot, divided: plot.divided else after.plots[index].divided }
+  }
+
+  claim after.has_division(division)
+
+  prove every id: Id {
+    if before.position(id) >= 0 { after.position(id) == before.position(id) }
+  }
+}
