@@ -20,12 +20,21 @@ pub type History {
 type Event = building(Building) | division(Division) | transfer(Transfer)
 
 pub fn replay(register: Register, town: Town) -> History {
+  proved require town.has_plots(register)
+  proved require every division in register.divisions { town.has_division(division) }
+  claim result.ledger.follows(town)
+
   var history = History { ledger: Ledger(), totals: List.filled(town.plots.size, Totals {}) }
   for index, plot in town.plots {
+    invariant history.ledger.follows(town)
+      and history.ledger.accounts.size == min(index, register.plots.size)
+
     if plot.parent is none { history.open(index, plot) }
   }
 
   for event in timeline(register) {
+    invariant history.ledger.follows(town)
+
     match event {
       :building(building) => history.build(town, building)
       :division(division) => if division.date <= register.as_of { history.divide(town, division) }
@@ -40,6 +49,10 @@ pub fn replay(register: Register, town: Town) -> History {
 // and transfers, and each kind stays in the register's order. The town numbers its parts in that
 // same order, so a plot's index there is also its account's.
 fn timeline(register: Register) -> List<Event> {
+  claim every event in result {
+    if event is :division(division) { register.divisions.has(division) }
+  }
+
   var undated = List<Event>(), dated = List<(Date, Event)>()
   for building in register.buildings {
     if building.date is some(date) {
@@ -73,14 +86,32 @@ fn History.build(edit self, town: Town, building: Building) {
 }
 
 fn History.divide(edit self, town: Town, division: Division) {
+  proved require @ledger.follows(town) and town.has_division(division)
+  claim @ledger.follows(town)
+
   plot = town.index_of(division.plot)
   lands: List<Area> = division.parts.map(part => Area(part.land))
   shares = split_by_land(@ledger.accounts[plot].holding, lands)
   var parts = List<NewPart>()
   for at, part in division.parts {
-    edit totals = @totals[town.index_of(part.id)]
+    invariant identical(@ledger, old @ledger) and parts.size == at
+    invariant every done in 0..at {
+      town.position(division.parts[done].id) == @ledger.accounts.size + done
+    }
+
+    index = town.index_of(part.id)
+    if index != @ledger.accounts.size + at {
+      panic("the town numbers its parts in the timeline's order")
+    }
+
+    edit totals = @totals[index]
     totals.entitlement = shares[at]
     parts.push(NewPart { share: shares[at], built: totals.built })
+  }
+
+  prove every index in @ledger.accounts.size..@ledger.accounts.size + parts.size {
+    town.position(division.parts[index - @ledger.accounts.size].id) == index
+      and town.plots[index].parent == plot
   }
 
   @ledger.divide(plot, parts)

@@ -6,8 +6,8 @@
 part proofs/ledger
 
 import ./account { Account }
-import ./source { Draw, Origin, Source, Use, drawn, total }
-import ./town { PlotIndex }
+import ./source { Draw, Origin, Source, Use, drawn, drawn_from, total }
+import ./town { PlotIndex, Town }
 import ./units { Area, Id }
 
 pub type Ledger { pub readonly accounts: List<Account> }
@@ -35,6 +35,13 @@ pub spec fn Ledger.puts_buildings_first(self) -> Bool {
   }
 }
 
+// Whether each account is that of the town's plot with the same index.
+pub spec fn Ledger.follows(self, town: Town) -> Bool {
+  @accounts.size <= town.plots.size and every index, account in @accounts {
+    account.parent == town.plots[index].parent and account.original == town.original(index)
+  }
+}
+
 // The floor area that the town's sources have booked for one use, in hundredths.
 pub spec fn Ledger.booked(self, use: Use) -> Int { @accounts.sum(account => account.booked(use)) }
 
@@ -50,6 +57,13 @@ pub spec fn Ledger.balance_of(self, original: Int) -> Int {
   } else {
     0
   })
+}
+
+// The unused area of the sources with one origin, in hundredths.
+pub spec fn Ledger.spare_from(self, origin: Origin) -> Int {
+  claim result >= 0
+
+  @accounts.sum(account => account.spare_from(origin))
 }
 
 // Whether one plot has gained this much room, as has the balance of its original, and no other has
@@ -126,6 +140,20 @@ pub spec fn has_same_plots(accounts: [Account], others: [Account]) -> Bool {
       and account.holding == others[index].holding
       and account.has_sources_of(others[index])
   }
+}
+
+// Whether `other` may draw no more than before, and at most `area` less. It may only lose any if it
+// has the same original as `plot`.
+pub spec fn has_lost_at_most(
+  before: [Account],
+  after: [Account],
+  plot: Int,
+  area: Int,
+  other: Int,
+) -> Bool {
+  0
+    <= may_draw(before, other) - may_draw(after, other)
+    <= if before.get(other)?.original == before.get(plot)?.original { area } else { 0 }
 }
 
 // Whether area has only been drawn: no plot can reach more than before, and none has drawn on its
@@ -583,6 +611,21 @@ pub fn Ledger.grant(edit self, plot: PlotIndex, application: Id, area: Area) -> 
     @accounts[index].share_left >= min(account.share_left, 0)
   }
 
+  // It comes out of the sources that it names, and out of this plot's room alone.
+  claim every origin: Origin {
+    drawn_from(result, origin) == (old self).spare_from(origin) - @spare_from(origin)
+  }
+
+  claim @has_gained(old self, plot, -area.units) and has_same_plots(@accounts, old @accounts)
+  claim every index, account in old @accounts { @accounts[index].uncovered == account.uncovered }
+
+  // The plot may draw that much less. Other parts of its original lose at most that, and no others
+  // lose any.
+  claim may_draw(@accounts, plot) == may_draw(old @accounts, plot) - area.units
+  claim every index in 0..@accounts.size {
+    has_lost_at_most(old @accounts, @accounts, plot, area.units, index)
+  }
+
   @draw(plot, :application(application), area)
 }
 
@@ -683,6 +726,16 @@ fn Ledger.draw(edit self, plot: PlotIndex, use: Use, area: Area) -> List<Draw> {
   claim every index, account in old @accounts { @accounts[index].uncovered == account.uncovered }
   claim in_reach(@accounts, plot) == in_reach(old @accounts, plot) - area.units
   claim @booked(use) == (old self).booked(use) + area.units
+  claim every origin: Origin {
+    drawn_from(result, origin) == (old self).spare_from(origin) - @spare_from(origin)
+  }
+
+  claim if area.units <= may_draw(old @accounts, plot) {
+    may_draw(@accounts, plot) == may_draw(old @accounts, plot) - area.units
+      and every index in 0..@accounts.size {
+        has_lost_at_most(old @accounts, @accounts, plot, area.units, index)
+      }
+  }
 
   lineage = @lineage(plot)
   spec var asked: List<Int> = [area.units]
@@ -730,6 +783,21 @@ fn Ledger.draw(edit self, plot: PlotIndex, use: Use, area: Area) -> List<Draw> {
     }
 
     invariant at > 0 or missing == area
+    invariant every origin: Origin {
+      drawn_from(draws, origin) == (old self).spare_from(origin) - @spare_from(origin)
+    }
+
+    invariant every index, account in old @accounts {
+      lineage[..at].has(index) or identical(@accounts[index], account)
+    }
+
+    invariant every step in 0..=at { 0 <= (asked.get(step) else 0) <= area.units }
+    invariant if is_within_shares {
+      every step in 0..at {
+        (asked.get(step) else 0) <= may_draw(old @accounts, lineage[step])
+      }
+    }
+
     invariant asked.size == at + 1 and asked[0] == area.units and asked[at] == missing.units
     invariant if at < lineage.size {
       every step in 0..at { lineage[step] > lineage[at] }
@@ -752,6 +820,30 @@ fn Ledger.draw(edit self, plot: PlotIndex, use: Use, area: Area) -> List<Draw> {
   }
 
   proof draw_lowers_reach(old @accounts, @accounts, lineage, asked, 0)
+  prove if is_within_shares {
+    every step, ancestor in lineage {
+      may_draw(@accounts, ancestor) == may_draw(old @accounts, ancestor) - asked[step]
+    }
+  } by {
+    prove every step in 0..lineage.size {
+      may_draw(@accounts, lineage[step]) == may_draw(old @accounts, lineage[step]) - asked[step]
+    } by {
+      draw_lowers_reach(old @accounts, @accounts, lineage, asked, step)
+    }
+  }
+
+  prove if is_within_shares {
+    every index in 0..@accounts.size {
+      has_lost_at_most(old @accounts, @accounts, plot, area.units, index)
+    }
+  } by {
+    prove every index in 0..@accounts.size {
+      has_lost_at_most(old @accounts, @accounts, plot, area.units, index)
+    } by {
+      loss_is_passed_down(old self, @accounts, plot, area.units, index)
+    }
+  }
+
   prove every index in 0..@accounts.size {
     in_reach(@accounts, index) <= in_reach(old @accounts, index)
   } by {

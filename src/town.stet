@@ -87,6 +87,13 @@ pub spec fn Town.position(self, id: Id) -> Int {
 
 pub spec fn Town.named(self, id: Id) -> Plot? { @plots.get(@position(id)) }
 
+// The plot that this one was before any division.
+pub spec fn Town.original(self, plot: Int) -> Int {
+  decreases max(plot, 0)
+
+  if @plots.get(plot)?.parent is some(parent) { @original(parent) } else { plot }
+}
+
 // Whether `part` is the plot itself, or was cut from it by any number of divisions.
 pub spec fn is_within(plots: [Plot], part: Int, plot: Int) -> Bool {
   decreases max(part, 0)

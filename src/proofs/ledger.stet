@@ -60,7 +60,41 @@ proof fn draw_lowers_reach(
   }
 
   claim in_reach(after, lineage[at]) == in_reach(before, lineage[at]) - asked[at]
+  claim if asked[at] <= may_draw(before, lineage[at]) {
+    may_draw(after, lineage[at]) == may_draw(before, lineage[at]) - asked[at]
+  }
+
   decreases lineage.size - at
 
   if at + 1 < lineage.size { draw_lowers_reach(before, after, lineage, asked, at + 1) }
+}
+
+// A plot whose own account is untouched loses no more than its parent does.
+proof fn loss_is_passed_down(before: Ledger, after: [Account], plot: Int, area: Int, other: Int) {
+  require after.size == before.accounts.size and 0 <= other < after.size and area >= 0
+  require every index, account in before.accounts {
+    identical(after[index], account) or has_lost_at_most(before.accounts, after, plot, area, index)
+  }
+
+  claim has_lost_at_most(before.accounts, after, plot, area, other)
+  decreases max(other, 0)
+
+  if before.accounts[other].parent is some(parent) {
+    loss_is_passed_down(before, after, plot, area, parent)
+  }
+}
+
+pub proof fn same_plots_own_the_same(
+  accounts: [Account],
+  others: [Account],
+  plot: Int,
+  origin: Origin,
+) {
+  require has_same_plots(accounts, others)
+  claim is_own(accounts, plot, origin) == is_own(others, plot, origin)
+  decreases max(plot, 0)
+
+  if accounts.get(plot)?.parent is some(parent) and parent < plot {
+    same_plots_own_the_same(accounts, others, parent, origin)
+  }
 }
