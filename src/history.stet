@@ -1,8 +1,11 @@
 // Replays what the register records, in the order in which it happened.
+part proofs/history
+
 import time { Date }
-import ./ledger { Ledger, NewPart }
+import ./ledger { Ledger, NewPart, may_give }
 import ./limits { Allowed, Quota }
 import ./register { Building, Division, Register, Transfer, Zone }
+import ./rules { is_lawful, is_outcome_of }
 import ./settlement { Obstacle, TransferOutcome }
 import ./town { Plot, PlotIndex, Town }
 import ./units { Area, split_by_land }
@@ -22,18 +25,58 @@ type Event = building(Building) | division(Division) | transfer(Transfer)
 pub fn replay(register: Register, town: Town) -> History {
   proved require town.has_plots(register)
   proved require every division in register.divisions { town.has_division(division) }
-  claim result.ledger.follows(town)
+  claim result.ledger.follows(town) and result.ledger.puts_buildings_first()
+
+  // Each transfer is judged once, by date.
+  claim result.transfers.size == register.transfers.size
+  claim every outcome in result.transfers {
+    any transfer in register.transfers { is_outcome_of(outcome, transfer) }
+  }
+
+  claim every transfer in register.transfers {
+    any outcome in result.transfers { is_outcome_of(outcome, transfer) }
+  }
+
+  claim every later, outcome in result.transfers {
+    every earlier in 0..later { result.transfers[earlier].date <= outcome.date }
+  }
+
+  claim every outcome in result.transfers { is_lawful(town, outcome, register.as_of) }
 
   var history = History { ledger: Ledger(), totals: List.filled(town.plots.size, Totals {}) }
   for index, plot in town.plots {
     invariant history.ledger.follows(town)
       and history.ledger.accounts.size == min(index, register.plots.size)
 
+    invariant history.ledger.puts_buildings_first() and history.transfers.is_empty()
+
     if plot.parent is none { history.open(index, plot) }
   }
 
-  for event in timeline(register) {
-    invariant history.ledger.follows(town)
+  events = timeline(register)
+  for at, event in events {
+    invariant history.ledger.follows(town) and history.ledger.puts_buildings_first()
+    invariant history.transfers.size == events[..at].count(done => done is :transfer(_))
+    invariant every outcome in history.transfers {
+      any transfer in register.transfers { is_outcome_of(outcome, transfer) }
+    }
+
+    invariant every done in events[..at] {
+      if done is :transfer(transfer) {
+        any outcome in history.transfers { is_outcome_of(outcome, transfer) }
+      }
+    }
+
+    invariant every outcome in history.transfers { is_lawful(town, outcome, register.as_of) }
+    invariant every later, outcome in history.transfers {
+      every earlier in 0..later { history.transfers[earlier].date <= outcome.date }
+    }
+
+    invariant every outcome in history.transfers {
+      every next in at..events.size {
+        if events[next] is :transfer(transfer) { outcome.date <= transfer.date }
+      }
+    }
 
     match event {
       :building(building) => history.build(town, building)
@@ -49,24 +92,40 @@ pub fn replay(register: Register, town: Town) -> History {
 // and transfers, and each kind stays in the register's order. The town numbers its parts in that
 // same order, so a plot's index there is also its account's.
 fn timeline(register: Register) -> List<Event> {
+  claim is_permutation(result, events_in(register))
+  claim result.count(event => event is :transfer(_)) == register.transfers.size
+  claim every transfer in register.transfers { result.has(:transfer(transfer)) }
   claim every event in result {
-    if event is :division(division) { register.divisions.has(division) }
-  }
-
-  var undated = List<Event>(), dated = List<(Date, Event)>()
-  for building in register.buildings {
-    if building.date is some(date) {
-      dated.push((date, :building(building)))
-    } else {
-      undated.push(:building(building))
+    match event {
+      :building(building) => register.buildings.has(building)
+      :division(division) => register.divisions.has(division)
+      :transfer(transfer) => register.transfers.has(transfer)
     }
   }
 
-  for division in register.divisions { dated.push((division.date, :division(division))) }
-  for transfer in register.transfers { dated.push((transfer.date, :transfer(transfer))) }
+  claim every later, event in result {
+    every earlier in 0..later { may_precede(result[earlier], event) }
+  }
 
-  dated.sort_by(((date, _)) => date)
-  undated + dated.map(((_, event)) => event)
+  var events = register.buildings.map(building => Event.building(building))
+  events.append(register.divisions.map(division => Event.division(division)))
+  events.append(register.transfers.map(transfer => Event.transfer(transfer)))
+
+  prove events.count(event => event is :transfer(_)) == register.transfers.size
+  prove every later, event in events {
+    every earlier in 0..later { rank_of(events[earlier]) <= rank_of(event) }
+  }
+
+  events.sort_by(event => (event.date() is not none, event.date() else register.as_of))
+  events
+}
+
+fn Event.date(self) -> Date? {
+  match self {
+    :building(building) => building.date
+    :division(division) => division.date
+    :transfer(transfer) => transfer.date
+  }
 }
 
 fn History.open(edit self, index: PlotIndex, plot: Plot) {
@@ -119,6 +178,17 @@ fn History.divide(edit self, town: Town, division: Division) {
 }
 
 fn History.transfer(edit self, town: Town, transfer: Transfer, as_of: Date) {
+  claim @transfers.last() is some(outcome)
+    and @transfers == old @transfers + [outcome]
+    and is_outcome_of(outcome, transfer)
+    and is_lawful(town, outcome, as_of)
+
+  // It moves no more than the giver has unused, and is cut for that reason only to just that much.
+  spec unused = may_give((old @ledger).accounts, town.position(transfer.from))
+  claim @transfers.last() is some(outcome)
+    and outcome.moved.units <= unused
+    and (outcome.obstacle is not some(:too_little_unused) or outcome.moved.units == unused)
+
   from = town.index_of(transfer.from)
   to = town.index_of(transfer.to)
   Allowed { area: moved, obstacle } = if voided_by(town, transfer, as_of) is some(reason) {

@@ -1,8 +1,8 @@
 // The terms in which the claims about a settlement are stated. Only proofs use them, and they share
 // no helper with the code that they judge. Areas are in hundredths.
 import time { Date }
-import ./register { Application }
-import ./settlement { Decision }
+import ./register { Application, Transfer }
+import ./settlement { Decision, TransferOutcome }
 import ./source { Origin, drawn_from }
 import ./town { Town }
 
@@ -52,4 +52,36 @@ pub spec fn granted_within(town: Town, decisions: [Decision], original: Int) -> 
 // What was granted from the sources with one origin.
 pub spec fn granted_from(decisions: [Decision], origin: Origin) -> Int {
   decisions.sum(decision => drawn_from(decision.sources, origin))
+}
+
+// Whether the outcome states the transfer as it was recorded.
+pub spec fn is_outcome_of(outcome: TransferOutcome, transfer: Transfer) -> Bool {
+  outcome.id == transfer.id
+    and outcome.date == transfer.date
+    and outcome.from == transfer.from
+    and outcome.to == transfer.to
+    and outcome.recorded == transfer.floor_area
+}
+
+// A valid transfer is in effect, and joins two neighbors that exist on its date, in zones that let
+// area cross.
+pub spec fn is_valid(town: Town, outcome: TransferOutcome, as_of: Date) -> Bool {
+  from = town.named(outcome.from) else return false
+  to = town.named(outcome.to) else return false
+  outcome.date <= as_of
+    and from.exists_on(outcome.date)
+    and to.exists_on(outcome.date)
+    and town.has_border(town.position(outcome.from), town.position(outcome.to))
+    and (from.zone.id == to.zone.id or not (from.zone.same_zone_only or to.zone.same_zone_only))
+}
+
+// Only a valid transfer moves area, and none moves more than is recorded. One that moves less names
+// a limit if it's valid, and otherwise says that it isn't.
+pub spec fn is_lawful(town: Town, outcome: TransferOutcome, as_of: Date) -> Bool {
+  match outcome.obstacle {
+    none => is_valid(town, outcome, as_of) and outcome.moved == outcome.recorded
+    some(:too_little_unused | :giving_limit | :receiving_limit) =>
+      is_valid(town, outcome, as_of) and outcome.moved < outcome.recorded
+    else => not is_valid(town, outcome, as_of) and outcome.moved == 0
+  }
 }

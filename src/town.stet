@@ -112,8 +112,8 @@ pub spec fn Town.is_border_in(self, adjoining: [(Id, Id)], one: Int, other: Int)
   }
 }
 
-pub spec fn Town.has_border(self, one: PlotIndex, other: PlotIndex) -> Bool {
-  @borders.has((one, other)) or @borders.has((other, one))
+pub spec fn Town.has_border(self, one: Int, other: Int) -> Bool {
+  any sides in @borders { sides.0 == min(one, other) and sides.1 == max(one, other) }
 }
 
 // The town begins with the register's plots, each with its land and its zone. The rest are parts.
@@ -262,7 +262,7 @@ pub fn Town.lineage(self, plot: PlotIndex) -> List<PlotIndex> {
 }
 
 pub fn Town.adjoins(self, one: PlotIndex, other: PlotIndex) -> Bool {
-  claim if result { @has_border(one, other) }
+  claim result == @has_border(one, other)
 
   @borders.has(in_order(one, other))
 }
