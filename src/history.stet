@@ -5,9 +5,9 @@ import time { Date }
 import ./ledger { Ledger, NewPart, may_give }
 import ./limits { Allowed, Quota }
 import ./register { Building, Division, Register, Transfer, Zone }
-import ./rules { is_lawful, is_outcome_of }
+import ./rules { Side, is_lawful, is_outcome_of, keeps_limits, limit_of, moved_within }
 import ./settlement { Obstacle, TransferOutcome }
-import ./town { Plot, PlotIndex, Town }
+import ./town { PlotIndex, Town }
 import ./units { Area, split_by_land }
 
 // `built` includes the buildings on a plot's parts.
@@ -43,19 +43,24 @@ pub fn replay(register: Register, town: Town) -> History {
 
   claim every outcome in result.transfers { is_lawful(town, outcome, register.as_of) }
 
+  // However a plot is divided, its transfers stay within the limits of its zone.
+  claim every original in 0..register.plots.size { keeps_limits(town, result.transfers, original) }
+
   var history = History { ledger: Ledger(), totals: List.filled(town.plots.size, Totals {}) }
   for index, plot in town.plots {
     invariant history.ledger.follows(town)
       and history.ledger.accounts.size == min(index, register.plots.size)
 
     invariant history.ledger.puts_buildings_first() and history.transfers.is_empty()
+    invariant history.counts_limits(town, history.quotas.size)
 
-    if plot.parent is none { history.open(index, plot) }
+    if plot.parent is none { history.open(town, index) }
   }
 
   events = timeline(register)
   for at, event in events {
     invariant history.ledger.follows(town) and history.ledger.puts_buildings_first()
+    invariant history.counts_limits(town, register.plots.size)
     invariant history.transfers.size == events[..at].count(done => done is :transfer(_))
     invariant every outcome in history.transfers {
       any transfer in register.transfers { is_outcome_of(outcome, transfer) }
@@ -128,10 +133,34 @@ fn Event.date(self) -> Date? {
   }
 }
 
-fn History.open(edit self, index: PlotIndex, plot: Plot) {
+fn History.open(edit self, town: Town, index: PlotIndex) {
+  proved require @ledger.follows(town)
+    and index == @ledger.accounts.size
+    and town.plots.get(index) is some(root)
+    and root.parent is none
+  proved require @transfers.is_empty() and @counts_limits(town, index)
+  claim @ledger.follows(town) and @ledger.accounts.size == index + 1 and @transfers.is_empty()
+  claim @counts_limits(town, index + 1)
+
+  plot = town.plots[index]
   @ledger.open(plot.id, plot.entitlement())
   @quotas.push(Quota.of(plot))
   @totals[index].entitlement = plot.entitlement()
+
+  prove every side: Side {
+    @quotas[index].left(side)?.units == limit_of(town, index, side)
+  }
+
+  prove every side: Side { quota_within(town, old @quotas, index, side) == 0 }
+  prove every original in 0..=index {
+    every side: Side {
+      quota_within(town, @quotas, original, side)
+        == quota_within(town, old @quotas, original, side)
+          + if original == index { (@quotas[index].left(side) else 0).units } else { 0 }
+    }
+  } by {
+    quotas_are_added(town, old @quotas, [@quotas[index]], index, original, side)
+  }
 }
 
 // The building may name a part that doesn't exist yet. It then stands on the undivided plot.
@@ -147,6 +176,9 @@ fn History.build(edit self, town: Town, building: Building) {
 fn History.divide(edit self, town: Town, division: Division) {
   proved require @ledger.follows(town) and town.has_division(division)
   claim @ledger.follows(town)
+  claim every originals: Size {
+    if (old self).counts_limits(town, originals) { @counts_limits(town, originals) }
+  }
 
   plot = town.index_of(division.plot)
   lands: List<Area> = division.parts.map(part => Area(part.land))
@@ -174,7 +206,36 @@ fn History.divide(edit self, town: Town, division: Division) {
   }
 
   @ledger.divide(plot, parts)
-  @quotas.append(@quotas[plot].split(lands))
+
+  // The parts take over all that is left of the plot's limits.
+  quotas = @quotas[plot].split(lands)
+  @quotas[plot].exhaust()
+  spec emptied = @quotas
+  @quotas.extend(quotas)
+  prove @quotas == emptied + quotas and quotas.size == division.parts.size
+  prove every index in (old @ledger).accounts.size..@ledger.accounts.size {
+    town.original(index) == town.original(plot)
+  }
+
+  prove if emptied.size == (old @ledger).accounts.size {
+    every index in emptied.size..@quotas.size {
+      every side: Side {
+        (@quotas[index].left(side) is none) == ((old @quotas)[plot].left(side) is none)
+      }
+    }
+  }
+
+  prove every original: Size {
+    every side: Side {
+      if emptied.size == (old @ledger).accounts.size {
+        quota_within(town, @quotas, original, side)
+          == quota_within(town, old @quotas, original, side)
+      }
+    }
+  } by {
+    one_quota_changes(town, old @quotas, emptied, plot, original, side)
+    quotas_are_added(town, emptied, quotas, town.original(plot), original, side)
+  }
 }
 
 fn History.transfer(edit self, town: Town, transfer: Transfer, as_of: Date) {
@@ -189,6 +250,17 @@ fn History.transfer(edit self, town: Town, transfer: Transfer, as_of: Date) {
     and outcome.moved.units <= unused
     and (outcome.obstacle is not some(:too_little_unused) or outcome.moved.units == unused)
 
+  // It's cut to a limit only if that uses up the plot's quota.
+  claim @transfers.last() is some(outcome) and match outcome.obstacle {
+    some(:giving_limit) => @quotas.get(town.position(transfer.from))?.to_give == 0
+    some(:receiving_limit) => @quotas.get(town.position(transfer.to))?.to_receive == 0
+    else => true
+  }
+
+  claim every originals: Size {
+    if (old self).counts_limits(town, originals) { @counts_limits(town, originals) }
+  }
+
   from = town.index_of(transfer.from)
   to = town.index_of(transfer.to)
   Allowed { area: moved, obstacle } = if voided_by(town, transfer, as_of) is some(reason) {
@@ -201,6 +273,28 @@ fn History.transfer(edit self, town: Town, transfer: Transfer, as_of: Date) {
     @ledger.transfer(transfer.id, from, to, moved)
     @quotas[from].give(moved)
     @quotas[to].receive(moved)
+    prove every original: Size {
+      every side: Side {
+        party = if side is :giving { from } else { to }
+        quota_within(town, @quotas, original, side)
+          == quota_within(town, old @quotas, original, side)
+            - if town.original(party) == original and (old @quotas)[party].left(side) is not none {
+              moved.units
+            } else {
+              0
+            }
+      }
+    } by {
+      one_quota_changes(
+        town,
+        old @quotas,
+        @quotas,
+        if side is :giving { from } else { to },
+        original,
+        side,
+      )
+    }
+
     @totals[from].given += moved
     @totals[to].received += moved
   }

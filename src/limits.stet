@@ -1,11 +1,16 @@
 // How much a zone lets a plot give and receive.
 import ./register { Percent }
+import ./rules { Side }
 import ./settlement { Obstacle }
 import ./town { Plot }
 import ./units { Area, is_share_by_land, split_by_land }
 
 // What a plot may still give and receive. None means that its zone sets no limit.
 pub data Quota { to_give: Area?, to_receive: Area? }
+
+pub spec fn Quota.left(self, side: Side) -> Area? {
+  if side is :giving { @to_give } else { @to_receive }
+}
 
 pub fn Quota.of(plot: Plot) -> Quota {
   entitlement = plot.entitlement()
@@ -26,6 +31,10 @@ pub fn Quota.split(self, lands: [Area]) -> List<Quota> {
   claim result.size == lands.size
   claim is_split(@to_give, result.map(quota => quota.to_give), lands)
   claim is_split(@to_receive, result.map(quota => quota.to_receive), lands)
+  claim every side: Side {
+    result.sum(quota => (quota.left(side) else 0).units) == (@left(side) else 0).units
+      and every quota in result { (quota.left(side) is none) == (@left(side) is none) }
+  }
 
   to_give = @to_give.map(area => split_by_land(area, lands))
   to_receive = @to_receive.map(area => split_by_land(area, lands))
@@ -77,4 +86,13 @@ pub fn Quota.give(edit self, area: Area) {
 
 pub fn Quota.receive(edit self, area: Area) {
   if edit @to_receive is some(left) { left -= area }
+}
+
+pub fn Quota.exhaust(edit self) {
+  claim every side: Side {
+    if (old self).left(side) is none { @left(side) is none } else { @left(side) == 0 }
+  }
+
+  @to_give = @to_give.map(_ => 0)
+  @to_receive = @to_receive.map(_ => 0)
 }

@@ -85,3 +85,47 @@ pub spec fn is_lawful(town: Town, outcome: TransferOutcome, as_of: Date) -> Bool
     else => not is_valid(town, outcome, as_of) and outcome.moved == 0
   }
 }
+
+// What the zone allows on a plot's land, rounded down.
+pub spec fn entitlement_of(town: Town, plot: Int) -> Int {
+  claim result >= 0
+
+  whole = town.plots.get(plot) else return 0
+  whole.land.units * whole.zone.ratio.units / 10_000
+}
+
+pub type Side = giving | receiving
+
+// The most that the zone lets a plot give or receive in all, rounded down.
+pub spec fn limit_of(town: Town, plot: Int, side: Side) -> Int? {
+  zone = (try town.plots.get(plot)).zone
+  percent = try if side is :giving { zone.max_given_percent } else { zone.max_received_percent }
+  entitlement_of(town, plot) * percent.units / 10_000
+}
+
+pub spec fn party_to(town: Town, outcome: TransferOutcome, side: Side) -> Int {
+  town.position(if side is :giving { outcome.from } else { outcome.to })
+}
+
+// What an original plot and all its parts gave or received.
+pub spec fn moved_within(
+  town: Town,
+  transfers: [TransferOutcome],
+  original: Int,
+  side: Side,
+) -> Int {
+  transfers.sum(outcome => if town.original(party_to(town, outcome, side)) == original {
+    outcome.moved.units
+  } else {
+    0
+  })
+}
+
+// Whether an original plot and all its parts together stay within both of its limits.
+pub spec fn keeps_limits(town: Town, transfers: [TransferOutcome], original: Int) -> Bool {
+  every side: Side {
+    if limit_of(town, original, side) is some(limit) {
+      moved_within(town, transfers, original, side) <= limit
+    }
+  }
+}

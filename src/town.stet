@@ -89,6 +89,7 @@ pub spec fn Town.named(self, id: Id) -> Plot? { @plots.get(@position(id)) }
 
 // The plot that this one was before any division.
 pub spec fn Town.original(self, plot: Int) -> Int {
+  claim result <= plot
   decreases max(plot, 0)
 
   if @plots.get(plot)?.parent is some(parent) { @original(parent) } else { plot }

@@ -29,3 +29,90 @@ spec fn may_precede(one: Event, other: Event) -> Bool {
   date_of(other) is some(later)
     and (day < later or (day == later and rank_of(one) <= rank_of(other)))
 }
+
+// What is left of an original plot's limit, among all its parts.
+spec fn quota_within(town: Town, quotas: [Quota], original: Int, side: Side) -> Int {
+  claim result >= 0
+
+  range_list(0, quotas.size).sum(plot => if town.original(plot) == original {
+    (quotas[plot].left(side) else 0).units
+  } else {
+    0
+  })
+}
+
+// Where an original plot has a limit, so has each of its parts, and all that they have moved or may
+// still move adds up to it.
+spec fn History.counts_limits(self, town: Town, originals: Int) -> Bool {
+  @quotas.size == @ledger.accounts.size
+    and (every plot, quota in @quotas {
+      every side: Side {
+        (quota.left(side) is none) == (limit_of(town, town.original(plot), side) is none)
+      }
+    })
+    and (every original in 0..originals {
+      every side: Side {
+        if limit_of(town, original, side) is some(limit) {
+          moved_within(town, @transfers, original, side)
+              + quota_within(town, @quotas, original, side)
+            == limit
+        }
+      }
+    })
+}
+
+proof fn one_quota_changes(
+  town: Town,
+  before: [Quota],
+  after: [Quota],
+  plot: Int,
+  original: Int,
+  side: Side,
+) {
+  require 0 <= plot < before.size and after.size == before.size
+  require every other, quota in before {
+    other == plot or after[other].left(side) == quota.left(side)
+  }
+
+  claim quota_within(town, after, original, side) - quota_within(town, before, original, side)
+    == if town.original(plot) == original {
+      (after[plot].left(side) else 0).units - (before[plot].left(side) else 0).units
+    } else {
+      0
+    }
+
+  sum_differs_at(
+    range_list(0, before.size),
+    plot,
+    other => if town.original(other) == original {
+      (after.get(other)?.left(side) else 0).units
+    } else {
+      0
+    },
+    other => if town.original(other) == original {
+      (before.get(other)?.left(side) else 0).units
+    } else {
+      0
+    },
+  )
+}
+
+proof fn quotas_are_added(
+  town: Town,
+  before: [Quota],
+  added: [Quota],
+  owner: Int,
+  original: Int,
+  side: Side,
+) {
+  require every plot in before.size..before.size + added.size { town.original(plot) == owner }
+  claim quota_within(town, before + added, original, side)
+      - quota_within(town, before, original, side)
+    == if owner == original { added.sum(quota => (quota.left(side) else 0).units) } else { 0 }
+  decreases added.size
+
+  if added.size > 0 {
+    quotas_are_added(town, before, added[..added.size - 1], owner, original, side)
+    prove before + added == before + added[..added.size - 1] + [added[added.size - 1]]
+  }
+}
