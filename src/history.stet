@@ -2,13 +2,16 @@
 part proofs/history
 
 import time { Date }
-import ./ledger { Ledger, NewPart, may_give }
-import ./limits { Allowed, Quota }
+import ./ledger { Ledger, NewPart, has_same_plots, may_give }
+import ./limits { Allowed, Quota, is_split }
 import ./register { Building, Division, Register, Transfer, Zone }
-import ./rules { Side, is_lawful, is_outcome_of, keeps_limits, limit_of, moved_within }
+import ./rules {
+  Side, built_on, entitlement_of, floor_area_on, holding_within, is_lawful, is_outcome_of,
+  keeps_limits, limit_of, moved_by, moved_within,
+}
 import ./settlement { Obstacle, TransferOutcome }
-import ./town { PlotIndex, Town }
-import ./units { Area, split_by_land }
+import ./town { PlotIndex, Town, is_within_original }
+import ./units { Area, is_share_by_land, split_by_land }
 
 // `built` includes the buildings on a plot's parts.
 pub data Totals { entitlement: Area = 0, built: Area = 0, given: Area = 0, received: Area = 0 }
@@ -18,6 +21,37 @@ pub type History {
   pub readonly totals: List<Totals>,  // One for each plot.
   pub readonly transfers: List<TransferOutcome> = [],
   quotas: List<Quota> = [],  // One for each account in the ledger.
+}
+
+// Whether the totals agree with the transfers, and the ledger with the totals.
+pub spec fn History.adds_up(self, town: Town) -> Bool {
+  @ledger.follows(town)
+    and @totals.size == town.plots.size
+    and (every plot, totals in @totals {
+      totals.given.units == moved_by(town, @transfers, plot, :giving)
+        and totals.received.units == moved_by(town, @transfers, plot, :receiving)
+        and (plot < @ledger.accounts.size or (totals.given == 0 and totals.received == 0))
+    })
+    and (every plot, account in @ledger.accounts {
+      totals = @totals[plot]
+      not account.parts.is_empty()
+        or (account.holding.units
+            == totals.entitlement.units + totals.received.units - totals.given.units
+          and account.room() == account.holding.units - totals.built.units)
+    })
+    and (every plot, account in @ledger.accounts {
+      account.parent is not none
+        or (@totals[plot].entitlement.units == entitlement_of(town, plot)
+          and @ledger.balance_of(plot)
+            == holding_within(town, @transfers, plot) - @totals[plot].built.units)
+    })
+}
+
+// Whether the ledger has divided only plots that the town has divided by that day.
+pub spec fn History.has_divided_by(self, town: Town, day: Date) -> Bool {
+  every plot, account in @ledger.accounts {
+    account.parts.is_empty() or (town.plots.get(plot)?.divided is some(date) and date <= day)
+  }
 }
 
 type Event = building(Building) | division(Division) | transfer(Transfer)
@@ -46,6 +80,13 @@ pub fn replay(register: Register, town: Town) -> History {
   // However a plot is divided, its transfers stay within the limits of its zone.
   claim every original in 0..register.plots.size { keeps_limits(town, result.transfers, original) }
 
+  // Each plot has room for what it holds, less every building that stands on it.
+  claim result.adds_up(town) and result.has_divided_by(town, register.as_of)
+  claim register.plots.size <= result.ledger.accounts.size
+  claim every plot, totals in result.totals {
+    totals.built.units == built_on(town, register.buildings, plot)
+  }
+
   var history = History { ledger: Ledger(), totals: List.filled(town.plots.size, Totals {}) }
   for index, plot in town.plots {
     invariant history.ledger.follows(town)
@@ -53,6 +94,8 @@ pub fn replay(register: Register, town: Town) -> History {
 
     invariant history.ledger.puts_buildings_first() and history.transfers.is_empty()
     invariant history.counts_limits(town, history.quotas.size)
+    invariant history.adds_up(town) and history.has_divided_by(town, register.as_of)
+    invariant every totals in history.totals { totals.built == 0 }
 
     if plot.parent is none { history.open(town, index) }
   }
@@ -61,6 +104,12 @@ pub fn replay(register: Register, town: Town) -> History {
   for at, event in events {
     invariant history.ledger.follows(town) and history.ledger.puts_buildings_first()
     invariant history.counts_limits(town, register.plots.size)
+    invariant history.adds_up(town) and history.has_divided_by(town, register.as_of)
+    invariant register.plots.size <= history.ledger.accounts.size
+    invariant every plot, totals in history.totals {
+      totals.built.units == built_in(town, events[..at], plot)
+    }
+
     invariant history.transfers.size == events[..at].count(done => done is :transfer(_))
     invariant every outcome in history.transfers {
       any transfer in register.transfers { is_outcome_of(outcome, transfer) }
@@ -88,6 +137,12 @@ pub fn replay(register: Register, town: Town) -> History {
       :division(division) => if division.date <= register.as_of { history.divide(town, division) }
       :transfer(transfer) => history.transfer(town, transfer, register.as_of)
     }
+  }
+
+  prove every plot in 0..town.plots.size {
+    built_in(town, events, plot) == built_on(town, register.buildings, plot)
+  } by {
+    timeline_has_the_buildings(town, register, events, plot)
   }
 
   history
@@ -139,9 +194,17 @@ fn History.open(edit self, town: Town, index: PlotIndex) {
     and town.plots.get(index) is some(root)
     and root.parent is none
   proved require @transfers.is_empty() and @counts_limits(town, index)
+  proved require @adds_up(town) and every totals in @totals { totals.built == 0 }
   claim @ledger.follows(town) and @ledger.accounts.size == index + 1 and @transfers.is_empty()
   claim @counts_limits(town, index + 1)
+  claim @adds_up(town) and every totals in @totals { totals.built == 0 }
+  claim every plot, account in @ledger.accounts {
+    plot == index or identical(account, (old @ledger).accounts[plot])
+  }
 
+  claim @ledger.accounts[index].parts.is_empty()
+
+  prove @ledger.balance_of(index) == 0
   plot = town.plots[index]
   @ledger.open(plot.id, plot.entitlement())
   @quotas.push(Quota.of(plot))
@@ -165,17 +228,75 @@ fn History.open(edit self, town: Town, index: PlotIndex) {
 
 // The building may name a part that doesn't exist yet. It then stands on the undivided plot.
 fn History.build(edit self, town: Town, building: Building) {
+  proved require @adds_up(town)
+  claim @adds_up(town) and has_same_plots(@ledger.accounts, (old @ledger).accounts)
+  claim every plot, totals in old @totals {
+    @totals[plot].built.units == totals.built.units + floor_area_on(town, building, plot)
+  }
+
   lineage = town.lineage(town.index_of(building.plot))
-  for plot in lineage { @totals[plot].built += building.floor_area }
+  for at, plot in lineage {
+    invariant @totals.size == (old @totals).size
+    invariant every index, totals in old @totals {
+      @totals[index] == Totals { ..totals, built: @totals[index].built }
+        and @totals[index].built.units
+          == totals.built.units
+            + if lineage[..at].has(index) { building.floor_area.units } else { 0 }
+    }
+
+    @totals[plot].built += building.floor_area
+  }
 
   site = lineage.first_where(plot => plot < @ledger.accounts.size)
     else panic("every lineage ends in a plot that was open from the start")
+  prove every at, plot in lineage {
+    plot == site
+      or plot >= @ledger.accounts.size
+      or (at > 0 and lineage[at - 1] <= site and not @ledger.accounts[plot].parts.is_empty())
+  }
+
+  prove every plot, account in @ledger.accounts {
+    if account.parent is none {
+      lineage.has(plot) == (@ledger.accounts[site].original == plot)
+    }
+  } by {
+    is_within_original(town, town.position(building.plot), plot)
+  }
+
   @ledger.build(site, building.floor_area)
 }
 
 fn History.divide(edit self, town: Town, division: Division) {
-  proved require @ledger.follows(town) and town.has_division(division)
-  claim @ledger.follows(town)
+  proved require @adds_up(town) and town.has_division(division)
+  claim @adds_up(town)
+    and @ledger.accounts.size == (old @ledger).accounts.size + division.parts.size
+  claim every plot, totals in old @totals { @totals[plot].built == totals.built }
+  claim every day: Date {
+    if division.date <= day and (old self).has_divided_by(town, day) { @has_divided_by(town, day) }
+  }
+
+  // The parts share the plot's holding, and what is left of its limits, by their land.
+  spec whole = town.position(division.plot)
+  spec first = (old @ledger).accounts.size
+  spec their_lands = division.parts.map(part => Area(part.land))
+  claim (old @ledger).accounts.get(whole) is some(account) and every at in 0..division.parts.size {
+    @totals.get(first + at) is some(totals)
+      and is_share_by_land(totals.entitlement, account.holding, their_lands, at)
+  }
+
+  claim (old @quotas).get(whole) is some(quota)
+    and (old @quotas).size <= @quotas.size
+    and is_split(
+      quota.to_give,
+      @quotas[(old @quotas).size..].map(share => share.to_give),
+      their_lands,
+    )
+    and is_split(
+      quota.to_receive,
+      @quotas[(old @quotas).size..].map(share => share.to_receive),
+      their_lands,
+    )
+
   claim every originals: Size {
     if (old self).counts_limits(town, originals) { @counts_limits(town, originals) }
   }
@@ -188,6 +309,22 @@ fn History.divide(edit self, town: Town, division: Division) {
     invariant identical(@ledger, old @ledger) and parts.size == at
     invariant every done in 0..at {
       town.position(division.parts[done].id) == @ledger.accounts.size + done
+    }
+
+    invariant @totals.size == (old @totals).size and first + at <= @totals.size
+    invariant every index, totals in old @totals {
+      @totals[index] == Totals {
+        ..totals,
+        entitlement: if first <= index < first + at {
+          shares[index - first]
+        } else {
+          totals.entitlement
+        },
+      }
+    }
+
+    invariant every done in 0..at {
+      parts[done] == NewPart { share: shares[done], built: @totals[first + done].built }
     }
 
     index = town.index_of(part.id)
@@ -239,6 +376,13 @@ fn History.divide(edit self, town: Town, division: Division) {
 }
 
 fn History.transfer(edit self, town: Town, transfer: Transfer, as_of: Date) {
+  proved require @adds_up(town)
+  claim @adds_up(town) and @ledger.accounts.size == (old @ledger).accounts.size
+  claim every plot, totals in old @totals { @totals[plot].built == totals.built }
+  claim every plot, account in (old @ledger).accounts {
+    @ledger.accounts[plot].is_placed_as(account)
+  }
+
   claim @transfers.last() is some(outcome)
     and @transfers == old @transfers + [outcome]
     and is_outcome_of(outcome, transfer)

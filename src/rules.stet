@@ -1,10 +1,10 @@
 // The terms in which the claims about a settlement are stated. Only proofs use them, and they share
 // no helper with the code that they judge. Areas are in hundredths.
 import time { Date }
-import ./register { Application, Transfer }
+import ./register { Application, Building, Transfer }
 import ./settlement { Decision, TransferOutcome }
 import ./source { Origin, drawn_from }
-import ./town { Town }
+import ./town { Town, is_within }
 
 // Whether the decision is the right one for the application, given the area that was available.
 pub spec fn answers(decision: Decision, application: Application, town: Town, as_of: Date) -> Bool {
@@ -107,6 +107,15 @@ pub spec fn party_to(town: Town, outcome: TransferOutcome, side: Side) -> Int {
   town.position(if side is :giving { outcome.from } else { outcome.to })
 }
 
+// What one plot gave or received.
+pub spec fn moved_by(town: Town, transfers: [TransferOutcome], plot: Int, side: Side) -> Int {
+  transfers.sum(outcome => if party_to(town, outcome, side) == plot {
+    outcome.moved.units
+  } else {
+    0
+  })
+}
+
 // What an original plot and all its parts gave or received.
 pub spec fn moved_within(
   town: Town,
@@ -128,4 +137,24 @@ pub spec fn keeps_limits(town: Town, transfers: [TransferOutcome], original: Int
       moved_within(town, transfers, original, side) <= limit
     }
   }
+}
+
+// The floor area that stands on a plot, or on its parts.
+pub spec fn built_on(town: Town, buildings: [Building], plot: Int) -> Int {
+  buildings.sum(building => floor_area_on(town, building, plot))
+}
+
+pub spec fn floor_area_on(town: Town, building: Building, plot: Int) -> Int {
+  if is_within(town.plots, town.position(building.plot), plot) {
+    building.floor_area.units
+  } else {
+    0
+  }
+}
+
+// What an original plot and all its parts may carry together, however it's divided.
+pub spec fn holding_within(town: Town, transfers: [TransferOutcome], original: Int) -> Int {
+  entitlement_of(town, original)
+    + moved_within(town, transfers, original, :receiving)
+    - moved_within(town, transfers, original, :giving)
 }

@@ -253,8 +253,28 @@ pub fn Town.index_of(self, id: Id) -> PlotIndex {
 
 // The plot, the plot that it was cut from, and so on.
 pub fn Town.lineage(self, plot: PlotIndex) -> List<PlotIndex> {
+  claim every other: PlotIndex { result.has(other) == is_within(@plots, plot, other) }
+  claim every at in 1..result.size { @plots.get(result[at - 1])?.parent == result[at] }
+  claim every later, ancestor in result {
+    every earlier in 0..later { ancestor < result[earlier] }
+  }
+
+  claim every ancestor in result { @original(ancestor) == @original(plot) }
+
   var plots: List<PlotIndex> = [plot], last = plot
   while @plots[last].parent is some(parent) {
+    invariant plots.size >= 1 and plots[plots.size - 1] == last
+    invariant every other: PlotIndex {
+      is_within(@plots, plot, other) == (plots.has(other) or is_within(@plots, last, other))
+    }
+
+    invariant every at in 1..plots.size { @plots.get(plots[at - 1])?.parent == plots[at] }
+    invariant every later, ancestor in plots {
+      every earlier in 0..later { ancestor < plots[earlier] }
+    }
+
+    invariant every ancestor in plots { @original(ancestor) == @original(plot) }
+
     plots.push(parent)
     last = parent
   }

@@ -116,3 +116,18 @@ proof fn quotas_are_added(
     prove before + added == before + added[..added.size - 1] + [added[added.size - 1]]
   }
 }
+
+spec fn built_in(town: Town, events: [Event], plot: Int) -> Int {
+  events.sum(event => if event is :building(building) {
+    floor_area_on(town, building, plot)
+  } else {
+    0
+  })
+}
+
+proof fn timeline_has_the_buildings(town: Town, register: Register, events: [Event], plot: Int) {
+  require is_permutation(events, events_in(register))
+  claim built_in(town, events, plot) == built_on(town, register.buildings, plot)
+
+  prove built_in(town, events, plot) == built_in(town, events_in(register), plot)
+}

@@ -24,3 +24,11 @@ proof fn division_is_kept(before: Town, after: Town, division: Division) {
     if before.position(id) >= 0 { after.position(id) == before.position(id) }
   }
 }
+
+pub proof fn is_within_original(town: Town, part: Int, original: Int) {
+  require town.plots.get(original) is some(plot) and plot.parent is none
+  claim is_within(town.plots, part, original) == (town.original(part) == original)
+  decreases max(part, 0)
+
+  if town.plots.get(part)?.parent is some(parent) { is_within_original(town, parent, original) }
+}
