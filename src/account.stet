@@ -50,6 +50,11 @@ pub spec fn Account.spare_from(self, origin: Origin) -> Int {
   @sources.sum(source => if source.origin == origin { source.unused.units } else { 0 })
 }
 
+// The size of the sources with one origin, used or not.
+pub spec fn Account.size_from(self, origin: Origin) -> Int {
+  @sources.sum(source => if source.origin == origin { source.size.units } else { 0 })
+}
+
 // What the account's sources have booked for one use, in hundredths.
 pub spec fn Account.booked(self, use: Use) -> Int {
   claim result >= 0

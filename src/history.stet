@@ -2,14 +2,15 @@
 part proofs/history
 
 import time { Date }
-import ./ledger { Ledger, NewPart, has_same_plots, may_give }
+import ./ledger { Ledger, NewPart, has_same_plots, may_give, same_plots_have_the_same_sizes }
 import ./limits { Allowed, Quota, is_split }
 import ./register { Building, Division, Register, Transfer, Zone }
 import ./rules {
   Side, built_on, entitlement_of, floor_area_on, holding_within, is_lawful, is_outcome_of,
-  keeps_limits, limit_of, moved_by, moved_within,
+  is_rightful, supply_of, keeps_limits, limit_of, moved_by, moved_within,
 }
 import ./settlement { Obstacle, TransferOutcome }
+import ./source { Origin }
 import ./town { PlotIndex, Town, is_within_original }
 import ./units { Area, is_share_by_land, split_by_land }
 
@@ -47,6 +48,18 @@ pub spec fn History.adds_up(self, town: Town) -> Bool {
     })
 }
 
+// Whether every source is a plot's land or a transfer's area, and none is there twice.
+pub spec fn History.explains_sources(self, town: Town) -> Bool {
+  (every plot, account in @ledger.accounts {
+    (every source in account.sources {
+      is_rightful(town, @transfers, plot, source.origin, source.size.units)
+    }) and (account.parent is not none or account.sources[0].origin.transfer is none)
+  })
+    and every origin: Origin {
+      @ledger.size_from(origin) <= supply_of(town, @transfers, origin)
+    }
+}
+
 // Whether the ledger has divided only plots that the town has divided by that day.
 pub spec fn History.has_divided_by(self, town: Town, day: Date) -> Bool {
   every plot, account in @ledger.accounts {
@@ -82,6 +95,7 @@ pub fn replay(register: Register, town: Town) -> History {
 
   // Each plot has room for what it holds, less every building that stands on it.
   claim result.adds_up(town) and result.has_divided_by(town, register.as_of)
+  claim result.explains_sources(town)
   claim register.plots.size <= result.ledger.accounts.size
   claim every plot, totals in result.totals {
     totals.built.units == built_on(town, register.buildings, plot)
@@ -96,6 +110,7 @@ pub fn replay(register: Register, town: Town) -> History {
     invariant history.counts_limits(town, history.quotas.size)
     invariant history.adds_up(town) and history.has_divided_by(town, register.as_of)
     invariant every totals in history.totals { totals.built == 0 }
+    invariant history.explains_sources(town)
 
     if plot.parent is none { history.open(town, index) }
   }
@@ -110,6 +125,7 @@ pub fn replay(register: Register, town: Town) -> History {
       totals.built.units == built_in(town, events[..at], plot)
     }
 
+    invariant history.explains_sources(town)
     invariant history.transfers.size == events[..at].count(done => done is :transfer(_))
     invariant every outcome in history.transfers {
       any transfer in register.transfers { is_outcome_of(outcome, transfer) }
@@ -197,6 +213,7 @@ fn History.open(edit self, town: Town, index: PlotIndex) {
   proved require @adds_up(town) and every totals in @totals { totals.built == 0 }
   claim @ledger.follows(town) and @ledger.accounts.size == index + 1 and @transfers.is_empty()
   claim @counts_limits(town, index + 1)
+  claim if (old self).explains_sources(town) { @explains_sources(town) }
   claim @adds_up(town) and every totals in @totals { totals.built == 0 }
   claim every plot, account in @ledger.accounts {
     plot == index or identical(account, (old @ledger).accounts[plot])
@@ -206,6 +223,17 @@ fn History.open(edit self, town: Town, index: PlotIndex) {
 
   prove @ledger.balance_of(index) == 0
   plot = town.plots[index]
+  prove if @explains_sources(town) {
+    every account in @ledger.accounts {
+      every source in account.sources { source.origin != Origin { land: plot.id } }
+    }
+  }
+
+  prove if @explains_sources(town) {
+    every account in @ledger.accounts { account.size_from(Origin { land: plot.id }) == 0 }
+  }
+
+  prove if @explains_sources(town) { @ledger.size_from(Origin { land: plot.id }) == 0 }
   @ledger.open(plot.id, plot.entitlement())
   @quotas.push(Quota.of(plot))
   @totals[index].entitlement = plot.entitlement()
@@ -230,6 +258,7 @@ fn History.open(edit self, town: Town, index: PlotIndex) {
 fn History.build(edit self, town: Town, building: Building) {
   proved require @adds_up(town)
   claim @adds_up(town) and has_same_plots(@ledger.accounts, (old @ledger).accounts)
+  claim if (old self).explains_sources(town) { @explains_sources(town) }
   claim every plot, totals in old @totals {
     @totals[plot].built.units == totals.built.units + floor_area_on(town, building, plot)
   }
@@ -264,12 +293,16 @@ fn History.build(edit self, town: Town, building: Building) {
   }
 
   @ledger.build(site, building.floor_area)
+  prove every origin: Origin { @ledger.size_from(origin) == (old @ledger).size_from(origin) } by {
+    same_plots_have_the_same_sizes(@ledger, old @ledger, origin)
+  }
 }
 
 fn History.divide(edit self, town: Town, division: Division) {
   proved require @adds_up(town) and town.has_division(division)
   claim @adds_up(town)
     and @ledger.accounts.size == (old @ledger).accounts.size + division.parts.size
+  claim if (old self).explains_sources(town) { @explains_sources(town) }
   claim every plot, totals in old @totals { @totals[plot].built == totals.built }
   claim every day: Date {
     if division.date <= day and (old self).has_divided_by(town, day) { @has_divided_by(town, day) }
@@ -378,6 +411,7 @@ fn History.divide(edit self, town: Town, division: Division) {
 fn History.transfer(edit self, town: Town, transfer: Transfer, as_of: Date) {
   proved require @adds_up(town)
   claim @adds_up(town) and @ledger.accounts.size == (old @ledger).accounts.size
+  claim if (old self).explains_sources(town) { @explains_sources(town) }
   claim every plot, totals in old @totals { @totals[plot].built == totals.built }
   claim every plot, account in (old @ledger).accounts {
     @ledger.accounts[plot].is_placed_as(account)

@@ -66,6 +66,11 @@ pub spec fn Ledger.spare_from(self, origin: Origin) -> Int {
   @accounts.sum(account => account.spare_from(origin))
 }
 
+// The size of those sources, used or not.
+pub spec fn Ledger.size_from(self, origin: Origin) -> Int {
+  @accounts.sum(account => account.size_from(origin))
+}
+
 // Whether one plot has gained this much room, as has the balance of its original, and no other has
 // gained or lost any.
 pub spec fn Ledger.has_gained(self, before: Ledger, plot: Int, gain: Int) -> Bool {
@@ -354,8 +359,24 @@ pub fn Ledger.transfer(edit self, id: Id, from: PlotIndex, to: PlotIndex, area: 
     }
   }
 
+  claim every origin: Origin {
+    is_new = origin == Origin {
+      land: (old @accounts)[(old @accounts)[from].original].sources[0].origin.land,
+      transfer: id,
+    }
+
+    @size_from(origin) == (old self).size_from(origin) + if is_new { area.units } else { 0 }
+  }
+
   received = @give(id, from, area)
+  spec arriving = received.origin
   @receive(to, received)
+  prove every origin: Origin {
+    @size_from(origin)
+      == (old self).size_from(origin) + if origin == arriving { area.units } else { 0 }
+  } by {
+    one_source_is_added(old self, self, to, arriving, area, origin)
+  }
 }
 
 // What a plot gains when area moves between two plots, in hundredths.
@@ -499,6 +520,8 @@ pub fn Ledger.divide(edit self, plot: PlotIndex, parts: [NewPart]) {
   claim @balance() == (old self).balance()
   claim every original: PlotIndex { @balance_of(original) == (old self).balance_of(original) }
 
+  claim every origin: Origin { @size_from(origin) == (old self).size_from(origin) }
+
   // Each part holds its share, and has room for as much of that as its buildings leave.
   claim every at, part in parts {
     account = @accounts[(old @accounts).size + at]
@@ -576,6 +599,8 @@ pub fn Ledger.divide(edit self, plot: PlotIndex, parts: [NewPart]) {
     }
 
     invariant at == 0 or not @accounts[plot].parts.is_empty()
+
+    invariant every origin: Origin { @size_from(origin) == (old self).size_from(origin) }
 
     within_share = min(min(part.built, part.share), for_shares)
     beyond_share = min(max(part.built - part.share, 0), for_excess)

@@ -158,3 +158,51 @@ pub spec fn holding_within(town: Town, transfers: [TransferOutcome], original: I
     + moved_within(town, transfers, original, :receiving)
     - moved_within(town, transfers, original, :giving)
 }
+
+// Whether a source is the holder's own land, or else all that one transfer brought it from the
+// giver's.
+pub spec fn is_rightful(
+  town: Town,
+  transfers: [TransferOutcome],
+  holder: Int,
+  origin: Origin,
+  size: Int,
+) -> Bool {
+  land = town.position(origin.land)
+  id = origin.transfer
+    else return land == holder
+      and town.original(holder) == holder
+      and size == entitlement_of(town, holder)
+  any outcome in transfers {
+    outcome.id == id
+      and outcome.moved.units == size > 0
+      and town.position(outcome.to) == holder
+      and land == town.original(town.position(outcome.from))
+  }
+}
+
+// Whether the origin is the land that the plot lies on, or a transfer that moved area to the plot
+// or to one that it was cut from.
+pub spec fn may_draw_on(
+  town: Town,
+  transfers: [TransferOutcome],
+  plot: Int,
+  origin: Origin,
+) -> Bool {
+  land = town.position(origin.land)
+  id = origin.transfer else return land == town.original(plot)
+  any outcome in transfers {
+    outcome.id == id
+      and outcome.moved > 0
+      and is_within(town.plots, plot, town.position(outcome.to))
+      and land == town.original(town.position(outcome.from))
+  }
+}
+
+// All the area that there is with one origin.
+pub spec fn supply_of(town: Town, transfers: [TransferOutcome], origin: Origin) -> Int {
+  claim result >= 0
+
+  id = origin.transfer else return entitlement_of(town, town.position(origin.land))
+  transfers.sum(outcome => if outcome.id == id { outcome.moved.units } else { 0 })
+}

@@ -98,3 +98,62 @@ pub proof fn same_plots_own_the_same(
     same_plots_own_the_same(accounts, others, parent, origin)
   }
 }
+
+pub proof fn same_plots_have_the_same_sizes(one: Ledger, other: Ledger, origin: Origin) {
+  require has_same_plots(one.accounts, other.accounts)
+  claim one.size_from(origin) == other.size_from(origin)
+
+  prove every index, account in one.accounts {
+    account.size_from(origin) == other.accounts[index].size_from(origin)
+  }
+}
+
+pub proof fn spare_is_within_size(ledger: Ledger, origin: Origin) {
+  claim ledger.spare_from(origin) <= ledger.size_from(origin)
+
+  prove every account in ledger.accounts {
+    every source in account.sources { source.unused <= source.size }
+  }
+
+  prove every account in ledger.accounts { account.spare_from(origin) <= account.size_from(origin) }
+}
+
+proof fn one_source_is_added(
+  before: Ledger,
+  after: Ledger,
+  plot: Int,
+  added: Origin,
+  size: Area,
+  origin: Origin,
+) {
+  require after.accounts.size == before.accounts.size and 0 <= plot < before.accounts.size
+  require every index, account in before.accounts {
+    if index == plot {
+      after.accounts[index].has_sources_and(account, added, size)
+    } else {
+      after.accounts[index].has_sources_of(account)
+    }
+  }
+
+  claim after.size_from(origin)
+    == before.size_from(origin) + if origin == added { size.units } else { 0 }
+
+  spec gain = if origin == added { size.units } else { 0 }
+  spec sources = after.accounts[plot].sources
+  prove sources[..sources.size - 1].sum(source => if source.origin == origin {
+    source.size.units
+  } else {
+    0
+  }) == before.accounts[plot].size_from(origin)
+
+  prove every index, account in before.accounts {
+    after.accounts[index].size_from(origin)
+      == account.size_from(origin) + if index == plot { gain } else { 0 }
+  }
+
+  prove every count in 0..=before.accounts.size {
+    after.accounts[..count].sum(account => account.size_from(origin))
+      == before.accounts[..count].sum(account => account.size_from(origin))
+        + if count > plot { gain } else { 0 }
+  }
+}
