@@ -1,20 +1,83 @@
 // The library's entry point. It takes a register, returns a settlement, and uses no ports.
+part proofs/floor_area
+
 import time { Date }
-import ./applications
+import ./applications { in_serving_order }
 import ./history { History }
-import ./ledger { Ledger }
+import ./ledger { Ledger, is_own, spare_is_within_size }
 import ./register { Register }
+import ./rules
 import ./settlement {
   Booking, Decision, PlotStatement, Remainder, Settlement, SourceStatement, Stake,
 }
+import ./source { Origin, Source, drawn }
 import ./town { Problem, Town }
 import ./units { Area }
 
 pub fn settle(register: Register) -> Settlement fails Problem uses nothing {
+  claim succeeds == Town.of(register) succeeds
+
+  // Each transfer is judged once, by date. It moves area only if it's valid, across a border that
+  // the register gives.
+  claim if succeeds and Town.of(register) returns town {
+    rules.judges_transfers(register, town, result)
+  }
+
+  // However a plot is divided, its transfers stay within the limits of its zone.
+  claim if succeeds and Town.of(register) returns town {
+    every original in 0..register.plots.size {
+      rules.keeps_limits(town, result.transfers, original)
+    }
+  }
+
+  // Applications are answered in the order of serving.
+  claim if succeeds and Town.of(register) returns town {
+    result.decisions.size == register.applications.size
+      and every turn, application in in_serving_order(register.applications) {
+        rules.answers(result.decisions[turn], application, town, register.as_of)
+      }
+  }
+
+  // A grant's sources add up to it, and each is its plot's land or a transfer to its plot.
+  claim if succeeds and Town.of(register) returns town {
+    every decision in result.decisions {
+      drawn(decision.sources) == decision.granted.units and every draw in decision.sources {
+        rules.may_draw_on(town, result.transfers, town.position(decision.plot), draw.origin)
+      }
+    }
+  }
+
+  // The grants that name a source never come to more than there is of it.
+  claim if succeeds and Town.of(register) returns town {
+    every origin: Origin {
+      rules.granted_from(result.decisions, origin)
+        <= rules.supply_of(town, result.transfers, origin)
+    }
+  }
+
+  // Each source is a plot's land or a transfer's area, and all of it is accounted for.
+  claim if succeeds and Town.of(register) returns town {
+    every source in result.sources { rules.is_accounted_for(town, result.transfers, source) }
+  }
+
   town = Town.of(register)
   past = history.replay(register, town)
   var ledger = copy past.ledger
   decisions = applications.serve(edit ledger, town, register.applications, register.as_of)
+
+  prove every decision in decisions {
+    every draw in decision.sources {
+      rules.may_draw_on(town, past.transfers, town.position(decision.plot), draw.origin)
+    }
+  } by {
+    own_sources_may_be_drawn_on(town, past, town.position(decision.plot), draw.origin)
+  }
+
+  prove every origin: Origin {
+    rules.granted_from(decisions, origin) <= rules.supply_of(town, past.transfers, origin)
+  } by {
+    spare_is_within_size(past.ledger, origin)
+  }
 
   Settlement {
     as_of: register.as_of,
@@ -76,22 +139,32 @@ fn contested_remainders(town: Town, ledger: Ledger) -> List<Remainder> {
 }
 
 fn source_statements(town: Town, ledger: Ledger) -> List<SourceStatement> {
+  claim every statement in result { is_statement_of_source(town, ledger, statement) }
+
   var statements = List<SourceStatement>()
   for index, account in ledger.accounts {
+    invariant every statement in statements { is_statement_of_source(town, ledger, statement) }
+
     for source in account.sources {
+      invariant every statement in statements { is_statement_of_source(town, ledger, statement) }
+
       statements.push(SourceStatement {
         origin: source.origin,
         held_by: town.plots[index].id,
         size: source.size,
-        uses: source.uses.filter_map((use, area) => if area > 0 {
-          Booking { use, area }
-        } else {
-          none
-        }),
+        uses: bookings_of(source),
         unused: source.unused,
       })
     }
   }
 
   statements
+}
+
+fn bookings_of(source: Source) -> List<Booking> {
+  claim source.unused.units + result.sum(booking => booking.area.units) == source.size.units
+
+  bookings = source.uses.map((use, area) => Booking { use, area })
+  prove bookings.sum(booking => booking.area.units) == source.uses.values().sum(area => area.units)
+  bookings.filter(booking => booking.area > 0)
 }

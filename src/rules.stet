@@ -1,8 +1,8 @@
 // The terms in which the claims about a settlement are stated. Only proofs use them, and they share
 // no helper with the code that they judge. Areas are in hundredths.
 import time { Date }
-import ./register { Application, Building, Transfer }
-import ./settlement { Decision, TransferOutcome }
+import ./register { Application, Building, Register, Transfer }
+import ./settlement { Decision, Settlement, SourceStatement, TransferOutcome }
 import ./source { Origin, drawn_from }
 import ./town { Town, is_within }
 
@@ -205,4 +205,32 @@ pub spec fn supply_of(town: Town, transfers: [TransferOutcome], origin: Origin) 
 
   id = origin.transfer else return entitlement_of(town, town.position(origin.land))
   transfers.sum(outcome => if outcome.id == id { outcome.moved.units } else { 0 })
+}
+
+pub spec fn judges_transfers(register: Register, town: Town, settled: Settlement) -> Bool {
+  outcomes = settled.transfers
+  outcomes.size == register.transfers.size
+    and (every transfer in register.transfers {
+      any outcome in outcomes { is_outcome_of(outcome, transfer) }
+    })
+    and every at, outcome in outcomes {
+      (any transfer in register.transfers { is_outcome_of(outcome, transfer) })
+        and (every earlier in 0..at { outcomes[earlier].date <= outcome.date })
+        and is_lawful(town, outcome, register.as_of)
+        and (outcome.moved == 0
+          or town.is_border_in(
+            register.adjoining,
+            town.position(outcome.from),
+            town.position(outcome.to),
+          ))
+    }
+}
+
+pub spec fn is_accounted_for(
+  town: Town,
+  transfers: [TransferOutcome],
+  source: SourceStatement,
+) -> Bool {
+  is_rightful(town, transfers, town.position(source.held_by), source.origin, source.size.units)
+    and source.unused.units + source.uses.sum(booking => booking.area.units) == source.size.units
 }
