@@ -2,9 +2,9 @@
 part proofs/floor_area
 
 import time { Date }
-import ./applications { in_serving_order }
+import ./applications { in_serving_order, is_granted }
 import ./history { History }
-import ./ledger { Ledger, is_own, spare_is_within_size }
+import ./ledger { Ledger, is_own, may_draw, spare_is_within_size }
 import ./register { Register }
 import ./rules
 import ./settlement {
@@ -60,6 +60,33 @@ pub fn settle(register: Register) -> Settlement fails Problem uses nothing {
     every source in result.sources { rules.is_accounted_for(town, result.transfers, source) }
   }
 
+  // Each plot that exists has a statement, and no grant takes it beyond what it holds.
+  claim if succeeds and Town.of(register) returns town {
+    every plot in town.plots {
+      not plot.exists_on(register.as_of)
+        or any statement in result.plots { statement.id == plot.id }
+    }
+  }
+
+  claim if succeeds and Town.of(register) returns town {
+    every statement in result.plots { rules.has_true_figures(register, town, result, statement) }
+  }
+
+  claim if succeeds {
+    every statement in result.plots { rules.is_within_holding(statement) }
+  }
+
+  // An application loses area only to earlier ones, and none that it's denied is left in the end.
+  claim if succeeds and Town.of(register) returns town {
+    every turn, decision in result.decisions {
+      every statement in result.plots {
+        if statement.id == decision.plot and rules.is_on_merits(decision) {
+          rules.loses_only_to_earlier(town, result.decisions, turn, statement)
+        }
+      }
+    }
+  }
+
   town = Town.of(register)
   past = history.replay(register, town)
   var ledger = copy past.ledger
@@ -79,9 +106,14 @@ pub fn settle(register: Register) -> Settlement fails Problem uses nothing {
     spare_is_within_size(past.ledger, origin)
   }
 
+  plots = plot_statements(town, past, ledger, decisions, register.as_of)
+  prove every statement in plots { rules.is_within_holding(statement) } by {
+    statement_is_within_holding(town, past, ledger, decisions, register.as_of, statement)
+  }
+
   Settlement {
     as_of: register.as_of,
-    plots: plot_statements(town, past, ledger, decisions, register.as_of),
+    plots,
     contested: contested_remainders(town, past.ledger),
     transfers: past.transfers,
     decisions,
@@ -96,11 +128,34 @@ fn plot_statements(
   decisions: [Decision],
   as_of: Date,
 ) -> List<PlotStatement> {
+  claim every statement in result {
+    is_statement_of_plot(town, past, after, decisions, as_of, statement)
+  }
+
+  claim every plot in town.plots {
+    not plot.exists_on(as_of) or any statement in result { statement.id == plot.id }
+  }
+
   var granted = List<Area>.filled(town.plots.size, 0)
-  for decision in decisions { granted[town.index_of(decision.plot)] += decision.granted }
+  for at, decision in decisions {
+    invariant granted.size == town.plots.size
+    invariant every plot, area in granted {
+      area.units == rules.granted_on(town, decisions[..at], plot)
+    }
+
+    granted[town.index_of(decision.plot)] += decision.granted
+  }
 
   var statements = List<PlotStatement>()
   for index, plot in town.plots {
+    invariant every statement in statements {
+      is_statement_of_plot(town, past, after, decisions, as_of, statement)
+    }
+
+    invariant every done in town.plots[..index] {
+      not done.exists_on(as_of) or any statement in statements { statement.id == done.id }
+    }
+
     if not plot.is_created_by(as_of) or plot.is_divided_by(as_of) { continue }
     totals = past.totals[index]
     statements.push(PlotStatement {

@@ -20,8 +20,10 @@ pub type Ledger { pub readonly accounts: List<Account> }
       and account.original
         == if account.parent is some(parent) { @accounts[parent].original } else { index }
   }
-  // An original plot has its land as a source.
-  claim every account in @accounts { account.parent is not none or account.sources.size > 0 }
+  // An original plot has its land as a source, and no share of any other.
+  claim every account in @accounts {
+    account.parent is not none or (account.sources.size > 0 and account.share_left == 0)
+  }
   claim every account in @accounts { @accounts[account.original].parent is none }
   claim every pub method {
     if (old self).puts_buildings_first() { @puts_buildings_first() }
@@ -695,7 +697,14 @@ fn Ledger.repay(edit self, plot: PlotIndex) {
   }
 
   var repaid: Area = 0
-  for at, ancestor in @lineage(plot) {
+  lineage = @lineage(plot)
+  for at, ancestor in lineage {
+    invariant every index, account in @accounts {
+      account.parent is not none
+        or account.share_left
+          == if at == lineage.size and index == lineage[at - 1] { repaid } else { 0 }
+    }
+
     invariant at > 0 or repaid == 0
     invariant every index, account in old @accounts {
       not account.parts.is_empty() or @accounts[index].room() == account.room()

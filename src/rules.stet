@@ -2,7 +2,7 @@
 // no helper with the code that they judge. Areas are in hundredths.
 import time { Date }
 import ./register { Application, Building, Register, Transfer }
-import ./settlement { Decision, Settlement, SourceStatement, TransferOutcome }
+import ./settlement { Decision, PlotStatement, Settlement, SourceStatement, TransferOutcome }
 import ./source { Origin, drawn_from }
 import ./town { Town, is_within }
 
@@ -233,4 +233,47 @@ pub spec fn is_accounted_for(
 ) -> Bool {
   is_rightful(town, transfers, town.position(source.held_by), source.origin, source.size.units)
     and source.unused.units + source.uses.sum(booking => booking.area.units) == source.size.units
+}
+
+// Whether a plot's figures agree with the register, the transfers and the decisions.
+pub spec fn has_true_figures(
+  register: Register,
+  town: Town,
+  settled: Settlement,
+  statement: PlotStatement,
+) -> Bool {
+  plot = town.position(statement.id)
+  town.plots.get(plot) is some(listed)
+    and listed.exists_on(register.as_of)
+    and (statement.part_of is none) == (listed.parent is none)
+    and (listed.parent is not none or statement.entitlement.units == entitlement_of(town, plot))
+    and statement.built.units == built_on(town, register.buildings, plot)
+    and statement.given.units == moved_by(town, settled.transfers, plot, :giving)
+    and statement.received.units == moved_by(town, settled.transfers, plot, :receiving)
+    and statement.granted.units == granted_on(town, settled.decisions, plot)
+}
+
+// A plot retains no more than its buildings leave of what it holds, and is granted no more than it
+// retains. Only a part can retain less, as other parts may be overbuilt.
+pub spec fn is_within_holding(plot: PlotStatement) -> Bool {
+  room = plot.entitlement.units + plot.received.units - plot.given.units - plot.built.units
+  plot.granted.units + plot.remaining.units <= plot.retained.units <= max(room, 0)
+    and plot.overbuilt.units >= -room
+    and (plot.overbuilt == 0 or plot.retained == 0)
+    and (plot.part_of is not none
+      or (plot.retained.units == max(room, 0) and plot.overbuilt.units == max(-room, 0)))
+}
+
+// The decision at this turn had all that its plot retained, less at most the earlier grants within
+// the same original plot. In the end the plot has no more than the decision left.
+pub spec fn loses_only_to_earlier(
+  town: Town,
+  decisions: [Decision],
+  turn: Int,
+  plot: PlotStatement,
+) -> Bool {
+  decision = decisions.get(turn) else return false
+  earlier = granted_within(town, decisions[..turn], town.original(town.position(plot.id)))
+  plot.retained.units - earlier <= decision.available.units
+    and plot.remaining.units <= decision.available.units - decision.granted.units
 }

@@ -20,3 +20,47 @@ spec fn is_statement_of_source(town: Town, ledger: Ledger, statement: SourceStat
       source.origin == statement.origin and source.size == statement.size
     }
 }
+
+spec fn is_statement_of_plot(
+  town: Town,
+  past: History,
+  after: Ledger,
+  decisions: [Decision],
+  as_of: Date,
+  statement: PlotStatement,
+) -> Bool {
+  plot = town.position(statement.id)
+  listed = town.plots.get(plot) else return false
+  totals = past.totals.get(plot) else return false
+  account = past.ledger.accounts.get(plot) else return false
+  listed.exists_on(as_of)
+    and (statement.part_of is none) == (listed.parent is none)
+    and statement.entitlement == totals.entitlement
+    and statement.received == totals.received
+    and statement.given == totals.given
+    and statement.built == totals.built
+    and statement.overbuilt.units == account.uncovered.units + max(-account.share_left.units, 0)
+    and statement.retained.units == may_draw(past.ledger.accounts, plot)
+    and statement.granted.units == rules.granted_on(town, decisions, plot)
+    and statement.remaining.units == may_draw(after.accounts, plot)
+}
+
+proof fn statement_is_within_holding(
+  town: Town,
+  past: History,
+  after: Ledger,
+  decisions: [Decision],
+  as_of: Date,
+  statement: PlotStatement,
+) {
+  require past.adds_up(town)
+    and past.has_divided_by(town, as_of)
+    and past.ledger.puts_buildings_first()
+  require is_granted(town, past.ledger, after, decisions)
+  require is_statement_of_plot(town, past, after, decisions, as_of, statement)
+  claim rules.is_within_holding(statement)
+
+  account = past.ledger.accounts[town.position(statement.id)]
+  prove account.parts.is_empty()
+  prove account.uncovered == 0 or statement.retained == 0
+}
