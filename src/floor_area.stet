@@ -4,7 +4,7 @@ part proofs/floor_area
 import time { Date }
 import ./applications { in_serving_order, is_granted }
 import ./history { History }
-import ./ledger { Ledger, is_own, may_draw, spare_is_within_size }
+import ./ledger { Ledger, grants_are_bounded, is_own, may_draw, spare_is_within_size }
 import ./register { Register }
 import ./rules
 import ./settlement {
@@ -76,6 +76,13 @@ pub fn settle(register: Register) -> Settlement fails Problem uses nothing {
     every statement in result.plots { rules.is_within_holding(statement) }
   }
 
+  // Dividing a plot never creates building rights, even when a part is overbuilt.
+  claim if succeeds and Town.of(register) returns town {
+    every original in 0..register.plots.size {
+      rules.gains_nothing_by_division(register, town, result, original)
+    }
+  }
+
   // An application loses area only to earlier ones, and none that it's denied is left in the end.
   claim if succeeds and Town.of(register) returns town {
     every turn, decision in result.decisions {
@@ -104,6 +111,13 @@ pub fn settle(register: Register) -> Settlement fails Problem uses nothing {
     rules.granted_from(decisions, origin) <= rules.supply_of(town, past.transfers, origin)
   } by {
     spare_is_within_size(past.ledger, origin)
+  }
+
+  prove every original in 0..register.plots.size {
+    rules.granted_within(town, decisions, original)
+      <= max(past.ledger.balance_of(original), past.ledger.size_of_parts(original))
+  } by {
+    grants_are_bounded(past.ledger, ledger, original)
   }
 
   plots = plot_statements(town, past, ledger, decisions, register.as_of)

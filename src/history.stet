@@ -2,12 +2,15 @@
 part proofs/history
 
 import time { Date }
-import ./ledger { Ledger, NewPart, has_same_plots, may_give, same_plots_have_the_same_sizes }
+import ./ledger {
+  Ledger, NewPart, has_same_plots, may_give, same_plots_have_the_same_parts,
+  same_plots_have_the_same_sizes,
+}
 import ./limits { Allowed, Quota, is_split }
 import ./register { Building, Division, Register, Transfer, Zone }
 import ./rules {
   Side, built_on, entitlement_of, floor_area_on, holding_within, is_lawful, is_outcome_of,
-  is_rightful, supply_of, keeps_limits, limit_of, moved_by, moved_within,
+  is_rightful, supply_of, keeps_limits, limit_of, moved_by, moved_within, received_by_parts,
 }
 import ./settlement { Obstacle, TransferOutcome }
 import ./source { Origin }
@@ -55,8 +58,12 @@ pub spec fn History.explains_sources(self, town: Town) -> Bool {
       is_rightful(town, @transfers, plot, source.origin, source.size.units)
     }) and (account.parent is not none or account.sources[0].origin.transfer is none)
   })
-    and every origin: Origin {
+    and (every origin: Origin {
       @ledger.size_from(origin) <= supply_of(town, @transfers, origin)
+    })
+    and every original: PlotIndex {
+      town.original(original) != original
+        or @ledger.size_of_parts(original) == received_by_parts(town, @transfers, original)
     }
 }
 
@@ -293,6 +300,12 @@ fn History.build(edit self, town: Town, building: Building) {
   }
 
   @ledger.build(site, building.floor_area)
+  prove every original: PlotIndex {
+    @ledger.size_of_parts(original) == (old @ledger).size_of_parts(original)
+  } by {
+    same_plots_have_the_same_parts(@ledger, old @ledger, original)
+  }
+
   prove every origin: Origin { @ledger.size_from(origin) == (old @ledger).size_from(origin) } by {
     same_plots_have_the_same_sizes(@ledger, old @ledger, origin)
   }

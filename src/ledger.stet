@@ -73,6 +73,11 @@ pub spec fn Ledger.size_from(self, origin: Origin) -> Int {
   @accounts.sum(account => account.size_from(origin))
 }
 
+// The size of the sources that an original plot's parts have of their own.
+pub spec fn Ledger.size_of_parts(self, original: Int) -> Int {
+  @accounts.sum(account => if account.is_part_of(original) { account.size() } else { 0 })
+}
+
 // Whether one plot has gained this much room, as has the balance of its original, and no other has
 // gained or lost any.
 pub spec fn Ledger.has_gained(self, before: Ledger, plot: Int, gain: Int) -> Bool {
@@ -370,6 +375,12 @@ pub fn Ledger.transfer(edit self, id: Id, from: PlotIndex, to: PlotIndex, area: 
     @size_from(origin) == (old self).size_from(origin) + if is_new { area.units } else { 0 }
   }
 
+  claim every original: PlotIndex {
+    @size_of_parts(original)
+      == (old self).size_of_parts(original)
+        + if @accounts[to].is_part_of(original) { area.units } else { 0 }
+  }
+
   received = @give(id, from, area)
   spec arriving = received.origin
   @receive(to, received)
@@ -378,6 +389,14 @@ pub fn Ledger.transfer(edit self, id: Id, from: PlotIndex, to: PlotIndex, area: 
       == (old self).size_from(origin) + if origin == arriving { area.units } else { 0 }
   } by {
     one_source_is_added(old self, self, to, arriving, area, origin)
+  }
+
+  prove every original: PlotIndex {
+    @size_of_parts(original)
+      == (old self).size_of_parts(original)
+        + if @accounts[to].is_part_of(original) { area.units } else { 0 }
+  } by {
+    one_part_gains(old self, self, to, arriving, area, original)
   }
 }
 
@@ -523,6 +542,9 @@ pub fn Ledger.divide(edit self, plot: PlotIndex, parts: [NewPart]) {
   claim every original: PlotIndex { @balance_of(original) == (old self).balance_of(original) }
 
   claim every origin: Origin { @size_from(origin) == (old self).size_from(origin) }
+  claim every original: PlotIndex {
+    @size_of_parts(original) == (old self).size_of_parts(original)
+  }
 
   // Each part holds its share, and has room for as much of that as its buildings leave.
   claim every at, part in parts {
@@ -603,6 +625,9 @@ pub fn Ledger.divide(edit self, plot: PlotIndex, parts: [NewPart]) {
     invariant at == 0 or not @accounts[plot].parts.is_empty()
 
     invariant every origin: Origin { @size_from(origin) == (old self).size_from(origin) }
+    invariant every original: PlotIndex {
+      @size_of_parts(original) == (old self).size_of_parts(original)
+    }
 
     within_share = min(min(part.built, part.share), for_shares)
     beyond_share = min(max(part.built - part.share, 0), for_excess)

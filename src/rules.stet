@@ -277,3 +277,24 @@ pub spec fn loses_only_to_earlier(
   plot.retained.units - earlier <= decision.available.units
     and plot.remaining.units <= decision.available.units - decision.granted.units
 }
+
+// What the parts of an original plot received after it was divided.
+pub spec fn received_by_parts(town: Town, transfers: [TransferOutcome], original: Int) -> Int {
+  moved_within(town, transfers, original, :receiving)
+    - moved_by(town, transfers, original, :receiving)
+}
+
+// An original plot's parts together are granted no more than the undivided plot would have had
+// left. The one exception is area that a part received itself, which no other part's buildings
+// take.
+pub spec fn gains_nothing_by_division(
+  register: Register,
+  town: Town,
+  settled: Settlement,
+  original: Int,
+) -> Bool {
+  left =
+    holding_within(town, settled.transfers, original) - built_on(town, register.buildings, original)
+  granted_within(town, settled.decisions, original)
+    <= max(left, received_by_parts(town, settled.transfers, original))
+}

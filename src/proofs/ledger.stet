@@ -157,3 +157,103 @@ proof fn one_source_is_added(
         + if count > plot { gain } else { 0 }
   }
 }
+
+pub proof fn same_plots_have_the_same_parts(one: Ledger, other: Ledger, original: Int) {
+  require has_same_plots(one.accounts, other.accounts)
+  claim one.size_of_parts(original) == other.size_of_parts(original)
+
+  prove every index, account in one.accounts { account.size() == other.accounts[index].size() }
+}
+
+proof fn one_part_gains(
+  before: Ledger,
+  after: Ledger,
+  plot: Int,
+  added: Origin,
+  size: Area,
+  original: Int,
+) {
+  require after.accounts.size == before.accounts.size and 0 <= plot < before.accounts.size
+  require every index, account in before.accounts {
+    after.accounts[index].is_placed_as(account)
+      and if index == plot {
+        after.accounts[index].has_sources_and(account, added, size)
+      } else {
+        after.accounts[index].has_sources_of(account)
+      }
+  }
+
+  claim after.size_of_parts(original)
+    == before.size_of_parts(original)
+      + if before.accounts[plot].is_part_of(original) { size.units } else { 0 }
+
+  spec sources = after.accounts[plot].sources
+  prove sources[..sources.size - 1].sum(source => source.size.units) == before.accounts[plot].size()
+  prove every index, account in before.accounts {
+    after.accounts[index].size() == account.size() + if index == plot { size.units } else { 0 }
+  }
+
+  prove every count in 0..=before.accounts.size {
+    after.accounts[..count].sum(account => if account.is_part_of(original) {
+      account.size()
+    } else {
+      0
+    })
+      == before.accounts[..count].sum(account => if account.is_part_of(original) {
+        account.size()
+      } else {
+        0
+      }) + if count > plot and before.accounts[plot].is_part_of(original) { size.units } else { 0 }
+  }
+}
+
+proof fn original_is_in_reach(ledger: Ledger, plot: Int) {
+  require 0 <= plot < ledger.accounts.size
+  claim in_reach(ledger.accounts, plot) >= ledger.accounts[ledger.accounts[plot].original].spare()
+  decreases max(plot, 0)
+
+  if ledger.accounts[plot].parent is some(parent) { original_is_in_reach(ledger, parent) }
+}
+
+// While an original plot has unused area, all its parts' buildings have support. Once it has none,
+// there is only what its parts received.
+pub proof fn grants_are_bounded(before: Ledger, after: Ledger, original: Int) {
+  require before.puts_buildings_first() and has_same_plots(after.accounts, before.accounts)
+  require every index, account in before.accounts {
+    after.accounts[index].uncovered == account.uncovered
+  }
+
+  require 0 <= original < before.accounts.size
+  claim before.balance_of(original) - after.balance_of(original)
+    <= max(before.balance_of(original), before.size_of_parts(original))
+
+  spec unsupported = before.accounts.sum(account => if account.original == original {
+    account.uncovered.units
+  } else {
+    0
+  })
+
+  prove unsupported == after.accounts.sum(account => if account.original == original {
+    account.uncovered.units
+  } else {
+    0
+  })
+
+  prove after.balance_of(original) >= -unsupported
+  if before.accounts[original].spare() > 0 {
+    prove every index, account in before.accounts {
+      account.original != original or account.uncovered == 0
+    } by {
+      original_is_in_reach(before, index)
+    }
+
+    prove unsupported == 0
+  } else {
+    prove every account in before.accounts {
+      every source in account.sources { source.unused <= source.size }
+    }
+
+    prove every account in before.accounts { account.spare() <= account.size() }
+    prove before.balance_of(original) + unsupported <= before.size_of_parts(original)
+  }
+}
