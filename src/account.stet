@@ -125,8 +125,6 @@ pub fn Account.book(edit self, use: Use, wanted: Area) -> List<Draw> {
   var draws = List<Draw>(), missing = wanted
   for at in 0..@sources.size {
     invariant missing.units == wanted.units - drawn(draws)
-    invariant @spare() == (old self).spare() - drawn(draws)
-    invariant @booked(use) == (old self).booked(use) + drawn(draws)
     invariant every origin: Origin {
       drawn_from(draws, origin) == (old self).spare_from(origin) - @spare_from(origin)
     }
@@ -157,10 +155,8 @@ pub fn Account.release(edit self, wanted: Area) -> Area {
 
   var released: Area = 0
   for at in reverse 0..@sources.size {
-    invariant released <= wanted
     invariant released == wanted
       or every newer in at..@sources.size { @sources[newer].booked(:buildings) == 0 }
-    invariant @booked(:buildings) == (old self).booked(:buildings) - released.units
 
     released += @sources[at].release(wanted - released)
   }

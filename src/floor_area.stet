@@ -152,7 +152,6 @@ fn plot_statements(
 
   var granted = List<Area>.filled(town.plots.size, 0)
   for at, decision in decisions {
-    invariant granted.size == town.plots.size
     invariant every plot, area in granted {
       area.units == rules.granted_on(town, decisions[..at], plot)
     }
@@ -162,14 +161,6 @@ fn plot_statements(
 
   var statements = List<PlotStatement>()
   for index, plot in town.plots {
-    invariant every statement in statements {
-      is_statement_of_plot(town, past, after, decisions, as_of, statement)
-    }
-
-    invariant every done in town.plots[..index] {
-      not done.exists_on(as_of) or any statement in statements { statement.id == done.id }
-    }
-
     if not plot.is_created_by(as_of) or plot.is_divided_by(as_of) { continue }
     totals = past.totals[index]
     statements.push(PlotStatement {
@@ -215,8 +206,6 @@ fn source_statements(town: Town, ledger: Ledger) -> List<SourceStatement> {
     invariant every statement in statements { is_statement_of_source(town, ledger, statement) }
 
     for source in account.sources {
-      invariant every statement in statements { is_statement_of_source(town, ledger, statement) }
-
       statements.push(SourceStatement {
         origin: source.origin,
         held_by: town.plots[index].id,
@@ -234,6 +223,5 @@ fn bookings_of(source: Source) -> List<Booking> {
   claim source.unused.units + result.sum(booking => booking.area.units) == source.size.units
 
   bookings = source.uses.map((use, area) => Booking { use, area })
-  prove bookings.sum(booking => booking.area.units) == source.uses.values().sum(area => area.units)
   bookings.filter(booking => booking.area > 0)
 }

@@ -26,6 +26,7 @@ pub type History {
   pub readonly transfers: List<TransferOutcome> = [],
   quotas: List<Quota> = [],  // One for each account in the ledger.
 }
+  claim @ledger.puts_buildings_first()
 
 // Whether the totals agree with the transfers, and the ledger with the totals.
 pub spec fn History.adds_up(self, town: Town) -> Bool {
@@ -113,7 +114,7 @@ pub fn replay(register: Register, town: Town) -> History {
     invariant history.ledger.follows(town)
       and history.ledger.accounts.size == min(index, register.plots.size)
 
-    invariant history.ledger.puts_buildings_first() and history.transfers.is_empty()
+    invariant history.transfers.is_empty()
     invariant history.counts_limits(town, history.quotas.size)
     invariant history.adds_up(town) and history.has_divided_by(town, register.as_of)
     invariant every totals in history.totals { totals.built == 0 }
@@ -124,7 +125,6 @@ pub fn replay(register: Register, town: Town) -> History {
 
   events = timeline(register)
   for at, event in events {
-    invariant history.ledger.follows(town) and history.ledger.puts_buildings_first()
     invariant history.counts_limits(town, register.plots.size)
     invariant history.adds_up(town) and history.has_divided_by(town, register.as_of)
     invariant register.plots.size <= history.ledger.accounts.size

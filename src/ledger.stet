@@ -324,8 +324,6 @@ pub fn Ledger.build(edit self, plot: PlotIndex, floor_area: Area) {
   @accounts[plot].uncovered += floor_area
   prove every index in 0..@accounts.size {
     in_reach(@accounts, index) == in_reach(old @accounts, index)
-  } by {
-    reach_is_kept(old @accounts, @accounts, _ => false, index)
   }
 
   @cover(plot)
@@ -430,7 +428,6 @@ fn Ledger.give(edit self, id: Id, from: PlotIndex, area: Area) -> Source {
   prove every at in 0..lineage.size { area.units <= may_give(@accounts, lineage[at]) }
   for at, part in lineage[..lineage.size - 1] {
     invariant @balance() == (old self).balance()
-    invariant @accounts.size == (old @accounts).size
     invariant every index, account in old @accounts {
       identical(@accounts[index], Account { ..account, share_left: @accounts[index].share_left })
         and (@accounts[index].share_left == account.share_left or @accounts[index].share_left >= 0)
@@ -742,19 +739,11 @@ fn Ledger.repay(edit self, plot: PlotIndex) {
     }
 
     invariant @balance() == (old self).balance() - repaid.units
-    invariant has_same_plots(@accounts, old @accounts)
-    invariant every index, account in old @accounts {
-      @accounts[index].uncovered == account.uncovered
-    }
 
     invariant every index, account in old @accounts {
       if (index == plot and at > 0) or account.keeps_to_share() {
         @accounts[index].keeps_to_share()
       }
-    }
-
-    invariant every index, account in old @accounts {
-      if account.original != (old @accounts)[plot].original { identical(@accounts[index], account) }
     }
 
     edit account = @accounts[ancestor]
@@ -820,7 +809,6 @@ fn Ledger.draw(edit self, plot: PlotIndex, use: Use, area: Area) -> List<Draw> {
       }
     }
 
-    invariant has_same_plots(@accounts, old @accounts)
     invariant every index, account in old @accounts {
       @accounts[index].uncovered == account.uncovered
         and @accounts[index].spare() <= account.spare()
@@ -842,9 +830,6 @@ fn Ledger.draw(edit self, plot: PlotIndex, use: Use, area: Area) -> List<Draw> {
     }
 
     invariant at > 0 or missing == area
-    invariant every origin: Origin {
-      drawn_from(draws, origin) == (old self).spare_from(origin) - @spare_from(origin)
-    }
 
     invariant every index, account in old @accounts {
       lineage[..at].has(index) or identical(@accounts[index], account)
@@ -862,6 +847,7 @@ fn Ledger.draw(edit self, plot: PlotIndex, use: Use, area: Area) -> List<Draw> {
       every step in 0..at { lineage[step] > lineage[at] }
     }
 
+    // Each account so far gave what it had, and asked its parent for the rest.
     invariant every step in 0..at {
       has_given(
         (old @accounts)[lineage[step]],

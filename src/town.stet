@@ -216,15 +216,7 @@ pub fn Town.of(register: Register) -> Town fails Problem {
     }
   }
 
-  spec divided = town
-  for (one, other) in register.adjoining {
-    invariant identical(town.plots, divided.plots) and identical(town.indexes, divided.indexes)
-    invariant every sides in town.borders {
-      divided.is_border_in(register.adjoining, sides.0, sides.1)
-    }
-
-    town.add_border(one, other)
-  }
+  for (one, other) in register.adjoining { town.add_border(one, other) }
 
   for building in register.buildings {
     plot = town.find(building.plot, Entry { kind: :building, id: building.id })
@@ -336,7 +328,6 @@ fn Town.divide(edit self, division: Division) {
   @plots[parent].divided = division.date
   spec ended = @plots
   for at, part in division.parts {
-    invariant identical(@borders, old @borders)
     invariant @plots.size == ended.size + at
       and every index in 0..ended.size { @plots[index] == ended[index] }
     invariant every done in 0..at {
@@ -366,11 +357,6 @@ fn Town.add_border(edit self, one: Id, other: Id) {
   if one == other { fail Problem.adjoins_itself(one) }
 
   while sides.0 != sides.1 and not @borders.has(sides) {
-    invariant identical(@plots, old @plots) and identical(@indexes, old @indexes)
-    invariant every known in @borders {
-      (old @borders).has(known) or (old self).is_border_in([(one, other)], known.0, known.1)
-    }
-
     invariant sides.0 == sides.1 or (old self).is_border_in([(one, other)], sides.0, sides.1)
 
     @borders.add(sides)

@@ -59,8 +59,4 @@ proof fn statement_is_within_holding(
   require is_granted(town, past.ledger, after, decisions)
   require is_statement_of_plot(town, past, after, decisions, as_of, statement)
   claim rules.is_within_holding(statement)
-
-  account = past.ledger.accounts[town.position(statement.id)]
-  prove account.parts.is_empty()
-  prove account.uncovered == 0 or statement.retained == 0
 }

@@ -113,7 +113,6 @@ proof fn quotas_are_added(
 
   if added.size > 0 {
     quotas_are_added(town, before, added[..added.size - 1], owner, original, side)
-    prove before + added == before + added[..added.size - 1] + [added[added.size - 1]]
   }
 }
 

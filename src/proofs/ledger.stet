@@ -102,20 +102,10 @@ pub proof fn same_plots_own_the_same(
 pub proof fn same_plots_have_the_same_sizes(one: Ledger, other: Ledger, origin: Origin) {
   require has_same_plots(one.accounts, other.accounts)
   claim one.size_from(origin) == other.size_from(origin)
-
-  prove every index, account in one.accounts {
-    account.size_from(origin) == other.accounts[index].size_from(origin)
-  }
 }
 
 pub proof fn spare_is_within_size(ledger: Ledger, origin: Origin) {
   claim ledger.spare_from(origin) <= ledger.size_from(origin)
-
-  prove every account in ledger.accounts {
-    every source in account.sources { source.unused <= source.size }
-  }
-
-  prove every account in ledger.accounts { account.spare_from(origin) <= account.size_from(origin) }
 }
 
 proof fn one_source_is_added(
@@ -150,19 +140,11 @@ proof fn one_source_is_added(
     after.accounts[index].size_from(origin)
       == account.size_from(origin) + if index == plot { gain } else { 0 }
   }
-
-  prove every count in 0..=before.accounts.size {
-    after.accounts[..count].sum(account => account.size_from(origin))
-      == before.accounts[..count].sum(account => account.size_from(origin))
-        + if count > plot { gain } else { 0 }
-  }
 }
 
 pub proof fn same_plots_have_the_same_parts(one: Ledger, other: Ledger, original: Int) {
   require has_same_plots(one.accounts, other.accounts)
   claim one.size_of_parts(original) == other.size_of_parts(original)
-
-  prove every index, account in one.accounts { account.size() == other.accounts[index].size() }
 }
 
 proof fn one_part_gains(
@@ -191,19 +173,6 @@ proof fn one_part_gains(
   prove sources[..sources.size - 1].sum(source => source.size.units) == before.accounts[plot].size()
   prove every index, account in before.accounts {
     after.accounts[index].size() == account.size() + if index == plot { size.units } else { 0 }
-  }
-
-  prove every count in 0..=before.accounts.size {
-    after.accounts[..count].sum(account => if account.is_part_of(original) {
-      account.size()
-    } else {
-      0
-    })
-      == before.accounts[..count].sum(account => if account.is_part_of(original) {
-        account.size()
-      } else {
-        0
-      }) + if count > plot and before.accounts[plot].is_part_of(original) { size.units } else { 0 }
   }
 }
 

@@ -19,10 +19,6 @@ proof fn division_is_kept(before: Town, after: Town, division: Division) {
   }
 
   claim after.has_division(division)
-
-  prove every id: Id {
-    if before.position(id) >= 0 { after.position(id) == before.position(id) }
-  }
 }
 
 pub proof fn is_within_original(town: Town, part: Int, original: Int) {
