@@ -1,16 +1,13 @@
 // Replays what the register records, in the order in which it happened.
-part proofs/history
+part history_terms, proofs/history
 
 import time { Date }
-import ./ledger {
-  Ledger, NewPart, has_same_plots, may_give, same_plots_have_the_same_parts,
-  same_plots_have_the_same_sizes,
-}
+import ./ledger { Ledger, NewPart, has_same_plots, may_give, same_plots_have_the_same_sizes }
 import ./limits { Allowed, Quota, is_split }
 import ./register { Building, Division, Register, Transfer, Zone }
 import ./rules {
   Side, built_on, entitlement_of, floor_area_on, holding_within, is_lawful, is_outcome_of,
-  is_rightful, supply_of, keeps_limits, limit_of, moved_by, moved_within, received_by_parts,
+  is_rightful, keeps_limits, limit_of, moved_by, moved_within, received_by_parts, supply_of,
 }
 import ./settlement { Obstacle, TransferOutcome }
 import ./source { Origin }
@@ -27,53 +24,7 @@ pub type History {
   quotas: List<Quota> = [],  // One for each account in the ledger.
 }
   claim @ledger.puts_buildings_first()
-
-// Whether the totals agree with the transfers, and the ledger with the totals.
-pub spec fn History.adds_up(self, town: Town) -> Bool {
-  @ledger.follows(town)
-    and @totals.size == town.plots.size
-    and (every plot, totals in @totals {
-      totals.given.units == moved_by(town, @transfers, plot, :giving)
-        and totals.received.units == moved_by(town, @transfers, plot, :receiving)
-        and (plot < @ledger.accounts.size or (totals.given == 0 and totals.received == 0))
-    })
-    and (every plot, account in @ledger.accounts {
-      totals = @totals[plot]
-      not account.parts.is_empty()
-        or (account.holding.units
-            == totals.entitlement.units + totals.received.units - totals.given.units
-          and account.room() == account.holding.units - totals.built.units)
-    })
-    and (every plot, account in @ledger.accounts {
-      account.parent is not none
-        or (@totals[plot].entitlement.units == entitlement_of(town, plot)
-          and @ledger.balance_of(plot)
-            == holding_within(town, @transfers, plot) - @totals[plot].built.units)
-    })
-}
-
-// Whether every source is a plot's land or a transfer's area, and none is there twice.
-pub spec fn History.explains_sources(self, town: Town) -> Bool {
-  (every plot, account in @ledger.accounts {
-    (every source in account.sources {
-      is_rightful(town, @transfers, plot, source.origin, source.size.units)
-    }) and (account.parent is not none or account.sources[0].origin.transfer is none)
-  })
-    and (every origin: Origin {
-      @ledger.size_from(origin) <= supply_of(town, @transfers, origin)
-    })
-    and every original: PlotIndex {
-      town.original(original) != original
-        or @ledger.size_of_parts(original) == received_by_parts(town, @transfers, original)
-    }
-}
-
-// Whether the ledger has divided only plots that the town has divided by that day.
-pub spec fn History.has_divided_by(self, town: Town, day: Date) -> Bool {
-  every plot, account in @ledger.accounts {
-    account.parts.is_empty() or (town.plots.get(plot)?.divided is some(date) and date <= day)
-  }
-}
+  claim @quotas.size == @ledger.accounts.size
 
 type Event = building(Building) | division(Division) | transfer(Transfer)
 
@@ -229,18 +180,9 @@ fn History.open(edit self, town: Town, index: PlotIndex) {
   claim @ledger.accounts[index].parts.is_empty()
 
   prove @ledger.balance_of(index) == 0
+  proof land_is_new(town, self, index)
+
   plot = town.plots[index]
-  prove if @explains_sources(town) {
-    every account in @ledger.accounts {
-      every source in account.sources { source.origin != Origin { land: plot.id } }
-    }
-  }
-
-  prove if @explains_sources(town) {
-    every account in @ledger.accounts { account.size_from(Origin { land: plot.id }) == 0 }
-  }
-
-  prove if @explains_sources(town) { @ledger.size_from(Origin { land: plot.id }) == 0 }
   @ledger.open(plot.id, plot.entitlement())
   @quotas.push(Quota.of(plot))
   @totals[index].entitlement = plot.entitlement()
@@ -249,16 +191,7 @@ fn History.open(edit self, town: Town, index: PlotIndex) {
     @quotas[index].left(side)?.units == limit_of(town, index, side)
   }
 
-  prove every side: Side { quota_within(town, old @quotas, index, side) == 0 }
-  prove every original in 0..=index {
-    every side: Side {
-      quota_within(town, @quotas, original, side)
-        == quota_within(town, old @quotas, original, side)
-          + if original == index { (@quotas[index].left(side) else 0).units } else { 0 }
-    }
-  } by {
-    quotas_are_added(town, old @quotas, [@quotas[index]], index, original, side)
-  }
+  proof quota_is_opened(town, old @quotas, @quotas[index])
 }
 
 // The building may name a part that doesn't exist yet. It then stands on the undivided plot.
@@ -300,15 +233,7 @@ fn History.build(edit self, town: Town, building: Building) {
   }
 
   @ledger.build(site, building.floor_area)
-  prove every original: PlotIndex {
-    @ledger.size_of_parts(original) == (old @ledger).size_of_parts(original)
-  } by {
-    same_plots_have_the_same_parts(@ledger, old @ledger, original)
-  }
-
-  prove every origin: Origin { @ledger.size_from(origin) == (old @ledger).size_from(origin) } by {
-    same_plots_have_the_same_sizes(@ledger, old @ledger, origin)
-  }
+  proof same_plots_have_the_same_sizes(@ledger, old @ledger)
 }
 
 fn History.divide(edit self, town: Town, division: Division) {
@@ -395,30 +320,16 @@ fn History.divide(edit self, town: Town, division: Division) {
   @quotas[plot].exhaust()
   spec emptied = @quotas
   @quotas.extend(quotas)
+
   prove @quotas == emptied + quotas and quotas.size == division.parts.size
-  prove every index in (old @ledger).accounts.size..@ledger.accounts.size {
-    town.original(index) == town.original(plot)
-  }
-
-  prove if emptied.size == (old @ledger).accounts.size {
-    every index in emptied.size..@quotas.size {
-      every side: Side {
-        (@quotas[index].left(side) is none) == ((old @quotas)[plot].left(side) is none)
-      }
-    }
-  }
-
-  prove every original: Size {
+  prove every index in first..@ledger.accounts.size { town.original(index) == town.original(plot) }
+  prove every index in first..@quotas.size {
     every side: Side {
-      if emptied.size == (old @ledger).accounts.size {
-        quota_within(town, @quotas, original, side)
-          == quota_within(town, old @quotas, original, side)
-      }
+      (@quotas[index].left(side) is none) == ((old @quotas)[plot].left(side) is none)
     }
-  } by {
-    one_quota_changes(town, old @quotas, emptied, plot, original, side)
-    quotas_are_added(town, emptied, quotas, town.original(plot), original, side)
   }
+
+  proof quotas_are_handed_over(town, old @quotas, emptied, quotas, plot)
 }
 
 fn History.transfer(edit self, town: Town, transfer: Transfer, as_of: Date) {
@@ -464,27 +375,7 @@ fn History.transfer(edit self, town: Town, transfer: Transfer, as_of: Date) {
     @ledger.transfer(transfer.id, from, to, moved)
     @quotas[from].give(moved)
     @quotas[to].receive(moved)
-    prove every original: Size {
-      every side: Side {
-        party = if side is :giving { from } else { to }
-        quota_within(town, @quotas, original, side)
-          == quota_within(town, old @quotas, original, side)
-            - if town.original(party) == original and (old @quotas)[party].left(side) is not none {
-              moved.units
-            } else {
-              0
-            }
-      }
-    } by {
-      one_quota_changes(
-        town,
-        old @quotas,
-        @quotas,
-        if side is :giving { from } else { to },
-        original,
-        side,
-      )
-    }
+    proof quotas_are_used(town, old @quotas, @quotas, from, to, moved.units)
 
     @totals[from].given += moved
     @totals[to].received += moved

@@ -3,7 +3,7 @@
 //
 // Dividing a plot doesn't touch its sources. Each part gets a share, which is a ceiling on what it
 // may draw from them, so the parts together can never get more than the whole had left.
-part proofs/ledger
+part ledger_terms, proofs/ledger
 
 import ./account { Account }
 import ./source { Draw, Origin, Source, Use, drawn, drawn_from, total }
@@ -29,166 +29,6 @@ pub type Ledger { pub readonly accounts: List<Account> }
     if (old self).puts_buildings_first() { @puts_buildings_first() }
   }
 
-// A building that lacks support has no unused area within its reach. Nor has a part any unused area
-// of its own while its buildings take more than its share from the other parts.
-pub spec fn Ledger.puts_buildings_first(self) -> Bool {
-  every plot, account in @accounts {
-    (account.uncovered == 0 or in_reach(@accounts, plot) == 0) and account.keeps_to_share()
-  }
-}
-
-// Whether each account is that of the town's plot with the same index.
-pub spec fn Ledger.follows(self, town: Town) -> Bool {
-  @accounts.size <= town.plots.size and every index, account in @accounts {
-    account.parent == town.plots[index].parent and account.original == town.original(index)
-  }
-}
-
-// The floor area that the town's sources have booked for one use, in hundredths.
-pub spec fn Ledger.booked(self, use: Use) -> Int { @accounts.sum(account => account.booked(use)) }
-
-// The town's unused area in hundredths, less the floor area that stands without support.
-pub spec fn Ledger.balance(self) -> Int {
-  @accounts.sum(account => account.spare() - account.uncovered.units)
-}
-
-// The same, for one original plot and all the parts that were cut from it.
-pub spec fn Ledger.balance_of(self, original: Int) -> Int {
-  @accounts.sum(account => if account.original == original {
-    account.spare() - account.uncovered.units
-  } else {
-    0
-  })
-}
-
-// The unused area of the sources with one origin, in hundredths.
-pub spec fn Ledger.spare_from(self, origin: Origin) -> Int {
-  claim result >= 0
-
-  @accounts.sum(account => account.spare_from(origin))
-}
-
-// The size of those sources, used or not.
-pub spec fn Ledger.size_from(self, origin: Origin) -> Int {
-  @accounts.sum(account => account.size_from(origin))
-}
-
-// The size of the sources that an original plot's parts have of their own.
-pub spec fn Ledger.size_of_parts(self, original: Int) -> Int {
-  @accounts.sum(account => if account.is_part_of(original) { account.size() } else { 0 })
-}
-
-// Whether one plot has gained this much room, as has the balance of its original, and no other has
-// gained or lost any.
-pub spec fn Ledger.has_gained(self, before: Ledger, plot: Int, gain: Int) -> Bool {
-  0 <= plot < before.accounts.size
-    and @accounts.size == before.accounts.size
-    and (every index, account in before.accounts {
-      not account.parts.is_empty()
-        or @accounts[index].room() == account.room() + if index == plot { gain } else { 0 }
-    })
-    and (every original: PlotIndex {
-      @balance_of(original)
-        == before.balance_of(original)
-          + if original == before.accounts[plot].original { gain } else { 0 }
-    })
-}
-
-// The most that a plot may draw, in hundredths: its own unused area, and as much of its parent's as
-// its share still allows.
-pub spec fn may_draw(accounts: [Account], plot: Int) -> Int {
-  claim result >= 0
-  decreases max(plot, 0)
-
-  account = accounts.get(plot) else return 0
-  if account.parent is some(parent) and parent < plot {
-    account.spare() + min(may_draw(accounts, parent), max(account.share_left.units, 0))
-  } else {
-    account.spare()
-  }
-}
-
-// The same, with no regard for shares.
-pub spec fn in_reach(accounts: [Account], plot: Int) -> Int {
-  claim result >= may_draw(accounts, plot)
-  decreases max(plot, 0)
-
-  account = accounts.get(plot) else return 0
-  if account.parent is some(parent) and parent < plot {
-    account.spare() + in_reach(accounts, parent)
-  } else {
-    account.spare()
-  }
-}
-
-// The most that a plot may give away, in hundredths: what is unused of the land that it lies on, as
-// far as its share at each division allows.
-pub spec fn may_give(accounts: [Account], plot: Int) -> Int {
-  claim 0 <= result <= may_draw(accounts, plot)
-  decreases max(plot, 0)
-
-  account = accounts.get(plot) else return 0
-  if account.parent is some(parent) and parent < plot {
-    min(may_give(accounts, parent), max(account.share_left.units, 0))
-  } else {
-    land = account.sources.first() else return 0
-    land.unused.units
-  }
-}
-
-// Whether a source belongs to the plot, or to a plot that it was cut from.
-pub spec fn is_own(accounts: [Account], plot: Int, origin: Origin) -> Bool {
-  decreases max(plot, 0)
-
-  account = accounts.get(plot) else return false
-  account.holds(origin)
-    or (account.parent is some(parent) and parent < plot and is_own(accounts, parent, origin))
-}
-
-// Whether the plots have the same divisions and the same sources, however those are used.
-pub spec fn has_same_plots(accounts: [Account], others: [Account]) -> Bool {
-  accounts.size == others.size and every index, account in accounts {
-    account.is_placed_as(others[index])
-      and account.holding == others[index].holding
-      and account.has_sources_of(others[index])
-  }
-}
-
-// Whether `other` may draw no more than before, and at most `area` less. It may only lose any if it
-// has the same original as `plot`.
-pub spec fn has_lost_at_most(
-  before: [Account],
-  after: [Account],
-  plot: Int,
-  area: Int,
-  other: Int,
-) -> Bool {
-  0
-    <= may_draw(before, other) - may_draw(after, other)
-    <= if before.get(other)?.original == before.get(plot)?.original { area } else { 0 }
-}
-
-// Whether area has only been drawn: no plot can reach more than before, and none has drawn on its
-// parent while it had area of its own.
-spec fn is_drawn_down(accounts: [Account], before: [Account]) -> Bool {
-  has_same_plots(accounts, before) and every index, account in accounts {
-    in_reach(accounts, index) <= in_reach(before, index)
-      and account.spare() <= before[index].spare()
-      and account.share_left <= before[index].share_left
-      and (account.share_left == before[index].share_left or account.spare() == 0)
-  }
-}
-
-// Whether each of the plots was cut from the next, and the last from none.
-spec fn is_lineage(accounts: [Account], plots: [PlotIndex]) -> Bool {
-  plots.size >= 1
-    and (every plot in plots { plot < accounts.size })
-    and (every at in 1..plots.size {
-      accounts[plots[at - 1]].parent == plots[at] and plots[at] < plots[at - 1]
-    })
-    and accounts[plots[plots.size - 1]].parent is none
-}
-
 pub fn Ledger.new() -> Ledger { Ledger { accounts: [] } }
 
 // Opens the account of a plot that wasn't cut from another.
@@ -201,11 +41,7 @@ pub fn Ledger.open(edit self, plot: Id, entitlement: Area) {
   )
 
   @accounts.push(Account.of_land(@accounts.size, plot, entitlement))
-  prove every index in 0..(old @accounts).size {
-    in_reach(@accounts, index) == in_reach(old @accounts, index)
-  } by {
-    reach_is_kept(old @accounts, @accounts, _ => false, index)
-  }
+  proof reach_is_kept(old @accounts, @accounts, _ => false)
 }
 
 // The plot, the plot that it was cut from, and so on.
@@ -349,28 +185,10 @@ pub fn Ledger.transfer(edit self, id: Id, from: PlotIndex, to: PlotIndex, area: 
   }
 
   // It arrives as one new source, which names the transfer and the giver's land.
-  claim every index, account in old @accounts {
-    if index == to {
-      @accounts[to].has_sources_and(
-        account,
-        Origin {
-          land: (old @accounts)[(old @accounts)[from].original].sources[0].origin.land,
-          transfer: id,
-        },
-        area,
-      )
-    } else {
-      @accounts[index].has_sources_of(account)
-    }
-  }
-
+  spec gift = (old self).origin_of_gift(from, id)
+  claim gift is some(origin) and has_one_more_source(old self, self, to, origin, area)
   claim every origin: Origin {
-    is_new = origin == Origin {
-      land: (old @accounts)[(old @accounts)[from].original].sources[0].origin.land,
-      transfer: id,
-    }
-
-    @size_from(origin) == (old self).size_from(origin) + if is_new { area.units } else { 0 }
+    @size_from(origin) == (old self).size_from(origin) + if gift == origin { area.units } else { 0 }
   }
 
   claim every original: PlotIndex {
@@ -382,25 +200,7 @@ pub fn Ledger.transfer(edit self, id: Id, from: PlotIndex, to: PlotIndex, area: 
   received = @give(id, from, area)
   spec arriving = received.origin
   @receive(to, received)
-  prove every origin: Origin {
-    @size_from(origin)
-      == (old self).size_from(origin) + if origin == arriving { area.units } else { 0 }
-  } by {
-    one_source_is_added(old self, self, to, arriving, area, origin)
-  }
-
-  prove every original: PlotIndex {
-    @size_of_parts(original)
-      == (old self).size_of_parts(original)
-        + if @accounts[to].is_part_of(original) { area.units } else { 0 }
-  } by {
-    one_part_gains(old self, self, to, arriving, area, original)
-  }
-}
-
-// What a plot gains when area moves between two plots, in hundredths.
-pub spec fn flow(area: Area, from: Int, to: Int, plot: Int) -> Int {
-  (if plot == to { area.units } else { 0 }) - if plot == from { area.units } else { 0 }
+  proof one_source_is_added(old self, self, to, arriving, area)
 }
 
 // Takes area out of the giver's land, and out of its share at each division.
@@ -448,11 +248,7 @@ fn Ledger.give(edit self, id: Id, from: PlotIndex, area: Area) -> Source {
   edit land = @accounts[lineage[lineage.size - 1]].sources[0]
   received = Source(Origin { land: land.origin.land, transfer: id }, land.book(:transfer(id), area))
   @accounts[from].holding -= area
-  prove every index in 0..@accounts.size {
-    in_reach(@accounts, index) <= in_reach(old @accounts, index)
-  } by {
-    reach_never_grows(old @accounts, @accounts, index)
-  }
+  proof reach_never_grows(old @accounts, @accounts)
 
   received
 }
@@ -477,28 +273,14 @@ fn Ledger.receive(edit self, to: PlotIndex, take received: Source) {
   @accounts[to].holding += received.size
   @accounts[to].sources.push(received)
   spec credited = self
-  prove every index in 0..@accounts.size {
-    if index != to { in_reach(@accounts, index) == in_reach(old @accounts, index) }
-  } by {
-    reach_is_kept(old @accounts, @accounts, other => other == to, index)
-  }
+  proof reach_is_kept(old @accounts, @accounts, other => other == to)
 
   @cover(to)
   if @accounts[to].share_left < 0 {
     spec before = @accounts
+    spec original = @accounts[to].original
     @repay(to)
-    prove every index in 0..@accounts.size {
-      if @accounts[index].original != @accounts[to].original {
-        in_reach(@accounts, index) == in_reach(before, index)
-      }
-    } by {
-      reach_is_kept(
-        before,
-        @accounts,
-        other => before.get(other)?.original == before[to].original,
-        index,
-      )
-    }
+    proof reach_is_kept(before, @accounts, other => before.get(other)?.original == original)
 
     family = @family(to)
     for at, relative in family {
@@ -642,11 +424,7 @@ pub fn Ledger.divide(edit self, plot: PlotIndex, parts: [NewPart]) {
   }
 
   @accounts[plot].uncovered = 0
-  prove every index in 0..(old @accounts).size {
-    in_reach(@accounts, index) == in_reach(old @accounts, index)
-  } by {
-    reach_is_kept(old @accounts, @accounts, _ => false, index)
-  }
+  proof reach_is_kept(old @accounts, @accounts, _ => false)
 }
 
 pub fn Ledger.grant(edit self, plot: PlotIndex, application: Id, area: Area) -> List<Draw> {
@@ -697,11 +475,7 @@ fn Ledger.cover(edit self, plot: PlotIndex) {
   _ = @draw(plot, :buildings, area)
   spec before = @accounts
   @accounts[plot].uncovered -= area
-  prove every index in 0..@accounts.size {
-    in_reach(@accounts, index) == in_reach(before, index)
-  } by {
-    reach_is_kept(before, @accounts, _ => false, index)
-  }
+  proof reach_is_kept(before, @accounts, _ => false)
 }
 
 // Moves an overbuilt part's excess onto its own sources, which gives the other parts back what it
@@ -835,13 +609,6 @@ fn Ledger.draw(edit self, plot: PlotIndex, use: Use, area: Area) -> List<Draw> {
       lineage[..at].has(index) or identical(@accounts[index], account)
     }
 
-    invariant every step in 0..=at { 0 <= (asked.get(step) else 0) <= area.units }
-    invariant if is_within_shares {
-      every step in 0..at {
-        (asked.get(step) else 0) <= may_draw(old @accounts, lineage[step])
-      }
-    }
-
     invariant asked.size == at + 1 and asked[0] == area.units and asked[at] == missing.units
     invariant if at < lineage.size {
       every step in 0..at { lineage[step] > lineage[at] }
@@ -864,36 +631,8 @@ fn Ledger.draw(edit self, plot: PlotIndex, use: Use, area: Area) -> List<Draw> {
     spec asked += [missing.units]
   }
 
-  proof draw_lowers_reach(old @accounts, @accounts, lineage, asked, 0)
-  prove if is_within_shares {
-    every step, ancestor in lineage {
-      may_draw(@accounts, ancestor) == may_draw(old @accounts, ancestor) - asked[step]
-    }
-  } by {
-    prove every step in 0..lineage.size {
-      may_draw(@accounts, lineage[step]) == may_draw(old @accounts, lineage[step]) - asked[step]
-    } by {
-      draw_lowers_reach(old @accounts, @accounts, lineage, asked, step)
-    }
-  }
-
-  prove if is_within_shares {
-    every index in 0..@accounts.size {
-      has_lost_at_most(old @accounts, @accounts, plot, area.units, index)
-    }
-  } by {
-    prove every index in 0..@accounts.size {
-      has_lost_at_most(old @accounts, @accounts, plot, area.units, index)
-    } by {
-      loss_is_passed_down(old self, @accounts, plot, area.units, index)
-    }
-  }
-
-  prove every index in 0..@accounts.size {
-    in_reach(@accounts, index) <= in_reach(old @accounts, index)
-  } by {
-    reach_never_grows(old @accounts, @accounts, index)
-  }
+  proof draw_is_complete(old self, @accounts, lineage, asked)
+  proof reach_never_grows(old @accounts, @accounts)
 
   draws
 }

@@ -44,12 +44,11 @@ spec fn quota_within(town: Town, quotas: [Quota], original: Int, side: Side) -> 
 // Where an original plot has a limit, so has each of its parts, and all that they have moved or may
 // still move adds up to it.
 spec fn History.counts_limits(self, town: Town, originals: Int) -> Bool {
-  @quotas.size == @ledger.accounts.size
-    and (every plot, quota in @quotas {
-      every side: Side {
-        (quota.left(side) is none) == (limit_of(town, town.original(plot), side) is none)
-      }
-    })
+  (every plot, quota in @quotas {
+    every side: Side {
+      (quota.left(side) is none) == (limit_of(town, town.original(plot), side) is none)
+    }
+  })
     and (every original in 0..originals {
       every side: Side {
         if limit_of(town, original, side) is some(limit) {
@@ -129,4 +128,98 @@ proof fn timeline_has_the_buildings(town: Town, register: Register, events: [Eve
   claim built_in(town, events, plot) == built_on(town, register.buildings, plot)
 
   prove built_in(town, events, plot) == built_in(town, events_in(register), plot)
+}
+
+proof fn quotas_are_used(
+  town: Town,
+  before: [Quota],
+  after: [Quota],
+  from: Int,
+  to: Int,
+  moved: Int,
+) {
+  require 0 <= from < before.size and 0 <= to < before.size and after.size == before.size
+  require every plot, quota in before {
+    after[plot].to_give?.units
+        == quota.to_give.map(left => left.units - if plot == from { moved } else { 0 })
+      and after[plot].to_receive?.units
+        == quota.to_receive.map(left => left.units - if plot == to { moved } else { 0 })
+  }
+
+  claim every original: Size {
+    every side: Side {
+      party = if side is :giving { from } else { to }
+      quota_within(town, after, original, side)
+        == quota_within(town, before, original, side)
+          - if town.original(party) == original and before[party].left(side) is not none {
+            moved
+          } else {
+            0
+          }
+    }
+  } by {
+    one_quota_changes(town, before, after, if side is :giving { from } else { to }, original, side)
+  }
+}
+
+// The parts of a divided plot take over its quota, which leaves each original plot with the same.
+proof fn quotas_are_handed_over(
+  town: Town,
+  before: [Quota],
+  emptied: [Quota],
+  shares: [Quota],
+  whole: Int,
+) {
+  require 0 <= whole < before.size and emptied.size == before.size
+  require every plot, quota in before { plot == whole or emptied[plot] == quota }
+  require every part in before.size..before.size + shares.size {
+    town.original(part) == town.original(whole)
+  }
+
+  require every side: Side {
+    (emptied[whole].left(side) else 0) == 0
+      and shares.sum(share => (share.left(side) else 0).units)
+        == (before[whole].left(side) else 0).units
+  }
+
+  claim every original: Size {
+    every side: Side {
+      quota_within(town, emptied + shares, original, side)
+        == quota_within(town, before, original, side)
+    }
+  } by {
+    one_quota_changes(town, before, emptied, whole, original, side)
+    quotas_are_added(town, emptied, shares, town.original(whole), original, side)
+  }
+}
+
+proof fn quota_is_opened(town: Town, before: [Quota], quota: Quota) {
+  require town.original(before.size) == before.size
+  claim every side: Side { quota_within(town, before, before.size, side) == 0 }
+  claim every original: Size {
+    every side: Side {
+      quota_within(town, before + [quota], original, side)
+        == quota_within(town, before, original, side)
+          + if original == before.size { (quota.left(side) else 0).units } else { 0 }
+    }
+  } by {
+    quotas_are_added(town, before, [quota], before.size, original, side)
+  }
+}
+
+// No source has the land of a plot whose account isn't open yet.
+proof fn land_is_new(town: Town, history: History, plot: Int) {
+  require history.ledger.accounts.size <= plot < town.plots.size
+  claim if history.explains_sources(town) {
+    history.ledger.size_from(Origin { land: town.plots[plot].id }) == 0
+  }
+
+  if history.explains_sources(town) {
+    origin = Origin { land: town.plots[plot].id }
+    prove every account in history.ledger.accounts {
+      every source in account.sources { source.origin != origin }
+    }
+
+    prove every account in history.ledger.accounts { account.size_from(origin) == 0 }
+  }
 }

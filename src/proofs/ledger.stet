@@ -1,28 +1,39 @@
-// Lemmas about what a plot can reach, each by induction along the plots that it was cut from.
+// Lemmas about the ledger. Most go by induction along the plots that a part was cut from.
 part of ledger
 
-proof fn reach_never_grows(before: [Account], after: [Account], plot: Int) {
+// Whether area has only been drawn: no plot can reach more than before, and none has drawn on its
+// parent while it had area of its own.
+spec fn is_drawn_down(accounts: [Account], before: [Account]) -> Bool {
+  has_same_plots(accounts, before) and every index, account in accounts {
+    in_reach(accounts, index) <= in_reach(before, index)
+      and account.spare() <= before[index].spare()
+      and account.share_left <= before[index].share_left
+      and (account.share_left == before[index].share_left or account.spare() == 0)
+  }
+}
+
+// Whether each of the plots was cut from the next, and the last from none.
+spec fn is_lineage(accounts: [Account], plots: [PlotIndex]) -> Bool {
+  plots.size >= 1
+    and (every plot in plots { plot < accounts.size })
+    and (every at in 1..plots.size {
+      accounts[plots[at - 1]].parent == plots[at] and plots[at] < plots[at - 1]
+    })
+    and accounts[plots[plots.size - 1]].parent is none
+}
+
+proof fn reach_never_grows(before: [Account], after: [Account]) {
   require after.size == before.size
   require every index, account in after {
     account.parent == before[index].parent and account.spare() <= before[index].spare()
   }
 
-  claim in_reach(after, plot) <= in_reach(before, plot)
-  decreases max(plot, 0)
-
-  if after.get(plot) is some(account) and account.parent is some(parent) and parent < plot {
-    reach_never_grows(before, after, parent)
-  }
+  claim every plot in 0..after.size { in_reach(after, plot) <= in_reach(before, plot) }
 }
 
 // A change to some plots doesn't reach the others, if none of those was cut from a changed one.
-proof fn reach_is_kept(
-  before: [Account],
-  after: [Account],
-  is_changed: fn(Int) -> Bool,
-  plot: Int,
-) {
-  require before.size <= after.size and 0 <= plot < before.size and not is_changed(plot)
+proof fn reach_is_kept(before: [Account], after: [Account], is_changed: fn(Int) -> Bool) {
+  require before.size <= after.size
   require every index, account in before {
     is_changed(index)
       or (after[index].parent == account.parent
@@ -30,11 +41,12 @@ proof fn reach_is_kept(
         and not (account.parent is some(parent) and is_changed(parent)))
   }
 
-  claim in_reach(after, plot) == in_reach(before, plot)
-  decreases max(plot, 0)
+  claim every plot in 0..before.size {
+    is_changed(plot) or in_reach(after, plot) == in_reach(before, plot)
+  }
 
-  if before[plot].parent is some(parent) and parent < plot {
-    reach_is_kept(before, after, is_changed, parent)
+  prove every plot in 0..before.size {
+    is_changed(plot) or in_reach(after, plot) == in_reach(before, plot)
   }
 }
 
@@ -99,77 +111,54 @@ pub proof fn same_plots_own_the_same(
   }
 }
 
-pub proof fn same_plots_have_the_same_sizes(one: Ledger, other: Ledger, origin: Origin) {
+pub proof fn same_plots_have_the_same_sizes(one: Ledger, other: Ledger) {
   require has_same_plots(one.accounts, other.accounts)
-  claim one.size_from(origin) == other.size_from(origin)
+  claim every origin: Origin { one.size_from(origin) == other.size_from(origin) }
+  claim every original: PlotIndex { one.size_of_parts(original) == other.size_of_parts(original) }
+
+  prove every origin: Origin {
+    every index, account in one.accounts {
+      account.size_from(origin) == other.accounts[index].size_from(origin)
+    }
+  }
+
+  prove every index, account in one.accounts { account.size() == other.accounts[index].size() }
 }
 
 pub proof fn spare_is_within_size(ledger: Ledger, origin: Origin) {
   claim ledger.spare_from(origin) <= ledger.size_from(origin)
 }
 
-proof fn one_source_is_added(
-  before: Ledger,
-  after: Ledger,
-  plot: Int,
-  added: Origin,
-  size: Area,
-  origin: Origin,
-) {
-  require after.accounts.size == before.accounts.size and 0 <= plot < before.accounts.size
-  require every index, account in before.accounts {
-    if index == plot {
-      after.accounts[index].has_sources_and(account, added, size)
+proof fn one_source_is_added(before: Ledger, after: Ledger, plot: Int, added: Origin, size: Area) {
+  require has_one_more_source(before, after, plot, added, size)
+  claim every origin: Origin {
+    after.size_from(origin)
+      == before.size_from(origin) + if origin == added { size.units } else { 0 }
+  }
+
+  claim every original: PlotIndex {
+    after.size_of_parts(original)
+      == before.size_of_parts(original)
+        + if before.accounts[plot].is_part_of(original) { size.units } else { 0 }
+  }
+
+  spec sources = after.accounts[plot].sources
+  prove every origin: Origin {
+    sources[..sources.size - 1].sum(source => if source.origin == origin {
+      source.size.units
     } else {
-      after.accounts[index].has_sources_of(account)
+      0
+    }) == before.accounts[plot].size_from(origin)
+  }
+
+  prove every origin: Origin {
+    every index, account in before.accounts {
+      after.accounts[index].size_from(origin)
+        == account.size_from(origin)
+          + if index == plot and origin == added { size.units } else { 0 }
     }
   }
 
-  claim after.size_from(origin)
-    == before.size_from(origin) + if origin == added { size.units } else { 0 }
-
-  spec gain = if origin == added { size.units } else { 0 }
-  spec sources = after.accounts[plot].sources
-  prove sources[..sources.size - 1].sum(source => if source.origin == origin {
-    source.size.units
-  } else {
-    0
-  }) == before.accounts[plot].size_from(origin)
-
-  prove every index, account in before.accounts {
-    after.accounts[index].size_from(origin)
-      == account.size_from(origin) + if index == plot { gain } else { 0 }
-  }
-}
-
-pub proof fn same_plots_have_the_same_parts(one: Ledger, other: Ledger, original: Int) {
-  require has_same_plots(one.accounts, other.accounts)
-  claim one.size_of_parts(original) == other.size_of_parts(original)
-}
-
-proof fn one_part_gains(
-  before: Ledger,
-  after: Ledger,
-  plot: Int,
-  added: Origin,
-  size: Area,
-  original: Int,
-) {
-  require after.accounts.size == before.accounts.size and 0 <= plot < before.accounts.size
-  require every index, account in before.accounts {
-    after.accounts[index].is_placed_as(account)
-      and if index == plot {
-        after.accounts[index].has_sources_and(account, added, size)
-      } else {
-        after.accounts[index].has_sources_of(account)
-      }
-  }
-
-  claim after.size_of_parts(original)
-    == before.size_of_parts(original)
-      + if before.accounts[plot].is_part_of(original) { size.units } else { 0 }
-
-  spec sources = after.accounts[plot].sources
   prove sources[..sources.size - 1].sum(source => source.size.units) == before.accounts[plot].size()
   prove every index, account in before.accounts {
     after.accounts[index].size() == account.size() + if index == plot { size.units } else { 0 }
@@ -224,5 +213,46 @@ pub proof fn grants_are_bounded(before: Ledger, after: Ledger, original: Int) {
 
     prove every account in before.accounts { account.spare() <= account.size() }
     prove before.balance_of(original) + unsupported <= before.size_of_parts(original)
+  }
+}
+
+// What a finished draw leaves for its plot and for the others.
+proof fn draw_is_complete(before: Ledger, after: [Account], lineage: [PlotIndex], asked: [Int]) {
+  require is_lineage(before.accounts, lineage) and has_same_plots(after, before.accounts)
+  require asked.size == lineage.size + 1 and asked[0] >= 0 and asked[lineage.size] == 0
+  require every step, plot in lineage {
+    has_given(before.accounts[plot], after[plot], asked[step], asked[step + 1])
+  }
+
+  require every index, account in before.accounts {
+    lineage.has(index) or identical(after[index], account)
+  }
+
+  claim in_reach(after, lineage[0]) == in_reach(before.accounts, lineage[0]) - asked[0]
+  claim if asked[0] <= may_draw(before.accounts, lineage[0]) {
+    may_draw(after, lineage[0]) == may_draw(before.accounts, lineage[0]) - asked[0]
+      and every index in 0..after.size {
+        has_lost_at_most(before.accounts, after, lineage[0], asked[0], index)
+      }
+  }
+
+  draw_lowers_reach(before.accounts, after, lineage, asked, 0)
+  if asked[0] <= may_draw(before.accounts, lineage[0]) {
+    prove every step in 0..lineage.size {
+      0 <= asked[step] <= min(asked[0], may_draw(before.accounts, lineage[step]))
+        and before.accounts[lineage[step]].original == before.accounts[lineage[0]].original
+    }
+
+    prove every step in 0..lineage.size {
+      may_draw(after, lineage[step]) == may_draw(before.accounts, lineage[step]) - asked[step]
+    } by {
+      draw_lowers_reach(before.accounts, after, lineage, asked, step)
+    }
+
+    prove every index in 0..after.size {
+      has_lost_at_most(before.accounts, after, lineage[0], asked[0], index)
+    } by {
+      loss_is_passed_down(before, after, lineage[0], asked[0], index)
+    }
   }
 }
