@@ -1,6 +1,6 @@
 // Checks the rules in NOTES.md on random towns. The checks read only the register and the
 // settlement, and use none of the library's helpers.
-import ./random_towns { random_town }
+import ./random_towns { random_town, tangled_town }
 import ./register { Application, Building, Plot, Zone }
 import ./samples { statement, year }
 import ./source { Origin }
@@ -8,7 +8,10 @@ import ./units { Id, SquareMeters }
 
 const town_count = 2000
 
-fn any_town() -> Register { random_town(u64(each(0..town_count))) }
+fn any_town() -> Register {
+  seed = u64(each(0..town_count))
+  if each(false, true) { tangled_town(seed) } else { random_town(seed) }
+}
 
 // In a random town, a part's id begins with the id of the plot that it was cut from.
 fn is_within(part: Id, plot: Id) -> Bool { part == plot or part.starts_with("{plot}.") }
@@ -272,4 +275,22 @@ test "the random towns reach the hard cases" {
   }
 
   expect contested >= 100 and repaid >= 100 and mixed >= 100
+}
+
+test "the tangled towns reach deep parts that are overbuilt, and limits that are met exactly" {
+  var repaid = 0, unsupported = 0, limited = 0, exact = 0
+  for seed in 0..town_count {
+    settled = settle(tangled_town(u64(seed)))
+    deep = settled.plots.filter(plot => plot.id.count(".") >= 3)
+    repaid += deep.count(plot => plot.received > 0 and plot.built > plot.entitlement)
+    unsupported += deep.count(
+      plot => plot.overbuilt > max(plot.built - plot.entitlement - plot.received + plot.given, 0)
+    )
+    limited += settled.transfers.count(
+      transfer => transfer.moved > 0 and transfer.obstacle is some(:giving_limit | :receiving_limit)
+    )
+    exact += settled.decisions.count(decision => decision.available == decision.requested)
+  }
+
+  expect repaid >= 100 and unsupported >= 10 and limited >= 100 and exact >= 100
 }

@@ -100,3 +100,76 @@ pub fn random_town(seed: u64) -> Register {
 
   register
 }
+
+fn hundredths_up_to(edit rng: Rng, most: Int) -> StatedArea {
+  SquareMeters.units(1 + rng.below(most))
+}
+
+// Cuts one of the whole plots in two, if it's large enough.
+fn cut_in_two(edit rng: Rng, edit whole: List<Part>, when: Int) -> Division? {
+  at = rng.below(whole.size)
+  if whole[at].land < 0.02 { return none }
+  plot = whole.remove(at)
+  land = hundredths_up_to(edit rng, plot.land.units - 1)
+  parts: List<Part> = [
+    Part { id: "{plot.id}.0", land },
+    Part { id: "{plot.id}.1", land: plot.land - land },
+  ]
+  whole.extend(parts)
+  Division { plot: plot.id, date: year(when), parts }
+}
+
+// A town whose plots are divided again and again, and in which nearly every transfer is valid. Its
+// areas are a few hundredths, so rounding matters and sums often meet a limit exactly. Its
+// divisions are listed out of order, and some borders are given for plots that were divided later.
+pub fn tangled_town(seed: u64) -> Register {
+  var rng = random.new(seed)
+  var register = Register { as_of: year(2027), zones: [any_zone(edit rng, "W2")], plots: [] }
+  for id in ["P", "Q", "R"] {
+    register.plots.push(Plot { id, zone: "W2", land: 0.2 + hundredths_up_to(edit rng, 100) })
+  }
+
+  var whole = register.plots.map(plot => Part { id: plot.id, land: plot.land })
+  for when in 2012..2029 {
+    if rng.below(3) > 0 and cut_in_two(edit rng, edit whole, when) is some(division) {
+      register.divisions.insert(rng.below(register.divisions.size + 1), division)
+    }
+
+    ids = whole.map(part => part.id)
+    for number in 0..rng.below(4) {
+      (from, to) = (any_of(edit rng, ids), any_of(edit rng, ids))
+      if from != to and rng.below(8) > 0 { register.adjoining.push((from, to)) }
+      floor_area = hundredths_up_to(edit rng, 10)
+      register.transfers.push(Transfer {
+        id: "T{when}.{number}",
+        date: year(when),
+        from,
+        to,
+        floor_area,
+      })
+    }
+  }
+
+  last_plots = whole.map(part => part.id)
+  for number in 0..rng.below(10) {
+    register.buildings.push(Building {
+      id: "B{number}",
+      plot: any_of(edit rng, last_plots),
+      floor_area: hundredths_up_to(edit rng, 25),
+      date: if rng.below(3) > 0 { year(2012 + rng.below(17)) } else { none },
+    })
+  }
+
+  for number in 0..rng.below(12) {
+    register.applications.push(Application {
+      id: "A{number}",
+      plot: any_of(edit rng, last_plots),
+      filed: year(any_year(edit rng)),
+      priority: rng.below(3),
+      floor_area: hundredths_up_to(edit rng, 8),
+      minimum: if rng.below(2) == 0 { 0.01 } else { none },
+    })
+  }
+
+  register
+}
