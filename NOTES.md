@@ -48,3 +48,5 @@ The spec is a short brief, so these were decided here. Each is the owner's to ov
 - Area that an overbuilt plot receives covers its excess first. What an overbuilt part had taken from
   the remainder then goes back to the other parts: what the old plot had received, newest first, and
   last its land.
+- Area that goes back covers the other parts' buildings first. If it's too little for all, the parts
+  that are fewer divisions from the original plot come first, and then the order of listing counts.

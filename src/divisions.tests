@@ -1,5 +1,5 @@
 import ./floor_area { settle }
-import ./register { Application, Register, Transfer }
+import ./register { Application, Building, Register, Transfer }
 import ./samples { application, building, division, grants, moves, statement, town_of, transfer }
 import ./settlement { Booking, Remainder, SourceStatement, Stake }
 import ./source { Draw, Origin }
@@ -117,4 +117,40 @@ test "an overbuilt part gives back received area before the old plot's land" {
 test "of what an overbuilt part gives back, only the old plot's land can be transferred" {
   settled = settle(repaid_farm([], [transfer("V", 2021, "B", "N", 120)]))
   expect moves(settled) == "T 100.00, U 80.00, V 20.00 too_little_unused"
+}
+
+test "a source that no building uses any more lists no use" {
+  received = settle(repaid_farm([], [])).sources[1]
+  expect received.origin.transfer == "T" and received.uses == [] and received.unused == 100
+}
+
+test "a part that's divided again has a contested remainder of its own" {
+  var register = farm([])
+  register.divisions.push(division("B", 2015, [("B1", 100), ("B2", 100), ("B3", 100)]))
+  register.buildings.push(building("B3", 50))
+  settled = settle(register)
+  expect statement(settled, "B1").part_of == "B"
+  expect settled.contested == [
+    Remainder {
+      plot: "P",
+      unused: 50,
+      stakes: [Stake { part: "B", area: 50 }, Stake { part: "C", area: 50 }],
+    },
+    Remainder {
+      plot: "B",
+      unused: 50,
+      stakes: [Stake { part: "B1", area: 50 }, Stake { part: "B2", area: 50 }],
+    },
+  ]
+}
+
+test "of two buildings of one day, the one that's listed first gets the remainder" {
+  (first, second) = each(("B", "C"), ("C", "B"))
+  var register = farm([])
+  for plot in [first, second] {
+    register.buildings.push(Building { ..building(plot, 80), date: samples.year(2020) })
+  }
+
+  settled = settle(register)
+  expect statement(settled, first).overbuilt == 0 and statement(settled, second).overbuilt == 60
 }

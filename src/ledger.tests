@@ -97,3 +97,26 @@ test "area is given back through every division that it was taken through" {
   ledger.transfer("U", 4, 5, 80)
   expect ledger.all_available() == [300, 0, 150, 150, 320, 0, 0]
 }
+
+test "a part that's no longer overbuilt keeps its own area for its own parts" {
+  var ledger = divided([0, 0, 0])
+  ledger.open("N", 500)
+  ledger.transfer("T", 4, 1, 30)
+  ledger.divide(1, [NewPart { share: 100, built: 0 }, NewPart { share: 130, built: 0 }])
+  ledger.build(5, 250)
+  ledger.transfer("U", 4, 5, 80)
+  expect ledger.available(0) == 330
+  expect ledger.grant(6, "house", 60) == [
+    Draw { area: 30, origin: Origin { land: "N", transfer: "T" } },
+    Draw { area: 30, origin: Origin { land: "P" } },
+  ]
+}
+
+test "area that is given back covers the parts' buildings in the order of the parts" {
+  var ledger = divided([500, 0, 0])
+  ledger.build(3, 100)
+  ledger.build(2, 100)
+  ledger.open("N", 130)
+  ledger.transfer("T", 4, 1, 130)
+  expect ledger.overbuilt(2) == 0 and ledger.overbuilt(3) == 70
+}

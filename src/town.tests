@@ -82,3 +82,9 @@ test "a part's border is also the old plot's, but not the other way around" {
     expect not town.adjoins(town.index_of(one), town.index_of(other))
   }
 }
+
+test "a division can't lose land" {
+  divisions: List<Division> = [division("P", 2010, [("A", 500), ("B", 499.99)])]
+  expect problem_in(Register { ..town_of([("P", 1000)]), divisions })
+    == "plot P has 1000.00 m² of land, but its parts have 999.99 m²"
+}
