@@ -48,6 +48,19 @@ test "a mistake in the register exits with 1, and says where it is" with scenari
   })
 }
 
+test "a zone beyond the register's bounds, or a division into one part, is a mistake"
+    with scenarios {
+  with_tool(() => {
+    expect complaint("0.5", "1000.0001") == `"zones[0].ratio": must be 0 to 1000`
+    expect complaint("0.5", `0.5, "max_given_percent": 100000.01`)
+      == `"zones[0].max_given_percent": must be 0 to 100000`
+
+    one_part = `{"plot": "A", "date": "2020-01-01", "parts": [{"id": "B", "land": 1000}]}`
+    expect complaint(`"buildings"`, `"divisions": [` + one_part + `], "buildings"`)
+      == `"divisions[0].parts": must have at least two parts`
+  })
+}
+
 test "a file that can't be read exits with 2" with scenarios {
   with_tool(() => {
     expect run_command("x")
