@@ -23,6 +23,7 @@ pub spec fn answers(decision: Decision, application: Application, town: Town, as
     }
 }
 
+// Whether it was decided by the area available, and not by a date.
 pub spec fn is_on_merits(decision: Decision) -> Bool {
   decision.refusal is none | some(:too_little_area)
 }
@@ -207,6 +208,8 @@ pub spec fn supply_of(town: Town, transfers: [TransferOutcome], origin: Origin) 
   transfers.sum(outcome => if outcome.id == id { outcome.moved.units } else { 0 })
 }
 
+// Whether the outcomes are those of the register's transfers, by date, and each is lawful. Area
+// only crosses a border that the register gives.
 pub spec fn judges_transfers(register: Register, town: Town, settled: Settlement) -> Bool {
   outcomes = settled.transfers
   outcomes.size == register.transfers.size

@@ -133,17 +133,19 @@ pub spec fn Town.has_plots(self, register: Register) -> Bool {
   }
 }
 
-// On the division's date its plot ends, and its parts begin in the same zone.
+// On the division's date its plot ends, and its parts begin, with all its land and in its zone.
 pub spec fn Town.has_division(self, division: Division) -> Bool {
   whole = @named(division.plot) else return false
-  whole.divided == division.date and every part in division.parts {
-    @named(part.id) is some(plot)
-      and plot.parent is some(parent)
-      and parent == @position(division.plot)
-      and plot.created == division.date
-      and plot.land == part.land
-      and plot.zone == whole.zone
-  }
+  whole.land.units == division.parts.sum(part => part.land.units)
+    and whole.divided == division.date
+    and every part in division.parts {
+      @named(part.id) is some(plot)
+        and plot.parent is some(parent)
+        and parent == @position(division.plot)
+        and plot.created == division.date
+        and plot.land == part.land
+        and plot.zone == whole.zone
+    }
 }
 
 // No plot ends or begins except by one of the divisions.
@@ -163,6 +165,12 @@ pub fn Town.of(register: Register) -> Town fails Problem {
 
   claim if succeeds {
     every division in register.divisions { result.has_division(division) }
+  }
+
+  // An id names one transfer, or one application.
+  claim if succeeds {
+    register.transfers.all_distinct(transfer => transfer.id)
+      and register.applications.all_distinct(application => application.id)
   }
 
   // No border is made up.
@@ -374,8 +382,16 @@ fn Town.find(self, id: Id, named_by: Entry) -> PlotIndex {
 }
 
 fn check_unique(kind: Kind, ids: [Id]) {
+  claim succeeds == ids.all_distinct(id => id)
+
   var seen = Set<Id>()
-  for id in ids {
+  for at, id in ids {
+    invariant every other: Id {
+      seen.has(other) == any earlier in 0..at { ids[earlier] == other }
+    }
+
+    invariant ids[..at].all_distinct(done => done)
+
     if seen.has(id) { fail Problem.listed_twice(Entry { kind, id }) }
     seen.add(id)
   }
