@@ -166,7 +166,8 @@ pub fn Ledger.build(edit self, plot: PlotIndex, floor_area: Area) {
 }
 
 pub fn Ledger.transfer(edit self, id: Id, from: PlotIndex, to: PlotIndex, area: Area) {
-  require area <= @transferable(from) and @accounts[to].parts.is_empty()
+  require from < @accounts.size and @accounts[to].parts.is_empty()
+  proved require area.units <= may_give(@accounts, from)
   claim @balance() == (old self).balance()
 
   // The area leaves the giver and reaches the receiver, and nobody else gains or loses any.
