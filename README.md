@@ -82,24 +82,74 @@ pub fn print_grants(register_json: Str) {
 
 ## What's proved, and what isn't
 
-All floor area is kept in *sources*: one for each original plot's land, and one for each transfer.
-Proved, for every call that returns:
+### Proved of every settlement
 
-- Each square meter of a source is either unused or booked for exactly one use.
-- Dividing a plot changes no source and gives its parts none of their own.
-- Neither a division nor a transfer changes the town's balance, which is its unused area less the
-  floor area that stands without support. A building or a grant lowers it by exactly its area.
-- A grant's sources add up to the grant, and each belongs to its plot or to a plot that it was cut
-  from. A grant never takes a part beyond its share.
-- Applications are sorted by priority and then by filing date. One is refused for lack of area only
-  if its plot can't draw the least that it needs, and a refusal changes nothing.
-- The area that's worked out for a transfer is within what's recorded, the giver's unused area and
-  what's left of both limits, and is cut no further than the tightest of them.
+These are claims on [`settle`](src/floor_area.stet), in the terms of [rules.stet](src/rules.stet).
+An *original* plot is one that the register lists under `plots`.
 
-Checked on every call: that an overbuilt part gives back no more than it had taken.
+- **No square meter is used twice.** A plot's buildings and grants together stay within its
+  entitlement, plus what it received and less what it gave, unless its buildings alone exceed that.
+  An overbuilt plot is granted nothing. The grants that name a plot's land, or a transfer, never come
+  to more than there is of it.
+- **Dividing creates no rights.** All the parts of an original plot together are granted no more than
+  its entitlement and transfers leave after all their buildings, or than the parts themselves
+  received by transfers, if that's more.
+- **A grant shows its sources.** They add up to it, and each is the land that its plot lies on, or a
+  transfer that moved area to that plot or to one that it was cut from.
+- **Only valid transfers move area.** Each is judged once, by date, and moves no more than is
+  recorded. It moves nothing unless it's in effect, both plots exist on its date, the register gives
+  a border between them or their parts, and their zones let area cross.
+- **The limits hold.** An original plot and all its parts together give and receive no more than its
+  zone allows.
+- **Applications are served by priority,** then by filing date, then as listed. Each has all that its
+  plot retained, less at most what earlier ones were granted within the same original plot. If it's
+  filed in time and its plot exists, it's refused only when that's less than it needs, and otherwise
+  gets as much as it asks for and there is. One that's refused or cut couldn't have had more from
+  what its plot has left in the end.
+- **The figures agree.** Each plot that exists is stated, with `built`, `given`, `received` and
+  `granted` as the register, the transfers and the decisions give them. An undivided original plot
+  retains exactly what its buildings leave. Each source that's stated is a plot's land or a transfer's
+  area, and its uses and its unused area add up to it.
 
-Only tested, on examples and on 2,000 random towns: replaying the register in date order, serving in
-the sorted order, which transfers are void, which plots adjoin, finding the giver's unused area,
-keeping count of the limits, each part's share, which plot's buildings get which area, and the figures
-in the settlement. Reading the register and printing the report are tested on examples. A script runs
-a city of 125,000 plots, and an estate that's divided 2,000 times, through the built program.
+### Proved of the steps that lead there
+
+- A building is booked on the unused area within its plot's reach, as far as that goes. While any of
+  it lacks support, neither its plot nor one that it was cut from has any unused area. Every public
+  method of the ledger has to keep that true, including those that are added later.
+- A transfer takes its area from the giver's land and brings it to the receiver, and changes no other
+  plot's holding. It moves no more than is unused of that land, as far as the giver's share allows.
+  One that's cut for that reason moves just that much, and one that's cut to a limit uses up the limit.
+- A division shares out the plot's holding, and what's left of each limit, in proportion to land, to
+  within 0.01 m². The shares add up. It changes no source, and gives the parts none of their own.
+- A grant never takes a part beyond its share.
+- Of one plot's sources, the oldest is used first and the newest is given back first.
+- The replay's timeline has each building, division and transfer once, by date, and on one day in
+  that order.
+
+### Where the proofs stop
+
+They cover the calls that return a settlement. That a sound register is accepted, and that nothing
+panics, is only tested. They begin at a `Register` and end at a `Settlement`, so they say nothing of
+reading JSON or of the report.
+
+Checked on every call, with a panic if it fails: that the town and the ledger give a part the same
+number, that a transfer's receiver isn't divided yet, that an overbuilt part gives back no more than
+it had taken, and that no area goes below zero or overflows.
+
+Only tested:
+
+- That every border in the register is found. The proof only says that none is made up.
+- That a *part* retains all that it should. The proofs only show that it doesn't retain too much,
+  and that its applications get what it does retain.
+- How much an overbuilt part gives back when it receives area.
+- That buildings and divisions take effect at their place in the timeline, and the order of one day's
+  entries of one kind.
+- Which part's buildings go without support when there's too little for all.
+- That each part's transfers are counted against its own share of a limit.
+- Which reason is named for a void transfer, or for an application that a date rules out.
+- The contested remainders, which plot `part_of` names, that every source is stated, and which use
+  each of its bookings names.
+
+The tests are examples, and the rules in NOTES.md on 4,000 random towns. Scripts run a city of 125,000
+plots, an estate that's divided 2,000 times, the largest values and a full disk through the built
+program.
