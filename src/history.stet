@@ -205,7 +205,6 @@ fn History.build(edit self, town: Town, building: Building) {
 
   lineage = town.lineage(town.index_of(building.plot))
   for at, plot in lineage {
-    invariant @totals.size == (old @totals).size
     invariant every index, totals in old @totals {
       @totals[index] == Totals { ..totals, built: @totals[index].built }
         and @totals[index].built.units

@@ -41,7 +41,6 @@ pub fn Ledger.open(edit self, plot: Id, entitlement: Area) {
   )
 
   @accounts.push(Account.of_land(@accounts.size, plot, entitlement))
-  proof reach_is_kept(old @accounts, @accounts, _ => false)
 }
 
 // The plot, the plot that it was cut from, and so on.
@@ -605,10 +604,6 @@ fn Ledger.draw(edit self, plot: PlotIndex, use: Use, area: Area) -> List<Draw> {
     }
 
     invariant at > 0 or missing == area
-
-    invariant every index, account in old @accounts {
-      lineage[..at].has(index) or identical(@accounts[index], account)
-    }
 
     invariant asked.size == at + 1 and asked[0] == area.units and asked[at] == missing.units
     invariant if at < lineage.size {

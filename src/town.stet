@@ -212,9 +212,6 @@ pub fn Town.of(register: Register) -> Town fails Problem {
 
   divisions = register.divisions.sorted_by(division => division.date)
   for at, division in divisions {
-    invariant town.has_plots(register)
-      and town.has_only(register.divisions)
-      and town.borders.is_empty()
     invariant every done in divisions[..at] { town.has_division(done) }
 
     spec before = town
@@ -267,13 +264,6 @@ pub fn Town.lineage(self, plot: PlotIndex) -> List<PlotIndex> {
     invariant every other: PlotIndex {
       is_within(@plots, plot, other) == (plots.has(other) or is_within(@plots, last, other))
     }
-
-    invariant every at in 1..plots.size { @plots.get(plots[at - 1])?.parent == plots[at] }
-    invariant every later, ancestor in plots {
-      every earlier in 0..later { ancestor < plots[earlier] }
-    }
-
-    invariant every ancestor in plots { @original(ancestor) == @original(plot) }
 
     plots.push(parent)
     last = parent
@@ -389,8 +379,6 @@ fn check_unique(kind: Kind, ids: [Id]) {
     invariant every other: Id {
       seen.has(other) == any earlier in 0..at { ids[earlier] == other }
     }
-
-    invariant ids[..at].all_distinct(done => done)
 
     if seen.has(id) { fail Problem.listed_twice(Entry { kind, id }) }
     seen.add(id)

@@ -202,8 +202,6 @@ proof fn quota_is_opened(town: Town, before: [Quota], quota: Quota) {
         == quota_within(town, before, original, side)
           + if original == before.size { (quota.left(side) else 0).units } else { 0 }
     }
-  } by {
-    quotas_are_added(town, before, [quota], before.size, original, side)
   }
 }
 
@@ -219,7 +217,5 @@ proof fn land_is_new(town: Town, history: History, plot: Int) {
     prove every account in history.ledger.accounts {
       every source in account.sources { source.origin != origin }
     }
-
-    prove every account in history.ledger.accounts { account.size_from(origin) == 0 }
   }
 }

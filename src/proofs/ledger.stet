@@ -44,10 +44,6 @@ proof fn reach_is_kept(before: [Account], after: [Account], is_changed: fn(Int) 
   claim every plot in 0..before.size {
     is_changed(plot) or in_reach(after, plot) == in_reach(before, plot)
   }
-
-  prove every plot in 0..before.size {
-    is_changed(plot) or in_reach(after, plot) == in_reach(before, plot)
-  }
 }
 
 // The account was asked for some area. It gave what it had, and passed the rest on to its parent.
@@ -115,12 +111,6 @@ pub proof fn same_plots_have_the_same_sizes(one: Ledger, other: Ledger) {
   require has_same_plots(one.accounts, other.accounts)
   claim every origin: Origin { one.size_from(origin) == other.size_from(origin) }
   claim every original: PlotIndex { one.size_of_parts(original) == other.size_of_parts(original) }
-
-  prove every origin: Origin {
-    every index, account in one.accounts {
-      account.size_from(origin) == other.accounts[index].size_from(origin)
-    }
-  }
 
   prove every index, account in one.accounts { account.size() == other.accounts[index].size() }
 }
