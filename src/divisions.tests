@@ -154,3 +154,52 @@ test "of two buildings of one day, the one that's listed first gets the remainde
   settled = settle(register)
   expect statement(settled, first).overbuilt == 0 and statement(settled, second).overbuilt == 60
 }
+
+test "an overbuilt plot gains nothing by cutting off a strip and buying area for that" {
+  whole = Register {
+    ..town_of([("P", 1000), ("N", 1000)]),
+    adjoining: [("P", "N")],
+    buildings: [building("P", 800)],
+    transfers: [transfer("T", 2020, "N", "P", 400)],
+    applications: [Application { ..application("annex", "P", 400), minimum: 1 }],
+  }
+
+  divided = Register {
+    ..whole,
+    divisions: [division("P", 2010, [("A", 999), ("strip", 1)])],
+    adjoining: [("strip", "N")],
+    buildings: [building("A", 800)],
+    transfers: [transfer("T", 2020, "N", "strip", 400)],
+    applications: [Application { ..whole.applications[0], plot: "strip" }],
+  }
+
+  settled = settle(each(whole, divided))
+  expect grants(settled) == "annex 100.00"
+  expect statement(settled, settled.decisions[0].plot).retained == 100
+}
+
+test "a transfer between two parts doesn't shield area from a later building" {
+  settled = settle(Register {
+    ..town_of([("P", 1000)]),
+    divisions: [division("P", 2010, [("A", 500), ("B", 500)])],
+    adjoining: [("A", "B")],
+    buildings: [Building { ..building("A", 500), date: samples.year(2021) }],
+    transfers: [transfer("T", 2020, "A", "B", 250)],
+    applications: [application("b", "B", 0.01)],
+  })
+
+  expect moves(settled) == "T 250.00" and grants(settled) == "b 0.00"
+}
+
+test "an overbuilt part gains nothing by being divided again" {
+  // A holds 200, and 150 more once A2 has received it. Its house needs 300 of that.
+  settled = settle(Register {
+    ..farm([Application { ..application("a2", "A2", 150), minimum: 1 }]),
+    divisions: farm([]).divisions + [division("A", 2015, [("A1", 200), ("A2", 200)])],
+    adjoining: [("A2", "N")],
+    buildings: [building("A1", 300)],
+    transfers: [transfer("T", 2020, "N", "A2", 150)],
+  })
+
+  expect grants(settled) == "a2 50.00"
+}
