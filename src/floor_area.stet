@@ -79,7 +79,15 @@ pub fn settle(register: Register) -> Settlement fails Problem uses nothing {
   // Dividing a plot never creates building rights, even when a part is overbuilt.
   claim if succeeds and Town.of(register) returns town {
     every original in 0..register.plots.size {
-      rules.gains_nothing_by_division(register, town, result, original)
+      entitlement = rules.entitlement_of(town, original)
+      rules.gains_nothing_by_division(register, town, result, original, entitlement)
+    }
+  }
+
+  // Nor does dividing a part again, whose entitlement is the share that its own division gave it.
+  claim if succeeds and Town.of(register) returns town {
+    every plot, totals in history.replay(register, town).totals {
+      rules.gains_nothing_by_division(register, town, result, plot, totals.entitlement.units)
     }
   }
 

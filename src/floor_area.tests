@@ -144,6 +144,21 @@ test "the parts of a plot together get exactly what it had unused" {
   }
 }
 
+// What the plot would have left after the grants if it had never been divided.
+fn left_if_whole(settled: Settlement, plot: Id) -> SquareMeters {
+  settled.plots
+    .filter(part => is_within(part.id, plot))
+    .sum(part => part.entitlement + part.received - part.given - part.built - part.granted)
+}
+
+test "no grant leaves a divided plot with more floor area than it could carry whole" {
+  register = any_town()
+  settled = settle(with_greedy_applications(register))
+  for division in register.divisions {
+    expect granted_on(settled, division.plot) == 0 or left_if_whole(settled, division.plot) >= 0
+  }
+}
+
 test "an application draws only on its own plot and on transfers to it" {
   register = any_town()
   settled = settle(register)

@@ -287,17 +287,37 @@ pub spec fn received_by_parts(town: Town, transfers: [TransferOutcome], original
     - moved_by(town, transfers, original, :receiving)
 }
 
-// An original plot's parts together are granted no more than the undivided plot would have had
-// left. The one exception is area that a part received itself, which no other part's buildings
-// take.
+// What was granted on a plot, or on its parts. The plot may itself be a part.
+pub spec fn granted_on_all(town: Town, decisions: [Decision], plot: Int) -> Int {
+  claim result >= 0
+
+  decisions.sum(decision => if is_within(town.plots, town.position(decision.plot), plot) {
+    decision.granted.units
+  } else {
+    0
+  })
+}
+
+// What a plot and its parts received, less what they gave.
+pub spec fn gained_by_all(town: Town, transfers: [TransferOutcome], plot: Int) -> Int {
+  transfers.sum(outcome => gained_by(town, outcome, plot))
+}
+
+pub spec fn gained_by(town: Town, outcome: TransferOutcome, plot: Int) -> Int {
+  (if is_within(town.plots, town.position(outcome.to), plot) { outcome.moved.units } else { 0 })
+    - if is_within(town.plots, town.position(outcome.from), plot) { outcome.moved.units } else { 0 }
+}
+
+// A plot's parts together are granted no more than it would have left if it were still whole, with
+// the same buildings and transfers.
 pub spec fn gains_nothing_by_division(
   register: Register,
   town: Town,
   settled: Settlement,
-  original: Int,
+  plot: Int,
+  entitlement: Int,
 ) -> Bool {
-  left =
-    holding_within(town, settled.transfers, original) - built_on(town, register.buildings, original)
-  granted_within(town, settled.decisions, original)
-    <= max(left, received_by_parts(town, settled.transfers, original))
+  holding = entitlement + gained_by_all(town, settled.transfers, plot)
+  granted_on_all(town, settled.decisions, plot)
+    <= max(holding - built_on(town, register.buildings, plot), 0)
 }
