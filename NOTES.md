@@ -14,6 +14,11 @@ The spec is a short brief, so these were decided here. Each is the owner's to ov
    settlement, after every transfer that's dated up to that day.
 5. **What are "the supplied limits"?** The area that each transfer states, and what each zone may
    set: how much a plot may give, how much it may receive, and whether area may cross its border.
+6. **May a part build on area that it bought while another part is overbuilt?** Only on what the
+   undivided plot would have had left, since dividing must create no rights. So a buyer can lose
+   area to a neighbor's excess. The rest is held back until the excess is made good, and nobody else
+   gets it, even where the overbuilt plot is itself a part and took from the other parts' remainder.
+   The alternatives are to let the buyer keep it all, or to give those other parts their area back.
 
 ## Rules that must always hold
 1. No square meter supports two buildings.

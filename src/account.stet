@@ -50,10 +50,7 @@ pub spec fn Account.spare_from(self, origin: Origin) -> Int {
   @sources.sum(source => if source.origin == origin { source.unused.units } else { 0 })
 }
 
-// The size of the account's sources, used or not.
-pub spec fn Account.size(self) -> Int { @sources.sum(source => source.size.units) }
-
-// The same, for the sources with one origin.
+// The size of the sources with one origin, used or not.
 pub spec fn Account.size_from(self, origin: Origin) -> Int {
   @sources.sum(source => if source.origin == origin { source.size.units } else { 0 })
 }
@@ -93,10 +90,6 @@ pub spec fn Account.has_sources_and(self, other: Account, origin: Origin, size: 
 // Whether two accounts have the same place among the town's divisions.
 pub spec fn Account.is_placed_as(self, other: Account) -> Bool {
   @parent == other.parent and @parts == other.parts and @original == other.original
-}
-
-pub spec fn Account.is_part_of(self, original: Int) -> Bool {
-  @parent is not none and @original == original
 }
 
 pub spec fn Account.holds(self, origin: Origin) -> Bool {

@@ -1,8 +1,9 @@
 // Serves applications one at a time, by priority.
 import time { Date }
-import ./ledger { Ledger, has_same_plots, is_own, may_draw, same_plots_own_the_same }
+import ./ledger { has_same_plots, is_own, same_plots_own_the_same }
 import ./register { Application }
-import ./rules { answers, granted_from, granted_on, granted_within, is_on_merits }
+import ./rights { Rights }
+import ./rules { answers, granted_from, granted_on, granted_on_all, granted_within, is_on_merits }
 import ./settlement { Decision, Refusal }
 import ./source { Origin, drawn }
 import ./town { Plot, PlotIndex, Town }
@@ -12,54 +13,54 @@ import ./units { Area }
 // most the earlier grants on parts of the same original plot. No more than it left remains `after`.
 pub spec fn had_its_turn(
   town: Town,
-  before: Ledger,
-  after: Ledger,
+  before: Rights,
+  after: Rights,
   decisions: [Decision],
   turn: Int,
 ) -> Bool {
   decision = decisions.get(turn) else return false
   plot = town.position(decision.plot)
   not is_on_merits(decision)
-    or (may_draw(before.accounts, plot)
-          - granted_within(town, decisions[..turn], town.original(plot))
+    or (before.may_have(town, plot) - granted_within(town, decisions[..turn], town.original(plot))
         <= decision.available.units
-      and may_draw(after.accounts, plot) <= decision.available.units - decision.granted.units)
+      and after.may_have(town, plot) <= decision.available.units - decision.granted.units)
 }
 
-// Whether the decisions' grants, and nothing else, lead from one ledger to the other.
-pub spec fn is_granted(town: Town, before: Ledger, after: Ledger, decisions: [Decision]) -> Bool {
-  has_same_plots(after.accounts, before.accounts)
-    and (every plot, account in before.accounts {
-      after.accounts[plot].uncovered == account.uncovered
-        and granted_on(town, decisions, plot)
-          <= may_draw(before.accounts, plot) - may_draw(after.accounts, plot)
-          <= granted_within(town, decisions, account.original)
+// Whether the decisions' grants, and nothing else, lead from the rights before to those after.
+pub spec fn is_granted(town: Town, before: Rights, after: Rights, decisions: [Decision]) -> Bool {
+  has_same_plots(after.ledger.accounts, before.ledger.accounts)
+    and (every plot, account in before.ledger.accounts {
+      granted_on(town, decisions, plot)
+        <= before.may_have(town, plot) - after.may_have(town, plot)
+        <= granted_within(town, decisions, account.original)
     })
-    and (every original: PlotIndex {
-      after.balance_of(original)
-        == before.balance_of(original) - granted_within(town, decisions, original)
+    and after.headroom.size == before.headroom.size
+    and (every plot, area in before.headroom {
+      after.headroom[plot].units == area.units - granted_on_all(town, decisions, plot)
     })
     and (every origin: Origin {
-      after.spare_from(origin) == before.spare_from(origin) - granted_from(decisions, origin)
+      after.ledger.spare_from(origin)
+        == before.ledger.spare_from(origin) - granted_from(decisions, origin)
     })
     and (every decision in decisions {
       every draw in decision.sources {
-        is_own(before.accounts, town.position(decision.plot), draw.origin)
+        is_own(before.ledger.accounts, town.position(decision.plot), draw.origin)
       }
     })
 }
 
 pub fn serve(
-  edit ledger: Ledger,
+  edit rights: Rights,
   town: Town,
   applications: [Application],
   as_of: Date,
 ) -> List<Decision> {
-  proved require ledger.follows(town)
+  proved require rights.follows(town)
 
   // Every square meter that's granted leaves the ledger, and is matched by a source.
   claim result.size == applications.size
-  claim ledger.balance() == (old ledger).balance() - result.sum(decision => decision.granted.units)
+  claim rights.ledger.balance()
+    == (old rights).ledger.balance() - result.sum(decision => decision.granted.units)
   claim every decision in result { drawn(decision.sources) == decision.granted.units }
 
   // The decisions answer the applications in the order of serving.
@@ -69,26 +70,26 @@ pub fn serve(
 
   // An application loses area only to those before it, and none that it's denied is left in the
   // end.
-  claim every turn in 0..result.size { had_its_turn(town, old ledger, ledger, result, turn) }
+  claim every turn in 0..result.size { had_its_turn(town, old rights, rights, result, turn) }
 
-  claim is_granted(town, old ledger, ledger, result)
+  claim is_granted(town, old rights, rights, result)
 
   var decisions = List<Decision>()
   queue = in_serving_order(applications)
   for at, application in queue {
     invariant decisions.size == at
     invariant every turn in 0..at { answers(decisions[turn], queue[turn], town, as_of) }
-    invariant is_granted(town, old ledger, ledger, decisions)
-    invariant every turn in 0..at { had_its_turn(town, old ledger, ledger, decisions, turn) }
+    invariant is_granted(town, old rights, rights, decisions)
+    invariant every turn in 0..at { had_its_turn(town, old rights, rights, decisions, turn) }
 
-    spec before = ledger
-    decision = decide(edit ledger, town, application, as_of)
+    spec before = rights
+    decision = decide(edit rights, town, application, as_of)
     prove every draw in decision.sources {
-      is_own((old ledger).accounts, town.position(decision.plot), draw.origin)
+      is_own((old rights).ledger.accounts, town.position(decision.plot), draw.origin)
     } by {
       same_plots_own_the_same(
-        before.accounts,
-        (old ledger).accounts,
+        before.ledger.accounts,
+        (old rights).ledger.accounts,
         town.position(decision.plot),
         draw.origin,
       )
@@ -123,16 +124,16 @@ pub fn in_serving_order(applications: [Application]) -> List<Application> {
   applications.sorted_by(application => (application.priority, application.filed))
 }
 
-fn decide(edit ledger: Ledger, town: Town, application: Application, as_of: Date) -> Decision {
-  proved require ledger.follows(town)
-  claim ledger.balance() == (old ledger).balance() - result.granted.units
+fn decide(edit rights: Rights, town: Town, application: Application, as_of: Date) -> Decision {
+  proved require rights.follows(town)
+  claim rights.ledger.balance() == (old rights).ledger.balance() - result.granted.units
   claim drawn(result.sources) == result.granted.units
   claim result.granted <= application.floor_area
-  claim if result.refusal is not none { result.granted == 0 and identical(ledger, old ledger) }
+  claim if result.refusal is not none { result.granted == 0 and identical(rights, old rights) }
 
   // It's refused for lack of area only if its plot can't draw the least that it needs.
   claim if result.refusal is none | some(:too_little_area) {
-    result.available.units == may_draw((old ledger).accounts, town.position(application.plot))
+    result.available.units == (old rights).may_have(town, town.position(application.plot))
       and (result.refusal is none)
         == (result.available >= (application.minimum else application.floor_area))
   }
@@ -142,11 +143,11 @@ fn decide(edit ledger: Ledger, town: Town, application: Application, as_of: Date
   }
 
   claim every draw in result.sources {
-    is_own((old ledger).accounts, town.position(application.plot), draw.origin)
+    is_own((old rights).ledger.accounts, town.position(application.plot), draw.origin)
   }
 
   claim answers(result, application, town, as_of)
-  claim is_granted(town, old ledger, ledger, [result])
+  claim is_granted(town, old rights, rights, [result])
 
   decision = Decision {
     application: application.id,
@@ -159,11 +160,16 @@ fn decide(edit ledger: Ledger, town: Town, application: Application, as_of: Date
     return Decision { ..decision, refusal }
   }
 
-  available = ledger.available(plot)
+  available = rights.available(town, plot)
   granted = grantable(application, available)
     else return Decision { ..decision, available, refusal: :too_little_area }
 
-  Decision { ..decision, available, granted, sources: ledger.grant(plot, application.id, granted) }
+  Decision {
+    ..decision,
+    available,
+    granted,
+    sources: rights.grant(town, plot, application.id, granted),
+  }
 }
 
 fn inadmissible(application: Application, plot: Plot, as_of: Date) -> Refusal? {

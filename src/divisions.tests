@@ -203,3 +203,29 @@ test "an overbuilt part gains nothing by being divided again" {
 
   expect grants(settled) == "a2 50.00"
 }
+
+test "parts compete by priority for what an overbuilt plot leaves of the area that they received" {
+  // The house needs 100 more than all of P's land, which leaves 80 of the 180 that came in.
+  settled = settle(Register {
+    ..farm(
+      [application("b", "B", 60, priority: 2), application("c", "C", 60)],
+      [transfer("T", 2020, "N", "B", 110), transfer("U", 2021, "N", "C", 70)],
+    ),
+    adjoining: [("B", "N"), ("C", "N")],
+    buildings: [building("A", 600)],
+  })
+
+  stakes: List<Stake> = [Stake { part: "B", area: 80 }, Stake { part: "C", area: 70 }]
+  expect settled.contested == [Remainder { plot: "P", unused: 80, stakes }]
+  expect grants(settled) == "c 60.00, b 0.00" and statement(settled, "B").remaining == 20
+}
+
+test "a part has all that it received again once the other part's excess is made good" {
+  settled = settle(Register {
+    ..farm([], [transfer("T", 2020, "N", "B", 110), transfer("U", 2021, "N", "A", 100)]),
+    adjoining: [("A", "N"), ("B", "N")],
+    buildings: [building("A", 600)],
+  })
+
+  expect statement(settled, "B").retained == 110
+}

@@ -4,14 +4,15 @@ part proofs/floor_area
 import time { Date }
 import ./applications { in_serving_order, is_granted }
 import ./history { History }
-import ./ledger { Ledger, grants_are_bounded, is_own, may_draw, spare_is_within_size }
+import ./ledger { Ledger, is_own, spare_is_within_size, whole_plot_is_alone }
 import ./register { Register }
+import ./rights { Rights }
 import ./rules
 import ./settlement {
-  Booking, Decision, PlotStatement, Remainder, Settlement, SourceStatement, Stake,
+  Booking, Decision, PlotStatement, Remainder, Settlement, SourceStatement, Stake, TransferOutcome,
 }
 import ./source { Origin, Source, drawn }
-import ./town { Problem, Town }
+import ./town { Problem, Town, is_within_original }
 import ./units { Area }
 
 pub fn settle(register: Register) -> Settlement fails Problem uses nothing {
@@ -104,8 +105,9 @@ pub fn settle(register: Register) -> Settlement fails Problem uses nothing {
 
   town = Town.of(register)
   past = history.replay(register, town)
-  var ledger = copy past.ledger
-  decisions = applications.serve(edit ledger, town, register.applications, register.as_of)
+  before = Rights.left_by(past, town)
+  var after = copy before
+  decisions = applications.serve(edit after, town, register.applications, register.as_of)
 
   prove every decision in decisions {
     every draw in decision.sources {
@@ -121,37 +123,31 @@ pub fn settle(register: Register) -> Settlement fails Problem uses nothing {
     spare_is_within_size(past.ledger, origin)
   }
 
-  prove every original in 0..register.plots.size {
-    rules.granted_within(town, decisions, original)
-      <= max(past.ledger.balance_of(original), past.ledger.size_of_parts(original))
-  } by {
-    grants_are_bounded(past.ledger, ledger, original)
-  }
-
-  plots = plot_statements(town, past, ledger, decisions, register.as_of)
+  plots = plot_statements(town, past, before, after, decisions, register.as_of)
   prove every statement in plots { rules.is_within_holding(statement) } by {
-    statement_is_within_holding(town, past, ledger, decisions, register.as_of, statement)
+    statement_is_within_holding(town, past, before, after, decisions, register.as_of, statement)
   }
 
   Settlement {
     as_of: register.as_of,
     plots,
-    contested: contested_remainders(town, past.ledger),
+    contested: contested_remainders(town, before),
     transfers: past.transfers,
     decisions,
-    sources: source_statements(town, ledger),
+    sources: source_statements(town, after.ledger),
   }
 }
 
 fn plot_statements(
   town: Town,
   past: History,
-  after: Ledger,
+  before: Rights,
+  after: Rights,
   decisions: [Decision],
   as_of: Date,
 ) -> List<PlotStatement> {
   claim every statement in result {
-    is_statement_of_plot(town, past, after, decisions, as_of, statement)
+    is_statement_of_plot(town, past, before, after, decisions, as_of, statement)
   }
 
   claim every plot in town.plots {
@@ -179,24 +175,40 @@ fn plot_statements(
       given: totals.given,
       built: totals.built,
       overbuilt: past.ledger.overbuilt(index),
-      retained: past.ledger.available(index),
+      retained: before.available(town, index),
       granted: granted[index],
-      remaining: after.available(index),
+      remaining: after.available(town, index),
     })
   }
 
   statements
 }
 
-fn contested_remainders(town: Town, ledger: Ledger) -> List<Remainder> {
+fn contested_remainders(town: Town, rights: Rights) -> List<Remainder> {
+  ledger = rights.ledger
+
+  // The most that each plot and its parts could be granted from sources of their own.
+  var own = List<Area>.filled(ledger.accounts.size, 0)
+  for index, account in reverse ledger.accounts {
+    own[index] =
+      min(account.unused() + account.parts.sum(part => own[part]), rights.headroom[index])
+  }
+
   var contested = List<Remainder>()
   for index, account in ledger.accounts {
     if account.parts.is_empty() { continue }
-    unused = ledger.available(index)
-    stakes = account.parts.filter(part => ledger.accounts[part].share_left > 0).map(part => Stake {
-      part: town.plots[part].id,
-      area: min(ledger.accounts[part].share_left, unused),
-    })
+    remainder = ledger.available(index)
+    ceiling = rights.ceiling(town, index)
+
+    // What the parts received is contested too, if the plot has no headroom for all of it.
+    is_short = ceiling < remainder + account.parts.sum(part => own[part])
+    unused = if is_short { ceiling } else { remainder }
+    var stakes = List<Stake>()
+    for part in account.parts {
+      share = min(max(ledger.accounts[part].share_left, 0), remainder)
+      area = min(share + if is_short { own[part] } else { 0 }, unused)
+      if area > 0 { stakes.push(Stake { part: town.plots[part].id, area }) }
+    }
 
     if stakes.sum(stake => stake.area) > unused {
       contested.push(Remainder { plot: town.plots[index].id, unused, stakes })

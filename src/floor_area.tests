@@ -261,9 +261,15 @@ test "once the grants are built, the next settlement starts where this one ended
     == settled.plots.map(plot => (plot.remaining, plot.overbuilt))
 }
 
-test "no unused area is stranded where no plot can reach it" {
-  settled = settle(with_greedy_applications(any_town()))
-  expect settled.sources.all(source => source.unused == 0)
+test "unused area is only held back where a part received it, and a divided plot has no room for it" {
+  register = any_town()
+  settled = settle(with_greedy_applications(register))
+  for source in settled.sources.filter(source => source.unused > 0) {
+    expect register.divisions.any(
+      division => source.held_by.starts_with("{division.plot}.")
+        and left_if_whole(settled, division.plot) <= 0
+    )
+  }
 }
 
 test "where no part is overbuilt, each retains all that it holds and hasn't built on" {
@@ -275,6 +281,23 @@ test "where no part is overbuilt, each retains all that it holds and hasn't buil
     for part in parts {
       expect part.retained == part.entitlement + part.received - part.given - part.built
     }
+  }
+}
+
+// The most that the parts of the plot could be granted together.
+fn most_for(register: Register, plot: Id) -> SquareMeters {
+  var greedy = with_greedy_applications(register)
+  greedy.applications.retain(application => is_within(application.plot, plot))
+  granted_on(settle(greedy), plot)
+}
+
+test "a remainder is listed as contested just where the parts' retained areas overlap" {
+  register = any_town()
+  settled = settle(register)
+  for plot in register.plots {
+    retained = settled.plots.filter(part => is_within(part.id, plot.id)).sum(part => part.retained)
+    expect (retained > most_for(register, plot.id))
+      == settled.contested.any(remainder => is_within(remainder.plot, plot.id))
   }
 }
 

@@ -7,7 +7,7 @@ import ./limits { Allowed, Quota, is_split }
 import ./register { Building, Division, Register, Transfer, Zone }
 import ./rules {
   Side, built_on, entitlement_of, floor_area_on, holding_within, is_lawful, is_outcome_of,
-  is_rightful, keeps_limits, limit_of, moved_by, moved_within, received_by_parts, supply_of,
+  is_rightful, keeps_limits, limit_of, moved_by, moved_within, supply_of,
 }
 import ./settlement { Obstacle, TransferOutcome }
 import ./source { Origin }

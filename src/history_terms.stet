@@ -35,10 +35,6 @@ pub spec fn History.explains_sources(self, town: Town) -> Bool {
     and (every origin: Origin {
       @ledger.size_from(origin) <= supply_of(town, @transfers, origin)
     })
-    and every original: PlotIndex {
-      town.original(original) != original
-        or @ledger.size_of_parts(original) == received_by_parts(town, @transfers, original)
-    }
 }
 
 // Whether the ledger has divided only plots that the town has divided by that day.

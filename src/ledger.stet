@@ -92,8 +92,8 @@ fn Ledger.family(self, plot: PlotIndex) -> List<PlotIndex> {
   plots
 }
 
-// The most floor area that a new building on the plot could have. For a plot that has been divided,
-// that's the most that all of its parts could draw from it.
+// The most floor area that the plot could draw from its sources and its share. For a plot that has
+// been divided, that's the most that all of its parts could draw from it.
 pub fn Ledger.available(self, plot: PlotIndex) -> Area {
   claim result.units == may_draw(@accounts, plot)
 
@@ -189,12 +189,6 @@ pub fn Ledger.transfer(edit self, id: Id, from: PlotIndex, to: PlotIndex, area: 
   claim gift is some(origin) and has_one_more_source(old self, self, to, origin, area)
   claim every origin: Origin {
     @size_from(origin) == (old self).size_from(origin) + if gift == origin { area.units } else { 0 }
-  }
-
-  claim every original: PlotIndex {
-    @size_of_parts(original)
-      == (old self).size_of_parts(original)
-        + if @accounts[to].is_part_of(original) { area.units } else { 0 }
   }
 
   received = @give(id, from, area)
@@ -321,9 +315,6 @@ pub fn Ledger.divide(edit self, plot: PlotIndex, parts: [NewPart]) {
   claim every original: PlotIndex { @balance_of(original) == (old self).balance_of(original) }
 
   claim every origin: Origin { @size_from(origin) == (old self).size_from(origin) }
-  claim every original: PlotIndex {
-    @size_of_parts(original) == (old self).size_of_parts(original)
-  }
 
   // Each part holds its share, and has room for as much of that as its buildings leave.
   claim every at, part in parts {
@@ -404,9 +395,6 @@ pub fn Ledger.divide(edit self, plot: PlotIndex, parts: [NewPart]) {
     invariant at == 0 or not @accounts[plot].parts.is_empty()
 
     invariant every origin: Origin { @size_from(origin) == (old self).size_from(origin) }
-    invariant every original: PlotIndex {
-      @size_of_parts(original) == (old self).size_of_parts(original)
-    }
 
     within_share = min(min(part.built, part.share), for_shares)
     beyond_share = min(max(part.built - part.share, 0), for_excess)

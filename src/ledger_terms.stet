@@ -45,11 +45,6 @@ pub spec fn Ledger.size_from(self, origin: Origin) -> Int {
   @accounts.sum(account => account.size_from(origin))
 }
 
-// The size of the sources that an original plot's parts have of their own.
-pub spec fn Ledger.size_of_parts(self, original: Int) -> Int {
-  @accounts.sum(account => if account.is_part_of(original) { account.size() } else { 0 })
-}
-
 // Whether one plot has gained this much room, as has the balance of its original, and no other has
 // gained or lost any.
 pub spec fn Ledger.has_gained(self, before: Ledger, plot: Int, gain: Int) -> Bool {

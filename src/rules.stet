@@ -281,12 +281,6 @@ pub spec fn loses_only_to_earlier(
     and plot.remaining.units <= decision.available.units - decision.granted.units
 }
 
-// What the parts of an original plot received after it was divided.
-pub spec fn received_by_parts(town: Town, transfers: [TransferOutcome], original: Int) -> Int {
-  moved_within(town, transfers, original, :receiving)
-    - moved_by(town, transfers, original, :receiving)
-}
-
 // What was granted on a plot, or on its parts. The plot may itself be a part.
 pub spec fn granted_on_all(town: Town, decisions: [Decision], plot: Int) -> Int {
   claim result >= 0

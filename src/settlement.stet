@@ -29,7 +29,8 @@ pub data PlotStatement {
 }
 
 // What a divided plot had left before any application was served, where that's too little for all
-// of its parts. Their `retained` areas overlap, and can't be added up.
+// of its parts. Their `retained` areas overlap, and can't be added up. Area that they received
+// themselves is only counted here if another part's excess leaves no room for all of it.
 pub data Remainder { plot: Id, unused: Area, stakes: List<Stake> }
 
 // The most that one part could take from a remainder.
@@ -73,7 +74,7 @@ pub data SourceStatement {
   held_by: Id,
   size: Area,
   uses: List<Booking>,
-  unused: Area,
+  unused: Area,  // Not always free: a part's may be held back for another part's excess.
 }
 
 pub data Booking { use: Use, area: Area }

@@ -24,7 +24,8 @@ spec fn is_statement_of_source(town: Town, ledger: Ledger, statement: SourceStat
 spec fn is_statement_of_plot(
   town: Town,
   past: History,
-  after: Ledger,
+  before: Rights,
+  after: Rights,
   decisions: [Decision],
   as_of: Date,
   statement: PlotStatement,
@@ -40,15 +41,16 @@ spec fn is_statement_of_plot(
     and statement.given == totals.given
     and statement.built == totals.built
     and statement.overbuilt.units == account.uncovered.units + max(-account.share_left.units, 0)
-    and statement.retained.units == may_draw(past.ledger.accounts, plot)
+    and statement.retained.units == before.may_have(town, plot)
     and statement.granted.units == rules.granted_on(town, decisions, plot)
-    and statement.remaining.units == may_draw(after.accounts, plot)
+    and statement.remaining.units == after.may_have(town, plot)
 }
 
 proof fn statement_is_within_holding(
   town: Town,
   past: History,
-  after: Ledger,
+  before: Rights,
+  after: Rights,
   decisions: [Decision],
   as_of: Date,
   statement: PlotStatement,
@@ -56,7 +58,27 @@ proof fn statement_is_within_holding(
   require past.adds_up(town)
     and past.has_divided_by(town, as_of)
     and past.ledger.puts_buildings_first()
-  require is_granted(town, past.ledger, after, decisions)
-  require is_statement_of_plot(town, past, after, decisions, as_of, statement)
+  require before.are_left_by(past, town) and is_granted(town, before, after, decisions)
+  require is_statement_of_plot(town, past, before, after, decisions, as_of, statement)
   claim rules.is_within_holding(statement)
+
+  plot = town.position(statement.id)
+  if town.plots[plot].parent is none {
+    whole_plot_is_alone(past.ledger, plot)
+    original_gains_what_its_parts_do(town, past.transfers, plot)
+  }
+}
+
+proof fn original_gains_what_its_parts_do(town: Town, transfers: [TransferOutcome], original: Int) {
+  require town.plots.get(original) is some(plot) and plot.parent is none
+  claim rules.gained_by_all(town, transfers, original)
+    == rules.moved_within(town, transfers, original, :receiving)
+      - rules.moved_within(town, transfers, original, :giving)
+  decreases transfers.size
+
+  if transfers.last() is some(outcome) {
+    is_within_original(town, town.position(outcome.from), original)
+    is_within_original(town, town.position(outcome.to), original)
+    original_gains_what_its_parts_do(town, transfers[..transfers.size - 1], original)
+  }
 }

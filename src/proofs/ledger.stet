@@ -110,9 +110,6 @@ pub proof fn same_plots_own_the_same(
 pub proof fn same_plots_have_the_same_sizes(one: Ledger, other: Ledger) {
   require has_same_plots(one.accounts, other.accounts)
   claim every origin: Origin { one.size_from(origin) == other.size_from(origin) }
-  claim every original: PlotIndex { one.size_of_parts(original) == other.size_of_parts(original) }
-
-  prove every index, account in one.accounts { account.size() == other.accounts[index].size() }
 }
 
 pub proof fn spare_is_within_size(ledger: Ledger, origin: Origin) {
@@ -124,12 +121,6 @@ proof fn one_source_is_added(before: Ledger, after: Ledger, plot: Int, added: Or
   claim every origin: Origin {
     after.size_from(origin)
       == before.size_from(origin) + if origin == added { size.units } else { 0 }
-  }
-
-  claim every original: PlotIndex {
-    after.size_of_parts(original)
-      == before.size_of_parts(original)
-        + if before.accounts[plot].is_part_of(original) { size.units } else { 0 }
   }
 
   spec sources = after.accounts[plot].sources
@@ -148,61 +139,17 @@ proof fn one_source_is_added(before: Ledger, after: Ledger, plot: Int, added: Or
           + if index == plot and origin == added { size.units } else { 0 }
     }
   }
-
-  prove sources[..sources.size - 1].sum(source => source.size.units) == before.accounts[plot].size()
-  prove every index, account in before.accounts {
-    after.accounts[index].size() == account.size() + if index == plot { size.units } else { 0 }
-  }
 }
 
-proof fn original_is_in_reach(ledger: Ledger, plot: Int) {
-  require 0 <= plot < ledger.accounts.size
-  claim in_reach(ledger.accounts, plot) >= ledger.accounts[ledger.accounts[plot].original].spare()
-  decreases max(plot, 0)
+// An original plot that isn't divided is the only one with that original.
+pub proof fn whole_plot_is_alone(ledger: Ledger, original: Int) {
+  require ledger.accounts.get(original) is some(whole)
+    and whole.parent is none
+    and whole.parts.is_empty()
+  claim ledger.balance_of(original) == ledger.accounts[original].room()
 
-  if ledger.accounts[plot].parent is some(parent) { original_is_in_reach(ledger, parent) }
-}
-
-// While an original plot has unused area, all its parts' buildings have support. Once it has none,
-// there is only what its parts received.
-pub proof fn grants_are_bounded(before: Ledger, after: Ledger, original: Int) {
-  require before.puts_buildings_first() and has_same_plots(after.accounts, before.accounts)
-  require every index, account in before.accounts {
-    after.accounts[index].uncovered == account.uncovered
-  }
-
-  require 0 <= original < before.accounts.size
-  claim before.balance_of(original) - after.balance_of(original)
-    <= max(before.balance_of(original), before.size_of_parts(original))
-
-  spec unsupported = before.accounts.sum(account => if account.original == original {
-    account.uncovered.units
-  } else {
-    0
-  })
-
-  prove unsupported == after.accounts.sum(account => if account.original == original {
-    account.uncovered.units
-  } else {
-    0
-  })
-
-  prove after.balance_of(original) >= -unsupported
-  if before.accounts[original].spare() > 0 {
-    prove every index, account in before.accounts {
-      account.original != original or account.uncovered == 0
-    } by {
-      original_is_in_reach(before, index)
-    }
-
-    prove unsupported == 0
-  } else {
-    prove every account in before.accounts {
-      every source in account.sources { source.unused <= source.size }
-    }
-
-    prove every account in before.accounts { account.spare() <= account.size() }
-    prove before.balance_of(original) + unsupported <= before.size_of_parts(original)
+  prove every index in 0..ledger.accounts.size {
+    (ledger.accounts[index].original == original) == (index == original)
   }
 }
 
