@@ -67,12 +67,12 @@ open.
 
 `floor_area.settle` takes a [Register](src/register.stet) and returns a
 [Settlement](src/settlement.stet), or fails with a [Problem](src/town.stet) if the entries don't fit
-together. From a module in src/:
+together. Add it to your project with `stet add DIR office/floor_area`, where DIR is this folder.
+[floor_area.stet](floor_area.stet) lists all that you can then import:
 
 ```stet
 import json
-import ./floor_area
-import ./register { Register }
+import office/floor_area { Register }
 
 pub fn print_grants(register_json: Str) {
   settled = floor_area.settle(json.decode_strict<Register>(register_json))
@@ -154,4 +154,4 @@ Only tested:
 
 The tests are examples, and the rules in NOTES.md on 4,000 random towns. Scripts run a city of 125,000
 plots, an estate that's divided 2,000 times, the largest values and a full disk through the built
-program.
+program, and one uses the library from another project.
