@@ -416,7 +416,7 @@ pub fn Ledger.divide(edit self, plot: PlotIndex, parts: [NewPart]) {
 }
 
 pub fn Ledger.grant(edit self, plot: PlotIndex, application: Id, area: Area) -> List<Draw> {
-  require area <= @available(plot)
+  proved require area.units <= may_draw(@accounts, plot)
   claim drawn(result) == area.units and @balance() == (old self).balance() - area.units
   claim every draw in result { is_own(old @accounts, plot, draw.origin) }
 

@@ -116,8 +116,7 @@ pub fn Rights.grant(
   application: Id,
   area: Area,
 ) -> List<Draw> {
-  require area <= @available(town, plot)
-  proved require @follows(town)
+  proved require @follows(town) and area.units <= @may_have(town, plot)
 
   // It comes out of the headroom of the plot, and of every plot that it was cut from.
   claim @headroom.size == (old @headroom).size and every other, before in old @headroom {
