@@ -7,7 +7,9 @@ The spec is a short brief, so these were decided here. Each is the owner's to ov
    is left of the old plot, and whoever comes first gets it: recorded transfers by date, and then
    applications by priority. The other reading would cut each part's share pro rata.
 2. **May area that a plot received be passed on?** No. It would end up on a plot that doesn't adjoin
-   the land that it came from.
+   the land that it came from. But a part builds on received area first, so it can then give away
+   the land that this spared, where a whole plot would have built on its land and had none to give.
+   The alternative is to count a part's buildings against its share first when it gives.
 3. **Is a transfer for more than is allowed void, or cut down?** It's cut down to what's allowed, and
    the settlement says why.
 4. **Does filing an application reserve area?** No. Applications are served on the day of the
