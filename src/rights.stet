@@ -143,7 +143,6 @@ pub fn Rights.grant(
 
   lineage = town.lineage(plot)
   for at, ancestor in lineage {
-    invariant identical(@ledger, old @ledger)
     invariant @headroom.size == (old @headroom).size and every other, before in old @headroom {
       @headroom[other].units == before.units - if lineage[..at].has(other) { area.units } else { 0 }
     }

@@ -77,6 +77,7 @@ proof fn original_gains_what_its_parts_do(town: Town, transfers: [TransferOutcom
   decreases transfers.size
 
   if transfers.last() is some(outcome) {
+    // For the giver and for the receiver, lying within the plot means having it as the original.
     is_within_original(town, town.position(outcome.from), original)
     is_within_original(town, town.position(outcome.to), original)
     original_gains_what_its_parts_do(town, transfers[..transfers.size - 1], original)
