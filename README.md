@@ -91,8 +91,8 @@ An *original* plot is one that the register lists under `plots`.
   entitlement, plus what it received and less what it gave, unless its buildings alone exceed that.
   An overbuilt plot is granted nothing. The grants that name a plot's land, or a transfer, never come
   to more than there is of it.
-- **Dividing creates no rights.** All the parts of a plot together are granted no more than its
-  entitlement, and the area that it and they received and gave, leave after all their buildings. The
+- **Dividing creates no rights.** All the parts of a plot together are granted no more than their
+  buildings leave of its entitlement, plus what it and they received and less what they gave. The
   same holds of a part that's divided again, with its share as its entitlement.
 - **A grant shows its sources.** They add up to it, and each is the land that its plot lies on, or a
   transfer that moved area to that plot or to one that it was cut from.
@@ -122,8 +122,8 @@ An *original* plot is one that the register lists under `plots`.
 - A division shares out the plot's holding, and what's left of each limit, in proportion to land, to
   within 0.01 m². The shares add up. It changes no source, and gives the parts none of their own.
 - A grant never takes a part beyond its share.
-- A part's area is only held back as far as it, or a plot that it was cut from, would have no room
-  for it if that plot were whole.
+- A plot may be granted all that it can draw from its sources and its share, but no more than it, or
+  any plot that it was cut from, would have left if that plot were whole.
 - Of one plot's sources, the oldest is used first and the newest is given back first.
 - The replay's timeline has each building, division and transfer once, by date, and on one day in
   that order.
