@@ -1,26 +1,15 @@
 # Notes
 
 ## Open questions about the spec
-The spec is a short brief, so these were decided here. Each is the owner's to overrule.
+These were decided here. Each is the owner's to overrule.
 
-1. **When one part of a divided plot is overbuilt, who bears the loss?** The other parts share what
-   is left of the old plot, and whoever comes first gets it: recorded transfers by date, and then
-   applications by priority. The other reading would cut each part's share pro rata.
-2. **May area that a plot received be passed on?** No. It would end up on a plot that doesn't adjoin
-   the land that it came from. But a part builds on received area first, so it can then give away
-   the land that this spared, where a whole plot would have built on its land and had none to give.
-   The alternative is to count a part's buildings against its share first when it gives.
-3. **Is a transfer for more than is allowed void, or cut down?** It's cut down to what's allowed, and
-   the settlement says why.
-4. **Does filing an application reserve area?** No. Applications are served on the day of the
-   settlement, after every transfer that's dated up to that day.
-5. **What are "the supplied limits"?** The area that each transfer states, and what each zone may
-   set: how much a plot may give, how much it may receive, and whether area may cross its border.
-6. **May a part build on area that it bought while another part is overbuilt?** Only on what the
-   undivided plot would have had left, since dividing must create no rights. So a buyer can lose
-   area to a neighbor's excess. The rest is held back until the excess is made good, and nobody else
-   gets it, even where the overbuilt plot is itself a part and took from the other parts' remainder.
-   The alternatives are to let the buyer keep it all, or to give those other parts their area back.
+1. **How much does a replacement on a part take from what the undivided plot would have left?** Only
+   what it's larger than the buildings that it replaces, as it would on a whole plot. That matters
+   where the freed area would first cover another part's buildings, so that the replacement has to
+   use area that its own part received. The alternative is to count all the unused area that it
+   takes, which would refuse later applications that fit whichever projects are carried out.
+2. **Are the buildings that one application replaces thought of as demolished together, or one by
+   one?** Together, so that the order of naming them makes no difference to the grant.
 
 ## Rules that must always hold
 1. No square meter supports two buildings.
@@ -28,18 +17,31 @@ The spec is a short brief, so these were decided here. Each is the owner's to ov
 3. An application draws only on its own plot and on valid transfers to it. For a part, that includes
    its share of the plot that it was cut from.
 4. A transfer moves only unused area, only to a neighbor, and only within the supplied limits.
-5. An application never loses area to one with a lower priority, and is never refused while its plot
-   has the area that it needs.
+5. An application never loses area to one with a lower priority, and is never refused for lack of
+   area while its plot has the area that it needs.
 6. Every square meter that's granted has a source, and the sources add up to the grant.
+7. Rules 1 and 2 hold whichever of the granted projects are carried out, each with its own
+   demolitions.
+8. Area that supports a standing building is granted only to the one application that replaces that
+   building.
+9. A demolition never changes what an earlier transfer moved.
 
 ## Other rules
 - A plot's entitlement is its land times its zone's ratio, rounded down to 0.01 m².
 - A refused application takes nothing, and doesn't hold up the ones behind it.
 - Ids are compared exactly, so `a` and `A` are two plots.
+- Filing an application reserves no area. Applications are served on the day of the settlement, after
+  every transfer and demolition that's dated up to that day.
 - A building with no date is older than every other record. One that's dated after the settlement
-  still uses its area, so that no application can take it from an approved project.
-- On one day, buildings come first, then divisions, then transfers. Entries of one kind go in the
-  register's order.
+  still uses its area, so that only an application that replaces it can take that from an approved
+  project.
+- On one day, demolitions come first, then buildings, then divisions, then transfers. Entries of one
+  kind go in the register's order.
+- The supplied limits are the area that each transfer states, and what each zone may set: how much a
+  plot may give, how much it may receive, and whether area may cross its border.
+- A transfer for more than is allowed is cut down to what's allowed, and the settlement says why.
+- Area that a plot received can't be passed on. But a part builds on received area first, and can
+  then give away the land that this spared.
 - A later building never undoes a transfer. Its plot is then overbuilt.
 - Giving area away doesn't renew a plot's limit on receiving, nor the other way around.
 - Area that crosses between zones counts one for one, whatever their ratios.
@@ -49,6 +51,11 @@ The spec is a short brief, so these were decided here. Each is the owner's to ov
   to it before it draws on the remainder that it shares.
 - A building that exceeds its part's share uses up the remainder, even if it's built after the
   division.
+- When one part is overbuilt, the other parts share what is left of the old plot, and whoever comes
+  first gets it: recorded transfers by date, and then applications by priority.
+- While another part is overbuilt, a part may build on area that it received only as far as the
+  undivided plot would have had any left. The rest is held back until the excess is made good, and
+  goes to nobody, even where the overbuilt plot is itself a part.
 - An application for a plot that has since been divided is refused. It has to name the part.
 - A border that's given for a part also counts for the plot that it was cut from. One that's given
   for a plot doesn't count for its parts.
@@ -57,3 +64,26 @@ The spec is a short brief, so these were decided here. Each is the owner's to ov
   last its land.
 - Area that goes back covers the other parts' buildings first. If it's too little for all, the parts
   that are fewer divisions from the original plot come first, and then the order of listing counts.
+
+### Demolitions
+- One that's dated after the settlement has no effect. `built` leaves out what's gone.
+- It first cancels any of its plot's floor area that has no support, and frees the rest. An undivided
+  plot gets back its newest source first. A part first returns what its buildings took from the
+  remainder, which goes back as above, and then gets back its own sources, newest first.
+- It renews no limit on giving or receiving.
+
+### Replacements
+- Named buildings that are already gone are ignored, wherever they stood. An application that names
+  no others is an ordinary one.
+- What's available is what the plot would have left if the named buildings were demolished at the
+  application's turn. All others count as standing, even those that an earlier grant replaces. An
+  overbuilt plot has no right to its old size.
+- It takes first the area that the demolition would free for it, and then unused area, each in the
+  usual order. The freed area that it takes is booked to it instead of to the buildings, and the rest
+  stays with them, since a consent may never be used.
+- `granted` is the whole grant. `built`, `overbuilt`, `retained`, `remaining` and the contested
+  remainders count the old buildings as standing.
+- After the refusals for dates, and before the one for too little area, it's refused if a named
+  building isn't on its plot, or else if an earlier grant replaces one. The report names the first
+  such building in its list. JSON gives only the reason, and 0 as `available`.
+- A building that names a part stands on the undivided plot until the division takes effect.
