@@ -19,8 +19,15 @@ pub data Account {
   // its share, which leaves less for the other parts.
   share_left: SquareMeters = 0,
 
-  uncovered: Area = 0,  // Floor area that stands on the plot, and that no source supports.
+  // The floor area that stands on the plot while it's undivided, with and without a source that
+  // supports it.
+  covered: Area = 0,
+  uncovered: Area = 0,
 }
+
+// Area that buildings no longer need: some is in the plot's own sources, and some goes back to the
+// plot that it was cut from.
+pub data Freed { own: Area, returned: Area }
 
 pub fn Account.of_land(index: PlotIndex, plot: Id, entitlement: Area) -> Account {
   Account {
@@ -34,6 +41,25 @@ pub fn Account.unused(self) -> Area {
   claim result.units == @spare()
 
   @sources.sum(source => source.unused)
+}
+
+// The area of the account's own sources that supports existing buildings.
+pub fn Account.for_buildings(self) -> Area {
+  claim result.units == @booked(:buildings)
+
+  @sources.sum(source => source.for_buildings())
+}
+
+// What a demolition on an undivided plot frees. It first cancels floor area that has no support,
+// and then returns what the buildings took from the remainder.
+pub fn Account.freed_by(self, demolished: Area) -> Freed {
+  claim result.own.units + result.returned.units == max(demolished.units - @uncovered.units, 0)
+  claim result.own.units <= @booked(:buildings)
+
+  area = max(demolished - @uncovered, 0)
+  if area > @covered { panic("only a building that stands is demolished") }
+  returned = min(area, @covered - @for_buildings())
+  Freed { own: area - returned, returned }
 }
 
 // The unused area in hundredths, for claims, whose sums can't overflow.

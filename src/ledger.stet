@@ -5,7 +5,7 @@
 // may draw from them, so the parts together can never get more than the whole had left.
 part ledger_terms, proofs/ledger
 
-import ./account { Account }
+import ./account { Account, Freed }
 import ./source { Draw, Origin, Source, Use, drawn, drawn_from, total }
 import ./town { PlotIndex, Town }
 import ./units { Area, Id }
@@ -164,6 +164,29 @@ pub fn Ledger.build(edit self, plot: PlotIndex, floor_area: Area) {
   @cover(plot)
 }
 
+// Records that a building on an undivided plot is gone.
+pub fn Ledger.demolish(edit self, plot: PlotIndex, floor_area: Area) {
+  require @accounts[plot].parts.is_empty()
+  claim @balance() == (old self).balance() + floor_area.units
+  claim @has_gained(old self, plot, floor_area.units)
+  claim has_same_plots(@accounts, old @accounts)
+
+  // Floor area that has no support goes first.
+  claim @accounts[plot].uncovered <= max((old @accounts)[plot].uncovered - floor_area, 0)
+
+  // Every part can reach the original plot's unused area, so while there is any, none is waiting.
+  may_be_awaited = @accounts[@accounts[plot].original].unused() == 0
+
+  edit account = @accounts[plot]
+  Freed { own, returned } = account.freed_by(floor_area)
+  account.uncovered -= floor_area - own - returned
+  account.covered -= own + returned
+  _ = account.release(own)
+
+  @repay(plot, returned)
+  if may_be_awaited { @cover_family(plot) }
+}
+
 pub fn Ledger.transfer(edit self, id: Id, from: PlotIndex, to: PlotIndex, area: Area) {
   require from < @accounts.size and @accounts[to].parts.is_empty()
   proved require area.units <= may_give(@accounts, from)
@@ -273,24 +296,10 @@ fn Ledger.receive(edit self, to: PlotIndex, take received: Source) {
   if @accounts[to].share_left < 0 {
     spec before = @accounts
     spec original = @accounts[to].original
-    @repay(to)
+    @repay(to, 0)
     proof reach_is_kept(before, @accounts, other => before.get(other)?.original == original)
 
-    family = @family(to)
-    for at, relative in family {
-      invariant @balance() == (old self).balance() + (old received).unused.units
-      invariant @has_gained(credited, to, 0) and has_same_plots(@accounts, credited.accounts)
-      invariant if (old self).puts_buildings_first() {
-        every index, account in @accounts {
-          account.keeps_to_share()
-            and (account.uncovered == 0
-              or in_reach(@accounts, index) == 0
-              or family[at..].has(index))
-        }
-      }
-
-      if @accounts[relative].uncovered > 0 { @cover(relative) }
-    }
+    @cover_family(to)
   }
 }
 
@@ -407,6 +416,7 @@ pub fn Ledger.divide(edit self, plot: PlotIndex, parts: [NewPart]) {
       original: @accounts[plot].original,
       holding: part.share,
       share_left: part.share - within_share - beyond_share,
+      covered: within_share + beyond_share,
       uncovered: part.built - within_share - beyond_share,
     })
   }
@@ -463,13 +473,38 @@ fn Ledger.cover(edit self, plot: PlotIndex) {
   _ = @draw(plot, :buildings, area)
   spec before = @accounts
   @accounts[plot].uncovered -= area
+  @accounts[plot].covered += area
   proof reach_is_kept(before, @accounts, _ => false)
 }
 
-// Moves an overbuilt part's excess onto its own sources, which gives the other parts back what it
-// had taken from them. Its parent may be overbuilt too, and then does the same with what it gets.
-fn Ledger.repay(edit self, plot: PlotIndex) {
+// Area that has gone back covers the buildings of all the parts of the plot's original.
+fn Ledger.cover_family(edit self, plot: PlotIndex) {
   claim @balance() == (old self).balance() and @has_gained(old self, plot, 0)
+  claim has_same_plots(@accounts, old @accounts)
+  claim every index, account in old @accounts { @accounts[index].uncovered <= account.uncovered }
+  claim if (old self).puts_buildings_first_outside(plot) { @puts_buildings_first() }
+
+  family = @family(plot)
+  for at, relative in family {
+    invariant @balance() == (old self).balance()
+    invariant @has_gained(old self, plot, 0) and has_same_plots(@accounts, old @accounts)
+    invariant if (old self).puts_buildings_first_outside(plot) {
+      every index, account in @accounts {
+        account.keeps_to_share()
+          and (account.uncovered == 0 or in_reach(@accounts, index) == 0 or family[at..].has(index))
+      }
+    }
+
+    if @accounts[relative].uncovered > 0 { @cover(relative) }
+  }
+}
+
+// Gives the other parts back what a part's buildings had taken from them: the area that's
+// `returned`, and any excess that can be moved onto the part's own sources. Its parent may be
+// overbuilt too, and then does the same with what it gets.
+fn Ledger.repay(edit self, plot: PlotIndex, returned: Area) {
+  claim @balance() == (old self).balance() + returned.units
+  claim @has_gained(old self, plot, returned.units)
   claim has_same_plots(@accounts, old @accounts)
   claim every index, account in old @accounts { @accounts[index].uncovered == account.uncovered }
   claim every index, account in old @accounts {
@@ -480,7 +515,7 @@ fn Ledger.repay(edit self, plot: PlotIndex) {
     if account.original != @accounts[plot].original { identical(@accounts[index], account) }
   }
 
-  var repaid: Area = 0
+  var repaid = returned
   lineage = @lineage(plot)
   for at, ancestor in lineage {
     invariant every index, account in @accounts {
@@ -489,18 +524,24 @@ fn Ledger.repay(edit self, plot: PlotIndex) {
           == if at == lineage.size and index == lineage[at - 1] { repaid } else { 0 }
     }
 
-    invariant at > 0 or repaid == 0
+    invariant at > 0 or repaid == returned
     invariant every index, account in old @accounts {
-      not account.parts.is_empty() or @accounts[index].room() == account.room()
+      not account.parts.is_empty()
+        or @accounts[index].room()
+          == account.room() + if index == plot and at > 0 { returned.units } else { 0 }
     }
 
     invariant every original: PlotIndex {
       @balance_of(original)
         == (old self).balance_of(original)
-          - if original == (old @accounts)[plot].original { repaid.units } else { 0 }
+          + if original == (old @accounts)[plot].original {
+            returned.units - repaid.units
+          } else {
+            0
+          }
     }
 
-    invariant @balance() == (old self).balance() - repaid.units
+    invariant @balance() == (old self).balance() + returned.units - repaid.units
 
     invariant every index, account in old @accounts {
       if (index == plot and at > 0) or account.keeps_to_share() {
@@ -509,14 +550,14 @@ fn Ledger.repay(edit self, plot: PlotIndex) {
     }
 
     edit account = @accounts[ancestor]
-    repaid -= account.release(repaid)
+    if at > 0 { repaid -= account.release(repaid) }
     excess = max(-account.share_left - repaid, 0)
     repaid += total(account.book(:buildings, excess))
     account.share_left += repaid
   }
 
   if repaid > 0 {
-    panic("a part's excess is booked on the plots that it was cut from")
+    panic("what a part's buildings took is booked on the plots that it was cut from")
   }
 }
 

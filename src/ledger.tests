@@ -120,3 +120,56 @@ test "area that is given back covers the parts' buildings in the order of the pa
   ledger.transfer("T", 4, 1, 130)
   expect ledger.overbuilt(2) == 0 and ledger.overbuilt(3) == 70
 }
+
+// What each of the plot's own sources has unused, oldest first.
+fn Ledger.unused_of(self, plot: PlotIndex) -> List<Area> {
+  @accounts[plot].sources.map(source => source.unused)
+}
+
+test "a demolition cancels what has no support, and then frees the newest source first" {
+  var ledger = Ledger()
+  ledger.open("P", 500)
+  ledger.open("N", 100)
+  ledger.transfer("T", 1, 0, 100)
+  ledger.build(0, 700)
+  ledger.demolish(0, 60)
+  expect ledger.overbuilt(0) == 40 and ledger.unused_of(0) == [0, 0]
+  ledger.demolish(0, 110)
+  expect ledger.overbuilt(0) == 0 and ledger.unused_of(0) == [0, 70]
+  ledger.demolish(0, 50)
+  expect ledger.unused_of(0) == [20, 100]
+}
+
+test "a demolition on a part returns the remainder before it frees the part's own sources" {
+  var ledger = divided([0, 0, 100])
+  ledger.open("N", 500)
+  ledger.transfer("T", 4, 2, 40)
+  ledger.transfer("U", 4, 2, 60)
+  ledger.build(2, 220)
+  ledger.demolish(2, 100)
+  expect ledger.unused_of(0) == [380] and ledger.unused_of(2) == [0, 0]
+
+  // What's still booked on the remainder is the other part's.
+  ledger.demolish(2, 90)
+  expect ledger.unused_of(0) == [400] and ledger.unused_of(2) == [10, 60]
+  expect ledger.available(2) == 220
+}
+
+test "what a demolition returns covers the other parts' buildings first" {
+  var ledger = divided([400, 100, 0])
+  ledger.build(3, 70)
+  ledger.demolish(2, 100)
+  expect ledger.overbuilt(3) == 0 and ledger.all_available() == [30, 0, 30, 30]
+}
+
+test "what a demolition returns goes back through every division, and makes good an excess" {
+  var ledger = divided([0, 0, 0])
+  ledger.open("N", 500)
+  ledger.transfer("T", 4, 1, 100)
+  ledger.divide(1, [NewPart { share: 100, built: 0 }, NewPart { share: 200, built: 0 }])
+  ledger.build(5, 330)
+  ledger.demolish(5, 80)
+  expect ledger.unused_of(0) == [300] and ledger.unused_of(1) == [50]
+  ledger.demolish(5, 250)
+  expect ledger.all_available() == [500, 300, 150, 150, 400, 100, 200]
+}

@@ -9,6 +9,16 @@ pub spec fn Ledger.puts_buildings_first(self) -> Bool {
   }
 }
 
+// The same, except that buildings within the plot's original may have unused area in their reach.
+spec fn Ledger.puts_buildings_first_outside(self, plot: Int) -> Bool {
+  every index, account in @accounts {
+    account.keeps_to_share()
+      and (account.uncovered == 0
+        or in_reach(@accounts, index) == 0
+        or @accounts.get(plot)?.original == account.original)
+  }
+}
+
 // Whether each account is that of the town's plot with the same index.
 pub spec fn Ledger.follows(self, town: Town) -> Bool {
   @accounts.size <= town.plots.size and every index, account in @accounts {

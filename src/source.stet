@@ -44,6 +44,13 @@ pub spec fn Source.booked(self, use: Use) -> Int {
   if @uses.get(use) is some(area) { area.units } else { 0 }
 }
 
+// The area that supports existing buildings.
+pub fn Source.for_buildings(self) -> Area {
+  claim result.units == @booked(:buildings)
+
+  @uses.get(:buildings) else 0
+}
+
 // Books as much of `wanted` as is still unused, and returns how much that was.
 pub fn Source.book(edit self, use: Use, wanted: Area) -> Area {
   claim result == min(wanted, old @unused) and @unused == old @unused - result
