@@ -7,12 +7,12 @@ import ./limits { Allowed, Quota, is_split }
 import ./register { Building, Division, Register, Transfer, Zone }
 import ./rules {
   Side, built_on, entitlement_of, floor_area_on, holding_within, is_lawful, is_outcome_of,
-  is_rightful, keeps_limits, limit_of, moved_by, moved_within, supply_of,
+  is_rightful, keeps_limits, limit_of, moved_by, moved_within, stands_on, supply_of,
 }
 import ./settlement { Obstacle, TransferOutcome }
 import ./source { Origin }
-import ./town { PlotIndex, Town, is_within_original }
-import ./units { Area, is_share_by_land, split_by_land }
+import ./town { PlotIndex, Town, is_within, is_within_original }
+import ./units { Area, SquareMeters, is_share_by_land, split_by_land }
 
 // `built` includes the buildings on a plot's parts.
 pub data Totals { entitlement: Area = 0, built: Area = 0, given: Area = 0, received: Area = 0 }
@@ -26,7 +26,7 @@ pub type History {
   claim @ledger.puts_buildings_first()
   claim @quotas.size == @ledger.accounts.size
 
-type Event = building(Building) | division(Division) | transfer(Transfer)
+type Event = demolition(Building) | building(Building) | division(Division) | transfer(Transfer)
 
 pub fn replay(register: Register, town: Town) -> History {
   proved require town.has_plots(register)
@@ -56,9 +56,7 @@ pub fn replay(register: Register, town: Town) -> History {
   claim result.adds_up(town) and result.has_divided_by(town, register.as_of)
   claim result.explains_sources(town)
   claim register.plots.size <= result.ledger.accounts.size
-  claim every plot, totals in result.totals {
-    totals.built.units == built_on(town, register.buildings, plot)
-  }
+  claim every plot, totals in result.totals { totals.built.units == built_on(town, register, plot) }
 
   var history = History { ledger: Ledger(), totals: List.filled(town.plots.size, Totals {}) }
   for index, plot in town.plots {
@@ -107,6 +105,7 @@ pub fn replay(register: Register, town: Town) -> History {
     }
 
     match event {
+      :demolition(building) => history.demolish(town, building)
       :building(building) => history.build(town, building)
       :division(division) => if division.date <= register.as_of { history.divide(town, division) }
       :transfer(transfer) => history.transfer(town, transfer, register.as_of)
@@ -114,7 +113,7 @@ pub fn replay(register: Register, town: Town) -> History {
   }
 
   prove every plot in 0..town.plots.size {
-    built_in(town, events, plot) == built_on(town, register.buildings, plot)
+    built_in(town, events, plot) == built_on(town, register, plot)
   } by {
     timeline_has_the_buildings(town, register, events, plot)
   }
@@ -122,16 +121,16 @@ pub fn replay(register: Register, town: Town) -> History {
   history
 }
 
-// Undated buildings come first. The sort is stable, so on one day the order is buildings, divisions
-// and transfers, and each kind stays in the register's order. The town numbers its parts in that
-// same order, so a plot's index there is also its account's.
+// Undated buildings come first. The sort is stable, so on one day the order is demolitions,
+// buildings, divisions and transfers, and each kind stays in the register's order. The town numbers
+// its parts in that same order, so a plot's index there is also its account's.
 fn timeline(register: Register) -> List<Event> {
   claim is_permutation(result, events_in(register))
   claim result.count(event => event is :transfer(_)) == register.transfers.size
   claim every transfer in register.transfers { result.has(:transfer(transfer)) }
   claim every event in result {
     match event {
-      :building(building) => register.buildings.has(building)
+      :demolition(building) | :building(building) => register.buildings.has(building)
       :division(division) => register.divisions.has(division)
       :transfer(transfer) => register.transfers.has(transfer)
     }
@@ -141,7 +140,9 @@ fn timeline(register: Register) -> List<Event> {
     every earlier in 0..later { may_precede(result[earlier], event) }
   }
 
-  var events = register.buildings.map(building => Event.building(building))
+  gone = register.buildings.filter(building => building.is_gone_by(register.as_of))
+  var events = gone.map(building => Event.demolition(building))
+  events.append(register.buildings.map(building => Event.building(building)))
   events.append(register.divisions.map(division => Event.division(division)))
   events.append(register.transfers.map(transfer => Event.transfer(transfer)))
 
@@ -156,6 +157,7 @@ fn timeline(register: Register) -> List<Event> {
 
 fn Event.date(self) -> Date? {
   match self {
+    :demolition(building) => building.demolished
     :building(building) => building.date
     :division(division) => division.date
     :transfer(transfer) => transfer.date
@@ -194,7 +196,6 @@ fn History.open(edit self, town: Town, index: PlotIndex) {
   proof quota_is_opened(town, old @quotas, @quotas[index])
 }
 
-// The building may name a part that doesn't exist yet. It then stands on the undivided plot.
 fn History.build(edit self, town: Town, building: Building) {
   proved require @adds_up(town)
   claim @adds_up(town) and has_same_plots(@ledger.accounts, (old @ledger).accounts)
@@ -203,36 +204,76 @@ fn History.build(edit self, town: Town, building: Building) {
     @totals[plot].built.units == totals.built.units + floor_area_on(town, building, plot)
   }
 
-  lineage = town.lineage(town.index_of(building.plot))
-  for at, plot in lineage {
-    invariant every index, totals in old @totals {
-      @totals[index] == Totals { ..totals, built: @totals[index].built }
-        and @totals[index].built.units
-          == totals.built.units
-            + if lineage[..at].has(index) { building.floor_area.units } else { 0 }
-    }
+  plot = town.index_of(building.plot)
+  add_built(edit @totals, town, plot, building.floor_area)
+  @ledger.build(site_of(town, @ledger, plot), building.floor_area)
+  proof same_plots_have_the_same_sizes(@ledger, old @ledger)
+}
 
-    @totals[plot].built += building.floor_area
+fn History.demolish(edit self, town: Town, building: Building) {
+  proved require @adds_up(town)
+  claim @adds_up(town) and has_same_plots(@ledger.accounts, (old @ledger).accounts)
+  claim if (old self).explains_sources(town) { @explains_sources(town) }
+  claim every plot, totals in old @totals {
+    @totals[plot].built.units == totals.built.units - floor_area_on(town, building, plot)
   }
 
-  site = lineage.first_where(plot => plot < @ledger.accounts.size)
+  // It changes no earlier transfer, and renews no limit.
+  claim @transfers == old @transfers and @quotas == old @quotas
+
+  plot = town.index_of(building.plot)
+  add_built(edit @totals, town, plot, -SquareMeters(building.floor_area))
+  @ledger.demolish(site_of(town, @ledger, plot), building.floor_area)
+  proof same_plots_have_the_same_sizes(@ledger, old @ledger)
+}
+
+// Adds to the floor area on a plot, and on every plot that it was cut from.
+fn add_built(edit totals: List<Totals>, town: Town, plot: PlotIndex, area: SquareMeters) {
+  claim totals.size == (old totals).size and every index, before in old totals {
+    totals[index] == Totals { ..before, built: totals[index].built }
+      and totals[index].built.units
+        == before.built.units + if is_within(town.plots, plot, index) { area.units } else { 0 }
+  }
+
+  lineage = town.lineage(plot)
+  for at, ancestor in lineage {
+    invariant totals.size == (old totals).size and every index, before in old totals {
+      totals[index] == Totals { ..before, built: totals[index].built }
+        and totals[index].built.units
+          == before.built.units + if lineage[..at].has(index) { area.units } else { 0 }
+    }
+
+    totals[ancestor].built += area
+  }
+}
+
+// A building may name a part that doesn't exist yet. It then stands on the undivided plot.
+fn site_of(town: Town, ledger: Ledger, named: PlotIndex) -> PlotIndex {
+  proved require ledger.follows(town)
+  claim result < ledger.accounts.size and every plot, account in ledger.accounts {
+    (not account.parts.is_empty() or is_within(town.plots, named, plot) == (plot == result))
+      and (account.parent is not none
+        or is_within(town.plots, named, plot) == (ledger.accounts[result].original == plot))
+  }
+
+  lineage = town.lineage(named)
+  site = lineage.first_where(plot => plot < ledger.accounts.size)
     else panic("every lineage ends in a plot that was open from the start")
   prove every at, plot in lineage {
     plot == site
-      or plot >= @ledger.accounts.size
-      or (at > 0 and lineage[at - 1] <= site and not @ledger.accounts[plot].parts.is_empty())
+      or plot >= ledger.accounts.size
+      or (at > 0 and lineage[at - 1] <= site and not ledger.accounts[plot].parts.is_empty())
   }
 
-  prove every plot, account in @ledger.accounts {
+  prove every plot, account in ledger.accounts {
     if account.parent is none {
-      lineage.has(plot) == (@ledger.accounts[site].original == plot)
+      lineage.has(plot) == (ledger.accounts[site].original == plot)
     }
   } by {
-    is_within_original(town, town.position(building.plot), plot)
+    is_within_original(town, named, plot)
   }
 
-  @ledger.build(site, building.floor_area)
-  proof same_plots_have_the_same_sizes(@ledger, old @ledger)
+  site
 }
 
 fn History.divide(edit self, town: Town, division: Division) {

@@ -48,6 +48,15 @@ test "a mistake in the register exits with 1, and says where it is" with scenari
   })
 }
 
+test "a building that's demolished on or before its date is a mistake" with scenarios {
+  with_tool(() => {
+    for day in ["2020-03-01", "2020-02-29"] {
+      expect complaint("300", `300, "date": "2020-03-01", "demolished": "` + day + `"`)
+        == `"buildings[0]": has to be demolished later than its date`
+    }
+  })
+}
+
 test "a zone beyond the register's bounds, or a division into one part, is a mistake"
     with scenarios {
   with_tool(() => {

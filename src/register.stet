@@ -40,10 +40,21 @@ pub data Part { id: Id, land: StatedArea }
 
 pub data Building {
   id: Id,
-  plot: Id,  // The part that it stands on after every division, however old the building is.
+
+  // The part that it stands on after every division, however old the building is. If it's
+  // demolished by the day of a division, this may be the undivided plot.
+  plot: Id,
   floor_area: StatedArea,
   date: Date? = none,  // With no date, it's older than every other record.
+  demolished: Date? = none,
+} where is_in_order(date, demolished), "has to be demolished later than its date"
+
+fn is_in_order(built: Date?, demolished: Date?) -> Bool {
+  not (built is some(first) and demolished is some(last) and last <= first)
 }
+
+// A demolition takes effect at the start of its day.
+pub fn Building.is_gone_by(self, day: Date) -> Bool { @demolished is some(date) and date <= day }
 
 pub data Transfer { id: Id, date: Date, from: Id, to: Id, floor_area: StatedArea }
 

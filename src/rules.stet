@@ -140,9 +140,19 @@ pub spec fn keeps_limits(town: Town, transfers: [TransferOutcome], original: Int
   }
 }
 
-// The floor area that stands on a plot, or on its parts.
-pub spec fn built_on(town: Town, buildings: [Building], plot: Int) -> Int {
-  buildings.sum(building => floor_area_on(town, building, plot))
+// Whether a building still counts on that day. One that's only approved does.
+pub spec fn stands_on(building: Building, day: Date) -> Bool {
+  demolished = building.demolished else return true
+  day < demolished
+}
+
+// The floor area that stands on a plot, or on its parts, on the day of the settlement.
+pub spec fn built_on(town: Town, register: Register, plot: Int) -> Int {
+  register.buildings.sum(building => if stands_on(building, register.as_of) {
+    floor_area_on(town, building, plot)
+  } else {
+    0
+  })
 }
 
 pub spec fn floor_area_on(town: Town, building: Building, plot: Int) -> Int {
@@ -250,7 +260,7 @@ pub spec fn has_true_figures(
     and listed.exists_on(register.as_of)
     and (statement.part_of is none) == (listed.parent is none)
     and (listed.parent is not none or statement.entitlement.units == entitlement_of(town, plot))
-    and statement.built.units == built_on(town, register.buildings, plot)
+    and statement.built.units == built_on(town, register, plot)
     and statement.given.units == moved_by(town, settled.transfers, plot, :giving)
     and statement.received.units == moved_by(town, settled.transfers, plot, :receiving)
     and statement.granted.units == granted_on(town, settled.decisions, plot)
@@ -312,6 +322,5 @@ pub spec fn gains_nothing_by_division(
   entitlement: Int,
 ) -> Bool {
   holding = entitlement + gained_by_all(town, settled.transfers, plot)
-  granted_on_all(town, settled.decisions, plot)
-    <= max(holding - built_on(town, register.buildings, plot), 0)
+  granted_on_all(town, settled.decisions, plot) <= max(holding - built_on(town, register, plot), 0)
 }

@@ -225,7 +225,7 @@ pub fn Town.of(register: Register) -> Town fails Problem {
 
   for building in register.buildings {
     plot = town.find(building.plot, Entry { kind: :building, id: building.id })
-    if town.plots[plot].divided is not none {
+    if town.plots[plot].divided is some(day) and not building.is_gone_by(day) {
       fail Problem.on_divided_plot(building.id, building.plot)
     }
   }

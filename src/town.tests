@@ -1,4 +1,5 @@
-import ./samples { application, building, division, town_of, transfer }
+import ./register { Building }
+import ./samples { application, building, division, town_of, transfer, year }
 
 fn problem_in(register: Register) -> Text {
   _ = Town.of(register) catch problem { return "{problem}" }
@@ -87,4 +88,17 @@ test "a division can't lose land" {
   divisions: List<Division> = [division("P", 2010, [("A", 500), ("B", 499.99)])]
   expect problem_in(Register { ..town_of([("P", 1000)]), divisions })
     == "plot P has 1000.00 m² of land, but its parts have 999.99 m²"
+}
+
+test "a building may name a divided plot only if it's gone by the day of the division" {
+  town = Register {
+    ..town_of([("P", 1000)]),
+    divisions: [division("P", 2010, [("A", 500), ("B", 500)])],
+  }
+
+  mill = building("P", 1)
+  early = Building { ..mill, demolished: year(each(2009, 2010)) }
+  expect problem_in(Register { ..town, buildings: [early] }) == "none"
+  expect problem_in(Register { ..town, buildings: [Building { ..mill, demolished: year(2011) }] })
+    == "building house on P has to name the part of plot P that it stands on"
 }

@@ -2,13 +2,17 @@
 part of history
 
 spec fn events_in(register: Register) -> [Event] {
-  register.buildings.map(building => Event.building(building))
+  register.buildings
+      .filter(building => not stands_on(building, register.as_of))
+      .map(building => Event.demolition(building))
+    + register.buildings.map(building => Event.building(building))
     + register.divisions.map(division => Event.division(division))
     + register.transfers.map(transfer => Event.transfer(transfer))
 }
 
 spec fn date_of(event: Event) -> Date? {
   match event {
+    :demolition(building) => building.demolished
     :building(building) => building.date
     :division(division) => division.date
     :transfer(transfer) => transfer.date
@@ -18,9 +22,10 @@ spec fn date_of(event: Event) -> Date? {
 // Where an event comes among those of its day.
 spec fn rank_of(event: Event) -> Int {
   match event {
-    :building(_) => 0
-    :division(_) => 1
-    :transfer(_) => 2
+    :demolition(_) => 0
+    :building(_) => 1
+    :division(_) => 2
+    :transfer(_) => 3
   }
 }
 
@@ -116,16 +121,16 @@ proof fn quotas_are_added(
 }
 
 spec fn built_in(town: Town, events: [Event], plot: Int) -> Int {
-  events.sum(event => if event is :building(building) {
-    floor_area_on(town, building, plot)
-  } else {
-    0
+  events.sum(event => match event {
+    :demolition(building) => -floor_area_on(town, building, plot)
+    :building(building) => floor_area_on(town, building, plot)
+    else => 0
   })
 }
 
 proof fn timeline_has_the_buildings(town: Town, register: Register, events: [Event], plot: Int) {
   require is_permutation(events, events_in(register))
-  claim built_in(town, events, plot) == built_on(town, register.buildings, plot)
+  claim built_in(town, events, plot) == built_on(town, register, plot)
 
   prove built_in(town, events, plot) == built_in(town, events_in(register), plot)
 }
