@@ -1,6 +1,6 @@
 // Checks the rules in NOTES.md on random towns. The checks read only the register and the
 // settlement, and use none of the library's helpers.
-import ./random_towns { random_town, tangled_town }
+import ./random_towns { random_town, tangled_town, with_demolitions }
 import ./register { Application, Building, Plot, Zone }
 import ./samples { statement, year }
 import ./source { Origin }
@@ -10,7 +10,8 @@ const town_count = 2000
 
 fn any_town() -> Register {
   seed = u64(each(0..town_count))
-  if each(false, true) { tangled_town(seed) } else { random_town(seed) }
+  town = if each(false, true) { tangled_town(seed) } else { random_town(seed) }
+  if each(false, true) { with_demolitions(town, seed) } else { town }
 }
 
 // In a random town, a part's id begins with the id of the plot that it was cut from.
@@ -39,9 +40,13 @@ fn exists_on(register: Register, plot: Id, day: Date) -> Bool {
   })
 }
 
+fn stands(register: Register, building: Building) -> Bool {
+  (building.demolished else year(9999)) > register.as_of
+}
+
 fn built_on(register: Register, plot: Id) -> SquareMeters {
   register.buildings
-    .filter(building => is_within(building.plot, plot))
+    .filter(building => is_within(building.plot, plot) and stands(register, building))
     .sum(building => building.floor_area)
 }
 
@@ -210,6 +215,21 @@ test "a transfer moves area only between neighbors, and within the supplied limi
       expect received_by(settled, plot.id).units * 10_000 <= entitlement * percent.units
     }
   }
+}
+
+test "a demolition never changes what an earlier transfer moved" {
+  register = any_town()
+  day = year(each(2018, 2024))
+  var kept = copy register
+  for edit building in kept.buildings {
+    is_divided = register.divisions.any(division => division.plot == building.plot)
+    if building.demolished is some(gone) and gone >= day and not is_divided {
+      building.demolished = none
+    }
+  }
+
+  expect settle(kept).transfers.filter(transfer => transfer.date < day)
+    == settle(register).transfers.filter(transfer => transfer.date < day)
 }
 
 test "an application never loses area to one with a lower priority" {

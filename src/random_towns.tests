@@ -173,3 +173,27 @@ pub fn tangled_town(seed: u64) -> Register {
 
   register
 }
+
+// The same town with more buildings, most of which are demolished at some time. Some stand on plots
+// that are divided later.
+pub fn with_demolitions(take town: Register, seed: u64) -> Register {
+  var rng = random.new(~seed), register = town
+  var plots = register.plots.map(plot => Part { id: plot.id, land: plot.land })
+  plots.append(register.divisions.flat_map(division => division.parts))
+  for number in 0..rng.below(14) {
+    plot = plots[rng.below(plots.size)]
+    built = 2011 + rng.below(18)
+    gone = year(built + 1 + rng.below(12))
+    divided = register.divisions.first_where(division => division.plot == plot.id)?.date
+    if divided is some(day) and day < gone { continue }
+    register.buildings.insert(rng.below(register.buildings.size + 1), Building {
+      id: "D{number}",
+      plot: plot.id,
+      floor_area: hundredths_up_to(edit rng, 1 + plot.land.units / 2),
+      date: if rng.below(2) == 0 { year(built) } else { none },
+      demolished: gone,
+    })
+  }
+
+  register
+}
