@@ -182,3 +182,28 @@ pub fn Account.release(edit self, wanted: Area) -> Area {
 
   released
 }
+
+// Of the area that existing buildings use here, the newest `freed` would be given back. This books
+// as much of that as is wanted for an application instead, from the oldest source first.
+pub fn Account.hand_over(edit self, application: Id, freed: Area, wanted: Area) -> List<Draw> {
+  require freed <= @for_buildings()
+  claim drawn(result) == min(freed, wanted).units and @spare() == (old self).spare()
+  claim every draw in result { draw.freed and (old self).holds(draw.origin) }
+  claim identical(self, Account { ..old self, sources: @sources }) and @has_sources_of(old self)
+
+  var draws = List<Draw>(), staying = @for_buildings() - freed, missing = wanted
+  for at in 0..@sources.size {
+    booked = @sources[at].for_buildings()
+    stays = min(booked, staying)
+    area = min(booked - stays, missing)
+    if area > 0 {
+      @sources[at].hand_over(application, area)
+      draws.push(Draw { area, origin: @sources[at].origin, freed: true })
+    }
+
+    staying -= stays
+    missing -= area
+  }
+
+  draws
+}

@@ -3,7 +3,7 @@
 //
 // Dividing a plot doesn't touch its sources. Each part gets a share, which is a ceiling on what it
 // may draw from them, so the parts together can never get more than the whole had left.
-part ledger_terms, proofs/ledger
+part clearance, ledger_terms, proofs/ledger
 
 import ./account { Account, Freed }
 import ./source { Draw, Origin, Source, Use, drawn, drawn_from, total }

@@ -1,3 +1,6 @@
+import random { Rng }
+import ./units { SquareMeters }
+
 // Plot 0 may carry 500. It's divided into plots 1, 2 and 3, whose shares are 200, 150 and 150.
 fn divided(built: [Area; 3]) -> Ledger {
   var ledger = Ledger()
@@ -172,4 +175,109 @@ test "what a demolition returns goes back through every division, and makes good
   expect ledger.unused_of(0) == [300] and ledger.unused_of(1) == [50]
   ledger.demolish(5, 250)
   expect ledger.all_available() == [500, 300, 150, 150, 400, 100, 200]
+}
+
+fn Ledger.cleared(self, plot: PlotIndex, demolished: Area) -> Clearance {
+  @clearance(plot, demolished, @unsupported())
+}
+
+test "a clearance leaves a part its share, and not its old size" {
+  clearance = divided([400, 0, 0]).cleared(1, 400)
+  expect clearance.available == 200 and clearance.freed == 200
+}
+
+test "a clearance leaves out what the other parts' buildings would take" {
+  var ledger = divided([400, 100, 0])
+  ledger.build(3, 70)
+  ledger.open("N", 50)
+  ledger.transfer("T", 4, 2, 50)
+  clearance = ledger.cleared(2, 100)
+  expect clearance.available == 80 and clearance.freed == 30
+}
+
+test "area that's handed over is the oldest of what would be freed, and can't be freed again" {
+  var ledger = divided([0, 0, 100])
+  ledger.open("N", 500)
+  ledger.transfer("T", 4, 2, 40)
+  ledger.transfer("U", 4, 2, 60)
+  ledger.build(2, 220)
+  before = ledger.all_available()
+  expect ledger.hand_over(2, "first", 140, ledger.cleared(2, 150)) == [
+    Draw { area: 30, origin: Origin { land: "N", transfer: "U" }, freed: true },
+    Draw { area: 110, origin: Origin { land: "P" }, freed: true },
+  ]
+
+  expect ledger.hand_over(2, "second", 70, ledger.cleared(2, 70)) == [
+    Draw { area: 30, origin: Origin { land: "N", transfer: "T" }, freed: true },
+    Draw { area: 30, origin: Origin { land: "N", transfer: "U" }, freed: true },
+    Draw { area: 10, origin: Origin { land: "P" }, freed: true },
+  ]
+
+  expect ledger.all_available() == before and ledger.accounts[0].for_buildings() == 100
+}
+
+fn Ledger.any_whole_plot(self, edit rng: Rng) -> PlotIndex {
+  loop {
+    plot = rng.below(@accounts.size)
+    if @accounts[plot].parts.is_empty() { return plot }
+  }
+}
+
+fn up_to(edit rng: Rng, most: Area) -> Area { SquareMeters.units(rng.below(most.units + 1)) }
+
+// An estate whose parts receive area and are built on, and are then divided again. Plot 1 gives.
+fn crowded_estate(edit rng: Rng) -> Ledger {
+  var ledger = Ledger()
+  ledger.open("P", 1)
+  ledger.open("N", 100)
+  for step in 0..24 {
+    plot = ledger.any_whole_plot(edit rng)
+    if plot == 1 { continue }
+    account = ledger.accounts[plot]
+    match rng.below(3) {
+      0 => ledger.transfer("T{step}", 1, plot, up_to(edit rng, 0.3))
+      1 => ledger.build(plot, up_to(edit rng, 0.8))
+      else => {
+        all = account.covered + account.uncovered
+        (share, built) = (up_to(edit rng, account.holding), up_to(edit rng, all))
+        ledger.divide(plot, [
+          NewPart { share, built },
+          NewPart { share: account.holding - share, built: all - built },
+        ])
+      }
+    }
+  }
+
+  ledger
+}
+
+test "a clearance agrees with a real demolition, also after other buildings are replaced" {
+  var rng = random.new(u64(each(0..3000)))
+  var ledger = crowded_estate(edit rng)
+  var standing = ledger.accounts.map(account => account.covered + account.uncovered)
+  for turn in 0..12 {
+    plot = ledger.any_whole_plot(edit rng)
+    demolished = up_to(edit rng, standing[plot])
+    standing[plot] -= demolished
+    clearance = ledger.cleared(plot, demolished)
+    var real = copy ledger
+    real.demolish(plot, demolished)
+    expect clearance.available == real.available(plot)
+    for at, step in clearance.steps {
+      ancestor = ledger.lineage(plot)[at]
+      expect step.own == real.accounts[ancestor].unused() - ledger.accounts[ancestor].unused()
+    }
+
+    area = up_to(edit rng, clearance.freed)
+    draws = ledger.hand_over(plot, "A{turn}", area, clearance)
+    expect total(draws) == area
+    for draw in draws {
+      expect draw.area <= real.unused_from(draw.origin) - ledger.unused_from(draw.origin)
+    }
+  }
+}
+
+fn Ledger.unused_from(self, origin: Origin) -> Area {
+  sources = @accounts.flat_map(account => account.sources)
+  sources.filter(source => source.origin == origin).sum(source => source.unused)
 }

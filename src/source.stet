@@ -1,5 +1,6 @@
 // A source is a fixed amount of floor area, with a record of what each square meter of it is used
 // for. All floor area in a town is in some source.
+import json { Json }
 import ./units { Area, Id }
 
 // Floor area arises from a plot's land, and may have reached another plot by a transfer.
@@ -7,8 +8,10 @@ pub data Origin { land: Id, transfer: Id? = none }
 
 pub type Use = buildings | transfer(Id) | application(Id)
 
-// Floor area that was taken from one source.
-pub data Draw { area: Area, origin: Origin }
+// Floor area that was taken from one source. It's `freed` if it comes from a replaced building.
+pub data Draw { area: Area, origin: Origin, freed: Bool = false }
+
+pub Draw is Json { omits_defaults = true }
 
 pub fn total(draws: [Draw]) -> Area {
   claim result.units == drawn(draws)
@@ -83,4 +86,13 @@ pub fn Source.release(edit self, wanted: Area) -> Area {
   booked -= area
   @unused += area
   area
+}
+
+// Books area for an application instead of for the buildings that it replaces.
+pub fn Source.hand_over(edit self, application: Id, area: Area) {
+  proved require area.units <= @booked(:buildings)
+  claim @size == old @size and @origin == old @origin and @unused == old @unused
+  claim @booked(:buildings) == (old self).booked(:buildings) - area.units
+
+  _ = @book(:application(application), @release(area))
 }
