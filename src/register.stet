@@ -65,4 +65,5 @@ pub data Application {
   priority: Int,  // The lowest number is served first.
   floor_area: StatedArea,
   minimum: StatedArea? = none,  // The least that the project can do with, if not all of it.
+  replaces: List<Id> = [],      // The buildings that would be demolished for it.
 } where (minimum else floor_area) <= floor_area, "has a minimum above its floor_area"

@@ -2,7 +2,7 @@
 part proofs/town
 
 import time { Date }
-import ./register { Division, Register, StatedArea, Zone }
+import ./register { Application, Building, Division, Register, StatedArea, Zone }
 import ./units { Area, Id }
 
 pub type Kind = zone | plot | division | border | building | transfer | application
@@ -12,6 +12,7 @@ pub data Entry { kind: Kind, id: Id }
 pub type Problem =
   | listed_twice(Entry)
   | unknown(named_by: Entry, missing: Entry)
+  | named_twice(named_by: Entry, repeated: Entry)
   | adjoins_itself(Id)
   | divided_too_early(Id)
   | land_differs(plot: Id, whole: Area, parts: Area)
@@ -26,6 +27,7 @@ pub Problem is Shown {
     match self {
       :listed_twice(entry) => "{entry} is listed twice"
       :unknown(named_by, missing) => "{named_by} names {missing}, which isn't listed"
+      :named_twice(named_by, repeated) => "{named_by} names {repeated} twice"
       :adjoins_itself(plot) => "plot {plot} can't adjoin itself"
       :divided_too_early(plot) => "plot {plot} is divided, but no such plot exists by then"
       :land_differs(plot, whole, parts) =>
@@ -67,6 +69,7 @@ pub fn Plot.entitlement(self) -> Area {
 
 pub type Town {
   pub readonly plots: List<Plot> = [],
+  pub readonly buildings: Map<Id, Building> = Map(),
   indexes: Map<Id, PlotIndex> = Map(),
   borders: Set<(PlotIndex, PlotIndex)> = Set(),
 }
@@ -173,6 +176,15 @@ pub fn Town.of(register: Register) -> Town fails Problem {
       and register.applications.all_distinct(application => application.id)
   }
 
+  // The town's buildings are the register's, and no application names one twice.
+  claim if succeeds {
+    every building in register.buildings { result.buildings.get(building.id) == building }
+  }
+
+  claim if succeeds {
+    every application in register.applications { application.replaces.all_distinct(id => id) }
+  }
+
   // No border is made up.
   claim if succeeds {
     every one: PlotIndex {
@@ -187,7 +199,7 @@ pub fn Town.of(register: Register) -> Town fails Problem {
   check_unique(:transfer, register.transfers.map(transfer => transfer.id))
   check_unique(:application, register.applications.map(application => application.id))
 
-  var town = Town {}
+  var town = Town { buildings: Map.of(register.buildings, building => (building.id, building)) }
   zones = Map.of(register.zones, zone => (zone.id, zone))
   for at, plot in register.plots {
     invariant town.plots.size == at and town.borders.is_empty()
@@ -237,6 +249,7 @@ pub fn Town.of(register: Register) -> Town fails Problem {
 
   for application in register.applications {
     _ = town.find(application.plot, Entry { kind: :application, id: application.id })
+    town.check_replaced(application)
   }
 
   town
@@ -371,8 +384,27 @@ fn Town.find(self, id: Id, named_by: Entry) -> PlotIndex {
   @indexes.get(id) else fail Problem.unknown(named_by, Entry { kind: :plot, id })
 }
 
+fn Town.check_replaced(self, application: Application) {
+  claim if succeeds { application.replaces.all_distinct(id => id) }
+
+  named_by = Entry { kind: :application, id: application.id }
+  if application.replaces.first_where(id => not @buildings.has(id)) is some(id) {
+    fail Problem.unknown(named_by, Entry { kind: :building, id })
+  }
+
+  if first_repeated(application.replaces) is some(id) {
+    fail Problem.named_twice(named_by, Entry { kind: :building, id })
+  }
+}
+
 fn check_unique(kind: Kind, ids: [Id]) {
   claim succeeds == ids.all_distinct(id => id)
+
+  if first_repeated(ids) is some(id) { fail Problem.listed_twice(Entry { kind, id }) }
+}
+
+fn first_repeated(ids: [Id]) -> Id? {
+  claim (result is none) == ids.all_distinct(id => id)
 
   var seen = Set<Id>()
   for at, id in ids {
@@ -380,7 +412,9 @@ fn check_unique(kind: Kind, ids: [Id]) {
       seen.has(other) == any earlier in 0..at { ids[earlier] == other }
     }
 
-    if seen.has(id) { fail Problem.listed_twice(Entry { kind, id }) }
+    if seen.has(id) { return id }
     seen.add(id)
   }
+
+  none
 }

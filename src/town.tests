@@ -1,4 +1,4 @@
-import ./register { Building }
+import ./register { Application, Building }
 import ./samples { application, building, division, town_of, transfer, year }
 
 fn problem_in(register: Register) -> Text {
@@ -101,4 +101,19 @@ test "a building may name a divided plot only if it's gone by the day of the div
   expect problem_in(Register { ..town, buildings: [early] }) == "none"
   expect problem_in(Register { ..town, buildings: [Building { ..mill, demolished: year(2011) }] })
     == "building house on P has to name the part of plot P that it stands on"
+}
+
+test "an application names each building that it replaces once, and only listed ones" {
+  (replaces, problem): (List<Id>, Text) = each(
+    ([], "none"),
+    (["house on A"], "none"),
+    (["house on A", "barn"], "application villa names building barn, which isn't listed"),
+    (["house on A", "house on A"], "application villa names building house on A twice"),
+  )
+
+  expect problem_in(Register {
+    ..town_of([("A", 1000)]),
+    buildings: [building("A", 1)],
+    applications: [Application { ..application("villa", "A", 10), replaces }],
+  }) == problem
 }
