@@ -7,7 +7,7 @@ import ./rules { answers, granted_from, granted_on, granted_on_all, granted_with
 import ./settlement { Decision, Refusal }
 import ./source { Origin, drawn }
 import ./town { Plot, PlotIndex, Town }
-import ./units { Area }
+import ./units { Area, Id }
 
 // Whether the decision at this turn had all that its plot could draw before any was served, less at
 // most the earlier grants on parts of the same original plot. No more than it left remains `after`.
@@ -74,7 +74,7 @@ pub fn serve(
 
   claim is_granted(town, old rights, rights, result)
 
-  var decisions = List<Decision>()
+  var decisions = List<Decision>(), replaced = Set<Id>()
   queue = in_serving_order(applications)
   for at, application in queue {
     invariant decisions.size == at
@@ -83,7 +83,7 @@ pub fn serve(
     invariant every turn in 0..at { had_its_turn(town, old rights, rights, decisions, turn) }
 
     spec before = rights
-    decision = decide(edit rights, town, application, as_of)
+    decision = decide(edit rights, town, application, replaced, as_of)
     prove every draw in decision.sources {
       is_own((old rights).ledger.accounts, town.position(decision.plot), draw.origin)
     } by {
@@ -95,6 +95,7 @@ pub fn serve(
       )
     }
 
+    if decision.replaces is some(buildings) { replaced.extend(buildings) }
     decisions.push(decision)
   }
 
@@ -124,7 +125,14 @@ pub fn in_serving_order(applications: [Application]) -> List<Application> {
   applications.sorted_by(application => (application.priority, application.filed))
 }
 
-fn decide(edit rights: Rights, town: Town, application: Application, as_of: Date) -> Decision {
+// `replaced` has the buildings that earlier grants replace.
+fn decide(
+  edit rights: Rights,
+  town: Town,
+  application: Application,
+  replaced: Set<Id>,
+  as_of: Date,
+) -> Decision {
   proved require rights.follows(town)
   claim rights.ledger.balance() == (old rights).ledger.balance() - result.granted.units
   claim drawn(result.sources) == result.granted.units
@@ -160,7 +168,17 @@ fn decide(edit rights: Rights, town: Town, application: Application, as_of: Date
     return Decision { ..decision, refusal }
   }
 
-  available = rights.available(town, plot)
+  buildings = application.replaces.filter(id => not town.building(id).is_gone_by(as_of))
+  if buildings.first_where(id => not is_on(town, id, plot)) is some(id) {
+    return Decision { ..decision, refusal: :building_elsewhere, refused_for: id }
+  }
+
+  if buildings.first_where(id => replaced.has(id)) is some(id) {
+    return Decision { ..decision, refusal: :already_replaced, refused_for: id }
+  }
+
+  offer = rights.offer(town, plot, buildings.sum(id => town.building(id).floor_area))
+  available = offer.available
   granted = grantable(application, available)
     else return Decision { ..decision, available, refusal: :too_little_area }
 
@@ -168,8 +186,14 @@ fn decide(edit rights: Rights, town: Town, application: Application, as_of: Date
     ..decision,
     available,
     granted,
-    sources: rights.grant(town, plot, application.id, granted),
+    replaces: if buildings.is_empty() { none } else { buildings },
+    sources: rights.grant(town, offer, application.id, granted),
   }
+}
+
+// A building may name a part that's only cut from the plot after the settlement.
+fn is_on(town: Town, building: Id, plot: PlotIndex) -> Bool {
+  town.lineage(town.index_of(town.building(building).plot)).has(plot)
 }
 
 fn inadmissible(application: Application, plot: Plot, as_of: Date) -> Refusal? {

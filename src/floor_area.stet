@@ -190,8 +190,8 @@ fn contested_remainders(town: Town, rights: Rights) -> List<Remainder> {
   // The most that each plot and its parts could be granted from sources of their own.
   var own = List<Area>.filled(ledger.accounts.size, 0)
   for index, account in reverse ledger.accounts {
-    own[index] =
-      min(account.unused() + account.parts.sum(part => own[part]), rights.headroom[index])
+    headroom = max(rights.headroom[index], 0)
+    own[index] = min(account.unused() + account.parts.sum(part => own[part]), headroom)
   }
 
   var contested = List<Remainder>()

@@ -93,3 +93,21 @@ test "a report leaves out the sections that would be empty" with scenarios {
       == "Settlement as of 2027-01-08. All areas are floor areas in m².\n"
   })
 }
+
+test "JSON has `replaces` and `freed` only where a grant replaces a building" with scenarios {
+  with_tool(() => {
+    plain = run_command("--json town.json").stdout
+    expect not plain.contains("replaces") and not plain.contains("freed")
+
+    second = `{"id": "loft", "plot": "A", "filed": "2026-05-01", "priority": 2, "floor_area": 9, `
+    input =
+      one_plot.replace("150}", `350, "replaces": ["house"]}, ` + second + `"replaces": ["house"]}`)
+    printed = run_command("--json -", input: input).stdout.replace(" ", "").replace("\n", "")
+    expect printed.contains(
+      `"granted":350.00,"replaces":["house"],"sources":[`
+        + `{"area":300.00,"origin":{"land":"A"},"freed":true},{"area":50.00,"origin":{"land":"A"}}]}`
+    )
+
+    expect printed.contains(`"granted":0.00,"sources":[],"refusal":"already_replaced"}`)
+  })
+}

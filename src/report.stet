@@ -88,8 +88,13 @@ fn decision_lines(decision: Decision) -> Text {
     return "{subject}: refused {decision.requested}, as {refusal_text(refusal, decision)}\n"
   }
 
-  var lines = "{subject}: granted {decision.granted} of {decision.requested}\n"
-  for draw in decision.sources { lines.add("  {draw.area} from {origin_text(draw.origin)}\n") }
+  replacing = if decision.replaces is some(ids) { ", replacing " + ids.join(", ") } else { "" }
+  var lines = "{subject}: granted {decision.granted} of {decision.requested}{replacing}\n"
+  for draw in decision.sources {
+    freed = if draw.freed { ", freed by demolition" } else { "" }
+    lines.add("  {draw.area} from {origin_text(draw.origin)}{freed}\n")
+  }
+
   lines
 }
 
@@ -99,10 +104,13 @@ fn origin_text(origin: Origin) -> Text {
 }
 
 fn refusal_text(refusal: Refusal, decision: Decision) -> Text {
+  building = decision.refused_for else "a building"
   match refusal {
     :not_yet_filed => "it's filed after the day of the settlement"
     :plot_not_yet_created => "the plot doesn't exist yet"
     :plot_divided => "the plot has been divided"
+    :building_elsewhere => "{building} stands on another plot"
+    :already_replaced => "{building} is already being replaced"
     :too_little_area => "{decision.available} is left"
   }
 }

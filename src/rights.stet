@@ -6,7 +6,7 @@
 part proofs/rights
 
 import ./history { History }
-import ./ledger { Ledger, has_same_plots, is_own, may_draw }
+import ./ledger { Clearance, Ledger, has_same_plots, is_own, may_draw }
 import ./rules { gained_by_all }
 import ./source { Draw, Origin, drawn, drawn_from }
 import ./town { PlotIndex, Town, is_within }
@@ -14,12 +14,17 @@ import ./units { Area, Id, SquareMeters }
 
 pub type Rights {
   pub readonly ledger: Ledger,
-  pub readonly headroom: List<Area>,  // One for each plot.
+
+  // One of each for every plot, counting its parts. Headroom is negative if a plot is overbuilt.
+  pub readonly headroom: List<SquareMeters>,
+  unsupported: List<Area>,
 }
 
+// What a plot may be granted in place of buildings with the `replaced` floor area, which may be 0.
+pub data Offer { plot: PlotIndex, replaced: Area, available: Area, clearance: Clearance }
+
 // The least headroom of the plot and of every plot that it was cut from, in hundredths.
-pub spec fn least_headroom(town: Town, headroom: [Area], plot: Int) -> Int {
-  claim result >= 0
+pub spec fn least_headroom(town: Town, headroom: [SquareMeters], plot: Int) -> Int {
   decreases max(plot, 0)
 
   own = headroom.get(plot) else return 0
@@ -30,9 +35,9 @@ pub spec fn least_headroom(town: Town, headroom: [Area], plot: Int) -> Int {
   }
 }
 
-// The most that the plot may be granted, in hundredths.
+// The most that the plot may be granted while its buildings stay, in hundredths.
 pub spec fn Rights.may_have(self, town: Town, plot: Int) -> Int {
-  min(may_draw(@ledger.accounts, plot), least_headroom(town, @headroom, plot))
+  min(may_draw(@ledger.accounts, plot), max(least_headroom(town, @headroom, plot), 0))
 }
 
 pub spec fn Rights.follows(self, town: Town) -> Bool {
@@ -45,7 +50,7 @@ pub spec fn Rights.are_left_by(self, past: History, town: Town) -> Bool {
     and @headroom.size == past.totals.size
     and every plot, totals in past.totals {
       holding = totals.entitlement.units + gained_by_all(town, past.transfers, plot)
-      @headroom[plot].units == max(holding - totals.built.units, 0)
+      @headroom[plot].units == holding - totals.built.units
     }
 }
 
@@ -65,7 +70,7 @@ pub fn Rights.left_by(past: History, town: Town) -> Rights {
     add_within(edit left, town, town.index_of(transfer.to), transfer.moved)
   }
 
-  Rights { ledger: past.ledger, headroom: left.map(area => Area(max(area, 0))) }
+  Rights { ledger: past.ledger, headroom: left, unsupported: past.ledger.unsupported() }
 }
 
 // Adds to the figure of a plot, and of every plot that it was cut from.
@@ -85,9 +90,10 @@ fn add_within(edit figures: List<SquareMeters>, town: Town, plot: PlotIndex, are
   }
 }
 
-// The most that headroom lets the plot and its parts be granted together.
-pub fn Rights.ceiling(self, town: Town, plot: PlotIndex) -> Area {
-  claim result.units == least_headroom(town, @headroom, plot)
+// The most that headroom lets the plot and its parts be granted together, if this much of their
+// floor area is replaced.
+pub fn Rights.ceiling(self, town: Town, plot: PlotIndex, replaced: Area = 0) -> Area {
+  claim result.units == max(least_headroom(town, @headroom, plot) + replaced.units, 0)
 
   var area = @headroom[plot], last = plot
   while town.plots[last].parent is some(parent) {
@@ -99,7 +105,7 @@ pub fn Rights.ceiling(self, town: Town, plot: PlotIndex) -> Area {
     last = parent
   }
 
-  area
+  max(area + replaced, 0)
 }
 
 // The most floor area that a new building on the plot could have.
@@ -109,48 +115,49 @@ pub fn Rights.available(self, town: Town, plot: PlotIndex) -> Area {
   min(@ledger.available(plot), @ceiling(town, plot))
 }
 
+// The same, if some of the plot's floor area were demolished.
+pub fn Rights.offer(self, town: Town, plot: PlotIndex, replaced: Area) -> Offer {
+  claim result.plot == plot and result.replaced == replaced and @allows(town, result)
+
+  clearance = @ledger.clearance(plot, replaced, @unsupported)
+  available = min(clearance.available, @ceiling(town, plot, replaced))
+  Offer { plot, replaced, available, clearance }
+}
+
+pub spec fn Rights.allows(self, town: Town, offer: Offer) -> Bool {
+  ceiling = max(least_headroom(town, @headroom, offer.plot) + offer.replaced.units, 0)
+  offer.available.units == min(offer.clearance.available.units, ceiling)
+}
+
+// A consent may never be used, so a grant leaves room for the old buildings and for the new one,
+// whichever is larger.
 pub fn Rights.grant(
   edit self,
   town: Town,
-  plot: PlotIndex,
+  offer: Offer,
   application: Id,
   area: Area,
 ) -> List<Draw> {
-  proved require @follows(town) and area.units <= @may_have(town, plot)
+  proved require @follows(town) and @allows(town, offer) and area <= offer.available
 
-  // It comes out of the headroom of the plot, and of every plot that it was cut from.
+  // What it adds comes out of the headroom of the plot, and of every plot that it was cut from.
+  spec plot = offer.plot
+  spec added = max(area.units - offer.replaced.units, 0)
   claim @headroom.size == (old @headroom).size and every other, before in old @headroom {
     @headroom[other].units
-      == before.units - if is_within(town.plots, plot, other) { area.units } else { 0 }
+      == before.units - if is_within(town.plots, plot, other) { added } else { 0 }
   }
 
   // The ledger books it on the plot's own sources, which the draws name.
-  claim drawn(result) == area.units and @ledger.balance() == (old @ledger).balance() - area.units
+  claim drawn(result) == area.units
   claim has_same_plots(@ledger.accounts, (old @ledger).accounts)
   claim every draw in result { is_own((old @ledger).accounts, plot, draw.origin) }
-  claim every origin: Origin {
-    drawn_from(result, origin) == (old @ledger).spare_from(origin) - @ledger.spare_from(origin)
-  }
 
-  // The plot may have that much less. Other parts of its original lose at most that, and no others
-  // lose any.
-  claim @may_have(town, plot) == (old self).may_have(town, plot) - area.units
-  claim every other in 0..@ledger.accounts.size {
-    0
-      <= (old self).may_have(town, other) - @may_have(town, other)
-      <= if town.original(other) == town.original(plot) { area.units } else { 0 }
-  }
+  growth = max(area - offer.replaced, 0)
+  add_within(edit @headroom, town, offer.plot, -SquareMeters(growth))
 
-  lineage = town.lineage(plot)
-  for at, ancestor in lineage {
-    invariant @headroom.size == (old @headroom).size and every other, before in old @headroom {
-      @headroom[other].units == before.units - if lineage[..at].has(other) { area.units } else { 0 }
-    }
-
-    @headroom[ancestor] -= area
-  }
-
-  proof headroom_is_used(town, old @headroom, @headroom, plot, area.units)
-
-  @ledger.grant(plot, application, area)
+  freed = min(area, offer.clearance.freed)
+  var draws = @ledger.hand_over(offer.plot, application, freed, offer.clearance)
+  draws.append(@ledger.grant(offer.plot, application, area - freed))
+  draws
 }

@@ -62,11 +62,21 @@ pub data Decision {
   requested: Area,
   available: Area = 0,  // What the plot could draw on when the application's turn came.
   granted: Area = 0,
+  replaces: List<Id>? = none,  // The standing buildings that a grant replaces, if there are any.
   sources: List<Draw> = [],
   refusal: Refusal? = none,
+  refused_for: Id? = none,  // The building that's elsewhere, or already being replaced.
 }
 
-pub type Refusal = not_yet_filed | plot_not_yet_created | plot_divided | too_little_area
+pub Decision is Json { skip refused_for }
+
+pub type Refusal =
+  | not_yet_filed
+  | plot_not_yet_created
+  | plot_divided
+  | building_elsewhere
+  | already_replaced
+  | too_little_area
 
 // What became of one plot's land, or of one transfer.
 pub data SourceStatement {

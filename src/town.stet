@@ -261,6 +261,12 @@ pub fn Town.index_of(self, id: Id) -> PlotIndex {
   @indexes.get(id) else panic("Town.of has checked every plot that the register names")
 }
 
+pub fn Town.building(self, id: Id) -> read Building {
+  claim @buildings.get(id) == result
+
+  @buildings.get(id) else panic("Town.of has checked every building that the register names")
+}
+
 // The plot, the plot that it was cut from, and so on.
 pub fn Town.lineage(self, plot: PlotIndex) -> List<PlotIndex> {
   claim every other: PlotIndex { result.has(other) == is_within(@plots, plot, other) }

@@ -1,7 +1,13 @@
 // Lemmas about headroom, by induction along the plots that a part was cut from.
 part of rights
 
-spec fn is_used(town: Town, before: [Area], after: [Area], plot: Int, area: Int) -> Bool {
+spec fn is_used(
+  town: Town,
+  before: [SquareMeters],
+  after: [SquareMeters],
+  plot: Int,
+  area: Int,
+) -> Bool {
   0 <= plot < before.size
     and before.size == town.plots.size
     and after.size == before.size
@@ -13,8 +19,8 @@ spec fn is_used(town: Town, before: [Area], after: [Area], plot: Int, area: Int)
 
 proof fn least_headroom_falls(
   town: Town,
-  before: [Area],
-  after: [Area],
+  before: [SquareMeters],
+  after: [SquareMeters],
   plot: Int,
   area: Int,
   other: Int,
@@ -44,7 +50,13 @@ proof fn is_within_same_original(town: Town, part: Int, plot: Int) {
   if town.plots.get(part)?.parent is some(parent) { is_within_same_original(town, parent, plot) }
 }
 
-proof fn headroom_is_used(town: Town, before: [Area], after: [Area], plot: Int, area: Int) {
+proof fn headroom_is_used(
+  town: Town,
+  before: [SquareMeters],
+  after: [SquareMeters],
+  plot: Int,
+  area: Int,
+) {
   require is_used(town, before, after, plot, area)
   claim every other in 0..before.size {
     loss = least_headroom(town, before, other) - least_headroom(town, after, other)
