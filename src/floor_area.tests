@@ -1,6 +1,7 @@
 // Checks the rules in NOTES.md on random towns. The checks read only the register and the
 // settlement, and use none of the library's helpers.
-import ./random_towns { random_town, tangled_town, with_demolitions }
+import random
+import ./random_towns { random_town, tangled_town, with_demolitions, with_replacements }
 import ./register { Application, Building, Plot, Zone }
 import ./samples { statement, year }
 import ./source { Origin }
@@ -8,10 +9,16 @@ import ./units { Id, SquareMeters }
 
 const town_count = 2000
 
-fn any_town() -> Register {
-  seed = u64(each(0..town_count))
+fn any_town_from(seed: u64) -> Register {
   town = if each(false, true) { tangled_town(seed) } else { random_town(seed) }
   if each(false, true) { with_demolitions(town, seed) } else { town }
+}
+
+fn any_town() -> Register { any_town_from(u64(each(0..town_count))) }
+
+fn any_town_with_replacements() -> Register {
+  seed = u64(each(0..town_count))
+  with_replacements(any_town_from(seed), seed)
 }
 
 // In a random town, a part's id begins with the id of the plot that it was cut from.
@@ -165,7 +172,7 @@ test "no grant leaves a divided plot with more floor area than it could carry wh
 }
 
 test "an application draws only on its own plot and on transfers to it" {
-  register = any_town()
+  register = if each(false, true) { any_town_with_replacements() } else { any_town() }
   settled = settle(register)
   for decision in settled.decisions {
     expect decision.sources.sum(draw => draw.area) == decision.granted
@@ -233,7 +240,7 @@ test "a demolition never changes what an earlier transfer moved" {
 }
 
 test "an application never loses area to one with a lower priority" {
-  register = any_town()
+  register = if each(false, true) { any_town_with_replacements() } else { any_town() }
   settled = settle(register)
   for lowest in 0..2 {
     higher = register.applications.filter(application => application.priority <= lowest)
@@ -319,6 +326,130 @@ test "a remainder is listed as contested just where the parts' retained areas ov
     expect (retained > most_for(register, plot.id))
       == settled.contested.any(remainder => is_within(remainder.plot, plot.id))
   }
+}
+
+fn replaced_by(register: Register, decision: Decision) -> List<Building> {
+  register.buildings.filter(building => (decision.replaces else []).has(building.id))
+}
+
+fn freed_for(decision: Decision) -> SquareMeters {
+  decision.sources.filter(draw => draw.freed).sum(draw => draw.area)
+}
+
+// The town after its last record, so that a later settlement sees only what a test adds.
+fn as_of_2030(register: Register) -> Register {
+  var settled = Register { ..register, as_of: year(2030) }
+  for edit building in settled.buildings {
+    if stands(Register { ..register, as_of: year(2030) }, building) { building.demolished = none }
+  }
+
+  settled
+}
+
+fn demolish(edit register: Register, ids: [Id], day: Date) {
+  for edit building in register.buildings {
+    if ids.has(building.id) and (building.demolished else day) >= day { building.demolished = day }
+  }
+}
+
+test "whichever projects are carried out, each new building has support and fits the whole plot" {
+  register = as_of_2030(any_town_with_replacements())
+  granted = settle(register).decisions.filter(decision => decision.granted > 0)
+
+  // All of them, or some by chance.
+  var rng = random.new(u64(register.buildings.size + register.transfers.size))
+  for round in 0..3 {
+    carried_out = granted.filter(_ => round == 0 or rng.below(2) == 0)
+    var later = Register { ..register, as_of: year(2040), applications: [] }
+    for decision in carried_out { demolish(edit later, decision.replaces else [], year(2031)) }
+    cleared = settle(later)
+    for decision in carried_out {
+      later.buildings.push(Building {
+        id: decision.application,
+        plot: decision.plot,
+        floor_area: decision.granted,
+        date: year(2032),
+      })
+    }
+
+    built = settle(later)
+    expect built.sources.sum(source => for_buildings(source))
+      == cleared.sources.sum(source => for_buildings(source))
+        + carried_out.sum(decision => decision.granted)
+    for decision in carried_out {
+      expect statement(built, decision.plot).overbuilt == 0
+      for division in register.divisions.filter(each => is_within(decision.plot, each.plot)) {
+        expect left_if_whole(built, division.plot) >= 0
+      }
+    }
+  }
+}
+
+test "area that supports a standing building goes only to the one grant that replaces it" {
+  register = any_town_with_replacements()
+  settled = settle(register)
+  for building in register.buildings {
+    expect settled.decisions.count(decision => replaced_by(register, decision).has(building)) <= 1
+  }
+
+  for decision in settled.decisions {
+    replaced = replaced_by(register, decision)
+    expect replaced.all(each => stands(register, each) and is_within(each.plot, decision.plot))
+    expect freed_for(decision) <= replaced.sum(building => building.floor_area)
+  }
+
+  // Each source's buildings lose just what's shown as freed, and the rest was unused.
+  draws = settled.decisions.flat_map(decision => decision.sources)
+  for at, before in settle(Register { ..register, applications: [] }).sources {
+    freed = draws.filter(draw => draw.freed and draw.origin == before.origin).sum(draw => draw.area)
+    expect for_buildings(settled.sources[at]) == for_buildings(before) - freed
+    expect settled.sources[at].unused
+      == before.unused + freed - granted_from(settled, before.origin)
+  }
+}
+
+test "a replacement that's served first has what its plot would retain after the demolitions" {
+  register = as_of_2030(any_town_with_replacements())
+  for application in register.applications.filter(each => not each.replaces.is_empty()) {
+    decision = settle(Register { ..register, applications: [application] }).decisions[0]
+    if decision.refusal is not (none | some(:too_little_area)) { continue }
+    var later = Register { ..register, as_of: year(2040) }
+    demolish(edit later, application.replaces, year(2031))
+    expect decision.available == statement(settle(later), application.plot).retained
+  }
+}
+
+test "replacements change no figure from before the grants, and a refusal changes nothing" {
+  register = any_town_with_replacements()
+  settled = settle(register)
+  idle = settle(Register { ..register, applications: [] })
+  expect settled.contested == idle.contested and settled.transfers == idle.transfers
+  expect settled.plots.map(plot => (plot.built, plot.overbuilt, plot.retained))
+    == idle.plots.map(plot => (plot.built, plot.overbuilt, plot.retained))
+
+  granted = settled.decisions.filter(decision => decision.refusal is none)
+  applications =
+    register.applications.filter(each => granted.any(grant => grant.application == each.id))
+  expect settle(Register { ..register, applications })
+    == Settlement { ..settled, decisions: granted }
+}
+
+test "the random replacements reach both refusals, and freed area that falls short" {
+  var elsewhere = 0, again = 0, mixed = 0, short = 0
+  for number in 0..town_count {
+    seed = u64(number)
+    register = with_replacements(with_demolitions(tangled_town(seed), seed), seed)
+    decisions = settle(register).decisions
+    elsewhere += decisions.count(decision => decision.refusal is some(:building_elsewhere))
+    again += decisions.count(decision => decision.refusal is some(:already_replaced))
+    mixed += decisions.count(decision => 0 < freed_for(decision) < decision.granted)
+    short += decisions.count(decision => {
+      replaced = replaced_by(register, decision).sum(building => building.floor_area)
+      freed_for(decision) < min(decision.granted, replaced)
+    })
+  }
+
+  expect elsewhere >= 100 and again >= 100 and mixed >= 100 and short >= 10
 }
 
 test "the random towns reach the hard cases" {

@@ -197,3 +197,30 @@ pub fn with_demolitions(take town: Register, seed: u64) -> Register {
 
   register
 }
+
+// The same town, with applications to replace buildings. Most name buildings on their own plot.
+pub fn with_replacements(take town: Register, seed: u64) -> Register {
+  var rng = random.new(seed + 1_000_000), register = town
+  if register.buildings.is_empty() { return register }
+  for number in 0..rng.below(7) {
+    first = register.buildings[rng.below(register.buildings.size)]
+    var replaces: List<Id> = [first.id]
+    for other in register.buildings {
+      if rng.below(if other.plot == first.plot { 3 } else { 60 }) == 0 {
+        replaces.push_unique(other.id)
+      }
+    }
+
+    register.applications.push(Application {
+      id: "R{number}",
+      plot: first.plot,
+      filed: year(2026),
+      priority: rng.below(3),
+      floor_area: hundredths_up_to(edit rng, 2 * first.floor_area.units),
+      minimum: if rng.below(4) > 0 { 0.01 } else { none },
+      replaces,
+    })
+  }
+
+  register
+}
