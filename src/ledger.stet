@@ -180,6 +180,8 @@ pub fn Ledger.demolish(edit self, plot: PlotIndex, floor_area: Area) {
   edit account = @accounts[plot]
   Freed { own, returned } = account.freed_by(floor_area)
   account.uncovered -= floor_area - own - returned
+  if own + returned == 0 { return }
+
   account.covered -= own + returned
   _ = account.release(own)
 

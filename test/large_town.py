@@ -1,5 +1,5 @@
 #!/usr/bin/env python3
-"""Runs the built program on a city, and on one plot that is divided again and again."""
+"""Runs the built program on cities, and on plots that are divided into very many parts."""
 import json
 import os
 import subprocess
@@ -36,6 +36,10 @@ def application(site, area, priority):
     return {"id": site, "plot": site, "filed": "2026-01-01", "priority": priority, "floor_area": area}
 
 
+def replacement(site, area):
+    return {**application(site, area, 1), "minimum": 1, "replaces": [site]}
+
+
 def granted(settlement):
     return {d["application"]: d["granted"] for d in settlement["decisions"] if d["granted"] > 0}
 
@@ -68,6 +72,25 @@ def check_estate(count):
     assert granted(settlement) == {f"lot{i}": 50 for i in range(count // 2)}
 
 
+def check_renewal(count, depth):
+    """Every plot's house is replaced: on whole plots, and on the lots of two overbuilt estates."""
+    whole = [f"p{i}" for i in range(count)]
+    wide = [f"w{i}" for i in range(count)]
+    deep = [f"lot{i}" for i in range(depth)]
+    sites = whole + wide + deep
+    settlement = settle(
+        plots=[plot(site, 100) for site in whole]
+        + [plot("wide", 100 * count), plot("rest0", 100 * (depth + 1))],
+        divisions=[division("wide", [(site, 100) for site in wide])]
+        + [division(f"rest{i}", [(deep[i], 100), (f"rest{i + 1}", 100 * (depth - i))]) for i in range(depth)],
+        buildings=[building(site, 50) for site in sites]
+        + [{**building(site, 20), "id": f"shed on {site}", "demolished": "2020-01-01"} for site in sites]
+        + [{**building(wide[0], 10), "id": "excess"}, building(f"rest{depth}", 60)],
+        applications=[replacement(site, 60) for site in sites],
+    )
+    assert granted(settlement) == {**dict.fromkeys(whole, 50), **dict.fromkeys(wide + deep, 40)}
+
+
 def check_largest_values():
     most = 1_000_000_000
     settlement = settle(
@@ -84,4 +107,5 @@ def check_largest_values():
 
 check_city(25_000)
 check_estate(2_000)
+check_renewal(50_000, 2_000)
 check_largest_values()
