@@ -76,6 +76,13 @@ pub spec fn Account.spare_from(self, origin: Origin) -> Int {
   @sources.sum(source => if source.origin == origin { source.unused.units } else { 0 })
 }
 
+// The same, with the area that supports existing buildings.
+pub spec fn Account.uncommitted_from(self, origin: Origin) -> Int {
+  claim result >= 0
+
+  @sources.sum(source => if source.origin == origin { source.uncommitted() } else { 0 })
+}
+
 // The size of the sources with one origin, used or not.
 pub spec fn Account.size_from(self, origin: Origin) -> Int {
   @sources.sum(source => if source.origin == origin { source.size.units } else { 0 })
@@ -126,13 +133,17 @@ pub spec fn Account.holds(self, origin: Origin) -> Bool {
 pub fn Account.book(edit self, use: Use, wanted: Area) -> List<Draw> {
   claim drawn(result) == min(wanted.units, (old self).spare())
   claim @spare() == (old self).spare() - drawn(result)
-  claim every draw in result { (old self).holds(draw.origin) }
+  claim every draw in result { not draw.freed and (old self).holds(draw.origin) }
   claim identical(self, Account { ..old self, sources: @sources }) and @has_sources_of(old self)
   claim @booked(use) == (old self).booked(use) + drawn(result)
 
   // Each draw names the source that it came out of.
   claim every origin: Origin {
     drawn_from(result, origin) == (old self).spare_from(origin) - @spare_from(origin)
+  }
+
+  claim use is :buildings or every origin: Origin {
+    drawn_from(result, origin) == (old self).uncommitted_from(origin) - @uncommitted_from(origin)
   }
 
   // No source is touched until the older ones are used up.
@@ -146,6 +157,10 @@ pub fn Account.book(edit self, use: Use, wanted: Area) -> List<Draw> {
     invariant missing.units == wanted.units - drawn(draws)
     invariant every origin: Origin {
       drawn_from(draws, origin) == (old self).spare_from(origin) - @spare_from(origin)
+    }
+
+    invariant use is :buildings or every origin: Origin {
+      drawn_from(draws, origin) == (old self).uncommitted_from(origin) - @uncommitted_from(origin)
     }
 
     invariant missing == 0 or every older in 0..at { @sources[older].unused == 0 }
@@ -190,9 +205,21 @@ pub fn Account.hand_over(edit self, application: Id, freed: Area, wanted: Area) 
   claim drawn(result) == min(freed, wanted).units and @spare() == (old self).spare()
   claim every draw in result { draw.freed and (old self).holds(draw.origin) }
   claim identical(self, Account { ..old self, sources: @sources }) and @has_sources_of(old self)
+  claim every origin: Origin {
+    drawn_from(result, origin) == (old self).uncommitted_from(origin) - @uncommitted_from(origin)
+  }
 
   var draws = List<Draw>(), staying = @for_buildings() - freed, missing = wanted
   for at in 0..@sources.size {
+    spec ahead = (old @sources)[at..].sum(source => source.booked(:buildings))
+
+    invariant every later in at..@sources.size { identical(@sources[later], (old @sources)[later]) }
+    invariant missing.units == wanted.units - drawn(draws) and staying.units <= ahead
+    invariant drawn(draws) + min(missing.units, ahead - staying.units) == min(freed, wanted).units
+    invariant every origin: Origin {
+      drawn_from(draws, origin) == (old self).uncommitted_from(origin) - @uncommitted_from(origin)
+    }
+
     booked = @sources[at].for_buildings()
     stays = min(booked, staying)
     area = min(booked - stays, missing)

@@ -3,9 +3,13 @@ import time { Date }
 import ./ledger { has_same_plots, is_own, same_plots_own_the_same }
 import ./register { Application }
 import ./rights { Rights }
-import ./rules { answers, granted_from, granted_on, granted_on_all, granted_within, is_on_merits }
+import ./rules {
+  added_on, added_on_all, answers, comes_second, floor_area_of, granted_from, granted_within,
+  growth_by, is_grant_within, is_on_merits, is_on_plot, is_replaced_in, is_standing, replaced_by,
+  to_be_replaced,
+}
 import ./settlement { Decision, Refusal }
-import ./source { Origin, drawn }
+import ./source { Origin, drawn, freed_in }
 import ./town { Plot, PlotIndex, Town }
 import ./units { Area, Id }
 
@@ -26,21 +30,38 @@ pub spec fn had_its_turn(
       and after.may_have(town, plot) <= decision.available.units - decision.granted.units)
 }
 
+// Whether the project at this turn, with its own demolitions, fits into the headroom that's left if
+// the earlier ones all turn out for the worst.
+pub spec fn had_room(town: Town, before: Rights, decisions: [Decision], turn: Int) -> Bool {
+  decision = decisions.get(turn) else return false
+  every plot, room in before.headroom {
+    if is_grant_within(town, decision, plot) {
+      added_on_all(town, decisions[..turn], plot) + growth_by(town, decision) <= room.units
+    }
+  }
+}
+
+// Whether a grant's sources add up to it, with no more from buildings than it replaces.
+pub spec fn is_sourced(town: Town, decision: Decision) -> Bool {
+  drawn(decision.sources) == decision.granted.units
+    and freed_in(decision.sources) <= floor_area_of(town, replaced_by(decision))
+}
+
 // Whether the decisions' grants, and nothing else, lead from the rights before to those after.
 pub spec fn is_granted(town: Town, before: Rights, after: Rights, decisions: [Decision]) -> Bool {
   has_same_plots(after.ledger.accounts, before.ledger.accounts)
     and (every plot, account in before.ledger.accounts {
-      granted_on(town, decisions, plot)
+      added_on(town, decisions, plot)
         <= before.may_have(town, plot) - after.may_have(town, plot)
         <= granted_within(town, decisions, account.original)
     })
     and after.headroom.size == before.headroom.size
     and (every plot, area in before.headroom {
-      after.headroom[plot].units == area.units - granted_on_all(town, decisions, plot)
+      after.headroom[plot].units == area.units - added_on_all(town, decisions, plot)
     })
     and (every origin: Origin {
-      after.ledger.spare_from(origin)
-        == before.ledger.spare_from(origin) - granted_from(decisions, origin)
+      after.ledger.uncommitted_from(origin)
+        == before.ledger.uncommitted_from(origin) - granted_from(decisions, origin)
     })
     and (every decision in decisions {
       every draw in decision.sources {
@@ -57,28 +78,42 @@ pub fn serve(
 ) -> List<Decision> {
   proved require rights.follows(town)
 
-  // Every square meter that's granted leaves the ledger, and is matched by a source.
+  // Every square meter that's granted is matched by a source, and was unused unless it's freed.
   claim result.size == applications.size
   claim rights.ledger.balance()
-    == (old rights).ledger.balance() - result.sum(decision => decision.granted.units)
-  claim every decision in result { drawn(decision.sources) == decision.granted.units }
+    == (old rights).ledger.balance()
+      - result.sum(decision => decision.granted.units - freed_in(decision.sources))
+  claim every decision in result { is_sourced(town, decision) }
 
   // The decisions answer the applications in the order of serving.
   claim every turn, application in in_serving_order(applications) {
-    answers(result[turn], application, town, as_of)
+    answers(
+      result[turn],
+      application,
+      town,
+      as_of,
+      comes_second(town, application, result[..turn], as_of),
+    )
   }
 
   // An application loses area only to those before it, and none that it's denied is left in the
   // end.
   claim every turn in 0..result.size { had_its_turn(town, old rights, rights, result, turn) }
 
+  claim every turn in 0..result.size { had_room(town, old rights, result, turn) }
   claim is_granted(town, old rights, rights, result)
 
   var decisions = List<Decision>(), replaced = Set<Id>()
   queue = in_serving_order(applications)
   for at, application in queue {
     invariant decisions.size == at
-    invariant every turn in 0..at { answers(decisions[turn], queue[turn], town, as_of) }
+    invariant every id: Id { replaced.has(id) == is_replaced_in(decisions, id) }
+    invariant every turn in 0..at {
+      is_second = comes_second(town, queue[turn], decisions[..turn], as_of)
+      answers(decisions[turn], queue[turn], town, as_of, is_second)
+    }
+
+    invariant every turn in 0..at { had_room(town, old rights, decisions, turn) }
     invariant is_granted(town, old rights, rights, decisions)
     invariant every turn in 0..at { had_its_turn(town, old rights, rights, decisions, turn) }
 
@@ -134,14 +169,20 @@ fn decide(
   as_of: Date,
 ) -> Decision {
   proved require rights.follows(town)
-  claim rights.ledger.balance() == (old rights).ledger.balance() - result.granted.units
-  claim drawn(result.sources) == result.granted.units
+  claim rights.ledger.balance()
+    == (old rights).ledger.balance() - result.granted.units + freed_in(result.sources)
+  claim is_sourced(town, result)
   claim result.granted <= application.floor_area
   claim if result.refusal is not none { result.granted == 0 and identical(rights, old rights) }
 
-  // It's refused for lack of area only if its plot can't draw the least that it needs.
+  // It has all that its plot may have, and at most the named buildings' floor area more. It's
+  // refused for lack of area only if that's less than it needs.
+  spec plot_had = (old rights).may_have(town, town.position(application.plot))
+  spec named = to_be_replaced(town, application, as_of)
   claim if result.refusal is none | some(:too_little_area) {
-    result.available.units == (old rights).may_have(town, town.position(application.plot))
+    plot_had <= result.available.units <= plot_had + floor_area_of(town, named)
+      and rights.may_have(town, town.position(application.plot))
+        <= result.available.units - result.granted.units
       and (result.refusal is none)
         == (result.available >= (application.minimum else application.floor_area))
   }
@@ -154,7 +195,8 @@ fn decide(
     is_own((old rights).ledger.accounts, town.position(application.plot), draw.origin)
   }
 
-  claim answers(result, application, town, as_of)
+  claim answers(result, application, town, as_of, any id in named { replaced.has(id) })
+  claim had_room(town, old rights, [result], 0)
   claim is_granted(town, old rights, rights, [result])
 
   decision = Decision {
@@ -168,8 +210,8 @@ fn decide(
     return Decision { ..decision, refusal }
   }
 
-  buildings = application.replaces.filter(id => not town.building(id).is_gone_by(as_of))
-  if buildings.first_where(id => not is_on(town, id, plot)) is some(id) {
+  buildings = still_standing(town, application, as_of)
+  if first_elsewhere(town, buildings, plot) is some(id) {
     return Decision { ..decision, refusal: :building_elsewhere, refused_for: id }
   }
 
@@ -177,7 +219,7 @@ fn decide(
     return Decision { ..decision, refusal: :already_replaced, refused_for: id }
   }
 
-  offer = rights.offer(town, plot, buildings.sum(id => town.building(id).floor_area))
+  offer = rights.offer(town, plot, total_floor_area(town, buildings))
   available = offer.available
   granted = grantable(application, available)
     else return Decision { ..decision, available, refusal: :too_little_area }
@@ -191,9 +233,43 @@ fn decide(
   }
 }
 
+fn still_standing(town: Town, application: Application, as_of: Date) -> List<Id> {
+  claim result == to_be_replaced(town, application, as_of)
+
+  var standing = List<Id>()
+  for at, id in application.replaces {
+    invariant standing == application.replaces[..at].filter(done => is_standing(town, done, as_of))
+
+    if not town.building(id).is_gone_by(as_of) { standing.push(id) }
+  }
+
+  standing
+}
+
 // A building may name a part that's only cut from the plot after the settlement.
-fn is_on(town: Town, building: Id, plot: PlotIndex) -> Bool {
-  town.lineage(town.index_of(town.building(building).plot)).has(plot)
+fn first_elsewhere(town: Town, buildings: [Id], plot: PlotIndex) -> Id? {
+  claim (result is none) == every id in buildings { is_on_plot(town, id, plot) }
+
+  for at, id in buildings {
+    invariant every done in buildings[..at] { is_on_plot(town, done, plot) }
+
+    if not town.lineage(town.index_of(town.building(id).plot)).has(plot) { return id }
+  }
+
+  none
+}
+
+fn total_floor_area(town: Town, buildings: [Id]) -> Area {
+  claim result.units == floor_area_of(town, buildings)
+
+  var area: Area = 0
+  for at, id in buildings {
+    invariant area.units == floor_area_of(town, buildings[..at])
+
+    area += town.building(id).floor_area
+  }
+
+  area
 }
 
 fn inadmissible(application: Application, plot: Plot, as_of: Date) -> Refusal? {

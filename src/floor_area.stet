@@ -2,10 +2,10 @@
 part proofs/floor_area
 
 import time { Date }
-import ./applications { in_serving_order, is_granted }
+import ./applications { had_room, in_serving_order, is_granted, is_sourced }
 import ./history { History }
-import ./ledger { Ledger, is_own, spare_is_within_size, whole_plot_is_alone }
-import ./register { Register }
+import ./ledger { Ledger, is_own, uncommitted_is_within_size, whole_plot_is_alone }
+import ./register { Application, Register }
 import ./rights { Rights }
 import ./rules
 import ./settlement {
@@ -13,7 +13,7 @@ import ./settlement {
 }
 import ./source { Origin, Source, drawn }
 import ./town { Problem, Town, is_within_original }
-import ./units { Area }
+import ./units { Area, Id }
 
 pub fn settle(register: Register) -> Settlement fails Problem uses nothing {
   claim succeeds == Town.of(register) succeeds
@@ -35,7 +35,8 @@ pub fn settle(register: Register) -> Settlement fails Problem uses nothing {
   claim if succeeds and Town.of(register) returns town {
     result.decisions.size == register.applications.size
       and every turn, application in in_serving_order(register.applications) {
-        rules.answers(result.decisions[turn], application, town, register.as_of)
+        is_second = rules.comes_second(town, application, result.decisions[..turn], register.as_of)
+        rules.answers(result.decisions[turn], application, town, register.as_of, is_second)
       }
   }
 
@@ -56,6 +57,13 @@ pub fn settle(register: Register) -> Settlement fails Problem uses nothing {
     }
   }
 
+  // Area comes from buildings only for the one grant that replaces them.
+  claim if succeeds and Town.of(register) returns town {
+    every turn in 0..result.decisions.size {
+      rules.replaces_alone(town, result.decisions, turn, register.as_of)
+    }
+  }
+
   // Each source is a plot's land or a transfer's area, and all of it is accounted for.
   claim if succeeds and Town.of(register) returns town {
     every source in result.sources { rules.is_accounted_for(town, result.transfers, source) }
@@ -73,11 +81,12 @@ pub fn settle(register: Register) -> Settlement fails Problem uses nothing {
     every statement in result.plots { rules.has_true_figures(register, town, result, statement) }
   }
 
-  claim if succeeds {
-    every statement in result.plots { rules.is_within_holding(statement) }
+  claim if succeeds and Town.of(register) returns town {
+    every statement in result.plots { rules.is_within_holding(town, result.decisions, statement) }
   }
 
-  // Dividing a plot never creates building rights, even when a part is overbuilt.
+  // Dividing a plot never creates building rights, even when a part is overbuilt, and whichever
+  // projects are carried out.
   claim if succeeds and Town.of(register) returns town {
     every original in 0..register.plots.size {
       entitlement = rules.entitlement_of(town, original)
@@ -120,11 +129,27 @@ pub fn settle(register: Register) -> Settlement fails Problem uses nothing {
   prove every origin: Origin {
     rules.granted_from(decisions, origin) <= rules.supply_of(town, past.transfers, origin)
   } by {
-    spare_is_within_size(past.ledger, origin)
+    uncommitted_is_within_size(past.ledger, origin)
+  }
+
+  spec queue = in_serving_order(register.applications)
+  prove every turn in 0..decisions.size {
+    rules.replaces_alone(town, decisions, turn, register.as_of)
+  } by {
+    prove register.applications.has(queue[turn])
+    answer_replaces_alone(town, queue[turn], decisions, turn, register.as_of)
+  }
+
+  prove every plot, room in before.headroom {
+    every carried_out: Set<Id> {
+      rules.fit_into(town, decisions, carried_out, plot, room.units)
+    }
+  } by {
+    any_projects_fit(town, before, decisions, carried_out, plot, decisions.size)
   }
 
   plots = plot_statements(town, past, before, after, decisions, register.as_of)
-  prove every statement in plots { rules.is_within_holding(statement) } by {
+  prove every statement in plots { rules.is_within_holding(town, decisions, statement) } by {
     statement_is_within_holding(town, past, before, after, decisions, register.as_of, statement)
   }
 

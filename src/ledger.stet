@@ -180,12 +180,20 @@ pub fn Ledger.demolish(edit self, plot: PlotIndex, floor_area: Area) {
   edit account = @accounts[plot]
   Freed { own, returned } = account.freed_by(floor_area)
   account.uncovered -= floor_area - own - returned
-  if own + returned == 0 { return }
+  if own + returned == 0 {
+    proof reach_is_kept(old @accounts, @accounts, _ => false)
+    return
+  }
 
   account.covered -= own + returned
   _ = account.release(own)
 
   @repay(plot, returned)
+  spec before = old @accounts
+  spec original = before[plot].original
+  proof reach_is_kept(before, @accounts, other => before.get(other)?.original == original)
+  proof original_is_in_reach(old self)
+
   if may_be_awaited { @cover_family(plot) }
 }
 
@@ -428,14 +436,16 @@ pub fn Ledger.divide(edit self, plot: PlotIndex, parts: [NewPart]) {
 }
 
 pub fn Ledger.grant(edit self, plot: PlotIndex, application: Id, area: Area) -> List<Draw> {
-  proved require area.units <= may_draw(@accounts, plot)
+  proved require area.units <= in_reach(@accounts, plot)
   claim drawn(result) == area.units and @balance() == (old self).balance() - area.units
-  claim every draw in result { is_own(old @accounts, plot, draw.origin) }
+  claim every draw in result { not draw.freed and is_own(old @accounts, plot, draw.origin) }
 
-  // A grant never takes a part beyond its share.
+  // A grant never takes a part beyond its share, unless it counts on a demolition.
   claim @accounts.size == (old @accounts).size
-  claim every index, account in old @accounts {
-    @accounts[index].share_left >= min(account.share_left, 0)
+  claim if area.units <= may_draw(old @accounts, plot) {
+    every index, account in old @accounts {
+      @accounts[index].share_left >= min(account.share_left, 0)
+    }
   }
 
   // It comes out of the sources that it names, and out of this plot's room alone.
@@ -443,12 +453,16 @@ pub fn Ledger.grant(edit self, plot: PlotIndex, application: Id, area: Area) -> 
     drawn_from(result, origin) == (old self).spare_from(origin) - @spare_from(origin)
   }
 
+  claim every origin: Origin {
+    drawn_from(result, origin) == (old self).uncommitted_from(origin) - @uncommitted_from(origin)
+  }
+
   claim @has_gained(old self, plot, -area.units) and has_same_plots(@accounts, old @accounts)
   claim every index, account in old @accounts { @accounts[index].uncovered == account.uncovered }
 
   // The plot may draw that much less. Other parts of its original lose at most that, and no others
   // lose any.
-  claim may_draw(@accounts, plot) == may_draw(old @accounts, plot) - area.units
+  claim may_draw(@accounts, plot) == max(may_draw(old @accounts, plot) - area.units, 0)
   claim every index in 0..@accounts.size {
     has_lost_at_most(old @accounts, @accounts, plot, area.units, index)
   }
@@ -567,7 +581,7 @@ fn Ledger.repay(edit self, plot: PlotIndex, returned: Area) {
 fn Ledger.draw(edit self, plot: PlotIndex, use: Use, area: Area) -> List<Draw> {
   proved require area.units <= in_reach(@accounts, plot)
   claim drawn(result) == area.units and @balance() == (old self).balance() - area.units
-  claim every draw in result { is_own(old @accounts, plot, draw.origin) }
+  claim every draw in result { not draw.freed and is_own(old @accounts, plot, draw.origin) }
   claim @accounts.size == (old @accounts).size
   claim if area.units <= may_draw(old @accounts, plot) {
     every index, account in old @accounts {
@@ -583,11 +597,13 @@ fn Ledger.draw(edit self, plot: PlotIndex, use: Use, area: Area) -> List<Draw> {
     drawn_from(result, origin) == (old self).spare_from(origin) - @spare_from(origin)
   }
 
-  claim if area.units <= may_draw(old @accounts, plot) {
-    may_draw(@accounts, plot) == may_draw(old @accounts, plot) - area.units
-      and every index in 0..@accounts.size {
-        has_lost_at_most(old @accounts, @accounts, plot, area.units, index)
-      }
+  claim use is :buildings or every origin: Origin {
+    drawn_from(result, origin) == (old self).uncommitted_from(origin) - @uncommitted_from(origin)
+  }
+
+  claim may_draw(@accounts, plot) == max(may_draw(old @accounts, plot) - area.units, 0)
+  claim every index in 0..@accounts.size {
+    has_lost_at_most(old @accounts, @accounts, plot, area.units, index)
   }
 
   lineage = @lineage(plot)

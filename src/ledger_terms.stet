@@ -50,6 +50,13 @@ pub spec fn Ledger.spare_from(self, origin: Origin) -> Int {
   @accounts.sum(account => account.spare_from(origin))
 }
 
+// The same, with the area that supports existing buildings.
+pub spec fn Ledger.uncommitted_from(self, origin: Origin) -> Int {
+  claim result >= 0
+
+  @accounts.sum(account => account.uncommitted_from(origin))
+}
+
 // The size of those sources, used or not.
 pub spec fn Ledger.size_from(self, origin: Origin) -> Int {
   @accounts.sum(account => account.size_from(origin))
@@ -111,6 +118,15 @@ pub spec fn may_give(accounts: [Account], plot: Int) -> Int {
     land = account.sources.first() else return 0
     land.unused.units
   }
+}
+
+// Whether a clearance leaves the plot what it may draw now, and adds no more than is demolished.
+// Whatever of it isn't freed has to be unused area within the plot's reach.
+pub spec fn Clearance.is_sound(self, accounts: [Account], plot: Int, demolished: Area) -> Bool {
+  may_draw(accounts, plot) <= @available.units - @freed.units <= in_reach(accounts, plot)
+    and @available.units <= may_draw(accounts, plot) + demolished.units
+    and @freed <= demolished
+    and @freed.units <= @steps.sum(step => step.own.units)
 }
 
 // Whether a source belongs to the plot, or to a plot that it was cut from.

@@ -8,7 +8,7 @@ part proofs/rights
 import ./history { History }
 import ./ledger { Clearance, Ledger, has_same_plots, is_own, may_draw }
 import ./rules { gained_by_all }
-import ./source { Draw, Origin, drawn, drawn_from }
+import ./source { Draw, Origin, drawn, drawn_from, freed_in }
 import ./town { PlotIndex, Town, is_within }
 import ./units { Area, Id, SquareMeters }
 
@@ -119,6 +119,13 @@ pub fn Rights.available(self, town: Town, plot: PlotIndex) -> Area {
 pub fn Rights.offer(self, town: Town, plot: PlotIndex, replaced: Area) -> Offer {
   claim result.plot == plot and result.replaced == replaced and @allows(town, result)
 
+  // With the replaced buildings gone, it fits into each headroom that it would use.
+  claim result.available == 0 or every other, room in @headroom {
+    if is_within(town.plots, plot, other) { result.available.units - replaced.units <= room.units }
+  } by {
+    least_headroom_is_least(town, @headroom, plot)
+  }
+
   clearance = @ledger.clearance(plot, replaced, @unsupported)
   available = min(clearance.available, @ceiling(town, plot, replaced))
   Offer { plot, replaced, available, clearance }
@@ -126,7 +133,9 @@ pub fn Rights.offer(self, town: Town, plot: PlotIndex, replaced: Area) -> Offer 
 
 pub spec fn Rights.allows(self, town: Town, offer: Offer) -> Bool {
   ceiling = max(least_headroom(town, @headroom, offer.plot) + offer.replaced.units, 0)
-  offer.available.units == min(offer.clearance.available.units, ceiling)
+  offer.plot < @ledger.accounts.size
+    and offer.clearance.is_sound(@ledger.accounts, offer.plot, offer.replaced)
+    and offer.available.units == min(offer.clearance.available.units, ceiling)
 }
 
 // A consent may never be used, so a grant leaves room for the old buildings and for the new one,
@@ -152,9 +161,28 @@ pub fn Rights.grant(
   claim drawn(result) == area.units
   claim has_same_plots(@ledger.accounts, (old @ledger).accounts)
   claim every draw in result { is_own((old @ledger).accounts, plot, draw.origin) }
+  claim every origin: Origin {
+    drawn_from(result, origin)
+      == (old @ledger).uncommitted_from(origin) - @ledger.uncommitted_from(origin)
+  }
+
+  // No more comes from buildings than is replaced, and the rest was unused.
+  claim freed_in(result) <= offer.replaced.units
+  claim @ledger.balance() == (old @ledger).balance() - area.units + freed_in(result)
+
+  // The plot may have less by what's added, and no more than is left of the offer. Other parts of
+  // its original lose at most the grant, and no others lose any.
+  claim @may_have(town, plot) <= (old self).may_have(town, plot) - added
+  claim @may_have(town, plot) <= offer.available.units - area.units
+  claim every other in 0..@ledger.accounts.size {
+    0
+      <= (old self).may_have(town, other) - @may_have(town, other)
+      <= if town.original(other) == town.original(plot) { area.units } else { 0 }
+  }
 
   growth = max(area - offer.replaced, 0)
   add_within(edit @headroom, town, offer.plot, -SquareMeters(growth))
+  proof headroom_is_used(town, old @headroom, @headroom, plot, added)
 
   freed = min(area, offer.clearance.freed)
   var draws = @ledger.hand_over(offer.plot, application, freed, offer.clearance)

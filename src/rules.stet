@@ -3,29 +3,119 @@
 import time { Date }
 import ./register { Application, Building, Register, Transfer }
 import ./settlement { Decision, PlotStatement, Settlement, SourceStatement, TransferOutcome }
-import ./source { Origin, drawn_from }
+import ./source { Origin, drawn_from, freed_in }
 import ./town { Town, is_within }
+import ./units { Id }
 
 // Whether the decision is the right one for the application, given the area that was available.
-pub spec fn answers(decision: Decision, application: Application, town: Town, as_of: Date) -> Bool {
+// `is_second` says whether an earlier grant replaces one of its buildings.
+pub spec fn answers(
+  decision: Decision,
+  application: Application,
+  town: Town,
+  as_of: Date,
+  is_second: Bool,
+) -> Bool {
   plot = town.named(application.plot) else return false
-  is_admissible = application.filed <= as_of and plot.exists_on(as_of)
+  is_in_time = application.filed <= as_of and plot.exists_on(as_of)
+  named = to_be_replaced(town, application, as_of)
+  is_elsewhere = any id in named { not is_on_plot(town, id, town.position(application.plot)) }
+  is_admissible = is_in_time and not is_elsewhere and not is_second
   least = application.minimum else application.floor_area
   decision.application == application.id
     and decision.plot == application.plot
     and decision.requested == application.floor_area
     and is_admissible == is_on_merits(decision)
+    and (decision.refusal is some(:building_elsewhere)) == (is_in_time and is_elsewhere)
+    and (decision.refusal is some(:already_replaced))
+      == (is_in_time and not is_elsewhere and is_second)
     and if is_admissible and decision.available >= least {
       decision.refusal is none
         and decision.granted == min(application.floor_area, decision.available)
+        and replaced_by(decision) == named
     } else {
-      decision.refusal is not none and decision.granted == 0 and decision.sources.is_empty()
+      decision.refusal is not none
+        and decision.granted == 0
+        and decision.sources.is_empty()
+        and decision.replaces is none
     }
 }
 
-// Whether it was decided by the area available, and not by a date.
+// Whether it was decided by the area available, and not by a date or a building.
 pub spec fn is_on_merits(decision: Decision) -> Bool {
   decision.refusal is none | some(:too_little_area)
+}
+
+// The buildings that an application names, without those that are gone.
+pub spec fn to_be_replaced(town: Town, application: Application, as_of: Date) -> [Id] {
+  application.replaces.filter(id => is_standing(town, id, as_of))
+}
+
+pub spec fn is_standing(town: Town, id: Id, day: Date) -> Bool {
+  town.buildings.get(id) is some(building) and stands_on(building, day)
+}
+
+pub spec fn is_on_plot(town: Town, id: Id, plot: Int) -> Bool {
+  town.buildings.get(id) is some(building)
+    and is_within(town.plots, town.position(building.plot), plot)
+}
+
+pub spec fn replaced_by(decision: Decision) -> [Id] {
+  if decision.replaces is some(ids) { ids } else { [] }
+}
+
+pub spec fn is_replaced_in(decisions: [Decision], id: Id) -> Bool {
+  any decision in decisions { replaced_by(decision).has(id) }
+}
+
+// Whether one of the earlier decisions replaces a building that the application would.
+pub spec fn comes_second(
+  town: Town,
+  application: Application,
+  earlier: [Decision],
+  as_of: Date,
+) -> Bool {
+  any id in to_be_replaced(town, application, as_of) { is_replaced_in(earlier, id) }
+}
+
+pub spec fn floor_area_of(town: Town, buildings: [Id]) -> Int {
+  claim result >= 0
+
+  buildings.sum(id => if town.buildings.get(id) is some(building) {
+    building.floor_area.units
+  } else {
+    0
+  })
+}
+
+// How much more floor area stands once the project is carried out. It may be negative.
+pub spec fn growth_by(town: Town, decision: Decision) -> Int {
+  decision.granted.units - floor_area_of(town, replaced_by(decision))
+}
+
+// What the grants on one plot add to the buildings that they replace, if any.
+pub spec fn added_on(town: Town, decisions: [Decision], plot: Int) -> Int {
+  claim result >= 0
+
+  decisions.sum(decision => if town.position(decision.plot) == plot {
+    max(growth_by(town, decision), 0)
+  } else {
+    0
+  })
+}
+
+// Whether the decision takes no more from buildings than those that it replaces have. They stand on
+// its plot, it counts each once, and no earlier decision replaces them.
+pub spec fn replaces_alone(town: Town, decisions: [Decision], turn: Int, as_of: Date) -> Bool {
+  decision = decisions.get(turn) else return false
+  buildings = replaced_by(decision)
+  freed_in(decision.sources) <= floor_area_of(town, buildings)
+    and buildings.all_distinct(id => id)
+    and every id in buildings {
+      is_standing(town, id, as_of)
+        and is_on_plot(town, id, town.position(decision.plot))
+        and not is_replaced_in(decisions[..turn], id)
+    }
 }
 
 // What was granted on one plot.
@@ -266,11 +356,12 @@ pub spec fn has_true_figures(
     and statement.granted.units == granted_on(town, settled.decisions, plot)
 }
 
-// A plot retains no more than its buildings leave of what it holds, and is granted no more than it
-// retains. Only a part can retain less, as other parts may be overbuilt.
-pub spec fn is_within_holding(plot: PlotStatement) -> Bool {
+// A plot retains no more than its buildings leave of what it holds, and its grants add no more
+// than it retains. Only a part can retain less, as other parts may be overbuilt.
+pub spec fn is_within_holding(town: Town, decisions: [Decision], plot: PlotStatement) -> Bool {
+  added = added_on(town, decisions, town.position(plot.id))
   room = plot.entitlement.units + plot.received.units - plot.given.units - plot.built.units
-  plot.granted.units + plot.remaining.units <= plot.retained.units <= max(room, 0)
+  added + plot.remaining.units <= plot.retained.units <= max(room, 0)
     and plot.overbuilt.units >= -room
     and (plot.overbuilt == 0 or plot.retained == 0)
     and (plot.part_of is not none
@@ -291,15 +382,43 @@ pub spec fn loses_only_to_earlier(
     and plot.remaining.units <= decision.available.units - decision.granted.units
 }
 
-// What was granted on a plot, or on its parts. The plot may itself be a part.
-pub spec fn granted_on_all(town: Town, decisions: [Decision], plot: Int) -> Int {
+// What the grants add on a plot, or on its parts. The plot may itself be a part.
+pub spec fn added_on_all(town: Town, decisions: [Decision], plot: Int) -> Int {
   claim result >= 0
 
   decisions.sum(decision => if is_within(town.plots, town.position(decision.plot), plot) {
-    decision.granted.units
+    max(growth_by(town, decision), 0)
   } else {
     0
   })
+}
+
+pub spec fn is_grant_within(town: Town, decision: Decision, plot: Int) -> Bool {
+  decision.granted > 0 and is_within(town.plots, town.position(decision.plot), plot)
+}
+
+// If any of the projects that are carried out is within the plot, all that are fit into its room,
+// with their own demolitions and no others.
+pub spec fn fit_into(
+  town: Town,
+  decisions: [Decision],
+  carried_out: Set<Id>,
+  plot: Int,
+  room: Int,
+) -> Bool {
+  growth_on(town, decisions, carried_out, plot) <= room or every decision in decisions {
+    not (carried_out.has(decision.application) and is_grant_within(town, decision, plot))
+  }
+}
+
+pub spec fn growth_on(town: Town, decisions: [Decision], carried_out: Set<Id>, plot: Int) -> Int {
+  decisions.sum(
+    decision => if carried_out.has(decision.application) and is_grant_within(town, decision, plot) {
+      growth_by(town, decision)
+    } else {
+      0
+    }
+  )
 }
 
 // What a plot and its parts received, less what they gave.
@@ -312,8 +431,8 @@ pub spec fn gained_by(town: Town, outcome: TransferOutcome, plot: Int) -> Int {
     - if is_within(town.plots, town.position(outcome.from), plot) { outcome.moved.units } else { 0 }
 }
 
-// A plot's parts together are granted no more than it would have left if it were still whole, with
-// the same buildings and transfers.
+// Whichever projects are carried out on a plot or its parts, they need no more than it would have
+// left if it were still whole, with the same buildings and transfers.
 pub spec fn gains_nothing_by_division(
   register: Register,
   town: Town,
@@ -322,5 +441,6 @@ pub spec fn gains_nothing_by_division(
   entitlement: Int,
 ) -> Bool {
   holding = entitlement + gained_by_all(town, settled.transfers, plot)
-  granted_on_all(town, settled.decisions, plot) <= max(holding - built_on(town, register, plot), 0)
+  room = holding - built_on(town, register, plot)
+  every carried_out: Set<Id> { fit_into(town, settled.decisions, carried_out, plot, room) }
 }

@@ -27,6 +27,11 @@ pub spec fn drawn_from(draws: [Draw], origin: Origin) -> Int {
   draws.sum(draw => if draw.origin == origin { draw.area.units } else { 0 })
 }
 
+// The same, for the draws that come from replaced buildings.
+pub spec fn freed_in(draws: [Draw]) -> Int {
+  draws.sum(draw => if draw.freed { draw.area.units } else { 0 })
+}
+
 pub type Source {
   pub readonly origin: Origin,
   pub readonly size: Area,
@@ -45,6 +50,13 @@ pub spec fn Source.booked(self, use: Use) -> Int {
   claim result >= 0
 
   if @uses.get(use) is some(area) { area.units } else { 0 }
+}
+
+// What is neither transferred nor granted, in hundredths.
+pub spec fn Source.uncommitted(self) -> Int {
+  claim 0 <= result <= @size.units
+
+  @unused.units + @booked(:buildings)
 }
 
 // The area that supports existing buildings.

@@ -182,6 +182,12 @@ pub fn Town.of(register: Register) -> Town fails Problem {
   }
 
   claim if succeeds {
+    every id, building in result.buildings {
+      building.id == id and register.buildings.has(building)
+    }
+  }
+
+  claim if succeeds {
     every application in register.applications { application.replaces.all_distinct(id => id) }
   }
 

@@ -60,7 +60,7 @@ proof fn statement_is_within_holding(
     and past.ledger.puts_buildings_first()
   require before.are_left_by(past, town) and is_granted(town, before, after, decisions)
   require is_statement_of_plot(town, past, before, after, decisions, as_of, statement)
-  claim rules.is_within_holding(statement)
+  claim rules.is_within_holding(town, decisions, statement)
 
   plot = town.position(statement.id)
   if town.plots[plot].parent is none {
@@ -82,4 +82,48 @@ proof fn original_gains_what_its_parts_do(town: Town, transfers: [TransferOutcom
     is_within_original(town, town.position(outcome.to), original)
     original_gains_what_its_parts_do(town, transfers[..transfers.size - 1], original)
   }
+}
+
+// The last project that's carried out had room even if all the earlier ones turned out for the
+// worst.
+proof fn any_projects_fit(
+  town: Town,
+  before: Rights,
+  decisions: [Decision],
+  carried_out: Set<Id>,
+  plot: Int,
+  served: Int,
+) {
+  require 0 <= plot < before.headroom.size and 0 <= served <= decisions.size
+  require every turn in 0..decisions.size { had_room(town, before, decisions, turn) }
+  claim rules.fit_into(town, decisions[..served], carried_out, plot, before.headroom[plot].units)
+  claim rules.growth_on(town, decisions[..served], carried_out, plot)
+    <= rules.added_on_all(town, decisions[..served], plot)
+  decreases served
+
+  if served > 0 {
+    any_projects_fit(town, before, decisions, carried_out, plot, served - 1)
+    prove had_room(town, before, decisions, served - 1)
+  }
+}
+
+proof fn answer_replaces_alone(
+  town: Town,
+  application: Application,
+  decisions: [Decision],
+  turn: Int,
+  as_of: Date,
+) {
+  require 0 <= turn < decisions.size and is_sourced(town, decisions[turn])
+  require application.replaces.all_distinct(id => id)
+  require rules.answers(
+    decisions[turn],
+    application,
+    town,
+    as_of,
+    rules.comes_second(town, application, decisions[..turn], as_of),
+  )
+  claim rules.replaces_alone(town, decisions, turn, as_of)
+
+  prove rules.to_be_replaced(town, application, as_of).all_distinct(id => id)
 }

@@ -128,11 +128,30 @@ spec fn built_in(town: Town, events: [Event], plot: Int) -> Int {
   })
 }
 
+proof fn what_is_gone_cancels_out(town: Town, buildings: [Building], day: Date, plot: Int) {
+  spec gone = buildings.filter(building => not stands_on(building, day))
+  claim built_in(town, gone.map(building => Event.demolition(building)), plot)
+      + built_in(town, buildings.map(building => Event.building(building)), plot)
+    == buildings.sum(building => if stands_on(building, day) {
+      floor_area_on(town, building, plot)
+    } else {
+      0
+    })
+
+  decreases buildings.size
+
+  if buildings.size > 0 {
+    what_is_gone_cancels_out(town, buildings[..buildings.size - 1], day, plot)
+  }
+}
+
 proof fn timeline_has_the_buildings(town: Town, register: Register, events: [Event], plot: Int) {
   require is_permutation(events, events_in(register))
   claim built_in(town, events, plot) == built_on(town, register, plot)
 
   prove built_in(town, events, plot) == built_in(town, events_in(register), plot)
+
+  what_is_gone_cancels_out(town, register.buildings, register.as_of, plot)
 }
 
 proof fn quotas_are_used(

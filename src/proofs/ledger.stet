@@ -68,10 +68,7 @@ proof fn draw_lowers_reach(
   }
 
   claim in_reach(after, lineage[at]) == in_reach(before, lineage[at]) - asked[at]
-  claim if asked[at] <= may_draw(before, lineage[at]) {
-    may_draw(after, lineage[at]) == may_draw(before, lineage[at]) - asked[at]
-  }
-
+  claim may_draw(after, lineage[at]) == max(may_draw(before, lineage[at]) - asked[at], 0)
   decreases lineage.size - at
 
   if at + 1 < lineage.size { draw_lowers_reach(before, after, lineage, asked, at + 1) }
@@ -112,8 +109,8 @@ pub proof fn same_plots_have_the_same_sizes(one: Ledger, other: Ledger) {
   claim every origin: Origin { one.size_from(origin) == other.size_from(origin) }
 }
 
-pub proof fn spare_is_within_size(ledger: Ledger, origin: Origin) {
-  claim ledger.spare_from(origin) <= ledger.size_from(origin)
+pub proof fn uncommitted_is_within_size(ledger: Ledger, origin: Origin) {
+  claim ledger.uncommitted_from(origin) <= ledger.size_from(origin)
 }
 
 proof fn one_source_is_added(before: Ledger, after: Ledger, plot: Int, added: Origin, size: Area) {
@@ -166,30 +163,48 @@ proof fn draw_is_complete(before: Ledger, after: [Account], lineage: [PlotIndex]
   }
 
   claim in_reach(after, lineage[0]) == in_reach(before.accounts, lineage[0]) - asked[0]
-  claim if asked[0] <= may_draw(before.accounts, lineage[0]) {
-    may_draw(after, lineage[0]) == may_draw(before.accounts, lineage[0]) - asked[0]
-      and every index in 0..after.size {
-        has_lost_at_most(before.accounts, after, lineage[0], asked[0], index)
-      }
+  claim may_draw(after, lineage[0]) == max(may_draw(before.accounts, lineage[0]) - asked[0], 0)
+  claim every index in 0..after.size {
+    has_lost_at_most(before.accounts, after, lineage[0], asked[0], index)
   }
 
   draw_lowers_reach(before.accounts, after, lineage, asked, 0)
-  if asked[0] <= may_draw(before.accounts, lineage[0]) {
-    prove every step in 0..lineage.size {
-      0 <= asked[step] <= min(asked[0], may_draw(before.accounts, lineage[step]))
-        and before.accounts[lineage[step]].original == before.accounts[lineage[0]].original
-    }
+  prove every step in 0..lineage.size {
+    0 <= asked[step] <= asked[0]
+      and before.accounts[lineage[step]].original == before.accounts[lineage[0]].original
+  }
 
-    prove every step in 0..lineage.size {
-      may_draw(after, lineage[step]) == may_draw(before.accounts, lineage[step]) - asked[step]
-    } by {
-      draw_lowers_reach(before.accounts, after, lineage, asked, step)
-    }
+  prove every step in 0..lineage.size {
+    may_draw(after, lineage[step]) == max(may_draw(before.accounts, lineage[step]) - asked[step], 0)
+  } by {
+    draw_lowers_reach(before.accounts, after, lineage, asked, step)
+  }
 
-    prove every index in 0..after.size {
-      has_lost_at_most(before.accounts, after, lineage[0], asked[0], index)
-    } by {
-      loss_is_passed_down(before, after, lineage[0], asked[0], index)
-    }
+  prove every index in 0..after.size {
+    has_lost_at_most(before.accounts, after, lineage[0], asked[0], index)
+  } by {
+    loss_is_passed_down(before, after, lineage[0], asked[0], index)
+  }
+}
+
+// Whether the accounts differ only in what their used area is booked for.
+spec fn has_same_room(accounts: [Account], others: [Account]) -> Bool {
+  has_same_plots(accounts, others) and every index, account in accounts {
+    account.spare() == others[index].spare()
+      and account.share_left == others[index].share_left
+      and account.uncovered == others[index].uncovered
+  }
+}
+
+proof fn same_room_has_the_same_reach(accounts: [Account], others: [Account]) {
+  require has_same_room(accounts, others)
+  claim every plot in 0..accounts.size { may_draw(accounts, plot) == may_draw(others, plot) }
+  claim every plot in 0..accounts.size { in_reach(accounts, plot) == in_reach(others, plot) }
+}
+
+// Every part can reach the unused area of its original plot.
+proof fn original_is_in_reach(ledger: Ledger) {
+  claim every plot, account in ledger.accounts {
+    ledger.accounts[account.original].spare() <= in_reach(ledger.accounts, plot)
   }
 }

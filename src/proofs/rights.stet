@@ -66,3 +66,16 @@ proof fn headroom_is_used(
     least_headroom_falls(town, before, after, plot, area, other)
   }
 }
+
+proof fn least_headroom_is_least(town: Town, headroom: [SquareMeters], plot: Int) {
+  require 0 <= plot < headroom.size
+  claim every other, room in headroom {
+    if is_within(town.plots, plot, other) { least_headroom(town, headroom, plot) <= room.units }
+  }
+
+  decreases plot
+
+  if town.plots.get(plot)?.parent is some(parent) {
+    least_headroom_is_least(town, headroom, parent)
+  }
+}
