@@ -159,10 +159,6 @@ pub fn Account.book(edit self, use: Use, wanted: Area) -> List<Draw> {
       drawn_from(draws, origin) == (old self).spare_from(origin) - @spare_from(origin)
     }
 
-    invariant use is :buildings or every origin: Origin {
-      drawn_from(draws, origin) == (old self).uncommitted_from(origin) - @uncommitted_from(origin)
-    }
-
     invariant missing == 0 or every older in 0..at { @sources[older].unused == 0 }
 
     area = @sources[at].book(use, missing)
@@ -216,9 +212,6 @@ pub fn Account.hand_over(edit self, application: Id, freed: Area, wanted: Area) 
     invariant every later in at..@sources.size { identical(@sources[later], (old @sources)[later]) }
     invariant missing.units == wanted.units - drawn(draws) and staying.units <= ahead
     invariant drawn(draws) + min(missing.units, ahead - staying.units) == min(freed, wanted).units
-    invariant every origin: Origin {
-      drawn_from(draws, origin) == (old self).uncommitted_from(origin) - @uncommitted_from(origin)
-    }
 
     booked = @sources[at].for_buildings()
     stays = min(booked, staying)

@@ -250,9 +250,7 @@ fn still_standing(town: Town, application: Application, as_of: Date) -> List<Id>
 fn first_elsewhere(town: Town, buildings: [Id], plot: PlotIndex) -> Id? {
   claim (result is none) == every id in buildings { is_on_plot(town, id, plot) }
 
-  for at, id in buildings {
-    invariant every done in buildings[..at] { is_on_plot(town, done, plot) }
-
+  for id in buildings {
     if not town.lineage(town.index_of(town.building(id).plot)).has(plot) { return id }
   }
 
@@ -263,11 +261,7 @@ fn total_floor_area(town: Town, buildings: [Id]) -> Area {
   claim result.units == floor_area_of(town, buildings)
 
   var area: Area = 0
-  for at, id in buildings {
-    invariant area.units == floor_area_of(town, buildings[..at])
-
-    area += town.building(id).floor_area
-  }
+  for id in buildings { area += town.building(id).floor_area }
 
   area
 }

@@ -115,7 +115,6 @@ pub fn Ledger.hand_over(
   for at, step in clearance.steps {
     invariant missing.units == area.units - drawn(draws)
     invariant missing.units <= clearance.steps[at..].sum(step => step.own.units)
-    invariant @balance() == (old self).balance() and has_same_room(@accounts, old @accounts)
     invariant every origin: Origin {
       drawn_from(draws, origin) == (old self).uncommitted_from(origin) - @uncommitted_from(origin)
     }

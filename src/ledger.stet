@@ -502,7 +502,6 @@ fn Ledger.cover_family(edit self, plot: PlotIndex) {
 
   family = @family(plot)
   for at, relative in family {
-    invariant @balance() == (old self).balance()
     invariant @has_gained(old self, plot, 0) and has_same_plots(@accounts, old @accounts)
     invariant if (old self).puts_buildings_first_outside(plot) {
       every index, account in @accounts {

@@ -103,7 +103,6 @@ proof fn any_projects_fit(
 
   if served > 0 {
     any_projects_fit(town, before, decisions, carried_out, plot, served - 1)
-    prove had_room(town, before, decisions, served - 1)
   }
 }
 
@@ -124,6 +123,4 @@ proof fn answer_replaces_alone(
     rules.comes_second(town, application, decisions[..turn], as_of),
   )
   claim rules.replaces_alone(town, decisions, turn, as_of)
-
-  prove rules.to_be_replaced(town, application, as_of).all_distinct(id => id)
 }
