@@ -144,6 +144,10 @@ fn timeline(register: Register) -> List<Event> {
   var events = gone.map(building => Event.demolition(building))
   events.append(register.buildings.map(building => Event.building(building)))
   events.append(register.divisions.map(division => Event.division(division)))
+
+  // Without this step, counting the transfers takes a long search.
+  prove events.count(event => event is :transfer(_)) == 0
+
   events.append(register.transfers.map(transfer => Event.transfer(transfer)))
 
   prove events.count(event => event is :transfer(_)) == register.transfers.size
