@@ -9,7 +9,9 @@ These were decided here. Each is the owner's to overrule.
    use area that its own part received. The alternative is to count all the unused area that it
    takes, which would refuse later applications that fit whichever projects are carried out.
 2. **Are the buildings that one application replaces thought of as demolished together, or one by
-   one?** Together, so that the order of naming them makes no difference to the grant.
+   one?** Together, so that no order makes a difference. One by one, in the register's order, can
+   free other sources or more area, but only in a part of a part whose estate has buildings without
+   support.
 
 ## Rules that must always hold
 1. No square meter supports two buildings.

@@ -49,19 +49,41 @@ mistake. Areas are in m² with at most two decimals, and dates are written as `2
 
 | Field | Each entry has | Meaning |
 |-|-|-|
-| `as_of` | | The day of the settlement. Later divisions, transfers and applications have no effect. |
+| `as_of` | | The day of the settlement. Later demolitions, divisions, transfers and applications have no effect. |
 | `zones` | `id`, `ratio`, and optionally `max_given_percent`, `max_received_percent`, `same_zone_only` | A plot's entitlement is its land times `ratio`. The percentages are of that entitlement, and cap all of a plot's transfers together. `same_zone_only` keeps area from crossing the zone's border. |
 | `plots` | `id`, `zone`, `land` | The plots before any division. |
 | `divisions` | `plot`, `date`, and `parts` with `id` and `land` | The parts' land has to add up to the plot's. A part can be divided again. |
 | `adjoining` | two plot ids | A shared border. Name the parts of a divided plot. |
-| `buildings` | `id`, `plot`, `floor_area`, and optionally `date` | `plot` is the part that it stands on after every division. |
+| `buildings` | `id`, `plot`, `floor_area`, and optionally `date`, `demolished` | `plot` is the part that it stands on after every division. A building that's demolished on or before the day of a division may name the undivided plot. `demolished` has to be later than any `date`. |
 | `transfers` | `id`, `date`, `from`, `to`, `floor_area` | Names the plots as they were on that date. |
-| `applications` | `id`, `plot`, `filed`, `priority`, `floor_area`, and optionally `minimum` | The lowest `priority` is served first, then the earliest filed, then the first listed. It gets all or nothing, unless it states a `minimum`. |
+| `applications` | `id`, `plot`, `filed`, `priority`, `floor_area`, and optionally `minimum`, `replaces` | The lowest `priority` is served first, then the earliest filed, then the first listed. It gets all or nothing, unless it states a `minimum`. `replaces` lists the ids of the buildings that would be demolished for it, each once. |
 
 So that no total overflows, an area may be at most 1,000,000,000 m², a ratio 1,000 and a percentage
 100,000. Nothing is saved between runs: to keep a grant, add it to `buildings`, dated the day
 after the settlement. [NOTES.md](NOTES.md) has the finer rules, and the questions that the spec left
 open.
+
+## Demolitions and replacements
+
+When a building is demolished, leave it in the register and give it a `demolished` date. Its area is
+free from that day on, and earlier transfers stay as they were.
+
+An application with `replaces` may have what its plot would have left without those buildings. It
+takes the area that they would free first:
+
+    flats on P: granted 700.00 of 700.00, replacing annex, house
+      450.00 from the land of P, freed by demolition
+      150.00 from the land of Q, by transfer T1, freed by demolition
+      100.00 from the land of Q, by transfer T1
+
+A consent may never be used, so the freed area that it doesn't take goes to nobody else, and the
+plots' figures still count the old buildings. It's refused if one of them stands on another plot
+(`building_elsewhere`), or an earlier grant replaces it (`already_replaced`). In JSON and in the
+library, the grant has `replaces`, and each freed source has `freed`. In the library, `refused_for`
+names the building that a refusal is about.
+
+To keep such a grant, add the new building as for any other grant, and date each demolition when it
+happens. Until then, the old buildings and the new one all count.
 
 ## As a library
 
@@ -87,13 +109,17 @@ pub fn print_grants(register_json: Str) {
 These are claims on [`settle`](src/floor_area.stet), in the terms of [rules.stet](src/rules.stet).
 An *original* plot is one that the register lists under `plots`.
 
-- **No square meter is used twice.** A plot's buildings and grants together stay within its
-  entitlement, plus what it received and less what it gave, unless its buildings alone exceed that.
-  An overbuilt plot is granted nothing. The grants that name a plot's land, or a transfer, never come
-  to more than there is of it.
-- **Dividing creates no rights.** All the parts of a plot together are granted no more than their
-  buildings leave of its entitlement, plus what it and they received and less what they gave. The
-  same holds of a part that's divided again, with its share as its entitlement.
+- **No square meter is used twice.** A plot's buildings, and what its grants add to those that they
+  replace, together stay within its entitlement, plus what it received and less what it gave, unless
+  its buildings alone exceed that. On an overbuilt plot, no grant is larger than what it replaces.
+  The grants that name a plot's land, or a transfer, never come to more than there is of it.
+- **Dividing creates no rights, whichever projects are carried out.** Take any of the grants on a
+  plot and its parts, each with its own demolitions. They need no more than the other buildings leave
+  of its entitlement, plus what it and its parts received and less what they gave. The same holds of
+  every part, with its share as its entitlement.
+- **A building is replaced once.** A grant replaces just the named buildings that aren't gone. They
+  stand on its plot, and no other grant replaces them. It's shown with no more freed area than they
+  have floor area, so with none if it replaces nothing.
 - **A grant shows its sources.** They add up to it, and each is the land that its plot lies on, or a
   transfer that moved area to that plot or to one that it was cut from.
 - **Only valid transfers move area.** Each is judged once, by date, and moves no more than is
@@ -103,30 +129,35 @@ An *original* plot is one that the register lists under `plots`.
   zone allows.
 - **Applications are served by priority,** then by filing date, then as listed. Each has all that its
   plot retained, less at most what earlier ones were granted within the same original plot. If it's
-  filed in time and its plot exists, it's refused only when that's less than it needs, and otherwise
-  gets as much as it asks for and there is. One that's refused or cut couldn't have had more from
-  what its plot has left in the end.
+  filed in time and its plot exists, it's refused only for a building that's elsewhere or already
+  being replaced, or when it needs more than is available. Otherwise it gets as much as it asks for
+  and there is. One that's short of area couldn't have had more from what its plot has left in the
+  end.
 - **The figures agree.** Each plot that exists is stated, with `built`, `given`, `received` and
-  `granted` as the register, the transfers and the decisions give them. An undivided original plot
-  retains exactly what its buildings leave. Each source that's stated is a plot's land or a transfer's
-  area, and its uses and its unused area add up to it.
+  `granted` as the register, the transfers and the decisions give them. `built` leaves out what's
+  gone. An undivided original plot retains exactly what its buildings leave. Each source that's stated
+  is a plot's land or a transfer's area, and its uses and its unused area add up to it.
 
 ### Proved of the steps that lead there
 
 - A building is booked on the unused area within its plot's reach, as far as that goes. While any of
   it lacks support, neither its plot nor one that it was cut from has any unused area. Every public
   method of the ledger has to keep that true, including those that are added later.
+- A demolition cancels its plot's unsupported floor area first, and gives the plot room for just the
+  building's floor area. It changes no transfer's outcome, no plot's holding and no limit.
 - A transfer takes its area from the giver's land and brings it to the receiver, and changes no other
   plot's holding. It moves no more than is unused of that land, as far as the giver's share allows.
   One that's cut for that reason moves just that much, and one that's cut to a limit uses up the limit.
 - A division shares out the plot's holding, and what's left of each limit, in proportion to land, to
   within 0.01 m². The shares add up. It changes no source, and gives the parts none of their own.
-- A grant never takes a part beyond its share.
+- A grant that replaces nothing never takes a part beyond its share.
+- All of a grant that isn't shown as freed was unused, and freed area never becomes unused.
 - A plot may be granted all that it can draw from its sources and its share, but no more than it, or
-  any plot that it was cut from, would have left if that plot were whole.
-- Of one plot's sources, the oldest is used first and the newest is given back first.
-- The replay's timeline has each building, division and transfer once, by date, and on one day in
-  that order.
+  any plot that it was cut from, would have left if that plot were whole. A replacement may
+  have at least that, and at most the old buildings' floor area more.
+- Of one plot's sources, the oldest unused area is used first and the newest is given back first.
+- The replay's timeline has each demolition that's in effect, and each building, division and
+  transfer, once. It goes by date, and on one day in that order.
 
 ### Where the proofs stop
 
@@ -135,8 +166,9 @@ panics, is only tested. They begin at a `Register` and end at a `Settlement`, so
 reading JSON or of the report.
 
 Checked on every call, with a panic if it fails: that the town and the ledger give a part the same
-number, that a transfer's receiver isn't divided yet, that an overbuilt part gives back no more than
-it had taken, and that no area goes below zero or overflows.
+number, that a transfer's receiver isn't divided yet, that a demolition is on an undivided plot and
+frees no more than stands there, that a part gives back no more than is booked for buildings, that
+the same holds of what's handed to a replacement, and that no area goes below zero or overflows.
 
 Only tested:
 
@@ -144,14 +176,20 @@ Only tested:
 - That a *part* retains all that it should. The proofs only show that it doesn't retain too much,
   and that its applications get what it does retain.
 - How much an overbuilt part gives back when it receives area.
-- That buildings and divisions take effect at their place in the timeline, and the order of one day's
-  entries of one kind.
+- Which sources a demolition frees, and that a part frees only what its own buildings took.
+- That a replacement has exactly what the demolitions would leave, which sources it takes, and that
+  every new building finds support when the projects are carried out.
+- That demolitions, buildings and divisions take effect at their place in the timeline, and so that a
+  demolition changes no earlier transfer. The same goes for the order of one day's entries of one
+  kind.
 - Which part's buildings go without support when there's too little for all.
 - That each part's transfers are counted against its own share of a limit.
-- Which reason is named for a void transfer, or for an application that a date rules out.
+- Which reason is named for a void transfer, or for an application that a date rules out, and which
+  building a refusal names.
 - The contested remainders, which plot `part_of` names, that every source is stated, and which use
   each of its bookings names.
 
-The tests are examples, and the rules in NOTES.md on 4,000 random towns. Scripts run a city of 125,000
-plots, an estate that's divided 2,000 times, the largest values and a full disk through the built
+The tests are examples, and the rules in NOTES.md on 4,000 random towns, with and without demolitions
+and replacements. Scripts run a city of 125,000 plots, one of 100,000 with a replacement on every
+plot, an estate that's divided 2,000 times, the largest values and a full disk through the built
 program, and one uses the library from another project.

@@ -25,7 +25,7 @@ pub data PlotStatement {
   overbuilt: Area,
   retained: Area,  // The most that it could be granted, before any application was served.
   granted: Area,
-  remaining: Area,  // The most that it could still be granted.
+  remaining: Area,  // The most that it could still be granted, with its buildings standing.
 }
 
 // What a divided plot had left before any application was served, where that's too little for all
@@ -60,7 +60,7 @@ pub data Decision {
   application: Id,
   plot: Id,
   requested: Area,
-  available: Area = 0,  // What the plot could draw on when the application's turn came.
+  available: Area = 0,  // What the plot had at the application's turn, without what it replaces.
   granted: Area = 0,
   replaces: List<Id>? = none,  // The standing buildings that a grant replaces, if there are any.
   sources: List<Draw> = [],
