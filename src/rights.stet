@@ -170,6 +170,11 @@ pub fn Rights.grant(
   claim freed_in(result) <= offer.replaced.units
   claim @ledger.balance() == (old @ledger).balance() - area.units + freed_in(result)
 
+  // If it replaces nothing, it never takes a part beyond its share.
+  claim offer.replaced > 0 or every index, account in (old @ledger).accounts {
+    @ledger.accounts[index].share_left >= min(account.share_left, 0)
+  }
+
   // The plot may have less by what's added, and no more than is left of the offer. Other parts of
   // its original lose at most the grant, and no others lose any.
   claim @may_have(town, plot) <= (old self).may_have(town, plot) - added
