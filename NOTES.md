@@ -3,15 +3,18 @@
 ## Open questions about the spec
 These were decided here. Each is the owner's to overrule.
 
-1. **How much does a replacement on a part take from what the undivided plot would have left?** Only
-   what it's larger than the buildings that it replaces, as it would on a whole plot. That matters
-   where the freed area would first cover another part's buildings, so that the replacement has to
-   use area that its own part received. The alternative is to count all the unused area that it
-   takes, which would refuse later applications that fit whichever projects are carried out.
-2. **Are the buildings that one application replaces thought of as demolished together, or one by
-   one?** Together, so that no order makes a difference. One by one, in the register's order, can
-   free other sources or more area, but only in a part of a part whose estate has buildings without
-   support.
+1. **Does a kept replacement that's smaller than its old buildings free the difference at once?** No,
+   only as they're demolished. The ticket has every figure count just the new building, and a later
+   demolition free nothing. But then area that supports a standing house could be granted or
+   transferred, and would support two buildings if the consent lapsed. Rules 1 and 8 outrank that.
+   So `built` and `overbuilt` count the new building, but the rest of the old ones' area stays booked
+   for buildings, and isn't retained. With a house of 400 and a cottage of 150 in its place, a plot
+   that may carry 500 shows 150 built and retains 100.
+2. **Does replacing a kept building also replace its old buildings, if they still stand?** No. An
+   application that names it gets only what it adds to them, since that's all that demolishing it
+   would free (rules 7 and 8). A building that names it counts in its place, and the old ones don't
+   count until the one in the middle is demolished. Then they count again, on top of the newest, which
+   may leave the plot overbuilt. The alternative is to pass them on to whatever replaces it.
 
 ## Rules that must always hold
 1. No square meter supports two buildings.
@@ -26,7 +29,8 @@ These were decided here. Each is the owner's to overrule.
    demolitions.
 8. Area that supports a standing building is granted only to the one application that replaces that
    building.
-9. A demolition never changes what an earlier transfer moved.
+9. A demolition, or a kept replacement, never changes what an earlier transfer moved.
+10. A kept replacement never costs its plot the old buildings and the new one added together.
 
 ## Other rules
 - A plot's entitlement is its land times its zone's ratio, rounded down to 0.01 m².
@@ -80,12 +84,29 @@ These were decided here. Each is the owner's to overrule.
 - What's available is what the plot would have left if the named buildings were demolished at the
   application's turn. All others count as standing, even those that an earlier grant replaces. An
   overbuilt plot has no right to its old size.
+- One application's buildings are thought of as demolished together, so no order makes a difference.
+- On a part, it takes from what the undivided plot would have left only what it's larger than the
+  buildings that it replaces, as it would on a whole plot.
 - It takes first the area that the demolition would free for it, and then unused area, each in the
   usual order. The freed area that it takes is booked to it instead of to the buildings, and the rest
   stays with them, since a consent may never be used.
 - `granted` is the whole grant. `built`, `overbuilt`, `retained`, `remaining` and the contested
   remainders count the old buildings as standing.
 - After the refusals for dates, and before the one for too little area, it's refused if a named
-  building isn't on its plot, or else if an earlier grant replaces one. The report names the first
-  such building in its list. JSON gives only the reason, and 0 as `available`.
+  building isn't on its plot, or else if an earlier grant or a kept one replaces one. The report
+  names the first such building in its list. JSON gives only the reason, and 0 as `available`.
 - A building that names a part stands on the undivided plot until the division takes effect.
+
+### Kept replacements
+- A building with `replaces` counts in place of the named buildings from its date, even one after the
+  settlement. It keeps the area that they use, and gets any more as a new building does.
+- Demolishing an old building then frees nothing, except as in question 1. If the new one is
+  demolished first, the old ones that still stand count again, and the difference is freed.
+- A named building that's gone by the new one's date is ignored, wherever it stood. But if that
+  demolition is dated after the settlement, and on the same plot, the new one counts in its place.
+- It's a mistake if a named building is unknown, is named twice, isn't older than the new one, stands
+  on another plot, or would be replaced by two buildings at once. So the new one needs a date. A part
+  and a plot that it was cut from are the same plot here, but two parts never are.
+- Those mistakes go by the register's dates, whatever the day of the settlement. So two buildings may
+  replace the same one in turn, and both count if the first is only demolished after the settlement.
+  The first then keeps the old one's area, and the second counts in full.
