@@ -47,6 +47,7 @@ pub data Building {
   floor_area: StatedArea,
   date: Date? = none,  // With no date, it's older than every other record.
   demolished: Date? = none,
+  replaces: List<Id> = [],  // The older buildings that it counts in place of, from its date.
 } where is_in_order(date, demolished), "has to be demolished later than its date"
 
 fn is_in_order(built: Date?, demolished: Date?) -> Bool {
@@ -55,6 +56,11 @@ fn is_in_order(built: Date?, demolished: Date?) -> Bool {
 
 // A demolition takes effect at the start of its day.
 pub fn Building.is_gone_by(self, day: Date) -> Bool { @demolished is some(date) and date <= day }
+
+pub fn Building.is_older_than(self, other: Building) -> Bool {
+  later = other.date else return false
+  not (@date is some(date) and later <= date)
+}
 
 pub data Transfer { id: Id, date: Date, from: Id, to: Id, floor_area: StatedArea }
 

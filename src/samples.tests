@@ -25,6 +25,21 @@ pub fn building(plot: Id, floor_area: StatedArea) -> Building {
   Building { id: "house on {plot}", plot, floor_area }
 }
 
+// A replacement grant that's kept as a building.
+pub fn kept(
+  id: Id,
+  plot: Id,
+  floor_area: StatedArea,
+  when: Int,
+  take replaces: List<Id>,
+) -> Building {
+  Building { id, plot, floor_area, date: year(when), replaces }
+}
+
+pub fn until(take building: Building, when: Int) -> Building {
+  Building { ..building, demolished: year(when) }
+}
+
 pub fn transfer(id: Id, when: Int, from: Id, to: Id, floor_area: StatedArea) -> Transfer {
   Transfer { id, date: year(when), from, to, floor_area }
 }

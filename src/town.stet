@@ -17,6 +17,9 @@ pub type Problem =
   | divided_too_early(Id)
   | land_differs(plot: Id, whole: Area, parts: Area)
   | on_divided_plot(building: Id, plot: Id)
+  | not_older(building: Id, replaced: Id)
+  | on_another_plot(building: Id, replaced: Id)
+  | replaced_twice(replaced: Id, first: Id, second: Id)
 
 pub Entry is Shown {
   fn text(self) -> Text { "{@kind.name} {@id}" }
@@ -34,6 +37,12 @@ pub Problem is Shown {
         "plot {plot} has {whole} m² of land, but its parts have {parts} m²"
       :on_divided_plot(building, plot) =>
         "building {building} has to name the part of plot {plot} that it stands on"
+      :not_older(building, replaced) =>
+        "building {building} replaces building {replaced}, which isn't older"
+      :on_another_plot(building, replaced) =>
+        "building {building} replaces building {replaced}, which stands on another plot"
+      :replaced_twice(replaced, first, second) =>
+        "building {replaced} would be replaced by buildings {first} and {second} at once"
     }
   }
 }
@@ -248,6 +257,8 @@ pub fn Town.of(register: Register) -> Town fails Problem {
     }
   }
 
+  town.check_kept(kept_by_date(register))
+
   for transfer in register.transfers {
     _ = town.find(transfer.from, Entry { kind: :transfer, id: transfer.id })
     _ = town.find(transfer.to, Entry { kind: :transfer, id: transfer.id })
@@ -255,7 +266,7 @@ pub fn Town.of(register: Register) -> Town fails Problem {
 
   for application in register.applications {
     _ = town.find(application.plot, Entry { kind: :application, id: application.id })
-    town.check_replaced(application)
+    town.check_replaced(Entry { kind: :application, id: application.id }, application.replaces)
   }
 
   town
@@ -396,17 +407,49 @@ fn Town.find(self, id: Id, named_by: Entry) -> PlotIndex {
   @indexes.get(id) else fail Problem.unknown(named_by, Entry { kind: :plot, id })
 }
 
-fn Town.check_replaced(self, application: Application) {
-  claim if succeeds { application.replaces.all_distinct(id => id) }
+fn Town.check_replaced(self, named_by: Entry, replaces: [Id]) {
+  claim if succeeds { replaces.all_distinct(id => id) }
 
-  named_by = Entry { kind: :application, id: application.id }
-  if application.replaces.first_where(id => not @buildings.has(id)) is some(id) {
+  if replaces.first_where(id => not @buildings.has(id)) is some(id) {
     fail Problem.unknown(named_by, Entry { kind: :building, id })
   }
 
-  if first_repeated(application.replaces) is some(id) {
+  if first_repeated(replaces) is some(id) {
     fail Problem.named_twice(named_by, Entry { kind: :building, id })
   }
+}
+
+// The buildings that replace others, oldest first.
+fn kept_by_date(register: Register) -> List<Building> {
+  register.buildings
+    .filter(building => not building.replaces.is_empty())
+    .sorted_by(building => building.date else register.as_of)
+}
+
+// This goes by the buildings' own dates, so the day of the settlement makes no difference.
+fn Town.check_kept(self, by_date: [Building]) {
+  var successors = Map<Id, Id>()
+  for building in by_date {
+    @check_replaced(Entry { kind: :building, id: building.id }, building.replaces)
+    for id in building.replaces {
+      replaced = @building(id)
+      if not replaced.is_older_than(building) { fail Problem.not_older(building.id, id) }
+      day = building.date else panic("nothing is older than a building with no date")
+      if replaced.is_gone_by(day) { continue }
+      if not @share_a_plot(building, replaced) { fail Problem.on_another_plot(building.id, id) }
+      if successors.get(id) is some(first) and not @building(first).is_gone_by(day) {
+        fail Problem.replaced_twice(id, first, building.id)
+      }
+
+      successors[id] = building.id
+    }
+  }
+}
+
+// A part and a plot that it was cut from count as the same plot.
+fn Town.share_a_plot(self, one: Building, other: Building) -> Bool {
+  (earlier, later) = in_order(@index_of(one.plot), @index_of(other.plot))
+  earlier == later or @lineage(later).has(earlier)
 }
 
 fn check_unique(kind: Kind, ids: [Id]) {

@@ -1,5 +1,5 @@
 import ./register { Application, Building }
-import ./samples { application, building, division, town_of, transfer, year }
+import ./samples { application, building, division, kept, town_of, transfer, until, year }
 
 fn problem_in(register: Register) -> Text {
   _ = Town.of(register) catch problem { return "{problem}" }
@@ -116,4 +116,68 @@ test "an application names each building that it replaces once, and only listed 
     buildings: [building("A", 1)],
     applications: [Application { ..application("villa", "A", 10), replaces }],
   }) == problem
+}
+
+// P is divided into A and B in 2030, and A into C and D in 2031.
+fn problem_with(take buildings: List<Building>) -> Text {
+  problem_in(Register {
+    ..town_of([("P", 4), ("Q", 4)]),
+    as_of: year(each(2000, 2027, 2040)),
+    divisions: [
+      division("P", 2030, [("A", 2), ("B", 2)]),
+      division("A", 2031, [("C", 1), ("D", 1)]),
+    ],
+    buildings,
+  })
+}
+
+test "a building names each one that it replaces once, and only listed ones that are older" {
+  (replaces, problem): (List<Id>, Text) = each(
+    (["house", "shed"], "none"),
+    (["house", "barn"], "building flats names building barn, which isn't listed"),
+    (["house", "house"], "building flats names building house twice"),
+    (["house", "twin"], "building flats replaces building twin, which isn't older"),
+    (["flats"], "building flats replaces building flats, which isn't older"),
+  )
+
+  expect problem_with([
+    kept("flats", "Q", 1, 2022, replaces),
+    Building { id: "house", plot: "Q", floor_area: 1 },
+    kept("shed", "Q", 1, 2021, []),
+    kept("twin", "Q", 1, each(2022, 2023), []),
+  ]) == problem
+}
+
+test "a building with no date can't replace another" {
+  flats = Building { id: "flats", plot: "Q", floor_area: 1, replaces: ["house on Q"] }
+  expect problem_with([building("Q", 1), flats])
+    == "building flats replaces building house on Q, which isn't older"
+}
+
+test "a replaced building stands on the same plot, on a part of it or on one that it was cut from" {
+  (one, other, is_same): (Id, Id, Bool) = each(
+    ("C", "C", true),
+    ("C", "A", true),
+    ("C", "P", true),
+    ("C", "D", false),
+    ("A", "B", false),
+    ("P", "Q", false),
+  )
+
+  (old_plot, new_plot) = each((one, other), (other, one))
+  house = kept("house", old_plot, 1, 2000, [])
+  flats = until(kept("flats", new_plot, 1, 2022, ["house"]), 2030)
+  elsewhere = "building flats replaces building house, which stands on another plot"
+  expect problem_with([until(house, 2023), flats]) == if is_same { "none" } else { elsewhere }
+  expect problem_with([until(house, 2022), flats]) == "none"
+}
+
+test "two buildings may replace the same one in turn, but not at once" {
+  house = kept("house", "Q", 1, 2000, [])
+  flats = kept("flats", "Q", 1, 2022, ["house"])
+  villa = kept("villa", "Q", 1, 2025, ["house"])
+  expect problem_with([villa, house, each(flats, until(flats, 2026))])
+    == "building house would be replaced by buildings flats and villa at once"
+  expect problem_with([villa, house, until(flats, 2025)]) == "none"
+  expect problem_with([villa, until(house, 2025), flats]) == "none"
 }
