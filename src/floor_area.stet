@@ -148,7 +148,7 @@ pub fn settle(register: Register) -> Settlement fails Problem uses nothing {
     any_projects_fit(town, before, decisions, carried_out, plot, decisions.size)
   }
 
-  plots = plot_statements(town, past, before, after, decisions, register.as_of)
+  plots = plot_statements(register, town, past, before, after, decisions)
   prove every statement in plots { rules.is_within_holding(town, decisions, statement) } by {
     statement_is_within_holding(town, past, before, after, decisions, register.as_of, statement)
   }
@@ -164,19 +164,19 @@ pub fn settle(register: Register) -> Settlement fails Problem uses nothing {
 }
 
 fn plot_statements(
+  register: Register,
   town: Town,
   past: History,
   before: Rights,
   after: Rights,
   decisions: [Decision],
-  as_of: Date,
 ) -> List<PlotStatement> {
   claim every statement in result {
-    is_statement_of_plot(town, past, before, after, decisions, as_of, statement)
+    is_statement_of_plot(town, past, before, after, decisions, register.as_of, statement)
   }
 
   claim every plot in town.plots {
-    not plot.exists_on(as_of) or any statement in result { statement.id == plot.id }
+    not plot.exists_on(register.as_of) or any statement in result { statement.id == plot.id }
   }
 
   var granted = List<Area>.filled(town.plots.size, 0)
@@ -188,18 +188,26 @@ fn plot_statements(
     granted[town.index_of(decision.plot)] += decision.granted
   }
 
+  replaced = town.sum_by_plot(register.buildings, building => {
+    if town.kept.is_replaced(building.id) { building.floor_area } else { 0 }
+  })
+
   var statements = List<PlotStatement>()
   for index, plot in town.plots {
-    if not plot.is_created_by(as_of) or plot.is_divided_by(as_of) { continue }
+    if not plot.is_created_by(register.as_of) or plot.is_divided_by(register.as_of) { continue }
     totals = past.totals[index]
+    built = Area(totals.standing - replaced[index])
+
+    // Old buildings that are larger than their replacement hold back the difference.
+    held_back = Area(totals.needed() - built)
     statements.push(PlotStatement {
       id: plot.id,
       part_of: plot.parent.map(parent => town.plots[parent].id),
       entitlement: totals.entitlement,
       received: totals.received,
       given: totals.given,
-      built: totals.built,
-      overbuilt: past.ledger.overbuilt(index),
+      built,
+      overbuilt: max(past.ledger.overbuilt(index) - held_back, 0),
       retained: before.available(town, index),
       granted: granted[index],
       remaining: after.available(town, index),

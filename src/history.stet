@@ -2,11 +2,12 @@
 part history_terms, proofs/history
 
 import time { Date }
+import ./kept { Kept }
 import ./ledger { Ledger, NewPart, has_same_plots, may_give, same_plots_have_the_same_sizes }
 import ./limits { Allowed, Quota, is_split }
 import ./register { Building, Division, Register, Transfer, Zone }
 import ./rules {
-  Side, built_on, entitlement_of, floor_area_on, holding_within, is_lawful, is_outcome_of,
+  Side, standing_on, entitlement_of, floor_area_on, holding_within, is_lawful, is_outcome_of,
   is_rightful, keeps_limits, limit_of, moved_by, moved_within, stands_on, supply_of,
 }
 import ./settlement { Obstacle, TransferOutcome }
@@ -14,14 +15,23 @@ import ./source { Origin }
 import ./town { PlotIndex, Town, is_within, is_within_original }
 import ./units { Area, SquareMeters, is_share_by_land, split_by_land }
 
-// `built` includes the buildings on a plot's parts.
-pub data Totals { entitlement: Area = 0, built: Area = 0, given: Area = 0, received: Area = 0 }
+pub data Totals {
+  entitlement: Area = 0,
+  standing: Area = 0,  // The floor area on the plot and on its parts, replaced or not.
+  shared: Area = 0,  // How much of that is supported by the area of the buildings that it replaces.
+  given: Area = 0,
+  received: Area = 0,
+}
+
+// The area that the buildings need.
+pub fn Totals.needed(self) -> Area { @standing - @shared }
 
 pub type History {
   pub readonly ledger: Ledger,
   pub readonly totals: List<Totals>,  // One for each plot.
   pub readonly transfers: List<TransferOutcome> = [],
   quotas: List<Quota> = [],  // One for each account in the ledger.
+  kept: Kept = Kept(),
 }
   claim @ledger.puts_buildings_first()
   claim @quotas.size == @ledger.accounts.size
@@ -56,7 +66,9 @@ pub fn replay(register: Register, town: Town) -> History {
   claim result.adds_up(town) and result.has_divided_by(town, register.as_of)
   claim result.explains_sources(town)
   claim register.plots.size <= result.ledger.accounts.size
-  claim every plot, totals in result.totals { totals.built.units == built_on(town, register, plot) }
+  claim every plot, totals in result.totals {
+    totals.standing.units == standing_on(town, register, plot)
+  }
 
   var history = History { ledger: Ledger(), totals: List.filled(town.plots.size, Totals {}) }
   for index, plot in town.plots {
@@ -66,7 +78,7 @@ pub fn replay(register: Register, town: Town) -> History {
     invariant history.transfers.is_empty()
     invariant history.counts_limits(town, history.quotas.size)
     invariant history.adds_up(town) and history.has_divided_by(town, register.as_of)
-    invariant every totals in history.totals { totals.built == 0 }
+    invariant every totals in history.totals { totals.standing == 0 }
     invariant history.explains_sources(town)
 
     if plot.parent is none { history.open(town, index) }
@@ -78,7 +90,7 @@ pub fn replay(register: Register, town: Town) -> History {
     invariant history.adds_up(town) and history.has_divided_by(town, register.as_of)
     invariant register.plots.size <= history.ledger.accounts.size
     invariant every plot, totals in history.totals {
-      totals.built.units == built_in(town, events[..at], plot)
+      totals.standing.units == standing_in(town, events[..at], plot)
     }
 
     invariant history.explains_sources(town)
@@ -106,16 +118,21 @@ pub fn replay(register: Register, town: Town) -> History {
 
     match event {
       :demolition(building) => history.demolish(town, building)
-      :building(building) => history.build(town, building)
+      :building(building) => history.build(town, building, register.as_of)
       :division(division) => if division.date <= register.as_of { history.divide(town, division) }
       :transfer(transfer) => history.transfer(town, transfer, register.as_of)
     }
   }
 
   prove every plot in 0..town.plots.size {
-    built_in(town, events, plot) == built_on(town, register, plot)
+    standing_in(town, events, plot) == standing_on(town, register, plot)
   } by {
     timeline_has_the_buildings(town, register, events, plot)
+  }
+
+  shared = town.sum_by_plot(register.buildings, building => town.kept.shared_by(building))
+  for plot, totals in history.totals {
+    if totals.shared != shared[plot] { panic("the replay ends with the town's kept replacements") }
   }
 
   history
@@ -174,11 +191,11 @@ fn History.open(edit self, town: Town, index: PlotIndex) {
     and town.plots.get(index) is some(root)
     and root.parent is none
   proved require @transfers.is_empty() and @counts_limits(town, index)
-  proved require @adds_up(town) and every totals in @totals { totals.built == 0 }
+  proved require @adds_up(town) and every totals in @totals { totals.standing == 0 }
   claim @ledger.follows(town) and @ledger.accounts.size == index + 1 and @transfers.is_empty()
   claim @counts_limits(town, index + 1)
   claim if (old self).explains_sources(town) { @explains_sources(town) }
-  claim @adds_up(town) and every totals in @totals { totals.built == 0 }
+  claim @adds_up(town) and every totals in @totals { totals.standing == 0 }
   claim every plot, account in @ledger.accounts {
     plot == index or identical(account, (old @ledger).accounts[plot])
   }
@@ -200,54 +217,88 @@ fn History.open(edit self, town: Town, index: PlotIndex) {
   proof quota_is_opened(town, old @quotas, @quotas[index])
 }
 
-fn History.build(edit self, town: Town, building: Building) {
+// A building that replaces others is only booked with what it adds to them.
+fn History.build(edit self, town: Town, building: Building, as_of: Date) {
   proved require @adds_up(town)
   claim @adds_up(town) and has_same_plots(@ledger.accounts, (old @ledger).accounts)
   claim if (old self).explains_sources(town) { @explains_sources(town) }
   claim every plot, totals in old @totals {
-    @totals[plot].built.units == totals.built.units + floor_area_on(town, building, plot)
+    @totals[plot].standing.units == totals.standing.units + floor_area_on(town, building, plot)
   }
 
+  // It changes no earlier transfer, and renews no limit.
+  claim @transfers == old @transfers and @quotas == old @quotas
+
+  // A demolition that's dated after the settlement has no effect.
+  @kept.add(building, town.old_buildings(building, min(building.date else as_of, as_of)))
+  shared = @kept.shared_by(building)
   plot = town.index_of(building.plot)
-  add_built(edit @totals, town, plot, building.floor_area)
-  @ledger.build(site_of(town, @ledger, plot), building.floor_area)
+  add_standing(edit @totals, town, plot, building.floor_area, shared)
+  @ledger.build(site_of(town, @ledger, plot), building.floor_area - shared)
   proof same_plots_have_the_same_sizes(@ledger, old @ledger)
 }
 
+// It frees only area that no other building shares. The ledger sees one net change, so that the
+// area of a building that stays is never up for others to take.
 fn History.demolish(edit self, town: Town, building: Building) {
   proved require @adds_up(town)
   claim @adds_up(town) and has_same_plots(@ledger.accounts, (old @ledger).accounts)
   claim if (old self).explains_sources(town) { @explains_sources(town) }
   claim every plot, totals in old @totals {
-    @totals[plot].built.units == totals.built.units - floor_area_on(town, building, plot)
+    @totals[plot].standing.units == totals.standing.units - floor_area_on(town, building, plot)
   }
 
   // It changes no earlier transfer, and renews no limit.
   claim @transfers == old @transfers and @quotas == old @quotas
 
   plot = town.index_of(building.plot)
-  add_built(edit @totals, town, plot, -SquareMeters(building.floor_area))
-  @ledger.demolish(site_of(town, @ledger, plot), building.floor_area)
+  site = site_of(town, @ledger, plot)
+  var freed = SquareMeters(building.floor_area)
+  add_standing(edit @totals, town, plot, -freed, 0)
+  for loss in @kept.remove(building, town.buildings) {
+    if loss.area == 0 { continue }
+    named = town.index_of(loss.plot)
+    if site_of(town, @ledger, named) != site {
+      panic("buildings that share area stand on one plot")
+    }
+
+    add_standing(edit @totals, town, named, 0, -SquareMeters(loss.area))
+    freed -= loss.area
+  }
+
+  // More may be needed, if it stood between old buildings and a newer one.
+  if freed < 0 { @ledger.build(site, -freed) } else { @ledger.demolish(site, freed) }
   proof same_plots_have_the_same_sizes(@ledger, old @ledger)
 }
 
 // Adds to the floor area on a plot, and on every plot that it was cut from.
-fn add_built(edit totals: List<Totals>, town: Town, plot: PlotIndex, area: SquareMeters) {
+fn add_standing(
+  edit totals: List<Totals>,
+  town: Town,
+  plot: PlotIndex,
+  area: SquareMeters,
+  shared: SquareMeters,
+) {
   claim totals.size == (old totals).size and every index, before in old totals {
-    totals[index] == Totals { ..before, built: totals[index].built }
-      and totals[index].built.units
-        == before.built.units + if is_within(town.plots, plot, index) { area.units } else { 0 }
+    if is_within(town.plots, plot, index) {
+      totals[index].has_more_than(before, area, shared)
+    } else {
+      totals[index] == before
+    }
   }
 
   lineage = town.lineage(plot)
   for at, ancestor in lineage {
     invariant totals.size == (old totals).size and every index, before in old totals {
-      totals[index] == Totals { ..before, built: totals[index].built }
-        and totals[index].built.units
-          == before.built.units + if lineage[..at].has(index) { area.units } else { 0 }
+      if lineage[..at].has(index) {
+        totals[index].has_more_than(before, area, shared)
+      } else {
+        totals[index] == before
+      }
     }
 
-    totals[ancestor].built += area
+    totals[ancestor].standing += area
+    totals[ancestor].shared += shared
   }
 }
 
@@ -285,7 +336,7 @@ fn History.divide(edit self, town: Town, division: Division) {
   claim @adds_up(town)
     and @ledger.accounts.size == (old @ledger).accounts.size + division.parts.size
   claim if (old self).explains_sources(town) { @explains_sources(town) }
-  claim every plot, totals in old @totals { @totals[plot].built == totals.built }
+  claim every plot, totals in old @totals { @totals[plot].standing == totals.standing }
   claim every day: Date {
     if division.date <= day and (old self).has_divided_by(town, day) { @has_divided_by(town, day) }
   }
@@ -339,7 +390,7 @@ fn History.divide(edit self, town: Town, division: Division) {
     }
 
     invariant every done in 0..at {
-      parts[done] == NewPart { share: shares[done], built: @totals[first + done].built }
+      parts[done] == NewPart { share: shares[done], built: @totals[first + done].needed() }
     }
 
     index = town.index_of(part.id)
@@ -349,7 +400,7 @@ fn History.divide(edit self, town: Town, division: Division) {
 
     edit totals = @totals[index]
     totals.entitlement = shares[at]
-    parts.push(NewPart { share: shares[at], built: totals.built })
+    parts.push(NewPart { share: shares[at], built: totals.needed() })
   }
 
   prove every index in @ledger.accounts.size..@ledger.accounts.size + parts.size {
@@ -380,7 +431,7 @@ fn History.transfer(edit self, town: Town, transfer: Transfer, as_of: Date) {
   proved require @adds_up(town)
   claim @adds_up(town) and @ledger.accounts.size == (old @ledger).accounts.size
   claim if (old self).explains_sources(town) { @explains_sources(town) }
-  claim every plot, totals in old @totals { @totals[plot].built == totals.built }
+  claim every plot, totals in old @totals { @totals[plot].standing == totals.standing }
   claim every plot, account in (old @ledger).accounts {
     @ledger.accounts[plot].is_placed_as(account)
   }

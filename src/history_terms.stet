@@ -15,13 +15,13 @@ pub spec fn History.adds_up(self, town: Town) -> Bool {
       not account.parts.is_empty()
         or (account.holding.units
             == totals.entitlement.units + totals.received.units - totals.given.units
-          and account.room() == account.holding.units - totals.built.units)
+          and account.room() == account.holding.units - totals.standing.units)
     })
     and (every plot, account in @ledger.accounts {
       account.parent is not none
         or (@totals[plot].entitlement.units == entitlement_of(town, plot)
           and @ledger.balance_of(plot)
-            == holding_within(town, @transfers, plot) - @totals[plot].built.units)
+            == holding_within(town, @transfers, plot) - @totals[plot].standing.units)
     })
 }
 
@@ -42,4 +42,16 @@ pub spec fn History.has_divided_by(self, town: Town, day: Date) -> Bool {
   every plot, account in @ledger.accounts {
     account.parts.is_empty() or (town.plots.get(plot)?.divided is some(date) and date <= day)
   }
+}
+
+// Whether the totals differ from those before only by this much floor area, and this much sharing.
+spec fn Totals.has_more_than(
+  self,
+  before: Totals,
+  area: SquareMeters,
+  shared: SquareMeters,
+) -> Bool {
+  self == Totals { ..before, standing: @standing, shared: @shared }
+    and @standing.units == before.standing.units + area.units
+    and @shared.units == before.shared.units + shared.units
 }

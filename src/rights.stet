@@ -9,7 +9,7 @@ import ./history { History }
 import ./ledger { Clearance, Ledger, has_same_plots, is_own, may_draw }
 import ./rules { gained_by_all }
 import ./source { Draw, Origin, drawn, drawn_from, freed_in }
-import ./town { PlotIndex, Town, is_within }
+import ./town { PlotIndex, Town, add_within, is_within }
 import ./units { Area, Id, SquareMeters }
 
 pub type Rights {
@@ -50,19 +50,20 @@ pub spec fn Rights.are_left_by(self, past: History, town: Town) -> Bool {
     and @headroom.size == past.totals.size
     and every plot, totals in past.totals {
       holding = totals.entitlement.units + gained_by_all(town, past.transfers, plot)
-      @headroom[plot].units == holding - totals.built.units
+      @headroom[plot].units == holding - totals.standing.units + totals.shared.units
     }
 }
 
 pub fn Rights.left_by(past: History, town: Town) -> Rights {
   claim result.are_left_by(past, town)
 
-  var left = past.totals.map(totals => SquareMeters(totals.entitlement) - totals.built)
+  var left = past.totals.map(totals => SquareMeters(totals.entitlement) - totals.needed())
   for at, transfer in past.transfers {
     invariant left.size == past.totals.size and every plot, totals in past.totals {
       left[plot].units
         == totals.entitlement.units
-          - totals.built.units
+          - totals.standing.units
+          + totals.shared.units
           + gained_by_all(town, past.transfers[..at], plot)
     }
 
@@ -71,23 +72,6 @@ pub fn Rights.left_by(past: History, town: Town) -> Rights {
   }
 
   Rights { ledger: past.ledger, headroom: left, unsupported: past.ledger.unsupported() }
-}
-
-// Adds to the figure of a plot, and of every plot that it was cut from.
-fn add_within(edit figures: List<SquareMeters>, town: Town, plot: PlotIndex, area: SquareMeters) {
-  claim figures.size == (old figures).size and every other, figure in old figures {
-    figures[other].units
-      == figure.units + if is_within(town.plots, plot, other) { area.units } else { 0 }
-  }
-
-  lineage = town.lineage(plot)
-  for at, ancestor in lineage {
-    invariant figures.size == (old figures).size and every other, figure in old figures {
-      figures[other].units == figure.units + if lineage[..at].has(other) { area.units } else { 0 }
-    }
-
-    figures[ancestor] += area
-  }
 }
 
 // The most that headroom lets the plot and its parts be granted together, if this much of their

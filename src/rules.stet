@@ -237,7 +237,7 @@ pub spec fn stands_on(building: Building, day: Date) -> Bool {
 }
 
 // The floor area that stands on a plot, or on its parts, on the day of the settlement.
-pub spec fn built_on(town: Town, register: Register, plot: Int) -> Int {
+pub spec fn standing_on(town: Town, register: Register, plot: Int) -> Int {
   register.buildings.sum(building => if stands_on(building, register.as_of) {
     floor_area_on(town, building, plot)
   } else {
@@ -350,7 +350,7 @@ pub spec fn has_true_figures(
     and listed.exists_on(register.as_of)
     and (statement.part_of is none) == (listed.parent is none)
     and (listed.parent is not none or statement.entitlement.units == entitlement_of(town, plot))
-    and statement.built.units == built_on(town, register, plot)
+    and statement.built.units == standing_on(town, register, plot)
     and statement.given.units == moved_by(town, settled.transfers, plot, :giving)
     and statement.received.units == moved_by(town, settled.transfers, plot, :receiving)
     and statement.granted.units == granted_on(town, settled.decisions, plot)
@@ -441,6 +441,6 @@ pub spec fn gains_nothing_by_division(
   entitlement: Int,
 ) -> Bool {
   holding = entitlement + gained_by_all(town, settled.transfers, plot)
-  room = holding - built_on(town, register, plot)
+  room = holding - standing_on(town, register, plot)
   every carried_out: Set<Id> { fit_into(town, settled.decisions, carried_out, plot, room) }
 }

@@ -2,8 +2,9 @@
 part proofs/town
 
 import time { Date }
+import ./kept { Kept }
 import ./register { Application, Building, Division, Register, StatedArea, Zone }
-import ./units { Area, Id }
+import ./units { Area, Id, SquareMeters }
 
 pub type Kind = zone | plot | division | border | building | transfer | application
 pub data Entry { kind: Kind, id: Id }
@@ -79,6 +80,7 @@ pub fn Plot.entitlement(self) -> Area {
 pub type Town {
   pub readonly plots: List<Plot> = [],
   pub readonly buildings: Map<Id, Building> = Map(),
+  pub readonly kept: Kept = Kept(),  // As on the day of the settlement.
   indexes: Map<Id, PlotIndex> = Map(),
   borders: Set<(PlotIndex, PlotIndex)> = Set(),
 }
@@ -257,7 +259,9 @@ pub fn Town.of(register: Register) -> Town fails Problem {
     }
   }
 
-  town.check_kept(kept_by_date(register))
+  by_date = kept_by_date(register)
+  town.check_kept(by_date)
+  town.kept = town.kept_on(by_date, register.as_of)
 
   for transfer in register.transfers {
     _ = town.find(transfer.from, Entry { kind: :transfer, id: transfer.id })
@@ -306,6 +310,43 @@ pub fn Town.lineage(self, plot: PlotIndex) -> List<PlotIndex> {
   }
 
   plots
+}
+
+// Adds to the figure of a plot, and of every plot that it was cut from.
+pub fn add_within(
+  edit figures: List<SquareMeters>,
+  town: Town,
+  plot: PlotIndex,
+  area: SquareMeters,
+) {
+  claim figures.size == (old figures).size and every other, figure in old figures {
+    figures[other].units
+      == figure.units + if is_within(town.plots, plot, other) { area.units } else { 0 }
+  }
+
+  lineage = town.lineage(plot)
+  for at, ancestor in lineage {
+    invariant figures.size == (old figures).size and every other, figure in old figures {
+      figures[other].units == figure.units + if lineage[..at].has(other) { area.units } else { 0 }
+    }
+
+    figures[ancestor] += area
+  }
+}
+
+// For each plot, the total for the buildings on it and on its parts.
+pub fn Town.sum_by_plot(
+  self,
+  buildings: [Building],
+  area_of: fn(Building) -> Area,
+) -> List<SquareMeters> {
+  var sums = List<SquareMeters>.filled(@plots.size, 0)
+  for building in buildings {
+    area = area_of(building)
+    if area > 0 { add_within(edit sums, self, @index_of(building.plot), area) }
+  }
+
+  sums
 }
 
 pub fn Town.adjoins(self, one: PlotIndex, other: PlotIndex) -> Bool {
@@ -444,6 +485,26 @@ fn Town.check_kept(self, by_date: [Building]) {
       successors[id] = building.id
     }
   }
+}
+
+fn Town.kept_on(self, by_date: [Building], day: Date) -> Kept {
+  var kept = Kept()
+  for building in by_date {
+    if not building.is_gone_by(day) { kept.add(building, @old_buildings(building, day)) }
+  }
+
+  kept
+}
+
+// The buildings that this one names, if they stand on its plot on that day.
+pub fn Town.old_buildings(self, building: Building, day: Date) -> List<Building> {
+  var standing = List<Building>()
+  for id in building.replaces {
+    named = @building(id)
+    if not named.is_gone_by(day) and @share_a_plot(building, named) { standing.push(named) }
+  }
+
+  standing
 }
 
 // A part and a plot that it was cut from count as the same plot.

@@ -39,7 +39,7 @@ spec fn is_statement_of_plot(
     and statement.entitlement == totals.entitlement
     and statement.received == totals.received
     and statement.given == totals.given
-    and statement.built == totals.built
+    and statement.built == totals.standing
     and statement.overbuilt.units == account.uncovered.units + max(-account.share_left.units, 0)
     and statement.retained.units == before.may_have(town, plot)
     and statement.granted.units == rules.granted_on(town, decisions, plot)

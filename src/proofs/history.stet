@@ -120,7 +120,7 @@ proof fn quotas_are_added(
   }
 }
 
-spec fn built_in(town: Town, events: [Event], plot: Int) -> Int {
+spec fn standing_in(town: Town, events: [Event], plot: Int) -> Int {
   events.sum(event => match event {
     :demolition(building) => -floor_area_on(town, building, plot)
     :building(building) => floor_area_on(town, building, plot)
@@ -130,8 +130,8 @@ spec fn built_in(town: Town, events: [Event], plot: Int) -> Int {
 
 proof fn what_is_gone_cancels_out(town: Town, buildings: [Building], day: Date, plot: Int) {
   spec gone = buildings.filter(building => not stands_on(building, day))
-  claim built_in(town, gone.map(building => Event.demolition(building)), plot)
-      + built_in(town, buildings.map(building => Event.building(building)), plot)
+  claim standing_in(town, gone.map(building => Event.demolition(building)), plot)
+      + standing_in(town, buildings.map(building => Event.building(building)), plot)
     == buildings.sum(building => if stands_on(building, day) {
       floor_area_on(town, building, plot)
     } else {
@@ -147,9 +147,9 @@ proof fn what_is_gone_cancels_out(town: Town, buildings: [Building], day: Date, 
 
 proof fn timeline_has_the_buildings(town: Town, register: Register, events: [Event], plot: Int) {
   require is_permutation(events, events_in(register))
-  claim built_in(town, events, plot) == built_on(town, register, plot)
+  claim standing_in(town, events, plot) == standing_on(town, register, plot)
 
-  prove built_in(town, events, plot) == built_in(town, events_in(register), plot)
+  prove standing_in(town, events, plot) == standing_in(town, events_in(register), plot)
 
   what_is_gone_cancels_out(town, register.buildings, register.as_of, plot)
 }

@@ -1,0 +1,181 @@
+import ./floor_area { settle }
+import ./register { Application, Building, Register, StatedArea }
+import ./samples {
+  application, division, grants, kept, moves, statement, town_of, transfer, until, year,
+}
+import ./settlement { Settlement }
+import ./units { Id }
+
+fn standing(id: Id, plot: Id, floor_area: StatedArea) -> Building {
+  Building { id, plot, floor_area }
+}
+
+// P and Q may carry 500 each.
+fn neighbors(take buildings: List<Building>) -> Register {
+  Register { ..town_of([("P", 1000), ("Q", 1000)]), adjoining: [("P", "Q")], buildings }
+}
+
+// The estate may carry 1,000, and is divided into two equal parts in 2020.
+fn estate(take buildings: List<Building>) -> Register {
+  Register {
+    ..town_of([("estate", 2000)]),
+    divisions: [division("estate", 2020, [("east", 1000), ("west", 1000)])],
+    buildings,
+  }
+}
+
+fn all_it_can_get(id: Id, plot: Id, take replaces: List<Id> = []) -> Application {
+  Application { ..application(id, plot, 9000), minimum: 1, replaces }
+}
+
+// A plot's `built`, `overbuilt` and `retained`.
+fn figures(settled: Settlement, id: Id) -> Text {
+  plot = statement(settled, id)
+  "{plot.built} {plot.overbuilt} {plot.retained}"
+}
+
+test "a kept replacement counts in place of the old building, before or after the division" {
+  flats = kept("flats", "east", 500, each(2019, 2026, 2028), ["house"])
+  settled = settle(Register {
+    ..estate([standing("house", "east", 400), flats]),
+    applications: [application("villa", "west", 300)],
+  })
+
+  expect figures(settled, "east") == "500.00 0.00 0.00"
+  expect figures(settled, "west") == "0.00 0.00 500.00"
+  expect grants(settled) == "villa 300.00"
+}
+
+test "one that's dated after the settlement counts too, and a building that's gone is ignored" {
+  settled = settle(Register {
+    ..neighbors([
+      until(standing("house", "P", 250), 2028),
+      kept("annex", "P", 50, 1990, []),
+      until(standing("shed", each("P", "Q"), 30), 2021),
+      kept("flats", "P", 380, 2029, ["house", "annex", "shed"]),
+    ]),
+    transfers: [transfer("T1", 2026, "P", "Q", 100)],
+    applications: [all_it_can_get("garage", "P")],
+  })
+
+  expect figures(settled, "P") == "380.00 0.00 20.00"
+    and figures(settled, "Q") == "0.00 0.00 600.00"
+  expect moves(settled) == "T1 100.00" and grants(settled) == "garage 20.00"
+}
+
+test "demolishing the old building later frees nothing" {
+  settled = settle(Register {
+    ..neighbors([
+      until(standing("house", "P", 300), 2024),
+      kept("flats", "P", 400, 2022, ["house"]),
+    ]),
+    transfers: [transfer("T1", 2023, "P", "Q", 60), transfer("T2", 2025, "P", "Q", 200)],
+    applications: [all_it_can_get("tower", "P", ["flats"])],
+  })
+
+  expect moves(settled) == "T1 60.00, T2 40.00 too_little_unused"
+  expect figures(settled, "P") == "400.00 0.00 0.00" and grants(settled) == "tower 400.00"
+  expect settled.decisions[0].sources.map(draw => (draw.area, draw.freed)) == [(400, true)]
+}
+
+test "when the consent lapses, the old building counts again, and may be replaced again" {
+  settled = settle(Register {
+    ..neighbors([
+      standing("house", "P", 300),
+      until(kept("flats", "P", 480, 2020, ["house"]), 2023),
+      kept("villa", "P", 340, 2025, ["house"]),
+    ]),
+    transfers: [transfer("T1", 2021, "P", "Q", 100), transfer("T2", 2023, "P", "Q", 100)],
+    applications: [all_it_can_get("garage", "P")],
+  })
+
+  expect moves(settled) == "T1 20.00 too_little_unused, T2 100.00"
+  expect figures(settled, "P") == "340.00 0.00 40.00" and grants(settled) == "garage 40.00"
+}
+
+test "only the old buildings that still stand count again" {
+  settled = settle(neighbors([
+    until(kept("flats", "P", 480, 2020, ["house", "barn"]), 2023),
+    standing("house", "P", 300),
+    until(standing("barn", "P", 100), each(2021, 2023)),
+  ]))
+
+  expect figures(settled, "P") == "300.00 0.00 200.00"
+}
+
+test "the old building's area stays with its plot, though another part's building lacks support" {
+  settled = settle(estate([
+    until(standing("house", "east", 400), each(2025, 2099)),
+    kept("hall", "west", 700, 2021, []),
+    until(kept("flats", "east", 400, 2022, ["house"]), 2023),
+    kept("villa", "east", 450, 2024, ["house"]),
+  ]))
+
+  // The villa lacks only what it adds.
+  expect figures(settled, "east") == "450.00 50.00 0.00"
+}
+
+test "the old building and the new one may name a part and the plot that it was cut from" {
+  on_part = settle(estate([
+    until(standing("house", "estate", 400), 2020),
+    kept("flats", "east", 450, each(2018, 2021), ["house"]),
+  ]))
+
+  expect figures(on_part, "east") == "450.00 0.00 50.00"
+  expect figures(on_part, "west") == "0.00 0.00 500.00"
+
+  on_whole = settle(estate([
+    standing("house", "east", 400),
+    standing("barn", "west", 100),
+    until(kept("flats", "estate", 900, 2018, ["house", "barn"]), 2020),
+  ]))
+
+  expect figures(on_whole, "east") == "400.00 0.00 100.00"
+  expect figures(on_whole, "west") == "100.00 0.00 400.00"
+}
+
+test "a smaller replacement frees the difference only once the old building is demolished" {
+  var register = Register {
+    ..neighbors([standing("house", "P", 400), kept("cottage", "P", 150, 2022, ["house"])]),
+    applications: [all_it_can_get("garage", "P")],
+  }
+
+  expect figures(settle(register), "P") == "150.00 0.00 100.00"
+  expect grants(settle(register)) == "garage 100.00"
+
+  register.buildings[0].demolished = year(2024)
+  register.transfers = [transfer("T1", 2023, "P", "Q", 200), transfer("T2", 2024, "P", "Q", 200)]
+  expect moves(settle(register)) == "T1 100.00 too_little_unused, T2 200.00"
+  expect figures(settle(register), "P") == "150.00 0.00 50.00"
+}
+
+test "a part with a smaller replacement isn't overbuilt, but the other part has to wait" {
+  settled =
+    settle(estate([standing("manor", "east", 700), kept("villa", "east", 450, 2022, ["manor"])]))
+  expect figures(settled, "east") == "450.00 0.00 0.00"
+  expect figures(settled, "west") == "0.00 0.00 300.00"
+}
+
+test "a replacement of a replacement counts in place of both, until the middle one is demolished" {
+  var register = neighbors([
+    standing("house", "P", 100),
+    kept("flats", "P", each(50, 200), 2020, ["house"]),
+    kept("tower", "P", 350, 2022, ["flats"]),
+  ])
+
+  expect figures(settle(register), "P") == "350.00 0.00 150.00"
+  register.buildings[1].demolished = year(2024)
+  expect figures(settle(register), "P") == "450.00 0.00 50.00"
+  register.buildings[0].demolished = year(each(2021, 2024, 2025))
+  expect figures(settle(register), "P") == "350.00 0.00 150.00"
+}
+
+test "two replacements in turn both count, if the first only lapses after the settlement" {
+  settled = settle(neighbors([
+    standing("house", "P", 100),
+    until(kept("flats", "P", 200, 2020, ["house"]), 2028),
+    kept("villa", "P", 150, 2029, ["house"]),
+  ]))
+
+  expect figures(settled, "P") == "350.00 0.00 150.00"
+}
