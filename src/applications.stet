@@ -4,7 +4,7 @@ import ./ledger { has_same_plots, is_own, same_plots_own_the_same }
 import ./register { Application }
 import ./rights { Rights }
 import ./rules {
-  added_on, added_on_all, answers, comes_second, floor_area_of, granted_from, granted_within,
+  added_on, added_on_all, answers, comes_second, freed_by_demolishing, granted_from, granted_within,
   growth_by, is_grant_within, is_on_merits, is_on_plot, is_replaced_in, is_standing, replaced_by,
   to_be_replaced,
 }
@@ -44,7 +44,7 @@ pub spec fn had_room(town: Town, before: Rights, decisions: [Decision], turn: In
 // Whether a grant's sources add up to it, with no more from buildings than it replaces.
 pub spec fn is_sourced(town: Town, decision: Decision) -> Bool {
   drawn(decision.sources) == decision.granted.units
-    and freed_in(decision.sources) <= floor_area_of(town, replaced_by(decision))
+    and freed_in(decision.sources) <= freed_by_demolishing(town, replaced_by(decision))
 }
 
 // Whether the decisions' grants, and nothing else, lead from the rights before to those after.
@@ -180,7 +180,7 @@ fn decide(
   spec plot_had = (old rights).may_have(town, town.position(application.plot))
   spec named = to_be_replaced(town, application, as_of)
   claim if result.refusal is none | some(:too_little_area) {
-    plot_had <= result.available.units <= plot_had + floor_area_of(town, named)
+    plot_had <= result.available.units <= plot_had + freed_by_demolishing(town, named)
       and rights.may_have(town, town.position(application.plot))
         <= result.available.units - result.granted.units
       and (result.refusal is none)
@@ -195,7 +195,10 @@ fn decide(
     is_own((old rights).ledger.accounts, town.position(application.plot), draw.origin)
   }
 
-  claim answers(result, application, town, as_of, any id in named { replaced.has(id) })
+  claim answers(result, application, town, as_of, any id in named {
+    replaced.has(id) or town.kept.successors.has(id)
+  })
+
   claim had_room(town, old rights, [result], 0)
   claim is_granted(town, old rights, rights, [result])
 
@@ -215,11 +218,11 @@ fn decide(
     return Decision { ..decision, refusal: :building_elsewhere, refused_for: id }
   }
 
-  if buildings.first_where(id => replaced.has(id)) is some(id) {
+  if buildings.first_where(id => replaced.has(id) or town.kept.is_replaced(id)) is some(id) {
     return Decision { ..decision, refusal: :already_replaced, refused_for: id }
   }
 
-  offer = rights.offer(town, plot, total_floor_area(town, buildings))
+  offer = rights.offer(town, plot, total_freed(town, buildings))
   available = offer.available
   granted = grantable(application, available)
     else return Decision { ..decision, available, refusal: :too_little_area }
@@ -257,11 +260,11 @@ fn first_elsewhere(town: Town, buildings: [Id], plot: PlotIndex) -> Id? {
   none
 }
 
-fn total_floor_area(town: Town, buildings: [Id]) -> Area {
-  claim result.units == floor_area_of(town, buildings)
+fn total_freed(town: Town, buildings: [Id]) -> Area {
+  claim result.units == freed_by_demolishing(town, buildings)
 
   var area: Area = 0
-  for id in buildings { area += town.building(id).floor_area }
+  for id in buildings { area += town.kept.added_by(town.building(id)) }
 
   area
 }

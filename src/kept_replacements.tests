@@ -1,10 +1,11 @@
 import ./floor_area { settle }
 import ./register { Application, Building, Register, StatedArea }
+import ./report
 import ./samples {
   application, division, grants, kept, moves, statement, town_of, transfer, until, year,
 }
 import ./settlement { Settlement }
-import ./units { Id }
+import ./units { Area, Id }
 
 fn standing(id: Id, plot: Id, floor_area: StatedArea) -> Building {
   Building { id, plot, floor_area }
@@ -178,4 +179,40 @@ test "two replacements in turn both count, if the first only lapses after the se
   ]))
 
   expect figures(settled, "P") == "350.00 0.00 150.00"
+}
+
+test "an application can't replace a building that a kept grant replaces" {
+  var register = Register {
+    ..neighbors([
+      standing("house", "P", 400),
+      kept("flats", "P", 500, each(2025, 2028), ["house"]),
+    ]),
+    transfers: [transfer("T1", 2026, "Q", "P", 200)],
+    applications: [
+      Application { ..application("villa", "P", 100), replaces: ["house"] },
+      application("wing", "P", 200, priority: 2),
+    ],
+  }
+
+  expect report.text(settle(register)).ends_with("""
+    villa on P: refused 100.00, as house is already being replaced
+    wing on P: granted 200.00 of 200.00
+      200.00 from the land of Q, by transfer T1
+
+    """)
+
+  // Once the consent has lapsed, it can.
+  register.buildings[1] = until(kept("flats", "P", 500, 2025, ["house"]), 2027)
+  expect grants(settle(register)) == "villa 100.00, wing 200.00"
+}
+
+test "replacing a kept building frees only what it adds to old buildings that still stand" {
+  (size, freed): (StatedArea, Area) = each((400, 100), (300, 0), (200, 0))
+  settled = settle(Register {
+    ..neighbors([standing("house", "P", 300), kept("flats", "P", size, 2022, ["house"])]),
+    applications: [all_it_can_get("tower", "P", ["flats"])],
+  })
+
+  expect grants(settled) == "tower 200.00"
+  expect settled.decisions[0].sources.filter(draw => draw.freed).sum(draw => draw.area) == freed
 }

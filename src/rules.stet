@@ -8,7 +8,7 @@ import ./town { Town, is_within }
 import ./units { Id }
 
 // Whether the decision is the right one for the application, given the area that was available.
-// `is_second` says whether an earlier grant replaces one of its buildings.
+// `is_second` says whether an earlier grant or a kept one replaces one of its buildings.
 pub spec fn answers(
   decision: Decision,
   application: Application,
@@ -68,21 +68,32 @@ pub spec fn is_replaced_in(decisions: [Decision], id: Id) -> Bool {
   any decision in decisions { replaced_by(decision).has(id) }
 }
 
-// Whether one of the earlier decisions replaces a building that the application would.
+// Whether an earlier decision, or a kept grant, replaces a building that the application would.
 pub spec fn comes_second(
   town: Town,
   application: Application,
   earlier: [Decision],
   as_of: Date,
 ) -> Bool {
-  any id in to_be_replaced(town, application, as_of) { is_replaced_in(earlier, id) }
+  any id in to_be_replaced(town, application, as_of) {
+    is_replaced_in(earlier, id) or town.kept.successors.has(id)
+  }
 }
 
-pub spec fn floor_area_of(town: Town, buildings: [Id]) -> Int {
+// How much of a building is supported by the area of the old buildings that it counts in place of.
+pub spec fn shared_with_old(town: Town, building: Building) -> Int {
+  claim 0 <= result <= building.floor_area.units
+
+  inherited = town.kept.inherited.get(building.id) else return 0
+  min(building.floor_area.units, inherited.units)
+}
+
+// The floor area of the buildings, less what their own old buildings would still need.
+pub spec fn freed_by_demolishing(town: Town, buildings: [Id]) -> Int {
   claim result >= 0
 
   buildings.sum(id => if town.buildings.get(id) is some(building) {
-    building.floor_area.units
+    building.floor_area.units - shared_with_old(town, building)
   } else {
     0
   })
@@ -90,7 +101,7 @@ pub spec fn floor_area_of(town: Town, buildings: [Id]) -> Int {
 
 // How much more floor area stands once the project is carried out. It may be negative.
 pub spec fn growth_by(town: Town, decision: Decision) -> Int {
-  decision.granted.units - floor_area_of(town, replaced_by(decision))
+  decision.granted.units - freed_by_demolishing(town, replaced_by(decision))
 }
 
 // What the grants on one plot add to the buildings that they replace, if any.
@@ -109,7 +120,7 @@ pub spec fn added_on(town: Town, decisions: [Decision], plot: Int) -> Int {
 pub spec fn replaces_alone(town: Town, decisions: [Decision], turn: Int, as_of: Date) -> Bool {
   decision = decisions.get(turn) else return false
   buildings = replaced_by(decision)
-  freed_in(decision.sources) <= floor_area_of(town, buildings)
+  freed_in(decision.sources) <= freed_by_demolishing(town, buildings)
     and buildings.all_distinct(id => id)
     and every id in buildings {
       is_standing(town, id, as_of)
