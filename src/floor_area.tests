@@ -1,7 +1,9 @@
 // Checks the rules in NOTES.md on random towns. The checks read only the register and the
 // settlement, and use none of the library's helpers.
 import random
-import ./random_towns { random_town, tangled_town, with_demolitions, with_replacements }
+import ./random_towns {
+  random_town, tangled_town, with_demolitions, with_kept_replacements, with_replacements,
+}
 import ./register { Application, Building, Plot, Zone }
 import ./samples { statement, year }
 import ./source { Origin }
@@ -11,7 +13,11 @@ const town_count = 2000
 
 fn any_town_from(seed: u64) -> Register {
   town = if each(false, true) { tangled_town(seed) } else { random_town(seed) }
-  if each(false, true) { with_demolitions(town, seed) } else { town }
+  match each(0..3) {
+    0 => town
+    1 => with_demolitions(town, seed)
+    else => with_kept_replacements(with_demolitions(town, seed), seed)
+  }
 }
 
 fn any_town() -> Register { any_town_from(u64(each(0..town_count))) }
@@ -51,10 +57,44 @@ fn stands(register: Register, building: Building) -> Bool {
   (building.demolished else year(9999)) > register.as_of
 }
 
+// The id of the oldest standing building that counts in this one's place.
+fn successor_of(register: Register, replaced: Building) -> Id? {
+  naming = register.buildings.filter(building => {
+    building.replaces.has(replaced.id)
+      and stands(register, building)
+      and (is_within(building.plot, replaced.plot) or is_within(replaced.plot, building.plot))
+  })
+
+  naming.min_by(building => building.date else year(1900))?.id
+}
+
+fn counted_on(register: Register, plot: Id) -> List<Building> {
+  register.buildings.filter(building => {
+    is_within(building.plot, plot)
+      and stands(register, building)
+      and successor_of(register, building) is none
+  })
+}
+
 fn built_on(register: Register, plot: Id) -> SquareMeters {
-  register.buildings
-    .filter(building => is_within(building.plot, plot) and stands(register, building))
-    .sum(building => building.floor_area)
+  counted_on(register, plot).sum(building => building.floor_area)
+}
+
+// There has to be area for the building, or else for those that count again if it lapses.
+fn need_of(register: Register, building: Building) -> SquareMeters {
+  var otherwise: SquareMeters = 0
+  for other in register.buildings.filter(other => building.replaces.has(other.id)) {
+    if stands(register, other) and successor_of(register, other) == building.id {
+      otherwise += need_of(register, other)
+    }
+  }
+
+  max(building.floor_area, otherwise)
+}
+
+// The same as `built_on`, unless a kept replacement is smaller than its old buildings.
+fn needed_on(register: Register, plot: Id) -> SquareMeters {
+  counted_on(register, plot).sum(building => need_of(register, building))
 }
 
 fn granted_on(settled: Settlement, plot: Id) -> SquareMeters {
@@ -106,9 +146,9 @@ test "no square meter supports two buildings" {
   for plot in register.plots {
     sources = settled.sources.filter(source => is_within(source.held_by, plot.id))
     supported = sources.sum(source => for_buildings(source))
-    expect supported <= built_on(register, plot.id)
+    expect supported <= needed_on(register, plot.id)
     if sources[0].unused + granted_from(settled, sources[0].origin) > 0 {
-      expect supported == built_on(register, plot.id)
+      expect supported == needed_on(register, plot.id)
     }
   }
 }
@@ -119,7 +159,7 @@ test "a grant never leaves its plot with more floor area than it holds" {
     holding = plot.entitlement + plot.received - plot.given
     expect plot.built == built_on(register, plot.id) and plot.overbuilt >= plot.built - holding
     if plot.retained > 0 {
-      expect plot.overbuilt == 0 and plot.built + plot.retained <= holding
+      expect plot.overbuilt == 0 and needed_on(register, plot.id) + plot.retained <= holding
     }
 
     expect plot.granted + plot.remaining <= plot.retained
@@ -152,22 +192,29 @@ test "the parts of a plot together get exactly what it had unused" {
   for plot in register.plots {
     holding =
       entitlement_of(register, plot) + received_by(settled, plot.id) - given_by(settled, plot.id)
-    expect granted_on(settled, plot.id) == max(holding - built_on(register, plot.id), 0)
+    expect granted_on(settled, plot.id) == max(holding - needed_on(register, plot.id), 0)
   }
 }
 
 // What the plot would have left after the grants if it had never been divided.
-fn left_if_whole(settled: Settlement, plot: Id) -> SquareMeters {
+fn left_if_whole(register: Register, settled: Settlement, plot: Id) -> SquareMeters {
   settled.plots
     .filter(part => is_within(part.id, plot))
-    .sum(part => part.entitlement + part.received - part.given - part.built - part.granted)
+    .sum(
+      part => part.entitlement
+        + part.received
+        - part.given
+        - needed_on(register, part.id)
+        - part.granted
+    )
 }
 
 test "no grant leaves a divided plot with more floor area than it could carry whole" {
   register = any_town()
   settled = settle(with_greedy_applications(register))
   for division in register.divisions {
-    expect granted_on(settled, division.plot) == 0 or left_if_whole(settled, division.plot) >= 0
+    expect granted_on(settled, division.plot) == 0
+      or left_if_whole(register, settled, division.plot) >= 0
   }
 }
 
@@ -224,10 +271,11 @@ test "a transfer moves area only between neighbors, and within the supplied limi
   }
 }
 
-test "a demolition never changes what an earlier transfer moved" {
+test "a demolition or a kept replacement never changes what an earlier transfer moved" {
   register = any_town()
   day = year(each(2018, 2024))
   var kept = copy register
+  kept.buildings.retain(building => building.replaces.is_empty() or (building.date else day) < day)
   for edit building in kept.buildings {
     is_divided = register.divisions.any(division => division.plot == building.plot)
     if building.demolished is some(gone) and gone >= day and not is_divided {
@@ -294,7 +342,7 @@ test "unused area is only held back where a part received it, and a divided plot
   for source in settled.sources.filter(source => source.unused > 0) {
     expect register.divisions.any(
       division => source.held_by.starts_with("{division.plot}.")
-        and left_if_whole(settled, division.plot) <= 0
+        and left_if_whole(register, settled, division.plot) <= 0
     )
   }
 }
@@ -304,10 +352,13 @@ test "where no part is overbuilt, each retains all that it holds and hasn't buil
   settled = settle(register)
   for original in register.plots {
     parts = settled.plots.filter(plot => is_within(plot.id, original.id))
-    if parts.any(part => part.overbuilt > 0) { continue }
-    for part in parts {
-      expect part.retained == part.entitlement + part.received - part.given - part.built
-    }
+    rooms = parts.map(
+      part => part.entitlement + part.received - part.given - needed_on(register, part.id)
+    )
+
+    // Old buildings that are being replaced may be too large as well.
+    if parts.any(part => part.overbuilt > 0) or rooms.any(room => room < 0) { continue }
+    for at, part in parts { expect part.retained == rooms[at] }
   }
 }
 
@@ -379,7 +430,7 @@ test "whichever projects are carried out, each new building has support and fits
     for decision in carried_out {
       expect statement(built, decision.plot).overbuilt == 0
       for division in register.divisions.filter(each => is_within(decision.plot, each.plot)) {
-        expect left_if_whole(built, division.plot) >= 0
+        expect left_if_whole(later, built, division.plot) >= 0
       }
     }
   }
@@ -432,6 +483,95 @@ test "replacements change no figure from before the grants, and a refusal change
     register.applications.filter(each => granted.any(grant => grant.application == each.id))
   expect settle(Register { ..register, applications })
     == Settlement { ..settled, decisions: granted }
+}
+
+test "the next settlement counts each kept grant once, and is as before if they all lapse" {
+  register = as_of_2030(any_town_with_replacements())
+  settled = settle(register)
+  var later = Register { ..register, as_of: year(2040), applications: [] }
+  for decision in settled.decisions.filter(decision => decision.granted > 0) {
+    later.buildings.push(Building {
+      id: decision.application,
+      plot: decision.plot,
+      floor_area: decision.granted,
+      date: year(2031),
+      replaces: decision.replaces else [],
+    })
+  }
+
+  for at, plot in settle(later).plots {
+    before = settled.plots[at]
+    grants = settled.decisions.filter(decision => decision.plot == plot.id)
+    replaced = grants.flat_map(decision => replaced_by(register, decision))
+    expect plot.built == before.built + before.granted - replaced.sum(each => each.floor_area)
+    expect plot.overbuilt <= before.overbuilt
+    expect plot.retained >= before.remaining
+    if plot.part_of is none and replaced.all(each => each.replaces.is_empty()) {
+      expect plot.retained == before.remaining
+    }
+  }
+
+  demolish(edit later, settled.decisions.map(decision => decision.application), year(2032))
+  for at, plot in settle(later).plots {
+    before = settled.plots[at]
+    expect plot.built == before.built and plot.overbuilt <= before.overbuilt
+
+    // A part builds on its own sources first, but gives back the remainder first, so others may
+    // gain.
+    if plot.part_of is none {
+      expect plot.overbuilt == before.overbuilt and plot.retained == before.retained
+    }
+  }
+}
+
+test "a kept replacement settles as a new building of just what it adds would" {
+  seed = u64(each(0..town_count))
+  register = if each(false, true) { tangled_town(seed) } else { random_town(seed) }
+  var rng = random.new(seed), kept = copy register, extended = copy register
+  for at, house in register.buildings {
+    when = 2013 + rng.below(16)
+    if (house.date else year(1900)) >= year(when) { continue }
+    wing = Building { ..house, id: "K{at}", date: year(when) }
+    flats = Building {
+      ..wing,
+      floor_area: house.floor_area + wing.floor_area,
+      replaces: [house.id],
+    }
+
+    // Either the consent lapses, or the house is demolished.
+    end = year(when + 1 + rng.below(8))
+    lapses: Date? = if rng.below(2) == 0 { end } else { none }
+    if lapses is none { kept.buildings[at].demolished = end }
+    kept.buildings.push(Building { ..flats, demolished: lapses })
+    extended.buildings.push(Building { ..wing, demolished: lapses })
+  }
+
+  expect settle(kept) == settle(extended)
+}
+
+test "the random kept replacements are smaller, chained, lapsed and across a division" {
+  var smaller = 0, chained = 0, lapsed = 0, across = 0
+  for number in 0..town_count {
+    seed = u64(number)
+    register = with_kept_replacements(with_demolitions(tangled_town(seed), seed), seed)
+    for building in register.buildings {
+      named = register.buildings.filter(
+        other => building.replaces.has(other.id)
+          and not other.is_gone_by(building.date else year(1900))
+      )
+
+      left = named.filter(other => stands(register, other))
+      across += named.count(other => other.plot != building.plot)
+      if stands(register, building) {
+        if need_of(register, building) > building.floor_area { smaller += 1 }
+        chained += left.count(other => not other.replaces.is_empty())
+      } else {
+        lapsed += left.size
+      }
+    }
+  }
+
+  expect smaller >= 100 and chained >= 100 and lapsed >= 100 and across >= 100
 }
 
 test "the random replacements reach both refusals, and freed area that falls short" {

@@ -1,6 +1,7 @@
 // Small, crowded towns, in which divisions, buildings and transfers often meet on the same plots
 // and on the same days.
 import random { Rng }
+import time { Date }
 import ./register {
   Application, Building, Division, Part, Plot, Register, StatedArea, Transfer, Zone,
 }
@@ -192,6 +193,54 @@ pub fn with_demolitions(take town: Register, seed: u64) -> Register {
       floor_area: hundredths_up_to(edit rng, 1 + plot.land.units / 2),
       date: if rng.below(2) == 0 { year(built) } else { none },
       demolished: gone,
+    })
+  }
+
+  register
+}
+
+// Whether a building on this plot could replace the other from that day on, in a sound register.
+fn is_replaceable(register: Register, other: Building, plot: Id, day: Date) -> Bool {
+  (other.date else year(1900)) < day
+    and (other.is_gone_by(day)
+      or (("{plot}.".starts_with("{other.plot}.") or other.plot.starts_with("{plot}."))
+        and register.buildings.all(
+          building => not building.replaces.has(other.id) or building.is_gone_by(day)
+        )))
+}
+
+// The same town, with replacement grants kept as buildings. They're larger or smaller than the old
+// ones, may replace each other, and some lapse.
+pub fn with_kept_replacements(take town: Register, seed: u64) -> Register {
+  var rng = random.new(seed + 2_000_000), register = town
+  if register.buildings.is_empty() { return register }
+  var plots = register.plots.map(plot => plot.id)
+  plots.append(register.divisions.flat_map(division => division.parts.map(part => part.id)))
+  for when in 2013..2030 {
+    first = register.buildings[rng.below(register.buildings.size)]
+    plot = if rng.below(3) > 0 { first.plot } else { any_of(edit rng, plots) }
+    if not is_replaceable(register, first, plot, year(when)) { continue }
+    var replaces: List<Id> = [first.id]
+    for other in register.buildings {
+      if rng.below(3) == 0 and is_replaceable(register, other, plot, year(when)) {
+        replaces.push_unique(other.id)
+      }
+    }
+
+    var demolished: Date? = if rng.below(2) == 0 { year(when + 1 + rng.below(8)) } else { none }
+    if register.divisions.first_where(division => division.plot == plot)?.date is some(day) {
+      if day <= year(when) { continue }
+      demolished = min(demolished else day, day)
+    }
+
+    floor_area = hundredths_up_to(edit rng, 2 * first.floor_area.units)
+    register.buildings.insert(rng.below(register.buildings.size + 1), Building {
+      id: "K{when}",
+      plot,
+      floor_area,
+      date: year(when),
+      demolished,
+      replaces,
     })
   }
 
