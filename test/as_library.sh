@@ -29,6 +29,8 @@ fn main() {
     buildings: [
       Building { id: "barn", plot: "A", floor_area: 400, demolished: today },
       Building { id: "shed", plot: "A", floor_area: 100 },
+      Building { id: "hut", plot: "A", floor_area: 200 },
+      Building { id: "loft", plot: "A", floor_area: 250, date: today, replaces: ["hut"] },
     ],
     applications: [
       Application { id: "annex", plot: "A", filed: today, priority: 1, floor_area: 150 },

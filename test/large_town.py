@@ -1,5 +1,6 @@
 #!/usr/bin/env python3
 """Runs the built program on cities, and on plots that are divided into very many parts."""
+import datetime
 import json
 import os
 import subprocess
@@ -38,6 +39,14 @@ def application(site, area, priority):
 
 def replacement(site, area):
     return {**application(site, area, 1), "minimum": 1, "replaces": [site]}
+
+
+def kept(name, site, area, date, replaces):
+    return {"id": name, "plot": site, "floor_area": area, "date": date, "replaces": replaces}
+
+
+def day(number):
+    return str(datetime.date(1800, 1, 1) + datetime.timedelta(days=number))
 
 
 def granted(settlement):
@@ -91,6 +100,25 @@ def check_renewal(count, depth):
     assert granted(settlement) == {**dict.fromkeys(whole, 50), **dict.fromkeys(wide + deep, 40)}
 
 
+def check_kept(count, depth):
+    """Flats are kept on every lot of two estates, one hall replaces a street, and one plot is rebuilt again and again."""
+    wide = [f"w{i}" for i in range(count)]
+    deep = [f"lot{i}" for i in range(depth)]
+    street = [{**building("street", 1), "id": f"s{i}", "demolished": day(1 + i)} for i in range(count)]
+    settlement = settle(
+        plots=[plot("wide", 100 * count), plot("rest0", 100 * (depth + 1))]
+        + [plot(site, 2 * count + 20) for site in ["street", "chain"]],
+        divisions=[division("wide", [(site, 100) for site in wide])]
+        + [division(f"rest{i}", [(deep[i], 100), (f"rest{i + 1}", 100 * (depth - i))]) for i in range(depth)],
+        buildings=[{**building(site, 30), "demolished": "2022-01-01"} for site in wide + deep]
+        + [kept(f"flats on {site}", site, 40, "2020-01-01", [site]) for site in wide + deep]
+        + street + [kept("hall", "street", count, day(0), [house["id"] for house in street])]
+        + [kept(f"c{i}", "chain", 1 + i, day(i), [f"c{i - 1}"] if i else []) for i in range(count)],
+        applications=[{**application(site, 60, 1), "minimum": 1} for site in wide + deep + ["street", "chain"]],
+    )
+    assert granted(settlement) == dict.fromkeys(wide + deep + ["street", "chain"], 10)
+
+
 def check_largest_values():
     most = 1_000_000_000
     settlement = settle(
@@ -108,4 +136,5 @@ def check_largest_values():
 check_city(25_000)
 check_estate(2_000)
 check_renewal(50_000, 2_000)
+check_kept(50_000, 2_000)
 check_largest_values()
