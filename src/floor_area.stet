@@ -82,7 +82,9 @@ pub fn settle(register: Register) -> Settlement fails Problem uses nothing {
   }
 
   claim if succeeds and Town.of(register) returns town {
-    every statement in result.plots { rules.is_within_holding(town, result.decisions, statement) }
+    every statement in result.plots {
+      rules.is_within_holding(register, town, result.decisions, statement)
+    }
   }
 
   // Dividing a plot never creates building rights, even when a part is overbuilt, and whichever
@@ -149,8 +151,10 @@ pub fn settle(register: Register) -> Settlement fails Problem uses nothing {
   }
 
   plots = plot_statements(register, town, past, before, after, decisions)
-  prove every statement in plots { rules.is_within_holding(town, decisions, statement) } by {
-    statement_is_within_holding(town, past, before, after, decisions, register.as_of, statement)
+  prove every statement in plots {
+    rules.is_within_holding(register, town, decisions, statement)
+  } by {
+    statement_is_within_holding(register, town, past, before, after, decisions, statement)
   }
 
   Settlement {
@@ -172,7 +176,7 @@ fn plot_statements(
   decisions: [Decision],
 ) -> List<PlotStatement> {
   claim every statement in result {
-    is_statement_of_plot(town, past, before, after, decisions, register.as_of, statement)
+    is_statement_of_plot(register, town, past, before, after, decisions, statement)
   }
 
   claim every plot in town.plots {

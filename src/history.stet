@@ -8,7 +8,7 @@ import ./limits { Allowed, Quota, is_split }
 import ./register { Building, Division, Register, Transfer, Zone }
 import ./rules {
   Side, standing_on, entitlement_of, floor_area_on, holding_within, is_lawful, is_outcome_of,
-  is_rightful, keeps_limits, limit_of, moved_by, moved_within, stands_on, supply_of,
+  is_rightful, keeps_limits, limit_of, moved_by, moved_within, shared_on, stands_on, supply_of,
 }
 import ./settlement { Obstacle, TransferOutcome }
 import ./source { Origin }
@@ -68,6 +68,7 @@ pub fn replay(register: Register, town: Town) -> History {
   claim register.plots.size <= result.ledger.accounts.size
   claim every plot, totals in result.totals {
     totals.standing.units == standing_on(town, register, plot)
+      and totals.shared.units == shared_on(town, register, plot)
   }
 
   var history = History { ledger: Ledger(), totals: List.filled(town.plots.size, Totals {}) }
@@ -78,7 +79,7 @@ pub fn replay(register: Register, town: Town) -> History {
     invariant history.transfers.is_empty()
     invariant history.counts_limits(town, history.quotas.size)
     invariant history.adds_up(town) and history.has_divided_by(town, register.as_of)
-    invariant every totals in history.totals { totals.standing == 0 }
+    invariant every totals in history.totals { totals.standing == 0 and totals.shared == 0 }
     invariant history.explains_sources(town)
 
     if plot.parent is none { history.open(town, index) }
@@ -132,6 +133,8 @@ pub fn replay(register: Register, town: Town) -> History {
 
   shared = town.sum_by_plot(register.buildings, building => town.kept.shared_by(building))
   for plot, totals in history.totals {
+    invariant every done in 0..plot { history.totals[done].shared == shared[done] }
+
     if totals.shared != shared[plot] { panic("the replay ends with the town's kept replacements") }
   }
 
@@ -191,11 +194,12 @@ fn History.open(edit self, town: Town, index: PlotIndex) {
     and town.plots.get(index) is some(root)
     and root.parent is none
   proved require @transfers.is_empty() and @counts_limits(town, index)
-  proved require @adds_up(town) and every totals in @totals { totals.standing == 0 }
+  proved require @adds_up(town)
+    and every totals in @totals { totals.standing == 0 and totals.shared == 0 }
   claim @ledger.follows(town) and @ledger.accounts.size == index + 1 and @transfers.is_empty()
   claim @counts_limits(town, index + 1)
   claim if (old self).explains_sources(town) { @explains_sources(town) }
-  claim @adds_up(town) and every totals in @totals { totals.standing == 0 }
+  claim @adds_up(town) and every totals in @totals { totals.standing == 0 and totals.shared == 0 }
   claim every plot, account in @ledger.accounts {
     plot == index or identical(account, (old @ledger).accounts[plot])
   }
@@ -230,7 +234,8 @@ fn History.build(edit self, town: Town, building: Building, as_of: Date) {
   claim @transfers == old @transfers and @quotas == old @quotas
 
   // A demolition that's dated after the settlement has no effect.
-  @kept.add(building, town.old_buildings(building, min(building.date else as_of, as_of)))
+  day = min(building.date else as_of, as_of)
+  @kept.add(building, town.old_buildings(building, day), town.buildings)
   shared = @kept.shared_by(building)
   plot = town.index_of(building.plot)
   add_standing(edit @totals, town, plot, building.floor_area, shared)
@@ -255,7 +260,21 @@ fn History.demolish(edit self, town: Town, building: Building) {
   site = site_of(town, @ledger, plot)
   var freed = SquareMeters(building.floor_area)
   add_standing(edit @totals, town, plot, -freed, 0)
+  spec cleared = @totals
   for loss in @kept.remove(building, town.buildings) {
+    invariant identical(self, History { ..old self, totals: @totals, kept: @kept })
+    invariant @totals.size == cleared.size and every index, totals in cleared {
+      @totals[index] == Totals { ..totals, shared: @totals[index].shared }
+    }
+
+    invariant every index, account in @ledger.accounts {
+      lost = cleared[index].shared.units - @totals[index].shared.units
+      all_lost = building.floor_area.units - freed.units
+      (not account.parts.is_empty() or lost == if index == site { all_lost } else { 0 })
+        and (account.parent is not none
+          or lost == if @ledger.accounts[site].original == index { all_lost } else { 0 })
+    }
+
     if loss.area == 0 { continue }
     named = town.index_of(loss.plot)
     if site_of(town, @ledger, named) != site {

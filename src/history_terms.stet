@@ -15,13 +15,15 @@ pub spec fn History.adds_up(self, town: Town) -> Bool {
       not account.parts.is_empty()
         or (account.holding.units
             == totals.entitlement.units + totals.received.units - totals.given.units
-          and account.room() == account.holding.units - totals.standing.units)
+          and account.room() == account.holding.units - totals.standing.units + totals.shared.units)
     })
     and (every plot, account in @ledger.accounts {
       account.parent is not none
         or (@totals[plot].entitlement.units == entitlement_of(town, plot)
           and @ledger.balance_of(plot)
-            == holding_within(town, @transfers, plot) - @totals[plot].standing.units)
+            == holding_within(town, @transfers, plot)
+              - @totals[plot].standing.units
+              + @totals[plot].shared.units)
     })
 }
 

@@ -18,6 +18,28 @@ pub fn Kept.new() -> Kept { Kept {} }
 // A building on this plot shares that much less with its old buildings.
 pub data Unshared { plot: Id, area: Area }
 
+// What a building's old buildings need, in hundredths.
+pub spec fn Kept.inherited_by(self, id: Id) -> Int {
+  claim result >= 0
+
+  if @inherited.get(id) is some(area) { area.units } else { 0 }
+}
+
+// The same, or its own floor area if that's more.
+pub spec fn Kept.needed_for(self, buildings: Map<Id, Building>, id: Id) -> Int {
+  building = buildings.get(id) else return 0
+  max(building.floor_area.units, @inherited_by(building.id))
+}
+
+// The same, if this building counts in its place.
+pub spec fn Kept.taken_over(self, buildings: Map<Id, Building>, building: Building, id: Id) -> Int {
+  if @successors.get(id) == building.id { @needed_for(buildings, id) } else { 0 }
+}
+
+pub spec fn Kept.has_area_of_old(self, buildings: Map<Id, Building>, building: Building) -> Bool {
+  @inherited_by(building.id) == building.replaces.sum(id => @taken_over(buildings, building, id))
+}
+
 pub fn Kept.is_replaced(self, id: Id) -> Bool { @successors.has(id) }
 
 // How much of a building's floor area is supported by the area of its old buildings.
@@ -35,13 +57,60 @@ fn Kept.need_of(self, building: Building) -> Area {
   max(building.floor_area, @inherited.get(building.id) else 0)
 }
 
-// From now on, the building counts in place of these, unless another already does.
-pub fn Kept.add(edit self, building: Building, standing: [Building]) {
-  for replaced in standing {
-    if @is_replaced(replaced.id) { continue }
-    need = @need_of(replaced)
+// From now on, the building counts in place of the `standing` ones, unless another already does.
+pub fn Kept.add(edit self, building: Building, standing: [Id], buildings: Map<Id, Building>) {
+  claim every id: Id {
+    @successors.get(id)
+      == if standing.has(id) and not (old @successors).has(id) {
+        some(building.id)
+      } else {
+        (old @successors).get(id)
+      }
+  }
+
+  // It takes over all the area that they need.
+  spec is_sound = standing.all_distinct(id => id)
+    and not standing.has(building.id)
+    and every id, each in buildings { each.id == id }
+  claim every id: Id {
+    id == building.id or @inherited_by(id) == (old self).inherited_by(id)
+  }
+
+  claim not is_sound
+    or @inherited_by(building.id)
+      == (old self).inherited_by(building.id) + standing.sum(id => if (old @successors).has(id) {
+        0
+      } else {
+        (old self).needed_for(buildings, id)
+      })
+
+  for at, id in standing {
+    invariant every other: Id {
+      @successors.get(other)
+        == if standing[..at].has(other) and not (old @successors).has(other) {
+          some(building.id)
+        } else {
+          (old @successors).get(other)
+        }
+    }
+
+    invariant every other: Id {
+      other == building.id or @inherited_by(other) == (old self).inherited_by(other)
+    }
+
+    invariant not is_sound
+      or @inherited_by(building.id)
+        == (old self).inherited_by(building.id)
+          + standing[..at].sum(done => if (old @successors).has(done) {
+            0
+          } else {
+            (old self).needed_for(buildings, done)
+          })
+
+    if @is_replaced(id) { continue }
+    need = @need_of(listed(buildings, id))
     @inherited.get_or_insert(building.id, 0) += need
-    @successors[replaced.id] = building.id
+    @successors[id] = building.id
   }
 }
 
@@ -56,7 +125,7 @@ pub fn Kept.remove(edit self, gone: Building, buildings: Map<Id, Building>) -> L
   }
 
   while lost > 0 and next is some(id) {
-    successor = buildings.get(id) else panic("only a listed building is added")
+    successor = listed(buildings, id)
     (shared, need) = (@shared_by(successor), @need_of(successor))
     @inherited.get_or_insert(id, 0) -= lost
     losses.push(Unshared { plot: successor.plot, area: shared - @shared_by(successor) })
@@ -65,4 +134,8 @@ pub fn Kept.remove(edit self, gone: Building, buildings: Map<Id, Building>) -> L
   }
 
   losses
+}
+
+fn listed(buildings: Map<Id, Building>, id: Id) -> read Building {
+  buildings.get(id) else panic("Town.of has checked every building that the register names")
 }

@@ -6,17 +6,19 @@ fn named(id: Id, floor_area: StatedArea, take replaces: List<Id> = []) -> Buildi
   samples.kept(id, id, floor_area, 2020, replaces)
 }
 
+fn by_id(buildings: [Building]) -> Map<Id, Building> {
+  Map.of(buildings, building => (building.id, building))
+}
+
 fn kept_of(buildings: [Building]) -> Kept {
   var kept = Kept()
-  for building in buildings {
-    kept.add(building, buildings.filter(other => building.replaces.has(other.id)))
-  }
+  for building in buildings { kept.add(building, building.replaces, by_id(buildings)) }
 
   kept
 }
 
 fn Kept.losses(edit self, buildings: [Building], gone: Int) -> Text {
-  losses = @remove(buildings[gone], Map.of(buildings, building => (building.id, building)))
+  losses = @remove(buildings[gone], by_id(buildings))
   losses.map(loss => "{loss.plot} {loss.area}").join(", ")
 }
 

@@ -84,8 +84,7 @@ pub spec fn comes_second(
 pub spec fn shared_with_old(town: Town, building: Building) -> Int {
   claim 0 <= result <= building.floor_area.units
 
-  inherited = town.kept.inherited.get(building.id) else return 0
-  min(building.floor_area.units, inherited.units)
+  min(building.floor_area.units, town.kept.inherited_by(building.id))
 }
 
 // The floor area of the buildings, less what their own old buildings would still need.
@@ -116,7 +115,7 @@ pub spec fn added_on(town: Town, decisions: [Decision], plot: Int) -> Int {
 }
 
 // Whether the decision takes no more from buildings than those that it replaces have. They stand on
-// its plot, it counts each once, and no earlier decision replaces them.
+// its plot, it counts each once, and no earlier decision or kept grant replaces them.
 pub spec fn replaces_alone(town: Town, decisions: [Decision], turn: Int, as_of: Date) -> Bool {
   decision = decisions.get(turn) else return false
   buildings = replaced_by(decision)
@@ -126,6 +125,7 @@ pub spec fn replaces_alone(town: Town, decisions: [Decision], turn: Int, as_of: 
       is_standing(town, id, as_of)
         and is_on_plot(town, id, town.position(decision.plot))
         and not is_replaced_in(decisions[..turn], id)
+        and not town.kept.successors.has(id)
     }
 }
 
@@ -256,6 +256,32 @@ pub spec fn standing_on(town: Town, register: Register, plot: Int) -> Int {
   })
 }
 
+// How much of that counts: all but the buildings that others count in place of.
+pub spec fn built_on(town: Town, register: Register, plot: Int) -> Int {
+  standing_on(town, register, plot) - replaced_on(town, register, plot)
+}
+
+pub spec fn replaced_on(town: Town, register: Register, plot: Int) -> Int {
+  register.buildings.sum(building => if town.kept.successors.has(building.id) {
+    floor_area_on(town, building, plot)
+  } else {
+    0
+  })
+}
+
+// The area that has to be there for them. A kept replacement needs only what it adds.
+pub spec fn needed_on(town: Town, register: Register, plot: Int) -> Int {
+  standing_on(town, register, plot) - shared_on(town, register, plot)
+}
+
+pub spec fn shared_on(town: Town, register: Register, plot: Int) -> Int {
+  register.buildings.sum(building => if is_within(town.plots, town.position(building.plot), plot) {
+    shared_with_old(town, building)
+  } else {
+    0
+  })
+}
+
 pub spec fn floor_area_on(town: Town, building: Building, plot: Int) -> Int {
   if is_within(town.plots, town.position(building.plot), plot) {
     building.floor_area.units
@@ -361,22 +387,31 @@ pub spec fn has_true_figures(
     and listed.exists_on(register.as_of)
     and (statement.part_of is none) == (listed.parent is none)
     and (listed.parent is not none or statement.entitlement.units == entitlement_of(town, plot))
-    and statement.built.units == standing_on(town, register, plot)
+    and statement.built.units == built_on(town, register, plot)
     and statement.given.units == moved_by(town, settled.transfers, plot, :giving)
     and statement.received.units == moved_by(town, settled.transfers, plot, :receiving)
     and statement.granted.units == granted_on(town, settled.decisions, plot)
 }
 
 // A plot retains no more than its buildings leave of what it holds, and its grants add no more
-// than it retains. Only a part can retain less, as other parts may be overbuilt.
-pub spec fn is_within_holding(town: Town, decisions: [Decision], plot: PlotStatement) -> Bool {
+// than it retains. Only a part can retain less, as other parts may be overbuilt. The buildings need
+// more than is `built` where old ones are larger than their replacement.
+pub spec fn is_within_holding(
+  register: Register,
+  town: Town,
+  decisions: [Decision],
+  plot: PlotStatement,
+) -> Bool {
   added = added_on(town, decisions, town.position(plot.id))
-  room = plot.entitlement.units + plot.received.units - plot.given.units - plot.built.units
+  holding = plot.entitlement.units + plot.received.units - plot.given.units
+  room = holding - needed_on(town, register, town.position(plot.id))
+  excess = plot.built.units - holding
   added + plot.remaining.units <= plot.retained.units <= max(room, 0)
-    and plot.overbuilt.units >= -room
+    and room <= -excess
+    and plot.overbuilt.units >= excess
     and (plot.overbuilt == 0 or plot.retained == 0)
     and (plot.part_of is not none
-      or (plot.retained.units == max(room, 0) and plot.overbuilt.units == max(-room, 0)))
+      or (plot.retained.units == max(room, 0) and plot.overbuilt.units == max(excess, 0)))
 }
 
 // The decision at this turn had all that its plot retained, less at most the earlier grants within
@@ -452,6 +487,6 @@ pub spec fn gains_nothing_by_division(
   entitlement: Int,
 ) -> Bool {
   holding = entitlement + gained_by_all(town, settled.transfers, plot)
-  room = holding - standing_on(town, register, plot)
+  room = holding - needed_on(town, register, plot)
   every carried_out: Set<Id> { fit_into(town, settled.decisions, carried_out, plot, room) }
 }

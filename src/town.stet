@@ -4,6 +4,7 @@ part proofs/town
 import time { Date }
 import ./kept { Kept }
 import ./register { Application, Building, Division, Register, StatedArea, Zone }
+import ./rules { shared_with_old, stands_on }
 import ./units { Area, Id, SquareMeters }
 
 pub type Kind = zone | plot | division | border | building | transfer | application
@@ -172,6 +173,39 @@ pub spec fn Town.has_only(self, divisions: [Division]) -> Bool {
   }
 }
 
+// Whether the named building stands on the other's plot, on a part of that or on a plot that it was
+// cut from.
+pub spec fn Town.stands_beside(self, id: Id, other: Building, day: Date) -> Bool {
+  named = @buildings.get(id) else return false
+  stands_on(named, day)
+    and (is_within(@plots, @position(named.plot), @position(other.plot))
+      or is_within(@plots, @position(other.plot), @position(named.plot)))
+}
+
+// A building is replaced just if a standing one names it, on its plot. The new one takes over all
+// the area that its old buildings need, and no other does.
+pub spec fn Town.is_kept_as(self, kept: Kept, buildings: [Building], day: Date) -> Bool {
+  (every id, successor in kept.successors {
+    any building in buildings {
+      building.id == successor
+        and stands_on(building, day)
+        and building.replaces.has(id)
+        and @stands_beside(id, building, day)
+    }
+  })
+    and (every building in buildings {
+      every id in building.replaces {
+        if stands_on(building, day) and @stands_beside(id, building, day) {
+          kept.successors.has(id)
+        }
+      }
+    })
+    and (every building in buildings { kept.has_area_of_old(@buildings, building) })
+    and (every id: Id {
+      kept.inherited_by(id) == 0 or any building in buildings { building.id == id }
+    })
+}
+
 pub fn Town.of(register: Register) -> Town fails Problem {
   claim if succeeds {
     result.has_plots(register) and result.has_only(register.divisions)
@@ -200,6 +234,20 @@ pub fn Town.of(register: Register) -> Town fails Problem {
 
   claim if succeeds {
     every application in register.applications { application.replaces.all_distinct(id => id) }
+  }
+
+  // A kept replacement counts in place of the buildings that it names, and has their area.
+  claim if succeeds {
+    result.is_kept_as(result.kept, register.buildings, register.as_of)
+  }
+
+  // So its plot never pays for an old building and for the new one too.
+  claim if succeeds {
+    every id, successor in result.kept.successors {
+      result.buildings.get(id) is some(replaced)
+        and result.buildings.get(successor) is some(building)
+        and shared_with_old(result, building) >= min(replaced.floor_area, building.floor_area).units
+    }
   }
 
   // No border is made up.
@@ -259,10 +307,6 @@ pub fn Town.of(register: Register) -> Town fails Problem {
     }
   }
 
-  by_date = kept_by_date(register)
-  town.check_kept(by_date)
-  town.kept = town.kept_on(by_date, register.as_of)
-
   for transfer in register.transfers {
     _ = town.find(transfer.from, Entry { kind: :transfer, id: transfer.id })
     _ = town.find(transfer.to, Entry { kind: :transfer, id: transfer.id })
@@ -272,6 +316,18 @@ pub fn Town.of(register: Register) -> Town fails Problem {
     _ = town.find(application.plot, Entry { kind: :application, id: application.id })
     town.check_replaced(Entry { kind: :application, id: application.id }, application.replaces)
   }
+
+  prove town.has_only(register.divisions)
+  prove every division in register.divisions { town.has_division(division) }
+  prove every one: PlotIndex {
+    every other: PlotIndex {
+      if town.has_border(one, other) { town.is_border_in(register.adjoining, one, other) }
+    }
+  }
+
+  spec checked = town
+  town.add_kept(register)
+  proof only_kept_differs(checked, town)
 
   town
 }
@@ -340,8 +396,24 @@ pub fn Town.sum_by_plot(
   buildings: [Building],
   area_of: fn(Building) -> Area,
 ) -> List<SquareMeters> {
+  claim result.size == @plots.size and every plot, sum in result {
+    sum.units == buildings.sum(building => if is_within(@plots, @position(building.plot), plot) {
+      area_of(building).units
+    } else {
+      0
+    })
+  }
+
   var sums = List<SquareMeters>.filled(@plots.size, 0)
-  for building in buildings {
+  for at, building in buildings {
+    invariant sums.size == @plots.size and every plot, sum in sums {
+      sum.units == buildings[..at].sum(done => if is_within(@plots, @position(done.plot), plot) {
+        area_of(done).units
+      } else {
+        0
+      })
+    }
+
     area = area_of(building)
     if area > 0 { add_within(edit sums, self, @index_of(building.plot), area) }
   }
@@ -460,19 +532,62 @@ fn Town.check_replaced(self, named_by: Entry, replaces: [Id]) {
   }
 }
 
+fn Town.add_kept(edit self, register: Register) {
+  proved require register.buildings.all_distinct(building => building.id)
+  proved require every id, building in @buildings { building.id == id }
+  proved require every building in register.buildings { @buildings.get(building.id) == building }
+  claim identical(self, Town { ..old self, kept: @kept })
+  claim if succeeds {
+    (old self).is_kept_as(@kept, register.buildings, register.as_of)
+  }
+
+  by_date = kept_by_date(register)
+  @check_kept(by_date)
+  @kept = @kept_on(by_date, register.as_of)
+}
+
 // The buildings that replace others, oldest first.
 fn kept_by_date(register: Register) -> List<Building> {
+  claim is_permutation(
+    result,
+    register.buildings.filter(building => not building.replaces.is_empty()),
+  )
+  claim every later, building in result {
+    every earlier in 0..later {
+      (result[earlier].date else register.as_of) <= (building.date else register.as_of)
+    }
+  }
+
   register.buildings
     .filter(building => not building.replaces.is_empty())
     .sorted_by(building => building.date else register.as_of)
 }
 
+spec fn Town.is_listed_and_older(self, id: Id, other: Building) -> Bool {
+  named = @buildings.get(id) else return false
+  other.date is some(later) and if named.date is some(date) { date < later } else { true }
+}
+
 // This goes by the buildings' own dates, so the day of the settlement makes no difference.
 fn Town.check_kept(self, by_date: [Building]) {
+  claim if succeeds {
+    every building in by_date {
+      building.replaces.all_distinct(id => id)
+        and every id in building.replaces { @is_listed_and_older(id, building) }
+    }
+  }
+
   var successors = Map<Id, Id>()
-  for building in by_date {
+  for at, building in by_date {
+    invariant every done in by_date[..at] {
+      done.replaces.all_distinct(id => id)
+        and every id in done.replaces { @is_listed_and_older(id, done) }
+    }
+
     @check_replaced(Entry { kind: :building, id: building.id }, building.replaces)
-    for id in building.replaces {
+    for place, id in building.replaces {
+      invariant every done in building.replaces[..place] { @is_listed_and_older(done, building) }
+
       replaced = @building(id)
       if not replaced.is_older_than(building) { fail Problem.not_older(building.id, id) }
       day = building.date else panic("nothing is older than a building with no date")
@@ -488,20 +603,60 @@ fn Town.check_kept(self, by_date: [Building]) {
 }
 
 fn Town.kept_on(self, by_date: [Building], day: Date) -> Kept {
+  proved require every id, building in @buildings { building.id == id }
+  proved require by_date.all_distinct(building => building.id)
+  proved require every building in by_date { building.replaces.all_distinct(id => id) }
+  proved require every later, building in by_date {
+    every earlier in 0..=later { not by_date[earlier].replaces.has(building.id) }
+  }
+
+  claim @is_kept_as(result, by_date, day)
+
   var kept = Kept()
-  for building in by_date {
-    if not building.is_gone_by(day) { kept.add(building, @old_buildings(building, day)) }
+  for at, building in by_date {
+    invariant @is_kept_as(kept, by_date[..at], day)
+
+    spec before = kept
+    if not building.is_gone_by(day) {
+      kept.add(building, @old_buildings(building, day), @buildings)
+    }
+
+    prove every done in by_date[..at] { kept.has_area_of_old(@buildings, done) } by {
+      prove every id in done.replaces {
+        kept.taken_over(@buildings, done, id) == before.taken_over(@buildings, done, id)
+      }
+    }
+
+    prove before.inherited_by(building.id) == 0
+    prove every id: Id { before.successors.get(id) != building.id }
+    prove every id in building.replaces {
+      kept.taken_over(@buildings, building, id)
+        == if stands_on(building, day)
+            and @stands_beside(id, building, day)
+            and not before.successors.has(id) {
+              before.needed_for(@buildings, id)
+            } else {
+              0
+            }
+    }
+
+    prove kept.has_area_of_old(@buildings, building)
   }
 
   kept
 }
 
 // The buildings that this one names, if they stand on its plot on that day.
-pub fn Town.old_buildings(self, building: Building, day: Date) -> List<Building> {
-  var standing = List<Building>()
-  for id in building.replaces {
+pub fn Town.old_buildings(self, building: Building, day: Date) -> List<Id> {
+  claim result == building.replaces.filter(id => @stands_beside(id, building, day))
+
+  var standing = List<Id>()
+  for at, id in building.replaces {
+    invariant standing
+      == building.replaces[..at].filter(done => @stands_beside(done, building, day))
+
     named = @building(id)
-    if not named.is_gone_by(day) and @share_a_plot(building, named) { standing.push(named) }
+    if not named.is_gone_by(day) and @share_a_plot(building, named) { standing.push(id) }
   }
 
   standing
@@ -509,7 +664,13 @@ pub fn Town.old_buildings(self, building: Building, day: Date) -> List<Building>
 
 // A part and a plot that it was cut from count as the same plot.
 fn Town.share_a_plot(self, one: Building, other: Building) -> Bool {
+  claim result
+    == (is_within(@plots, @position(one.plot), @position(other.plot))
+      or is_within(@plots, @position(other.plot), @position(one.plot)))
+
   (earlier, later) = in_order(@index_of(one.plot), @index_of(other.plot))
+  proof is_within_earlier(@plots, earlier, later)
+
   earlier == later or @lineage(later).has(earlier)
 }
 

@@ -22,45 +22,52 @@ spec fn is_statement_of_source(town: Town, ledger: Ledger, statement: SourceStat
 }
 
 spec fn is_statement_of_plot(
+  register: Register,
   town: Town,
   past: History,
   before: Rights,
   after: Rights,
   decisions: [Decision],
-  as_of: Date,
   statement: PlotStatement,
 ) -> Bool {
   plot = town.position(statement.id)
   listed = town.plots.get(plot) else return false
   totals = past.totals.get(plot) else return false
   account = past.ledger.accounts.get(plot) else return false
-  listed.exists_on(as_of)
+  held_back = totals.standing.units - totals.shared.units - statement.built.units
+  listed.exists_on(register.as_of)
     and (statement.part_of is none) == (listed.parent is none)
     and statement.entitlement == totals.entitlement
     and statement.received == totals.received
     and statement.given == totals.given
-    and statement.built == totals.standing
-    and statement.overbuilt.units == account.uncovered.units + max(-account.share_left.units, 0)
+    and statement.built.units == totals.standing.units - rules.replaced_on(town, register, plot)
+    and held_back >= 0
+    and statement.overbuilt.units
+      == max(account.uncovered.units + max(-account.share_left.units, 0) - held_back, 0)
     and statement.retained.units == before.may_have(town, plot)
     and statement.granted.units == rules.granted_on(town, decisions, plot)
     and statement.remaining.units == after.may_have(town, plot)
 }
 
 proof fn statement_is_within_holding(
+  register: Register,
   town: Town,
   past: History,
   before: Rights,
   after: Rights,
   decisions: [Decision],
-  as_of: Date,
   statement: PlotStatement,
 ) {
   require past.adds_up(town)
-    and past.has_divided_by(town, as_of)
+    and past.has_divided_by(town, register.as_of)
     and past.ledger.puts_buildings_first()
   require before.are_left_by(past, town) and is_granted(town, before, after, decisions)
-  require is_statement_of_plot(town, past, before, after, decisions, as_of, statement)
-  claim rules.is_within_holding(town, decisions, statement)
+  require every plot, totals in past.totals {
+    totals.standing.units - totals.shared.units == rules.needed_on(town, register, plot)
+  }
+
+  require is_statement_of_plot(register, town, past, before, after, decisions, statement)
+  claim rules.is_within_holding(register, town, decisions, statement)
 
   plot = town.position(statement.id)
   if town.plots[plot].parent is none {
