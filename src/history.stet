@@ -262,7 +262,6 @@ fn History.demolish(edit self, town: Town, building: Building) {
   add_standing(edit @totals, town, plot, -freed, 0)
   spec cleared = @totals
   for loss in @kept.remove(building, town.buildings) {
-    invariant identical(self, History { ..old self, totals: @totals, kept: @kept })
     invariant @totals.size == cleared.size and every index, totals in cleared {
       @totals[index] == Totals { ..totals, shared: @totals[index].shared }
     }

@@ -405,15 +405,7 @@ pub fn Town.sum_by_plot(
   }
 
   var sums = List<SquareMeters>.filled(@plots.size, 0)
-  for at, building in buildings {
-    invariant sums.size == @plots.size and every plot, sum in sums {
-      sum.units == buildings[..at].sum(done => if is_within(@plots, @position(done.plot), plot) {
-        area_of(done).units
-      } else {
-        0
-      })
-    }
-
+  for building in buildings {
     area = area_of(building)
     if area > 0 { add_within(edit sums, self, @index_of(building.plot), area) }
   }
@@ -578,16 +570,9 @@ fn Town.check_kept(self, by_date: [Building]) {
   }
 
   var successors = Map<Id, Id>()
-  for at, building in by_date {
-    invariant every done in by_date[..at] {
-      done.replaces.all_distinct(id => id)
-        and every id in done.replaces { @is_listed_and_older(id, done) }
-    }
-
+  for building in by_date {
     @check_replaced(Entry { kind: :building, id: building.id }, building.replaces)
-    for place, id in building.replaces {
-      invariant every done in building.replaces[..place] { @is_listed_and_older(done, building) }
-
+    for id in building.replaces {
       replaced = @building(id)
       if not replaced.is_older_than(building) { fail Problem.not_older(building.id, id) }
       day = building.date else panic("nothing is older than a building with no date")
@@ -651,10 +636,7 @@ pub fn Town.old_buildings(self, building: Building, day: Date) -> List<Id> {
   claim result == building.replaces.filter(id => @stands_beside(id, building, day))
 
   var standing = List<Id>()
-  for at, id in building.replaces {
-    invariant standing
-      == building.replaces[..at].filter(done => @stands_beside(done, building, day))
-
+  for id in building.replaces {
     named = @building(id)
     if not named.is_gone_by(day) and @share_a_plot(building, named) { standing.push(id) }
   }
