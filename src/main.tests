@@ -111,3 +111,16 @@ test "JSON has `replaces` and `freed` only where a grant replaces a building" wi
     expect printed.contains(`"granted":0.00,"sources":[],"refusal":"already_replaced"}`)
   })
 }
+
+test "a building in the register may have `replaces`" with scenarios {
+  with_tool(() => {
+    flats = `300}, {"id": "flats", "plot": "A", "floor_area": 340, "date": "2026-03-02", `
+    outcome =
+      run_command("--json -", input: one_plot.replace("300", flats + `"replaces": ["house"]`))
+    settled = json.decode<Settlement>(outcome.stdout)
+    expect settled.plots[0].built == 340 and settled.decisions[0].granted == 150
+
+    expect complaint("300", flats + `"replaces": ["barn"]`)
+      == "building flats names building barn, which isn't listed"
+  })
+}
