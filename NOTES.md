@@ -109,4 +109,4 @@ These were decided here. Each is the owner's to overrule.
   and a plot that it was cut from are the same plot here, but two parts never are.
 - Those mistakes go by the register's dates, whatever the day of the settlement. So two buildings may
   replace the same one in turn, and both count if the first is only demolished after the settlement.
-  The first then keeps the old one's area, and the second counts in full.
+  The first then has the old one's area, and the second counts in full on top of that.

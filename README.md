@@ -54,7 +54,7 @@ mistake. Areas are in m² with at most two decimals, and dates are written as `2
 | `plots` | `id`, `zone`, `land` | The plots before any division. |
 | `divisions` | `plot`, `date`, and `parts` with `id` and `land` | The parts' land has to add up to the plot's. A part can be divided again. |
 | `adjoining` | two plot ids | A shared border. Name the parts of a divided plot. |
-| `buildings` | `id`, `plot`, `floor_area`, and optionally `date`, `demolished` | `plot` is the part that it stands on after every division. A building that's demolished on or before the day of a division may name the undivided plot. `demolished` has to be later than any `date`. |
+| `buildings` | `id`, `plot`, `floor_area`, and optionally `date`, `demolished`, `replaces` | `plot` is the part that it stands on after every division. A building that's demolished on or before the day of a division may name the undivided plot. `demolished` has to be later than any `date`. `replaces` lists the ids of the older buildings on its plot that it counts in place of, each once. |
 | `transfers` | `id`, `date`, `from`, `to`, `floor_area` | Names the plots as they were on that date. |
 | `applications` | `id`, `plot`, `filed`, `priority`, `floor_area`, and optionally `minimum`, `replaces` | The lowest `priority` is served first, then the earliest filed, then the first listed. It gets all or nothing, unless it states a `minimum`. `replaces` lists the ids of the buildings that would be demolished for it, each once. |
 
@@ -78,12 +78,30 @@ takes the area that they would free first:
 
 A consent may never be used, so the freed area that it doesn't take goes to nobody else, and the
 plots' figures still count the old buildings. It's refused if one of them stands on another plot
-(`building_elsewhere`), or an earlier grant replaces it (`already_replaced`). In JSON and in the
-library, the grant has `replaces`, and each freed source has `freed`. In the library, `refused_for`
-names the building that a refusal is about.
+(`building_elsewhere`), or an earlier grant or a kept one replaces it (`already_replaced`). In JSON
+and in the library, the grant has `replaces`, and each freed source has `freed`. In the library,
+`refused_for` names the building that a refusal is about.
 
-To keep such a grant, add the new building as for any other grant, and date each demolition when it
-happens. Until then, the old buildings and the new one all count.
+### Keeping a replacement grant
+
+Add the new building, dated the day after the settlement, and give it the grant's `replaces`:
+
+    {"id": "flats", "plot": "P", "floor_area": 700, "date": "2027-01-09", "replaces": ["annex", "house"]}
+
+It then counts in place of the old buildings. It keeps the area that they use, and gets any more as a
+new building does. Leave the old ones in the register, and date each demolition when it happens. If
+the consent lapses, give the new building a `demolished` date: the old ones that still stand count
+again from that day, and the difference is freed.
+
+- **If the new building is the smaller,** `built` and `overbuilt` count just the new one, but the
+  difference isn't free until the old ones are demolished, since they still stand on it. Otherwise
+  demolishing them frees nothing.
+- **If a grant replaces a kept building whose own old buildings still stand,** it was granted beside
+  those. So when you keep it, also mark the kept building as `demolished` on that day, and they count
+  again.
+
+It's a mistake in the register if a named building is unknown, is named twice, isn't older than the
+new one, stands on another plot, or would be replaced by two buildings at once.
 
 ## As a library
 
@@ -107,7 +125,8 @@ pub fn print_grants(register_json: Str) {
 ### Proved of every settlement
 
 These are claims on [`settle`](src/floor_area.stet), in the terms of [rules.stet](src/rules.stet).
-An *original* plot is one that the register lists under `plots`.
+An *original* plot is one that the register lists under `plots`. Where buildings use up area, a kept
+replacement and its old buildings count as whichever is larger.
 
 - **No square meter is used twice.** A plot's buildings, and what its grants add to those that they
   replace, together stay within its entitlement, plus what it received and less what it gave, unless
@@ -118,8 +137,12 @@ An *original* plot is one that the register lists under `plots`.
   of its entitlement, plus what it and its parts received and less what they gave. The same holds of
   every part, with its share as its entitlement.
 - **A building is replaced once.** A grant replaces just the named buildings that aren't gone. They
-  stand on its plot, and no other grant replaces them. It's shown with no more freed area than they
-  have floor area, so with none if it replaces nothing.
+  stand on its plot, and no other grant or kept building replaces them. It's shown with no more freed
+  area than demolishing them would free, so with none if it replaces nothing.
+- **A kept replacement is counted once.** A building is replaced just if it stands, and a standing one
+  on its plot names it. One such building has its area, and needs only what it adds to its old ones.
+  These claims are on [`Town.of`](src/town.stet). That the replay has booked just that much by the
+  end is checked on every call.
 - **A grant shows its sources.** They add up to it, and each is the land that its plot lies on, or a
   transfer that moved area to that plot or to one that it was cut from.
 - **Only valid transfers move area.** Each is judged once, by date, and moves no more than is
@@ -135,16 +158,18 @@ An *original* plot is one that the register lists under `plots`.
   end.
 - **The figures agree.** Each plot that exists is stated, with `built`, `given`, `received` and
   `granted` as the register, the transfers and the decisions give them. `built` leaves out what's
-  gone. An undivided original plot retains exactly what its buildings leave. Each source that's stated
-  is a plot's land or a transfer's area, and its uses and its unused area add up to it.
+  gone or replaced. An undivided original plot retains exactly what its buildings leave. Each source
+  that's stated is a plot's land or a transfer's area, and its uses and its unused area add up to it.
 
 ### Proved of the steps that lead there
 
 - A building is booked on the unused area within its plot's reach, as far as that goes. While any of
   it lacks support, neither its plot nor one that it was cut from has any unused area. Every public
   method of the ledger has to keep that true, including those that are added later.
-- A demolition cancels its plot's unsupported floor area first, and gives the plot room for just the
-  building's floor area. It changes no transfer's outcome, no plot's holding and no limit.
+- A demolition cancels its plot's unsupported floor area first. Neither it nor a new building changes
+  any transfer's outcome, any plot's holding or any limit.
+- A building takes room for its floor area, and a demolition gives that back, apart from any change in
+  what kept replacements share with their old buildings.
 - A transfer takes its area from the giver's land and brings it to the receiver, and changes no other
   plot's holding. It moves no more than is unused of that land, as far as the giver's share allows.
   One that's cut for that reason moves just that much, and one that's cut to a limit uses up the limit.
@@ -168,7 +193,9 @@ reading JSON or of the report.
 Checked on every call, with a panic if it fails: that the town and the ledger give a part the same
 number, that a transfer's receiver isn't divided yet, that a demolition is on an undivided plot and
 frees no more than stands there, that a part gives back no more than is booked for buildings, that
-the same holds of what's handed to a replacement, and that no area goes below zero or overflows.
+the same holds of what's handed to a replacement, that buildings which share area stand on one plot
+when one is demolished, that a plot's buildings need at least what's `built`, and that no area goes
+below zero or overflows.
 
 Only tested:
 
@@ -179,6 +206,8 @@ Only tested:
 - Which sources a demolition frees, and that a part frees only what its own buildings took.
 - That a replacement has exactly what the demolitions would leave, which sources it takes, and that
   every new building finds support when the projects are carried out.
+- What a kept replacement shares with its old buildings on the days before the settlement, and so what
+  a transfer can move meanwhile. That a register is refused for each mistake in `replaces`.
 - That demolitions, buildings and divisions take effect at their place in the timeline, and so that a
   demolition changes no earlier transfer. The same goes for the order of one day's entries of one
   kind.
@@ -189,7 +218,8 @@ Only tested:
 - The contested remainders, which plot `part_of` names, that every source is stated, and which use
   each of its bookings names.
 
-The tests are examples, and the rules in NOTES.md on 4,000 random towns, with and without demolitions
-and replacements. Scripts run a city of 125,000 plots, one of 100,000 with a replacement on every
-plot, an estate that's divided 2,000 times, the largest values and a full disk through the built
-program, and one uses the library from another project.
+The tests are examples, and the rules in NOTES.md on 4,000 random towns, with and without demolitions,
+replacements and kept ones. Scripts run a city of 125,000 plots, one of 100,000 with a replacement on
+every plot, one of 50,000 with a kept one on every plot, an estate that's divided 2,000 times, the
+largest values and a full disk through the built program, and one uses the library from another
+project.
