@@ -124,25 +124,25 @@ pub fn print_grants(register_json: Str) {
 
 ### Proved of every settlement
 
-These are claims on [`settle`](src/floor_area.stet), in the terms of [rules.stet](src/rules.stet).
-An *original* plot is one that the register lists under `plots`. Where buildings use up area, a kept
-replacement and its old buildings count as whichever is larger.
+These are claims on [`settle`](src/floor_area.stet) and [`Town.of`](src/town.stet), in the terms of
+[rules.stet](src/rules.stet). An *original* plot is one that the register lists under `plots`. A plot's
+*holding* is its entitlement, plus what it received and less what it gave. A part's entitlement is its
+share.
 
-- **No square meter is used twice.** A plot's buildings, and what its grants add to those that they
-  replace, together stay within its entitlement, plus what it received and less what it gave, unless
-  its buildings alone exceed that. On an overbuilt plot, no grant is larger than what it replaces.
-  The grants that name a plot's land, or a transfer, never come to more than there is of it.
-- **Dividing creates no rights, whichever projects are carried out.** Take any of the grants on a
-  plot and its parts, each with its own demolitions. They need no more than the other buildings leave
-  of its entitlement, plus what it and its parts received and less what they gave. The same holds of
-  every part, with its share as its entitlement.
-- **A building is replaced once.** A grant replaces just the named buildings that aren't gone. They
-  stand on its plot, and no other grant or kept building replaces them. It's shown with no more freed
-  area than demolishing them would free, so with none if it replaces nothing.
-- **A kept replacement is counted once.** A building is replaced just if it stands, and a standing one
-  on its plot names it. One such building has its area, and needs only what it adds to its old ones.
-  These claims are on [`Town.of`](src/town.stet). That the replay has booked just that much by the
-  end is checked on every call.
+- **No square meter is used twice.** Grants add no more to a plot than its buildings leave of its
+  holding. On an overbuilt plot, no grant is larger than what it replaces. The grants from a plot's
+  land, or from a transfer, never come to more than its full size.
+- **Dividing creates no rights, whichever projects are carried out.** Any choice of the grants on a
+  plot and its parts, each with its own demolitions, would also fit if the plot were still whole, with
+  the same buildings and transfers. That goes for a part that's divided again, too.
+- **No grant replaces a building that's already being replaced,** by another grant or by a kept one. It
+  replaces just the named buildings that aren't gone, and they stand on its plot. It's shown with no
+  more freed area than their floor area, so with none if it replaces nothing.
+- **A kept replacement is counted once.** While it stands, it counts in place of the buildings that it
+  names on its plot. Together they use up its floor area or theirs, whichever is larger. That the
+  replay ends on that figure is checked on every call. There's one exception: if two buildings replace
+  the same one in turn, and the first only lapses after the settlement, the second counts in full on
+  top.
 - **A grant shows its sources.** They add up to it, and each is the land that its plot lies on, or a
   transfer that moved area to that plot or to one that it was cut from.
 - **Only valid transfers move area.** Each is judged once, by date, and moves no more than is
@@ -150,16 +150,16 @@ replacement and its old buildings count as whichever is larger.
   a border between them or their parts, and their zones let area cross.
 - **The limits hold.** An original plot and all its parts together give and receive no more than its
   zone allows.
-- **Applications are served by priority,** then by filing date, then as listed. Each has all that its
-  plot retained, less at most what earlier ones were granted within the same original plot. If it's
-  filed in time and its plot exists, it's refused only for a building that's elsewhere or already
-  being replaced, or when it needs more than is available. Otherwise it gets as much as it asks for
-  and there is. One that's short of area couldn't have had more from what its plot has left in the
-  end.
+- **Applications are served by priority,** then by filing date, then as listed. Each may have all that
+  its plot retained, less at most the earlier grants within the same original plot. If it's filed in
+  time and its plot exists, it's refused only for a building that's elsewhere or already being
+  replaced, or when it needs more than is available. Otherwise it gets what it asks for, or all that's
+  available if that's less. No area that it was denied is left on its plot in the end.
 - **The figures agree.** Each plot that exists is stated, with `built`, `given`, `received` and
   `granted` as the register, the transfers and the decisions give them. `built` leaves out what's
-  gone or replaced. An undivided original plot retains exactly what its buildings leave. Each source
-  that's stated is a plot's land or a transfer's area, and its uses and its unused area add up to it.
+  gone, or replaced by a kept building. An undivided original plot retains exactly what its buildings
+  leave. Each source that's stated is a plot's land or a transfer's area, and its uses and its unused
+  area add up to it.
 
 ### Proved of the steps that lead there
 
@@ -167,9 +167,9 @@ replacement and its old buildings count as whichever is larger.
   it lacks support, neither its plot nor one that it was cut from has any unused area. Every public
   method of the ledger has to keep that true, including those that are added later.
 - A demolition cancels its plot's unsupported floor area first. Neither it nor a new building changes
-  any transfer's outcome, any plot's holding or any limit.
-- A building takes room for its floor area, and a demolition gives that back, apart from any change in
-  what kept replacements share with their old buildings.
+  a transfer that's already been judged, a plot's holding or a limit.
+- A building uses up its floor area, and its demolition gives that back. Where kept replacements are
+  involved, the amount on each day is only tested.
 - A transfer takes its area from the giver's land and brings it to the receiver, and changes no other
   plot's holding. It moves no more than is unused of that land, as far as the giver's share allows.
   One that's cut for that reason moves just that much, and one that's cut to a limit uses up the limit.
@@ -190,6 +190,10 @@ They cover the calls that return a settlement. That a sound register is accepted
 panics, is only tested. They begin at a `Register` and end at a `Settlement`, so they say nothing of
 reading JSON or of the report.
 
+Each proof is about one settlement, and leaves out demolitions that are dated after it. None says that
+a grant stays safe once it's kept. If it replaces a kept building whose old buildings still stand, the
+steps above for keeping it can get the same area granted twice. See [REVIEWS.md](REVIEWS.md).
+
 Checked on every call, with a panic if it fails: that the town and the ledger give a part the same
 number, that a transfer's receiver isn't divided yet, that a demolition is on an undivided plot and
 frees no more than stands there, that a part gives back no more than is booked for buildings, that
@@ -202,10 +206,12 @@ Only tested:
 - That every border in the register is found. The proof only says that none is made up.
 - That a *part* retains all that it should. The proofs only show that it doesn't retain too much,
   and that its applications get what it does retain.
+- That a part's `overbuilt` isn't too high.
 - How much an overbuilt part gives back when it receives area.
 - Which sources a demolition frees, and that a part frees only what its own buildings took.
-- That a replacement has exactly what the demolitions would leave, which sources it takes, and that
-  every new building finds support when the projects are carried out.
+- That a replacement may have exactly what the demolitions would leave, which sources it takes and
+  how much is shown as freed, and that every new building finds support when the projects are carried
+  out.
 - What a kept replacement shares with its old buildings on the days before the settlement, and so what
   a transfer can move meanwhile. That a register is refused for each mistake in `replaces`.
 - That demolitions, buildings and divisions take effect at their place in the timeline, and so that a
