@@ -94,3 +94,90 @@ Each of these follows NOTES.md or README.md, but could hurt someone. All were ru
    afterwards moves in full, and the neighbor is granted it. The flats' plot is then overbuilt.
 7. **A kept grant is granted again if its application stays in the register,** even under the same id,
    and can crowd out the next in line. README.md doesn't say to take the application out.
+
+## 2027-01-09, a second review, of commit c53d6a1
+
+The code is the same, so bugs 1 to 3 are still open. This review looked elsewhere. Tried:
+
+- 20,000 random towns, each against a changed copy of itself: without its future demolitions or
+  divisions, settled years later, never divided, with one more demolition, and with its grants kept.
+  In those with nothing dated after the settlement, every choice of the grants was carried out, except
+  for grants that replace a kept building. No plot became more overbuilt by keeping or carrying out a
+  grant, and no earlier transfer changed.
+- On the same towns, some of what README.md calls only tested: what a replacement is offered, the
+  contested remainders, each source's bookings, and `overbuilt`. The last shows bug 4.
+- The library from another project, on 5,000 towns, with the register and the settlement passed
+  through JSON. It agreed with the command every time, and README.md's example compiles.
+- Divisions that are dated after a grant, which shows bug 5. Ids in other scripts, odd dates, nulls and
+  an empty town were each read correctly or refused.
+- 20,000 transfers to one plot took 1 s. An estate that's cut up one lot at a time, with every lot
+  overbuilt and then rebuilt, took 0.4 s for 500 lots, 4 s for 1,000 and 34 s for 2,000. The same 2,000
+  from one division took 0.1 s. A real register is unlikely to be that deep.
+
+### Bugs
+
+Each register has `"zones": [{"id": "Z", "ratio": 1}]` and
+`"plots": [{"id": "P", "zone": "Z", "land": 1000}]`.
+
+**4. A replaced building still counts in another part's `overbuilt`.**
+
+    "as_of": "2027-06-01",
+    "divisions": [{"plot": "P", "date": "2015-01-01", "parts": [{"id": "east", "land": 500}, {"id": "west", "land": 500}]}],
+    "buildings": [
+      {"id": "mill", "plot": "east", "floor_area": 900},
+      {"id": "villa", "plot": "west", "floor_area": 400, "date": "2020-01-01"},
+      {"id": "cottage", "plot": "east", "floor_area": 300, "date": "2027-01-09", "replaces": ["mill"]}]
+
+The cottage is a grant that the program made on 2027-01-08, kept as README.md says.
+
+- Right: neither part is overbuilt. East has 300 of its 500, west 400 of its 500, and the estate 700 of
+  1,000. The ticket, README.md and open question 1 in NOTES.md all have `overbuilt` count the new
+  building and not the old one. The same buildings on an undivided P do show 0.
+- Seen: east shows 300 built and 0 overbuilt, but west shows 400 built and **300 overbuilt**. So the
+  only owner who's shown at fault is the one who always kept to their share, for a mill that the report
+  no longer mentions. Unlike case 5 above, no part is shown beyond its share.
+
+**5. A grant on a plot that's about to be divided can't always be kept.**
+
+    "as_of": "2027-01-08",
+    "divisions": [{"plot": "P", "date": "2027-06-01", "parts": [{"id": "east", "land": 500}, {"id": "west", "land": 500}]}],
+    "buildings": [
+      {"id": "house", "plot": "east", "floor_area": 400},
+      {"id": "barn", "plot": "west", "floor_area": 400}],
+    "applications": [
+      {"id": "flats", "plot": "P", "filed": "2026-01-01", "priority": 1, "floor_area": 500, "replaces": ["house", "barn"]}]
+
+The flats are granted 500, "replacing house, barn". Keep them as README.md says: take out the
+application, and add them as a building dated 2027-01-09 with the same `replaces`.
+
+- Right: a settlement with 500 built, since the program made this grant and the instructions were
+  followed. NOTES.md says that two parts are never the same plot for a kept building, but also that
+  both old buildings stand on P until the division. The grant goes by one rule and keeping it by the
+  other.
+- Seen: exit code 1, whichever plot the flats name. On `east`, `building flats replaces building barn,
+  which stands on another plot`. On `west`, the same of the house. On `P`, `building flats has to name
+  the part of plot P that it stands on`. If the barn is left out of `replaces` to get past that, P shows
+  900 built, and a second application is granted in place of the same barn.
+
+### For the owner to decide
+
+Each of these follows NOTES.md or a ticket, but could hurt someone. All were run.
+
+8. **A later division can make a sound register unusable.** Flats are kept in 2022 in place of a barn.
+   In 2025 the plot is divided, with the flats on east and the barn on west. The whole register is then
+   refused, "stands on another plot", even once the barn is demolished in 2026. The barn can't name the
+   undivided plot either, so the office has to enter something untrue or drop it from `replaces`.
+9. **Two consents can name the same square meters as their source.** A plot has 500 of its own, all used
+   by an undated house, and receives 200 by T1. An annex is granted those 200, and is kept. Flats of 500
+   in place of the house are then granted "200.00 from the land of Q, by transfer T1, freed by
+   demolition", though the house never used T1. The totals are right, but a kept grant doesn't keep its
+   sources, and README.md doesn't say so.
+10. **A replacement of the same size can cost the next application its turn.** An estate has three parts
+    of 500. Part a has an undated house of 200, b builds 1,500, and then a and c receive 300 each. The
+    applications are, in order: 200 in place of the house, 300 on a, and 300 on c. The second is refused,
+    "as 100.00 is left", and the third is granted. If the first is kept before the others are settled,
+    the second is granted, and c has 100 left.
+11. **One part can give away all the land of an estate that received area.** A plot of 1,000 receives
+    1,000, and is then halved. East, with 500 of land, may transfer 1,000 to a neighbor. West retains
+    1,000, but its transfer of 100 is cut to 0, "to the giver's unused area". In effect east has passed on
+    its share of the received area, and used up west's right to sell.
