@@ -1,8 +1,10 @@
 import ./floor_area { settle }
+import ./instructions { with_grants_kept }
 import ./register { Application, Building, Register, StatedArea }
 import ./report
 import ./samples {
-  application, division, grants, kept, moves, statement, town_of, transfer, until, year,
+  application, day, day_after, division, grants, kept, moves, statement, town_of, transfer, until,
+  year,
 }
 import ./settlement { Settlement }
 import ./units { Area, Id }
@@ -215,4 +217,67 @@ test "replacing a kept building frees only what it adds to old buildings that st
 
   expect grants(settled) == "tower 200.00"
   expect settled.decisions[0].sources.filter(draw => draw.freed).sum(draw => draw.area) == freed
+}
+
+fn replacing(id: Id, plot: Id, floor_area: StatedArea, take replaces: List<Id>) -> Application {
+  Application { ..application(id, plot, floor_area), replaces }
+}
+
+test "the area of a kept building isn't granted again when the grants are kept" {
+  register = Register {
+    ..neighbors([standing("shed", "P", 20), kept("flats", "P", 500, 2022, ["shed"])]),
+    applications: [replacing("cottage", "P", 100, ["flats"]), application("hall", "P", 380)],
+  }
+
+  var later = with_grants_kept(register, settle(register))
+  later.as_of = day_after(register.as_of)
+  expect statement(settle(later), "P").granted == 0
+  expect report.text(settle(register)).ends_with("""
+    cottage on P: refused 100.00, as the old buildings of flats still stand
+    hall on P: refused 380.00, as 0.00 is left
+
+    """)
+}
+
+test "the last of a plot's area is granted once, if it's settled again on the same day" {
+  register = Register {
+    ..neighbors([standing("house", "P", 300), kept("flats", "P", 400, 2022, ["house"])]),
+    applications: [replacing("tower", "P", 200, ["flats"])],
+  }
+
+  settled = settle(register)
+  var again = with_grants_kept(register, settled)
+  again.applications.push(application("garage", "P", 100))
+  expect statement(settled, "P").granted + statement(settle(again), "P").granted == 100
+}
+
+test "a kept building can't be replaced while an old one stands, but can lapse and be revised" {
+  settled = settle(Register {
+    ..neighbors([
+      Building { ..standing("house", "P", 300), demolished: day("2027-01-09") },
+      kept("flats", "P", 400, 2022, ["house"]),
+      standing("barn", "Q", 400),
+      Building { ..kept("hotel", "Q", 500, 2025, ["barn"]), demolished: day("2027-01-08") },
+    ]),
+    as_of: day("2027-01-08"),
+    applications: [
+      replacing("tower", "P", 200, ["flats"]),
+      replacing("loft", "P", 200, ["flats", "house"]),
+      application("garage", "P", 100),
+      replacing("inn", "Q", 450, ["barn"]),
+    ],
+  })
+
+  expect figures(settled, "P") == "400.00 0.00 100.00"
+  expect figures(settled, "Q") == "400.00 0.00 100.00"
+  expect report.text(settled).ends_with("""
+    tower on P: refused 200.00, as the old buildings of flats still stand
+    loft on P: refused 200.00, as house is already being replaced
+    garage on P: granted 100.00 of 100.00
+      100.00 from the land of P
+    inn on Q: granted 450.00 of 450.00, replacing barn
+      400.00 from the land of Q, freed by demolition
+      50.00 from the land of Q
+
+    """)
 }

@@ -7,6 +7,8 @@ import ./settlement { PlotStatement, Settlement }
 import ./units { Id }
 
 pub fn year(number: Int) -> Date { Date.of(number, 1, 1) else panic("that's a date") }
+pub fn day(text: Str) -> Date { Date.parse(text) else panic("that's a date") }
+pub fn day_after(date: Date) -> Date { date.plus_days(1) else panic("that's a date") }
 
 // A town in 2027 with one zone, in which a plot may carry half as much floor area as it has land.
 pub fn town_of(plots: [(Id, StatedArea)]) -> Register {
