@@ -1,11 +1,12 @@
 // Checks the rules in NOTES.md on random towns. The checks read only the register and the
 // settlement, and use none of the library's helpers.
-import random
+import random { Rng }
+import ./instructions { with_grants_kept }
 import ./random_towns {
   random_town, tangled_town, with_demolitions, with_kept_replacements, with_replacements,
 }
 import ./register { Application, Building, Plot, Zone }
-import ./samples { statement, year }
+import ./samples { day_after, statement, year }
 import ./source { Origin }
 import ./units { Id, SquareMeters }
 
@@ -520,6 +521,72 @@ test "the next settlement counts each kept grant once, and is as before if they 
     // gain.
     if plot.part_of is none {
       expect plot.overbuilt == before.overbuilt and plot.retained == before.retained
+    }
+  }
+}
+
+fn buildings_granted(settled: Settlement) -> List<Building> {
+  settled.decisions.filter(decision => decision.granted > 0).map(decision => Building {
+    id: decision.application,
+    plot: decision.plot,
+    floor_area: decision.granted,
+    replaces: decision.replaces else [],
+  })
+}
+
+// What would really stand if some of the register's replacements were carried out, and then some of
+// the grants, each with its own demolitions.
+fn any_outcome(edit rng: Rng, register: Register, grants: [Building]) -> List<Building> {
+  listed = register.buildings.filter(building => stands(register, building))
+  var outcome = List<Building>()
+  for building in listed.sorted_by(building => building.date else year(1900)) {
+    old_ones = listed.filter(other => building.replaces.has(other.id))
+    if old_ones.is_empty() or (old_ones.all(each => outcome.has(each)) and rng.below(2) == 0) {
+      carry_out(edit outcome, building)
+    }
+  }
+
+  for building in grants {
+    if rng.below(4) > 0 { carry_out(edit outcome, building) }
+  }
+
+  outcome
+}
+
+fn carry_out(edit standing: List<Building>, project: Building) {
+  standing.retain(building => not project.replaces.has(building.id))
+  standing.push(project)
+}
+
+fn holding_of(settled: Settlement, plot: Id) -> SquareMeters {
+  settled.plots
+    .filter(part => is_within(part.id, plot))
+    .sum(part => part.entitlement + part.received - part.given)
+}
+
+test "once grants are kept as README.md says, further ones fit, whichever are carried out" {
+  seed = u64(each(0..town_count))
+  register = as_of_2030(with_replacements(any_town_from(seed), seed))
+  first = settle(register)
+
+  // On the same day, the next or much later, there's more to replace, and every plot wants the
+  // rest.
+  var rng = random.new(seed), later = with_grants_kept(register, first)
+  later.as_of = [register.as_of, day_after(register.as_of), year(2035)][rng.below(3)]
+  later = with_replacements(with_greedy_applications(later), seed + 1)
+  for edit application in later.applications { application.id = "later {application.id}" }
+  second = settle(later)
+
+  plots = second.plots.map(plot => plot.id)
+    + later.divisions.filter(each => each.date <= later.as_of).map(each => each.plot)
+  grants = buildings_granted(first) + buildings_granted(second)
+  for _ in 0..4 {
+    outcome = any_outcome(edit rng, Register { ..register, as_of: later.as_of }, grants)
+    for plot in plots {
+      standing = outcome.filter(building => is_within(building.plot, plot))
+      if standing.any(building => building.id.starts_with("later ")) {
+        expect standing.sum(building => building.floor_area) <= holding_of(second, plot)
+      }
     }
   }
 }
