@@ -1,20 +1,7 @@
 # Notes
 
 ## Open questions about the spec
-These were decided here. Each is the owner's to overrule.
-
-1. **Does a kept replacement that's smaller than its old buildings free the difference at once?** No,
-   only as they're demolished. The ticket has every figure count just the new building, and a later
-   demolition free nothing. But then area that supports a standing house could be granted or
-   transferred, and would support two buildings if the consent lapsed. Rules 1 and 8 outrank that.
-   So `built` and `overbuilt` count the new building, but the rest of the old ones' area stays booked
-   for buildings, and isn't retained. With a house of 400 and a cottage of 150 in its place, a plot
-   that may carry 500 shows 150 built and retains 100.
-2. **Does replacing a kept building also replace its old buildings, if they still stand?** No. An
-   application that names it gets only what it adds to them, since that's all that demolishing it
-   would free (rules 7 and 8). A building that names it counts in its place, and the old ones don't
-   count until the one in the middle is demolished. Then they count again, on top of the newest, which
-   may leave the plot overbuilt. The alternative is to pass them on to whatever replaces it.
+None.
 
 ## Rules that must always hold
 1. No square meter supports two buildings.
@@ -31,6 +18,8 @@ These were decided here. Each is the owner's to overrule.
    building.
 9. A demolition, or a kept replacement, never changes what an earlier transfer moved.
 10. A kept replacement never costs its plot the old buildings and the new one added together.
+11. Keeping grants as README.md says never leads to more being granted than a plot may carry, whichever
+    projects are carried out.
 
 ## Other rules
 - A plot's entitlement is its land times its zone's ratio, rounded down to 0.01 m².
@@ -93,15 +82,22 @@ These were decided here. Each is the owner's to overrule.
 - `granted` is the whole grant. `built`, `overbuilt`, `retained`, `remaining` and the contested
   remainders count the old buildings as standing.
 - After the refusals for dates, and before the one for too little area, it's refused if a named
-  building isn't on its plot, or else if an earlier grant or a kept one replaces one. The report
-  names the first such building in its list. JSON gives only the reason, and 0 as `available`.
+  building isn't on its plot, or else if an earlier grant or a kept one replaces one, or else if one
+  is a kept building with an old building that stands. The report names the first such building in
+  its list. JSON gives only the reason, and 0 as `available`.
 - A building that names a part stands on the undivided plot until the division takes effect.
 
 ### Kept replacements
 - A building with `replaces` counts in place of the named buildings from its date, even one after the
   settlement. It keeps the area that they use, and gets any more as a new building does.
-- Demolishing an old building then frees nothing, except as in question 1. If the new one is
-  demolished first, the old ones that still stand count again, and the difference is freed.
+- If it's smaller than its old buildings, the rest of their area stays booked for buildings until
+  they're demolished. With a house of 400 and a cottage of 150 in its place, a plot that may carry 500
+  shows 150 built and retains 100.
+- Otherwise demolishing an old building frees nothing. If the new one is demolished first, the old
+  ones that still stand count again, and the difference is freed.
+- A building in the register may name a kept one whose old buildings still stand. Those don't count
+  until the one in the middle is demolished. Then they count again, on top of the newest, which may
+  leave the plot overbuilt.
 - A named building that's gone by the new one's date is ignored, wherever it stood. But if that
   demolition is dated after the settlement, and on the same plot, the new one counts in its place.
 - It's a mistake if a named building is unknown, is named twice, isn't older than the new one, stands

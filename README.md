@@ -78,8 +78,9 @@ takes the area that they would free first:
 
 A consent may never be used, so the freed area that it doesn't take goes to nobody else, and the
 plots' figures still count the old buildings. It's refused if one of them stands on another plot
-(`building_elsewhere`), or an earlier grant or a kept one replaces it (`already_replaced`). In JSON
-and in the library, the grant has `replaces`, and each freed source has `freed`. In the library,
+(`building_elsewhere`), if an earlier grant or a kept one replaces it (`already_replaced`), or if it's
+a kept building and one of its own old buildings still stands (`old_buildings_stand`). In JSON and in
+the library, the grant has `replaces`, and each freed source has `freed`. In the library,
 `refused_for` names the building that a refusal is about.
 
 ### Keeping a replacement grant
@@ -96,9 +97,9 @@ again from that day, and the difference is freed.
 - **If the new building is the smaller,** `built` and `overbuilt` count just the new one, but the
   difference isn't free until the old ones are demolished, since they still stand on it. Otherwise
   demolishing them frees nothing.
-- **If a grant replaces a kept building whose own old buildings still stand,** it was granted beside
-  those. So when you keep it, also mark the kept building as `demolished` on that day, and they count
-  again.
+- **To revise a consent while any of its old buildings stands,** let it lapse on the day of the
+  settlement, and apply to replace those old buildings. If it's dated that day or later, it can't lapse
+  yet, so take it out of the register instead.
 
 It's a mistake in the register if a named building is unknown, is named twice, isn't older than the
 new one, stands on another plot, or would be replaced by two buildings at once.
@@ -136,8 +137,9 @@ share.
   plot and its parts, each with its own demolitions, would also fit if the plot were still whole, with
   the same buildings and transfers. That goes for a part that's divided again, too.
 - **No grant replaces a building that's already being replaced,** by another grant or by a kept one. It
-  replaces just the named buildings that aren't gone, and they stand on its plot. It's shown with no
-  more freed area than their floor area, so with none if it replaces nothing.
+  replaces just the named buildings that aren't gone. They stand on its plot, and no old buildings of
+  theirs do. It's shown with no more freed area than their floor area, so with none if it replaces
+  nothing.
 - **A kept replacement is counted once.** While it stands, it counts in place of the buildings that it
   names on its plot. Together they use up its floor area or theirs, whichever is larger. That the
   replay ends on that figure is checked on every call. There's one exception: if two buildings replace
@@ -152,9 +154,10 @@ share.
   zone allows.
 - **Applications are served by priority,** then by filing date, then as listed. Each may have all that
   its plot retained, less at most the earlier grants within the same original plot. If it's filed in
-  time and its plot exists, it's refused only for a building that's elsewhere or already being
-  replaced, or when it needs more than is available. Otherwise it gets what it asks for, or all that's
-  available if that's less. No area that it was denied is left on its plot in the end.
+  time and its plot exists, it's refused only for a building that's elsewhere, is already being
+  replaced or has old buildings standing, or when it needs more than is available. Otherwise it gets
+  what it asks for, or all that's available if that's less. No area that it was denied is left on its
+  plot in the end.
 - **The figures agree.** Each plot that exists is stated, with `built`, `given`, `received` and
   `granted` as the register, the transfers and the decisions give them. `built` leaves out what's
   gone, or replaced by a kept building. An undivided original plot retains exactly what its buildings
@@ -190,9 +193,8 @@ They cover the calls that return a settlement. That a sound register is accepted
 panics, is only tested. They begin at a `Register` and end at a `Settlement`, so they say nothing of
 reading JSON or of the report.
 
-Each proof is about one settlement, and leaves out demolitions that are dated after it. None says that
-a grant stays safe once it's kept. If it replaces a kept building whose old buildings still stand, the
-steps above for keeping it can get the same area granted twice. See [REVIEWS.md](REVIEWS.md).
+Each proof is about one settlement, and leaves out demolitions that are dated after it. That further
+grants still fit once earlier ones are kept, whichever are carried out, is only tested.
 
 Checked on every call, with a panic if it fails: that the town and the ledger give a part the same
 number, that a transfer's receiver isn't divided yet, that a demolition is on an undivided plot and

@@ -5,8 +5,8 @@ import ./register { Application }
 import ./rights { Rights }
 import ./rules {
   added_on, added_on_all, answers, comes_second, freed_by_demolishing, granted_from, granted_within,
-  growth_by, is_grant_within, is_on_merits, is_on_plot, is_replaced_in, is_standing, replaced_by,
-  to_be_replaced,
+  growth_by, has_old_buildings, is_grant_within, is_on_merits, is_on_plot, is_replaced_in,
+  is_standing, replaced_by, to_be_replaced,
 }
 import ./settlement { Decision, Refusal }
 import ./source { Origin, drawn, freed_in }
@@ -222,6 +222,10 @@ fn decide(
     return Decision { ..decision, refusal: :already_replaced, refused_for: id }
   }
 
+  if first_with_old_buildings(town, buildings, as_of) is some(id) {
+    return Decision { ..decision, refusal: :old_buildings_stand, refused_for: id }
+  }
+
   offer = rights.offer(town, plot, total_freed(town, buildings))
   available = offer.available
   granted = grantable(application, available)
@@ -260,11 +264,23 @@ fn first_elsewhere(town: Town, buildings: [Id], plot: PlotIndex) -> Id? {
   none
 }
 
+// A kept building's consent may never be used, so it has no area to pass on while its old ones
+// stand.
+fn first_with_old_buildings(town: Town, buildings: [Id], as_of: Date) -> Id? {
+  claim (result is none) == every id in buildings { not has_old_buildings(town, id, as_of) }
+
+  for id in buildings {
+    if not town.old_buildings(town.building(id), as_of).is_empty() { return id }
+  }
+
+  none
+}
+
 fn total_freed(town: Town, buildings: [Id]) -> Area {
   claim result.units == freed_by_demolishing(town, buildings)
 
   var area: Area = 0
-  for id in buildings { area += town.kept.added_by(town.building(id)) }
+  for id in buildings { area += town.building(id).floor_area }
 
   area
 }

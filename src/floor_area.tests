@@ -507,9 +507,7 @@ test "the next settlement counts each kept grant once, and is as before if they 
     expect plot.built == before.built + before.granted - replaced.sum(each => each.floor_area)
     expect plot.overbuilt <= before.overbuilt
     expect plot.retained >= before.remaining
-    if plot.part_of is none and replaced.all(each => each.replaces.is_empty()) {
-      expect plot.retained == before.remaining
-    }
+    if plot.part_of is none { expect plot.retained == before.remaining }
   }
 
   demolish(edit later, settled.decisions.map(decision => decision.application), year(2032))
@@ -641,14 +639,17 @@ test "the random kept replacements are smaller, chained, lapsed and across a div
   expect smaller >= 100 and chained >= 100 and lapsed >= 100 and across >= 100
 }
 
-test "the random replacements reach both refusals, and freed area that falls short" {
-  var elsewhere = 0, again = 0, mixed = 0, short = 0
+test "the random replacements reach every refusal, and freed area that falls short" {
+  var elsewhere = 0, again = 0, mixed = 0, short = 0, too_soon = 0
   for number in 0..town_count {
     seed = u64(number)
     register = with_replacements(with_demolitions(tangled_town(seed), seed), seed)
     decisions = settle(register).decisions
     elsewhere += decisions.count(decision => decision.refusal is some(:building_elsewhere))
     again += decisions.count(decision => decision.refusal is some(:already_replaced))
+    with_kept = with_replacements(with_kept_replacements(tangled_town(seed), seed), seed)
+    too_soon += settle(with_kept).decisions
+      .count(decision => decision.refusal is some(:old_buildings_stand))
     mixed += decisions.count(decision => 0 < freed_for(decision) < decision.granted)
     short += decisions.count(decision => {
       replaced = replaced_by(register, decision).sum(building => building.floor_area)
@@ -656,7 +657,7 @@ test "the random replacements reach both refusals, and freed area that falls sho
     })
   }
 
-  expect elsewhere >= 100 and again >= 100 and mixed >= 100 and short >= 10
+  expect elsewhere >= 100 and again >= 100 and mixed >= 100 and short >= 10 and too_soon >= 100
 }
 
 test "the random towns reach the hard cases" {

@@ -9,14 +9,6 @@ pub fn with_grants_kept(register: Register, settled: Settlement) -> Register {
   for decision in settled.decisions.filter(decision => decision.granted > 0) {
     replaces = decision.replaces else []
     date = day_after(register.as_of)
-    for edit building in kept.buildings {
-      has_old = register.buildings.any(
-        other => building.replaces.has(other.id) and not other.is_gone_by(register.as_of)
-      )
-
-      if replaces.has(building.id) and has_old { building.demolished = date }
-    }
-
     kept.applications.retain(application => application.id != decision.application)
     kept.buildings.push(Building {
       id: decision.application,

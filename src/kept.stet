@@ -47,11 +47,6 @@ pub fn Kept.shared_by(self, building: Building) -> Area {
   min(building.floor_area, @inherited.get(building.id) else 0)
 }
 
-// What a building needs beyond that, which is all that demolishing it would free.
-pub fn Kept.added_by(self, building: Building) -> Area {
-  building.floor_area - @shared_by(building)
-}
-
 // The area that a building and its old buildings need together.
 fn Kept.need_of(self, building: Building) -> Area {
   max(building.floor_area, @inherited.get(building.id) else 0)

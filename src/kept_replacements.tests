@@ -208,15 +208,27 @@ test "an application can't replace a building that a kept grant replaces" {
   expect grants(settle(register)) == "villa 100.00, wing 200.00"
 }
 
-test "replacing a kept building frees only what it adds to old buildings that still stand" {
-  (size, freed): (StatedArea, Area) = each((400, 100), (300, 0), (200, 0))
+test "a kept building's refusal comes after the others, and names the first one in the list" {
+  (replaces, reason): (List<Id>, Text) = each(
+    (["shed", "villa", "flats"], "the old buildings of villa still stand"),
+    (["flats", "barn"], "barn is already being replaced"),
+    (["flats", "mill"], "mill stands on another plot"),
+  )
+
   settled = settle(Register {
-    ..neighbors([standing("house", "P", 300), kept("flats", "P", size, 2022, ["house"])]),
-    applications: [all_it_can_get("tower", "P", ["flats"])],
+    ..neighbors([
+      standing("house", "P", 300),
+      kept("flats", "P", each(400, 300, 200), 2022, ["house"]),
+      standing("barn", "P", 10),
+      kept("villa", "P", 20, 2028, ["barn"]),
+      standing("shed", "P", 10),
+      standing("mill", "Q", 10),
+    ]),
+    applications: [all_it_can_get("tower", "P", replaces)],
   })
 
-  expect grants(settled) == "tower 200.00"
-  expect settled.decisions[0].sources.filter(draw => draw.freed).sum(draw => draw.area) == freed
+  expect report.text(settled).ends_with("tower on P: refused 9000.00, as {reason}\n")
+  expect settled.decisions[0].available == 0
 }
 
 fn replacing(id: Id, plot: Id, floor_area: StatedArea, take replaces: List<Id>) -> Application {

@@ -120,6 +120,14 @@ test "a building in the register may have `replaces`" with scenarios {
     settled = json.decode<Settlement>(outcome.stdout)
     expect settled.plots[0].built == 340 and settled.decisions[0].granted == 150
 
+    input = one_plot
+      .replace("300", flats + `"replaces": ["house"]`)
+      .replace("150", `150, "replaces": ["flats"]`)
+    printed = run_command("--json -", input: input).stdout.replace(" ", "").replace("\n", "")
+    expect printed.contains(
+      `"available":0.00,"granted":0.00,"sources":[],"refusal":"old_buildings_stand"}`
+    )
+
     expect complaint("300", flats + `"replaces": ["barn"]`)
       == "building flats names building barn, which isn't listed"
   })

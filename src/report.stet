@@ -111,6 +111,7 @@ fn refusal_text(refusal: Refusal, decision: Decision) -> Text {
     :plot_divided => "the plot has been divided"
     :building_elsewhere => "{building} stands on another plot"
     :already_replaced => "{building} is already being replaced"
+    :old_buildings_stand => "the old buildings of {building} still stand"
     :too_little_area => "{decision.available} is left"
   }
 }

@@ -20,7 +20,8 @@ pub spec fn answers(
   is_in_time = application.filed <= as_of and plot.exists_on(as_of)
   named = to_be_replaced(town, application, as_of)
   is_elsewhere = any id in named { not is_on_plot(town, id, town.position(application.plot)) }
-  is_admissible = is_in_time and not is_elsewhere and not is_second
+  is_too_soon = any id in named { has_old_buildings(town, id, as_of) }
+  is_admissible = is_in_time and not is_elsewhere and not is_second and not is_too_soon
   least = application.minimum else application.floor_area
   decision.application == application.id
     and decision.plot == application.plot
@@ -29,6 +30,8 @@ pub spec fn answers(
     and (decision.refusal is some(:building_elsewhere)) == (is_in_time and is_elsewhere)
     and (decision.refusal is some(:already_replaced))
       == (is_in_time and not is_elsewhere and is_second)
+    and (decision.refusal is some(:old_buildings_stand))
+      == (is_in_time and not is_elsewhere and not is_second and is_too_soon)
     and if is_admissible and decision.available >= least {
       decision.refusal is none
         and decision.granted == min(application.floor_area, decision.available)
@@ -60,6 +63,12 @@ pub spec fn is_on_plot(town: Town, id: Id, plot: Int) -> Bool {
     and is_within(town.plots, town.position(building.plot), plot)
 }
 
+// Whether it's a kept building, and one of those that it replaces still stands.
+pub spec fn has_old_buildings(town: Town, id: Id, day: Date) -> Bool {
+  town.buildings.get(id) is some(building)
+    and any named in building.replaces { town.stands_beside(named, building, day) }
+}
+
 pub spec fn replaced_by(decision: Decision) -> [Id] {
   if decision.replaces is some(ids) { ids } else { [] }
 }
@@ -87,12 +96,12 @@ pub spec fn shared_with_old(town: Town, building: Building) -> Int {
   min(building.floor_area.units, town.kept.inherited_by(building.id))
 }
 
-// The floor area of the buildings, less what their own old buildings would still need.
+// The floor area of the buildings.
 pub spec fn freed_by_demolishing(town: Town, buildings: [Id]) -> Int {
   claim result >= 0
 
   buildings.sum(id => if town.buildings.get(id) is some(building) {
-    building.floor_area.units - shared_with_old(town, building)
+    building.floor_area.units
   } else {
     0
   })
@@ -115,7 +124,8 @@ pub spec fn added_on(town: Town, decisions: [Decision], plot: Int) -> Int {
 }
 
 // Whether the decision takes no more from buildings than those that it replaces have. They stand on
-// its plot, it counts each once, and no earlier decision or kept grant replaces them.
+// its plot, it counts each once, and no earlier decision or kept grant replaces them. Nor do any
+// old buildings of theirs stand.
 pub spec fn replaces_alone(town: Town, decisions: [Decision], turn: Int, as_of: Date) -> Bool {
   decision = decisions.get(turn) else return false
   buildings = replaced_by(decision)
@@ -126,6 +136,7 @@ pub spec fn replaces_alone(town: Town, decisions: [Decision], turn: Int, as_of: 
         and is_on_plot(town, id, town.position(decision.plot))
         and not is_replaced_in(decisions[..turn], id)
         and not town.kept.successors.has(id)
+        and not has_old_buildings(town, id, as_of)
     }
 }
 

@@ -65,7 +65,7 @@ pub data Decision {
   replaces: List<Id>? = none,  // The standing buildings that a grant replaces, if there are any.
   sources: List<Draw> = [],
   refusal: Refusal? = none,
-  refused_for: Id? = none,  // The building that's elsewhere, or already being replaced.
+  refused_for: Id? = none,  // The named building that a refusal is about.
 }
 
 pub Decision is Json { skip refused_for }
@@ -76,6 +76,7 @@ pub type Refusal =
   | plot_divided
   | building_elsewhere
   | already_replaced
+  | old_buildings_stand
   | too_little_area
 
 // What became of one plot's land, or of one transfer.

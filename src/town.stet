@@ -4,7 +4,7 @@ part proofs/town
 import time { Date }
 import ./kept { Kept }
 import ./register { Application, Building, Division, Register, StatedArea, Zone }
-import ./rules { shared_with_old, stands_on }
+import ./rules { has_old_buildings, shared_with_old, stands_on }
 import ./units { Area, Id, SquareMeters }
 
 pub type Kind = zone | plot | division | border | building | transfer | application
@@ -247,6 +247,14 @@ pub fn Town.of(register: Register) -> Town fails Problem {
       result.buildings.get(id) is some(replaced)
         and result.buildings.get(successor) is some(building)
         and shared_with_old(result, building) >= min(replaced.floor_area, building.floor_area).units
+    }
+  }
+
+  // A building whose old ones are gone has all its area to itself.
+  claim if succeeds {
+    every building in register.buildings {
+      has_old_buildings(result, building.id, register.as_of)
+        or shared_with_old(result, building) == 0
     }
   }
 
