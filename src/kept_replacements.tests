@@ -159,6 +159,34 @@ test "a part with a smaller replacement isn't overbuilt, but the other part has 
   expect figures(settled, "west") == "0.00 0.00 300.00"
 }
 
+test "a part that keeps to its share isn't overbuilt by another part's replaced building" {
+  settled = settle(Register {
+    ..estate([
+      standing("mill", "east", 900),
+      kept("villa", "west", 400, 2021, []),
+      kept("cottage", "east", 300, 2028, ["mill"]),
+    ]),
+    applications: [application("garage", "west", 50)],
+  })
+
+  expect figures(settled, "east") == "300.00 0.00 0.00"
+  expect figures(settled, "west") == "400.00 0.00 0.00"
+  expect report.text(settled).ends_with("garage on west: refused 50.00, as 0.00 is left\n")
+}
+
+test "of two parts, only the one that's beyond its holding is overbuilt" {
+  var register = estate([standing("mill", "east", 700), kept("villa", "west", 500, 2021, [])])
+  expect figures(settle(register), "east") == "700.00 200.00 0.00"
+  expect figures(settle(register), "west") == "500.00 0.00 0.00"
+
+  register.plots.append(town_of([("Q", 1000)]).plots)
+  register.adjoining = [("east", "Q")]
+  register.transfers = [transfer("T1", 2022, "Q", "east", 50)]
+  expect figures(settle(register), "east") == "700.00 150.00 0.00"
+  expect figures(settle(register), "west") == "500.00 0.00 0.00"
+  expect figures(settle(register), "Q") == "0.00 0.00 450.00"
+}
+
 test "a replacement of a replacement counts in place of both, until the middle one is demolished" {
   var register = neighbors([
     standing("house", "P", 100),
