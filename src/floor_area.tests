@@ -158,7 +158,8 @@ test "a grant never leaves its plot with more floor area than it holds" {
   register = any_town()
   for plot in settle(register).plots {
     holding = plot.entitlement + plot.received - plot.given
-    expect plot.built == built_on(register, plot.id) and plot.overbuilt >= plot.built - holding
+    expect plot.built == built_on(register, plot.id)
+      and plot.overbuilt == max(plot.built - holding, 0)
     if plot.retained > 0 {
       expect plot.overbuilt == 0 and needed_on(register, plot.id) + plot.retained <= holding
     }

@@ -406,7 +406,8 @@ pub spec fn has_true_figures(
 
 // A plot retains no more than its buildings leave of what it holds, and its grants add no more
 // than it retains. Only a part can retain less, as other parts may be overbuilt. The buildings need
-// more than is `built` where old ones are larger than their replacement.
+// more than is `built` where old ones are larger than their replacement. A plot is overbuilt by
+// just what it has built beyond its own holding.
 pub spec fn is_within_holding(
   register: Register,
   town: Town,
@@ -419,10 +420,9 @@ pub spec fn is_within_holding(
   excess = plot.built.units - holding
   added + plot.remaining.units <= plot.retained.units <= max(room, 0)
     and room <= -excess
-    and plot.overbuilt.units >= excess
+    and plot.overbuilt.units == max(excess, 0)
     and (plot.overbuilt == 0 or plot.retained == 0)
-    and (plot.part_of is not none
-      or (plot.retained.units == max(room, 0) and plot.overbuilt.units == max(excess, 0)))
+    and (plot.part_of is not none or plot.retained.units == max(room, 0))
 }
 
 // The decision at this turn had all that its plot retained, less at most the earlier grants within
