@@ -23,6 +23,8 @@ None.
 
 ## Other rules
 - A plot's entitlement is its land times its zone's ratio, rounded down to 0.01 m².
+- `overbuilt` is how far `built` exceeds the plot's entitlement, plus what it received and less what it
+  gave. So a part that keeps to that shows 0, even if another part's excess leaves it without support.
 - A refused application takes nothing, and doesn't hold up the ones behind it.
 - Ids are compared exactly, so `a` and `A` are two plots.
 - Filing an application reserves no area. Applications are served on the day of the settlement, after

@@ -160,9 +160,9 @@ share.
   plot in the end.
 - **The figures agree.** Each plot that exists is stated, with `built`, `given`, `received` and
   `granted` as the register, the transfers and the decisions give them. `built` leaves out what's
-  gone, or replaced by a kept building. An undivided original plot retains exactly what its buildings
-  leave. Each source that's stated is a plot's land or a transfer's area, and its uses and its unused
-  area add up to it.
+  gone, or replaced by a kept building, and `overbuilt` is how far it exceeds the plot's holding. An
+  undivided original plot retains exactly what its buildings leave. Each source that's stated is a
+  plot's land or a transfer's area, and its uses and its unused area add up to it.
 
 ### Proved of the steps that lead there
 
@@ -208,7 +208,6 @@ Only tested:
 - That every border in the register is found. The proof only says that none is made up.
 - That a *part* retains all that it should. The proofs only show that it doesn't retain too much,
   and that its applications get what it does retain.
-- That a part's `overbuilt` isn't too high.
 - How much an overbuilt part gives back when it receives area.
 - Which sources a demolition frees, and that a part frees only what its own buildings took.
 - That a replacement may have exactly what the demolitions would leave, which sources it takes and

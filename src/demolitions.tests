@@ -1,7 +1,7 @@
 import ./floor_area { settle }
 import ./register { Building, Register, StatedArea }
 import ./samples {
-  application, building, division, grants, moves, statement, town_of, transfer, year,
+  application, building, division, grants, moves, statement, town_of, transfer, year, unsupported,
 }
 import ./source { Draw, Origin }
 import ./units { Id }
@@ -58,7 +58,7 @@ test "a building may name a part that's only cut off after it's gone" {
 
 test "on one day a demolition comes before a building" {
   // Had the houses come first, the mill's area would have gone to Pc, which is the first part.
-  settled = settle(Register {
+  register = Register {
     ..neighbors([
       Building { ..building("Pb", 200), date: year(2020) },
       Building { ..building("Pc", 200), date: year(2020) },
@@ -66,9 +66,10 @@ test "on one day a demolition comes before a building" {
       building("Pa", 200),
     ]),
     divisions: [division("P", 2015, [("Pa", 200), ("Pc", 400), ("Pb", 400)])],
-  })
+  }
 
-  expect statement(settled, "Pb").overbuilt == 0 and statement(settled, "Pc").overbuilt == 100
+  expect unsupported(register).get("Pb") == 0 and unsupported(register).get("Pc") == 100
+  expect statement(settle(register), "Pc").overbuilt == 0
 }
 
 test "a demolition renews no limit on giving or receiving" {

@@ -1,6 +1,8 @@
 import ./floor_area { settle }
 import ./register { Application, Building, Register, Transfer }
-import ./samples { application, building, division, grants, moves, statement, town_of, transfer }
+import ./samples {
+  application, building, division, grants, moves, statement, town_of, transfer, unsupported,
+}
 import ./settlement { Booking, Remainder, SourceStatement, Stake }
 import ./source { Draw, Origin }
 
@@ -151,8 +153,8 @@ test "of two buildings of one day, the one that's listed first gets the remainde
     register.buildings.push(Building { ..building(plot, 80), date: samples.year(2020) })
   }
 
-  settled = settle(register)
-  expect statement(settled, first).overbuilt == 0 and statement(settled, second).overbuilt == 60
+  expect unsupported(register).get(first) == 0 and unsupported(register).get(second) == 60
+  expect statement(settle(register), second).overbuilt == 0
 }
 
 test "an overbuilt plot gains nothing by cutting off a strip and buying area for that" {

@@ -201,9 +201,7 @@ fn plot_statements(
     if not plot.is_created_by(register.as_of) or plot.is_divided_by(register.as_of) { continue }
     totals = past.totals[index]
     built = Area(totals.standing - replaced[index])
-
-    // Old buildings that are larger than their replacement hold back the difference.
-    held_back = Area(totals.needed() - built)
+    if built > totals.needed() { panic("a plot's buildings need at least what's built") }
     statements.push(PlotStatement {
       id: plot.id,
       part_of: plot.parent.map(parent => town.plots[parent].id),
@@ -211,7 +209,7 @@ fn plot_statements(
       received: totals.received,
       given: totals.given,
       built,
-      overbuilt: max(past.ledger.overbuilt(index) - held_back, 0),
+      overbuilt: max(built - past.ledger.accounts[index].holding, 0),
       retained: before.available(town, index),
       granted: granted[index],
       remaining: after.available(town, index),

@@ -325,6 +325,7 @@ test "once the grants are built, the next settlement starts where this one ended
   var register = any_town()
   register.as_of = year(2040)  // After every record.
   settled = settle(register)
+  lacking = samples.unsupported(register)
   for decision in settled.decisions.filter(decision => decision.granted > 0) {
     register.buildings.push(Building {
       id: decision.application,
@@ -336,6 +337,7 @@ test "once the grants are built, the next settlement starts where this one ended
 
   expect settle(register).plots.map(plot => (plot.retained, plot.overbuilt))
     == settled.plots.map(plot => (plot.remaining, plot.overbuilt))
+  expect samples.unsupported(register) == lacking
 }
 
 test "unused area is only held back where a part received it, and a divided plot has no room for it" {
@@ -501,6 +503,8 @@ test "the next settlement counts each kept grant once, and is as before if they 
     })
   }
 
+  lacking = samples.unsupported(register)
+  expect samples.unsupported(later).all((plot, area) => area <= (lacking.get(plot) else 0))
   for at, plot in settle(later).plots {
     before = settled.plots[at]
     grants = settled.decisions.filter(decision => decision.plot == plot.id)
@@ -512,6 +516,7 @@ test "the next settlement counts each kept grant once, and is as before if they 
   }
 
   demolish(edit later, settled.decisions.map(decision => decision.application), year(2032))
+  expect samples.unsupported(later).all((plot, area) => area <= (lacking.get(plot) else 0))
   for at, plot in settle(later).plots {
     before = settled.plots[at]
     expect plot.built == before.built and plot.overbuilt <= before.overbuilt
@@ -678,12 +683,12 @@ test "the random towns reach the hard cases" {
 test "the tangled towns reach deep parts that are overbuilt, and limits that are met exactly" {
   var repaid = 0, unsupported = 0, limited = 0, exact = 0
   for seed in 0..town_count {
-    settled = settle(tangled_town(u64(seed)))
+    register = tangled_town(u64(seed))
+    settled = settle(register)
     deep = settled.plots.filter(plot => plot.id.count(".") >= 3)
     repaid += deep.count(plot => plot.received > 0 and plot.built > plot.entitlement)
-    unsupported += deep.count(
-      plot => plot.overbuilt > max(plot.built - plot.entitlement - plot.received + plot.given, 0)
-    )
+    lacking = samples.unsupported(register)
+    unsupported += deep.count(plot => (lacking.get(plot.id) else 0) > plot.overbuilt)
     limited += settled.transfers.count(
       transfer => transfer.moved > 0 and transfer.obstacle is some(:giving_limit | :receiving_limit)
     )

@@ -4,7 +4,7 @@ import ./register { Application, Building, Register, StatedArea }
 import ./report
 import ./samples {
   application, day, day_after, division, grants, kept, moves, statement, town_of, transfer, until,
-  year,
+  year, unsupported,
 }
 import ./settlement { Settlement }
 import ./units { Area, Id }
@@ -107,15 +107,16 @@ test "only the old buildings that still stand count again" {
 }
 
 test "the old building's area stays with its plot, though another part's building lacks support" {
-  settled = settle(estate([
+  register = estate([
     until(standing("house", "east", 400), each(2025, 2099)),
     kept("hall", "west", 700, 2021, []),
     until(kept("flats", "east", 400, 2022, ["house"]), 2023),
     kept("villa", "east", 450, 2024, ["house"]),
-  ]))
+  ])
 
   // The villa lacks only what it adds.
-  expect figures(settled, "east") == "450.00 50.00 0.00"
+  expect unsupported(register).get("east") == 50
+  expect figures(settle(register), "east") == "450.00 0.00 0.00"
 }
 
 test "the old building and the new one may name a part and the plot that it was cut from" {

@@ -139,11 +139,6 @@ pub fn Ledger.transferable(self, plot: PlotIndex) -> Area {
   area
 }
 
-// The floor area of the plot's buildings beyond what the plot may carry.
-pub fn Ledger.overbuilt(self, plot: PlotIndex) -> Area {
-  @accounts[plot].uncovered + max(-@accounts[plot].share_left, 0)
-}
-
 // Records a building that already stands, whether or not there is area for it.
 pub fn Ledger.build(edit self, plot: PlotIndex, floor_area: Area) {
   claim @balance() == (old self).balance() - floor_area.units

@@ -15,6 +15,11 @@ fn divided(built: [Area; 3]) -> Ledger {
   ledger
 }
 
+// The floor area of the plot's buildings that has no support, or is beyond its share.
+fn Ledger.overbuilt(self, plot: PlotIndex) -> Area {
+  @accounts[plot].uncovered + max(-@accounts[plot].share_left, 0)
+}
+
 fn Ledger.all_available(self) -> List<Area> {
   List.filled_by(@accounts.size, plot => @available(plot))
 }

@@ -1,10 +1,12 @@
 // Short ways to write a register and to read a settlement in a test.
 import time { Date }
+import ./history
 import ./register {
   Application, Building, Division, Part, Plot, Register, StatedArea, Transfer, Zone,
 }
 import ./settlement { PlotStatement, Settlement }
-import ./units { Id }
+import ./town { Town }
+import ./units { Area, Id }
 
 pub fn year(number: Int) -> Date { Date.of(number, 1, 1) else panic("that's a date") }
 pub fn day(text: Str) -> Date { Date.parse(text) else panic("that's a date") }
@@ -52,6 +54,17 @@ pub fn application(id: Id, plot: Id, floor_area: StatedArea, priority: Int = 1) 
 
 pub fn statement(settled: Settlement, plot: Id) -> PlotStatement {
   settled.plots.first_where(statement => statement.id == plot) else panic("no such plot")
+}
+
+// How much of each plot's floor area no source supports. A settlement doesn't show that for a part.
+pub fn unsupported(register: Register) -> Map<Id, Area> {
+  town = Town.of(register)
+  var areas = Map<Id, Area>()
+  for index, account in history.replay(register, town).ledger.accounts {
+    areas[town.plots[index].id] = account.uncovered
+  }
+
+  areas
 }
 
 // What each application was granted, in the order in which they were served.

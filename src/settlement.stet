@@ -21,9 +21,9 @@ pub data PlotStatement {
   entitlement: Area,  // What its land may carry, or a part's share of what the old plot held.
   received: Area,
   given: Area,
-  built: Area,  // Without the buildings that are gone, or that another counts in place of.
-  overbuilt: Area,
-  retained: Area,  // The most that it could be granted, before any application was served.
+  built: Area,      // Without the buildings that are gone, or that another counts in place of.
+  overbuilt: Area,  // How far `built` exceeds the entitlement, plus `received` and less `given`.
+  retained: Area,   // The most that it could be granted, before any application was served.
   granted: Area,
   remaining: Area,  // The most that it could still be granted, with its buildings standing.
 }

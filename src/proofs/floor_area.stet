@@ -34,16 +34,14 @@ spec fn is_statement_of_plot(
   listed = town.plots.get(plot) else return false
   totals = past.totals.get(plot) else return false
   account = past.ledger.accounts.get(plot) else return false
-  held_back = totals.standing.units - totals.shared.units - statement.built.units
   listed.exists_on(register.as_of)
     and (statement.part_of is none) == (listed.parent is none)
     and statement.entitlement == totals.entitlement
     and statement.received == totals.received
     and statement.given == totals.given
     and statement.built.units == totals.standing.units - rules.replaced_on(town, register, plot)
-    and held_back >= 0
-    and statement.overbuilt.units
-      == max(account.uncovered.units + max(-account.share_left.units, 0) - held_back, 0)
+    and statement.built.units <= totals.standing.units - totals.shared.units
+    and statement.overbuilt.units == max(statement.built.units - account.holding.units, 0)
     and statement.retained.units == before.may_have(town, plot)
     and statement.granted.units == rules.granted_on(town, decisions, plot)
     and statement.remaining.units == after.may_have(town, plot)
