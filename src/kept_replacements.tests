@@ -31,6 +31,10 @@ fn all_it_can_get(id: Id, plot: Id, take replaces: List<Id> = []) -> Application
   Application { ..application(id, plot, 9000), minimum: 1, replaces }
 }
 
+fn replacing(id: Id, plot: Id, floor_area: StatedArea, take replaces: List<Id>) -> Application {
+  Application { ..application(id, plot, floor_area), replaces }
+}
+
 // A plot's `built`, `overbuilt` and `retained`.
 fn figures(settled: Settlement, id: Id) -> Text {
   plot = statement(settled, id)
@@ -202,14 +206,80 @@ test "a replacement of a replacement counts in place of both, until the middle o
   expect figures(settle(register), "P") == "350.00 0.00 150.00"
 }
 
-test "two replacements in turn both count, if the first only lapses after the settlement" {
-  settled = settle(neighbors([
+// P may carry 1,000.
+fn large_plot(take buildings: List<Building>) -> Register {
+  Register { ..town_of([("P", 2000)]), buildings }
+}
+
+test "of two replacements in turn only the second is built, before the first lapses or after" {
+  turn = day("2027-01-09")
+  settled = settle(Register {
+    ..large_plot([
+      Building { ..standing("house", "P", 400), demolished: each(none, turn, year(2030)) },
+      Building { ..kept("cottage", "P", 150, 2025, ["house"]), demolished: turn },
+      Building { ..kept("villa", "P", 450, 2027, ["house"]), date: turn },
+    ]),
+    as_of: each(day("2027-01-08"), turn),
+    applications: [Application { ..application("school", "P", 600), minimum: 500 }],
+  })
+
+  expect figures(settled, "P") == "450.00 0.00 550.00" and grants(settled) == "school 550.00"
+}
+
+test "the plot keeps room for whichever of the replacements in turn is largest" {
+  (first, second, third) = each((600, 450, 500), (450, 600, 100), (100, 150, 600), (600, 600, 600))
+  settled = settle(large_plot([
+    standing("house", "P", 400),
+    until(kept("flats", "P", StatedArea(first), each(2020, 2028), ["house"]), 2029),
+    until(kept("villa", "P", StatedArea(second), 2029, ["house"]), 2030),
+    kept("tower", "P", StatedArea(third), 2031, ["house"]),
+  ]))
+
+  expect figures(settled, "P") == "{third}.00 0.00 400.00"
+}
+
+test "an old building that only the first replaces is built again, but can't be replaced yet" {
+  var register = Register {
+    ..large_plot([
+      standing("house", "P", 300),
+      standing("barn", "P", 100),
+      until(kept("flats", "P", 600, 2020, ["house", "barn"]), 2028),
+      kept("villa", "P", 350, 2028, ["house"]),
+    ]),
+    applications: [replacing("stable", "P", 10, ["barn"]), replacing("tower", "P", 10, ["flats"])],
+  }
+
+  expect figures(settle(register), "P") == "450.00 0.00 400.00"
+  expect settle(register).decisions.map(decision => decision.refusal)
+    == [some(:already_replaced), some(:old_buildings_stand)]
+
+  // Two that follow the first could both be carried out, so they share its room.
+  (size, retained): (StatedArea, Text) = each((250, "400.00"), (300, "350.00"))
+  register.buildings.push(kept("inn", "P", size, 2029, ["barn"]))
+  expect figures(settle(register), "P") == "{size + 350} 0.00 {retained}"
+}
+
+test "replacements share no room unless they replace the same building" {
+  settled = settle(large_plot([
     standing("house", "P", 100),
-    until(kept("flats", "P", 200, 2020, ["house"]), 2028),
+    standing("barn", "P", 100),
+    until(kept("flats", "P", 300, 2020, ["house"]), 2028),
+    until(kept("hall", "P", 400, 2028, ["house", "barn"]), 2029),
+    kept("inn", "P", 300, 2029, ["barn"]),
+  ]))
+
+  // The flats and the inn could both be carried out.
+  expect figures(settled, "P") == "400.00 0.00 400.00"
+}
+
+test "a consent that lapses after the settlement still counts, if no other follows it" {
+  settled = settle(large_plot([
+    until(standing("house", "P", 100), each(2025, 2028)),
+    until(kept("flats", "P", 200, 2020, ["house"]), 2030),
     kept("villa", "P", 150, 2029, ["house"]),
   ]))
 
-  expect figures(settled, "P") == "350.00 0.00 150.00"
+  expect figures(settled, "P") == "350.00 0.00 650.00"
 }
 
 test "an application can't replace a building that a kept grant replaces" {
@@ -258,10 +328,6 @@ test "a kept building's refusal comes after the others, and names the first one 
 
   expect report.text(settled).ends_with("tower on P: refused 9000.00, as {reason}\n")
   expect settled.decisions[0].available == 0
-}
-
-fn replacing(id: Id, plot: Id, floor_area: StatedArea, take replaces: List<Id>) -> Application {
-  Application { ..application(id, plot, floor_area), replaces }
 }
 
 test "the area of a kept building isn't granted again when the grants are kept" {
