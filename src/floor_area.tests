@@ -58,22 +58,45 @@ fn stands(register: Register, building: Building) -> Bool {
   (building.demolished else year(9999)) > register.as_of
 }
 
-// The id of the oldest standing building that counts in this one's place.
-fn successor_of(register: Register, replaced: Building) -> Id? {
+// The standing buildings that count in this one's place, each until the next one's date.
+fn successors_of(register: Register, replaced: Building) -> List<Building> {
   naming = register.buildings.filter(building => {
     building.replaces.has(replaced.id)
       and stands(register, building)
+      and stands(register, replaced)
       and (is_within(building.plot, replaced.plot) or is_within(replaced.plot, building.plot))
   })
 
-  naming.min_by(building => building.date else year(1900))?.id
+  var successors = List<Building>()
+  for building in naming.sorted_by(building => date_of(building)) {
+    if successors.last() is some(last) and not last.is_gone_by(date_of(building)) { continue }
+    successors.push(building)
+  }
+
+  successors
 }
 
+fn date_of(building: Building) -> Date { building.date else year(1900) }
+
+// The standing buildings that this one counts in place of, at least for a while.
+fn old_ones(register: Register, building: Building) -> List<Building> {
+  register.buildings.filter(
+    other => building.replaces.has(other.id) and successors_of(register, other).has(building)
+  )
+}
+
+// Whether it's the first of two in turn, and only lapses after the settlement.
+fn gives_way(register: Register, building: Building) -> Bool {
+  old_ones(register, building).any(other => successors_of(register, other).last() != building)
+}
+
+// What would stand if every consent that gives way had lapsed, and the rest were used.
 fn counted_on(register: Register, plot: Id) -> List<Building> {
   register.buildings.filter(building => {
     is_within(building.plot, plot)
       and stands(register, building)
-      and successor_of(register, building) is none
+      and not gives_way(register, building)
+      and successors_of(register, building).all(successor => gives_way(register, successor))
   })
 }
 
@@ -81,21 +104,48 @@ fn built_on(register: Register, plot: Id) -> SquareMeters {
   counted_on(register, plot).sum(building => building.floor_area)
 }
 
-// There has to be area for the building, or else for those that count again if it lapses.
-fn need_of(register: Register, building: Building) -> SquareMeters {
-  var otherwise: SquareMeters = 0
-  for other in register.buildings.filter(other => building.replaces.has(other.id)) {
-    if stands(register, other) and successor_of(register, other) == building.id {
-      otherwise += need_of(register, other)
-    }
+fn need_of_old(register: Register, building: Building) -> SquareMeters {
+  var need: SquareMeters = 0
+  for other in old_ones(register, building) {
+    if not gives_way(register, other) { need += need_of(register, other) }
   }
 
-  max(building.floor_area, otherwise)
+  need
 }
 
-// The same as `built_on`, unless a kept replacement is smaller than its old buildings.
-fn needed_on(register: Register, plot: Id) -> SquareMeters {
+// There has to be area for the building, or else for those that count again if it lapses.
+fn need_of(register: Register, building: Building) -> SquareMeters {
+  max(building.floor_area, need_of_old(register, building))
+}
+
+fn added_by(register: Register, building: Building) -> SquareMeters {
+  need_of(register, building) - need_of_old(register, building)
+}
+
+fn needed_once_lapsed(register: Register, plot: Id) -> SquareMeters {
   counted_on(register, plot).sum(building => need_of(register, building))
+}
+
+// The most that any of these could add together, if no two of them replace the same building.
+fn most_added(register: Register, projects: [Building]) -> SquareMeters {
+  first = projects.first() else return 0
+  taken = old_ones(register, first)
+  others = projects[1..].filter(other => not old_ones(register, other).any(each => taken.has(each)))
+  max(most_added(register, projects[1..]), added_by(register, first) + most_added(register, others))
+}
+
+// The same as `built_on`, unless a kept replacement is smaller than its old buildings, or than one
+// that gives way to it.
+fn needed_on(register: Register, plot: Id) -> SquareMeters {
+  kept = register.buildings.filter(
+    building => is_within(building.plot, plot) and not old_ones(register, building).is_empty()
+  )
+
+  staying = kept.filter(building => not gives_way(register, building))
+  if staying == kept { return needed_once_lapsed(register, plot) }
+  needed_once_lapsed(register, plot)
+    + most_added(register, kept)
+    - staying.sum(building => added_by(register, building))
 }
 
 fn granted_on(settled: Settlement, plot: Id) -> SquareMeters {
@@ -593,6 +643,56 @@ test "once grants are kept as README.md says, further ones fit, whichever are ca
       }
     }
   }
+}
+
+// Settled so early that many of its consents are still to come, and to lapse.
+fn town_with_turns(seed: u64) -> Register {
+  town = with_demolitions(if seed % 2 == 0 { tangled_town(seed) } else { random_town(seed) }, seed)
+  Register {
+    ..with_kept_replacements(town, seed),
+    as_of: year(2013 + Int(seed % 9)),
+    applications: [],
+  }
+}
+
+test "a plot keeps room for any of its consents in turn, and at most for what each one adds" {
+  seed = u64(each(0..2 * town_count))
+  register = town_with_turns(seed)
+  settled = settle(register)
+  lacking = samples.unsupported(register)
+  for plot in settled.plots { expect plot.built == built_on(register, plot.id) }
+
+  var rng = random.new(seed)
+  outcomes = List.filled_by(8, _ => any_outcome(edit rng, register, []))
+  for plot in register.plots {
+    sources = settled.sources.filter(source => is_within(source.held_by, plot.id))
+    var room = sources.sum(source => for_buildings(source))
+    for part, area in lacking {
+      if is_within(part, plot.id) { room += area }
+    }
+
+    here = register.buildings.filter(building => is_within(building.plot, plot.id))
+    lapsing = here.filter(building => gives_way(register, building))
+    held_back = room - needed_once_lapsed(register, plot.id)
+    expect 0 <= held_back <= lapsing.sum(building => added_by(register, building))
+    for outcome in outcomes {
+      expect outcome.filter(building => here.has(building)).sum(building => building.floor_area)
+        <= room
+    }
+  }
+}
+
+test "the random consents in turn follow each other, some with several old buildings" {
+  var lapsing = 0, several = 0, again = 0
+  for number in 0..town_count {
+    register = town_with_turns(u64(number))
+    firsts = register.buildings.filter(building => gives_way(register, building))
+    lapsing += firsts.size
+    several += firsts.count(building => old_ones(register, building).size > 1)
+    again += register.buildings.count(building => successors_of(register, building).size > 2)
+  }
+
+  expect lapsing >= 500 and several >= 100 and again >= 100
 }
 
 test "a kept replacement settles as a new building of just what it adds would" {
