@@ -106,5 +106,8 @@ None.
   on another plot, or would be replaced by two buildings at once. So the new one needs a date. A part
   and a plot that it was cut from are the same plot here, but two parts never are.
 - Those mistakes go by the register's dates, whatever the day of the settlement. So two buildings may
-  replace the same one in turn, and both count if the first is only demolished after the settlement.
-  The first then has the old one's area, and the second counts in full on top of that.
+  replace the same one in turn.
+- If the first of the two only lapses after the settlement, `built` counts as if it had lapsed. The
+  plot keeps room for either, and for any choice of such consents that don't replace the same
+  building. The first holds back at most what it adds to its old buildings, less what later ones use
+  of that. Until it lapses, applications can replace neither it nor any of its old buildings.

@@ -97,6 +97,8 @@ again from that day, and the difference is freed.
 - **If the new building is the smaller,** `built` and `overbuilt` count just the new one, but the
   difference isn't free until the old ones are demolished, since they still stand on it. Otherwise
   demolishing them frees nothing.
+- **If one consent follows another for the same old building,** and the first only lapses after the
+  settlement, `built` counts as if it had lapsed. The plot keeps room for either.
 - **To revise a consent while any of its old buildings stands,** let it lapse on the day of the
   settlement, and apply to replace those old buildings. If it's dated that day or later, it can't lapse
   yet, so take it out of the register instead.

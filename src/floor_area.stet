@@ -192,15 +192,15 @@ fn plot_statements(
     granted[town.index_of(decision.plot)] += decision.granted
   }
 
-  replaced = town.sum_by_plot(register.buildings, building => {
-    if town.kept.is_replaced(building.id) { building.floor_area } else { 0 }
+  left_out = town.sum_by_plot(register.buildings, building => {
+    if town.kept.is_left_out(building.id) { building.floor_area } else { 0 }
   })
 
   var statements = List<PlotStatement>()
   for index, plot in town.plots {
     if not plot.is_created_by(register.as_of) or plot.is_divided_by(register.as_of) { continue }
     totals = past.totals[index]
-    built = Area(totals.standing - replaced[index])
+    built = Area(totals.standing - left_out[index])
     if built > totals.needed() { panic("a plot's buildings need at least what's built") }
     statements.push(PlotStatement {
       id: plot.id,

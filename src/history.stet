@@ -2,7 +2,7 @@
 part history_terms, proofs/history
 
 import time { Date }
-import ./kept { Kept }
+import ./kept { Kept, Unshared }
 import ./ledger { Ledger, NewPart, has_same_plots, may_give, same_plots_have_the_same_sizes }
 import ./limits { Allowed, Quota, is_split }
 import ./register { Building, Division, Register, Transfer, Zone }
@@ -18,7 +18,7 @@ import ./units { Area, SquareMeters, is_share_by_land, split_by_land }
 pub data Totals {
   entitlement: Area = 0,
   standing: Area = 0,  // The floor area on the plot and on its parts, replaced or not.
-  shared: Area = 0,  // How much of that is supported by the area of the buildings that it replaces.
+  shared: Area = 0,    // How much of that is supported by area that's booked for other buildings.
   given: Area = 0,
   received: Area = 0,
 }
@@ -235,11 +235,30 @@ fn History.build(edit self, town: Town, building: Building, as_of: Date) {
 
   // A demolition that's dated after the settlement has no effect.
   day = min(building.date else as_of, as_of)
-  @kept.add(building, town.old_buildings(building, day), town.buildings)
+  losses = town.keep(edit @kept, building, day)
+  @unshare(town, losses)
   shared = @kept.shared_by(building)
   plot = town.index_of(building.plot)
   add_standing(edit @totals, town, plot, building.floor_area, shared)
   @ledger.build(site_of(town, @ledger, plot), building.floor_area - shared)
+  proof same_plots_have_the_same_sizes(@ledger, old @ledger)
+}
+
+// Books the area that buildings no longer share with their old ones.
+fn History.unshare(edit self, town: Town, losses: [Unshared]) {
+  proved require @adds_up(town)
+  claim @adds_up(town) and has_same_plots(@ledger.accounts, (old @ledger).accounts)
+  claim if (old self).explains_sources(town) { @explains_sources(town) }
+  claim every plot, totals in old @totals { @totals[plot].standing == totals.standing }
+  claim @transfers == old @transfers and @quotas == old @quotas
+
+  for loss in losses {
+    if loss.area == 0 { continue }
+    plot = town.index_of(loss.plot)
+    add_standing(edit @totals, town, plot, 0, -SquareMeters(loss.area))
+    @ledger.build(site_of(town, @ledger, plot), loss.area)
+  }
+
   proof same_plots_have_the_same_sizes(@ledger, old @ledger)
 }
 

@@ -3,6 +3,7 @@
 // A consent may lapse, so the old buildings keep their area for as long as they stand. The new one
 // shares that area, and only needs what it adds.
 import ./register { Building }
+import ./reserves { Reserves }
 import ./units { Area, Id }
 
 pub type Kept {
@@ -11,6 +12,12 @@ pub type Kept {
 
   // For a new building, the area that its old ones need.
   pub readonly inherited: Map<Id, Area> = Map(),
+
+  // Where consents replace a building in turn, the first may only lapse after the settlement. It no
+  // longer counts as built, but holds back this much. The second borrows from that.
+  pub readonly lapsing: Map<Id, Area> = Map(),
+  pub readonly borrowed: Map<Id, Area> = Map(),
+  reserves: Reserves = Reserves(),
 }
 
 pub fn Kept.new() -> Kept { Kept {} }
@@ -25,8 +32,9 @@ pub spec fn Kept.inherited_by(self, id: Id) -> Int {
   if @inherited.get(id) is some(area) { area.units } else { 0 }
 }
 
-// The same, or its own floor area if that's more.
+// The same, or its own floor area if that's more. A lapsing consent has none to pass on.
 pub spec fn Kept.needed_for(self, buildings: Map<Id, Building>, id: Id) -> Int {
+  if @lapsing.has(id) { return 0 }
   building = buildings.get(id) else return 0
   max(building.floor_area.units, @inherited_by(building.id))
 }
@@ -42,13 +50,23 @@ pub spec fn Kept.has_area_of_old(self, buildings: Map<Id, Building>, building: B
 
 pub fn Kept.is_replaced(self, id: Id) -> Bool { @successors.has(id) }
 
-// How much of a building's floor area is supported by the area of its old buildings.
-pub fn Kept.shared_by(self, building: Building) -> Area {
-  min(building.floor_area, @inherited.get(building.id) else 0)
+// Whether a standing building is left out of `built`.
+pub fn Kept.is_left_out(self, id: Id) -> Bool {
+  @lapsing.has(id) or (@successors.get(id) is some(successor) and not @lapsing.has(successor))
 }
 
-// The area that a building and its old buildings need together.
+// How much of a building's floor area is supported by area that's booked for others.
+pub fn Kept.shared_by(self, building: Building) -> Area {
+  if @lapsing.get(building.id) is some(held) { return building.floor_area - held }
+  min(
+    building.floor_area,
+    (@inherited.get(building.id) else 0) + (@borrowed.get(building.id) else 0),
+  )
+}
+
+// The area that a building and its old buildings need together, for one that counts in its place.
 fn Kept.need_of(self, building: Building) -> Area {
+  if @lapsing.has(building.id) { return 0 }
   max(building.floor_area, @inherited.get(building.id) else 0)
 }
 
@@ -107,18 +125,44 @@ pub fn Kept.add(edit self, building: Building, standing: [Id], buildings: Map<Id
     @inherited.get_or_insert(building.id, 0) += need
     @successors[id] = building.id
   }
+
+  borrowed = @reserves.lend(building.floor_area - @shared_by(building), @old_of(building))
+  if borrowed > 0 { @borrowed[building.id] = borrowed }
 }
 
-// The building is gone, so its old buildings count again. It shares nothing any more, and one that
-// counts in its place may share less, as may one that counts in place of that.
+// The building is gone, so its old buildings count again, and it shares nothing any more.
 pub fn Kept.remove(edit self, gone: Building, buildings: Map<Id, Building>) -> List<Unshared> {
   var losses: List<Unshared> = [Unshared { plot: gone.plot, area: @shared_by(gone) }]
-  var lost = @need_of(gone), next = @successors.swap_remove(gone.id)
+  losses.append(@release(gone.id, buildings))
   _ = @inherited.swap_remove(gone.id)
-  for id in gone.replaces {
-    if @successors.get(id) == gone.id { _ = @successors.swap_remove(id) }
-  }
+  for id in @old_of(gone) { _ = @successors.swap_remove(id) }
 
+  losses
+}
+
+// The consent lapses after the settlement, and another follows it. Its room stays booked.
+pub fn Kept.give_way(edit self, first: Building, buildings: Map<Id, Building>) -> List<Unshared> {
+  if @lapsing.has(first.id) { return [] }
+  (need, room) = (@need_of(first), Area(first.floor_area - @shared_by(first)))
+  @reserves.hold(first.id, room, @old_of(first))
+  @lapsing[first.id] = room
+  @reduce(@successors.get(first.id), need, buildings)
+}
+
+// No building counts in this one's place any more.
+pub fn Kept.release(edit self, id: Id, buildings: Map<Id, Building>) -> List<Unshared> {
+  successor = @successors.swap_remove(id)
+  @reduce(successor, @need_of(listed(buildings, id)), buildings)
+}
+
+// A new building inherits less, and may then share less. So may one that counts in place of that.
+fn Kept.reduce(
+  edit self,
+  take heir: Id?,
+  area: Area,
+  buildings: Map<Id, Building>,
+) -> List<Unshared> {
+  var losses = List<Unshared>(), lost = area, next = heir
   while lost > 0 and next is some(id) {
     successor = listed(buildings, id)
     (shared, need) = (@shared_by(successor), @need_of(successor))
@@ -129,6 +173,11 @@ pub fn Kept.remove(edit self, gone: Building, buildings: Map<Id, Building>) -> L
   }
 
   losses
+}
+
+// The buildings that this one counts in place of.
+fn Kept.old_of(self, building: Building) -> List<Id> {
+  building.replaces.filter(id => @successors.get(id) == building.id)
 }
 
 fn listed(buildings: Map<Id, Building>, id: Id) -> read Building {

@@ -2,7 +2,7 @@
 part proofs/town
 
 import time { Date }
-import ./kept { Kept }
+import ./kept { Kept, Unshared }
 import ./register { Application, Building, Division, Register, StatedArea, Zone }
 import ./rules { has_old_buildings, shared_with_old, stands_on }
 import ./units { Area, Id, SquareMeters }
@@ -610,9 +610,7 @@ fn Town.kept_on(self, by_date: [Building], day: Date) -> Kept {
     invariant @is_kept_as(kept, by_date[..at], day)
 
     spec before = kept
-    if not building.is_gone_by(day) {
-      kept.add(building, @old_buildings(building, day), @buildings)
-    }
+    if not building.is_gone_by(day) { _ = @keep(edit kept, building, day) }
 
     prove every done in by_date[..at] { kept.has_area_of_old(@buildings, done) } by {
       prove every id in done.replaces {
@@ -637,6 +635,24 @@ fn Town.kept_on(self, by_date: [Building], day: Date) -> Kept {
   }
 
   kept
+}
+
+// From now on, the building counts in place of its old ones. It takes them over from any consent
+// that lapses by its date, which may leave other buildings with less to share.
+pub fn Town.keep(self, edit kept: Kept, building: Building, day: Date) -> List<Unshared> {
+  var losses = List<Unshared>()
+  date = building.date else return losses
+  standing = @old_buildings(building, day)
+  for id in standing {
+    first = @building(kept.successors.get(id) else continue)
+    if first.is_gone_by(date) {
+      losses.append(kept.give_way(first, @buildings))
+      losses.append(kept.release(id, @buildings))
+    }
+  }
+
+  kept.add(building, standing, @buildings)
+  losses
 }
 
 // The buildings that this one names, if they stand on its plot on that day.
