@@ -1,6 +1,6 @@
 import ./floor_area { settle }
 import ./instructions { with_grants_kept }
-import ./register { Application, Building, Register, StatedArea }
+import ./register { Application, Building, Division, Register, StatedArea }
 import ./report
 import ./samples {
   application, day, day_after, division, grants, kept, moves, statement, town_of, transfer, until,
@@ -140,6 +140,87 @@ test "the old building and the new one may name a part and the plot that it was 
 
   expect figures(on_whole, "east") == "400.00 0.00 100.00"
   expect figures(on_whole, "west") == "100.00 0.00 400.00"
+}
+
+// P may carry 1,000, and is halved in June. Flats on east replace a house there, and a barn on
+// west.
+fn halved(as_of: Str, flats_date: Str) -> Register {
+  halves = division("P", 2027, [("east", 1000), ("west", 1000)])
+  Register {
+    ..large_plot([
+      standing("house", "east", 400),
+      standing("barn", "west", 400),
+      Building { ..kept("flats", "east", 500, 2027, ["house", "barn"]), date: day(flats_date) },
+    ]),
+    as_of: day(as_of),
+    divisions: [Division { ..halves, date: day("2027-06-01") }],
+  }
+}
+
+test "until a division takes effect, a building counts in place of old ones on any of the parts" {
+  settled = settle(Register {
+    ..halved("2027-01-08", each("2027-01-09", "2027-06-01")),
+    applications: [
+      replacing("stable", "P", 300, ["barn"]),
+      Application { ..application("garage", "P", 250), minimum: 50 },
+    ],
+  })
+
+  expect figures(settled, "P") == "500.00 0.00 200.00"
+  expect report.text(settled).ends_with("""
+    stable on P: refused 300.00, as barn is already being replaced
+    garage on P: granted 200.00 of 250.00
+      200.00 from the land of P
+
+    """)
+}
+
+test "from the day of the division, an old building on another part counts again there" {
+  settled = settle(Register {
+    ..halved("2027-06-01", each("2027-01-09", "2027-06-01")),
+    applications: [replacing("stable", "west", 450, ["barn"]), application("garage", "east", 50)],
+  })
+
+  expect figures(settled, "east") == "500.00 0.00 0.00"
+  expect figures(settled, "west") == "400.00 0.00 100.00"
+  expect report.text(settled).ends_with("""
+    stable on west: granted 450.00 of 450.00, replacing barn
+      400.00 from the land of P, freed by demolition
+      50.00 from the land of P
+    garage on east: refused 50.00, as 0.00 is left
+
+    """)
+}
+
+test "a division that's dated before the new building has parted it from the old one" {
+  expect settle(halved(each("2027-01-08", "2028-01-01"), "2027-06-02")) fails :on_another_plot(
+    "flats",
+    "barn",
+  )
+}
+
+test "an old building that a division has parted from the new one may get a replacement of its own" {
+  var register = halved("2028-01-01", "2027-01-09")
+  stable = kept("stable", "west", 450, 2027, ["barn"])
+  register.buildings.push(Building { ..stable, date: day(each("2027-06-01", "2027-06-02")) })
+  expect figures(settle(register), "west") == "450.00 0.00 50.00"
+
+  register.as_of = day("2027-01-08")
+  expect figures(settle(register), "P") == "950.00 0.00 50.00"
+
+  register.buildings[3].date = day("2027-05-31")
+  expect settle(register) fails :replaced_twice("barn", "flats", "stable")
+}
+
+test "a building may be replaced once a division has parted it from its last old one" {
+  var register = halved("2027-05-31", "2027-01-09")
+  register.buildings[0].demolished = day("2027-02-01")
+  register.applications = [replacing("tower", "P", 500, ["flats"])]
+  expect settle(register).decisions[0].refusal is some(:old_buildings_stand)
+
+  register.as_of = day("2027-06-01")
+  register.applications[0].plot = "east"
+  expect grants(settle(register)) == "tower 500.00"
 }
 
 test "a smaller replacement frees the difference only once the old building is demolished" {
