@@ -3,7 +3,8 @@
 import random { Rng }
 import ./instructions { with_grants_kept }
 import ./random_towns {
-  random_town, tangled_town, with_demolitions, with_kept_replacements, with_replacements,
+  are_apart, is_parted_from, is_within, random_town, tangled_town, with_demolitions,
+  with_kept_replacements, with_replacements,
 }
 import ./register { Application, Building, Plot, Zone }
 import ./samples { day_after, statement, year }
@@ -27,9 +28,6 @@ fn any_town_with_replacements() -> Register {
   seed = u64(each(0..town_count))
   with_replacements(any_town_from(seed), seed)
 }
-
-// In a random town, a part's id begins with the id of the plot that it was cut from.
-fn is_within(part: Id, plot: Id) -> Bool { part == plot or part.starts_with("{plot}.") }
 
 fn original_of(register: Register, part: Id) -> Plot {
   register.plots.first_where(plot => is_within(part, plot.id)) else panic("no such plot")
@@ -64,12 +62,20 @@ fn successors_of(register: Register, replaced: Building) -> List<Building> {
     building.replaces.has(replaced.id)
       and stands(register, building)
       and stands(register, replaced)
-      and (is_within(building.plot, replaced.plot) or is_within(replaced.plot, building.plot))
+      and not are_apart(register, building.plot, replaced.plot, date_of(building))
+      and not is_parted_from(register, building, replaced, register.as_of)
   })
 
   var successors = List<Building>()
   for building in naming.sorted_by(building => date_of(building)) {
-    if successors.last() is some(last) and not last.is_gone_by(date_of(building)) { continue }
+    if successors.last() is some(last) {
+      if is_parted_from(register, last, replaced, date_of(building)) {
+        _ = successors.pop()
+      } else if not last.is_gone_by(date_of(building)) {
+        continue
+      }
+    }
+
     successors.push(building)
   }
 
@@ -695,6 +701,19 @@ test "the random consents in turn follow each other, some with several old build
   expect lapsing >= 500 and several >= 100 and again >= 100
 }
 
+test "once a division has parted two buildings, it's as if the old one had never been named" {
+  seed = u64(each(0..town_count))
+  register = Register { ..with_replacements(any_town_from(seed), seed), transfers: [] }
+  var unnamed = copy register
+  for edit building in unnamed.buildings {
+    parted =
+      register.buildings.filter(other => is_parted_from(register, building, other, register.as_of))
+    building.replaces.retain(id => not parted.any(other => other.id == id))
+  }
+
+  expect settle(register) == settle(unnamed)
+}
+
 test "a kept replacement settles as a new building of just what it adds would" {
   seed = u64(each(0..town_count))
   register = if each(false, true) { tangled_town(seed) } else { random_town(seed) }
@@ -721,7 +740,7 @@ test "a kept replacement settles as a new building of just what it adds would" {
 }
 
 test "the random kept replacements are smaller, chained, lapsed and across a division" {
-  var smaller = 0, chained = 0, lapsed = 0, across = 0
+  var smaller = 0, chained = 0, lapsed = 0, across = 0, parted = 0
   for number in 0..town_count {
     seed = u64(number)
     register = with_kept_replacements(with_demolitions(tangled_town(seed), seed), seed)
@@ -734,6 +753,7 @@ test "the random kept replacements are smaller, chained, lapsed and across a div
       left = named.filter(other => stands(register, other))
       across += named.count(other => other.plot != building.plot)
       if stands(register, building) {
+        parted += left.count(other => is_parted_from(register, building, other, register.as_of))
         if need_of(register, building) > building.floor_area { smaller += 1 }
         chained += left.count(other => not other.replaces.is_empty())
       } else {
@@ -742,7 +762,7 @@ test "the random kept replacements are smaller, chained, lapsed and across a div
     }
   }
 
-  expect smaller >= 100 and chained >= 100 and lapsed >= 100 and across >= 100
+  expect smaller >= 100 and chained >= 100 and lapsed >= 100 and across >= 100 and parted >= 100
 }
 
 test "the random replacements reach every refusal, and freed area that falls short" {

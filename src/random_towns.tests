@@ -5,7 +5,7 @@ import time { Date }
 import ./register {
   Application, Building, Division, Part, Plot, Register, StatedArea, Transfer, Zone,
 }
-import ./samples { year }
+import ./samples { day_after, year }
 import ./units { Id, SquareMeters }
 
 fn area_up_to(edit rng: Rng, square_meters: Int) -> StatedArea {
@@ -199,18 +199,37 @@ pub fn with_demolitions(take town: Register, seed: u64) -> Register {
   register
 }
 
+// In a random town, a part's id begins with the id of the plot that it was cut from.
+pub fn is_within(part: Id, plot: Id) -> Bool { part == plot or part.starts_with("{plot}.") }
+
+// Whether what stands on these two plots was on separate ones before that day began.
+pub fn are_apart(register: Register, one: Id, other: Id, day: Date) -> Bool {
+  if is_within(one, other) or is_within(other, one) { return false }
+  register.divisions.all(
+    division => division.date < day
+      or not (is_within(one, division.plot) and is_within(other, division.plot))
+  )
+}
+
+// Whether the building has stopped replacing the other one by that day, at a division.
+pub fn is_parted_from(register: Register, building: Building, other: Building, day: Date) -> Bool {
+  are_apart(register, building.plot, other.plot, day_after(day))
+}
+
 // Whether a building on this plot could replace the other from that day on, in a sound register.
 fn is_replaceable(register: Register, other: Building, plot: Id, day: Date) -> Bool {
   (other.date else year(1900)) < day
     and (other.is_gone_by(day)
-      or (("{plot}.".starts_with("{other.plot}.") or other.plot.starts_with("{plot}."))
+      or (not are_apart(register, plot, other.plot, day)
         and register.buildings.all(
-          building => not building.replaces.has(other.id) or building.is_gone_by(day)
+          building => not building.replaces.has(other.id)
+            or building.is_gone_by(day)
+            or is_parted_from(register, building, other, day)
         )))
 }
 
 // The same town, with replacement grants kept as buildings. They're larger or smaller than the old
-// ones, may replace each other, and some lapse.
+// ones, may replace each other, and some lapse or are parted from an old one by a later division.
 pub fn with_kept_replacements(take town: Register, seed: u64) -> Register {
   var rng = random.new(seed + 2_000_000), register = town
   if register.buildings.is_empty() { return register }
