@@ -17,7 +17,8 @@ None.
 8. Area that supports a standing building is granted only to the one application that replaces that
    building.
 9. A demolition, or a kept replacement, never changes what an earlier transfer moved.
-10. A kept replacement never costs its plot the old buildings and the new one added together.
+10. A kept replacement never costs its plot the old buildings and the new one added together. The
+    exception is an old building that a division has put on another part.
 11. Keeping grants as README.md says never leads to more being granted than a plot may carry, whichever
     projects are carried out.
 
@@ -103,8 +104,11 @@ None.
 - A named building that's gone by the new one's date is ignored, wherever it stood. But if that
   demolition is dated after the settlement, and on the same plot, the new one counts in its place.
 - It's a mistake if a named building is unknown, is named twice, isn't older than the new one, stands
-  on another plot, or would be replaced by two buildings at once. So the new one needs a date. A part
-  and a plot that it was cut from are the same plot here, but two parts never are.
+  on another plot, or would be replaced by two buildings at once. So the new one needs a date. Two
+  buildings are on the same plot unless a division that's dated before the new one parted them.
+- From the day of a later division, an old building on another part counts again there, as if it had
+  never been named. Another building may replace it from that day. One that does counts in its place
+  even in a settlement before the division, and the plot then keeps room for both new ones.
 - Those mistakes go by the register's dates, whatever the day of the settlement. So two buildings may
   replace the same one in turn.
 - If the first of the two only lapses after the settlement, `built` counts as if it had lapsed. The

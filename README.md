@@ -97,6 +97,9 @@ again from that day, and the difference is freed.
 - **If the new building is the smaller,** `built` and `overbuilt` count just the new one, but the
   difference isn't free until the old ones are demolished, since they still stand on it. Otherwise
   demolishing them frees nothing.
+- **If the plot is divided on or after the new building's date,** it counts in place of all its old
+  buildings until the division takes effect. From then on, an old building on another part counts again
+  there, as if it had never been named.
 - **If one consent follows another for the same old building,** and the first only lapses after the
   settlement, `built` counts as if it had lapsed. The plot keeps room for either.
 - **To revise a consent while any of its old buildings stands,** let it lapse on the day of the
@@ -104,7 +107,8 @@ again from that day, and the difference is freed.
   yet, so take it out of the register instead.
 
 It's a mistake in the register if a named building is unknown, is named twice, isn't older than the
-new one, stands on another plot, or would be replaced by two buildings at once.
+new one, stands on another plot, or would be replaced by two buildings at once. Two buildings are on the
+same plot unless a division that's dated before the new one parted them.
 
 ## As a library
 

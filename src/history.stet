@@ -13,7 +13,7 @@ import ./rules {
 import ./settlement { Obstacle, TransferOutcome }
 import ./source { Origin }
 import ./town { PlotIndex, Town, is_within, is_within_original }
-import ./units { Area, SquareMeters, is_share_by_land, split_by_land }
+import ./units { Area, Id, SquareMeters, is_share_by_land, split_by_land }
 
 pub data Totals {
   entitlement: Area = 0,
@@ -32,6 +32,9 @@ pub type History {
   pub readonly transfers: List<TransferOutcome> = [],
   quotas: List<Quota> = [],  // One for each account in the ledger.
   kept: Kept = Kept(),
+
+  // For a day, the old buildings that a division then parts from a new one, each with that one.
+  partings: Map<Date, List<(Id, Id)>> = Map(),
 }
   claim @ledger.puts_buildings_first()
   claim @quotas.size == @ledger.accounts.size
@@ -120,7 +123,10 @@ pub fn replay(register: Register, town: Town) -> History {
     match event {
       :demolition(building) => history.demolish(town, building)
       :building(building) => history.build(town, building, register.as_of)
-      :division(division) => if division.date <= register.as_of { history.divide(town, division) }
+      :division(division) => if division.date <= register.as_of {
+        history.part(town, division.date)
+        history.divide(town, division)
+      }
       :transfer(transfer) => history.transfer(town, transfer, register.as_of)
     }
   }
@@ -237,11 +243,34 @@ fn History.build(edit self, town: Town, building: Building, as_of: Date) {
   day = min(building.date else as_of, as_of)
   losses = town.keep(edit @kept, building, day)
   @unshare(town, losses)
+  for id in building.replaces {
+    if town.parting_of(building, town.building(id)) is :on(date) {
+      @partings.get_or_insert(date, []).push((id, building.id))
+    }
+  }
+
   shared = @kept.shared_by(building)
   plot = town.index_of(building.plot)
   add_standing(edit @totals, town, plot, building.floor_area, shared)
   @ledger.build(site_of(town, @ledger, plot), building.floor_area - shared)
   proof same_plots_have_the_same_sizes(@ledger, old @ledger)
+}
+
+// Old buildings that this day's divisions part from a new one count again. They're booked before
+// the plot is divided, as they would be if they had never been named.
+fn History.part(edit self, town: Town, day: Date) {
+  proved require @adds_up(town)
+  claim @adds_up(town) and has_same_plots(@ledger.accounts, (old @ledger).accounts)
+  claim if (old self).explains_sources(town) { @explains_sources(town) }
+  claim every plot, totals in old @totals { @totals[plot].standing == totals.standing }
+  claim @transfers == old @transfers and @quotas == old @quotas
+
+  var losses = List<Unshared>()
+  for (id, successor) in @partings.swap_remove(day) else [] {
+    if @kept.successors.get(id) == successor { losses.append(@kept.part(id, town.buildings)) }
+  }
+
+  @unshare(town, losses)
 }
 
 // Books the area that buildings no longer share with their old ones.

@@ -149,6 +149,13 @@ pub fn Kept.give_way(edit self, first: Building, buildings: Map<Id, Building>) -
   @reduce(@successors.get(first.id), need, buildings)
 }
 
+// A division parts this building from the one that counts in its place. That one can then be
+// carried out beside the next to replace it, so they share no room.
+pub fn Kept.part(edit self, id: Id, buildings: Map<Id, Building>) -> List<Unshared> {
+  @reserves.close(id)
+  @release(id, buildings)
+}
+
 // No building counts in this one's place any more.
 pub fn Kept.release(edit self, id: Id, buildings: Map<Id, Building>) -> List<Unshared> {
   successor = @successors.swap_remove(id)

@@ -25,6 +25,11 @@ pub fn Reserves.hold(edit self, lapsing: Id, room: Area, old_buildings: [Id]) {
   }
 }
 
+// No more room is lent to the consents that replace this building.
+pub fn Reserves.close(edit self, old_building: Id) {
+  _ = @by_old_building.swap_remove(old_building)
+}
+
 // As much of `wanted` as there is for the next consent to replace these buildings.
 pub fn Reserves.lend(edit self, wanted: Area, old_buildings: [Id]) -> Area {
   var found: Area = min(wanted, old_buildings.sum(id => @by_old_building.get(id)?.lent else 0))

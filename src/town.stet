@@ -78,6 +78,14 @@ pub fn Plot.entitlement(self) -> Area {
   @land.mul(@zone.ratio, :down) else panic("the register's bounds keep this in range")
 }
 
+pub type Parting = from_the_start | on(Date) | not_at_all
+
+fn Parting.is_before(self, day: Date) -> Bool {
+  self is :from_the_start or (self is :on(date) and date < day)
+}
+
+fn Parting.is_by(self, day: Date) -> Bool { @is_before(day) or self == :on(day) }
+
 pub type Town {
   pub readonly plots: List<Plot> = [],
   pub readonly buildings: Map<Id, Building> = Map(),
@@ -173,13 +181,29 @@ pub spec fn Town.has_only(self, divisions: [Division]) -> Bool {
   }
 }
 
-// Whether the named building stands on the other's plot, on a part of that or on a plot that it was
-// cut from.
+// The smallest plot that both lie within, or -1.
+pub spec fn common_plot(plots: [Plot], one: Int, other: Int) -> Int {
+  decreases max(one, 0) + max(other, 0)
+
+  if one == other { return one }
+  later = max(one, other)
+  if plots.get(later)?.parent is some(parent) and parent < later {
+    common_plot(plots, min(one, other), parent)
+  } else {
+    -1
+  }
+}
+
+// Whether the named building stands on the other's plot. No division has parted them by that day,
+// and none does before the other's date.
 pub spec fn Town.stands_beside(self, id: Id, other: Building, day: Date) -> Bool {
   named = @buildings.get(id) else return false
+  common = common_plot(@plots, @position(named.plot), @position(other.plot))
+  whole = @plots.get(common) else return false
   stands_on(named, day)
-    and (is_within(@plots, @position(named.plot), @position(other.plot))
-      or is_within(@plots, @position(other.plot), @position(named.plot)))
+    and (common == @position(named.plot)
+      or common == @position(other.plot)
+      or (whole.divided is some(date) and day < date and (other.date else day) <= date))
 }
 
 // A building is replaced just if a standing one names it, on its plot. The new one takes over all
@@ -585,8 +609,13 @@ fn Town.check_kept(self, by_date: [Building]) {
       if not replaced.is_older_than(building) { fail Problem.not_older(building.id, id) }
       day = building.date else panic("nothing is older than a building with no date")
       if replaced.is_gone_by(day) { continue }
-      if not @share_a_plot(building, replaced) { fail Problem.on_another_plot(building.id, id) }
-      if successors.get(id) is some(first) and not @building(first).is_gone_by(day) {
+      if @parting_of(building, replaced).is_before(day) {
+        fail Problem.on_another_plot(building.id, id)
+      }
+
+      if successors.get(id) is some(first)
+          and not @building(first).is_gone_by(day)
+          and not @parting_of(@building(first), replaced).is_by(day) {
         fail Problem.replaced_twice(id, first, building.id)
       }
 
@@ -638,14 +667,17 @@ fn Town.kept_on(self, by_date: [Building], day: Date) -> Kept {
 }
 
 // From now on, the building counts in place of its old ones. It takes them over from any consent
-// that lapses by its date, which may leave other buildings with less to share.
+// that lapses or is parted from them by its date, which may leave other buildings with less to
+// share.
 pub fn Town.keep(self, edit kept: Kept, building: Building, day: Date) -> List<Unshared> {
   var losses = List<Unshared>()
   date = building.date else return losses
   standing = @old_buildings(building, day)
   for id in standing {
     first = @building(kept.successors.get(id) else continue)
-    if first.is_gone_by(date) {
+    if @parting_of(first, @building(id)).is_by(date) {
+      losses.append(kept.part(id, @buildings))
+    } else if first.is_gone_by(date) {
       losses.append(kept.give_way(first, @buildings))
       losses.append(kept.release(id, @buildings))
     }
@@ -662,22 +694,27 @@ pub fn Town.old_buildings(self, building: Building, day: Date) -> List<Id> {
   var standing = List<Id>()
   for id in building.replaces {
     named = @building(id)
-    if not named.is_gone_by(day) and @share_a_plot(building, named) { standing.push(id) }
+    if named.is_gone_by(day) { continue }
+    parting = @parting_of(building, named)
+    if not parting.is_by(day) and not parting.is_before(building.date else day) {
+      standing.push(id)
+    }
   }
 
   standing
 }
 
-// A part and a plot that it was cut from count as the same plot.
-fn Town.share_a_plot(self, one: Building, other: Building) -> Bool {
-  claim result
-    == (is_within(@plots, @position(one.plot), @position(other.plot))
-      or is_within(@plots, @position(other.plot), @position(one.plot)))
+// When two buildings come to stand on different plots. A part and a plot that it was cut from are
+// never different plots here.
+pub fn Town.parting_of(self, one: Building, other: Building) -> Parting {
+  named = in_order(@index_of(one.plot), @index_of(other.plot))
+  var sides = named
+  while sides.0 != sides.1 {
+    sides = in_order(sides.0, @plots[sides.1].parent else return :from_the_start)
+  }
 
-  (earlier, later) = in_order(@index_of(one.plot), @index_of(other.plot))
-  proof is_within_earlier(@plots, earlier, later)
-
-  earlier == later or @lineage(later).has(earlier)
+  if sides.0 == named.0 { return :not_at_all }
+  :on(@plots[sides.0].divided else panic("a plot with parts is divided"))
 }
 
 fn check_unique(kind: Kind, ids: [Id]) {

@@ -154,14 +154,15 @@ test "a building with no date can't replace another" {
     == "building flats replaces building house on Q, which isn't older"
 }
 
-test "a replaced building stands on the same plot, on a part of it or on one that it was cut from" {
+test "a replaced building may stand anywhere on a plot that's only divided later" {
   (one, other, is_same): (Id, Id, Bool) = each(
     ("C", "C", true),
     ("C", "A", true),
     ("C", "P", true),
-    ("C", "D", false),
-    ("A", "B", false),
+    ("C", "D", true),
+    ("A", "B", true),
     ("P", "Q", false),
+    ("C", "Q", false),
   )
 
   (old_plot, new_plot) = each((one, other), (other, one))
@@ -170,6 +171,27 @@ test "a replaced building stands on the same plot, on a part of it or on one tha
   elsewhere = "building flats replaces building house, which stands on another plot"
   expect problem_with([until(house, 2023), flats]) == if is_same { "none" } else { elsewhere }
   expect problem_with([until(house, 2022), flats]) == "none"
+}
+
+test "two parts are other plots once their division is older than the new building" {
+  (other, when, is_same): (Id, Int, Bool) = each(
+    ("B", 2030, true),
+    ("B", 2031, false),
+    ("D", 2031, true),
+    ("D", 2032, false),
+    ("C", 2032, true),
+  )
+
+  (old_plot, new_plot): (Id, Id) = each(("C", other), (other, "C"))
+  expect problem_with([
+    kept("house", old_plot, 1, 2000, []),
+    kept("flats", new_plot, 1, when, ["house"]),
+  ])
+    == if is_same {
+      "none"
+    } else {
+      "building flats replaces building house, which stands on another plot"
+    }
 }
 
 test "two buildings may replace the same one in turn, but not at once" {

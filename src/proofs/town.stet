@@ -29,11 +29,6 @@ pub proof fn is_within_original(town: Town, part: Int, original: Int) {
   if town.plots.get(part)?.parent is some(parent) { is_within_original(town, parent, original) }
 }
 
-proof fn is_within_earlier(plots: [Plot], part: Int, plot: Int) {
-  claim if is_within(plots, part, plot) { plot <= part }
-  decreases max(part, 0)
-}
-
 proof fn only_kept_differs(before: Town, after: Town) {
   require identical(after, Town { ..before, kept: after.kept })
   claim every id: Id { after.position(id) == before.position(id) }
