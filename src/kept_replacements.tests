@@ -469,3 +469,28 @@ test "a kept building can't be replaced while an old one stands, but can lapse a
 
     """)
 }
+
+test "a grant that replaces a building dated after the settlement can be kept" {
+  register = Register {
+    ..neighbors([kept("hall", "P", 400, 2028, [])]),
+    applications: [replacing("flats", "P", 450, ["hall"])],
+  }
+
+  var later = with_grants_kept(register, settle(register))
+  later.applications.push(application("garage", "P", 60))
+  expect figures(settle(later), "P") == "450.00 0.00 50.00"
+  expect grants(settle(later)) == "garage 0.00"
+  expect later.buildings[1].date == day("2028-01-02")
+
+  // The instructions warn of this.
+  later.as_of = year(2029)
+  later.transfers = [transfer("T1", 2028, "P", "Q", 100)]
+  expect figures(settle(later), "P") == "450.00 50.00 0.00"
+}
+
+test "so can one that replaces a grant which was kept on the same day" {
+  var register = Register { ..neighbors([]), applications: [application("hall", "P", 400)] }
+  register = with_grants_kept(register, settle(register))
+  register.applications = [replacing("flats", "P", 450, ["hall"])]
+  expect figures(settle(with_grants_kept(register, settle(register))), "P") == "450.00 0.00 50.00"
+}
