@@ -624,16 +624,43 @@ fn holding_of(settled: Settlement, plot: Id) -> SquareMeters {
     .sum(part => part.entitlement + part.received - part.given)
 }
 
+// Each application names the plot that its site belongs to on the day of the settlement, and is
+// filed by then. It may also replace a building on any part of that.
+fn with_all_in_time(take town: Register) -> Register {
+  var register = town
+  plots = settle(Register { ..register, applications: [] }).plots
+  for at, edit application in register.applications {
+    application.filed = register.as_of
+    application.plot =
+      plots.first_where(plot => is_within(application.plot, plot.id))?.id else continue
+    if application.replaces.is_empty() or at % 2 == 0 { continue }
+    if register.buildings.last_where(building => is_within(building.plot, application.plot))
+        is some(other) {
+      application.replaces.push_unique(other.id)
+    }
+  }
+
+  register
+}
+
 test "once grants are kept as README.md says, further ones fit, whichever are carried out" {
   seed = u64(each(0..town_count))
-  register = as_of_2030(with_replacements(any_town_from(seed), seed))
+  town = with_replacements(any_town_from(seed), seed)
+
+  // Settled early, there are buildings, demolitions and divisions still to come.
+  register = if each(false, true) {
+    with_all_in_time(Register { ..town, as_of: year(2013 + Int(seed % 15)) })
+  } else {
+    as_of_2030(town)
+  }
+
   first = settle(register)
 
   // On the same day, the next or much later, there's more to replace, and every plot wants the
   // rest.
   var rng = random.new(seed), later = with_grants_kept(register, first)
   later.as_of = [register.as_of, day_after(register.as_of), year(2035)][rng.below(3)]
-  later = with_replacements(with_greedy_applications(later), seed + 1)
+  later = with_all_in_time(with_replacements(with_greedy_applications(later), seed + 1))
   for edit application in later.applications { application.id = "later {application.id}" }
   second = settle(later)
 

@@ -2,6 +2,7 @@
 import ./register { Building, Register }
 import ./samples { day_after }
 import ./settlement { Settlement }
+import ./units { Id }
 
 // The register with every grant kept as a building.
 pub fn with_grants_kept(register: Register, settled: Settlement) -> Register {
@@ -12,7 +13,7 @@ pub fn with_grants_kept(register: Register, settled: Settlement) -> Register {
     kept.applications.retain(application => application.id != decision.application)
     kept.buildings.push(Building {
       id: decision.application,
-      plot: decision.plot,
+      plot: last_part(register, decision.plot),
       floor_area: decision.granted,
       date,
       replaces,
@@ -20,4 +21,10 @@ pub fn with_grants_kept(register: Register, settled: Settlement) -> Register {
   }
 
   kept
+}
+
+// A building names the part that it stands on after every division. This picks one.
+fn last_part(register: Register, plot: Id) -> Id {
+  division = register.divisions.first_where(division => division.plot == plot) else return plot
+  last_part(register, division.parts[0].id)
 }
