@@ -1,7 +1,14 @@
 # Notes
 
 ## Open questions about the spec
-None.
+This was decided here, and is the owner's to overrule.
+
+1. **How is a grant kept if its date falls after a division that parts it from an old building?** That
+   happens when it replaces a building that's dated on or after a coming division, and one on another
+   part. The register is refused if the new building names both. So README.md says to leave out those
+   on other parts. They then count on top of it at once, and not only from the division, which holds
+   area back but never grants it twice. The alternative is to accept such a building, and count it in
+   their place until the division.
 
 ## Rules that must always hold
 1. No square meter supports two buildings.

@@ -59,9 +59,9 @@ mistake. Areas are in m² with at most two decimals, and dates are written as `2
 | `applications` | `id`, `plot`, `filed`, `priority`, `floor_area`, and optionally `minimum`, `replaces` | The lowest `priority` is served first, then the earliest filed, then the first listed. It gets all or nothing, unless it states a `minimum`. `replaces` lists the ids of the buildings that would be demolished for it, each once. |
 
 So that no total overflows, an area may be at most 1,000,000,000 m², a ratio 1,000 and a percentage
-100,000. Nothing is saved between runs: to keep a grant, add it to `buildings`, dated the day
-after the settlement. [NOTES.md](NOTES.md) has the finer rules, and the questions that the spec left
-open.
+100,000. Nothing is saved between runs: to keep a grant, take its application out, and add it to
+`buildings`, dated the day after the settlement. [NOTES.md](NOTES.md) has the finer rules, and the
+questions that the spec left open.
 
 ## Demolitions and replacements
 
@@ -85,7 +85,8 @@ the library, the grant has `replaces`, and each freed source has `freed`. In the
 
 ### Keeping a replacement grant
 
-Add the new building, dated the day after the settlement, and give it the grant's `replaces`:
+Take the application out, and add the new building with the grant's `replaces`. Date it the day after
+the settlement, or the day after the newest building that it replaces, whichever is later:
 
     {"id": "flats", "plot": "P", "floor_area": 700, "date": "2027-01-09", "replaces": ["annex", "house"]}
 
@@ -94,12 +95,16 @@ new building does. Leave the old ones in the register, and date each demolition 
 the consent lapses, give the new building a `demolished` date: the old ones that still stand count
 again from that day, and the difference is freed.
 
+- **A transfer that's dated earlier than the new building can still take its area,** even if it's
+  entered afterwards. The plot is then overbuilt.
 - **If the new building is the smaller,** `built` and `overbuilt` count just the new one, but the
   difference isn't free until the old ones are demolished, since they still stand on it. Otherwise
   demolishing them frees nothing.
 - **If the plot is divided on or after the new building's date,** it counts in place of all its old
   buildings until the division takes effect. From then on, an old building on another part counts again
-  there, as if it had never been named.
+  there, as if it had never been named, so the plot pays for both.
+- **If the plot is divided before the new building's date,** leave the old buildings on other parts
+  out of `replaces`. They count on top of it until they're demolished.
 - **If one consent follows another for the same old building,** and the first only lapses after the
   settlement, `built` counts as if it had lapsed. The plot keeps room for either.
 - **To revise a consent while any of its old buildings stands,** let it lapse on the day of the

@@ -1,4 +1,5 @@
 // What an office does when it follows README.md. Change the two together.
+import ./random_towns { are_apart }
 import ./register { Building, Register }
 import ./samples { day_after }
 import ./settlement { Settlement }
@@ -8,15 +9,18 @@ import ./units { Id }
 pub fn with_grants_kept(register: Register, settled: Settlement) -> Register {
   var kept = copy register
   for decision in settled.decisions.filter(decision => decision.granted > 0) {
-    replaces = decision.replaces else []
-    date = day_after(register.as_of)
+    replaced = register.buildings.filter(building => (decision.replaces else []).has(building.id))
+    newest = replaced.filter_map(building => building.date).max() else register.as_of
+    date = day_after(max(newest, register.as_of))
+    plot = last_part(register, decision.plot)
+    beside = replaced.filter(building => not are_apart(register, building.plot, plot, date))
     kept.applications.retain(application => application.id != decision.application)
     kept.buildings.push(Building {
       id: decision.application,
-      plot: last_part(register, decision.plot),
+      plot,
       floor_area: decision.granted,
       date,
-      replaces,
+      replaces: beside.map(building => building.id),
     })
   }
 

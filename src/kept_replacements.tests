@@ -494,3 +494,15 @@ test "so can one that replaces a grant which was kept on the same day" {
   register.applications = [replacing("flats", "P", 450, ["hall"])]
   expect figures(settle(with_grants_kept(register, settle(register))), "P") == "450.00 0.00 50.00"
 }
+
+test "a grant that's dated after a division leaves out the old buildings on other parts" {
+  var register = halved("2027-01-08", "2027-01-09")
+  register.buildings = [kept("hall", "east", 400, 2028, []), standing("barn", "west", 400)]
+  register.applications = [replacing("flats", "P", 500, ["hall", "barn"])]
+  var later = with_grants_kept(register, settle(register))
+  expect later.buildings[2].replaces == ["hall"]
+  expect figures(settle(later), "P") == "900.00 0.00 100.00"
+
+  later.buildings[2].replaces.push("barn")
+  expect settle(later) fails :on_another_plot("flats", "barn")
+}
