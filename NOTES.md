@@ -71,7 +71,8 @@ This was decided here, and is the owner's to overrule.
   that are fewer divisions from the original plot come first, and then the order of listing counts.
 
 ### Demolitions
-- One that's dated after the settlement has no effect. `built` leaves out what's gone.
+- One that's dated after the settlement has no effect, except on replacements in turn. `built` leaves
+  out what's gone.
 - It first cancels any of its plot's floor area that has no support, and frees the rest. An undivided
   plot gets back its newest source first. A part first returns what its buildings took from the
   remainder, which goes back as above, and then gets back its own sources, newest first.

@@ -49,7 +49,7 @@ mistake. Areas are in m² with at most two decimals, and dates are written as `2
 
 | Field | Each entry has | Meaning |
 |-|-|-|
-| `as_of` | | The day of the settlement. Later demolitions, divisions, transfers and applications have no effect. |
+| `as_of` | | The day of the settlement. Later demolitions, divisions, transfers and applications have no effect, except between two consents for the same old building. |
 | `zones` | `id`, `ratio`, and optionally `max_given_percent`, `max_received_percent`, `same_zone_only` | A plot's entitlement is its land times `ratio`. The percentages are of that entitlement, and cap all of a plot's transfers together. `same_zone_only` keeps area from crossing the zone's border. |
 | `plots` | `id`, `zone`, `land` | The plots before any division. |
 | `divisions` | `plot`, `date`, and `parts` with `id` and `land` | The parts' land has to add up to the plot's. A part can be divided again. |
@@ -152,10 +152,11 @@ share.
   theirs do. It's shown with no more freed area than their floor area, so with none if it replaces
   nothing.
 - **A kept replacement is counted once.** While it stands, it counts in place of the buildings that it
-  names on its plot. Together they use up its floor area or theirs, whichever is larger. That the
-  replay ends on that figure is checked on every call. There's one exception: if two buildings replace
-  the same one in turn, and the first only lapses after the settlement, the second counts in full on
-  top.
+  names on its plot, until a division parts them. Together they use up its floor area or theirs,
+  whichever is larger. That the replay ends on that figure is checked on every call. Where several
+  standing buildings name the same one, just one counts in its place, and which is only tested. So is
+  the room that's kept where consents follow each other. The proof only shows that no others are
+  treated that way.
 - **A grant shows its sources.** They add up to it, and each is the land that its plot lies on, or a
   transfer that moved area to that plot or to one that it was cut from.
 - **Only valid transfers move area.** Each is judged once, by date, and moves no more than is
@@ -171,9 +172,9 @@ share.
   plot in the end.
 - **The figures agree.** Each plot that exists is stated, with `built`, `given`, `received` and
   `granted` as the register, the transfers and the decisions give them. `built` leaves out what's
-  gone, or replaced by a kept building, and `overbuilt` is how far it exceeds the plot's holding. An
-  undivided original plot retains exactly what its buildings leave. Each source that's stated is a
-  plot's land or a transfer's area, and its uses and its unused area add up to it.
+  gone, replaced by a kept building or taken as lapsed, and `overbuilt` is how far it exceeds the
+  plot's holding. An undivided original plot retains exactly what its buildings leave. Each source
+  that's stated is a plot's land or a transfer's area, and its uses and its unused area add up to it.
 
 ### Proved of the steps that lead there
 
@@ -204,8 +205,8 @@ They cover the calls that return a settlement. That a sound register is accepted
 panics, is only tested. They begin at a `Register` and end at a `Settlement`, so they say nothing of
 reading JSON or of the report.
 
-Each proof is about one settlement, and leaves out demolitions that are dated after it. That further
-grants still fit once earlier ones are kept, whichever are carried out, is only tested.
+Each proof is about one settlement. That a grant can be kept as described above, and that further
+grants then fit, whichever are carried out, is only tested.
 
 Checked on every call, with a panic if it fails: that the town and the ledger give a part the same
 number, that a transfer's receiver isn't divided yet, that a demolition is on an undivided plot and
@@ -226,6 +227,8 @@ Only tested:
   out.
 - What a kept replacement shares with its old buildings on the days before the settlement, and so what
   a transfer can move meanwhile. That a register is refused for each mistake in `replaces`.
+- That the first of two consents in turn is taken as lapsed, and that its plot keeps room for either,
+  but for no more than the first adds.
 - That demolitions, buildings and divisions take effect at their place in the timeline, and so that a
   demolition changes no earlier transfer. The same goes for the order of one day's entries of one
   kind.

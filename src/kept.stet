@@ -2,6 +2,8 @@
 //
 // A consent may lapse, so the old buildings keep their area for as long as they stand. The new one
 // shares that area, and only needs what it adds.
+part proofs/kept
+
 import ./register { Building }
 import ./reserves { Reserves }
 import ./units { Area, Id }
@@ -14,7 +16,8 @@ pub type Kept {
   pub readonly inherited: Map<Id, Area> = Map(),
 
   // Where consents replace a building in turn, the first may only lapse after the settlement. It no
-  // longer counts as built, but holds back this much. The second borrows from that.
+  // longer counts as built, but goes on sharing this much, and the rest of its area stays booked.
+  // Later ones borrow from that.
   pub readonly lapsing: Map<Id, Area> = Map(),
   pub readonly borrowed: Map<Id, Area> = Map(),
   reserves: Reserves = Reserves(),
@@ -44,9 +47,46 @@ pub spec fn Kept.taken_over(self, buildings: Map<Id, Building>, building: Buildi
   if @successors.get(id) == building.id { @needed_for(buildings, id) } else { 0 }
 }
 
-pub spec fn Kept.has_area_of_old(self, buildings: Map<Id, Building>, building: Building) -> Bool {
-  @inherited_by(building.id) == building.replaces.sum(id => @taken_over(buildings, building, id))
+// How much of a building's floor area is supported by area that's booked for others.
+pub spec fn Kept.shared_with(self, building: Building) -> Int {
+  borrowed = @borrowed.get(building.id) else 0
+  offered = @lapsing.get(building.id)?.units else (@inherited_by(building.id) + borrowed.units)
+  min(building.floor_area.units, offered)
 }
+
+pub spec fn Kept.need_of_old(self, buildings: Map<Id, Building>, building: Building) -> Int {
+  building.replaces.sum(id => @taken_over(buildings, building, id))
+}
+
+// Whether the buildings are listed soundly, and each counts only in place of those that it names.
+pub spec fn Kept.is_about(self, buildings: Map<Id, Building>) -> Bool {
+  (every id, building in buildings {
+    building.id == id and building.replaces.all_distinct(each => each)
+  })
+    and every id, successor in @successors {
+      buildings.get(successor) is some(building) and building.replaces.has(id)
+    }
+}
+
+// Whether each building also inherits just what its old ones need.
+pub spec fn Kept.adds_up(self, buildings: Map<Id, Building>) -> Bool {
+  @is_about(buildings)
+    and every id, building in buildings { @inherited_by(id) == @need_of_old(buildings, building) }
+}
+
+// Whether the building has no successor any more, and the others are as they were.
+pub spec fn Kept.has_released(self, before: Kept, buildings: Map<Id, Building>, id: Id) -> Bool {
+  (if before.adds_up(buildings) { @adds_up(buildings) })
+    and identical(@lapsing, before.lapsing)
+    and identical(@borrowed, before.borrowed)
+    and every other: Id {
+      @successors.get(other) == (if other == id { none } else { before.successors.get(other) })
+        and if @has_reserve(other) { before.has_reserve(other) }
+    }
+}
+
+// Whether room may be lent to a consent that replaces this building.
+pub spec fn Kept.has_reserve(self, id: Id) -> Bool { @reserves.is_open(id) }
 
 pub fn Kept.is_replaced(self, id: Id) -> Bool { @successors.has(id) }
 
@@ -57,11 +97,11 @@ pub fn Kept.is_left_out(self, id: Id) -> Bool {
 
 // How much of a building's floor area is supported by area that's booked for others.
 pub fn Kept.shared_by(self, building: Building) -> Area {
-  if @lapsing.get(building.id) is some(held) { return building.floor_area - held }
-  min(
-    building.floor_area,
-    (@inherited.get(building.id) else 0) + (@borrowed.get(building.id) else 0),
-  )
+  claim result.units == @shared_with(building)
+
+  if @lapsing.get(building.id) is some(shared) { return min(building.floor_area, shared) }
+  inherited = min(building.floor_area, @inherited.get(building.id) else 0)
+  inherited + min(building.floor_area - inherited, @borrowed.get(building.id) else 0)
 }
 
 // The area that a building and its old buildings need together, for one that counts in its place.
@@ -82,20 +122,20 @@ pub fn Kept.add(edit self, building: Building, standing: [Id], buildings: Map<Id
   }
 
   // It takes over all the area that they need.
-  spec is_sound = standing.all_distinct(id => id)
-    and not standing.has(building.id)
-    and every id, each in buildings { each.id == id }
-  claim every id: Id {
-    id == building.id or @inherited_by(id) == (old self).inherited_by(id)
-  }
+  spec is_sound = (old self).adds_up(buildings)
+    and buildings.get(building.id) == building
+    and not (old @successors).has(building.id)
+    and every id in standing { id != building.id and building.replaces.has(id) }
+  claim if is_sound { @adds_up(buildings) }
 
-  claim not is_sound
-    or @inherited_by(building.id)
-      == (old self).inherited_by(building.id) + standing.sum(id => if (old @successors).has(id) {
-        0
-      } else {
-        (old self).needed_for(buildings, id)
-      })
+  // It borrows only room that's kept for one of them.
+  claim identical(@lapsing, old @lapsing)
+    and every id: Id { @has_reserve(id) == (old self).has_reserve(id) }
+  claim every id, _ in @borrowed {
+    (old @borrowed).has(id)
+      or (id == building.id
+        and any named in building.replaces { @successors.get(named) == id and @has_reserve(named) })
+  }
 
   for at, id in standing {
     invariant every other: Id {
@@ -107,23 +147,14 @@ pub fn Kept.add(edit self, building: Building, standing: [Id], buildings: Map<Id
         }
     }
 
-    invariant every other: Id {
-      other == building.id or @inherited_by(other) == (old self).inherited_by(other)
-    }
-
-    invariant not is_sound
-      or @inherited_by(building.id)
-        == (old self).inherited_by(building.id)
-          + standing[..at].sum(done => if (old @successors).has(done) {
-            0
-          } else {
-            (old self).needed_for(buildings, done)
-          })
+    invariant if is_sound { @adds_up(buildings) }
 
     if @is_replaced(id) { continue }
+    spec before = self
     need = @need_of(listed(buildings, id))
     @inherited.get_or_insert(building.id, 0) += need
     @successors[id] = building.id
+    proof one_old_building_changes(before, self, buildings, id)
   }
 
   borrowed = @reserves.lend(building.floor_area - @shared_by(building), @old_of(building))
@@ -142,40 +173,64 @@ pub fn Kept.remove(edit self, gone: Building, buildings: Map<Id, Building>) -> L
 
 // The consent lapses after the settlement, and another follows it. Its room stays booked.
 pub fn Kept.give_way(edit self, first: Building, buildings: Map<Id, Building>) -> List<Unshared> {
+  claim if (old self).adds_up(buildings) and buildings.get(first.id) == first {
+    @adds_up(buildings)
+  }
+
+  claim identical(@successors, old @successors) and identical(@borrowed, old @borrowed)
+  claim every id, _ in @lapsing { (old @lapsing).has(id) or id == first.id }
+  claim every id: Id {
+    if @has_reserve(id) {
+      (old self).has_reserve(id) or @successors.get(id) == first.id
+    }
+  }
+
   if @lapsing.has(first.id) { return [] }
-  (need, room) = (@need_of(first), Area(first.floor_area - @shared_by(first)))
-  @reserves.hold(first.id, room, @old_of(first))
-  @lapsing[first.id] = room
+  (shared, need) = (@shared_by(first), @need_of(first))
+  @reserves.hold(first.id, first.floor_area - shared, @old_of(first))
+  @lapsing[first.id] = shared
+  proof one_old_building_changes(old self, self, buildings, first.id)
+
   @reduce(@successors.get(first.id), need, buildings)
 }
 
 // A division parts this building from the one that counts in its place. That one can then be
 // carried out beside the next to replace it, so they share no room.
 pub fn Kept.part(edit self, id: Id, buildings: Map<Id, Building>) -> List<Unshared> {
+  claim @has_released(old self, buildings, id)
+
   @reserves.close(id)
   @release(id, buildings)
 }
 
 // No building counts in this one's place any more.
 pub fn Kept.release(edit self, id: Id, buildings: Map<Id, Building>) -> List<Unshared> {
+  claim @has_released(old self, buildings, id)
+
   successor = @successors.swap_remove(id)
+  proof one_old_building_changes(old self, self, buildings, id)
+
   @reduce(successor, @need_of(listed(buildings, id)), buildings)
 }
 
 // A new building inherits less, and may then share less. So may one that counts in place of that.
-fn Kept.reduce(
-  edit self,
-  take heir: Id?,
-  area: Area,
-  buildings: Map<Id, Building>,
-) -> List<Unshared> {
+fn Kept.reduce(edit self, heir: Id?, area: Area, buildings: Map<Id, Building>) -> List<Unshared> {
+  claim identical(self, Kept { ..old self, inherited: @inherited })
+  spec is_sound = (old self).adds_up_but_for(buildings, heir, area.units)
+  claim if is_sound { @adds_up(buildings) }
+
   var losses = List<Unshared>(), lost = area, next = heir
   while lost > 0 and next is some(id) {
+    invariant if is_sound { @adds_up_but_for(buildings, next, lost.units) }
+
+    spec before = self
     successor = listed(buildings, id)
     (shared, need) = (@shared_by(successor), @need_of(successor))
     @inherited.get_or_insert(id, 0) -= lost
     losses.push(Unshared { plot: successor.plot, area: shared - @shared_by(successor) })
     lost = need - @need_of(successor)
+    proof one_old_building_changes(before, self, buildings, id)
+
     next = @successors.get(id)
   }
 

@@ -18,7 +18,13 @@ data Reserve {
 
 pub fn Reserves.new() -> Reserves { Reserves {} }
 
+pub spec fn Reserves.is_open(self, old_building: Id) -> Bool { @by_old_building.has(old_building) }
+
 pub fn Reserves.hold(edit self, lapsing: Id, room: Area, old_buildings: [Id]) {
+  claim every id: Id {
+    @is_open(id) == ((old self).is_open(id) or old_buildings.has(id))
+  }
+
   @unlent[lapsing] = room
   for id in old_buildings {
     @by_old_building.get_or_insert(id, Reserve {}).lapsing.push(lapsing)
@@ -32,6 +38,9 @@ pub fn Reserves.close(edit self, old_building: Id) {
 
 // As much of `wanted` as there is for the next consent to replace these buildings.
 pub fn Reserves.lend(edit self, wanted: Area, old_buildings: [Id]) -> Area {
+  claim result <= wanted and (result == 0 or any id in old_buildings { @is_open(id) })
+  claim every id: Id { @is_open(id) == (old self).is_open(id) }
+
   var found: Area = min(wanted, old_buildings.sum(id => @by_old_building.get(id)?.lent else 0))
   for id in old_buildings {
     edit reserve = @by_old_building.get(id) else continue

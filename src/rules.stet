@@ -89,11 +89,12 @@ pub spec fn comes_second(
   }
 }
 
-// How much of a building is supported by the area of the old buildings that it counts in place of.
+// How much of a building is supported by the area of the old buildings that it counts in place of,
+// or by room that it borrows from a lapsing consent.
 pub spec fn shared_with_old(town: Town, building: Building) -> Int {
   claim 0 <= result <= building.floor_area.units
 
-  min(building.floor_area.units, town.kept.inherited_by(building.id))
+  town.kept.shared_with(building)
 }
 
 // The floor area of the buildings.
@@ -267,13 +268,19 @@ pub spec fn standing_on(town: Town, register: Register, plot: Int) -> Int {
   })
 }
 
-// How much of that counts: all but the buildings that others count in place of.
+// How much of that counts: all but the lapsing consents, and the buildings that others count in
+// place of.
 pub spec fn built_on(town: Town, register: Register, plot: Int) -> Int {
-  standing_on(town, register, plot) - replaced_on(town, register, plot)
+  standing_on(town, register, plot) - left_out_on(town, register, plot)
 }
 
-pub spec fn replaced_on(town: Town, register: Register, plot: Int) -> Int {
-  register.buildings.sum(building => if town.kept.successors.has(building.id) {
+pub spec fn is_left_out(town: Town, id: Id) -> Bool {
+  town.kept.lapsing.has(id)
+    or (town.kept.successors.get(id) is some(successor) and not town.kept.lapsing.has(successor))
+}
+
+pub spec fn left_out_on(town: Town, register: Register, plot: Int) -> Int {
+  register.buildings.sum(building => if is_left_out(town, building.id) {
     floor_area_on(town, building, plot)
   } else {
     0

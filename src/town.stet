@@ -183,6 +183,7 @@ pub spec fn Town.has_only(self, divisions: [Division]) -> Bool {
 
 // The smallest plot that both lie within, or -1.
 pub spec fn common_plot(plots: [Plot], one: Int, other: Int) -> Int {
+  claim result < 0 or (is_within(plots, one, result) and is_within(plots, other, result))
   decreases max(one, 0) + max(other, 0)
 
   if one == other { return one }
@@ -206,28 +207,58 @@ pub spec fn Town.stands_beside(self, id: Id, other: Building, day: Date) -> Bool
       or (whole.divided is some(date) and day < date and (other.date else day) <= date))
 }
 
-// A building is replaced just if a standing one names it, on its plot. The new one takes over all
-// the area that its old buildings need, and no other does.
-pub spec fn Town.is_kept_as(self, kept: Kept, buildings: [Building], day: Date) -> Bool {
-  (every id, successor in kept.successors {
-    any building in buildings {
-      building.id == successor
-        and stands_on(building, day)
-        and building.replaces.has(id)
-        and @stands_beside(id, building, day)
+// Whether a standing building names an old one that stands on its plot.
+pub spec fn Town.replaces_on(self, successor: Id, id: Id, day: Date) -> Bool {
+  opaque
+
+  building = @buildings.get(successor) else return false
+  stands_on(building, day) and building.replaces.has(id) and @stands_beside(id, building, day)
+}
+
+// Whether the building lapses after that day, and by the date of another for the same old one.
+pub spec fn Town.is_followed(self, first: Id, day: Date) -> Bool {
+  opaque
+
+  building = @buildings.get(first) else return false
+  any id in building.replaces {
+    @replaces_on(first, id, day) and any second, other in @buildings {
+      @replaces_on(second, id, day) and not stands_on(building, other.date else day)
     }
-  })
-    and (every building in buildings {
-      every id in building.replaces {
-        if stands_on(building, day) and @stands_beside(id, building, day) {
-          kept.successors.has(id)
-        }
-      }
-    })
-    and (every building in buildings { kept.has_area_of_old(@buildings, building) })
+  }
+}
+
+// Whether such a building replaces this one.
+pub spec fn Town.has_lapsing_successor(self, id: Id, day: Date) -> Bool {
+  any first, _ in @buildings { @replaces_on(first, id, day) and @is_followed(first, day) }
+}
+
+// A building is replaced only by a standing one that names it, on its plot. The new one takes over
+// all the area that its old buildings need, and no other does. Only consents in turn lapse early or
+// borrow.
+pub spec fn Town.may_keep(self, kept: Kept, day: Date) -> Bool {
+  kept.adds_up(@buildings)
+    and (every id, successor in kept.successors { @replaces_on(successor, id, day) })
+    and (every first, _ in kept.lapsing { @is_followed(first, day) })
     and (every id: Id {
-      kept.inherited_by(id) == 0 or any building in buildings { building.id == id }
+      if kept.has_reserve(id) { @has_lapsing_successor(id, day) }
     })
+    and (every second, _ in kept.borrowed { @may_borrow(second, day) })
+}
+
+pub spec fn Town.may_borrow(self, second: Id, day: Date) -> Bool {
+  building = @buildings.get(second) else return false
+  any id in building.replaces {
+    @replaces_on(second, id, day) and @has_lapsing_successor(id, day)
+  }
+}
+
+// The same, and every building that one of these names on its plot is replaced.
+pub spec fn Town.is_kept_as(self, kept: Kept, buildings: [Building], day: Date) -> Bool {
+  @may_keep(kept, day) and every building in buildings {
+    every id in building.replaces {
+      if stands_on(building, day) and @stands_beside(id, building, day) { kept.successors.has(id) }
+    }
+  }
 }
 
 pub fn Town.of(register: Register) -> Town fails Problem {
@@ -265,12 +296,16 @@ pub fn Town.of(register: Register) -> Town fails Problem {
     result.is_kept_as(result.kept, register.buildings, register.as_of)
   }
 
-  // So its plot never pays for an old building and for the new one too.
+  // So its plot never pays for an old building and for the new one too. What a lapsing consent
+  // holds back is only tested.
   claim if succeeds {
     every id, successor in result.kept.successors {
       result.buildings.get(id) is some(replaced)
         and result.buildings.get(successor) is some(building)
-        and shared_with_old(result, building) >= min(replaced.floor_area, building.floor_area).units
+        and (result.kept.lapsing.has(id)
+          or result.kept.lapsing.has(successor)
+          or shared_with_old(result, building)
+            >= min(replaced.floor_area, building.floor_area).units)
     }
   }
 
@@ -359,7 +394,8 @@ pub fn Town.of(register: Register) -> Town fails Problem {
 
   spec checked = town
   town.add_kept(register)
-  proof only_kept_differs(checked, town)
+  proof only_kept_differs(checked, town, register.buildings, register.as_of)
+  proof kept_buildings_share(town, register.as_of)
 
   town
 }
@@ -558,7 +594,10 @@ fn Town.check_replaced(self, named_by: Entry, replaces: [Id]) {
 
 fn Town.add_kept(edit self, register: Register) {
   proved require register.buildings.all_distinct(building => building.id)
-  proved require every id, building in @buildings { building.id == id }
+  proved require every id, building in @buildings {
+    building.id == id and register.buildings.has(building)
+  }
+
   proved require every building in register.buildings { @buildings.get(building.id) == building }
   claim identical(self, Town { ..old self, kept: @kept })
   claim if succeeds {
@@ -625,9 +664,11 @@ fn Town.check_kept(self, by_date: [Building]) {
 }
 
 fn Town.kept_on(self, by_date: [Building], day: Date) -> Kept {
-  proved require every id, building in @buildings { building.id == id }
-  proved require by_date.all_distinct(building => building.id)
-  proved require every building in by_date { building.replaces.all_distinct(id => id) }
+  proved require every id, building in @buildings {
+    building.id == id and building.replaces.all_distinct(each => each)
+  }
+
+  proved require every building in by_date { @buildings.get(building.id) == building }
   proved require every later, building in by_date {
     every earlier in 0..=later { not by_date[earlier].replaces.has(building.id) }
   }
@@ -637,53 +678,80 @@ fn Town.kept_on(self, by_date: [Building], day: Date) -> Kept {
   var kept = Kept()
   for at, building in by_date {
     invariant @is_kept_as(kept, by_date[..at], day)
+    invariant every later in at..by_date.size { not kept.successors.has(by_date[later].id) }
 
-    spec before = kept
     if not building.is_gone_by(day) { _ = @keep(edit kept, building, day) }
-
-    prove every done in by_date[..at] { kept.has_area_of_old(@buildings, done) } by {
-      prove every id in done.replaces {
-        kept.taken_over(@buildings, done, id) == before.taken_over(@buildings, done, id)
-      }
-    }
-
-    prove before.inherited_by(building.id) == 0
-    prove every id: Id { before.successors.get(id) != building.id }
-    prove every id in building.replaces {
-      kept.taken_over(@buildings, building, id)
-        == if stands_on(building, day)
-            and @stands_beside(id, building, day)
-            and not before.successors.has(id) {
-              before.needed_for(@buildings, id)
-            } else {
-              0
-            }
-    }
-
-    prove kept.has_area_of_old(@buildings, building)
   }
 
   kept
 }
 
-// From now on, the building counts in place of its old ones. It takes them over from any consent
-// that lapses or is parted from them by its date, which may leave other buildings with less to
-// share.
+// From now on, the building counts in place of its old ones. That may leave others less to share.
 pub fn Town.keep(self, edit kept: Kept, building: Building, day: Date) -> List<Unshared> {
+  claim every id: Id {
+    kept.successors.has(id)
+      == ((old kept).successors.has(id)
+        or (building.replaces.has(id) and @stands_beside(id, building, day)))
+  }
+
+  spec is_sound = @may_keep(old kept, day)
+    and @buildings.get(building.id) == building
+    and stands_on(building, day)
+    and not building.replaces.has(building.id)
+    and not (old kept).successors.has(building.id)
+  claim if is_sound { @may_keep(kept, day) }
+
   var losses = List<Unshared>()
-  date = building.date else return losses
   standing = @old_buildings(building, day)
   for id in standing {
-    first = @building(kept.successors.get(id) else continue)
-    if @parting_of(first, @building(id)).is_by(date) {
-      losses.append(kept.part(id, @buildings))
-    } else if first.is_gone_by(date) {
-      losses.append(kept.give_way(first, @buildings))
-      losses.append(kept.release(id, @buildings))
+    invariant if is_sound { @may_keep(kept, day) }
+    invariant every other: Id {
+      standing.has(other) or kept.successors.has(other) == (old kept).successors.has(other)
     }
+
+    losses.append(@make_way(edit kept, building, id, day))
   }
 
   kept.add(building, standing, @buildings)
+  prove if is_sound { @may_keep(kept, day) } by {
+    prove every id in standing { @replaces_on(building.id, id, day) }
+    prove kept.adds_up(@buildings)
+    prove every id, successor in kept.successors { @replaces_on(successor, id, day) }
+    prove every id: Id {
+      if kept.has_reserve(id) { @has_lapsing_successor(id, day) }
+    }
+
+    prove every second, _ in kept.borrowed { @may_borrow(second, day) }
+  }
+
+  losses
+}
+
+// Takes an old building from the one that counts in its place, if that has lapsed or been parted
+// from it by the new one's date.
+fn Town.make_way(self, edit kept: Kept, building: Building, id: Id, day: Date) -> List<Unshared> {
+  claim every other: Id {
+    other == id or kept.successors.has(other) == (old kept).successors.has(other)
+  }
+
+  spec is_sound = @may_keep(old kept, day)
+    and @buildings.get(building.id) == building
+    and @replaces_on(building.id, id, day)
+  claim if is_sound { @may_keep(kept, day) }
+
+  first = @building(kept.successors.get(id) else return [])
+  date = building.date else day
+  if @parting_of(first, @building(id)).is_by(date) { return kept.part(id, @buildings) }
+  if not first.is_gone_by(date) { return [] }
+
+  prove if is_sound { @is_followed(first.id, day) } by {
+    prove @replaces_on(first.id, id, day) and first.replaces.has(id) and not stands_on(first, date)
+  }
+
+  var losses = kept.give_way(first, @buildings)
+  prove if is_sound { @may_keep(kept, day) }
+
+  losses.append(kept.release(id, @buildings))
   losses
 }
 
@@ -707,9 +775,22 @@ pub fn Town.old_buildings(self, building: Building, day: Date) -> List<Id> {
 // When two buildings come to stand on different plots. A part and a plot that it was cut from are
 // never different plots here.
 pub fn Town.parting_of(self, one: Building, other: Building) -> Parting {
+  spec here = @position(one.plot)
+  spec there = @position(other.plot)
+  spec common = common_plot(@plots, there, here)
+  claim match result {
+    :from_the_start => common < 0
+    :on(date) => common != here and common != there and @plots.get(common)?.divided == date
+    :not_at_all => 0 <= common < @plots.size and (common == here or common == there)
+  }
+
   named = in_order(@index_of(one.plot), @index_of(other.plot))
   var sides = named
   while sides.0 != sides.1 {
+    invariant sides.0 <= sides.1
+      and sides.0 <= named.0
+      and common_plot(@plots, sides.0, sides.1) == common
+
     sides = in_order(sides.0, @plots[sides.1].parent else return :from_the_start)
   }
 

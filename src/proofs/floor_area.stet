@@ -39,7 +39,7 @@ spec fn is_statement_of_plot(
     and statement.entitlement == totals.entitlement
     and statement.received == totals.received
     and statement.given == totals.given
-    and statement.built.units == totals.standing.units - rules.replaced_on(town, register, plot)
+    and statement.built.units == totals.standing.units - rules.left_out_on(town, register, plot)
     and statement.built.units <= totals.standing.units - totals.shared.units
     and statement.overbuilt.units == max(statement.built.units - account.holding.units, 0)
     and statement.retained.units == before.may_have(town, plot)
