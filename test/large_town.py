@@ -119,6 +119,23 @@ def check_kept(count, depth):
     assert granted(settlement) == dict.fromkeys(wide + deep + ["street", "chain"], 10)
 
 
+def check_parted_and_in_turn(count):
+    """A hall replaces a house on every lot before the estate is divided, and one house has consent after consent."""
+    lots = [f"w{i}" for i in range(count)]
+    turns = [
+        {**kept(f"c{i}", "turns", count - abs(count - 2 * i) + 1, day(90_000 + i), ["turns"]), "demolished": day(90_001 + i)}
+        for i in range(count)
+    ]
+    settlement = settle(
+        plots=[plot("wide", 100 * count), plot("turns", 2 * count + 22)],
+        divisions=[division("wide", [(site, 100) for site in lots])],
+        buildings=[building(site, 40) for site in lots] + [kept("hall", lots[0], 40, "2000-01-01", lots)]
+        + [building("turns", 1)] + turns,
+        applications=[{**application(site, 60, 1), "minimum": 1} for site in lots + ["turns"]],
+    )
+    assert granted(settlement) == dict.fromkeys(lots + ["turns"], 10)
+
+
 def check_largest_values():
     most = 1_000_000_000
     settlement = settle(
@@ -137,4 +154,5 @@ check_city(25_000)
 check_estate(2_000)
 check_renewal(50_000, 2_000)
 check_kept(50_000, 2_000)
+check_parted_and_in_turn(50_000)
 check_largest_values()
