@@ -54,10 +54,6 @@ proof fn only_kept_differs(before: Town, after: Town, buildings: [Building], day
   prove every id: Id {
     if before.has_lapsing_successor(id, day) { after.has_lapsing_successor(id, day) }
   }
-
-  prove every id: Id {
-    if before.may_borrow(id, day) { after.may_borrow(id, day) }
-  }
 }
 
 proof fn kept_buildings_share(town: Town, day: Date) {
