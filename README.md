@@ -96,7 +96,7 @@ the consent lapses, give the new building a `demolished` date: the old ones that
 again from that day, and the difference is freed.
 
 - **A transfer that's dated earlier than the new building can still take its area,** even if it's
-  entered afterwards. The plot is then overbuilt.
+  entered afterwards, and leave the plot overbuilt.
 - **If the new building is the smaller,** `built` and `overbuilt` count just the new one, but the
   difference isn't free until the old ones are demolished, since they still stand on it. Otherwise
   demolishing them frees nothing.
@@ -240,7 +240,8 @@ Only tested:
   each of its bookings names.
 
 The tests are examples, and the rules in NOTES.md on 4,000 random towns, with and without demolitions,
-replacements and kept ones. Scripts run a city of 125,000 plots, one of 100,000 with a replacement on
-every plot, one of 50,000 with a kept one on every plot, an estate that's divided 2,000 times, the
-largest values and a full disk through the built program, and one uses the library from another
-project.
+replacements and kept ones. [instructions.tests](src/instructions.tests) keeps their grants as this page
+says. Scripts run a city of 125,000 plots, one of 100,000 with a replacement on every plot, one of
+50,000 with a kept one on every plot, 50,000 consents in turn, a division that parts 50,000 buildings
+from their replacement, an estate that's divided 2,000 times, the largest values and a full disk through
+the built program, and one uses the library from another project.

@@ -1,5 +1,8 @@
 # Reviews
 
+Bugs 1 to 5 below have since been fixed. The same ticket settled the owner's cases 1, 2 and 5 to 8.
+Cases 3, 4 and 9 to 11 stay as they are.
+
 ## 2027-01-09, of commit 929abe7
 
 Tried, all through the built program:
