@@ -60,8 +60,7 @@ mistake. Areas are in m² with at most two decimals, and dates are written as `2
 
 So that no total overflows, an area may be at most 1,000,000,000 m², a ratio 1,000 and a percentage
 100,000. Nothing is saved between runs: to keep a grant, take its application out, and add it to
-`buildings`, dated the day after the settlement. [NOTES.md](NOTES.md) has the finer rules, and the
-questions that the spec left open.
+`buildings`, dated the day after the settlement. [NOTES.md](NOTES.md) has the finer rules.
 
 ## Demolitions and replacements
 
