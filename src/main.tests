@@ -87,6 +87,46 @@ test "the example's report" with scenarios {
   })
 }
 
+// Registers, each with all that the command prints for it.
+const golden = embed "golden/"
+
+fn golden_file(name: Str) -> Text {
+  (_, contents) = golden.first_where(file => file.0 == name) else panic("no such file")
+  contents.utf8_lossy()
+}
+
+test "whole reports are as they were recorded" with scenarios {
+  name = each(
+    "limits_on_parts",
+    "dates_and_borders",
+    "priority_and_rounding",
+    "nested_remainders",
+    "consents_in_turn",
+    "part_sells_all_the_land",
+  )
+
+  with_tool(() => {
+    expect run_command("-", input: golden_file("{name}.json"))
+      == CommandResult { stdout: golden_file("{name}.txt") }
+  })
+}
+
+test "a whole settlement in JSON is as it was recorded" with scenarios {
+  with_tool(() => {
+    expect run_command("--json -", input: golden_file("replacement.json"))
+      == CommandResult { stdout: golden_file("replacement.out.json") }
+  })
+}
+
+test "a division that loses land is a mistake" with scenarios {
+  with_tool(() => {
+    parts = `[{"id": "east", "land": 500}, {"id": "west", "land": 499.99}]`
+    divisions = `"divisions": [{"plot": "A", "date": "2015-01-01", "parts": ` + parts + `}]`
+    expect complaint(`"buildings"`, divisions + `, "buildings"`)
+      == "plot A has 1000.00 m² of land, but its parts have 999.99 m²"
+  })
+}
+
 test "a report leaves out the sections that would be empty" with scenarios {
   with_tool(() => {
     expect run_command("-", input: `{"as_of": "2027-01-08", "zones": [], "plots": []}`).stdout
