@@ -1,5 +1,6 @@
 // Serves applications one at a time, by priority.
 import time { Date }
+import ./kept { old_buildings }
 import ./ledger { has_same_plots, is_own, same_plots_own_the_same }
 import ./register { Application }
 import ./rights { Rights }
@@ -270,7 +271,7 @@ fn first_with_old_buildings(town: Town, buildings: [Id], as_of: Date) -> Id? {
   claim (result is none) == every id in buildings { not has_old_buildings(town, id, as_of) }
 
   for id in buildings {
-    if not town.old_buildings(town.building(id), as_of).is_empty() { return id }
+    if not old_buildings(town, town.building(id), as_of).is_empty() { return id }
   }
 
   none

@@ -2,7 +2,7 @@
 part history_terms, proofs/history
 
 import time { Date }
-import ./kept { Kept, Unshared }
+import ./kept { Kept, Unshared, parting_of }
 import ./ledger { Ledger, NewPart, has_same_plots, may_give, same_plots_have_the_same_sizes }
 import ./limits { Allowed, Quota, is_split }
 import ./register { Building, Division, Register, Transfer, Zone }
@@ -31,6 +31,8 @@ pub type History {
   pub readonly totals: List<Totals>,  // One for each plot.
   pub readonly transfers: List<TransferOutcome> = [],
   quotas: List<Quota> = [],  // One for each account in the ledger.
+
+  // The kept replacements on the day that the replay has reached. The town has those of its last.
   kept: Kept = Kept(),
 
   // For a day, the old buildings that a division then parts from a new one, each with that one.
@@ -137,6 +139,8 @@ pub fn replay(register: Register, town: Town) -> History {
     timeline_has_the_buildings(town, register, events, plot)
   }
 
+  // The ledger was booked by the replay's kept replacements, but the claims are about the town's.
+  // That the two share the same area in the end isn't proved, so it's checked here.
   shared = town.sum_by_plot(register.buildings, building => town.kept.shared_by(building))
   for plot, totals in history.totals {
     invariant every done in 0..plot { history.totals[done].shared == shared[done] }
@@ -241,10 +245,10 @@ fn History.build(edit self, town: Town, building: Building, as_of: Date) {
 
   // A demolition that's dated after the settlement has no effect.
   day = min(building.date else as_of, as_of)
-  losses = town.keep(edit @kept, building, day)
+  losses = @kept.keep(town, building, day)
   @unshare(town, losses)
   for id in building.replaces {
-    if town.parting_of(building, town.building(id)) is :on(date) {
+    if parting_of(town, building, town.building(id)) is :on(date) {
       @partings.get_or_insert(date, []).push((id, building.id))
     }
   }

@@ -2,10 +2,19 @@
 //
 // A consent may lapse, so the old buildings keep their area for as long as they stand. The new one
 // shares that area, and only needs what it adds.
-part proofs/kept
+//
+// A settlement builds two of these. `Kept.of` builds the town's, from just the buildings that stand
+// on the day of the settlement. The claims are proved of that one, and the figures and refusals
+// read it. The replay needs to know what was shared on each earlier day too, so it takes a second
+// one through every building, demolition and division. Nothing is proved of where that one ends, so
+// `replay` checks that the two agree.
+part kept_terms, old_buildings, proofs/kept
 
-import ./register { Building }
+import time { Date }
+import ./register { Building, Register }
 import ./reserves { Reserves }
+import ./rules { has_old_buildings, stands_on }
+import ./town { Entry, Plot, Problem, Town, in_order, is_within }
 import ./units { Area, Id }
 
 pub type Kept {
@@ -25,68 +34,70 @@ pub type Kept {
 
 pub fn Kept.new() -> Kept { Kept {} }
 
+// Checks what the register's buildings name, and keeps those that stand on the day of the
+// settlement.
+pub fn Kept.of(town: Town, register: Register) -> Kept fails Problem {
+  proved require register.buildings.all_distinct(building => building.id)
+  proved require every id, building in town.buildings {
+    building.id == id and register.buildings.has(building)
+  }
+
+  proved require every building in register.buildings {
+    town.buildings.get(building.id) == building
+  }
+
+  claim if succeeds { result.is_right_for(town, register) }
+
+  by_date = kept_by_date(register)
+  check_kept(town, by_date)
+  kept = kept_on(town, by_date, register.as_of)
+  proof kept_buildings_share(kept, town, register.as_of)
+
+  kept
+}
+
+// The buildings that replace others, oldest first.
+fn kept_by_date(register: Register) -> List<Building> {
+  claim is_permutation(
+    result,
+    register.buildings.filter(building => not building.replaces.is_empty()),
+  )
+  claim every later, building in result {
+    every earlier in 0..later {
+      (result[earlier].date else register.as_of) <= (building.date else register.as_of)
+    }
+  }
+
+  register.buildings
+    .filter(building => not building.replaces.is_empty())
+    .sorted_by(building => building.date else register.as_of)
+}
+
+fn kept_on(town: Town, by_date: [Building], day: Date) -> Kept {
+  proved require every id, building in town.buildings {
+    building.id == id and building.replaces.all_distinct(each => each)
+  }
+
+  proved require every building in by_date { town.buildings.get(building.id) == building }
+  proved require every later, building in by_date {
+    every earlier in 0..=later { not by_date[earlier].replaces.has(building.id) }
+  }
+
+  claim result.has_all_of(town, by_date, day)
+
+  var kept = Kept()
+  for at, building in by_date {
+    invariant kept.has_all_of(town, by_date[..at], day)
+    invariant every later in at..by_date.size { not kept.successors.has(by_date[later].id) }
+
+    if not building.is_gone_by(day) { _ = kept.keep(town, building, day) }
+  }
+
+  kept
+}
+
 // A building on this plot shares that much less with its old buildings.
 pub data Unshared { plot: Id, area: Area }
-
-// What a building's old buildings need, in hundredths.
-pub spec fn Kept.inherited_by(self, id: Id) -> Int {
-  claim result >= 0
-
-  if @inherited.get(id) is some(area) { area.units } else { 0 }
-}
-
-// The same, or its own floor area if that's more. A lapsing consent has none to pass on.
-pub spec fn Kept.needed_for(self, buildings: Map<Id, Building>, id: Id) -> Int {
-  if @lapsing.has(id) { return 0 }
-  building = buildings.get(id) else return 0
-  max(building.floor_area.units, @inherited_by(building.id))
-}
-
-// The same, if this building counts in its place.
-pub spec fn Kept.taken_over(self, buildings: Map<Id, Building>, building: Building, id: Id) -> Int {
-  if @successors.get(id) == building.id { @needed_for(buildings, id) } else { 0 }
-}
-
-// How much of a building's floor area is supported by area that's booked for others.
-pub spec fn Kept.shared_with(self, building: Building) -> Int {
-  borrowed = @borrowed.get(building.id) else 0
-  offered = @lapsing.get(building.id)?.units else (@inherited_by(building.id) + borrowed.units)
-  min(building.floor_area.units, offered)
-}
-
-pub spec fn Kept.need_of_old(self, buildings: Map<Id, Building>, building: Building) -> Int {
-  building.replaces.sum(id => @taken_over(buildings, building, id))
-}
-
-// Whether the buildings are listed soundly, and each counts only in place of those that it names.
-pub spec fn Kept.is_about(self, buildings: Map<Id, Building>) -> Bool {
-  (every id, building in buildings {
-    building.id == id and building.replaces.all_distinct(each => each)
-  })
-    and every id, successor in @successors {
-      buildings.get(successor) is some(building) and building.replaces.has(id)
-    }
-}
-
-// Whether each building also inherits just what its old ones need.
-pub spec fn Kept.adds_up(self, buildings: Map<Id, Building>) -> Bool {
-  @is_about(buildings)
-    and every id, building in buildings { @inherited_by(id) == @need_of_old(buildings, building) }
-}
-
-// Whether the building has no successor any more, and the others are as they were.
-pub spec fn Kept.has_released(self, before: Kept, buildings: Map<Id, Building>, id: Id) -> Bool {
-  (if before.adds_up(buildings) { @adds_up(buildings) })
-    and identical(@lapsing, before.lapsing)
-    and identical(@borrowed, before.borrowed)
-    and every other: Id {
-      @successors.get(other) == (if other == id { none } else { before.successors.get(other) })
-        and if @has_reserve(other) { before.has_reserve(other) }
-    }
-}
-
-// Whether room may be lent to a consent that replaces this building.
-pub spec fn Kept.has_reserve(self, id: Id) -> Bool { @reserves.is_open(id) }
 
 pub fn Kept.is_replaced(self, id: Id) -> Bool { @successors.has(id) }
 
@@ -110,8 +121,102 @@ fn Kept.need_of(self, building: Building) -> Area {
   max(building.floor_area, @inherited.get(building.id) else 0)
 }
 
+// From now on, the building counts in place of its old ones. That may leave others less to share.
+pub fn Kept.keep(edit self, town: Town, building: Building, day: Date) -> List<Unshared> {
+  claim every id: Id {
+    @successors.has(id)
+      == ((old @successors).has(id)
+        or (building.replaces.has(id) and stands_beside(town, id, building, day)))
+  }
+
+  spec was_sound = (old self).is_sound(town, day)
+    and town.buildings.get(building.id) == building
+    and stands_on(building, day)
+    and not building.replaces.has(building.id)
+    and not (old @successors).has(building.id)
+  claim if was_sound { @is_sound(town, day) }
+
+  var losses = List<Unshared>()
+  standing = old_buildings(town, building, day)
+  for id in standing {
+    invariant if was_sound { @is_sound(town, day) }
+    invariant every other: Id {
+      standing.has(other) or @successors.has(other) == (old @successors).has(other)
+    }
+
+    losses.append(@make_way(town, building, id, day))
+  }
+
+  @add(building, standing, town.buildings)
+  prove if was_sound { @is_sound(town, day) } by {
+    prove every id in standing { replaces_on(town, building.id, id, day) }
+    prove @adds_up(town.buildings)
+    prove every id, successor in @successors { replaces_on(town, successor, id, day) }
+    prove every id: Id {
+      if @has_reserve(id) { has_lapsing_successor(town, id, day) }
+    }
+
+    prove every second, _ in @borrowed { may_borrow(town, second, day) }
+  }
+
+  losses
+}
+
+// Takes an old building from the one that counts in its place, if that has lapsed or been parted
+// from it by the new one's date.
+fn Kept.make_way(edit self, town: Town, building: Building, id: Id, day: Date) -> List<Unshared> {
+  claim every other: Id {
+    other == id or @successors.has(other) == (old @successors).has(other)
+  }
+
+  spec was_sound = (old self).is_sound(town, day)
+    and town.buildings.get(building.id) == building
+    and replaces_on(town, building.id, id, day)
+  claim if was_sound { @is_sound(town, day) }
+
+  first = town.building(@successors.get(id) else return [])
+  date = building.date else day
+  if parting_of(town, first, town.building(id)).is_by(date) { return @part(id, town.buildings) }
+  if not first.is_gone_by(date) { return [] }
+
+  prove if was_sound { is_followed(town, first.id, day) } by {
+    prove replaces_on(town, first.id, id, day)
+      and first.replaces.has(id)
+      and not stands_on(first, date)
+  }
+
+  var losses = @give_way(first, town.buildings)
+  prove if was_sound { @is_sound(town, day) }
+
+  losses.append(@release(id, town.buildings))
+  losses
+}
+
+// The consent lapses after the settlement, and another follows it. Its room stays booked.
+fn Kept.give_way(edit self, first: Building, buildings: Map<Id, Building>) -> List<Unshared> {
+  claim if (old self).adds_up(buildings) and buildings.get(first.id) == first {
+    @adds_up(buildings)
+  }
+
+  claim identical(@successors, old @successors) and identical(@borrowed, old @borrowed)
+  claim every id, _ in @lapsing { (old @lapsing).has(id) or id == first.id }
+  claim every id: Id {
+    if @has_reserve(id) {
+      (old self).has_reserve(id) or @successors.get(id) == first.id
+    }
+  }
+
+  if @lapsing.has(first.id) { return [] }
+  (shared, need) = (@shared_by(first), @need_of(first))
+  @reserves.hold(first.id, first.floor_area - shared, @old_of(first))
+  @lapsing[first.id] = shared
+  proof one_old_building_changes(old self, self, buildings, first.id)
+
+  @reduce(@successors.get(first.id), need, buildings)
+}
+
 // From now on, the building counts in place of the `standing` ones, unless another already does.
-pub fn Kept.add(edit self, building: Building, standing: [Id], buildings: Map<Id, Building>) {
+fn Kept.add(edit self, building: Building, standing: [Id], buildings: Map<Id, Building>) {
   claim every id: Id {
     @successors.get(id)
       == if standing.has(id) and not (old @successors).has(id) {
@@ -122,11 +227,11 @@ pub fn Kept.add(edit self, building: Building, standing: [Id], buildings: Map<Id
   }
 
   // It takes over all the area that they need.
-  spec is_sound = (old self).adds_up(buildings)
+  spec was_sound = (old self).adds_up(buildings)
     and buildings.get(building.id) == building
     and not (old @successors).has(building.id)
     and every id in standing { id != building.id and building.replaces.has(id) }
-  claim if is_sound { @adds_up(buildings) }
+  claim if was_sound { @adds_up(buildings) }
 
   // It borrows only room that's kept for one of them.
   claim identical(@lapsing, old @lapsing)
@@ -147,7 +252,7 @@ pub fn Kept.add(edit self, building: Building, standing: [Id], buildings: Map<Id
         }
     }
 
-    invariant if is_sound { @adds_up(buildings) }
+    invariant if was_sound { @adds_up(buildings) }
 
     if @is_replaced(id) { continue }
     spec before = self
@@ -171,29 +276,6 @@ pub fn Kept.remove(edit self, gone: Building, buildings: Map<Id, Building>) -> L
   losses
 }
 
-// The consent lapses after the settlement, and another follows it. Its room stays booked.
-pub fn Kept.give_way(edit self, first: Building, buildings: Map<Id, Building>) -> List<Unshared> {
-  claim if (old self).adds_up(buildings) and buildings.get(first.id) == first {
-    @adds_up(buildings)
-  }
-
-  claim identical(@successors, old @successors) and identical(@borrowed, old @borrowed)
-  claim every id, _ in @lapsing { (old @lapsing).has(id) or id == first.id }
-  claim every id: Id {
-    if @has_reserve(id) {
-      (old self).has_reserve(id) or @successors.get(id) == first.id
-    }
-  }
-
-  if @lapsing.has(first.id) { return [] }
-  (shared, need) = (@shared_by(first), @need_of(first))
-  @reserves.hold(first.id, first.floor_area - shared, @old_of(first))
-  @lapsing[first.id] = shared
-  proof one_old_building_changes(old self, self, buildings, first.id)
-
-  @reduce(@successors.get(first.id), need, buildings)
-}
-
 // A division parts this building from the one that counts in its place. That one can then be
 // carried out beside the next to replace it, so they share no room.
 pub fn Kept.part(edit self, id: Id, buildings: Map<Id, Building>) -> List<Unshared> {
@@ -204,7 +286,7 @@ pub fn Kept.part(edit self, id: Id, buildings: Map<Id, Building>) -> List<Unshar
 }
 
 // No building counts in this one's place any more.
-pub fn Kept.release(edit self, id: Id, buildings: Map<Id, Building>) -> List<Unshared> {
+fn Kept.release(edit self, id: Id, buildings: Map<Id, Building>) -> List<Unshared> {
   claim @has_released(old self, buildings, id)
 
   successor = @successors.swap_remove(id)
@@ -216,12 +298,12 @@ pub fn Kept.release(edit self, id: Id, buildings: Map<Id, Building>) -> List<Uns
 // A new building inherits less, and may then share less. So may one that counts in place of that.
 fn Kept.reduce(edit self, heir: Id?, area: Area, buildings: Map<Id, Building>) -> List<Unshared> {
   claim identical(self, Kept { ..old self, inherited: @inherited })
-  spec is_sound = (old self).adds_up_but_for(buildings, heir, area.units)
-  claim if is_sound { @adds_up(buildings) }
+  spec was_sound = (old self).adds_up_but_for(buildings, heir, area.units)
+  claim if was_sound { @adds_up(buildings) }
 
   var losses = List<Unshared>(), lost = area, next = heir
   while lost > 0 and next is some(id) {
-    invariant if is_sound { @adds_up_but_for(buildings, next, lost.units) }
+    invariant if was_sound { @adds_up_but_for(buildings, next, lost.units) }
 
     spec before = self
     successor = listed(buildings, id)

@@ -1,6 +1,7 @@
 // The terms in which the claims about a settlement are stated. Only proofs use them, and they share
 // no helper with the code that they judge. Areas are in hundredths.
 import time { Date }
+import ./kept { stands_beside }
 import ./register { Application, Building, Register, Transfer }
 import ./settlement { Decision, PlotStatement, Settlement, SourceStatement, TransferOutcome }
 import ./source { Origin, drawn_from, freed_in }
@@ -66,7 +67,7 @@ pub spec fn is_on_plot(town: Town, id: Id, plot: Int) -> Bool {
 // Whether it's a kept building, and one of those that it replaces still stands.
 pub spec fn has_old_buildings(town: Town, id: Id, day: Date) -> Bool {
   town.buildings.get(id) is some(building)
-    and any named in building.replaces { town.stands_beside(named, building, day) }
+    and any named in building.replaces { stands_beside(town, named, building, day) }
 }
 
 pub spec fn replaced_by(decision: Decision) -> [Id] {

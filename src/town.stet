@@ -1,10 +1,9 @@
-// The plots of a register, once its entries are known to fit together.
+// The plots and buildings of a register, once its entries are known to fit together.
 part proofs/town
 
 import time { Date }
-import ./kept { Kept, Unshared }
+import ./kept { Kept, other_town_keeps_the_same }
 import ./register { Application, Building, Division, Register, StatedArea, Zone }
-import ./rules { has_old_buildings, shared_with_old, stands_on }
 import ./units { Area, Id, SquareMeters }
 
 pub type Kind = zone | plot | division | border | building | transfer | application
@@ -78,18 +77,10 @@ pub fn Plot.entitlement(self) -> Area {
   @land.mul(@zone.ratio, :down) else panic("the register's bounds keep this in range")
 }
 
-pub type Parting = from_the_start | on(Date) | not_at_all
-
-fn Parting.is_before(self, day: Date) -> Bool {
-  self is :from_the_start or (self is :on(date) and date < day)
-}
-
-fn Parting.is_by(self, day: Date) -> Bool { @is_before(day) or self == :on(day) }
-
 pub type Town {
   pub readonly plots: List<Plot> = [],
   pub readonly buildings: Map<Id, Building> = Map(),
-  pub readonly kept: Kept = Kept(),  // As on the day of the settlement.
+  pub readonly kept: Kept = Kept(),  // The kept replacements on the day of the settlement.
   indexes: Map<Id, PlotIndex> = Map(),
   borders: Set<(PlotIndex, PlotIndex)> = Set(),
 }
@@ -181,86 +172,6 @@ pub spec fn Town.has_only(self, divisions: [Division]) -> Bool {
   }
 }
 
-// The smallest plot that both lie within, or -1.
-pub spec fn common_plot(plots: [Plot], one: Int, other: Int) -> Int {
-  claim result < 0 or (is_within(plots, one, result) and is_within(plots, other, result))
-  decreases max(one, 0) + max(other, 0)
-
-  if one == other { return one }
-  later = max(one, other)
-  if plots.get(later)?.parent is some(parent) and parent < later {
-    common_plot(plots, min(one, other), parent)
-  } else {
-    -1
-  }
-}
-
-// Whether the named building stands on the other's plot. No division has parted them by that day,
-// and none does before the other's date.
-pub spec fn Town.stands_beside(self, id: Id, other: Building, day: Date) -> Bool {
-  named = @buildings.get(id) else return false
-  common = common_plot(@plots, @position(named.plot), @position(other.plot))
-  whole = @plots.get(common) else return false
-  stands_on(named, day)
-    and (common == @position(named.plot)
-      or common == @position(other.plot)
-      or (whole.divided is some(date) and day < date and (other.date else day) <= date))
-}
-
-// Whether a standing building names an old one that stands on its plot.
-pub spec fn Town.replaces_on(self, successor: Id, id: Id, day: Date) -> Bool {
-  opaque
-
-  building = @buildings.get(successor) else return false
-  stands_on(building, day) and building.replaces.has(id) and @stands_beside(id, building, day)
-}
-
-// Whether the building lapses after that day, and by the date of another for the same old one.
-pub spec fn Town.is_followed(self, first: Id, day: Date) -> Bool {
-  opaque
-
-  building = @buildings.get(first) else return false
-  any id in building.replaces {
-    @replaces_on(first, id, day) and any second, other in @buildings {
-      @replaces_on(second, id, day) and not stands_on(building, other.date else day)
-    }
-  }
-}
-
-// Whether such a building replaces this one.
-pub spec fn Town.has_lapsing_successor(self, id: Id, day: Date) -> Bool {
-  any first, _ in @buildings { @replaces_on(first, id, day) and @is_followed(first, day) }
-}
-
-// A building is replaced only by a standing one that names it, on its plot. The new one takes over
-// all the area that its old buildings need, and no other does. Only consents in turn lapse early or
-// borrow.
-pub spec fn Town.may_keep(self, kept: Kept, day: Date) -> Bool {
-  kept.adds_up(@buildings)
-    and (every id, successor in kept.successors { @replaces_on(successor, id, day) })
-    and (every first, _ in kept.lapsing { @is_followed(first, day) })
-    and (every id: Id {
-      if kept.has_reserve(id) { @has_lapsing_successor(id, day) }
-    })
-    and (every second, _ in kept.borrowed { @may_borrow(second, day) })
-}
-
-pub spec fn Town.may_borrow(self, second: Id, day: Date) -> Bool {
-  building = @buildings.get(second) else return false
-  any id in building.replaces {
-    @replaces_on(second, id, day) and @has_lapsing_successor(id, day)
-  }
-}
-
-// The same, and every building that one of these names on its plot is replaced.
-pub spec fn Town.is_kept_as(self, kept: Kept, buildings: [Building], day: Date) -> Bool {
-  @may_keep(kept, day) and every building in buildings {
-    every id in building.replaces {
-      if stands_on(building, day) and @stands_beside(id, building, day) { kept.successors.has(id) }
-    }
-  }
-}
-
 pub fn Town.of(register: Register) -> Town fails Problem {
   claim if succeeds {
     result.has_plots(register) and result.has_only(register.divisions)
@@ -291,31 +202,8 @@ pub fn Town.of(register: Register) -> Town fails Problem {
     every application in register.applications { application.replaces.all_distinct(id => id) }
   }
 
-  // A kept replacement counts in place of the buildings that it names, and has their area.
-  claim if succeeds {
-    result.is_kept_as(result.kept, register.buildings, register.as_of)
-  }
-
-  // So its plot never pays for an old building and for the new one too. What a lapsing consent
-  // holds back is only tested.
-  claim if succeeds {
-    every id, successor in result.kept.successors {
-      result.buildings.get(id) is some(replaced)
-        and result.buildings.get(successor) is some(building)
-        and (result.kept.lapsing.has(id)
-          or result.kept.lapsing.has(successor)
-          or shared_with_old(result, building)
-            >= min(replaced.floor_area, building.floor_area).units)
-    }
-  }
-
-  // A building whose old ones are gone has all its area to itself.
-  claim if succeeds {
-    every building in register.buildings {
-      has_old_buildings(result, building.id, register.as_of)
-        or shared_with_old(result, building) == 0
-    }
-  }
+  // Its kept replacements are those of the day of the settlement, and each is counted once.
+  claim if succeeds { result.kept.is_right_for(result, register) }
 
   // No border is made up.
   claim if succeeds {
@@ -393,9 +281,8 @@ pub fn Town.of(register: Register) -> Town fails Problem {
   }
 
   spec checked = town
-  town.add_kept(register)
-  proof only_kept_differs(checked, town, register.buildings, register.as_of)
-  proof kept_buildings_share(town, register.as_of)
+  town.kept = Kept.of(town, register)
+  proof other_town_keeps_the_same(town.kept, checked, town, register)
 
   town
 }
@@ -572,7 +459,7 @@ fn Town.add_border(edit self, one: Id, other: Id) {
   }
 }
 
-fn in_order(one: PlotIndex, other: PlotIndex) -> (PlotIndex, PlotIndex) {
+pub fn in_order(one: PlotIndex, other: PlotIndex) -> (PlotIndex, PlotIndex) {
   (min(one, other), max(one, other))
 }
 
@@ -580,7 +467,8 @@ fn Town.find(self, id: Id, named_by: Entry) -> PlotIndex {
   @indexes.get(id) else fail Problem.unknown(named_by, Entry { kind: :plot, id })
 }
 
-fn Town.check_replaced(self, named_by: Entry, replaces: [Id]) {
+// An application or a building has to name listed buildings in `replaces`, each once.
+pub fn Town.check_replaced(self, named_by: Entry, replaces: [Id]) {
   claim if succeeds { replaces.all_distinct(id => id) }
 
   if replaces.first_where(id => not @buildings.has(id)) is some(id) {
@@ -590,212 +478,6 @@ fn Town.check_replaced(self, named_by: Entry, replaces: [Id]) {
   if first_repeated(replaces) is some(id) {
     fail Problem.named_twice(named_by, Entry { kind: :building, id })
   }
-}
-
-fn Town.add_kept(edit self, register: Register) {
-  proved require register.buildings.all_distinct(building => building.id)
-  proved require every id, building in @buildings {
-    building.id == id and register.buildings.has(building)
-  }
-
-  proved require every building in register.buildings { @buildings.get(building.id) == building }
-  claim identical(self, Town { ..old self, kept: @kept })
-  claim if succeeds {
-    (old self).is_kept_as(@kept, register.buildings, register.as_of)
-  }
-
-  by_date = kept_by_date(register)
-  @check_kept(by_date)
-  @kept = @kept_on(by_date, register.as_of)
-}
-
-// The buildings that replace others, oldest first.
-fn kept_by_date(register: Register) -> List<Building> {
-  claim is_permutation(
-    result,
-    register.buildings.filter(building => not building.replaces.is_empty()),
-  )
-  claim every later, building in result {
-    every earlier in 0..later {
-      (result[earlier].date else register.as_of) <= (building.date else register.as_of)
-    }
-  }
-
-  register.buildings
-    .filter(building => not building.replaces.is_empty())
-    .sorted_by(building => building.date else register.as_of)
-}
-
-spec fn Town.is_listed_and_older(self, id: Id, other: Building) -> Bool {
-  named = @buildings.get(id) else return false
-  other.date is some(later) and if named.date is some(date) { date < later } else { true }
-}
-
-// This goes by the buildings' own dates, so the day of the settlement makes no difference.
-fn Town.check_kept(self, by_date: [Building]) {
-  claim if succeeds {
-    every building in by_date {
-      building.replaces.all_distinct(id => id)
-        and every id in building.replaces { @is_listed_and_older(id, building) }
-    }
-  }
-
-  var successors = Map<Id, Id>()
-  for building in by_date {
-    @check_replaced(Entry { kind: :building, id: building.id }, building.replaces)
-    for id in building.replaces {
-      replaced = @building(id)
-      if not replaced.is_older_than(building) { fail Problem.not_older(building.id, id) }
-      day = building.date else panic("nothing is older than a building with no date")
-      if replaced.is_gone_by(day) { continue }
-      if @parting_of(building, replaced).is_before(day) {
-        fail Problem.on_another_plot(building.id, id)
-      }
-
-      if successors.get(id) is some(first)
-          and not @building(first).is_gone_by(day)
-          and not @parting_of(@building(first), replaced).is_by(day) {
-        fail Problem.replaced_twice(id, first, building.id)
-      }
-
-      successors[id] = building.id
-    }
-  }
-}
-
-fn Town.kept_on(self, by_date: [Building], day: Date) -> Kept {
-  proved require every id, building in @buildings {
-    building.id == id and building.replaces.all_distinct(each => each)
-  }
-
-  proved require every building in by_date { @buildings.get(building.id) == building }
-  proved require every later, building in by_date {
-    every earlier in 0..=later { not by_date[earlier].replaces.has(building.id) }
-  }
-
-  claim @is_kept_as(result, by_date, day)
-
-  var kept = Kept()
-  for at, building in by_date {
-    invariant @is_kept_as(kept, by_date[..at], day)
-    invariant every later in at..by_date.size { not kept.successors.has(by_date[later].id) }
-
-    if not building.is_gone_by(day) { _ = @keep(edit kept, building, day) }
-  }
-
-  kept
-}
-
-// From now on, the building counts in place of its old ones. That may leave others less to share.
-pub fn Town.keep(self, edit kept: Kept, building: Building, day: Date) -> List<Unshared> {
-  claim every id: Id {
-    kept.successors.has(id)
-      == ((old kept).successors.has(id)
-        or (building.replaces.has(id) and @stands_beside(id, building, day)))
-  }
-
-  spec is_sound = @may_keep(old kept, day)
-    and @buildings.get(building.id) == building
-    and stands_on(building, day)
-    and not building.replaces.has(building.id)
-    and not (old kept).successors.has(building.id)
-  claim if is_sound { @may_keep(kept, day) }
-
-  var losses = List<Unshared>()
-  standing = @old_buildings(building, day)
-  for id in standing {
-    invariant if is_sound { @may_keep(kept, day) }
-    invariant every other: Id {
-      standing.has(other) or kept.successors.has(other) == (old kept).successors.has(other)
-    }
-
-    losses.append(@make_way(edit kept, building, id, day))
-  }
-
-  kept.add(building, standing, @buildings)
-  prove if is_sound { @may_keep(kept, day) } by {
-    prove every id in standing { @replaces_on(building.id, id, day) }
-    prove kept.adds_up(@buildings)
-    prove every id, successor in kept.successors { @replaces_on(successor, id, day) }
-    prove every id: Id {
-      if kept.has_reserve(id) { @has_lapsing_successor(id, day) }
-    }
-
-    prove every second, _ in kept.borrowed { @may_borrow(second, day) }
-  }
-
-  losses
-}
-
-// Takes an old building from the one that counts in its place, if that has lapsed or been parted
-// from it by the new one's date.
-fn Town.make_way(self, edit kept: Kept, building: Building, id: Id, day: Date) -> List<Unshared> {
-  claim every other: Id {
-    other == id or kept.successors.has(other) == (old kept).successors.has(other)
-  }
-
-  spec is_sound = @may_keep(old kept, day)
-    and @buildings.get(building.id) == building
-    and @replaces_on(building.id, id, day)
-  claim if is_sound { @may_keep(kept, day) }
-
-  first = @building(kept.successors.get(id) else return [])
-  date = building.date else day
-  if @parting_of(first, @building(id)).is_by(date) { return kept.part(id, @buildings) }
-  if not first.is_gone_by(date) { return [] }
-
-  prove if is_sound { @is_followed(first.id, day) } by {
-    prove @replaces_on(first.id, id, day) and first.replaces.has(id) and not stands_on(first, date)
-  }
-
-  var losses = kept.give_way(first, @buildings)
-  prove if is_sound { @may_keep(kept, day) }
-
-  losses.append(kept.release(id, @buildings))
-  losses
-}
-
-// The buildings that this one names, if they stand on its plot on that day.
-pub fn Town.old_buildings(self, building: Building, day: Date) -> List<Id> {
-  claim result == building.replaces.filter(id => @stands_beside(id, building, day))
-
-  var standing = List<Id>()
-  for id in building.replaces {
-    named = @building(id)
-    if named.is_gone_by(day) { continue }
-    parting = @parting_of(building, named)
-    if not parting.is_by(day) and not parting.is_before(building.date else day) {
-      standing.push(id)
-    }
-  }
-
-  standing
-}
-
-// When two buildings come to stand on different plots. A part and a plot that it was cut from are
-// never different plots here.
-pub fn Town.parting_of(self, one: Building, other: Building) -> Parting {
-  spec here = @position(one.plot)
-  spec there = @position(other.plot)
-  spec common = common_plot(@plots, there, here)
-  claim match result {
-    :from_the_start => common < 0
-    :on(date) => common != here and common != there and @plots.get(common)?.divided == date
-    :not_at_all => 0 <= common < @plots.size and (common == here or common == there)
-  }
-
-  named = in_order(@index_of(one.plot), @index_of(other.plot))
-  var sides = named
-  while sides.0 != sides.1 {
-    invariant sides.0 <= sides.1
-      and sides.0 <= named.0
-      and common_plot(@plots, sides.0, sides.1) == common
-
-    sides = in_order(sides.0, @plots[sides.1].parent else return :from_the_start)
-  }
-
-  if sides.0 == named.0 { return :not_at_all }
-  :on(@plots[sides.0].divided else panic("a plot with parts is divided"))
 }
 
 fn check_unique(kind: Kind, ids: [Id]) {

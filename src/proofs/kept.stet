@@ -1,4 +1,4 @@
-// How the area that new buildings inherit changes with one old building.
+// Lemmas about the area that new buildings inherit from old ones, and share with them.
 part of kept
 
 // Whether each new building inherits just what its old ones need, but for an `excess` of the
@@ -61,5 +61,63 @@ proof fn one_old_building_changes(before: Kept, after: Kept, buildings: Map<Id, 
     } by {
       one_term_changes(before, after, buildings, building, building.replaces, id)
     }
+  }
+}
+
+proof fn kept_buildings_share(kept: Kept, town: Town, day: Date) {
+  require kept.is_sound(town, day)
+  claim every id, successor in kept.successors {
+    town.buildings.get(id) is some(replaced)
+      and town.buildings.get(successor) is some(building)
+      and (kept.lapsing.has(id)
+        or kept.lapsing.has(successor)
+        or kept.shared_with(building) >= min(replaced.floor_area, building.floor_area).units)
+  } by {
+    prove replaces_on(town, successor, id, day)
+    prove town.buildings.get(successor) is some(building)
+      and kept.inherited_by(successor) >= kept.taken_over(town.buildings, building, id)
+  }
+
+  claim every id, building in town.buildings {
+    has_old_buildings(town, id, day) or kept.shared_with(building) == 0
+  } by {
+    if not has_old_buildings(town, id, day) {
+      prove every named in building.replaces { not replaces_on(town, id, named, day) }
+      prove not kept.lapsing.has(id) and not kept.borrowed.has(id)
+      prove every named in building.replaces {
+        kept.taken_over(town.buildings, building, named) == 0
+      }
+
+      prove kept.inherited_by(id) == 0
+    }
+  }
+}
+
+// The terms read only a town's plots and buildings, so they still hold once it's given its `kept`.
+pub proof fn other_town_keeps_the_same(kept: Kept, before: Town, after: Town, register: Register) {
+  require identical(after.plots, before.plots) and identical(after.buildings, before.buildings)
+  require every id: Id { after.position(id) == before.position(id) }
+  require kept.is_right_for(before, register)
+  claim kept.is_right_for(after, register)
+
+  day = register.as_of
+  prove every id: Id {
+    every other: Building {
+      stands_beside(after, id, other, day) == stands_beside(before, id, other, day)
+    }
+  }
+
+  prove every id: Id {
+    every successor: Id {
+      replaces_on(after, successor, id, day) == replaces_on(before, successor, id, day)
+    }
+  }
+
+  prove every id: Id {
+    if is_followed(before, id, day) { is_followed(after, id, day) }
+  }
+
+  prove every id: Id {
+    if has_lapsing_successor(before, id, day) { has_lapsing_successor(after, id, day) }
   }
 }

@@ -28,59 +28,3 @@ pub proof fn is_within_original(town: Town, part: Int, original: Int) {
 
   if town.plots.get(part)?.parent is some(parent) { is_within_original(town, parent, original) }
 }
-
-proof fn only_kept_differs(before: Town, after: Town, buildings: [Building], day: Date) {
-  require identical(after, Town { ..before, kept: after.kept })
-  require before.is_kept_as(after.kept, buildings, day)
-  claim every id: Id { after.position(id) == before.position(id) }
-  claim after.is_kept_as(after.kept, buildings, day)
-
-  prove every id: Id {
-    every other: Building {
-      after.stands_beside(id, other, day) == before.stands_beside(id, other, day)
-    }
-  }
-
-  prove every id: Id {
-    every successor: Id {
-      after.replaces_on(successor, id, day) == before.replaces_on(successor, id, day)
-    }
-  }
-
-  prove every id: Id {
-    if before.is_followed(id, day) { after.is_followed(id, day) }
-  }
-
-  prove every id: Id {
-    if before.has_lapsing_successor(id, day) { after.has_lapsing_successor(id, day) }
-  }
-}
-
-proof fn kept_buildings_share(town: Town, day: Date) {
-  require town.may_keep(town.kept, day)
-  claim every id, successor in town.kept.successors {
-    town.buildings.get(id) is some(replaced)
-      and town.buildings.get(successor) is some(building)
-      and (town.kept.lapsing.has(id)
-        or town.kept.lapsing.has(successor)
-        or shared_with_old(town, building) >= min(replaced.floor_area, building.floor_area).units)
-  } by {
-    prove town.replaces_on(successor, id, day)
-    prove town.buildings.get(successor) is some(building)
-      and town.kept.inherited_by(successor) >= town.kept.taken_over(town.buildings, building, id)
-  }
-
-  claim every id, building in town.buildings {
-    has_old_buildings(town, id, day) or shared_with_old(town, building) == 0
-  } by {
-    if not has_old_buildings(town, id, day) {
-      prove every named in building.replaces { not town.replaces_on(id, named, day) }
-      prove not town.kept.lapsing.has(id) and not town.kept.borrowed.has(id)
-      prove every named in building.replaces {
-        town.kept.taken_over(town.buildings, building, named) == 0
-      }
-
-      prove town.kept.inherited_by(id) == 0
-    }
-  }
-}
