@@ -112,7 +112,7 @@ again from that day, and the difference is freed.
 
 It's a mistake in the register if a named building is unknown, is named twice, isn't older than the
 new one, stands on another plot, or would be replaced by two buildings at once. Two buildings are on the
-same plot unless a division that's dated before the new one parted them.
+same plot unless a division that's dated before the new one separated them.
 
 ## As a library
 
@@ -151,7 +151,7 @@ share.
   theirs do. It's shown with no more freed area than their floor area, so with none if it replaces
   nothing.
 - **A kept replacement is counted once.** While it stands, it counts in place of the buildings that it
-  names on its plot, until a division parts them. Together they use up its floor area or theirs,
+  names on its plot, until a division separates them. Together they use up its floor area or theirs,
   whichever is larger. That the replay ends on that figure is checked on every call. Where several
   standing buildings name the same one, just one counts in its place, and which is only tested. So is
   the room that's kept where consents follow each other. The proof only shows that no others are
@@ -241,6 +241,6 @@ Only tested:
 The tests are examples, and the rules in NOTES.md on 4,000 random towns, with and without demolitions,
 replacements and kept ones. [instructions.tests](src/instructions.tests) keeps their grants as this page
 says. Scripts run a city of 125,000 plots, one of 100,000 with a replacement on every plot, one of
-50,000 with a kept one on every plot, 50,000 consents in turn, a division that parts 50,000 buildings
+50,000 with a kept one on every plot, 50,000 consents in turn, a division that separates 50,000 buildings
 from their replacement, an estate that's divided 2,000 times, the largest values and a full disk through
 the built program, and one uses the library from another project.

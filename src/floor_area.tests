@@ -3,7 +3,7 @@
 import random { Rng }
 import ./instructions { with_grants_kept }
 import ./random_towns {
-  are_apart, is_parted_from, is_within, random_town, tangled_town, with_demolitions,
+  are_apart, is_separated_from, is_within, random_town, tangled_town, with_demolitions,
   with_kept_replacements, with_replacements,
 }
 import ./register { Application, Building, Plot, Zone }
@@ -63,13 +63,13 @@ fn successors_of(register: Register, replaced: Building) -> List<Building> {
       and stands(register, building)
       and stands(register, replaced)
       and not are_apart(register, building.plot, replaced.plot, date_of(building))
-      and not is_parted_from(register, building, replaced, register.as_of)
+      and not is_separated_from(register, building, replaced, register.as_of)
   })
 
   var successors = List<Building>()
   for building in naming.sorted_by(building => date_of(building)) {
     if successors.last() is some(last) {
-      if is_parted_from(register, last, replaced, date_of(building)) {
+      if is_separated_from(register, last, replaced, date_of(building)) {
         _ = successors.pop()
       } else if not last.is_gone_by(date_of(building)) {
         continue
@@ -728,14 +728,15 @@ test "the random consents in turn follow each other, some with several old build
   expect lapsing >= 500 and several >= 100 and again >= 100
 }
 
-test "once a division has parted two buildings, it's as if the old one had never been named" {
+test "once a division has separated two buildings, it's as if the old one had never been named" {
   seed = u64(each(0..town_count))
   register = Register { ..with_replacements(any_town_from(seed), seed), transfers: [] }
   var unnamed = copy register
   for edit building in unnamed.buildings {
-    parted =
-      register.buildings.filter(other => is_parted_from(register, building, other, register.as_of))
-    building.replaces.retain(id => not parted.any(other => other.id == id))
+    separated = register.buildings.filter(
+      other => is_separated_from(register, building, other, register.as_of)
+    )
+    building.replaces.retain(id => not separated.any(other => other.id == id))
   }
 
   expect settle(register) == settle(unnamed)
@@ -767,7 +768,7 @@ test "a kept replacement settles as a new building of just what it adds would" {
 }
 
 test "the random kept replacements are smaller, chained, lapsed and across a division" {
-  var smaller = 0, chained = 0, lapsed = 0, across = 0, parted = 0
+  var smaller = 0, chained = 0, lapsed = 0, across = 0, separated = 0
   for number in 0..town_count {
     seed = u64(number)
     register = with_kept_replacements(with_demolitions(tangled_town(seed), seed), seed)
@@ -780,7 +781,9 @@ test "the random kept replacements are smaller, chained, lapsed and across a div
       left = named.filter(other => stands(register, other))
       across += named.count(other => other.plot != building.plot)
       if stands(register, building) {
-        parted += left.count(other => is_parted_from(register, building, other, register.as_of))
+        separated += left.count(
+          other => is_separated_from(register, building, other, register.as_of)
+        )
         if need_of(register, building) > building.floor_area { smaller += 1 }
         chained += left.count(other => not other.replaces.is_empty())
       } else {
@@ -789,7 +792,7 @@ test "the random kept replacements are smaller, chained, lapsed and across a div
     }
   }
 
-  expect smaller >= 100 and chained >= 100 and lapsed >= 100 and across >= 100 and parted >= 100
+  expect smaller >= 100 and chained >= 100 and lapsed >= 100 and across >= 100 and separated >= 100
 }
 
 test "the random replacements reach every refusal, and freed area that falls short" {

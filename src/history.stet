@@ -2,7 +2,7 @@
 part history_terms, proofs/history
 
 import time { Date }
-import ./kept { Kept, Unshared, parting_of }
+import ./kept { Kept, Unshared, separation_of }
 import ./ledger { Ledger, NewPart, has_same_plots, may_give, same_plots_have_the_same_sizes }
 import ./limits { Allowed, Quota, is_split }
 import ./register { Building, Division, Register, Transfer, Zone }
@@ -35,8 +35,8 @@ pub type History {
   // The kept replacements on the day that the replay has reached. The town has those of its last.
   kept: Kept = Kept(),
 
-  // For a day, the old buildings that a division then parts from a new one, each with that one.
-  partings: Map<Date, List<(Id, Id)>> = Map(),
+  // For a day, the old buildings that a division then separates from a successor, each with that.
+  separations: Map<Date, List<(Id, Id)>> = Map(),
 }
   claim @ledger.puts_buildings_first()
   claim @quotas.size == @ledger.accounts.size
@@ -126,7 +126,7 @@ pub fn replay(register: Register, town: Town) -> History {
       :demolition(building) => history.demolish(town, building)
       :building(building) => history.build(town, building, register.as_of)
       :division(division) => if division.date <= register.as_of {
-        history.part(town, division.date)
+        history.separate(town, division.date)
         history.divide(town, division)
       }
       :transfer(transfer) => history.transfer(town, transfer, register.as_of)
@@ -141,7 +141,7 @@ pub fn replay(register: Register, town: Town) -> History {
 
   // The ledger was booked by the replay's kept replacements, but the claims are about the town's.
   // That the two share the same area in the end isn't proved, so it's checked here.
-  shared = town.sum_by_plot(register.buildings, building => town.kept.shared_by(building))
+  shared = town.sum_by_plot(register.buildings, building => town.kept.shared_area(building))
   for plot, totals in history.totals {
     invariant every done in 0..plot { history.totals[done].shared == shared[done] }
 
@@ -248,21 +248,21 @@ fn History.build(edit self, town: Town, building: Building, as_of: Date) {
   losses = @kept.keep(town, building, day)
   @unshare(town, losses)
   for id in building.replaces {
-    if parting_of(town, building, town.building(id)) is :on(date) {
-      @partings.get_or_insert(date, []).push((id, building.id))
+    if separation_of(town, building, town.building(id)) is :on(date) {
+      @separations.get_or_insert(date, []).push((id, building.id))
     }
   }
 
-  shared = @kept.shared_by(building)
+  shared = @kept.shared_area(building)
   plot = town.index_of(building.plot)
   add_standing(edit @totals, town, plot, building.floor_area, shared)
   @ledger.build(site_of(town, @ledger, plot), building.floor_area - shared)
   proof same_plots_have_the_same_sizes(@ledger, old @ledger)
 }
 
-// Old buildings that this day's divisions part from a new one count again. They're booked before
-// the plot is divided, as they would be if they had never been named.
-fn History.part(edit self, town: Town, day: Date) {
+// Old buildings that this day's divisions separate from their successors count again. They're
+// booked before the plot is divided, as they would be if they had never been named.
+fn History.separate(edit self, town: Town, day: Date) {
   proved require @adds_up(town)
   claim @adds_up(town) and has_same_plots(@ledger.accounts, (old @ledger).accounts)
   claim if (old self).explains_sources(town) { @explains_sources(town) }
@@ -270,8 +270,8 @@ fn History.part(edit self, town: Town, day: Date) {
   claim @transfers == old @transfers and @quotas == old @quotas
 
   var losses = List<Unshared>()
-  for (id, successor) in @partings.swap_remove(day) else [] {
-    if @kept.successors.get(id) == successor { losses.append(@kept.part(id, town.buildings)) }
+  for (id, successor) in @separations.swap_remove(day) else [] {
+    if @kept.successors.get(id) == successor { losses.append(@kept.separate(id, town.buildings)) }
   }
 
   @unshare(town, losses)

@@ -1,9 +1,15 @@
 // Kept replacement grants: which new buildings count in place of which old ones, on one day.
 //
-// A consent may lapse, so the old buildings keep their area for as long as they stand. The new one
-// shares that area, and only needs what it adds.
+// A consent may lapse, so the old buildings keep their area for as long as they stand. The new one,
+// their *successor*, shares that area, and only needs what it adds. It stops counting in an old
+// one's place if either is demolished, and in two other ways:
+// - Consents may replace a building *in turn*. If the first only lapses after the settlement, it's
+//   *lapsing*: the next one takes its place at once, and may borrow the room that's reserved for
+//   it.
+// - A division may *separate* the two, by putting them on different parts. The old one then counts
+//   again.
 //
-// A settlement builds two of these. `Kept.of` builds the town's, from just the buildings that stand
+// A settlement builds two `Kept`s. `Kept.of` builds the town's, from just the buildings that stand
 // on the day of the settlement. The claims are proved of that one, and the figures and refusals
 // read it. The replay needs to know what was shared on each earlier day too, so it takes a second
 // one through every building, demolition and division. Nothing is proved of where that one ends, so
@@ -24,10 +30,12 @@ pub type Kept {
   // For a new building, the area that its old ones need.
   pub readonly inherited: Map<Id, Area> = Map(),
 
-  // Where consents replace a building in turn, the first may only lapse after the settlement. It no
-  // longer counts as built, but goes on sharing this much, and the rest of its area stays booked.
-  // Later ones borrow from that.
-  pub readonly lapsing: Map<Id, Area> = Map(),
+  // For a lapsing consent, the area that it shared when the next took its place. It no longer
+  // counts as built, but goes on sharing this much, and the rest of its area stays booked as a
+  // reserve.
+  pub readonly shared_while_lapsing: Map<Id, Area> = Map(),
+
+  // For a consent that follows a lapsing one, what it borrows from the reserves.
   pub readonly borrowed: Map<Id, Area> = Map(),
   reserves: Reserves = Reserves(),
 }
@@ -103,21 +111,25 @@ pub fn Kept.is_replaced(self, id: Id) -> Bool { @successors.has(id) }
 
 // Whether a standing building is left out of `built`.
 pub fn Kept.is_left_out(self, id: Id) -> Bool {
-  @lapsing.has(id) or (@successors.get(id) is some(successor) and not @lapsing.has(successor))
+  @shared_while_lapsing.has(id)
+    or (@successors.get(id) is some(successor) and not @shared_while_lapsing.has(successor))
 }
 
 // How much of a building's floor area is supported by area that's booked for others.
-pub fn Kept.shared_by(self, building: Building) -> Area {
-  claim result.units == @shared_with(building)
+pub fn Kept.shared_area(self, building: Building) -> Area {
+  claim result.units == @shared_units(building)
 
-  if @lapsing.get(building.id) is some(shared) { return min(building.floor_area, shared) }
+  if @shared_while_lapsing.get(building.id) is some(shared) {
+    return min(building.floor_area, shared)
+  }
+
   inherited = min(building.floor_area, @inherited.get(building.id) else 0)
   inherited + min(building.floor_area - inherited, @borrowed.get(building.id) else 0)
 }
 
 // The area that a building and its old buildings need together, for one that counts in its place.
-fn Kept.need_of(self, building: Building) -> Area {
-  if @lapsing.has(building.id) { return 0 }
+fn Kept.needed_area(self, building: Building) -> Area {
+  if @shared_while_lapsing.has(building.id) { return 0 }
   max(building.floor_area, @inherited.get(building.id) else 0)
 }
 
@@ -144,7 +156,7 @@ pub fn Kept.keep(edit self, town: Town, building: Building, day: Date) -> List<U
       standing.has(other) or @successors.has(other) == (old @successors).has(other)
     }
 
-    losses.append(@make_way(town, building, id, day))
+    losses.append(@take_from_earlier(town, building, id, day))
   }
 
   @add(building, standing, town.buildings)
@@ -162,9 +174,15 @@ pub fn Kept.keep(edit self, town: Town, building: Building, day: Date) -> List<U
   losses
 }
 
-// Takes an old building from the one that counts in its place, if that has lapsed or been parted
-// from it by the new one's date.
-fn Kept.make_way(edit self, town: Town, building: Building, id: Id, day: Date) -> List<Unshared> {
+// Takes an old building from the one that counts in its place, if that has lapsed or been
+// separated from it by the new one's date.
+fn Kept.take_from_earlier(
+  edit self,
+  town: Town,
+  building: Building,
+  id: Id,
+  day: Date,
+) -> List<Unshared> {
   claim every other: Id {
     other == id or @successors.has(other) == (old @successors).has(other)
   }
@@ -176,7 +194,10 @@ fn Kept.make_way(edit self, town: Town, building: Building, id: Id, day: Date) -
 
   first = town.building(@successors.get(id) else return [])
   date = building.date else day
-  if parting_of(town, first, town.building(id)).is_by(date) { return @part(id, town.buildings) }
+  if separation_of(town, first, town.building(id)).is_by(date) {
+    return @separate(id, town.buildings)
+  }
+
   if not first.is_gone_by(date) { return [] }
 
   prove if was_sound { is_followed(town, first.id, day) } by {
@@ -185,7 +206,7 @@ fn Kept.make_way(edit self, town: Town, building: Building, id: Id, day: Date) -
       and not stands_on(first, date)
   }
 
-  var losses = @give_way(first, town.buildings)
+  var losses = @mark_lapsing(first, town.buildings)
   prove if was_sound { @is_sound(town, day) }
 
   losses.append(@release(id, town.buildings))
@@ -193,26 +214,29 @@ fn Kept.make_way(edit self, town: Town, building: Building, id: Id, day: Date) -
 }
 
 // The consent lapses after the settlement, and another follows it. Its room stays booked.
-fn Kept.give_way(edit self, first: Building, buildings: Map<Id, Building>) -> List<Unshared> {
+fn Kept.mark_lapsing(edit self, first: Building, buildings: Map<Id, Building>) -> List<Unshared> {
   claim if (old self).adds_up(buildings) and buildings.get(first.id) == first {
     @adds_up(buildings)
   }
 
   claim identical(@successors, old @successors) and identical(@borrowed, old @borrowed)
-  claim every id, _ in @lapsing { (old @lapsing).has(id) or id == first.id }
+  claim every id, _ in @shared_while_lapsing {
+    (old @shared_while_lapsing).has(id) or id == first.id
+  }
+
   claim every id: Id {
     if @has_reserve(id) {
       (old self).has_reserve(id) or @successors.get(id) == first.id
     }
   }
 
-  if @lapsing.has(first.id) { return [] }
-  (shared, need) = (@shared_by(first), @need_of(first))
+  if @shared_while_lapsing.has(first.id) { return [] }
+  (shared, needed) = (@shared_area(first), @needed_area(first))
   @reserves.hold(first.id, first.floor_area - shared, @old_of(first))
-  @lapsing[first.id] = shared
+  @shared_while_lapsing[first.id] = shared
   proof one_old_building_changes(old self, self, buildings, first.id)
 
-  @reduce(@successors.get(first.id), need, buildings)
+  @reduce(@successors.get(first.id), needed, buildings)
 }
 
 // From now on, the building counts in place of the `standing` ones, unless another already does.
@@ -234,7 +258,7 @@ fn Kept.add(edit self, building: Building, standing: [Id], buildings: Map<Id, Bu
   claim if was_sound { @adds_up(buildings) }
 
   // It borrows only room that's kept for one of them.
-  claim identical(@lapsing, old @lapsing)
+  claim identical(@shared_while_lapsing, old @shared_while_lapsing)
     and every id: Id { @has_reserve(id) == (old self).has_reserve(id) }
   claim every id, _ in @borrowed {
     (old @borrowed).has(id)
@@ -256,19 +280,19 @@ fn Kept.add(edit self, building: Building, standing: [Id], buildings: Map<Id, Bu
 
     if @is_replaced(id) { continue }
     spec before = self
-    need = @need_of(listed(buildings, id))
-    @inherited.get_or_insert(building.id, 0) += need
+    needed = @needed_area(listed(buildings, id))
+    @inherited.get_or_insert(building.id, 0) += needed
     @successors[id] = building.id
     proof one_old_building_changes(before, self, buildings, id)
   }
 
-  borrowed = @reserves.lend(building.floor_area - @shared_by(building), @old_of(building))
+  borrowed = @reserves.lend(building.floor_area - @shared_area(building), @old_of(building))
   if borrowed > 0 { @borrowed[building.id] = borrowed }
 }
 
 // The building is gone, so its old buildings count again, and it shares nothing any more.
 pub fn Kept.remove(edit self, gone: Building, buildings: Map<Id, Building>) -> List<Unshared> {
-  var losses: List<Unshared> = [Unshared { plot: gone.plot, area: @shared_by(gone) }]
+  var losses: List<Unshared> = [Unshared { plot: gone.plot, area: @shared_area(gone) }]
   losses.append(@release(gone.id, buildings))
   _ = @inherited.swap_remove(gone.id)
   for id in @old_of(gone) { _ = @successors.swap_remove(id) }
@@ -276,9 +300,9 @@ pub fn Kept.remove(edit self, gone: Building, buildings: Map<Id, Building>) -> L
   losses
 }
 
-// A division parts this building from the one that counts in its place. That one can then be
+// A division separates this building from the one that counts in its place. That one can then be
 // carried out beside the next to replace it, so they share no room.
-pub fn Kept.part(edit self, id: Id, buildings: Map<Id, Building>) -> List<Unshared> {
+pub fn Kept.separate(edit self, id: Id, buildings: Map<Id, Building>) -> List<Unshared> {
   claim @has_released(old self, buildings, id)
 
   @reserves.close(id)
@@ -292,25 +316,30 @@ fn Kept.release(edit self, id: Id, buildings: Map<Id, Building>) -> List<Unshare
   successor = @successors.swap_remove(id)
   proof one_old_building_changes(old self, self, buildings, id)
 
-  @reduce(successor, @need_of(listed(buildings, id)), buildings)
+  @reduce(successor, @needed_area(listed(buildings, id)), buildings)
 }
 
-// A new building inherits less, and may then share less. So may one that counts in place of that.
-fn Kept.reduce(edit self, heir: Id?, area: Area, buildings: Map<Id, Building>) -> List<Unshared> {
+// A successor inherits less, and may then share less. So may its own successor, and so on.
+fn Kept.reduce(
+  edit self,
+  successor: Id?,
+  area: Area,
+  buildings: Map<Id, Building>,
+) -> List<Unshared> {
   claim identical(self, Kept { ..old self, inherited: @inherited })
-  spec was_sound = (old self).adds_up_but_for(buildings, heir, area.units)
+  spec was_sound = (old self).adds_up_but_for(buildings, successor, area.units)
   claim if was_sound { @adds_up(buildings) }
 
-  var losses = List<Unshared>(), lost = area, next = heir
+  var losses = List<Unshared>(), lost = area, next = successor
   while lost > 0 and next is some(id) {
     invariant if was_sound { @adds_up_but_for(buildings, next, lost.units) }
 
     spec before = self
-    successor = listed(buildings, id)
-    (shared, need) = (@shared_by(successor), @need_of(successor))
+    building = listed(buildings, id)
+    (shared, needed) = (@shared_area(building), @needed_area(building))
     @inherited.get_or_insert(id, 0) -= lost
-    losses.push(Unshared { plot: successor.plot, area: shared - @shared_by(successor) })
-    lost = need - @need_of(successor)
+    losses.push(Unshared { plot: building.plot, area: shared - @shared_area(building) })
+    lost = needed - @needed_area(building)
     proof one_old_building_changes(before, self, buildings, id)
 
     next = @successors.get(id)

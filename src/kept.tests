@@ -26,14 +26,14 @@ test "a new building shares its old buildings' area, as far as it needs it" {
   (size, shared): (StatedArea, Area) = each((500, 450), (450, 450), (100, 100))
   buildings = [named("house", 400), named("shed", 50), named("flats", size, ["house", "shed"])]
   kept = kept_of(buildings)
-  expect buildings[..].map(building => kept.shared_by(building)) == [0, 0, shared]
+  expect buildings[..].map(building => kept.shared_area(building)) == [0, 0, shared]
   expect kept.is_replaced("house") and kept.is_replaced("shed") and not kept.is_replaced("flats")
 }
 
 test "an old building's area is shared with one new building only" {
   buildings = [named("house", 400), named("flats", 500, ["house"]), named("villa", 450, ["house"])]
   var kept = kept_of(buildings)
-  expect buildings[..].map(building => kept.shared_by(building)) == [0, 400, 0]
+  expect buildings[..].map(building => kept.shared_area(building)) == [0, 400, 0]
   expect kept.losses(buildings, 2) == "villa 0.00" and kept.is_replaced("house")
 }
 
@@ -47,7 +47,7 @@ test "sharing ends when either the old building or the new one is gone" {
 test "a replacement of a replacement shares the area of the larger building before it" {
   buildings = [named("house", 400), named("hut", 150, ["house"]), named("villa", 300, ["hut"])]
   var kept = kept_of(buildings)
-  expect buildings[..].map(building => kept.shared_by(building)) == [0, 150, 300]
+  expect buildings[..].map(building => kept.shared_area(building)) == [0, 150, 300]
   if each(false, true) {
     expect kept.losses(buildings, 0) == "house 0.00, hut 150.00, villa 150.00"
   } else {

@@ -192,14 +192,14 @@ test "from the day of the division, an old building on another part counts again
     """)
 }
 
-test "a division that's dated before the new building has parted it from the old one" {
+test "a division that's dated before the new building has separated it from the old one" {
   expect settle(halved(each("2027-01-08", "2028-01-01"), "2027-06-02")) fails :on_another_plot(
     "flats",
     "barn",
   )
 }
 
-test "an old building that a division has parted from the new one may get a replacement of its own" {
+test "an old building that a division has separated from the new one may get a replacement of its own" {
   var register = halved("2028-01-01", "2027-01-09")
   stable = kept("stable", "west", 450, 2027, ["barn"])
   register.buildings.push(Building { ..stable, date: day(each("2027-06-01", "2027-06-02")) })
@@ -212,7 +212,7 @@ test "an old building that a division has parted from the new one may get a repl
   expect settle(register) fails :replaced_twice("barn", "flats", "stable")
 }
 
-test "a building may be replaced once a division has parted it from its last old one" {
+test "a building may be replaced once a division has separated it from its last old one" {
   var register = halved("2027-05-31", "2027-01-09")
   register.buildings[0].demolished = day("2027-02-01")
   register.applications = [replacing("tower", "P", 500, ["flats"])]

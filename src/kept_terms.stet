@@ -1,4 +1,5 @@
-// The terms in which the claims about kept replacements are stated. Only proofs use them.
+// The terms in which the claims about kept replacements are stated. Only proofs use them. Those
+// that end in `_units` are in hundredths, and the code's own measures end in `_area`.
 part of kept
 
 // Whether these are the register's kept replacements on the day of the settlement.
@@ -23,16 +24,16 @@ spec fn Kept.counts_each_once(self, town: Town) -> Bool {
   every id, successor in @successors {
     town.buildings.get(id) is some(replaced)
       and town.buildings.get(successor) is some(building)
-      and (@lapsing.has(id)
-        or @lapsing.has(successor)
-        or @shared_with(building) >= min(replaced.floor_area, building.floor_area).units)
+      and (@is_lapsing(id)
+        or @is_lapsing(successor)
+        or @shared_units(building) >= min(replaced.floor_area, building.floor_area).units)
   }
 }
 
 // A building whose old ones are gone has all its area to itself.
 spec fn Kept.shares_only_with_old(self, town: Town, buildings: [Building], day: Date) -> Bool {
   every building in buildings {
-    has_old_buildings(town, building.id, day) or @shared_with(building) == 0
+    has_old_buildings(town, building.id, day) or @shared_units(building) == 0
   }
 }
 
@@ -42,15 +43,15 @@ spec fn Kept.shares_only_with_old(self, town: Town, buildings: [Building], day: 
 spec fn Kept.is_sound(self, town: Town, day: Date) -> Bool {
   @adds_up(town.buildings)
     and (every id, successor in @successors { replaces_on(town, successor, id, day) })
-    and (every first, _ in @lapsing { is_followed(town, first, day) })
+    and (every first, _ in @shared_while_lapsing { is_followed(town, first, day) })
     and (every id: Id {
       if @has_reserve(id) { has_lapsing_successor(town, id, day) }
     })
     and (every second, _ in @borrowed { may_borrow(town, second, day) })
 }
 
-// Whether the named building stands on the other's plot. No division has parted them by that day,
-// and none does before the other's date.
+// Whether the named building stands on the other's plot. No division has separated them by that
+// day, and none does before the other's date.
 pub spec fn stands_beside(town: Town, id: Id, other: Building, day: Date) -> Bool {
   named = town.buildings.get(id) else return false
   common = common_plot(town.plots, town.position(named.plot), town.position(other.plot))
@@ -59,6 +60,26 @@ pub spec fn stands_beside(town: Town, id: Id, other: Building, day: Date) -> Boo
     and (common == town.position(named.plot)
       or common == town.position(other.plot)
       or (whole.divided is some(date) and day < date and (other.date else day) <= date))
+}
+
+// The smallest plot that both lie within, or -1.
+spec fn common_plot(plots: [Plot], one: Int, other: Int) -> Int {
+  claim result < 0 or (is_within(plots, one, result) and is_within(plots, other, result))
+  decreases max(one, 0) + max(other, 0)
+
+  if one == other { return one }
+  later = max(one, other)
+  if plots.get(later)?.parent is some(parent) and parent < later {
+    common_plot(plots, min(one, other), parent)
+  } else {
+    -1
+  }
+}
+
+// Whether the named building is in the register, and older than the other.
+spec fn is_listed_and_older(town: Town, id: Id, other: Building) -> Bool {
+  named = town.buildings.get(id) else return false
+  other.date is some(later) and if named.date is some(date) { date < later } else { true }
 }
 
 // Whether a standing building names an old one that stands on its plot.
@@ -81,13 +102,14 @@ spec fn is_followed(town: Town, first: Id, day: Date) -> Bool {
   }
 }
 
-// Whether such a building replaces this one.
+// Whether a consent that another follows replaces this building.
 spec fn has_lapsing_successor(town: Town, id: Id, day: Date) -> Bool {
   any first, _ in town.buildings {
     replaces_on(town, first, id, day) and is_followed(town, first, day)
   }
 }
 
+// Whether it replaces one of the same buildings as a consent that another follows.
 spec fn may_borrow(town: Town, second: Id, day: Date) -> Bool {
   building = town.buildings.get(second) else return false
   any id in building.replaces {
@@ -95,34 +117,45 @@ spec fn may_borrow(town: Town, second: Id, day: Date) -> Bool {
   }
 }
 
-// What a building's old buildings need, in hundredths.
-spec fn Kept.inherited_by(self, id: Id) -> Int {
+// Whether the consent only lapses after the settlement, but the next has taken its place.
+pub spec fn Kept.is_lapsing(self, id: Id) -> Bool { @shared_while_lapsing.has(id) }
+
+// What `inherited` records that a building's old buildings need.
+spec fn Kept.inherited_units(self, id: Id) -> Int {
   claim result >= 0
 
   if @inherited.get(id) is some(area) { area.units } else { 0 }
 }
 
-// The same, or its own floor area if that's more. A lapsing consent has none to pass on.
-spec fn Kept.needed_for(self, buildings: Map<Id, Building>, id: Id) -> Int {
-  if @lapsing.has(id) { return 0 }
+// What a successor has to take over for a building: its floor area, or what its own old buildings
+// need if that's more. A lapsing consent has none to pass on.
+spec fn Kept.needed_units(self, buildings: Map<Id, Building>, id: Id) -> Int {
+  if @is_lapsing(id) { return 0 }
   building = buildings.get(id) else return 0
-  max(building.floor_area.units, @inherited_by(building.id))
+  max(building.floor_area.units, @inherited_units(building.id))
 }
 
-// The same, if this building counts in its place.
-spec fn Kept.taken_over(self, buildings: Map<Id, Building>, building: Building, id: Id) -> Int {
-  if @successors.get(id) == building.id { @needed_for(buildings, id) } else { 0 }
+// What the building takes over for one that it names, which is nothing unless it's its successor.
+spec fn Kept.taken_over_units(
+  self,
+  buildings: Map<Id, Building>,
+  building: Building,
+  id: Id,
+) -> Int {
+  if @successors.get(id) == building.id { @needed_units(buildings, id) } else { 0 }
 }
 
 // How much of a building's floor area is supported by area that's booked for others.
-pub spec fn Kept.shared_with(self, building: Building) -> Int {
+pub spec fn Kept.shared_units(self, building: Building) -> Int {
   borrowed = @borrowed.get(building.id) else 0
-  offered = @lapsing.get(building.id)?.units else (@inherited_by(building.id) + borrowed.units)
+  offered = @shared_while_lapsing.get(building.id)?.units
+    else (@inherited_units(building.id) + borrowed.units)
   min(building.floor_area.units, offered)
 }
 
-spec fn Kept.need_of_old(self, buildings: Map<Id, Building>, building: Building) -> Int {
-  building.replaces.sum(id => @taken_over(buildings, building, id))
+// What a building's old buildings need, added up afresh.
+spec fn Kept.old_buildings_units(self, buildings: Map<Id, Building>, building: Building) -> Int {
+  building.replaces.sum(id => @taken_over_units(buildings, building, id))
 }
 
 // Whether the buildings are listed soundly, and each counts only in place of those that it names.
@@ -137,14 +170,15 @@ spec fn Kept.is_about(self, buildings: Map<Id, Building>) -> Bool {
 
 // Whether each building also inherits just what its old ones need.
 spec fn Kept.adds_up(self, buildings: Map<Id, Building>) -> Bool {
-  @is_about(buildings)
-    and every id, building in buildings { @inherited_by(id) == @need_of_old(buildings, building) }
+  @is_about(buildings) and every id, building in buildings {
+    @inherited_units(id) == @old_buildings_units(buildings, building)
+  }
 }
 
 // Whether the building has no successor any more, and the others are as they were.
 spec fn Kept.has_released(self, before: Kept, buildings: Map<Id, Building>, id: Id) -> Bool {
   (if before.adds_up(buildings) { @adds_up(buildings) })
-    and identical(@lapsing, before.lapsing)
+    and identical(@shared_while_lapsing, before.shared_while_lapsing)
     and identical(@borrowed, before.borrowed)
     and every other: Id {
       @successors.get(other) == (if other == id { none } else { before.successors.get(other) })

@@ -18,24 +18,19 @@ fn check_kept(town: Town, by_date: [Building]) {
       if not replaced.is_older_than(building) { fail Problem.not_older(building.id, id) }
       day = building.date else panic("nothing is older than a building with no date")
       if replaced.is_gone_by(day) { continue }
-      if parting_of(town, building, replaced).is_before(day) {
+      if separation_of(town, building, replaced).is_before(day) {
         fail Problem.on_another_plot(building.id, id)
       }
 
       if successors.get(id) is some(first)
           and not town.building(first).is_gone_by(day)
-          and not parting_of(town, town.building(first), replaced).is_by(day) {
+          and not separation_of(town, town.building(first), replaced).is_by(day) {
         fail Problem.replaced_twice(id, first, building.id)
       }
 
       successors[id] = building.id
     }
   }
-}
-
-spec fn is_listed_and_older(town: Town, id: Id, other: Building) -> Bool {
-  named = town.buildings.get(id) else return false
-  other.date is some(later) and if named.date is some(date) { date < later } else { true }
 }
 
 // The buildings that this one names, if they stand on its plot on that day.
@@ -46,8 +41,8 @@ pub fn old_buildings(town: Town, building: Building, day: Date) -> List<Id> {
   for id in building.replaces {
     named = town.building(id)
     if named.is_gone_by(day) { continue }
-    parting = parting_of(town, building, named)
-    if not parting.is_by(day) and not parting.is_before(building.date else day) {
+    separation = separation_of(town, building, named)
+    if not separation.is_by(day) and not separation.is_before(building.date else day) {
       standing.push(id)
     }
   }
@@ -55,17 +50,17 @@ pub fn old_buildings(town: Town, building: Building, day: Date) -> List<Id> {
   standing
 }
 
-pub type Parting = from_the_start | on(Date) | not_at_all
+pub type Separation = from_the_start | on(Date) | not_at_all
 
-fn Parting.is_before(self, day: Date) -> Bool {
+fn Separation.is_before(self, day: Date) -> Bool {
   self is :from_the_start or (self is :on(date) and date < day)
 }
 
-fn Parting.is_by(self, day: Date) -> Bool { @is_before(day) or self == :on(day) }
+fn Separation.is_by(self, day: Date) -> Bool { @is_before(day) or self == :on(day) }
 
 // When two buildings come to stand on different plots. A part and a plot that it was cut from are
 // never different plots here.
-pub fn parting_of(town: Town, one: Building, other: Building) -> Parting {
+pub fn separation_of(town: Town, one: Building, other: Building) -> Separation {
   spec here = town.position(one.plot)
   spec there = town.position(other.plot)
   spec common = common_plot(town.plots, there, here)
@@ -87,18 +82,4 @@ pub fn parting_of(town: Town, one: Building, other: Building) -> Parting {
 
   if sides.0 == named.0 { return :not_at_all }
   :on(town.plots[sides.0].divided else panic("a plot with parts is divided"))
-}
-
-// The smallest plot that both lie within, or -1.
-spec fn common_plot(plots: [Plot], one: Int, other: Int) -> Int {
-  claim result < 0 or (is_within(plots, one, result) and is_within(plots, other, result))
-  decreases max(one, 0) + max(other, 0)
-
-  if one == other { return one }
-  later = max(one, other)
-  if plots.get(later)?.parent is some(parent) and parent < later {
-    common_plot(plots, min(one, other), parent)
-  } else {
-    -1
-  }
 }

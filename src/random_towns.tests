@@ -212,7 +212,12 @@ pub fn are_apart(register: Register, one: Id, other: Id, day: Date) -> Bool {
 }
 
 // Whether the building has stopped replacing the other one by that day, at a division.
-pub fn is_parted_from(register: Register, building: Building, other: Building, day: Date) -> Bool {
+pub fn is_separated_from(
+  register: Register,
+  building: Building,
+  other: Building,
+  day: Date,
+) -> Bool {
   are_apart(register, building.plot, other.plot, day_after(day))
 }
 
@@ -224,12 +229,13 @@ fn is_replaceable(register: Register, other: Building, plot: Id, day: Date) -> B
         and register.buildings.all(
           building => not building.replaces.has(other.id)
             or building.is_gone_by(day)
-            or is_parted_from(register, building, other, day)
+            or is_separated_from(register, building, other, day)
         )))
 }
 
 // The same town, with replacement grants kept as buildings. They're larger or smaller than the old
-// ones, may replace each other, and some lapse or are parted from an old one by a later division.
+// ones, may replace each other, and some lapse or are separated from an old one by a later
+// division.
 pub fn with_kept_replacements(take town: Register, seed: u64) -> Register {
   var rng = random.new(seed + 2_000_000), register = town
   if register.buildings.is_empty() { return register }

@@ -9,7 +9,7 @@ pub type Reserves {
 }
 
 data Reserve {
-  lapsing: List<Id> = [],  // The consents that replaced the building, and may still have room.
+  lenders: List<Id> = [],  // The lapsing consents for the building that may still have room.
 
   // Room that one consent has lent another. From then on it's only for those that replace this
   // building, since any other could be carried out beside one of the two.
@@ -20,14 +20,15 @@ pub fn Reserves.new() -> Reserves { Reserves {} }
 
 pub spec fn Reserves.is_open(self, old_building: Id) -> Bool { @by_old_building.has(old_building) }
 
-pub fn Reserves.hold(edit self, lapsing: Id, room: Area, old_buildings: [Id]) {
+// Reserves a lapsing consent's room for the later ones that replace any of its old buildings.
+pub fn Reserves.hold(edit self, lender: Id, room: Area, old_buildings: [Id]) {
   claim every id: Id {
     @is_open(id) == ((old self).is_open(id) or old_buildings.has(id))
   }
 
-  @unlent[lapsing] = room
+  @unlent[lender] = room
   for id in old_buildings {
-    @by_old_building.get_or_insert(id, Reserve {}).lapsing.push(lapsing)
+    @by_old_building.get_or_insert(id, Reserve {}).lenders.push(lender)
   }
 }
 
@@ -44,13 +45,13 @@ pub fn Reserves.lend(edit self, wanted: Area, old_buildings: [Id]) -> Area {
   var found: Area = min(wanted, old_buildings.sum(id => @by_old_building.get(id)?.lent else 0))
   for id in old_buildings {
     edit reserve = @by_old_building.get(id) else continue
-    while found < wanted and reserve.lapsing.last() is some(lender) {
+    while found < wanted and reserve.lenders.last() is some(lender) {
       edit unlent = @unlent.get(lender) else panic("every lapsing consent has its room listed")
       area = min(unlent, wanted - found)
       unlent -= area
       reserve.lent += area
       found += area
-      if unlent == 0 { _ = reserve.lapsing.pop() }
+      if unlent == 0 { _ = reserve.lenders.pop() }
     }
   }
 

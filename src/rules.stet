@@ -95,7 +95,7 @@ pub spec fn comes_second(
 pub spec fn shared_with_old(town: Town, building: Building) -> Int {
   claim 0 <= result <= building.floor_area.units
 
-  town.kept.shared_with(building)
+  town.kept.shared_units(building)
 }
 
 // The floor area of the buildings.
@@ -276,8 +276,8 @@ pub spec fn built_on(town: Town, register: Register, plot: Int) -> Int {
 }
 
 pub spec fn is_left_out(town: Town, id: Id) -> Bool {
-  town.kept.lapsing.has(id)
-    or (town.kept.successors.get(id) is some(successor) and not town.kept.lapsing.has(successor))
+  town.kept.is_lapsing(id)
+    or (town.kept.successors.get(id) is some(successor) and not town.kept.is_lapsing(successor))
 }
 
 pub spec fn left_out_on(town: Town, register: Register, plot: Int) -> Int {

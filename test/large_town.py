@@ -119,7 +119,7 @@ def check_kept(count, depth):
     assert granted(settlement) == dict.fromkeys(wide + deep + ["street", "chain"], 10)
 
 
-def check_parted_and_in_turn(count):
+def check_separated_and_in_turn(count):
     """A hall replaces a house on every lot before the estate is divided, and one house has consent after consent."""
     lots = [f"w{i}" for i in range(count)]
     turns = [
@@ -154,5 +154,5 @@ check_city(25_000)
 check_estate(2_000)
 check_renewal(50_000, 2_000)
 check_kept(50_000, 2_000)
-check_parted_and_in_turn(50_000)
+check_separated_and_in_turn(50_000)
 check_largest_values()

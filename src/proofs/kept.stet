@@ -1,11 +1,17 @@
 // Lemmas about the area that new buildings inherit from old ones, and share with them.
 part of kept
 
-// Whether each new building inherits just what its old ones need, but for an `excess` of the
-// heir's.
-spec fn Kept.adds_up_but_for(self, buildings: Map<Id, Building>, heir: Id?, excess: Int) -> Bool {
+// Whether each new building inherits just what its old ones need, except that one `successor`
+// inherits an `excess`.
+spec fn Kept.adds_up_but_for(
+  self,
+  buildings: Map<Id, Building>,
+  successor: Id?,
+  excess: Int,
+) -> Bool {
   @is_about(buildings) and every id, building in buildings {
-    @inherited_by(id) == @need_of_old(buildings, building) + if heir == id { excess } else { 0 }
+    @inherited_units(id)
+      == @old_buildings_units(buildings, building) + if successor == id { excess } else { 0 }
   }
 }
 
@@ -14,7 +20,7 @@ spec fn differs_only_at(before: Kept, after: Kept, buildings: Map<Id, Building>,
     other == id
       or (after.successors.get(other) == before.successors.get(other)
         and (not after.successors.has(other)
-          or after.needed_for(buildings, other) == before.needed_for(buildings, other)))
+          or after.needed_units(buildings, other) == before.needed_units(buildings, other)))
   }
 }
 
@@ -27,10 +33,11 @@ proof fn one_term_changes(
   id: Id,
 ) {
   require differs_only_at(before, after, buildings, id) and ids.all_distinct(each => each)
-  claim ids.sum(each => after.taken_over(buildings, building, each))
-      - ids.sum(each => before.taken_over(buildings, building, each))
+  claim ids.sum(each => after.taken_over_units(buildings, building, each))
+      - ids.sum(each => before.taken_over_units(buildings, building, each))
     == if ids.has(id) {
-      after.taken_over(buildings, building, id) - before.taken_over(buildings, building, id)
+      after.taken_over_units(buildings, building, id)
+        - before.taken_over_units(buildings, building, id)
     } else {
       0
     }
@@ -47,8 +54,10 @@ proof fn one_old_building_changes(before: Kept, after: Kept, buildings: Map<Id, 
       and after.is_about(buildings)
       and differs_only_at(before, after, buildings, id) {
     every _, building in buildings {
-      after.need_of_old(buildings, building) - before.need_of_old(buildings, building)
-        == after.taken_over(buildings, building, id) - before.taken_over(buildings, building, id)
+      after.old_buildings_units(buildings, building)
+          - before.old_buildings_units(buildings, building)
+        == after.taken_over_units(buildings, building, id)
+          - before.taken_over_units(buildings, building, id)
     }
   }
 
@@ -56,8 +65,10 @@ proof fn one_old_building_changes(before: Kept, after: Kept, buildings: Map<Id, 
       and after.is_about(buildings)
       and differs_only_at(before, after, buildings, id) {
     prove every _, building in buildings {
-      after.need_of_old(buildings, building) - before.need_of_old(buildings, building)
-        == after.taken_over(buildings, building, id) - before.taken_over(buildings, building, id)
+      after.old_buildings_units(buildings, building)
+          - before.old_buildings_units(buildings, building)
+        == after.taken_over_units(buildings, building, id)
+          - before.taken_over_units(buildings, building, id)
     } by {
       one_term_changes(before, after, buildings, building, building.replaces, id)
     }
@@ -69,26 +80,26 @@ proof fn kept_buildings_share(kept: Kept, town: Town, day: Date) {
   claim every id, successor in kept.successors {
     town.buildings.get(id) is some(replaced)
       and town.buildings.get(successor) is some(building)
-      and (kept.lapsing.has(id)
-        or kept.lapsing.has(successor)
-        or kept.shared_with(building) >= min(replaced.floor_area, building.floor_area).units)
+      and (kept.is_lapsing(id)
+        or kept.is_lapsing(successor)
+        or kept.shared_units(building) >= min(replaced.floor_area, building.floor_area).units)
   } by {
     prove replaces_on(town, successor, id, day)
     prove town.buildings.get(successor) is some(building)
-      and kept.inherited_by(successor) >= kept.taken_over(town.buildings, building, id)
+      and kept.inherited_units(successor) >= kept.taken_over_units(town.buildings, building, id)
   }
 
   claim every id, building in town.buildings {
-    has_old_buildings(town, id, day) or kept.shared_with(building) == 0
+    has_old_buildings(town, id, day) or kept.shared_units(building) == 0
   } by {
     if not has_old_buildings(town, id, day) {
       prove every named in building.replaces { not replaces_on(town, id, named, day) }
-      prove not kept.lapsing.has(id) and not kept.borrowed.has(id)
+      prove not kept.is_lapsing(id) and not kept.borrowed.has(id)
       prove every named in building.replaces {
-        kept.taken_over(town.buildings, building, named) == 0
+        kept.taken_over_units(town.buildings, building, named) == 0
       }
 
-      prove kept.inherited_by(id) == 0
+      prove kept.inherited_units(id) == 0
     }
   }
 }
