@@ -26,13 +26,17 @@ pub data Totals {
 // The area that the buildings need.
 pub fn Totals.needed(self) -> Area { @standing - @shared }
 
+// What a step adds to a plot's totals. Either may be negative.
+data Change { standing: SquareMeters = 0, shared: SquareMeters = 0 }
+
 pub type History {
   pub readonly ledger: Ledger,
   pub readonly totals: List<Totals>,  // One for each plot.
   pub readonly transfers: List<TransferOutcome> = [],
   quotas: List<Quota> = [],  // One for each account in the ledger.
 
-  // The kept replacements on the day that the replay has reached. The town has those of its last.
+  // The kept replacements on the day that the replay has reached. See kept.stet for why the
+  // town has its own.
   kept: Kept = Kept(),
 
   // For a day, the old buildings that a division then separates from a successor, each with that.
@@ -234,14 +238,10 @@ fn History.open(edit self, town: Town, index: PlotIndex) {
 // A building that replaces others is only booked with what it adds to them.
 fn History.build(edit self, town: Town, building: Building, as_of: Date) {
   proved require @adds_up(town)
-  claim @adds_up(town) and has_same_plots(@ledger.accounts, (old @ledger).accounts)
-  claim if (old self).explains_sources(town) { @explains_sources(town) }
+  claim @differs_only_in_buildings(old self, town)
   claim every plot, totals in old @totals {
     @totals[plot].standing.units == totals.standing.units + floor_area_on(town, building, plot)
   }
-
-  // It changes no earlier transfer, and renews no limit.
-  claim @transfers == old @transfers and @quotas == old @quotas
 
   // A demolition that's dated after the settlement has no effect.
   day = min(building.date else as_of, as_of)
@@ -255,7 +255,7 @@ fn History.build(edit self, town: Town, building: Building, as_of: Date) {
 
   shared = @kept.shared_area(building)
   plot = town.index_of(building.plot)
-  add_standing(edit @totals, town, plot, building.floor_area, shared)
+  change_totals(edit @totals, town, plot, Change { standing: building.floor_area, shared })
   @ledger.build(site_of(town, @ledger, plot), building.floor_area - shared)
   proof same_plots_have_the_same_sizes(@ledger, old @ledger)
 }
@@ -264,10 +264,8 @@ fn History.build(edit self, town: Town, building: Building, as_of: Date) {
 // booked before the plot is divided, as they would be if they had never been named.
 fn History.separate(edit self, town: Town, day: Date) {
   proved require @adds_up(town)
-  claim @adds_up(town) and has_same_plots(@ledger.accounts, (old @ledger).accounts)
-  claim if (old self).explains_sources(town) { @explains_sources(town) }
+  claim @differs_only_in_buildings(old self, town)
   claim every plot, totals in old @totals { @totals[plot].standing == totals.standing }
-  claim @transfers == old @transfers and @quotas == old @quotas
 
   var losses = List<Unshared>()
   for (id, successor) in @separations.swap_remove(day) else [] {
@@ -280,15 +278,13 @@ fn History.separate(edit self, town: Town, day: Date) {
 // Books the area that buildings no longer share with their old ones.
 fn History.unshare(edit self, town: Town, losses: [Unshared]) {
   proved require @adds_up(town)
-  claim @adds_up(town) and has_same_plots(@ledger.accounts, (old @ledger).accounts)
-  claim if (old self).explains_sources(town) { @explains_sources(town) }
+  claim @differs_only_in_buildings(old self, town)
   claim every plot, totals in old @totals { @totals[plot].standing == totals.standing }
-  claim @transfers == old @transfers and @quotas == old @quotas
 
   for loss in losses {
     if loss.area == 0 { continue }
     plot = town.index_of(loss.plot)
-    add_standing(edit @totals, town, plot, 0, -SquareMeters(loss.area))
+    change_totals(edit @totals, town, plot, Change { shared: -SquareMeters(loss.area) })
     @ledger.build(site_of(town, @ledger, plot), loss.area)
   }
 
@@ -299,59 +295,52 @@ fn History.unshare(edit self, town: Town, losses: [Unshared]) {
 // area of a building that stays is never up for others to take.
 fn History.demolish(edit self, town: Town, building: Building) {
   proved require @adds_up(town)
-  claim @adds_up(town) and has_same_plots(@ledger.accounts, (old @ledger).accounts)
-  claim if (old self).explains_sources(town) { @explains_sources(town) }
+  claim @differs_only_in_buildings(old self, town)
   claim every plot, totals in old @totals {
     @totals[plot].standing.units == totals.standing.units - floor_area_on(town, building, plot)
   }
 
-  // It changes no earlier transfer, and renews no limit.
-  claim @transfers == old @transfers and @quotas == old @quotas
-
   plot = town.index_of(building.plot)
   site = site_of(town, @ledger, plot)
-  var freed = SquareMeters(building.floor_area)
-  add_standing(edit @totals, town, plot, -freed, 0)
-  spec cleared = @totals
-  for loss in @kept.remove(building, town.buildings) {
-    invariant @totals.size == cleared.size and every index, totals in cleared {
-      @totals[index] == Totals { ..totals, shared: @totals[index].shared }
-    }
-
-    invariant every index, account in @ledger.accounts {
-      lost = cleared[index].shared.units - @totals[index].shared.units
-      all_lost = building.floor_area.units - freed.units
-      (not account.parts.is_empty() or lost == if index == site { all_lost } else { 0 })
-        and (account.parent is not none
-          or lost == if @ledger.accounts[site].original == index { all_lost } else { 0 })
-    }
-
-    if loss.area == 0 { continue }
-    named = town.index_of(loss.plot)
-    if site_of(town, @ledger, named) != site {
-      panic("buildings that share area stand on one plot")
-    }
-
-    add_standing(edit @totals, town, named, 0, -SquareMeters(loss.area))
-    freed -= loss.area
-  }
+  change_totals(edit @totals, town, plot, Change { standing: -SquareMeters(building.floor_area) })
+  losses = @kept.remove(building, town.buildings)
+  freed = SquareMeters(building.floor_area) - end_sharing(edit @totals, town, @ledger, site, losses)
 
   // More may be needed, if it stood between old buildings and a newer one.
   if freed < 0 { @ledger.build(site, -freed) } else { @ledger.demolish(site, freed) }
   proof same_plots_have_the_same_sizes(@ledger, old @ledger)
 }
 
-// Adds to the floor area on a plot, and on every plot that it was cut from.
-fn add_standing(
+// Takes the losses on one site off the totals, and returns their sum for the caller to book.
+fn end_sharing(
   edit totals: List<Totals>,
   town: Town,
-  plot: PlotIndex,
-  area: SquareMeters,
-  shared: SquareMeters,
-) {
+  ledger: Ledger,
+  site: PlotIndex,
+  losses: [Unshared],
+) -> Area {
+  proved require ledger.follows(town) and totals.size == town.plots.size
+  claim has_lost_sharing(totals, old totals, ledger, site, result)
+
+  var lost: Area = 0
+  for loss in losses {
+    invariant has_lost_sharing(totals, old totals, ledger, site, lost)
+
+    if loss.area == 0 { continue }
+    plot = town.index_of(loss.plot)
+    if site_of(town, ledger, plot) != site { panic("buildings that share area stand on one plot") }
+    change_totals(edit totals, town, plot, Change { shared: -SquareMeters(loss.area) })
+    lost += loss.area
+  }
+
+  lost
+}
+
+// Changes the totals of a plot, and of every plot that it was cut from.
+fn change_totals(edit totals: List<Totals>, town: Town, plot: PlotIndex, change: Change) {
   claim totals.size == (old totals).size and every index, before in old totals {
     if is_within(town.plots, plot, index) {
-      totals[index].has_more_than(before, area, shared)
+      totals[index].is_changed_by(before, change)
     } else {
       totals[index] == before
     }
@@ -361,14 +350,14 @@ fn add_standing(
   for at, ancestor in lineage {
     invariant totals.size == (old totals).size and every index, before in old totals {
       if lineage[..at].has(index) {
-        totals[index].has_more_than(before, area, shared)
+        totals[index].is_changed_by(before, change)
       } else {
         totals[index] == before
       }
     }
 
-    totals[ancestor].standing += area
-    totals[ancestor].shared += shared
+    totals[ancestor].standing += change.standing
+    totals[ancestor].shared += change.shared
   }
 }
 

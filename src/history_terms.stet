@@ -46,14 +46,41 @@ pub spec fn History.has_divided_by(self, town: Town, day: Date) -> Bool {
   }
 }
 
-// Whether the totals differ from those before only by this much floor area, and this much sharing.
-spec fn Totals.has_more_than(
-  self,
-  before: Totals,
-  area: SquareMeters,
-  shared: SquareMeters,
-) -> Bool {
+// What every step that builds or demolishes has in common. The history still adds up, no plot's
+// holding or source changes, and it changes no earlier transfer and renews no limit.
+spec fn History.differs_only_in_buildings(self, before: History, town: Town) -> Bool {
+  @adds_up(town)
+    and has_same_plots(@ledger.accounts, before.ledger.accounts)
+    and (if before.explains_sources(town) { @explains_sources(town) })
+    and @transfers == before.transfers
+    and @quotas == before.quotas
+}
+
+// Whether the totals differ from those before by just this change.
+spec fn Totals.is_changed_by(self, before: Totals, change: Change) -> Bool {
   self == Totals { ..before, standing: @standing, shared: @shared }
-    and @standing.units == before.standing.units + area.units
-    and @shared.units == before.shared.units + shared.units
+    and @standing.units == before.standing.units + change.standing.units
+    and @shared.units == before.shared.units + change.shared.units
+}
+
+// Whether only sharing has changed. The site and its original plot share that much less, and the
+// other undivided or original plots as much as before.
+spec fn has_lost_sharing(
+  after: [Totals],
+  before: [Totals],
+  ledger: Ledger,
+  site: PlotIndex,
+  area: Area,
+) -> Bool {
+  ledger.accounts.size <= before.size
+    and after.size == before.size
+    and (every plot, totals in before {
+      after[plot] == Totals { ..totals, shared: after[plot].shared }
+    })
+    and every plot, account in ledger.accounts {
+      lost = before[plot].shared.units - after[plot].shared.units
+      (not account.parts.is_empty() or lost == if plot == site { area.units } else { 0 })
+        and (account.parent is not none
+          or lost == if ledger.accounts.get(site)?.original == plot { area.units } else { 0 })
+    }
 }
