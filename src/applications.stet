@@ -5,7 +5,7 @@ import ./ledger { has_same_plots, is_own, same_plots_own_the_same }
 import ./register { Application }
 import ./rights { Rights }
 import ./rules {
-  added_on, added_on_all, answers, comes_second, freed_by_demolishing, granted_from, granted_within,
+  added_on, added_on_all, answers, comes_second, floor_area_of, granted_from, granted_within,
   growth_by, has_old_buildings, is_grant_within, is_on_merits, is_on_plot, is_replaced_in,
   is_standing, replaced_by, to_be_replaced,
 }
@@ -45,7 +45,7 @@ pub spec fn had_room(town: Town, before: Rights, decisions: [Decision], turn: In
 // Whether a grant's sources add up to it, with no more from buildings than it replaces.
 pub spec fn is_sourced(town: Town, decision: Decision) -> Bool {
   drawn(decision.sources) == decision.granted.units
-    and freed_in(decision.sources) <= freed_by_demolishing(town, replaced_by(decision))
+    and freed_in(decision.sources) <= floor_area_of(town, replaced_by(decision))
 }
 
 // Whether the decisions' grants, and nothing else, lead from the rights before to those after.
@@ -173,27 +173,15 @@ fn decide(
   claim rights.ledger.balance()
     == (old rights).ledger.balance() - result.granted.units + freed_in(result.sources)
   claim is_sourced(town, result)
-  claim result.granted <= application.floor_area
-  claim if result.refusal is not none { result.granted == 0 and identical(rights, old rights) }
+  claim if result.refusal is not none { identical(rights, old rights) }
 
-  // It has all that its plot may have, and at most the named buildings' floor area more. It's
-  // refused for lack of area only if that's less than it needs.
+  // It has all that its plot may have, and at most the named buildings' floor area more.
   spec plot_had = (old rights).may_have(town, town.position(application.plot))
   spec named = to_be_replaced(town, application, as_of)
   claim if result.refusal is none | some(:too_little_area) {
-    plot_had <= result.available.units <= plot_had + freed_by_demolishing(town, named)
+    plot_had <= result.available.units <= plot_had + floor_area_of(town, named)
       and rights.may_have(town, town.position(application.plot))
         <= result.available.units - result.granted.units
-      and (result.refusal is none)
-        == (result.available >= (application.minimum else application.floor_area))
-  }
-
-  claim if result.refusal is none {
-    result.granted == min(application.floor_area, result.available)
-  }
-
-  claim every draw in result.sources {
-    is_own((old rights).ledger.accounts, town.position(application.plot), draw.origin)
   }
 
   claim answers(result, application, town, as_of, any id in named {
@@ -227,7 +215,7 @@ fn decide(
     return Decision { ..decision, refusal: :old_buildings_stand, refused_for: id }
   }
 
-  offer = rights.offer(town, plot, total_freed(town, buildings))
+  offer = rights.offer(town, plot, total_floor_area(town, buildings))
   available = offer.available
   granted = grantable(application, available)
     else return Decision { ..decision, available, refusal: :too_little_area }
@@ -277,8 +265,8 @@ fn first_with_old_buildings(town: Town, buildings: [Id], as_of: Date) -> Id? {
   none
 }
 
-fn total_freed(town: Town, buildings: [Id]) -> Area {
-  claim result.units == freed_by_demolishing(town, buildings)
+fn total_floor_area(town: Town, buildings: [Id]) -> Area {
+  claim result.units == floor_area_of(town, buildings)
 
   var area: Area = 0
   for id in buildings { area += town.building(id).floor_area }

@@ -145,8 +145,11 @@ spec fn Kept.taken_over_units(
   if @successors.get(id) == building.id { @needed_units(buildings, id) } else { 0 }
 }
 
-// How much of a building's floor area is supported by area that's booked for others.
+// How much of a building's floor area is supported by the area of the old buildings that it counts
+// in place of, or by room that it borrows from a lapsing consent.
 pub spec fn Kept.shared_units(self, building: Building) -> Int {
+  claim 0 <= result <= building.floor_area.units
+
   borrowed = @borrowed.get(building.id) else 0
   offered = @shared_while_lapsing.get(building.id)?.units
     else (@inherited_units(building.id) + borrowed.units)

@@ -90,16 +90,8 @@ pub spec fn comes_second(
   }
 }
 
-// How much of a building is supported by the area of the old buildings that it counts in place of,
-// or by room that it borrows from a lapsing consent.
-pub spec fn shared_with_old(town: Town, building: Building) -> Int {
-  claim 0 <= result <= building.floor_area.units
-
-  town.kept.shared_units(building)
-}
-
-// The floor area of the buildings.
-pub spec fn freed_by_demolishing(town: Town, buildings: [Id]) -> Int {
+// The floor area of the buildings. On an overbuilt plot, demolishing them frees less than that.
+pub spec fn floor_area_of(town: Town, buildings: [Id]) -> Int {
   claim result >= 0
 
   buildings.sum(id => if town.buildings.get(id) is some(building) {
@@ -111,7 +103,7 @@ pub spec fn freed_by_demolishing(town: Town, buildings: [Id]) -> Int {
 
 // How much more floor area stands once the project is carried out. It may be negative.
 pub spec fn growth_by(town: Town, decision: Decision) -> Int {
-  decision.granted.units - freed_by_demolishing(town, replaced_by(decision))
+  decision.granted.units - floor_area_of(town, replaced_by(decision))
 }
 
 // What the grants on one plot add to the buildings that they replace, if any.
@@ -131,7 +123,7 @@ pub spec fn added_on(town: Town, decisions: [Decision], plot: Int) -> Int {
 pub spec fn replaces_alone(town: Town, decisions: [Decision], turn: Int, as_of: Date) -> Bool {
   decision = decisions.get(turn) else return false
   buildings = replaced_by(decision)
-  freed_in(decision.sources) <= freed_by_demolishing(town, buildings)
+  freed_in(decision.sources) <= floor_area_of(town, buildings)
     and buildings.all_distinct(id => id)
     and every id in buildings {
       is_standing(town, id, as_of)
@@ -295,7 +287,7 @@ pub spec fn needed_on(town: Town, register: Register, plot: Int) -> Int {
 
 pub spec fn shared_on(town: Town, register: Register, plot: Int) -> Int {
   register.buildings.sum(building => if is_within(town.plots, town.position(building.plot), plot) {
-    shared_with_old(town, building)
+    town.kept.shared_units(building)
   } else {
     0
   })

@@ -34,20 +34,10 @@ proof fn least_headroom_falls(
   decreases max(other, 0)
 
   is_within_same_original(town, plot, other)
+  is_within_parent(town.plots, plot, other)
   if town.plots[other].parent is some(parent) {
     least_headroom_falls(town, before, after, plot, area, parent)
   }
-}
-
-proof fn is_within_same_original(town: Town, part: Int, plot: Int) {
-  claim if is_within(town.plots, part, plot) { town.original(part) == town.original(plot) }
-  claim if is_within(town.plots, part, plot) and town.plots.get(plot)?.parent is some(parent) {
-    is_within(town.plots, part, parent)
-  }
-
-  decreases max(part, 0)
-
-  if town.plots.get(part)?.parent is some(parent) { is_within_same_original(town, parent, plot) }
 }
 
 proof fn headroom_is_used(

@@ -1,7 +1,7 @@
 // Lemmas about plots and their divisions.
 part of town
 
-proof fn is_within_parent(plots: [Plot], part: Int, plot: Int) {
+pub proof fn is_within_parent(plots: [Plot], part: Int, plot: Int) {
   about is_within(plots, part, plot)
   claim if is_within(plots, part, plot)
       and plots.get(plot)?.parent is some(parent)
@@ -27,4 +27,11 @@ pub proof fn is_within_original(town: Town, part: Int, original: Int) {
   decreases max(part, 0)
 
   if town.plots.get(part)?.parent is some(parent) { is_within_original(town, parent, original) }
+}
+
+pub proof fn is_within_same_original(town: Town, part: Int, plot: Int) {
+  claim if is_within(town.plots, part, plot) { town.original(part) == town.original(plot) }
+  decreases max(part, 0)
+
+  if town.plots.get(part)?.parent is some(parent) { is_within_same_original(town, parent, plot) }
 }
