@@ -1,23 +1,14 @@
 import ./floor_area { settle }
-import ./register { Building, Register, StatedArea }
+import ./register { Building, Register }
 import ./samples {
-  application, building, division, grants, moves, statement, town_of, transfer, year, unsupported,
+  application, building, division, grants, moves, neighbors, standing, statement, transfer,
+  unsupported, until, year,
 }
 import ./source { Draw, Origin }
-import ./units { Id }
-
-fn demolished(id: Id, plot: Id, floor_area: StatedArea, when: Int) -> Building {
-  Building { id, plot, floor_area, demolished: year(when) }
-}
-
-// P and Q may carry 500 each.
-fn neighbors(take buildings: List<Building>) -> Register {
-  Register { ..town_of([("P", 1000), ("Q", 1000)]), adjoining: [("P", "Q")], buildings }
-}
 
 test "a demolition frees area from its day on, unless that's after the settlement" {
   settled = settle(Register {
-    ..neighbors([demolished("house", "P", 420, 2022), demolished("shed", "P", 30, 2028)]),
+    ..neighbors([until(standing("house", "P", 420), 2022), until(standing("shed", "P", 30), 2028)]),
     transfers: [transfer("T1", 2020, "P", "Q", 200), transfer("T2", 2022, "P", "Q", 100)],
   })
 
@@ -28,9 +19,9 @@ test "a demolition frees area from its day on, unless that's after the settlemen
 test "a building may be gone by the day of a division, or of the settlement" {
   settled = settle(Register {
     ..neighbors([
-      demolished("mill", "P", 200, 2015),
+      until(standing("mill", "P", 200), 2015),
       building("Pa", 350),
-      demolished("barn", "Pa", 450, 2027),
+      until(standing("barn", "Pa", 450), 2027),
     ]),
     divisions: [division("P", 2015, [("Pa", 800), ("Pb", 200)])],
     adjoining: [("Pb", "Q")],
@@ -48,7 +39,7 @@ test "a building may be gone by the day of a division, or of the settlement" {
 
 test "a building may name a part that's only cut off after it's gone" {
   settled = settle(Register {
-    ..neighbors([demolished("mill", "Pa", 500, 2010)]),
+    ..neighbors([until(standing("mill", "Pa", 500), 2010)]),
     divisions: [division("P", 2015, [("Pa", 800), ("Pb", 200)])],
     applications: [application("a", "Pa", 400), application("b", "Pb", 100)],
   })
@@ -62,7 +53,7 @@ test "on one day a demolition comes before a building" {
     ..neighbors([
       Building { ..building("Pb", 200), date: year(2020) },
       Building { ..building("Pc", 200), date: year(2020) },
-      demolished("mill", "Pa", 300, 2020),
+      until(standing("mill", "Pa", 300), 2020),
       building("Pa", 200),
     ]),
     divisions: [division("P", 2015, [("Pa", 200), ("Pc", 400), ("Pb", 400)])],
@@ -74,7 +65,10 @@ test "on one day a demolition comes before a building" {
 
 test "a demolition renews no limit on giving or receiving" {
   var register = Register {
-    ..neighbors([demolished("house", "P", 400, 2021), demolished("hall", "Q", 600, 2021)]),
+    ..neighbors([
+      until(standing("house", "P", 400), 2021),
+      until(standing("hall", "Q", 600), 2021),
+    ]),
     transfers: [transfer("T1", 2020, "P", "Q", 100), transfer("T2", 2022, "P", "Q", 100)],
   }
 

@@ -3,7 +3,7 @@ import ./samples
 
 // Each building stands on a plot of its own name, so that a loss shows whose it is.
 fn named(id: Id, floor_area: StatedArea, take replaces: List<Id> = []) -> Building {
-  samples.kept(id, id, floor_area, 2020, replaces)
+  Building { ..samples.dated(id, id, floor_area, 2020), replaces }
 }
 
 fn by_id(buildings: [Building]) -> Map<Id, Building> {

@@ -3,20 +3,10 @@ import ./instructions { with_grants_kept }
 import ./register { Application, Building, Division, Register, StatedArea }
 import ./report
 import ./samples {
-  application, day, day_after, division, grants, kept, moves, statement, town_of, transfer, until,
-  year, unsupported,
+  application, dated, day, day_after, division, figures, grants, kept, moves, neighbors, replacing,
+  standing, statement, town_of, transfer, unsupported, until, year,
 }
-import ./settlement { Settlement }
-import ./units { Area, Id }
-
-fn standing(id: Id, plot: Id, floor_area: StatedArea) -> Building {
-  Building { id, plot, floor_area }
-}
-
-// P and Q may carry 500 each.
-fn neighbors(take buildings: List<Building>) -> Register {
-  Register { ..town_of([("P", 1000), ("Q", 1000)]), adjoining: [("P", "Q")], buildings }
-}
+import ./units { Id }
 
 // The estate may carry 1,000, and is divided into two equal parts in 2020.
 fn estate(take buildings: List<Building>) -> Register {
@@ -29,16 +19,6 @@ fn estate(take buildings: List<Building>) -> Register {
 
 fn all_it_can_get(id: Id, plot: Id, take replaces: List<Id> = []) -> Application {
   Application { ..application(id, plot, 9000), minimum: 1, replaces }
-}
-
-fn replacing(id: Id, plot: Id, floor_area: StatedArea, take replaces: List<Id>) -> Application {
-  Application { ..application(id, plot, floor_area), replaces }
-}
-
-// A plot's `built`, `overbuilt` and `retained`.
-fn figures(settled: Settlement, id: Id) -> Text {
-  plot = statement(settled, id)
-  "{plot.built} {plot.overbuilt} {plot.retained}"
 }
 
 test "a kept replacement counts in place of the old building, before or after the division" {
@@ -57,7 +37,7 @@ test "one that's dated after the settlement counts too, and a building that's go
   settled = settle(Register {
     ..neighbors([
       until(standing("house", "P", 250), 2028),
-      kept("annex", "P", 50, 1990, []),
+      dated("annex", "P", 50, 1990),
       until(standing("shed", each("P", "Q"), 30), 2021),
       kept("flats", "P", 380, 2029, ["house", "annex", "shed"]),
     ]),
@@ -113,7 +93,7 @@ test "only the old buildings that still stand count again" {
 test "the old building's area stays with its plot, though another part's building lacks support" {
   register = estate([
     until(standing("house", "east", 400), each(2025, 2099)),
-    kept("hall", "west", 700, 2021, []),
+    dated("hall", "west", 700, 2021),
     until(kept("flats", "east", 400, 2022, ["house"]), 2023),
     kept("villa", "east", 450, 2024, ["house"]),
   ])
@@ -249,7 +229,7 @@ test "a part that keeps to its share isn't overbuilt by another part's replaced 
   settled = settle(Register {
     ..estate([
       standing("mill", "east", 900),
-      kept("villa", "west", 400, 2021, []),
+      dated("villa", "west", 400, 2021),
       kept("cottage", "east", 300, 2028, ["mill"]),
     ]),
     applications: [application("garage", "west", 50)],
@@ -261,7 +241,7 @@ test "a part that keeps to its share isn't overbuilt by another part's replaced 
 }
 
 test "of two parts, only the one that's beyond its holding is overbuilt" {
-  var register = estate([standing("mill", "east", 700), kept("villa", "west", 500, 2021, [])])
+  var register = estate([standing("mill", "east", 700), dated("villa", "west", 500, 2021)])
   expect figures(settle(register), "east") == "700.00 200.00 0.00"
   expect figures(settle(register), "west") == "500.00 0.00 0.00"
 
@@ -472,7 +452,7 @@ test "a kept building can't be replaced while an old one stands, but can lapse a
 
 test "a grant that replaces a building dated after the settlement can be kept" {
   register = Register {
-    ..neighbors([kept("hall", "P", 400, 2028, [])]),
+    ..neighbors([dated("hall", "P", 400, 2028)]),
     applications: [replacing("flats", "P", 450, ["hall"])],
   }
 
@@ -497,7 +477,7 @@ test "so can one that replaces a grant which was kept on the same day" {
 
 test "a grant that's dated after a division leaves out the old buildings on other parts" {
   var register = halved("2027-01-08", "2027-01-09")
-  register.buildings = [kept("hall", "east", 400, 2028, []), standing("barn", "west", 400)]
+  register.buildings = [dated("hall", "east", 400, 2028), standing("barn", "west", 400)]
   register.applications = [replacing("flats", "P", 500, ["hall", "barn"])]
   var later = with_grants_kept(register, settle(register))
   expect later.buildings[2].replaces == ["hall"]

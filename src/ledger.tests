@@ -15,8 +15,9 @@ fn divided(built: [Area; 3]) -> Ledger {
   ledger
 }
 
-// The floor area of the plot's buildings that has no support, or is beyond its share.
-fn Ledger.overbuilt(self, plot: PlotIndex) -> Area {
+// The floor area of the plot's buildings that has no support, or is beyond its share. A part that
+// keeps to its share may have some, so this isn't a settlement's `overbuilt`.
+fn Ledger.shortfall(self, plot: PlotIndex) -> Area {
   @accounts[plot].uncovered + max(-@accounts[plot].share_left, 0)
 }
 
@@ -33,15 +34,15 @@ test "each part keeps what is unused of its share" {
 
 test "an overbuilt part leaves one remainder for the others to compete for" {
   var ledger = divided([400, 0, 0])
-  expect ledger.overbuilt(1) == 200 and ledger.all_available() == [100, 0, 100, 100]
+  expect ledger.shortfall(1) == 200 and ledger.all_available() == [100, 0, 100, 100]
   expect ledger.grant(3, "house", 70) == [Draw { area: 70, origin: Origin { land: "P" } }]
   expect ledger.all_available() == [30, 0, 30, 30]
 }
 
-test "the parts of an overbuilt plot get nothing, and only the overbuilt part is called so" {
+test "an overbuilt plot's parts get nothing, and only the one beyond its share has a shortfall" {
   ledger = divided([600, 100, 0])
   expect ledger.all_available() == [0, 0, 0, 0]
-  expect ledger.overbuilt(1) == 400 and ledger.overbuilt(2) == 0
+  expect ledger.shortfall(1) == 400 and ledger.shortfall(2) == 0
 }
 
 test "a building that exceeds a share after the division also uses up the remainder" {
@@ -80,18 +81,18 @@ test "area that an overbuilt part receives goes back to the other parts first" {
   var ledger = divided([400, 0, 0])
   ledger.open("N", 300)
   ledger.transfer("T", 4, 1, 150)
-  expect ledger.overbuilt(1) == 50 and ledger.all_available() == [250, 0, 150, 150, 150]
+  expect ledger.shortfall(1) == 50 and ledger.all_available() == [250, 0, 150, 150, 150]
   ledger.transfer("U", 4, 1, 80)
-  expect ledger.overbuilt(1) == 0 and ledger.all_available() == [300, 30, 150, 150, 70]
+  expect ledger.shortfall(1) == 0 and ledger.all_available() == [300, 30, 150, 150, 70]
 }
 
 test "area that is given back covers a standing building before anyone can apply for it" {
   var ledger = divided([400, 0, 0])
   ledger.build(2, 150)
-  expect ledger.overbuilt(2) == 50
+  expect ledger.shortfall(2) == 50
   ledger.open("N", 80)
   ledger.transfer("T", 4, 1, 80)
-  expect ledger.overbuilt(2) == 0 and ledger.all_available() == [30, 0, 0, 30, 0]
+  expect ledger.shortfall(2) == 0 and ledger.all_available() == [30, 0, 0, 30, 0]
 }
 
 test "area is given back through every division that it was taken through" {
@@ -126,7 +127,7 @@ test "area that is given back covers the parts' buildings in the order of the pa
   ledger.build(2, 100)
   ledger.open("N", 130)
   ledger.transfer("T", 4, 1, 130)
-  expect ledger.overbuilt(2) == 0 and ledger.overbuilt(3) == 70
+  expect ledger.shortfall(2) == 0 and ledger.shortfall(3) == 70
 }
 
 // What each of the plot's own sources has unused, oldest first.
@@ -141,9 +142,9 @@ test "a demolition cancels what has no support, and then frees the newest source
   ledger.transfer("T", 1, 0, 100)
   ledger.build(0, 700)
   ledger.demolish(0, 60)
-  expect ledger.overbuilt(0) == 40 and ledger.unused_of(0) == [0, 0]
+  expect ledger.shortfall(0) == 40 and ledger.unused_of(0) == [0, 0]
   ledger.demolish(0, 110)
-  expect ledger.overbuilt(0) == 0 and ledger.unused_of(0) == [0, 70]
+  expect ledger.shortfall(0) == 0 and ledger.unused_of(0) == [0, 70]
   ledger.demolish(0, 50)
   expect ledger.unused_of(0) == [20, 100]
 }
@@ -167,7 +168,7 @@ test "what a demolition returns covers the other parts' buildings first" {
   var ledger = divided([400, 100, 0])
   ledger.build(3, 70)
   ledger.demolish(2, 100)
-  expect ledger.overbuilt(3) == 0 and ledger.all_available() == [30, 0, 30, 30]
+  expect ledger.shortfall(3) == 0 and ledger.all_available() == [30, 0, 30, 30]
 }
 
 test "what a demolition returns goes back through every division, and makes good an excess" {

@@ -1,59 +1,34 @@
 import ./floor_area { settle }
-import ./register { Application, Building, Register, StatedArea }
+import ./register { Application, Register }
 import ./report
-import ./samples { application, division, grants, statement, town_of, transfer, year }
+import ./samples {
+  application, dated, division, figures, grants, neighbors, replacing, standing, statement, town_of,
+  transfer, until, year,
+}
 import ./settlement { Booking, Settlement }
 import ./units { Id }
-
-fn standing(id: Id, plot: Id, floor_area: StatedArea) -> Building {
-  Building { id, plot, floor_area }
-}
-
-fn replacing(
-  id: Id,
-  plot: Id,
-  floor_area: StatedArea,
-  take replaces: List<Id>,
-  minimum: StatedArea? = none,
-) -> Application {
-  Application { ..application(id, plot, floor_area), replaces, minimum }
-}
-
-// P and Q may carry 500 each. The applications are served as they're listed.
-fn neighbors(take buildings: List<Building>, take applications: List<Application>) -> Register {
-  Register {
-    ..town_of([("P", 1000), ("Q", 1000)]),
-    adjoining: [("P", "Q")],
-    buildings,
-    applications,
-  }
-}
 
 // The report's last section.
 fn served(settled: Settlement) -> Text {
   report.text(settled).cut_text("in the order served\n").1?.trim() else ""
 }
 
-// A plot's `built`, `overbuilt`, `retained`, `granted` and `remaining`.
-fn figures(settled: Settlement, id: Id) -> Text {
+fn granted_and_remaining(settled: Settlement, id: Id) -> Text {
   plot = statement(settled, id)
-  "{plot.built} {plot.overbuilt} {plot.retained} {plot.granted} {plot.remaining}"
+  "{plot.granted} {plot.remaining}"
 }
 
 test "a replacement takes the freed area first, and then unused area" {
   settled = settle(Register {
     ..neighbors(
-      [
-        standing("house", "P", 500),
-        Building { ..standing("annex", "P", 100), date: year(2021) },
-        Building { ..standing("shed", "P", 50), date: year(2022) },
-      ],
+      [standing("house", "P", 500), dated("annex", "P", 100, 2021), dated("shed", "P", 50, 2022)],
       [replacing("flats", "P", 700, ["annex", "house"]), application("garage", "P", 60)],
     ),
     transfers: [transfer("T1", 2020, "Q", "P", 300)],
   })
 
-  expect figures(settled, "P") == "650.00 0.00 150.00 700.00 50.00"
+  expect figures(settled, "P") == "650.00 0.00 150.00"
+  expect granted_and_remaining(settled, "P") == "700.00 50.00"
   expect served(settled) == """
     flats on P: granted 700.00 of 700.00, replacing annex, house
       450.00 from the land of P, freed by demolition
@@ -80,7 +55,8 @@ test "a building is replaced once, from its own plot, and keeps what its replace
     )
   )
 
-  expect figures(settled, "P") == "400.00 0.00 100.00 250.00 0.00"
+  expect figures(settled, "P") == "400.00 0.00 100.00"
+  expect granted_and_remaining(settled, "P") == "250.00 0.00"
   expect served(settled) == """
     tower on P: refused 600.00, as 500.00 is left
     cottage on P: granted 150.00 of 150.00, replacing house
@@ -104,8 +80,10 @@ test "an overbuilt part has no right to its old size, and the other parts gain n
     ],
   })
 
-  expect figures(settled, "farm") == "1100.00 600.00 0.00 500.00 0.00"
-  expect figures(settled, "east") == "0.00 0.00 400.00 0.00 150.00"
+  expect figures(settled, "farm") == "1100.00 600.00 0.00"
+  expect granted_and_remaining(settled, "farm") == "500.00 0.00"
+  expect figures(settled, "east") == "0.00 0.00 400.00"
+  expect granted_and_remaining(settled, "east") == "0.00 150.00"
   expect settled.contested.map(remainder => remainder.unused) == [400]
   expect served(settled) == """
     flats on west: granted 250.00 of 250.00
@@ -120,9 +98,9 @@ test "a building that's gone is ignored, and an approved one can be replaced" {
   settled = settle(Register {
     ..neighbors(
       [
-        Building { ..standing("hut", "P", 40), demolished: year(2019) },
+        until(standing("hut", "P", 40), 2019),
         standing("north", "P", 300),
-        Building { ..standing("south", "P", 300), date: year(2028) },
+        dated("south", "P", 300, 2028),
       ],
       [
         replacing("first", "P", 300, ["hut", "north"]),
@@ -133,7 +111,8 @@ test "a building that's gone is ignored, and an approved one can be replaced" {
     transfers: [transfer("T1", 2020, "Q", "P", 100)],
   })
 
-  expect figures(settled, "P") == "600.00 0.00 0.00 600.00 0.00"
+  expect figures(settled, "P") == "600.00 0.00 0.00"
+  expect granted_and_remaining(settled, "P") == "600.00 0.00"
   expect served(settled) == """
     first on P: granted 300.00 of 300.00, replacing north
       200.00 from the land of P, freed by demolition
@@ -196,10 +175,7 @@ test "a building stands on the undivided plot until the division, and then only 
 // A and B have shares of 250. A's house of 2021 lacks 60, and B bought 200 after it had built.
 fn short_of_area(take applications: List<Application>) -> Register {
   Register {
-    ..neighbors(
-      [standing("shed", "B", 100), Building { ..standing("house", "A", 460), date: year(2021) }],
-      applications,
-    ),
+    ..neighbors([standing("shed", "B", 100), dated("house", "A", 460, 2021)], applications),
     divisions: [division("P", 2010, [("A", 500), ("B", 500)])],
     adjoining: [("B", "Q")],
     transfers: [transfer("T", 2020, "Q", "B", 200)],
@@ -216,7 +192,8 @@ test "a part's replacement gets the freed area that another part's building does
     """
 
   // The hall is no larger than the shed, so the undivided plot would have as much left as before.
-  expect figures(settled, "B") == "100.00 0.00 140.00 100.00 140.00"
+  expect figures(settled, "B") == "100.00 0.00 140.00"
+  expect granted_and_remaining(settled, "B") == "100.00 140.00"
 }
 
 test "a replacement on a part gets no more than the undivided plot would have left" {

@@ -21,12 +21,34 @@ pub fn town_of(plots: [(Id, StatedArea)]) -> Register {
   }
 }
 
+// P and Q may carry 500 each. Applications of one priority are served as they're listed.
+pub fn neighbors(
+  take buildings: List<Building>,
+  take applications: List<Application> = [],
+) -> Register {
+  Register {
+    ..town_of([("P", 1000), ("Q", 1000)]),
+    adjoining: [("P", "Q")],
+    buildings,
+    applications,
+  }
+}
+
 pub fn division(plot: Id, when: Int, parts: [(Id, StatedArea)]) -> Division {
   Division { plot, date: year(when), parts: parts.map(((id, land)) => Part { id, land }) }
 }
 
 pub fn building(plot: Id, floor_area: StatedArea) -> Building {
-  Building { id: "house on {plot}", plot, floor_area }
+  standing("house on {plot}", plot, floor_area)
+}
+
+// A building with no date.
+pub fn standing(id: Id, plot: Id, floor_area: StatedArea) -> Building {
+  Building { id, plot, floor_area }
+}
+
+pub fn dated(id: Id, plot: Id, floor_area: StatedArea, when: Int) -> Building {
+  Building { id, plot, floor_area, date: year(when) }
 }
 
 // A replacement grant that's kept as a building.
@@ -37,7 +59,9 @@ pub fn kept(
   when: Int,
   take replaces: List<Id>,
 ) -> Building {
-  Building { id, plot, floor_area, date: year(when), replaces }
+  require not replaces.is_empty()
+
+  Building { ..dated(id, plot, floor_area, when), replaces }
 }
 
 pub fn until(take building: Building, when: Int) -> Building {
@@ -52,11 +76,28 @@ pub fn application(id: Id, plot: Id, floor_area: StatedArea, priority: Int = 1) 
   Application { id, plot, filed: year(2026), priority, floor_area }
 }
 
+pub fn replacing(
+  id: Id,
+  plot: Id,
+  floor_area: StatedArea,
+  take replaces: List<Id>,
+  minimum: StatedArea? = none,
+) -> Application {
+  Application { ..application(id, plot, floor_area), replaces, minimum }
+}
+
 pub fn statement(settled: Settlement, plot: Id) -> PlotStatement {
   settled.plots.first_where(statement => statement.id == plot) else panic("no such plot")
 }
 
-// How much of each plot's floor area no source supports. A settlement doesn't show that for a part.
+// A plot's `built`, `overbuilt` and `retained`.
+pub fn figures(settled: Settlement, id: Id) -> Text {
+  plot = statement(settled, id)
+  "{plot.built} {plot.overbuilt} {plot.retained}"
+}
+
+// How much of each plot's floor area no source supports. A settlement doesn't show that for a part,
+// so this replays the history and asks the library's own ledger.
 pub fn unsupported(register: Register) -> Map<Id, Area> {
   town = Town.of(register)
   var areas = Map<Id, Area>()

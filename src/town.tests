@@ -1,5 +1,5 @@
 import ./register { Application, Building }
-import ./samples { application, building, division, kept, town_of, transfer, until, year }
+import ./samples { application, building, dated, division, kept, town_of, transfer, until, year }
 
 fn problem_in(register: Register) -> Text {
   _ = Town.of(register) catch problem { return "{problem}" }
@@ -143,8 +143,8 @@ test "a building names each one that it replaces once, and only listed ones that
   expect problem_with([
     kept("flats", "Q", 1, 2022, replaces),
     Building { id: "house", plot: "Q", floor_area: 1 },
-    kept("shed", "Q", 1, 2021, []),
-    kept("twin", "Q", 1, each(2022, 2023), []),
+    dated("shed", "Q", 1, 2021),
+    dated("twin", "Q", 1, each(2022, 2023)),
   ]) == problem
 }
 
@@ -166,7 +166,7 @@ test "a replaced building may stand anywhere on a plot that's only divided later
   )
 
   (old_plot, new_plot) = each((one, other), (other, one))
-  house = kept("house", old_plot, 1, 2000, [])
+  house = dated("house", old_plot, 1, 2000)
   flats = until(kept("flats", new_plot, 1, 2022, ["house"]), 2030)
   elsewhere = "building flats replaces building house, which stands on another plot"
   expect problem_with([until(house, 2023), flats]) == if is_same { "none" } else { elsewhere }
@@ -184,7 +184,7 @@ test "two parts are other plots once their division is older than the new buildi
 
   (old_plot, new_plot): (Id, Id) = each(("C", other), (other, "C"))
   expect problem_with([
-    kept("house", old_plot, 1, 2000, []),
+    dated("house", old_plot, 1, 2000),
     kept("flats", new_plot, 1, when, ["house"]),
   ])
     == if is_same {
@@ -195,7 +195,7 @@ test "two parts are other plots once their division is older than the new buildi
 }
 
 test "two buildings may replace the same one in turn, but not at once" {
-  house = kept("house", "Q", 1, 2000, [])
+  house = dated("house", "Q", 1, 2000)
   flats = kept("flats", "Q", 1, 2022, ["house"])
   villa = kept("villa", "Q", 1, 2025, ["house"])
   expect problem_with([villa, house, each(flats, until(flats, 2026))])
