@@ -1,14 +1,19 @@
-// Checks the rules in NOTES.md on random towns. The checks read only the register and the
-// settlement, and use none of the library's helpers.
-import random { Rng }
+// Checks the rules in NOTES.md on random towns, against the model in model.tests. A settlement
+// doesn't show which part's buildings lack support, so the tests that need that ask the library's
+// ledger, by `samples.unsupported`.
+import random
 import ./instructions { with_grants_kept }
-import ./random_towns {
-  are_apart, is_separated_from, is_within, random_town, tangled_town, with_demolitions,
-  with_kept_replacements, with_replacements,
+import ./model {
+  added_by, any_outcome, built_on, date_of, entitlement_of, exists_on, for_buildings, freed_for,
+  given_by, gives_way, granted_from, granted_on, holding_of, is_separated_from, is_within,
+  left_if_whole, need_of, needed_on, needed_once_lapsed, old_ones, original_of, received_by,
+  replaced_by, stands, successors_of, zone_of,
 }
-import ./register { Application, Building, Plot, Zone }
+import ./random_towns {
+  random_town, tangled_town, with_demolitions, with_kept_replacements, with_replacements,
+}
+import ./register { Application, Building }
 import ./samples { day_after, statement, year }
-import ./source { Origin }
 import ./units { Id, SquareMeters }
 
 const town_count = 2000
@@ -27,156 +32,6 @@ fn any_town() -> Register { any_town_from(u64(each(0..town_count))) }
 fn any_town_with_replacements() -> Register {
   seed = u64(each(0..town_count))
   with_replacements(any_town_from(seed), seed)
-}
-
-fn original_of(register: Register, part: Id) -> Plot {
-  register.plots.first_where(plot => is_within(part, plot.id)) else panic("no such plot")
-}
-
-fn zone_of(register: Register, part: Id) -> Zone {
-  register.zones.first_where(zone => zone.id == original_of(register, part).zone)
-    else panic("no such zone")
-}
-
-fn entitlement_of(register: Register, plot: Plot) -> SquareMeters {
-  SquareMeters.units(plot.land.units * zone_of(register, plot.id).ratio.units / 10_000)
-}
-
-fn exists_on(register: Register, plot: Id, day: Date) -> Bool {
-  register.divisions.all(division => {
-    if division.date <= day {
-      division.plot != plot
-    } else {
-      not division.parts.any(part => part.id == plot)
-    }
-  })
-}
-
-fn stands(register: Register, building: Building) -> Bool {
-  (building.demolished else year(9999)) > register.as_of
-}
-
-// The standing buildings that count in this one's place, each until the next one's date.
-fn successors_of(register: Register, replaced: Building) -> List<Building> {
-  naming = register.buildings.filter(building => {
-    building.replaces.has(replaced.id)
-      and stands(register, building)
-      and stands(register, replaced)
-      and not are_apart(register, building.plot, replaced.plot, date_of(building))
-      and not is_separated_from(register, building, replaced, register.as_of)
-  })
-
-  var successors = List<Building>()
-  for building in naming.sorted_by(building => date_of(building)) {
-    if successors.last() is some(last) {
-      if is_separated_from(register, last, replaced, date_of(building)) {
-        _ = successors.pop()
-      } else if not last.is_gone_by(date_of(building)) {
-        continue
-      }
-    }
-
-    successors.push(building)
-  }
-
-  successors
-}
-
-fn date_of(building: Building) -> Date { building.date else year(1900) }
-
-// The standing buildings that this one counts in place of, at least for a while.
-fn old_ones(register: Register, building: Building) -> List<Building> {
-  register.buildings.filter(
-    other => building.replaces.has(other.id) and successors_of(register, other).has(building)
-  )
-}
-
-// Whether it's the first of two in turn, and only lapses after the settlement.
-fn gives_way(register: Register, building: Building) -> Bool {
-  old_ones(register, building).any(other => successors_of(register, other).last() != building)
-}
-
-// What would stand if every consent that gives way had lapsed, and the rest were used.
-fn counted_on(register: Register, plot: Id) -> List<Building> {
-  register.buildings.filter(building => {
-    is_within(building.plot, plot)
-      and stands(register, building)
-      and not gives_way(register, building)
-      and successors_of(register, building).all(successor => gives_way(register, successor))
-  })
-}
-
-fn built_on(register: Register, plot: Id) -> SquareMeters {
-  counted_on(register, plot).sum(building => building.floor_area)
-}
-
-fn need_of_old(register: Register, building: Building) -> SquareMeters {
-  var need: SquareMeters = 0
-  for other in old_ones(register, building) {
-    if not gives_way(register, other) { need += need_of(register, other) }
-  }
-
-  need
-}
-
-// There has to be area for the building, or else for those that count again if it lapses.
-fn need_of(register: Register, building: Building) -> SquareMeters {
-  max(building.floor_area, need_of_old(register, building))
-}
-
-fn added_by(register: Register, building: Building) -> SquareMeters {
-  need_of(register, building) - need_of_old(register, building)
-}
-
-fn needed_once_lapsed(register: Register, plot: Id) -> SquareMeters {
-  counted_on(register, plot).sum(building => need_of(register, building))
-}
-
-// The most that any of these could add together, if no two of them replace the same building.
-fn most_added(register: Register, projects: [Building]) -> SquareMeters {
-  first = projects.first() else return 0
-  taken = old_ones(register, first)
-  others = projects[1..].filter(other => not old_ones(register, other).any(each => taken.has(each)))
-  max(most_added(register, projects[1..]), added_by(register, first) + most_added(register, others))
-}
-
-// The same as `built_on`, unless a kept replacement is smaller than its old buildings, or than one
-// that gives way to it.
-fn needed_on(register: Register, plot: Id) -> SquareMeters {
-  kept = register.buildings.filter(
-    building => is_within(building.plot, plot) and not old_ones(register, building).is_empty()
-  )
-
-  staying = kept.filter(building => not gives_way(register, building))
-  if staying == kept { return needed_once_lapsed(register, plot) }
-  needed_once_lapsed(register, plot)
-    + most_added(register, kept)
-    - staying.sum(building => added_by(register, building))
-}
-
-fn granted_on(settled: Settlement, plot: Id) -> SquareMeters {
-  settled.decisions
-    .filter(decision => is_within(decision.plot, plot))
-    .sum(decision => decision.granted)
-}
-
-fn given_by(settled: Settlement, plot: Id) -> SquareMeters {
-  settled.transfers
-    .filter(transfer => is_within(transfer.from, plot))
-    .sum(transfer => transfer.moved)
-}
-
-fn received_by(settled: Settlement, plot: Id) -> SquareMeters {
-  settled.transfers.filter(transfer => is_within(transfer.to, plot)).sum(transfer => transfer.moved)
-}
-
-fn granted_from(settled: Settlement, origin: Origin) -> SquareMeters {
-  draws = settled.decisions.flat_map(decision => decision.sources)
-  draws.filter(draw => draw.origin == origin).sum(draw => draw.area)
-}
-
-fn for_buildings(source: SourceStatement) -> SquareMeters {
-  source.uses.filter(booking => booking.use is :buildings).sum(booking => booking.area)
 }
 
 test "no square meter supports two buildings" {
@@ -252,19 +107,6 @@ test "the parts of a plot together get exactly what it had unused" {
       entitlement_of(register, plot) + received_by(settled, plot.id) - given_by(settled, plot.id)
     expect granted_on(settled, plot.id) == max(holding - needed_on(register, plot.id), 0)
   }
-}
-
-// What the plot would have left after the grants if it had never been divided.
-fn left_if_whole(register: Register, settled: Settlement, plot: Id) -> SquareMeters {
-  settled.plots
-    .filter(part => is_within(part.id, plot))
-    .sum(
-      part => part.entitlement
-        + part.received
-        - part.given
-        - needed_on(register, part.id)
-        - part.granted
-    )
 }
 
 test "no grant leaves a divided plot with more floor area than it could carry whole" {
@@ -439,14 +281,6 @@ test "a remainder is listed as contested just where the parts' retained areas ov
   }
 }
 
-fn replaced_by(register: Register, decision: Decision) -> List<Building> {
-  register.buildings.filter(building => (decision.replaces else []).has(building.id))
-}
-
-fn freed_for(decision: Decision) -> SquareMeters {
-  decision.sources.filter(draw => draw.freed).sum(draw => draw.area)
-}
-
 // The town after its last record, so that a later settlement sees only what a test adds.
 fn as_of_2030(register: Register) -> Register {
   var settled = Register { ..register, as_of: year(2030) }
@@ -594,36 +428,6 @@ fn buildings_granted(settled: Settlement) -> List<Building> {
   })
 }
 
-// What would really stand if some of the register's replacements were carried out, and then some of
-// the grants, each with its own demolitions.
-fn any_outcome(edit rng: Rng, register: Register, grants: [Building]) -> List<Building> {
-  listed = register.buildings.filter(building => stands(register, building))
-  var outcome = List<Building>()
-  for building in listed.sorted_by(building => building.date else year(1900)) {
-    old_ones = listed.filter(other => building.replaces.has(other.id))
-    if old_ones.is_empty() or (old_ones.all(each => outcome.has(each)) and rng.below(2) == 0) {
-      carry_out(edit outcome, building)
-    }
-  }
-
-  for building in grants {
-    if rng.below(4) > 0 { carry_out(edit outcome, building) }
-  }
-
-  outcome
-}
-
-fn carry_out(edit standing: List<Building>, project: Building) {
-  standing.retain(building => not project.replaces.has(building.id))
-  standing.push(project)
-}
-
-fn holding_of(settled: Settlement, plot: Id) -> SquareMeters {
-  settled.plots
-    .filter(part => is_within(part.id, plot))
-    .sum(part => part.entitlement + part.received - part.given)
-}
-
 // Each application names the plot that its site belongs to on the day of the settlement, and is
 // filed by then. It may also replace a building on any part of that.
 fn with_all_in_time(take town: Register) -> Register {
@@ -748,7 +552,7 @@ test "a kept replacement settles as a new building of just what it adds would" {
   var rng = random.new(seed), kept = copy register, extended = copy register
   for at, house in register.buildings {
     when = 2013 + rng.below(16)
-    if (house.date else year(1900)) >= year(when) { continue }
+    if date_of(house) >= year(when) { continue }
     wing = Building { ..house, id: "K{at}", date: year(when) }
     flats = Building {
       ..wing,
@@ -774,8 +578,7 @@ test "the random kept replacements are smaller, chained, lapsed and across a div
     register = with_kept_replacements(with_demolitions(tangled_town(seed), seed), seed)
     for building in register.buildings {
       named = register.buildings.filter(
-        other => building.replaces.has(other.id)
-          and not other.is_gone_by(building.date else year(1900))
+        other => building.replaces.has(other.id) and not other.is_gone_by(date_of(building))
       )
 
       left = named.filter(other => stands(register, other))

@@ -1,5 +1,5 @@
 // What an office does when it follows README.md. Change the two together.
-import ./random_towns { are_apart }
+import ./model { are_apart }
 import ./register { Building, Register }
 import ./samples { day_after }
 import ./settlement { Settlement }

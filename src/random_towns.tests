@@ -2,10 +2,11 @@
 // and on the same days.
 import random { Rng }
 import time { Date }
+import ./model { are_apart, date_of, is_separated_from }
 import ./register {
   Application, Building, Division, Part, Plot, Register, StatedArea, Transfer, Zone,
 }
-import ./samples { day_after, year }
+import ./samples { year }
 import ./units { Id, SquareMeters }
 
 fn area_up_to(edit rng: Rng, square_meters: Int) -> StatedArea {
@@ -199,31 +200,9 @@ pub fn with_demolitions(take town: Register, seed: u64) -> Register {
   register
 }
 
-// In a random town, a part's id begins with the id of the plot that it was cut from.
-pub fn is_within(part: Id, plot: Id) -> Bool { part == plot or part.starts_with("{plot}.") }
-
-// Whether what stands on these two plots was on separate ones before that day began.
-pub fn are_apart(register: Register, one: Id, other: Id, day: Date) -> Bool {
-  if is_within(one, other) or is_within(other, one) { return false }
-  register.divisions.all(
-    division => division.date < day
-      or not (is_within(one, division.plot) and is_within(other, division.plot))
-  )
-}
-
-// Whether the building has stopped replacing the other one by that day, at a division.
-pub fn is_separated_from(
-  register: Register,
-  building: Building,
-  other: Building,
-  day: Date,
-) -> Bool {
-  are_apart(register, building.plot, other.plot, day_after(day))
-}
-
 // Whether a building on this plot could replace the other from that day on, in a sound register.
 fn is_replaceable(register: Register, other: Building, plot: Id, day: Date) -> Bool {
-  (other.date else year(1900)) < day
+  date_of(other) < day
     and (other.is_gone_by(day)
       or (not are_apart(register, plot, other.plot, day)
         and register.buildings.all(
