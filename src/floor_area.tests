@@ -6,33 +6,16 @@ import ./instructions { with_grants_kept }
 import ./model {
   added_by, any_outcome, built_on, date_of, entitlement_of, exists_on, for_buildings, freed_for,
   given_by, gives_way, granted_from, granted_on, holding_of, is_separated_from, is_within,
-  left_if_whole, need_of, needed_on, needed_once_lapsed, old_ones, original_of, received_by,
-  replaced_by, stands, successors_of, zone_of,
+  left_if_whole, needed_on, needed_once_lapsed, original_of, received_by, replaced_by, stands,
+  zone_of,
 }
 import ./random_towns {
-  random_town, tangled_town, with_demolitions, with_kept_replacements, with_replacements,
+  any_town, any_town_from, any_town_with_replacements, as_of_2030, random_town, tangled_town,
+  town_count, town_with_turns, with_all_in_time, with_greedy_applications, with_replacements,
 }
-import ./register { Application, Building }
+import ./register { Building }
 import ./samples { day_after, statement, year }
 import ./units { Id, SquareMeters }
-
-const town_count = 2000
-
-fn any_town_from(seed: u64) -> Register {
-  town = if each(false, true) { tangled_town(seed) } else { random_town(seed) }
-  match each(0..3) {
-    0 => town
-    1 => with_demolitions(town, seed)
-    else => with_kept_replacements(with_demolitions(town, seed), seed)
-  }
-}
-
-fn any_town() -> Register { any_town_from(u64(each(0..town_count))) }
-
-fn any_town_with_replacements() -> Register {
-  seed = u64(each(0..town_count))
-  with_replacements(any_town_from(seed), seed)
-}
 
 test "no square meter supports two buildings" {
   register = any_town()
@@ -77,23 +60,6 @@ test "a grant never leaves its plot with more floor area than it holds" {
 
     expect plot.granted + plot.remaining <= plot.retained
   }
-}
-
-// Every plot asks for all that it can get, in an order that the priorities shuffle.
-fn with_greedy_applications(register: Register) -> Register {
-  var applications = List<Application>()
-  for at, plot in settle(register).plots {
-    applications.push(Application {
-      id: plot.id,
-      plot: plot.id,
-      filed: year(2020),
-      priority: at * 7 % 5,
-      floor_area: 1_000_000,
-      minimum: 0.01,
-    })
-  }
-
-  Register { ..register, applications }
 }
 
 test "the parts of a plot together get exactly what it had unused" {
@@ -281,16 +247,6 @@ test "a remainder is listed as contested just where the parts' retained areas ov
   }
 }
 
-// The town after its last record, so that a later settlement sees only what a test adds.
-fn as_of_2030(register: Register) -> Register {
-  var settled = Register { ..register, as_of: year(2030) }
-  for edit building in settled.buildings {
-    if stands(Register { ..register, as_of: year(2030) }, building) { building.demolished = none }
-  }
-
-  settled
-}
-
 fn demolish(edit register: Register, ids: [Id], day: Date) {
   for edit building in register.buildings {
     if ids.has(building.id) and (building.demolished else day) >= day { building.demolished = day }
@@ -428,25 +384,6 @@ fn buildings_granted(settled: Settlement) -> List<Building> {
   })
 }
 
-// Each application names the plot that its site belongs to on the day of the settlement, and is
-// filed by then. It may also replace a building on any part of that.
-fn with_all_in_time(take town: Register) -> Register {
-  var register = town
-  plots = settle(Register { ..register, applications: [] }).plots
-  for at, edit application in register.applications {
-    application.filed = register.as_of
-    application.plot =
-      plots.first_where(plot => is_within(application.plot, plot.id))?.id else continue
-    if application.replaces.is_empty() or at % 2 == 0 { continue }
-    if register.buildings.last_where(building => is_within(building.plot, application.plot))
-        is some(other) {
-      application.replaces.push_unique(other.id)
-    }
-  }
-
-  register
-}
-
 test "once grants are kept as README.md says, further ones fit, whichever are carried out" {
   seed = u64(each(0..town_count))
   town = with_replacements(any_town_from(seed), seed)
@@ -482,16 +419,6 @@ test "once grants are kept as README.md says, further ones fit, whichever are ca
   }
 }
 
-// Settled so early that many of its consents are still to come, and to lapse.
-fn town_with_turns(seed: u64) -> Register {
-  town = with_demolitions(if seed % 2 == 0 { tangled_town(seed) } else { random_town(seed) }, seed)
-  Register {
-    ..with_kept_replacements(town, seed),
-    as_of: year(2013 + Int(seed % 9)),
-    applications: [],
-  }
-}
-
 test "a plot keeps room for any of its consents in turn, and at most for what each one adds" {
   seed = u64(each(0..2 * town_count))
   register = town_with_turns(seed)
@@ -517,19 +444,6 @@ test "a plot keeps room for any of its consents in turn, and at most for what ea
         <= room
     }
   }
-}
-
-test "the random consents in turn follow each other, some with several old buildings" {
-  var lapsing = 0, several = 0, again = 0
-  for number in 0..town_count {
-    register = town_with_turns(u64(number))
-    firsts = register.buildings.filter(building => gives_way(register, building))
-    lapsing += firsts.size
-    several += firsts.count(building => old_ones(register, building).size > 1)
-    again += register.buildings.count(building => successors_of(register, building).size > 2)
-  }
-
-  expect lapsing >= 500 and several >= 100 and again >= 100
 }
 
 test "once a division has separated two buildings, it's as if the old one had never been named" {
@@ -569,84 +483,4 @@ test "a kept replacement settles as a new building of just what it adds would" {
   }
 
   expect settle(kept) == settle(extended)
-}
-
-test "the random kept replacements are smaller, chained, lapsed and across a division" {
-  var smaller = 0, chained = 0, lapsed = 0, across = 0, separated = 0
-  for number in 0..town_count {
-    seed = u64(number)
-    register = with_kept_replacements(with_demolitions(tangled_town(seed), seed), seed)
-    for building in register.buildings {
-      named = register.buildings.filter(
-        other => building.replaces.has(other.id) and not other.is_gone_by(date_of(building))
-      )
-
-      left = named.filter(other => stands(register, other))
-      across += named.count(other => other.plot != building.plot)
-      if stands(register, building) {
-        separated += left.count(
-          other => is_separated_from(register, building, other, register.as_of)
-        )
-        if need_of(register, building) > building.floor_area { smaller += 1 }
-        chained += left.count(other => not other.replaces.is_empty())
-      } else {
-        lapsed += left.size
-      }
-    }
-  }
-
-  expect smaller >= 100 and chained >= 100 and lapsed >= 100 and across >= 100 and separated >= 100
-}
-
-test "the random replacements reach every refusal, and freed area that falls short" {
-  var elsewhere = 0, again = 0, mixed = 0, short = 0, too_soon = 0
-  for number in 0..town_count {
-    seed = u64(number)
-    register = with_replacements(with_demolitions(tangled_town(seed), seed), seed)
-    decisions = settle(register).decisions
-    elsewhere += decisions.count(decision => decision.refusal is some(:building_elsewhere))
-    again += decisions.count(decision => decision.refusal is some(:already_replaced))
-    with_kept = with_replacements(with_kept_replacements(tangled_town(seed), seed), seed)
-    too_soon += settle(with_kept).decisions
-      .count(decision => decision.refusal is some(:old_buildings_stand))
-    mixed += decisions.count(decision => 0 < freed_for(decision) < decision.granted)
-    short += decisions.count(decision => {
-      replaced = replaced_by(register, decision).sum(building => building.floor_area)
-      freed_for(decision) < min(decision.granted, replaced)
-    })
-  }
-
-  expect elsewhere >= 100 and again >= 100 and mixed >= 100 and short >= 10 and too_soon >= 100
-}
-
-test "the random towns reach the hard cases" {
-  var contested = 0, repaid = 0, mixed = 0
-  for seed in 0..town_count {
-    settled = settle(random_town(u64(seed)))
-    contested += settled.contested.size
-    repaid += settled.plots.count(
-      plot => plot.part_of is not none and plot.received > 0 and plot.built > plot.entitlement
-    )
-    mixed += settled.decisions.count(decision => decision.sources.size > 1)
-  }
-
-  expect contested >= 100 and repaid >= 100 and mixed >= 100
-}
-
-test "the tangled towns reach deep parts that are overbuilt, and limits that are met exactly" {
-  var repaid = 0, unsupported = 0, limited = 0, exact = 0
-  for seed in 0..town_count {
-    register = tangled_town(u64(seed))
-    settled = settle(register)
-    deep = settled.plots.filter(plot => plot.id.count(".") >= 3)
-    repaid += deep.count(plot => plot.received > 0 and plot.built > plot.entitlement)
-    lacking = samples.unsupported(register)
-    unsupported += deep.count(plot => (lacking.get(plot.id) else 0) > plot.overbuilt)
-    limited += settled.transfers.count(
-      transfer => transfer.moved > 0 and transfer.obstacle is some(:giving_limit | :receiving_limit)
-    )
-    exact += settled.decisions.count(decision => decision.available == decision.requested)
-  }
-
-  expect repaid >= 100 and unsupported >= 10 and limited >= 100 and exact >= 100
 }

@@ -2,7 +2,8 @@
 // and on the same days.
 import random { Rng }
 import time { Date }
-import ./model { are_apart, date_of, is_separated_from }
+import ./floor_area { settle }
+import ./model { are_apart, date_of, is_separated_from, is_within, stands_on }
 import ./register {
   Application, Building, Division, Part, Plot, Register, StatedArea, Transfer, Zone,
 }
@@ -276,4 +277,79 @@ pub fn with_replacements(take town: Register, seed: u64) -> Register {
   }
 
   register
+}
+
+// Every plot asks for all that it can get, in an order that the priorities shuffle.
+pub fn with_greedy_applications(register: Register) -> Register {
+  var applications = List<Application>()
+  for at, plot in settle(register).plots {
+    applications.push(Application {
+      id: plot.id,
+      plot: plot.id,
+      filed: year(2020),
+      priority: at * 7 % 5,
+      floor_area: 1_000_000,
+      minimum: 0.01,
+    })
+  }
+
+  Register { ..register, applications }
+}
+
+// Each application names the plot that its site belongs to on the day of the settlement, and is
+// filed by then. It may also replace a building on any part of that.
+pub fn with_all_in_time(take town: Register) -> Register {
+  var register = town
+  plots = settle(Register { ..register, applications: [] }).plots
+  for at, edit application in register.applications {
+    application.filed = register.as_of
+    application.plot =
+      plots.first_where(plot => is_within(application.plot, plot.id))?.id else continue
+    if application.replaces.is_empty() or at % 2 == 0 { continue }
+    if register.buildings.last_where(building => is_within(building.plot, application.plot))
+        is some(other) {
+      application.replaces.push_unique(other.id)
+    }
+  }
+
+  register
+}
+
+// The town after its last record, so that a later settlement sees only what a test adds.
+pub fn as_of_2030(take town: Register) -> Register {
+  var register = Register { ..town, as_of: year(2030) }
+  for edit building in register.buildings {
+    if stands_on(building, year(2030)) { building.demolished = none }
+  }
+
+  register
+}
+
+// Settled so early that many of its consents are still to come, and to lapse.
+pub fn town_with_turns(seed: u64) -> Register {
+  town = with_demolitions(if seed % 2 == 0 { tangled_town(seed) } else { random_town(seed) }, seed)
+  Register {
+    ..with_kept_replacements(town, seed),
+    as_of: year(2013 + Int(seed % 9)),
+    applications: [],
+  }
+}
+
+pub const town_count = 2000
+
+// A test that calls one of these runs once for every kind of town.
+pub fn any_town_from(seed: u64) -> Register {
+  town = if each(false, true) { tangled_town(seed) } else { random_town(seed) }
+  match each(0..3) {
+    0 => town
+    1 => with_demolitions(town, seed)
+    else => with_kept_replacements(with_demolitions(town, seed), seed)
+  }
+}
+
+pub fn any_town() -> Register { any_town_from(u64(each(0..town_count))) }
+
+pub fn any_town_with_replacements() -> Register {
+  seed = u64(each(0..town_count))
+  with_replacements(any_town_from(seed), seed)
 }
