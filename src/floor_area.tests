@@ -2,7 +2,7 @@
 // doesn't show which part's buildings lack support, so the tests that need that ask the library's
 // ledger, by `samples.unsupported`.
 import random
-import ./instructions { with_grants_kept }
+import ./instructions { buildings_granted, with_grants_kept }
 import ./model {
   added_by, any_outcome, built_on, date_of, entitlement_of, exists_on, for_buildings, freed_for,
   given_by, gives_way, granted_from, granted_on, holding_of, is_separated_from, is_within,
@@ -189,19 +189,10 @@ test "once the grants are built, the next settlement starts where this one ended
   var register = any_town()
   register.as_of = year(2040)  // After every record.
   settled = settle(register)
-  lacking = samples.unsupported(register)
-  for decision in settled.decisions.filter(decision => decision.granted > 0) {
-    register.buildings.push(Building {
-      id: decision.application,
-      plot: decision.plot,
-      floor_area: decision.granted,
-      date: year(2041),
-    })
-  }
-
-  expect settle(register).plots.map(plot => (plot.retained, plot.overbuilt))
+  later = with_grants_kept(register, settled)
+  expect settle(later).plots.map(plot => (plot.retained, plot.overbuilt))
     == settled.plots.map(plot => (plot.remaining, plot.overbuilt))
-  expect samples.unsupported(register) == lacking
+  expect samples.unsupported(later) == samples.unsupported(register)
 }
 
 test "unused area is only held back where a part received it, and a divided plot has no room for it" {
@@ -264,13 +255,8 @@ test "whichever projects are carried out, each new building has support and fits
     var later = Register { ..register, as_of: year(2040), applications: [] }
     for decision in carried_out { demolish(edit later, decision.replaces else [], year(2031)) }
     cleared = settle(later)
-    for decision in carried_out {
-      later.buildings.push(Building {
-        id: decision.application,
-        plot: decision.plot,
-        floor_area: decision.granted,
-        date: year(2032),
-      })
+    for building in buildings_granted(carried_out) {
+      later.buildings.push(Building { ..building, date: year(2032), replaces: [] })
     }
 
     built = settle(later)
@@ -338,15 +324,10 @@ test "replacements change no figure from before the grants, and a refusal change
 test "the next settlement counts each kept grant once, and is as before if they all lapse" {
   register = as_of_2030(any_town_with_replacements())
   settled = settle(register)
-  var later = Register { ..register, as_of: year(2040), applications: [] }
-  for decision in settled.decisions.filter(decision => decision.granted > 0) {
-    later.buildings.push(Building {
-      id: decision.application,
-      plot: decision.plot,
-      floor_area: decision.granted,
-      date: year(2031),
-      replaces: decision.replaces else [],
-    })
+  var later = Register {
+    ..with_grants_kept(register, settled),
+    as_of: year(2040),
+    applications: [],
   }
 
   lacking = samples.unsupported(register)
@@ -375,15 +356,6 @@ test "the next settlement counts each kept grant once, and is as before if they 
   }
 }
 
-fn buildings_granted(settled: Settlement) -> List<Building> {
-  settled.decisions.filter(decision => decision.granted > 0).map(decision => Building {
-    id: decision.application,
-    plot: decision.plot,
-    floor_area: decision.granted,
-    replaces: decision.replaces else [],
-  })
-}
-
 test "once grants are kept as README.md says, further ones fit, whichever are carried out" {
   seed = u64(each(0..town_count))
   town = with_replacements(any_town_from(seed), seed)
@@ -407,7 +379,7 @@ test "once grants are kept as README.md says, further ones fit, whichever are ca
 
   plots = second.plots.map(plot => plot.id)
     + later.divisions.filter(each => each.date <= later.as_of).map(each => each.plot)
-  grants = buildings_granted(first) + buildings_granted(second)
+  grants = buildings_granted(first.decisions + second.decisions)
   for _ in 0..4 {
     outcome = any_outcome(edit rng, Register { ..register, as_of: later.as_of }, grants)
     for plot in plots {
