@@ -114,6 +114,19 @@ It's a mistake in the register if a named building is unknown, is named twice, i
 new one, stands on another plot, or would be replaced by two buildings at once. Two buildings are on the
 same plot unless a division that's dated before the new one separated them.
 
+## Known limits
+
+- **A kept grant doesn't keep its sources.** The register doesn't record them, so a later consent may
+  name the same ones. The totals are still right.
+- **One part can give away all the land of an estate that received area,** and leave the other parts
+  none to sell. If a plot of 1,000 m² receives 1,000 and is then halved, one half may transfer 1,000.
+  The other can still build on its own 1,000, but can't transfer any.
+- **On an overbuilt estate whose parts receive area, a replacement of the same size can be refused,**
+  since the area that its old building would free goes to the overbuilt part first. If it's granted, it
+  can cost the next application its turn.
+- **Very deep registers can be slow,** such as one with thousands of divisions inside each other, or
+  thousands of replacements in one chain.
+
 ## As a library
 
 `floor_area.settle` takes a [Register](src/register.stet) and returns a

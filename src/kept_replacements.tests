@@ -486,3 +486,23 @@ test "a grant that's dated after a division leaves out the old buildings on othe
   later.buildings[2].replaces.push("barn")
   expect settle(later) fails :on_another_plot("flats", "barn")
 }
+
+// README.md gives this as a limit.
+test "a kept grant doesn't keep its sources, so a later one may name the same" {
+  register = Register {
+    ..neighbors([standing("house", "P", 500)], [application("annex", "P", 200)]),
+    transfers: [transfer("T1", 2020, "Q", "P", 200)],
+  }
+
+  settled = settle(register)
+  expect report.text(settled).ends_with("  200.00 from the land of Q, by transfer T1\n")
+
+  var later = with_grants_kept(register, settled)
+  later.applications = [replacing("flats", "P", 500, ["house"])]
+  expect report.text(settle(later)).ends_with("""
+    flats on P: granted 500.00 of 500.00, replacing house
+      300.00 from the land of P, freed by demolition
+      200.00 from the land of Q, by transfer T1, freed by demolition
+
+    """)
+}

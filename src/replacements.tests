@@ -1,5 +1,5 @@
 import ./floor_area { settle }
-import ./register { Application, Register }
+import ./register { Application, Register, StatedArea }
 import ./report
 import ./samples {
   application, dated, division, figures, grants, neighbors, replacing, standing, statement, town_of,
@@ -200,4 +200,40 @@ test "a replacement on a part gets no more than the undivided plot would have le
   var register = short_of_area([replacing("hall", "B", 300, ["shed"], 1)])
   register.buildings[1].floor_area = 680
   expect grants(settle(register)) == "hall 20.00"
+}
+
+// The next two tests show a limit that README.md gives. A, B and C have shares of 500, and B's mill
+// of 2021 needs as much as the whole estate may carry. Then A and C receive area.
+fn estate_that_receives(house: StatedArea, for_a: StatedArea, for_c: StatedArea) -> Register {
+  Register {
+    ..town_of([("estate", 3000), ("Q", 3000)]),
+    divisions: [division("estate", 2010, [("A", 1000), ("B", 1000), ("C", 1000)])],
+    adjoining: [("A", "Q"), ("C", "Q")],
+    buildings: [standing("house", "A", house), dated("mill", "B", 1500, 2021)],
+    transfers: [transfer("T1", 2022, "Q", "A", for_a), transfer("T2", 2022, "Q", "C", for_c)],
+  }
+}
+
+test "on an overbuilt estate that receives area, a replacement of the same size can be refused" {
+  settled = settle(Register {
+    ..estate_that_receives(400, for_a: 100, for_c: 600),
+    applications: [replacing("villa", "A", 400, ["house"])],
+  })
+
+  expect figures(settled, "A") == "400.00 0.00 100.00"
+  expect served(settled) == "villa on A: refused 400.00, as 100.00 is left"
+}
+
+test "on such an estate, a replacement of the same size can cost the next application its turn" {
+  settled = settle(Register {
+    ..estate_that_receives(200, for_a: 300, for_c: 300),
+    applications: [
+      replacing("villa", "A", 200, ["house"]),
+      application("annex", "A", 300),
+      application("hall", "C", 300),
+    ],
+  })
+
+  expect grants(settled) == "villa 200.00, annex 0.00, hall 300.00"
+  expect settled.decisions[1].available == 100
 }
