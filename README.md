@@ -1,50 +1,68 @@
 # Unused Floor Area Claims
 
-Settles building applications that compete for the same unused floor area. A consent office supplies
-a register of zones, plots, divisions, buildings, transfers and applications. The library replays it
-by date, works out what each plot retains, serves the applications by priority, and shows the source
-of every square meter granted.
+This program helps a consent office to decide between building applications that count on the same
+unused floor area. Each plot in a town may carry only so much floor area, and an owner may transfer
+what is unused to a neighbor. Once plots have been divided, several projects can be relying on the same
+remainder.
+
+The office supplies a *register* of its zones, plots, divisions, buildings, transfers and applications.
+The program goes through it by date, works out what each plot retains, and serves the applications by
+priority. Its answer is a *settlement*, which shows the source of every square meter granted. It's
+written in Stet, as a library with a small command.
 
 ## Running it
 
-    stet build
-    tmp/main examples/orchard.json
+Build the command in this folder, and give it a register:
 
-In [that example](examples/orchard.json), an orchard was divided in three. The farmhouse needs more
-than its part's share, so the other two parts count on the same 400 m²:
+```sh
+stet build
+tmp/main examples/orchard.json
+```
 
-    Settlement as of 2027-01-08. All areas are floor areas in m².
+In [that register](examples/orchard.json), an orchard was divided into three parts. The farmhouse needs
+more than its part's share, so the other two parts count on the same 400 m². The command prints this:
 
-    Plots
-    plot    part of  entitlement  received   given    built  overbuilt  retained  granted  remaining
-    meadow  -             600.00      0.00  125.00   250.00       0.00    225.00     0.00     225.00
-    farm    orchard       500.00      0.00    0.00  1100.00     600.00      0.00     0.00       0.00
-    east    orchard       500.00      0.00    0.00     0.00       0.00    400.00   150.00       0.00
-    west    orchard       500.00    125.00    0.00     0.00       0.00    525.00   375.00       0.00
+```text
+Settlement as of 2027-01-08. All areas are floor areas in m².
 
-    Contested remainders
-    400.00 left of orchard is shared by east (up to 400.00), west (up to 400.00)
+Plots
+plot    part of  entitlement  received   given    built  overbuilt  retained  granted  remaining
+meadow  -             600.00      0.00  125.00   250.00       0.00    225.00     0.00     225.00
+farm    orchard       500.00      0.00    0.00  1100.00     600.00      0.00     0.00       0.00
+east    orchard       500.00      0.00    0.00     0.00       0.00    400.00   150.00       0.00
+west    orchard       500.00    125.00    0.00     0.00       0.00    525.00   375.00       0.00
 
-    Transfers
-    transfer  date        from    to    recorded   moved
-    T1        2021-03-15  meadow  west    200.00  125.00  cut to the limit on receiving
-    T2        2022-09-01  meadow  east    100.00    0.00  void: the plots don't adjoin
+Contested remainders
+400.00 left of orchard is shared by east (up to 400.00), west (up to 400.00)
 
-    Applications, in the order served
-    flats on west: granted 375.00 of 375.00
-      125.00 from the land of meadow, by transfer T1
-      250.00 from the land of orchard
-    villa on east: refused 400.00, as 150.00 is left
-    studio on east: granted 150.00 of 180.00
-      150.00 from the land of orchard
+Transfers
+transfer  date        from    to    recorded   moved
+T1        2021-03-15  meadow  west    200.00  125.00  cut to the limit on receiving
+T2        2022-09-01  meadow  east    100.00    0.00  void: the plots don't adjoin
 
-`--json` prints the settlement as JSON, which also says what became of each source of area. `-` reads
-the register from standard input. The exit code is 0 for a settlement, whatever it refuses, 1 for a
-mistake in the register, 2 for a wrong option or a file that can't be read, and 3 if output was lost.
+Applications, in the order served
+flats on west: granted 375.00 of 375.00
+  125.00 from the land of meadow, by transfer T1
+  250.00 from the land of orchard
+villa on east: refused 400.00, as 150.00 is left
+studio on east: granted 150.00 of 180.00
+  150.00 from the land of orchard
+```
+
+A plot's `entitlement` is what its zone allows on its land, or for a part, its share of the plot that it
+was cut from. Its *holding* is that, plus what it `received` and less what it has `given`. `built` is the
+floor area of its buildings, and `overbuilt` is how far that exceeds its holding. `retained` is the most
+that it could be granted without a demolition before any application was served, and `remaining` is the
+same afterwards.
+
+With `--json`, the command prints the settlement as JSON, which also says what became of each source of
+area. With `-` in place of a file, it reads the register from standard input. The exit code is 0 for a
+settlement, whatever it refuses, 1 for a mistake in the register, 2 for a wrong option or a file that
+can't be read, and 3 if output was lost.
 
 ## The register
 
-It's one JSON object, in which `as_of`, `zones` and `plots` are required. An unknown field is a
+The register is one JSON object, in which `as_of`, `zones` and `plots` are required. An unknown field is a
 mistake. Areas are in m² with at most two decimals, and dates are written as `2027-01-08`.
 
 | Field | Each entry has | Meaning |
@@ -68,26 +86,56 @@ When a building is demolished, leave it in the register and give it a `demolishe
 free from that day on, and earlier transfers stay as they were.
 
 An application with `replaces` may have what its plot would have left without those buildings. It
-takes the area that they would free first:
+takes the area that they would free first. In [this register](examples/flats.json), flats are to replace
+a house:
 
-    flats on P: granted 700.00 of 700.00, replacing annex, house
-      450.00 from the land of P, freed by demolition
-      150.00 from the land of Q, by transfer T1, freed by demolition
-      100.00 from the land of Q, by transfer T1
+```json
+{
+  "as_of": "2027-01-08",
+  "zones": [{"id": "W2", "ratio": 0.5}],
+  "plots": [{"id": "P", "zone": "W2", "land": 1000}],
+  "buildings": [{"id": "house", "plot": "P", "floor_area": 400}],
+  "applications": [
+    {"id": "flats", "plot": "P", "filed": "2026-03-02", "priority": 1, "floor_area": 450, "replaces": ["house"]},
+    {"id": "garage", "plot": "P", "filed": "2026-05-11", "priority": 2, "floor_area": 60}
+  ]
+}
+```
 
-A consent may never be used, so the freed area that it doesn't take goes to nobody else, and the
-plots' figures still count the old buildings. It's refused if one of them stands on another plot
-(`building_elsewhere`), if an earlier grant or a kept one replaces it (`already_replaced`), or if it's
-a kept building and one of its own old buildings still stands (`old_buildings_stand`). In JSON and in
-the library, the grant has `replaces`, and each freed source has `freed`. In the library,
-`refused_for` names the building that a refusal is about.
+`tmp/main examples/flats.json` prints this:
+
+```text
+Settlement as of 2027-01-08. All areas are floor areas in m².
+
+Plots
+plot  part of  entitlement  received  given   built  overbuilt  retained  granted  remaining
+P     -             500.00      0.00   0.00  400.00       0.00    100.00   450.00      50.00
+
+Applications, in the order served
+flats on P: granted 450.00 of 450.00, replacing house
+  400.00 from the land of P, freed by demolition
+  50.00 from the land of P
+garage on P: refused 60.00, as 50.00 is left
+```
+
+A consent may never be used, so the freed area that it doesn't take stays with the old buildings, and
+goes to nobody else. The plots' figures and the contested remainders still count those buildings.
+
+A replacement is refused if one of its buildings stands on another plot (`building_elsewhere`), if an
+earlier grant or a kept one replaces it (`already_replaced`), or if it's a kept building and one of its
+own old buildings still stands (`old_buildings_stand`). In JSON and in the library, the grant has
+`replaces`, and each freed source has `freed`. In the library, `refused_for` names the building that a
+refusal is about.
 
 ### Keeping a replacement grant
 
 Take the application out, and add the new building with the grant's `replaces`. Date it the day after
-the settlement, or the day after the newest building that it replaces, whichever is later:
+the settlement, or the day after the newest building that it replaces, whichever is later. For the flats
+above, that gives this building:
 
-    {"id": "flats", "plot": "P", "floor_area": 700, "date": "2027-01-09", "replaces": ["annex", "house"]}
+```json
+{"id": "flats", "plot": "P", "floor_area": 450, "date": "2027-01-09", "replaces": ["house"]}
+```
 
 It then counts in place of the old buildings. It keeps the area that they use, and gets any more as a
 new building does. Leave the old ones in the register, and date each demolition when it happens. If
@@ -103,7 +151,8 @@ again from that day, and the difference is freed.
   buildings until the division takes effect. From then on, an old building on another part counts again
   there, as if it had never been named, so the plot pays for both.
 - **If the plot is divided before the new building's date,** leave the old buildings on other parts
-  out of `replaces`. They count on top of it until they're demolished.
+  out of `replaces`. They count on top of it until they're demolished, even before the division. That
+  holds area back, but never grants it twice.
 - **If one consent follows another for the same old building,** and the first only lapses after the
   settlement, `built` counts as if it had lapsed. The plot keeps room for either.
 - **To revise a consent while any of its old buildings stands,** let it lapse on the day of the

@@ -77,14 +77,22 @@ test "a file that can't be read exits with 2" with scenarios {
   })
 }
 
-const orchard: [u8] = embed "../examples/orchard.json"
+const readme: [u8] = embed "../README.md"
+const orchard_register: [u8] = embed "../examples/orchard.json"
 const orchard_report: [u8] = embed "../examples/orchard.txt"
+const flats_register: [u8] = embed "../examples/flats.json"
+const flats_report: [u8] = embed "../examples/flats.txt"
 
-test "the example's report" with scenarios {
+test "the examples' reports" with scenarios {
+  (input, printed) = each((orchard_register, orchard_report), (flats_register, flats_report))
   with_tool(() => {
-    expect run_command("-", input: orchard.utf8_lossy())
-      == CommandResult { stdout: orchard_report.utf8_lossy() }
+    expect run_command("-", input: input.utf8_lossy())
+      == CommandResult { stdout: printed.utf8_lossy() }
   })
+}
+
+test "README.md shows the examples as they run" {
+  expect readme.contains(each(orchard_report, flats_register, flats_report))
 }
 
 // Registers, each with all that the command prints for it.
