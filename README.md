@@ -193,14 +193,28 @@ pub fn print_grants(register_json: Str) {
 }
 ```
 
-## What's proved, and what isn't
+## What's proved, and what's only tested
+
+What's *proved* holds for every settlement that the program gives, whatever the register. What's *only
+tested* has been tried on many registers, but not on all.
+
+It's proved that grants never add more floor area to a plot than its buildings leave room for, whichever
+of the projects are carried out, and that dividing a plot never makes more room. Every grant shows
+sources that add up to it, and each is its own plot's land or a valid transfer. A transfer moves area
+only between neighbors, and within the zones' limits. Applications are served by priority, and no two
+grants replace the same building.
+
+It's only tested that a part of a divided plot retains all that it should, that a replacement is offered
+exactly what its demolitions would leave, and how much room is kept where two consents follow each other.
+The same goes for keeping grants from one settlement to the next, for reading the register, and for
+printing the settlement. The rest of this page says all that in full.
 
 ### Proved of every settlement
 
 These are claims on [`settle`](src/floor_area.stet) and [`Town.of`](src/town.stet), in the terms of
-[rules.stet](src/rules.stet). An *original* plot is one that the register lists under `plots`. A plot's
-*holding* is its entitlement, plus what it received and less what it gave. A part's entitlement is its
-share.
+[rules.stet](src/rules.stet) and [kept_terms.stet](src/kept_terms.stet). An *original* plot is one that
+the register lists under `plots`, and a *source* is such a plot's land, or the area that one transfer
+moved.
 
 - **No square meter is used twice.** Grants add no more to a plot than its buildings leave of its
   holding. On an overbuilt plot, no grant is larger than what it replaces. The grants from a plot's
@@ -214,10 +228,10 @@ share.
   nothing.
 - **A kept replacement is counted once.** While it stands, it counts in place of the buildings that it
   names on its plot, until a division separates them. Together they use up its floor area or theirs,
-  whichever is larger. That the replay ends on that figure is checked on every call. Where several
-  standing buildings name the same one, just one counts in its place, and which is only tested. So is
-  the room that's kept where consents follow each other. The proof only shows that no others are
-  treated that way.
+  whichever is larger. It's checked on every call that going through the register by date ends on that
+  figure. Where several standing buildings name the same one, just one counts in its place, and which
+  is only tested. So is the room that's kept where consents follow each other. The proof only shows
+  that no others are treated that way.
 - **A grant shows its sources.** They add up to it, and each is the land that its plot lies on, or a
   transfer that moved area to that plot or to one that it was cut from.
 - **Only valid transfers move area.** Each is judged once, by date, and moves no more than is
@@ -239,11 +253,12 @@ share.
 
 ### Proved of the steps that lead there
 
-- A building is booked on the unused area within its plot's reach, as far as that goes. While any of
-  it lacks support, neither its plot nor one that it was cut from has any unused area. Every public
-  method of the ledger has to keep that true, including those that are added later.
-- A demolition cancels its plot's unsupported floor area first. Neither it nor a new building changes
-  a transfer that's already been judged, a plot's holding or a limit.
+- A building takes the area that it needs from what is unused on its plot, and on any plot that this
+  was cut from, as far as that goes. The rest of it is *without support*. While any is, none of those
+  plots has any unused area. Every public method of [the ledger](src/ledger.stet), which keeps these
+  accounts, has to keep that true, including those that are added later.
+- A demolition first cancels its plot's floor area that's without support. Neither it nor a new
+  building changes a transfer that's already been judged, a plot's holding or a limit.
 - A building uses up its floor area, and its demolition gives that back. Where kept replacements are
   involved, the amount on each day is only tested.
 - A transfer takes its area from the giver's land and brings it to the receiver, and changes no other
@@ -257,26 +272,30 @@ share.
   any plot that it was cut from, would have left if that plot were whole. A replacement may
   have at least that, and at most the old buildings' floor area more.
 - Of one plot's sources, the oldest unused area is used first and the newest is given back first.
-- The replay's timeline has each demolition that's in effect, and each building, division and
-  transfer, once. It goes by date, and on one day in that order.
+- The timeline that the program follows has each demolition that's in effect, and each building,
+  division and transfer, once. It goes by date, and on one day in that order.
 
 ### Where the proofs stop
 
-They cover the calls that return a settlement. That a sound register is accepted, and that nothing
-panics, is only tested. They begin at a `Register` and end at a `Settlement`, so they say nothing of
-reading JSON or of the report.
+The proofs cover the calls that return a settlement. That a sound register is accepted, and that nothing
+panics, is only tested. The proofs begin at a `Register` and end at a `Settlement`, so they say
+nothing of reading JSON or of the report.
 
 Each proof is about one settlement. That a grant can be kept as described above, and that further
 grants then fit, whichever are carried out, is only tested.
 
-Checked on every call, with a panic if it fails: that the town and the ledger give a part the same
-number, that a transfer's receiver isn't divided yet, that a demolition is on an undivided plot and
-frees no more than stands there, that a part gives back no more than is booked for buildings, that
-the same holds of what's handed to a replacement, that buildings which share area stand on one plot
-when one is demolished, that a plot's buildings need at least what's `built`, and that no area goes
-below zero or overflows.
+Some things aren't proved, but are checked on every call. The program panics, which means that it stops
+with no settlement, unless all of these hold:
 
-Only tested:
+- The town and the ledger give a part the same number.
+- A transfer's receiver isn't divided yet.
+- A demolition is on an undivided plot, and frees no more than stands there.
+- A part gives back, and a replacement is handed, no more area than buildings were using.
+- Buildings that share area stand on one plot when one of them is demolished.
+- A plot's buildings need at least what's `built`.
+- No area goes below zero or overflows.
+
+These are only tested:
 
 - That every border in the register is found. The proof only says that none is made up.
 - That a *part* retains all that it should. The proofs only show that it doesn't retain too much,
@@ -297,12 +316,18 @@ Only tested:
 - That each part's transfers are counted against its own share of a limit.
 - Which reason is named for a void transfer, or for an application that a date rules out, and which
   building a refusal names.
-- The contested remainders, which plot `part_of` names, that every source is stated, and which use
-  each of its bookings names.
+- The contested remainders, which plot `part_of` names, that every source is stated, and what
+  each of its `uses` is said to be for.
 
-The tests are examples, and the rules in NOTES.md on 4,000 random towns, with and without demolitions,
-replacements and kept ones. [instructions.tests](src/instructions.tests) keeps their grants as this page
-says. Scripts run a city of 125,000 plots, one of 100,000 with a replacement on every plot, one of
-50,000 with a kept one on every plot, 50,000 consents in turn, a division that separates 50,000 buildings
-from their replacement, an estate that's divided 2,000 times, the largest values and a full disk through
-the built program, and one uses the library from another project.
+### The tests
+
+`stet prove --thorough` proves the claims, and `stet test --thorough --scripts` runs the tests. Most tests
+are single examples. [floor_area.tests](src/floor_area.tests) also checks the rules in NOTES.md against
+[a slow model](src/model.tests) on 4,000 random towns, with and without demolitions, replacements and
+kept ones. [instructions.tests](src/instructions.tests) keeps their grants as this page says.
+
+Scripts run large registers through the built program. They have a city of 125,000 plots, one of 100,000
+with a replacement on every plot, one of 50,000 with a kept one on every plot, 50,000 consents in turn, a
+division that separates 50,000 buildings from their replacement, an estate that's divided 2,000 times,
+and the largest values. One more script writes to a full disk, and another uses the library from a second
+project.
