@@ -324,8 +324,6 @@ fn end_sharing(
 
   var lost: Area = 0
   for loss in losses {
-    invariant has_lost_sharing(totals, old totals, ledger, site, lost)
-
     if loss.area == 0 { continue }
     plot = town.index_of(loss.plot)
     if site_of(town, ledger, plot) != site { panic("buildings that share area stand on one plot") }

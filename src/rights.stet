@@ -9,7 +9,7 @@ import ./history { History }
 import ./ledger { Clearance, Ledger, has_same_plots, is_own, may_draw }
 import ./rules { gained_by_all }
 import ./source { Draw, Origin, drawn, drawn_from, freed_in }
-import ./town { PlotIndex, Town, add_within, is_within, is_within_parent, is_within_same_original }
+import ./town { PlotIndex, Town, add_within, is_within, is_within_same_original }
 import ./units { Area, Id, SquareMeters }
 
 pub type Rights {

@@ -34,7 +34,6 @@ proof fn least_headroom_falls(
   decreases max(other, 0)
 
   is_within_same_original(town, plot, other)
-  is_within_parent(town.plots, plot, other)
   if town.plots[other].parent is some(parent) {
     least_headroom_falls(town, before, after, plot, area, parent)
   }

@@ -1,7 +1,7 @@
 // Lemmas about plots and their divisions.
 part of town
 
-pub proof fn is_within_parent(plots: [Plot], part: Int, plot: Int) {
+proof fn is_within_parent(plots: [Plot], part: Int, plot: Int) {
   about is_within(plots, part, plot)
   claim if is_within(plots, part, plot)
       and plots.get(plot)?.parent is some(parent)
